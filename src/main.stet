@@ -1,0 +1,50 @@
+// beams --layout FILE --staff HOST:PORT [--data DIR]
+//
+// Follows bags along conveyors by their shadows. README.md describes the layout and the protocols.
+import cli
+import net
+import settings
+import system
+import tasks
+import server/config
+import server/listener
+import server/saved_state
+import ./layout { Layout, LayoutFile }
+import ./staff
+import ./state { database }
+
+data Options is cli.Cli {
+  layout: cli.File,    // the plan of the belts, in JSON
+  staff: net.Address,  // where maintenance staff connect, over TCP
+  data: cli.File?,     // the folder for what has been tracked (data by default)
+}
+
+fn read_layout(path: Path) -> Layout {
+  Layout(settings.json_file<LayoutFile>(path)) catch layout.InvalidLayout(invalid) {
+    fail config.exit_error(2, "invalid layout: {invalid.reason}")
+  }
+}
+
+fn serve_staff(address: net.Address, plant: Layout) {
+  has_listened = listener.serve(
+    address.host,
+    address.port,
+    staff.options,
+    port => Console.line("listening for staff on {address.line_with_port(port)}"),
+    connection => staff.handle_connection(edit connection, plant),
+    staff.send_goodbye,
+  )
+  if not has_listened { tasks.quit(1) }
+}
+
+// The exit code is 2 for a bad option or layout, 3 if the data is in use, 4 if it's damaged, and 1
+// for any other failure.
+fn main() {
+  system.private_file_modes()
+  options = cli.read<Options>("beams")
+  plant = read_layout(options.layout.path())
+  data: Path = options.data?.path() else "data"
+  with saved_state.Store = database.open_in(data) {
+    database.upkeep().run(() => serve_staff(options.staff, plant))
+  }
+}
