@@ -3,6 +3,11 @@
 import json { Json }
 
 const max_belts = 2_000
+const max_fixtures = 64  // The beams and diverters on one belt.
+
+// A shadow is measured by the count of the beam's belt, so a bag has to ride on that belt for as
+// long as it blocks the beam.
+const clearance_mm = 1_000
 
 pub fn is_name(text: Str) -> Bool {
   1 <= text.size <= 32 and text.bytes.all(c => c.is_letter() or c.is_digit() or c is '-' | '_')
@@ -12,24 +17,120 @@ pub type Name = Text where is_name(it), "must be 1 to 32 letters, digits, - or _
 pub type Position = Int where 0 <= it <= 1_000_000
 pub type CountSize = Int where 1 <= it <= 100_000
 
-pub data BeltPlan { name: Name, controller: Name, length_mm: Position, um_per_count: CountSize }
+// Where the middle of a bag lands on another belt.
+pub data Join { belt: Name, at_mm: Position = 0 }
+
+pub data BeamPlan { name: Name, at_mm: Position, reader: Bool = false }
+pub data DiverterPlan { name: Name, at_mm: Position, onto: Join }
+
+// A belt that leads onto no other is an exit, and delivers its bags.
+pub data BeltPlan {
+  name: Name,
+  controller: Name,
+  length_mm: Position,
+  um_per_count: CountSize,
+  beams: List<BeamPlan>,
+  diverters: List<DiverterPlan> = [],
+  onto: Join? = none,
+}
 
 pub data LayoutFile is Json { belts: List<BeltPlan> }
 
 pub data InvalidLayout { reason: Text }
 
-// A layout that has been checked.
+// A layout that has been checked. Each belt's beams and diverters are in order of position.
 pub type Layout { pub readonly belts: Map<Text, BeltPlan> }
+
+// The next thing that a bag comes to.
+pub type Waypoint = beam(read BeamPlan) | diverter(read DiverterPlan) | end
+
+pub fn BeltPlan.waypoint_after(self, position: Int) -> Waypoint {
+  beam_index = @beams.find_where(beam => beam.at_mm > position)
+  diverter_index = @diverters.find_where(diverter => diverter.at_mm > position)
+  match (beam_index, diverter_index) {
+    (some(b), some(d)) if @diverters[d].at_mm < @beams[b].at_mm => :diverter(@diverters[d])
+    (some(b), _) => :beam(@beams[b])
+    (none, some(d)) => :diverter(@diverters[d])
+    (none, none) => :end
+  }
+}
+
+pub fn BeltPlan.beam(self, name: Str) -> read BeamPlan? {
+  @beams.first_where(beam => beam.name == name)
+}
+
+pub fn BeltPlan.joins(self) -> List<Join> {
+  var joins = @diverters.map(diverter => diverter.onto)
+  if @onto is some(join) { joins.push(join) }
+  joins
+}
 
 pub fn Layout.new(file: LayoutFile) -> Layout fails InvalidLayout {
   if not (1 <= file.belts.size <= max_belts) { refuse("there must be 1 to {max_belts} belts") }
-  var belts = Map<Text, BeltPlan>()
-  for plan in file.belts {
-    if belts.has(plan.name) { refuse("the name {plan.name} is used twice") }
+  var belts = Map<Text, BeltPlan>(), names = Set<Text>()
+  for given in file.belts {
+    plan = BeltPlan {
+      ..given,
+      beams: given.beams.sorted_by(beam => beam.at_mm),
+      diverters: given.diverters.sorted_by(diverter => diverter.at_mm),
+    }
+
+    for name in [plan.name] + plan.beams.map(it => it.name) + plan.diverters.map(it => it.name) {
+      if not names.add(name) { refuse("the name {name} is used twice") }
+    }
+
+    check_belt(plan)
     belts[plan.name] = plan
   }
 
+  for _, plan in belts {
+    for join in plan.joins() {
+      target =
+        belts.get(join.belt) else refuse("{plan.name} leads to {join.belt}, which is no belt")
+      if target.name == plan.name { refuse("{plan.name} leads onto itself") }
+      check_join(target, join.at_mm)
+    }
+  }
+
   Layout { belts }
+}
+
+fn check_belt(plan: BeltPlan) fails InvalidLayout {
+  positions = (plan.beams.map(it => it.at_mm) + plan.diverters.map(it => it.at_mm)).sorted()
+  if plan.beams.is_empty() { refuse("{plan.name} has no beam") }
+  if positions.size > max_fixtures {
+    refuse("{plan.name} has over {max_fixtures} beams and diverters")
+  }
+
+  for i, position in positions {
+    if not (0 < position < plan.length_mm) { refuse("{position} isn't a place on {plan.name}") }
+    if positions.get(i + 1) == position { refuse("{plan.name} has two things at {position}") }
+  }
+
+  for beam in plan.beams {
+    if beam.reader and beam.at_mm != positions[0] {
+      refuse("the reader {beam.name} isn't the first thing on its belt")
+    }
+
+    for way_off in plan.diverters.map(it => it.at_mm) + [plan.length_mm] {
+      if 0 < way_off - beam.at_mm < clearance_mm {
+        refuse("{beam.name} is less than {clearance_mm} mm before where bags leave its belt")
+      }
+    }
+  }
+}
+
+// Every bag has to pass a beam on each belt that it rides, or it could be delivered unseen.
+fn check_join(target: BeltPlan, at_mm: Int) fails InvalidLayout {
+  :beam(beam) = target.waypoint_after(at_mm)
+    else refuse("no beam is the next thing after the join at {at_mm} on {target.name}")
+  if beam.reader {
+    refuse("bags that are being followed would pass the reader {beam.name}")
+  }
+
+  if beam.at_mm - at_mm < clearance_mm {
+    refuse("{beam.name} is less than {clearance_mm} mm after where bags join its belt")
+  }
 }
 
 fn refuse(reason: Str) -> never fails InvalidLayout { fail InvalidLayout { reason } }

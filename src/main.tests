@@ -1,19 +1,14 @@
 // These tests run the real main on a simulated network, disk and clock.
 import server/scenarios { checkpoint, send_sigterm, write_bytes }
+import ./helpers { demo_json }
 
 with scenarios
-
-const layout_json = `
-  {"belts": [
-    {"name": "feed", "controller": "plc-1", "length_mm": 8000, "um_per_count": 1000}
-  ]}
-  `
 
 fn with_server(scenario: fn()) {
   scenarios.run(
     main,
     settings: ["--layout", "layout.json", "--staff", "127.0.0.1:8090"],
-    files: [("layout.json", layout_json)],
+    files: [("layout.json", demo_json())],
     scenario,
   )
 }
@@ -24,7 +19,7 @@ fn ask(question: Str) -> Text {
 
 test "staff can list the belts, and a line that isn't a command closes the connection" {
   with_server(() => {
-    expect ask("belts") == "ok 1\nfeed travel_mm=0\n"
+    expect ask("belts").starts_with("ok 4\neast travel_mm=0\n")
 
     reply = write_bytes("stranger", "hello\nbelts\n", 1s)
     expect reply.bytes() == "error unknown command\n"
