@@ -1,0 +1,91 @@
+// Turns a belt's counts into travel, which is how far it has moved in millimeters. All tracking is
+// by travel. Time only lines up two belts when a bag crosses between them, so the odometer
+// remembers its last few seconds of movement.
+import server/store
+
+const max_readings = 64
+const min_reading_interval_ms = 100
+
+// A count that moves further than this in one report has been reset or is faulty.
+const max_step_um = 100_000_000
+const max_rollback_um = 1_000_000
+
+// Milliseconds since 1970, by a controller's clock.
+pub type Time = Int where 0 <= it <= 1 << 47
+
+data Reading { time: Time, travel: Int }
+
+pub type Odometer {
+  count: u32? = none,  // The highest count so far, allowing for wrapping.
+  travel_um: Int = 0,
+  readings: List<Reading> = [],  // Neither the times nor the travel ever go back.
+}
+
+pub Odometer is store.Row
+
+// After `jumped`, nobody knows how far the belt really went.
+pub type Movement = still | moved | jumped
+
+pub fn Odometer.new() -> Odometer { Odometer {} }
+
+pub fn Odometer.travel(self) -> Int { @travel_um / 1000 }
+
+// The next count is then only a new starting point.
+pub fn Odometer.forget_count(edit self) { @count = none }
+
+pub fn Odometer.record(edit self, count: u32, um_per_count: Int, time: Time) -> Movement {
+  claim (result is :moved) == (@travel() != (old self).travel())
+  claim if old @count == count { result is :still }
+
+  before = @travel()
+  step_um = Int(i32.wrap(count -% (@count else count))) * um_per_count
+  has_jumped = not (-max_rollback_um <= step_um <= max_step_um)
+
+  // A belt that has rolled back has to make that up before it counts as moving.
+  if has_jumped or step_um >= 0 { @count = count }
+  if not has_jumped and step_um > 0 { @travel_um += step_um }
+  remember(edit @readings, time, @travel_um / 1000)
+
+  if has_jumped { :jumped } else if @travel() != before { :moved } else { :still }
+}
+
+fn remember(edit readings: List<Reading>, time: Time, travel: Int) {
+  reading = Reading { time: max(time, readings.last()?.time else time), travel }
+
+  // A stop takes two readings however long it is, so that it can't push out the others.
+  if readings.last_items(2) is [previous, last] {
+    is_within_stop = previous.travel == travel
+    is_crowded =
+      previous.travel < last.travel < travel and last.time - previous.time < min_reading_interval_ms
+    if is_within_stop or is_crowded { _ = readings.pop() }
+  }
+
+  readings.push(reading)
+  if readings.size > max_readings { _ = readings.remove(0) }
+}
+
+pub fn Odometer.has_reached(self, time: Time) -> Bool {
+  @readings.last() is some(last) and last.time >= time
+}
+
+// Returns none if the time is yet to be reported, or has been forgotten.
+pub fn Odometer.travel_at(self, time: Time) -> Int? {
+  index = try @readings.find_where(reading => reading.time >= time)
+  after = @readings[index]
+  if after.time == time { return after.travel }
+  before = try @readings.get(index - 1)
+  before.travel + share(after.travel - before.travel, time - before.time, after.time - before.time)
+}
+
+// Returns when the belt moved on from this travel, or none if it hasn't or that has been forgotten.
+pub fn Odometer.time_leaving(self, travel: Int) -> Time? {
+  index = try @readings.find_where(reading => reading.travel > travel)
+  after = @readings[index]
+  before = try @readings.get(index - 1)
+  before.time
+    + share(after.time - before.time, travel - before.travel, after.travel - before.travel)
+}
+
+fn share(amount: Int, part: Int, whole: Int) -> Int {
+  amount.mul_div(part, whole, :floor) else panic("a part is no more than its whole")
+}

@@ -1,0 +1,51 @@
+// Each reading is a time and a count of millimeters.
+fn odometer_after(readings: [(Time, u32)]) -> Odometer {
+  var odometer = Odometer()
+  for (time, count) in readings { _ = odometer.record(count, 1000, time) }
+  odometer
+}
+
+test "travel starts at the first count, and goes on when the count wraps" {
+  expect odometer_after([(0, 4_294_967_290), (100, 4)]).travel() == 10
+}
+
+test "fractions of a millimeter add up" {
+  var odometer = Odometer()
+  for count in 0..=1000 { _ = odometer.record(u32(count), 333, count) }
+  expect odometer.travel() == 333
+}
+
+test "a belt that rolls back isn't moving until it has made that up" {
+  var odometer = odometer_after([(0, 0), (100, 500)])
+  expect odometer.record(450, 1000, 200) is :still
+  expect odometer.record(500, 1000, 300) is :still
+  expect odometer.record(520, 1000, 400) is :moved and odometer.travel() == 520
+}
+
+test "a count that jumps is a new starting point, and not travel" {
+  var odometer = odometer_after([(0, 5000), (100, 5100)])
+  count: u32 = each(0, 900_000)
+  expect odometer.record(count, 1000, 200) is :jumped and odometer.travel() == 100
+  expect odometer.record(count + 7, 1000, 300) is :moved and odometer.travel() == 107
+}
+
+test "times and travel are matched between readings, on either side of a stop" {
+  odometer = odometer_after([(1000, 0), (2000, 500), (5000, 500), (9000, 500), (9100, 700)])
+  expect odometer.travel_at(1500) == 250 and odometer.time_leaving(250) == 1500
+  expect odometer.travel_at(7000) == 500 and odometer.time_leaving(500) == 9000
+  expect odometer.travel_at(999) is none and odometer.travel_at(9101) is none
+  expect odometer.time_leaving(-1) is none and odometer.time_leaving(700) is none
+}
+
+test "neither a long stop nor frequent reports push out the last few seconds of movement" {
+  var odometer = Odometer()
+  for time in 0..=5000 { _ = odometer.record(u32(time), 1000, time) }
+  for time in 5001..50_000 by 100 { _ = odometer.record(5000, 1000, time) }
+  expect odometer.time_leaving(50) == 50
+}
+
+test "whatever is reported, the readings stay few and in order" (readings: [(Time, u32)]) {
+  kept = odometer_after(readings).readings
+  expect kept.size <= max_readings
+  expect kept.map(it => it.time).is_sorted() and kept.map(it => it.travel).is_sorted()
+}
