@@ -39,7 +39,13 @@ pub data LayoutFile is Json { belts: List<BeltPlan> }
 pub data InvalidLayout { reason: Text }
 
 // A layout that has been checked. Each belt's beams and diverters are in order of position.
-pub type Layout { pub readonly belts: Map<Text, BeltPlan> }
+pub type Layout { pub readonly belts: Map<Text, BeltPlan>, pub readonly controllers: Set<Text> }
+
+pub fn Layout.plan(self, belt: Str) -> read BeltPlan {
+  from self
+
+  @belts.get(belt) else panic("a belt's name is checked where it comes in")
+}
 
 // The next thing that a bag comes to.
 pub type Waypoint = beam(read BeamPlan) | diverter(read DiverterPlan) | end
@@ -92,7 +98,7 @@ pub fn Layout.new(file: LayoutFile) -> Layout fails InvalidLayout {
     }
   }
 
-  Layout { belts }
+  Layout { belts, controllers: Set.of(file.belts.map(plan => Text(plan.controller))) }
 }
 
 fn check_belt(plan: BeltPlan) fails InvalidLayout {
