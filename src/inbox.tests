@@ -1,0 +1,74 @@
+fn two_controllers() -> Inbox { Inbox([("a", none), ("b", none)], Clock.monotonic()) }
+
+fn Inbox.send(edit self, controller: Str, number: Serial, time: Time, run: Serial = 1) -> Receipt {
+  @offer(Report { controller, run, number, time, belts: [] }, Clock.monotonic())
+}
+
+// Takes what's due once `delay` has passed, and names each report as in "a1".
+fn Inbox.drain(edit self, delay: Duration = 0s) -> List<Text> {
+  var names = List<Text>()
+  while @take_next(Clock.monotonic() + delay) is some(taken) {
+    names.push("{taken.controller}{taken.number}")
+  }
+
+  names
+}
+
+test "a report waits until every other controller has reached its time" {
+  var inbox = two_controllers()
+  _ = inbox.send("a", 1, 100)
+  expect inbox.drain().is_empty()
+  _ = inbox.send("b", 1, 50)
+  expect inbox.drain() == ["b1"]
+  _ = inbox.send("b", 2, 100)
+  expect inbox.drain() == ["a1", "b2"]
+}
+
+test "a silent controller holds up the others only briefly, and its gap is never skipped" {
+  var inbox = two_controllers()
+  _ = inbox.send("a", 1, 100)
+  _ = inbox.send("b", 2, 60)
+  expect inbox.drain(max_silence - 1ms).is_empty()
+  expect inbox.drain(max_silence) == ["a1"]
+  expect inbox.drain(1h).is_empty()
+}
+
+test "a controller whose clock is behind can't hold up the others forever" {
+  var inbox = two_controllers()
+  _ = inbox.send("a", 1, 1_000_000)
+  for second in 1..10 {
+    _ = inbox.send("b", second, second * 1000)
+    expect inbox.drain(1s * second) == ["b{second}"]
+  }
+
+  expect inbox.drain(max_wait) == ["a1"]
+}
+
+test "it goes on from what was saved, and a new run starts from 1" {
+  var inbox = Inbox([("a", Progress { run: 5, number: 9, time: 0 })], Clock.monotonic())
+  expect inbox.send("a", 9, 0, run: 5) is :repeated
+  expect inbox.send("a", 10, 0, run: 4) is :old_run
+  expect inbox.send("a", 10 + window, 0, run: 5) is :outside_window
+  expect inbox.send("a", 10, 0, run: 5) is :held and inbox.drain() == ["a10"]
+  expect inbox.send("a", 1, 0, run: 6) is :held and inbox.drain() == ["a1"]
+}
+
+type Few = Int where 1 <= it <= 4
+
+test "however reports are lost, repeated and shuffled, each comes out once and in order" (
+  arrivals: List<(Bool, Few)>,
+) {
+  var inbox = two_controllers(), taken = List<Text>()
+  resent = List.filled_by(8, i => (i < 4, Few(i % 4 + 1)))
+  for (is_a, number) in arrivals + resent {
+    _ = if is_a {
+      inbox.send("a", number, number * 100)
+    } else {
+      inbox.send("b", number, number * 100 + 50)
+    }
+
+    taken.append(inbox.drain())
+  }
+
+  expect taken + inbox.drain(max_silence) == ["a1", "b1", "a2", "b2", "a3", "b3", "a4", "b4"]
+}
