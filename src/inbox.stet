@@ -61,6 +61,9 @@ pub fn Inbox.new(controllers: [(Text, Progress?)], now: MonotonicTime) -> Inbox 
   Inbox { streams }
 }
 
+// Whether nothing can be taken until another report is offered.
+pub fn Inbox.is_idle(self) -> Bool { @streams.all((_, stream) => stream.head() is none) }
+
 pub type Receipt = held | repeated | outside_window | old_run
 
 pub fn Inbox.offer(edit self, take report: Report, now: MonotonicTime) -> Receipt {

@@ -1,4 +1,4 @@
-// beams --layout FILE --staff HOST:PORT [--data DIR]
+// beams --layout FILE --controllers HOST:PORT --staff HOST:PORT [--data DIR]
 //
 // Follows bags along conveyors by their shadows. README.md describes the layout and the protocols.
 import cli
@@ -9,14 +9,16 @@ import tasks
 import server/config
 import server/listener
 import server/saved_state
+import ./collector
 import ./layout { Layout, LayoutFile }
 import ./staff
 import ./state { database }
 
 data Options is cli.Cli {
-  layout: cli.File,    // the plan of the belts, in JSON
-  staff: net.Address,  // where maintenance staff connect, over TCP
-  data: cli.File?,     // the folder for what has been tracked (data by default)
+  layout: cli.File,          // the plan of the belts, in JSON
+  controllers: net.Address,  // where controllers send their reports, over UDP
+  staff: net.Address,        // where maintenance staff connect, over TCP
+  data: cli.File?,           // the folder for what has been tracked (data by default)
 }
 
 fn read_layout(path: Path) -> Layout {
@@ -25,7 +27,9 @@ fn read_layout(path: Path) -> Layout {
   }
 }
 
-fn serve_staff(address: net.Address, plant: Layout) {
+fn serve(options: Options, plant: Layout) {
+  socket = net.listen_udp(options.controllers.host, options.controllers.port)
+  address = options.staff
   has_listened = listener.serve(
     address.host,
     address.port,
@@ -33,6 +37,7 @@ fn serve_staff(address: net.Address, plant: Layout) {
     port => Console.line("listening for staff on {address.line_with_port(port)}"),
     connection => staff.handle_connection(edit connection, plant),
     staff.send_goodbye,
+    background: () => collector.run(socket, plant),
   )
   if not has_listened { tasks.quit(1) }
 }
@@ -45,6 +50,6 @@ fn main() {
   plant = read_layout(options.layout.path())
   data: Path = options.data?.path() else "data"
   with saved_state.Store = database.open_in(data) {
-    database.upkeep().run(() => serve_staff(options.staff, plant))
+    database.upkeep().run(() => serve(options, plant))
   }
 }

@@ -1,5 +1,7 @@
 // These tests run the real main on a simulated network, disk and clock.
-import server/scenarios { checkpoint, send_sigterm, write_bytes }
+import server/scenarios {
+  checkpoint, power_loss, send_sigterm, set_disk_fault, start, udp_connect_to, write_bytes,
+}
 import ./helpers { demo_json }
 
 with scenarios
@@ -7,7 +9,9 @@ with scenarios
 fn with_server(scenario: fn()) {
   scenarios.run(
     main,
-    settings: ["--layout", "layout.json", "--staff", "127.0.0.1:8090"],
+    settings: [
+      "--layout", "layout.json", "--controllers", "127.0.0.1:9000", "--staff", "127.0.0.1:8090",
+    ],
     files: [("layout.json", demo_json())],
     scenario,
   )
@@ -15,6 +19,53 @@ fn with_server(scenario: fn()) {
 
 fn ask(question: Str) -> Text {
   write_bytes("staff", "{question}\n", 1s).bytes().utf8_lossy()
+}
+
+// Sends a datagram from the named sender, and returns the reply, which is empty if there's none.
+fn send(sender: Str, datagram: Str, limit: Duration = 5s) -> Text {
+  udp_connect_to(sender, 9000)
+  write_bytes(sender, datagram, limit).bytes().utf8_lossy().trim_end()
+}
+
+// A report from plc-1 of the belt east, which is made as many seconds into its run as its number.
+fn east(number: Int, count: Int, changes: Str = "") -> Text {
+  "report plc-1 1 {number} {number * 1000}\nbelt east {count}\n{changes}"
+}
+
+test "reports are applied once and in order, and acknowledged up to the first gap" {
+  with_server(() => {
+    expect send("plc-1", east(1, 500)) == "ack plc-1 1 1"
+    expect send("plc-1", east(3, 900)) == ""
+    expect send("plc-1", east(1, 500)) == "ack plc-1 1 1"
+    expect send("plc-1", east(2, 700)) == "ack plc-1 1 3"
+    expect ask("belts").contains("east travel_mm=400")
+    expect ask("controllers")
+      == "ok 2\nplc-1 run=1 report=3 at=1970-01-01T00:00:03.000Z\nplc-2 never_heard\n"
+  })
+}
+
+test "a bad report is refused whole, and anything else gets no reply" {
+  with_server(() => {
+    expect send("plc-1", east(1, 0, "blocked main-1")) == "error no_such_beam line 3"
+    expect send("plc-1", "error syntax line 1") == ""
+    expect ask("controllers").contains("plc-1 never_heard")
+    expect send("plc-1", "report plc-1 2 1 0") == "ack plc-1 2 1"
+    expect send("plc-1", east(1, 0)) == "error old_run line 1"
+  })
+}
+
+test "a report that can't be saved isn't acknowledged until it has been sent again" {
+  with_server(() => {
+    expect send("plc-1", east(1, 0)) == "ack plc-1 1 1"
+    set_disk_fault(:full)
+    expect send("plc-1", east(2, 100)) == ""
+    set_disk_fault(:ok)
+    expect send("plc-1", east(2, 100)) == "ack plc-1 1 2"
+
+    power_loss()
+    start([])
+    expect ask("belts").contains("east travel_mm=100")
+  })
 }
 
 test "staff can list the belts, and a line that isn't a command closes the connection" {
