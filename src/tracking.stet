@@ -12,6 +12,6 @@ pub fn apply(edit state: State, plant: Layout, report: Report) {
   state.controllers.put(report.controller, progress)
 
   for part in report.belts {
-    state.belt_to_edit(part.belt).record_count(plant.plan(part.belt), part.count, report.time)
+    _ = state.belt_to_edit(part.belt).advance(plant.plan(part.belt), part.count, report.time)
   }
 }

@@ -1,0 +1,107 @@
+import ./helpers { demo_layout }
+
+// The belt east, which has a reader at 1000, a beam at 6000 and its end at 8000.
+type Bench {
+  plan: BeltPlan,
+  belt: Belt = Belt(),
+  time: Time = 0,
+  entered: Int = 0,
+  gone: List<Text> = [],  // Each departure, as in "a overdue".
+}
+
+fn Bench.new() -> Bench {
+  var bench = Bench { plan: demo_layout().plan("east") }
+  bench.run_to(0)
+  bench
+}
+
+fn Bench.run_to(edit self, travel: Int) {
+  @time += 100
+  for Departure { bag, fate } in @belt.advance(@plan, u32(travel), @time) {
+    word = match fate {
+      :overdue(_) => "overdue"
+      else => "left"
+    }
+
+    @gone.push("{bag.tag else "?"} {word}")
+  }
+}
+
+fn Bench.shadow(edit self, name: Str, start: Int, length: Int, tags: [Str] = []) {
+  beam = copy (@plan.beam(name) else panic("it's in the demo"))
+  @run_to(start)
+  @belt.block(beam)
+  for tag in tags {
+    if @belt.read_tag(beam, tag, @entered + 1, @time) { @entered += 1 }
+  }
+
+  @run_to(start + length)
+  shadow = @belt.clear(beam) else return
+  if not @belt.match_shadow(@plan, beam, shadow) {
+    @entered += 1
+    @belt.add_stranger(beam, shadow, @entered, @time)
+  }
+}
+
+// Each bag on the belt, and the last beam that saw it.
+fn Bench.seen(self) -> List<Text> { @belt.bags.map(it => "{it.tag else "?"} {it.last_beam}") }
+
+fn bench_with_bag() -> Bench {
+  var bench = Bench()
+  bench.shadow("east-1", 100, 700, ["a"])
+  bench
+}
+
+test "a bag is matched within its window, and leaves when its middle reaches the end" {
+  var bench = bench_with_bag()
+  start = each(4950, 5100, 5650)
+  bench.shadow("east-2", start, 700)
+  expect bench.seen() == ["a east-2"]
+  bench.run_to(start + 2000)
+  expect bench.gone.is_empty()
+  bench.run_to(start + 2351)
+  expect bench.gone == ["a left"]
+}
+
+test "a shadow in the wrong place or of the wrong length is a stranger's" {
+  var bench = bench_with_bag()
+  (start, length) = each((4000, 700), (5651, 700), (5100, 583))
+  bench.shadow("east-2", start, length)
+  bench.run_to(6400)
+  expect bench.gone.has("a overdue") and bench.entered == 2
+}
+
+test "a bag is overdue by travel, and never by time" {
+  var bench = bench_with_bag()
+  bench.run_to(5650)
+  bench.time += 1_000_000_000
+  bench.run_to(5650)
+  expect bench.gone.is_empty()
+  bench.run_to(5651)
+  expect bench.gone == ["a overdue"]
+}
+
+test "a beam that stays blocked hides a bag, but not forever" {
+  var bench = bench_with_bag()
+  bench.run_to(5100)
+  bench.belt.block(bench.plan.beams[1])
+  bench.run_to(5650 + max_hidden_mm)
+  expect bench.gone.is_empty()
+  bench.run_to(5651 + max_hidden_mm)
+  expect bench.gone == ["a overdue"]
+}
+
+test "a flicker is no bag, and a tag that's read twice in one shadow is one" {
+  var bench = Bench()
+  bench.shadow("east-1", 100, 99)
+  bench.shadow("east-1", 300, 700, ["a", "a"])
+  bench.shadow("east-1", 1500, 700)
+  expect bench.seen() == ["a east-1", "? east-1"]
+}
+
+test "the bag after one that vanished keeps its own name" {
+  var bench = bench_with_bag()
+  bench.shadow("east-1", 1200, 700, ["b"])
+  bench.shadow("east-2", 6200, 700)
+  expect bench.gone == ["a overdue"] and bench.seen() == ["b east-2"]
+}
