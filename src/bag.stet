@@ -52,6 +52,10 @@ pub fn Estimate.closes(self, position: Int) -> Int {
   @latest + position + position_tolerance_mm + max(position - @fixed_at, 0) * max_slip_percent / 100
 }
 
+// The belt that a bag has just come from, and may really still be on. The rest is in that belt's
+// travel: how far it has been allowed for, when the bag should cross, and when it must have.
+pub data Feeder { belt: Text, seen: Int, due: Int, clears_at: Int }
+
 pub data Bag {
   id: Int,
   tag: Text?,
@@ -60,6 +64,7 @@ pub data Bag {
   last_beam: Text,
   passed: Int,  // The position of the last beam, diverter or join that it went by.
   estimate: Estimate,
+  feeder: Feeder? = none,
 }
 
 // Whether all of the bag could have passed a beam at `position` during this shadow.

@@ -1,21 +1,31 @@
 // One belt and the bags on it, and what its controller's reports do to them.
 import server/store
 import ./bag { Bag, Estimate, Length, max_length_mm, min_length_mm, Shadow, unknown_length }
+import ./crossing { Crossing }
+import ./diverter { Diverter }
 import ./layout { BeamPlan, BeltPlan, Join }
 import ./odometer { Odometer, Time }
 
 // A blocked beam may be hiding a bag that's late. It's given up once the belt has run on this far.
 const max_hidden_mm = 30_000
 
+// Far more than fit on a belt. Only a faulty or silent controller leads to this many.
+const max_bags = 500
+
 pub type Belt {
   pub readonly odometer: Odometer = Odometer(),
   pub readonly bags: List<Bag> = [],
+  pub readonly arriving: List<Crossing> = [],  // These wait for a count from after they crossed.
+  diverters: Map<Text, Diverter> = Map(),
   blocked_since: Map<Text, Int> = Map(),  // The travel at which each blocked beam was blocked.
 }
 
 pub Belt is store.Row
 
-pub type Fate = overdue(beam: Text) | delivered | crossed(Join)
+// A bag is `unaligned` if it crossed at a time for which one of the two belts has no counts.
+pub type Loss = overdue | unaligned | no_room
+
+pub type Fate = lost(loss: Loss, place: Text) | delivered | crossed(belt: Text, Crossing)
 
 // A bag that's no longer on this belt.
 pub data Departure { bag: Bag, fate: Fate }
@@ -24,11 +34,13 @@ pub fn Belt.new() -> Belt { Belt {} }
 
 pub fn Belt.travel(self) -> Int { @odometer.travel() }
 
+pub fn Belt.bag_count(self) -> Int { @bags.size + @arriving.size }
+
 // ## Movement
 
 pub fn Belt.advance(edit self, plan: BeltPlan, count: u32, time: Time) -> List<Departure> {
   // No bag disappears without a word.
-  claim @bags.size + result.size == (old @bags).size
+  claim @bag_count() + result.size == (old self).bag_count()
 
   // A stopped belt keeps all its bags just as they were, however much time passes.
   claim if @travel() == (old self).travel() { result.is_empty() and @bags == old @bags }
@@ -36,30 +48,108 @@ pub fn Belt.advance(edit self, plan: BeltPlan, count: u32, time: Time) -> List<D
   if @odometer.record(count, plan.um_per_count, time) is not :moved { return [] }
   var departures = List<Departure>()
   for given in replace(edit @bags, []) {
-    if @fate(plan, given) is some(fate) {
-      departures.push(Departure { bag: given, fate })
+    var bag = given
+    fate = if plan.waypoint_after(bag.passed) is :beam(beam) {
+      if bag.feeder is none and @is_late(bag, beam) { Fate.lost(:overdue, beam.name) } else { none }
     } else {
-      @bags.push(given)
+      @carry(plan, edit bag)
+    }
+
+    if fate is some(found) {
+      departures.push(Departure { bag, fate: found })
+    } else {
+      @bags.push(bag)
     }
   }
 
   departures
 }
 
-// Returns none if the bag stays on this belt.
-fn Belt.fate(self, plan: BeltPlan, bag: Bag) -> Fate? {
-  if plan.waypoint_after(bag.passed) is :beam(beam) {
-    return if @is_overdue(bag, beam) { :overdue(beam.name) } else { none }
+// Takes a bag past the diverters that it has reached. Returns none if it stays on this belt.
+fn Belt.carry(self, plan: BeltPlan, edit bag: Bag) -> Fate? {
+  while plan.waypoint_after(bag.passed) is :diverter(next) {
+    mark = crossing.leaves_after(bag, next.at_mm)
+    if @travel() <= mark { return none }
+    if @diverters.get(next.name) is some(diverter) and diverter.was_diverting(mark) {
+      return @cross(plan, bag, next.at_mm, next.onto)
+    }
+
+    bag.passed = next.at_mm
   }
 
-  if @travel() <= bag.estimate.due(bag.nose_with_middle_at(plan.length_mm)) { return none }
-  if plan.onto is some(join) { :crossed(join) } else { :delivered }
+  if plan.waypoint_after(bag.passed) is not :end { return none }
+  if @travel() <= crossing.leaves_after(bag, plan.length_mm) { return none }
+  @cross(plan, bag, plan.length_mm, plan.onto else return :delivered)
 }
 
-fn Belt.is_overdue(self, bag: Bag, beam: BeamPlan) -> Bool {
+fn Belt.cross(self, plan: BeltPlan, bag: Bag, position: Int, join: Join) -> Fate {
+  begun = crossing.begin(bag, plan.name, @odometer, position, join)
+    else return :lost(:unaligned, join.belt)
+  :crossed(join.belt, begun)
+}
+
+fn Belt.is_late(self, bag: Bag, beam: BeamPlan) -> Bool {
   deadline = bag.estimate.closes(beam.at_mm)
   may_be_hidden = @blocked_since.get(beam.name) is some(since) and since <= deadline
   @travel() > deadline + if may_be_hidden { max_hidden_mm } else { 0 }
+}
+
+pub fn Belt.set_diverter(edit self, name: Str, is_diverting: Bool) {
+  travel = @travel()
+  @diverters.get_or_insert(name, Diverter {}).set(is_diverting, travel)
+}
+
+// ## Bags from other belts
+
+pub fn Belt.receive(edit self, take arrival: Crossing) {
+  claim @bag_count() == (old self).bag_count() + 1
+
+  @arriving.push(arrival)
+}
+
+// Places each arriving bag, once it's known where this belt was as it crossed.
+pub fn Belt.land_arrivals(edit self, plan: BeltPlan) -> List<Departure> {
+  claim @bag_count() + result.size == (old self).bag_count()
+
+  var departures = List<Departure>()
+  for arrival in replace(edit @arriving, []) {
+    if not @odometer.has_reached(arrival.time) {
+      @arriving.push(arrival)
+    } else if @odometer.travel_at(arrival.time) is some(travel) {
+      @bags.push(arrival.landed(travel))
+    } else {
+      departures.push(Departure { bag: arrival.bag, fate: :lost(:unaligned, plan.name) })
+    }
+  }
+
+  departures
+}
+
+// The belts that some of this one's bags may still be on.
+pub fn Belt.feeders(self) -> Set<Text> { Set.of(@bags.filter_map(it => it.feeder?.belt)) }
+
+pub fn Belt.follow_feeder(edit self, plan: BeltPlan, name: Str, behind: Odometer) {
+  claim @bag_count() == (old self).bag_count()
+
+  for index in 0..@bags.size {
+    if @bags[index].feeder?.belt != name { continue }
+    was_missed =
+      plan.waypoint_after(@bags[index].passed) is :beam(beam) and @is_late(@bags[index], beam)
+    crossing.follow_feeder(edit @bags[index], behind, @odometer, was_missed)
+  }
+}
+
+// Gives up the newest bags, if there are too many.
+pub fn Belt.shed_excess(edit self, plan: BeltPlan) -> List<Departure> {
+  claim @bag_count() + result.size == (old self).bag_count()
+
+  var departures = List<Departure>()
+  while @bag_count() > max_bags {
+    bag = @arriving.pop()?.bag else @bags.pop() else panic("there are too many")
+    departures.push(Departure { bag, fate: :lost(:no_room, plan.name) })
+  }
+
+  departures
 }
 
 // ## Beams
@@ -71,7 +161,7 @@ pub fn Belt.block(edit self, beam: BeamPlan) {
 
 // Adds the bag whose tag was read, unless it has already been read in this shadow.
 pub fn Belt.read_tag(edit self, reader: BeamPlan, tag: Str, id: Int, time: Time) -> Bool {
-  claim @bags.size == (old @bags).size + if result { 1 } else { 0 }
+  claim @bag_count() == (old self).bag_count() + if result { 1 } else { 0 }
 
   if @bags.any(it => it.passed < reader.at_mm and it.tag == tag) { return false }
   @bags.push(Bag {
@@ -95,7 +185,7 @@ pub fn Belt.clear(edit self, beam: BeamPlan) -> Shadow? {
 
 // Gives the shadow to the bag that best explains it. Returns false if no bag does.
 pub fn Belt.match_shadow(edit self, plan: BeltPlan, beam: BeamPlan, shadow: Shadow) -> Bool {
-  claim @bags.size == (old @bags).size
+  claim @bag_count() == (old self).bag_count()
 
   fitting = List.filled_by(@bags.size, i => i).filter(i => {
     is_due_at(plan, @bags[i], beam)
@@ -110,13 +200,14 @@ pub fn Belt.match_shadow(edit self, plan: BeltPlan, beam: BeamPlan, shadow: Shad
   if beam.reader { found.length = length_of(shadow) }
   found.last_beam = beam.name
   found.passed = beam.at_mm
+  found.feeder = none
   found.estimate = Estimate.exact(shadow.start, beam.at_mm)
   true
 }
 
 // Adds a bag without a tag, for a shadow that no bag explains.
 pub fn Belt.add_stranger(edit self, beam: BeamPlan, shadow: Shadow, id: Int, time: Time) {
-  claim @bags.size == (old @bags).size + 1
+  claim @bag_count() == (old self).bag_count() + 1
 
   length = length_of(shadow)
   @bags.push(Bag {

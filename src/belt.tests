@@ -19,7 +19,7 @@ fn Bench.run_to(edit self, travel: Int) {
   @time += 100
   for Departure { bag, fate } in @belt.advance(@plan, u32(travel), @time) {
     word = match fate {
-      :overdue(_) => "overdue"
+      :lost(:overdue, _) => "overdue"
       else => "left"
     }
 
@@ -104,4 +104,10 @@ test "the bag after one that vanished keeps its own name" {
   bench.shadow("east-1", 1200, 700, ["b"])
   bench.shadow("east-2", 6200, 700)
   expect bench.gone == ["a overdue"] and bench.seen() == ["b east-2"]
+}
+
+test "a belt that's given more bags than it could hold gives up the newest" {
+  var bench = Bench()
+  for id in 0..=max_bags { _ = bench.belt.read_tag(bench.plan.beams[0], "t{id}", id, 0) }
+  expect bench.belt.shed_excess(bench.plan).map(it => it.bag.id) == [max_bags]
 }

@@ -1,0 +1,86 @@
+// Carries a bag's estimate from one belt to the next. A bag moves with the belt under its middle,
+// and the two belts are lined up by the time at which that crossed.
+import ./bag { Bag, Estimate, Feeder, position_tolerance_mm }
+import ./layout { Join }
+import ./odometer { Odometer, Time }
+
+// A bag on its way to another belt. Its estimate supposes that belt's travel to be 0 at `time`.
+pub data Crossing { bag: Bag, time: Time }
+
+// A bag is handed on a little before it's expected to cross, in case its belt stops just then.
+fn lead(bag: Bag) -> Int { min(position_tolerance_mm, bag.length.mm / 2) }
+
+// The travel after which a bag is taken to be leaving its belt at `position`.
+pub fn leaves_after(bag: Bag, position: Int) -> Int {
+  bag.estimate.due(bag.nose_with_middle_at(position)) - lead(bag)
+}
+
+// Returns none if the bag crossed too long ago for the odometer to say when.
+pub fn begin(bag: Bag, belt: Str, odometer: Odometer, position: Int, join: Join) -> Crossing? {
+  mark = leaves_after(bag, position)
+  time = try odometer.time_leaving(mark)
+  old_nose = bag.nose_with_middle_at(position)
+  due = bag.estimate.due(old_nose)
+  clears_at = bag.estimate.closes(old_nose)
+
+  nose = bag.nose_with_middle_at(join.at_mm)
+  offset = lead(bag) - nose
+  earliest = offset - (bag.estimate.offset - bag.estimate.earliest)
+  Crossing {
+    bag: Bag {
+      ..bag,
+      passed: join.at_mm,
+      estimate: Estimate { offset, earliest, latest: offset, fixed_at: nose },
+      feeder: Feeder { belt, seen: mark, due, clears_at },
+    },
+    time,
+  }
+}
+
+// `travel` is the new belt's, at the time of the crossing.
+pub fn Crossing.landed(self, travel: Int) -> Bag {
+  given = @bag.estimate
+  Bag {
+    ..@bag,
+    estimate: Estimate {
+      ..given,
+      offset: given.offset + travel,
+      earliest: given.earliest + travel,
+      latest: given.latest + travel,
+    },
+  }
+}
+
+// Widens a bag's estimate to cover a crossing at any moment that its feeder has since been moving.
+// If `was_missed`, the bag didn't come when it should have, so it must have waited on the feeder.
+pub fn follow_feeder(edit bag: Bag, behind: Odometer, ahead: Odometer, was_missed: Bool) {
+  feeder = bag.feeder else return
+  if behind.travel() <= feeder.seen { return }
+  reached = min(behind.travel() - 1, feeder.clears_at)
+  if behind.time_leaving(reached) is some(time) and not ahead.has_reached(time) { return }
+
+  nose = bag.estimate.fixed_at
+  edit estimate = bag.estimate
+  if was_missed and in_step(behind, feeder.seen, ahead) is some(travel) {
+    estimate.earliest = travel - nose
+    estimate.offset = travel - nose
+  }
+
+  if feeder.seen <= feeder.due <= reached and in_step(behind, feeder.due, ahead) is some(travel) {
+    estimate.offset = travel - nose
+  }
+
+  estimate.earliest = min(estimate.earliest, estimate.offset)
+  estimate.latest =
+    max(estimate.latest, (in_step(behind, reached, ahead) else ahead.travel()) - nose)
+  bag.feeder = if reached == feeder.clears_at {
+    none
+  } else {
+    Feeder { ..feeder, seen: reached + 1 }
+  }
+}
+
+// The travel of the belt ahead, as the belt behind moved on from `travel`.
+fn in_step(behind: Odometer, travel: Int, ahead: Odometer) -> Int? {
+  ahead.travel_at(try behind.time_leaving(travel))
+}

@@ -1,0 +1,28 @@
+// A diverter's position. A bag's place can be corrected after it has gone by, so the last few
+// changes are remembered.
+const max_flips = 16
+
+// `flips` has the belt's travel at each change.
+pub data Diverter { is_diverting: Bool = false, flips: List<Int> = [] }
+
+pub fn Diverter.set(edit self, is_diverting: Bool, travel: Int) {
+  if is_diverting == @is_diverting { return }
+  @is_diverting = is_diverting
+  @flips.push(travel)
+  if @flips.size > max_flips { _ = @flips.remove(0) }
+}
+
+// Whether it was diverting as the belt moved on from this travel.
+pub fn Diverter.was_diverting(self, travel: Int) -> Bool {
+  @is_diverting == (@flips.count(flip => flip > travel) % 2 == 0)
+}
+
+test "it knows how it stood a little while ago" {
+  var diverter = Diverter {}
+  for (is_diverting, travel) in [(true, 100), (true, 150), (false, 200), (true, 300)] {
+    diverter.set(is_diverting, travel)
+  }
+
+  expect [99, 100, 199, 200, 300].map(it => diverter.was_diverting(it))
+    == [false, true, true, false, true]
+}
