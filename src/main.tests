@@ -44,6 +44,25 @@ test "reports are applied once and in order, and acknowledged up to the first ga
   })
 }
 
+test "staff see where a bag is expected, and where it was lost" {
+  with_server(() => {
+    _ = send("plc-1", east(1, 0, "blocked east-1\ntag east-1 0125"))
+    _ = send("plc-1", east(2, 700, "clear east-1"))
+    expect ask("belt east")
+      == "ok 1\n#1/0125 in_transit belt=east length_mm=700 last_beam=east-1"
+        + " nose_mm=1700 next=east-2 due_in_mm=4300\n"
+    expect ask("bag 0125") == ask("belt east")
+    expect ask("counts") == "ok 1\nentered=1 in_transit=1 delivered=0 lost=0\n"
+
+    _ = send("plc-1", east(3, 6000))
+    expect ask("bag 0125")
+      == "ok 1\n#1/0125 lost why=overdue place=east-2 last_beam=east-1"
+        + " entered=1970-01-01T00:00:01.000Z at=1970-01-01T00:00:03.000Z\n"
+    expect ask("counts") == "ok 1\nentered=1 in_transit=0 delivered=0 lost=1\n"
+    expect ask("bag 9") == "ok 0\n" and ask("belt north") == "error no such belt\n"
+  })
+}
+
 test "a bad report is refused whole, and anything else gets no reply" {
   with_server(() => {
     expect send("plc-1", east(1, 0, "blocked main-1")) == "error no_such_beam line 3"
@@ -70,7 +89,7 @@ test "a report that can't be saved isn't acknowledged until it has been sent aga
 
 test "staff can list the belts, and a line that isn't a command closes the connection" {
   with_server(() => {
-    expect ask("belts").starts_with("ok 4\neast travel_mm=0\n")
+    expect ask("belts").starts_with("ok 4\neast travel_mm=0 bags=0\n")
 
     reply = write_bytes("stranger", "hello\nbelts\n", 1s)
     expect reply.bytes() == "error unknown command\n"

@@ -1,25 +1,101 @@
 // The questions that staff can ask, and the rows that answer them.
-import ./layout { Layout }
-import ./state { State }
+import ./bag { Bag }
+import ./belt { Belt }
+import ./layout { BeltPlan, Layout }
+import ./odometer { Time }
+import ./state { Journey, State }
 
-pub type Query = belts | controllers
+// The most rows of history in one answer.
+const page_size = 100
+
+pub type Query = counts | belts | belt(name: Text) | bag(tag: Text) | controllers
+
+pub data NoSuchBelt {}
 
 pub fn parse(line: [u8]) -> Query? {
   match (try line.utf8()).words().list() {
+    ["counts"] => :counts
     ["belts"] => :belts
+    ["belt", name] => :belt(name)
+    ["bag", tag] => :bag(tag)
     ["controllers"] => :controllers
     else => none
   }
 }
 
-pub fn answer(state: State, layout: Layout, query: Query) -> List<Text> {
+pub fn answer(state: State, plant: Layout, query: Query) -> List<Text> fails NoSuchBelt {
   match query {
-    :belts => layout.belts.map((name, _) => "{name} travel_mm={state.belt(name).travel()}")
-    :controllers => layout.controllers.map(name => controller_row(state, name))
+    :counts => [counts_row(state)]
+    :belts => plant.belts.map((name, _) => belt_row(name, state.belt(name)))
+    :belt(name) => {
+      plan = plant.belts.get(name) else fail NoSuchBelt {}
+      transit_rows(plan, state.belt(name), _ => true)
+    }
+    :bag(tag) => bag_rows(state, plant, tag)
+    :controllers => plant.controllers.map(name => controller_row(state, name))
   }
+}
+
+// The bags in transit are counted where they are, and not worked out from the other numbers.
+fn counts_row(state: State) -> Text {
+  var in_transit = 0
+  for row in state.belts.all() { in_transit += row.value().bag_count() }
+
+  totals = state.totals
+  "entered={totals.entered} in_transit={in_transit} delivered={totals.delivered} lost={totals.lost}"
+}
+
+fn belt_row(name: Str, belt: Belt) -> Text {
+  "{name} travel_mm={belt.travel()} bags={belt.bag_count()}"
+}
+
+fn bag_rows(state: State, plant: Layout, tag: Str) -> List<Text> {
+  var rows = List<Text>()
+  for row in state.belts.all() {
+    rows.append(transit_rows(plant.plan(row.key()), row.value(), it => it.tag == tag))
+  }
+
+  finished = state.journeys_of(tag, page_size).map(((id, journey)) => journey_row(id, journey))
+  copy (rows + finished).first_items(page_size)
+}
+
+// The bag that's furthest along comes first.
+fn transit_rows(plan: BeltPlan, belt: Belt, is_wanted: fn(Bag) -> Bool) -> List<Text> {
+  riding = belt.bags.filter(is_wanted).sorted_by(it => it.estimate.offset).map(it => {
+    position = belt.travel() - it.estimate.offset
+    next = match plan.waypoint_after(it.passed) {
+      :beam(beam) => " next={beam.name} due_in_mm={beam.at_mm - position}"
+      :diverter(diverter) => " next={diverter.name}"
+      :end => " next=end"
+    }
+
+    "{transit_row(plan, it)} nose_mm={position}{next}"
+  })
+
+  arriving = belt.arriving.filter(it => is_wanted(it.bag))
+  riding + arriving.map(it => "{transit_row(plan, it.bag)} arriving")
+}
+
+fn transit_row(plan: BeltPlan, bag: Bag) -> Text {
+  length = if bag.length.is_measured { "{bag.length.mm}" } else { "?" }
+  "{label(bag.id, bag.tag)} in_transit belt={plan.name} length_mm={length} last_beam={bag.last_beam}"
+}
+
+fn journey_row(id: Int, journey: Journey) -> Text {
+  outcome = match journey.outcome {
+    :delivered => "delivered"
+    :lost(loss) => "lost why={loss.name}"
+  }
+
+  "{label(id, journey.tag)} {outcome} place={journey.place} last_beam={journey.last_beam}"
+    + " entered={date(journey.entered)} at={date(journey.finished)}"
 }
 
 fn controller_row(state: State, name: Str) -> Text {
   last = state.controllers.get(name) else return "{name} never_heard"
-  "{name} run={last.run} report={last.number} at={Moment.from_ms(last.time)}"
+  "{name} run={last.run} report={last.number} at={date(last.time)}"
 }
+
+fn label(id: Int, tag: Text?) -> Text { "#{id}/{tag else "?"}" }
+
+fn date(time: Time) -> Moment { Moment.from_ms(time) }

@@ -21,7 +21,11 @@ pub fn handle_connection(edit connection: listener.Connection, layout: Layout) {
 
     // A bad line closes the connection, since the client may be speaking some other protocol.
     query = queries.parse(line) else return connection.send("error unknown command\n")
-    rows = queries.answer(database.state(), layout, query)
+    rows = queries.answer(database.state(), layout, query) catch _ {
+      connection.send("error no such belt\n")
+      continue
+    }
+
     connection.send("ok {rows.size}\n{rows.map(row => "{row}\n").join("")}")
   }
 }

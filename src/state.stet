@@ -1,12 +1,43 @@
 // The stored data, and the rules that every change to it has to follow.
 import server/saved_state
 import server/store
-import ./belt { Belt }
+import ./bag { Bag }
+import ./belt { Belt, Loss }
 import ./inbox { Progress }
+import ./odometer { Time }
+
+// Older journeys are forgotten, but stay in the totals.
+const max_journeys = 200_000
+
+pub data Totals { entered: Int = 0, delivered: Int = 0, lost: Int = 0 }
+
+fn Totals.unfinished(self) -> Int { @entered - @delivered - @lost }
+
+pub type Outcome = delivered | lost(Loss)
+
+// A bag that's no longer in transit. `place` is its exit, or where it was missed.
+pub data Journey {
+  tag: Text?,
+  entered: Time,
+  finished: Time,
+  outcome: Outcome,
+  place: Text,
+  last_beam: Text,
+}
+
+data JourneyIndexes { tag: store.Index<Text> }
+
+JourneyIndexes is store.Indexes<Int, Journey> {
+  fn add_keys(edit self, _id: Int, journey: Journey) {
+    if journey.tag is some(tag) { @tag.add(tag) }
+  }
+}
 
 pub type State {
   pub controllers: store.Table<Text, Progress> = store.Table(),
   pub belts: store.Table<Text, Belt> = store.Table(),
+  pub readonly totals: Totals = Totals {},
+  journeys: store.Table<Int, Journey, store.InMemory, JourneyIndexes> = store.Table(),
 }
 
 pub State is store.Tables
@@ -22,8 +53,14 @@ pub State is saved_state.Stored {
     })
 
     tx.guard_rule("a controller's reports are never taken back", only_goes_on)
+
+    more_on_belts = after.belts.total_change(before.belts, belt => belt.bag_count())
+    more_unfinished = i128(after.totals.unfinished()) - i128(before.totals.unfinished())
+    tx.guard_rule("every bag is in transit, delivered or lost", more_on_belts == more_unfinished)
   }
 }
+
+// ## Belts
 
 // A belt has no row until something happens on it.
 pub fn State.belt(self, name: Str) -> Belt { @belts.get(name) else Belt() }
@@ -32,4 +69,36 @@ pub fn State.belt_to_edit(edit self, name: Str) -> edit Belt {
   if not @belts.has(name) { @belts.insert(name, Belt()) }
   edit belt = @belts.get_to_edit(name) else panic("it has just been added")
   belt
+}
+
+// ## Journeys
+
+// Bags are numbered as they enter. Call `count_entry` once this number has been given to one.
+pub fn State.next_bag_id(self) -> Int { @totals.entered + 1 }
+
+pub fn State.count_entry(edit self) { @totals.entered += 1 }
+
+pub fn State.finish(edit self, bag: Bag, outcome: Outcome, place: Str, time: Time) {
+  match outcome {
+    :delivered => @totals.delivered += 1
+    :lost(_) => @totals.lost += 1
+  }
+
+  @journeys.insert(bag.id, Journey {
+    tag: bag.tag,
+    entered: bag.entered,
+    finished: time,
+    outcome,
+    place,
+    last_beam: bag.last_beam,
+  })
+
+  if @journeys.size() > max_journeys {
+    for id in @journeys.all().limit(1).keys() { @journeys.remove(id) }
+  }
+}
+
+// The latest come first.
+pub fn State.journeys_of(self, tag: Str, limit: Int) -> List<(Int, Journey)> {
+  @journeys.all_with_key(it => it.tag, tag).reversed().limit(limit).to_list()
 }

@@ -1,17 +1,94 @@
 // Applies a report to the state. Nothing here waits or reads a clock.
+import ./belt { Departure }
 import ./inbox { Progress }
-import ./layout { Layout }
-import ./report { Report }
+import ./layout { BeamPlan, BeltPlan, Layout }
+import ./odometer { Time }
+import ./report { Change, Report }
 import ./state { State }
 
 // Does nothing unless this is the controller's next report. It may not be, after a save that seemed
 // to fail but didn't.
 pub fn apply(edit state: State, plant: Layout, report: Report) {
   if not inbox.is_next(report, state.controllers.get(report.controller)) { return }
-  progress = Progress { run: report.run, number: report.number, time: report.time }
-  state.controllers.put(report.controller, progress)
+  time = report.time
+  state.controllers.put(report.controller, Progress {
+    run: report.run,
+    number: report.number,
+    time,
+  })
+
+  // Every belt moves first, since a beam may be reporting a bag that has just crossed to its belt.
+  for part in report.belts {
+    departures = state.belt_to_edit(part.belt).advance(plant.plan(part.belt), part.count, time)
+    send_on(edit state, plant, part.belt, departures, time)
+  }
 
   for part in report.belts {
-    _ = state.belt_to_edit(part.belt).advance(plant.plan(part.belt), part.count, report.time)
+    plan = plant.plan(part.belt)
+    send_on(edit state, plant, part.belt, state.belt_to_edit(part.belt).land_arrivals(plan), time)
+    follow_feeders(edit state, plan)
+    for change in part.changes { apply_change(edit state, plan, change, time) }
+
+    send_on(edit state, plant, part.belt, state.belt_to_edit(part.belt).shed_excess(plan), time)
   }
+}
+
+// Passes each bag that has left the belt `from` to its next belt, or else ends its journey.
+fn send_on(
+  edit state: State,
+  plant: Layout,
+  from: Str,
+  take departures: List<Departure>,
+  time: Time,
+) {
+  for Departure { bag, fate } in take departures {
+    match take fate {
+      :delivered => state.finish(bag, :delivered, from, time)
+      :lost(loss, place) => state.finish(bag, :lost(loss), place, time)
+      :crossed(name, arrival) => {
+        edit next = state.belt_to_edit(name)
+        next.receive(arrival)
+        for excess in next.shed_excess(plant.plan(name)) {
+          state.finish(excess.bag, :lost(:no_room), name, time)
+        }
+      }
+    }
+  }
+}
+
+fn follow_feeders(edit state: State, plan: BeltPlan) {
+  for name in state.belt_to_edit(plan.name).feeders() {
+    behind = state.belts.read(name, feeder => feeder.odometer) else panic("a bag came from it")
+    state.belt_to_edit(plan.name).follow_feeder(plan, name, behind)
+  }
+}
+
+fn apply_change(edit state: State, plan: BeltPlan, change: Change, time: Time) {
+  match change {
+    :divert(name) => state.belt_to_edit(plan.name).set_diverter(name, true)
+    :straight(name) => state.belt_to_edit(plan.name).set_diverter(name, false)
+    :blocked(name) => state.belt_to_edit(plan.name).block(beam_of(plan, name))
+    :clear(name) => end_shadow(edit state, plan, beam_of(plan, name), time)
+    :tag(name, tag) => {
+      id = state.next_bag_id()
+      if state.belt_to_edit(plan.name).read_tag(beam_of(plan, name), tag, id, time) {
+        state.count_entry()
+      }
+    }
+  }
+}
+
+fn end_shadow(edit state: State, plan: BeltPlan, beam: BeamPlan, time: Time) {
+  shadow = state.belt_to_edit(plan.name).clear(beam) else return
+  if state.belt_to_edit(plan.name).match_shadow(plan, beam, shadow) { return }
+
+  id = state.next_bag_id()
+  state.belt_to_edit(plan.name).add_stranger(beam, shadow, id, time)
+  state.count_entry()
+}
+
+fn beam_of(plan: BeltPlan, name: Str) -> read BeamPlan {
+  from plan
+
+  plan.beam(name) else panic("the parser checked the beam")
 }
