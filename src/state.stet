@@ -60,6 +60,8 @@ pub State is saved_state.Stored {
   }
 }
 
+pub fn State.new() -> State { State {} }
+
 // ## Belts
 
 // A belt has no row until something happens on it.

@@ -1,0 +1,157 @@
+// The demo's conveyors as physical things, with controllers that report on them. It shares nothing
+// with the tracking but the layout, and knows the truth that the tracking has to work out.
+import ./helpers { demo_layout }
+import ./layout { BeltPlan, Layout }
+import ./queries
+import ./report { BeltReport, Change, Report }
+import ./state { State }
+import ./tracking
+
+const tick_ms = 10
+const report_interval_ms = 100
+
+// A speed of 10 is 1 m/s.
+pub data Drive { speed: Int = 10, slip_percent: Int = 0, count: Int = 0 }
+
+pub data Suitcase {
+  tag: Text,
+  length: Int,
+  belt: Text,
+  middle_um: Int,
+  is_stuck: Bool = false,
+  is_read: Bool = false,
+}
+
+fn Suitcase.covers(self, belt: Str, position: Int) -> Bool {
+  @belt == belt and (@middle_um - position * 1000).abs() * 2 < @length * 1000
+}
+
+pub data Airport {
+  plant: Layout,
+  drives: Map<Text, Drive>,
+  state: State = State.new(),
+  time: Int = 0,
+  suitcases: List<Suitcase> = [],
+  exits: Map<Text, Text> = Map(),  // Where each suitcase really came out.
+  diverting: Set<Text> = Set(),
+  reported: Set<Text> = Set(),  // The beams and diverters last reported as blocked or diverting.
+  numbers: Map<Text, Int> = Map(),
+}
+
+pub fn Airport.new() -> Airport {
+  plant = demo_layout()
+  var airport = Airport { plant, drives: Map.of(plant.belts.keys(), name => (name, Drive {})) }
+  airport.report()
+  airport
+}
+
+// Puts a suitcase on a belt, with its nose at `nose`.
+pub fn Airport.put(edit self, tag: Str, length: Int, belt: Str = "east", nose: Int = 900) {
+  @suitcases.push(Suitcase { tag, length, belt, middle_um: nose * 1000 - length * 500 })
+}
+
+pub fn Airport.drive(edit self, belt: Str) -> edit Drive {
+  from self
+
+  edit drive = @drives.get(belt) else panic("no such belt")
+  drive
+}
+
+pub fn Airport.suitcase(edit self, tag: Str) -> edit Suitcase {
+  from self
+
+  edit found = @suitcases.first_where(it => it.tag == tag) else panic("no such suitcase")
+  found
+}
+
+// Moves a suitcase along its belt, where no count shows it.
+pub fn Airport.shove(edit self, tag: Str, mm: Int) { @suitcase(tag).middle_um += mm * 1000 }
+
+pub fn Airport.remove(edit self, tag: Str) { @suitcases.retain(it => it.tag != tag) }
+
+pub fn Airport.run(edit self, duration: Duration) {
+  for _ in 0..duration.ms() / tick_ms {
+    @time += tick_ms
+    for _, edit drive in @drives { drive.count += drive.speed }
+    for suitcase in replace(edit @suitcases, []) { @move(suitcase) }
+    @report()
+  }
+}
+
+fn Airport.move(edit self, take given: Suitcase) {
+  drive = @drives.get(given.belt) else panic("no such belt")
+  step_um = if given.is_stuck { 0 } else { drive.speed * 100_000 / (100 + drive.slip_percent) }
+  middle_um = given.middle_um + step_um
+  plan = @plant.plan(given.belt)
+
+  pusher = plan.diverters.first_where(it => {
+    @diverting.has(it.name) and given.middle_um < it.at_mm * 1000 <= middle_um
+  })
+
+  if pusher is none and middle_um < plan.length_mm * 1000 {
+    @suitcases.push(Suitcase { ..given, middle_um })
+  } else if (pusher?.onto else plan.onto) is some(join) {
+    @suitcases.push(Suitcase { ..given, belt: join.belt, middle_um: join.at_mm * 1000 })
+  } else {
+    @exits[given.tag] = given.belt
+  }
+}
+
+fn Airport.report(edit self) {
+  for controller in @plant.controllers.keys() {
+    var belts = List<BeltReport>()
+    for name, plan in @plant.belts {
+      if plan.controller != controller { continue }
+      changes = sense(plan, @diverting, edit @suitcases, edit @reported)
+      drive = @drives.get(name) else panic("no such belt")
+      belts.push(BeltReport { belt: name, count: u32(drive.count), changes })
+    }
+
+    if @time % report_interval_ms != 0 and belts.all(it => it.changes.is_empty()) { continue }
+    @numbers.increment(controller)
+    number = @numbers.get(controller) else panic("it has just been counted")
+    tracking.apply(edit @state, @plant, Report { controller, run: 1, number, time: @time, belts })
+  }
+}
+
+fn sense(
+  plan: BeltPlan,
+  diverting: Set<Text>,
+  edit suitcases: List<Suitcase>,
+  edit reported: Set<Text>,
+) -> List<Change> {
+  var changes = List<Change>()
+  for beam in plan.beams {
+    is_blocked = suitcases.any(it => it.covers(plan.name, beam.at_mm))
+    if is_blocked and reported.add(beam.name) { changes.push(:blocked(beam.name)) }
+    if not is_blocked and reported.swap_remove(beam.name) { changes.push(:clear(beam.name)) }
+    if not beam.reader { continue }
+    for edit suitcase in suitcases {
+      if suitcase.is_read or not suitcase.covers(plan.name, beam.at_mm) { continue }
+      suitcase.is_read = true
+      changes.push(:tag(beam.name, suitcase.tag))
+    }
+  }
+
+  for it in plan.diverters {
+    if diverting.has(it.name) {
+      if reported.add(it.name) { changes.push(:divert(it.name)) }
+    } else if reported.swap_remove(it.name) {
+      changes.push(:straight(it.name))
+    }
+  }
+
+  changes
+}
+
+// The rows that staff would get.
+pub fn Airport.ask(self, question: Str) -> List<Text> {
+  query = queries.parse(question) else panic("no such command")
+  queries.answer(@state, @plant, query) catch _ { panic("no such belt") }
+}
+
+// The words of a bag's row that follow its name, as in "delivered place=main".
+pub fn Airport.status(self, tag: Str, words: Int = 2) -> Text {
+  [row] = @ask("bag {tag}")[..] else panic("the tag was read once")
+  row.words().list()[1..].first_items(words).join(" ")
+}
