@@ -1,5 +1,6 @@
 // A bag, and where it's expected. Its place is kept as an offset: the belt's travel less the
 // position of the bag's nose. That stays the same as the belt carries it, and makes no use of time.
+import ./layout { BeamPlan }
 import ./odometer { Time }
 
 // How far from its predicted place a bag can be, and how much its measured length can vary.
@@ -8,6 +9,12 @@ const length_tolerance_mm = 60
 
 // A slipping belt counts more than it carries, which makes bags later and their shadows longer.
 const max_slip_percent = 8
+
+// A bag that's later than slip allows may have been held up. For this much further, it can still be
+// matched to a shadow that no punctual bag explains.
+pub const grace_mm = 2_000
+
+const max_rivals = 8
 
 // A shorter shadow is a strap or a flicker, and a longer one is a jam.
 pub const min_length_mm = 100
@@ -56,6 +63,12 @@ pub fn Estimate.closes(self, position: Int) -> Int {
 // travel: how far it has been allowed for, when the bag should cross, and when it must have.
 pub data Feeder { belt: Text, seen: Int, due: Int, clears_at: Int }
 
+// Another bag that this one may be. It has no id if it isn't a bag that's being followed.
+pub data Rival { id: Int?, length: Length }
+
+// No shadow can rule this one out.
+pub const unknown_rival = Rival { id: none, length: unknown_length }
+
 pub data Bag {
   id: Int,
   tag: Text?,
@@ -65,13 +78,71 @@ pub data Bag {
   passed: Int,  // The position of the last beam, diverter or join that it went by.
   estimate: Estimate,
   feeder: Feeder? = none,
+  rivals: List<Rival> = [],
+  cover: Shadow? = none,  // Another bag's shadow at the next beam, which may have hidden this one.
 }
 
+// ## Position
+
 // Whether all of the bag could have passed a beam at `position` during this shadow.
-pub fn Bag.may_be_in(self, shadow: Shadow, position: Int) -> Bool {
+pub fn Bag.may_be_in(self, shadow: Shadow, position: Int, grace: Int) -> Bool {
   nose = max(@estimate.opens(position), shadow.start)
-  nose <= @estimate.closes(position) and nose + @length.shortest() <= shadow.end
+  nose <= @estimate.closes(position) + grace and nose + @length.shortest() <= shadow.end
+}
+
+pub fn Bag.is_expected_in(self, shadow: Shadow, position: Int) -> Bool {
+  shadow.start <= @middle_due(position) <= shadow.end
 }
 
 // Returns the position that the nose has when the bag's middle is at `position`.
 pub fn Bag.nose_with_middle_at(self, position: Int) -> Int { position + @length.mm / 2 }
+
+pub fn Bag.middle_due(self, position: Int) -> Int { @estimate.due(@nose_with_middle_at(position)) }
+
+pub fn Bag.pass(edit self, beam: BeamPlan, estimate: Estimate) {
+  @last_beam = beam.name
+  @passed = beam.at_mm
+  @estimate = estimate
+  @feeder = none
+  @cover = none
+}
+
+// Passes a beam somewhere in a shadow, and probably with its nose there at the travel `nose`.
+pub fn Bag.pass_within(edit self, beam: BeamPlan, shadow: Shadow, nose: Int) {
+  last = max(shadow.end - @length.mm, shadow.start)
+  @pass(beam, Estimate {
+    offset: nose.clamp(shadow.start, last) - beam.at_mm,
+    earliest: shadow.start - beam.at_mm,
+    latest: last - beam.at_mm,
+    fixed_at: beam.at_mm,
+  })
+}
+
+// ## Identity
+
+pub fn Bag.is_uncertain(self) -> Bool { not @rivals.is_empty() }
+
+// Records that this bag may be any of these. One with too many rivals to keep stays uncertain.
+pub fn Bag.doubt(edit self, rivals: [Rival]) {
+  claim if (old self).is_uncertain() or rivals.any(it => it.id != @id) { @is_uncertain() }
+
+  for rival in rivals {
+    if rival.id == @id or @rivals.has(rival) { continue }
+    if @rivals.size >= max_rivals {
+      @rivals = [unknown_rival]
+      return
+    }
+
+    @rivals.push(rival)
+  }
+}
+
+// Call this for a shadow that can only have held one bag, and fits this one. It drops the rivals
+// that couldn't have cast it, and returns their ids.
+pub fn Bag.rule_out_rivals(edit self, shadow: Shadow) -> List<Int> {
+  claim every rival in old @rivals { @rivals.has(rival) == rival.length.fits(shadow.length()) }
+
+  ids = @rivals.filter(it => not it.length.fits(shadow.length())).filter_map(it => it.id)
+  @rivals.retain(it => it.length.fits(shadow.length()))
+  ids
+}

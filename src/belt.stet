@@ -1,10 +1,11 @@
 // One belt and the bags on it, and what its controller's reports do to them.
 import server/store
-import ./bag { Bag, Estimate, Length, max_length_mm, min_length_mm, Shadow, unknown_length }
+import ./bag { Bag, Estimate, grace_mm, min_length_mm, Shadow, unknown_length }
 import ./crossing { Crossing }
 import ./diverter { Diverter }
 import ./layout { BeamPlan, BeltPlan, Join }
 import ./odometer { Odometer, Time }
+import ./shadows
 
 // A blocked beam may be hiding a bag that's late. It's given up once the belt has run on this far.
 const max_hidden_mm = 30_000
@@ -49,12 +50,7 @@ pub fn Belt.advance(edit self, plan: BeltPlan, count: u32, time: Time) -> List<D
   var departures = List<Departure>()
   for given in replace(edit @bags, []) {
     var bag = given
-    fate = if plan.waypoint_after(bag.passed) is :beam(beam) {
-      if bag.feeder is none and @is_late(bag, beam) { Fate.lost(:overdue, beam.name) } else { none }
-    } else {
-      @carry(plan, edit bag)
-    }
-
+    fate = @check_in(plan, edit bag) else @carry(plan, edit bag)
     if fate is some(found) {
       departures.push(Departure { bag, fate: found })
     } else {
@@ -63,6 +59,18 @@ pub fn Belt.advance(edit self, plan: BeltPlan, count: u32, time: Time) -> List<D
   }
 
   departures
+}
+
+// Looks for a bag that hasn't come to its next beam. Returns none unless it's lost.
+fn Belt.check_in(self, plan: BeltPlan, edit bag: Bag) -> Fate? {
+  :beam(beam) = plan.waypoint_after(bag.passed) else return none
+  if bag.feeder is not none or not @is_late(bag, beam, 0) { return none }
+  if bag.cover is some(shadow) {
+    bag.pass_within(beam, shadow, bag.estimate.due(beam.at_mm))
+    return none
+  }
+
+  if @is_late(bag, beam, grace_mm) { :lost(:overdue, beam.name) } else { none }
 }
 
 // Takes a bag past the diverters that it has reached. Returns none if it stays on this belt.
@@ -88,8 +96,8 @@ fn Belt.cross(self, plan: BeltPlan, bag: Bag, position: Int, join: Join) -> Fate
   :crossed(join.belt, begun)
 }
 
-fn Belt.is_late(self, bag: Bag, beam: BeamPlan) -> Bool {
-  deadline = bag.estimate.closes(beam.at_mm)
+fn Belt.is_late(self, bag: Bag, beam: BeamPlan, grace: Int) -> Bool {
+  deadline = bag.estimate.closes(beam.at_mm) + grace
   may_be_hidden = @blocked_since.get(beam.name) is some(since) and since <= deadline
   @travel() > deadline + if may_be_hidden { max_hidden_mm } else { 0 }
 }
@@ -134,7 +142,7 @@ pub fn Belt.follow_feeder(edit self, plan: BeltPlan, name: Str, behind: Odometer
   for index in 0..@bags.size {
     if @bags[index].feeder?.belt != name { continue }
     was_missed =
-      plan.waypoint_after(@bags[index].passed) is :beam(beam) and @is_late(@bags[index], beam)
+      plan.waypoint_after(@bags[index].passed) is :beam(beam) and @is_late(@bags[index], beam, 0)
     crossing.follow_feeder(edit @bags[index], behind, @odometer, was_missed)
   }
 }
@@ -183,25 +191,26 @@ pub fn Belt.clear(edit self, beam: BeamPlan) -> Shadow? {
   if @travel() - start < min_length_mm { none } else { Shadow { start, end: @travel() } }
 }
 
-// Gives the shadow to the bag that best explains it. Returns false if no bag does.
+// Gives the shadow to the bags that best explain it. Returns false if no bag can have been in it.
 pub fn Belt.match_shadow(edit self, plan: BeltPlan, beam: BeamPlan, shadow: Shadow) -> Bool {
   claim @bag_count() == (old self).bag_count()
 
-  fitting = List.filled_by(@bags.size, i => i).filter(i => {
-    is_due_at(plan, @bags[i], beam)
-      and @bags[i].may_be_in(shadow, beam.at_mm)
-      and @bags[i].length.fits(shadow.length())
-  })
+  punctual = @bags.filter(it => is_suspect(it, plan, beam, shadow, 0))
+  is_explained = punctual.sum(it => it.length.longest()) >= shadow.length()
+  grace = if is_explained or beam.reader { 0 } else { grace_mm }
+  var suspects = @bags.filter(it => is_suspect(it, plan, beam, shadow, grace))
+  if suspects.is_empty() { return false }
+  @bags.retain(it => not is_suspect(it, plan, beam, shadow, grace))
 
-  index =
-    fitting.min_by(i => (@bags[i].estimate.due(beam.at_mm) - shadow.start).abs()) else return false
+  // A shadow of its own is the evidence that separates a bag from those of other lengths.
+  if edit suspects[..] is [only] and only.length.fits(shadow.length()) {
+    ruled_out = only.rule_out_rivals(shadow)
+    for edit other in @bags {
+      if ruled_out.has(other.id) { other.rivals.retain(rival => rival.id != only.id) }
+    }
+  }
 
-  edit found = @bags[index]
-  if beam.reader { found.length = length_of(shadow) }
-  found.last_beam = beam.name
-  found.passed = beam.at_mm
-  found.feeder = none
-  found.estimate = Estimate.exact(shadow.start, beam.at_mm)
+  @bags.append(shadows.explain(suspects, shadow, beam))
   true
 }
 
@@ -209,7 +218,7 @@ pub fn Belt.match_shadow(edit self, plan: BeltPlan, beam: BeamPlan, shadow: Shad
 pub fn Belt.add_stranger(edit self, beam: BeamPlan, shadow: Shadow, id: Int, time: Time) {
   claim @bag_count() == (old self).bag_count() + 1
 
-  length = length_of(shadow)
+  length = shadows.measure(shadow, 1)
   @bags.push(Bag {
     id,
     tag: none,
@@ -221,11 +230,8 @@ pub fn Belt.add_stranger(edit self, beam: BeamPlan, shadow: Shadow, id: Int, tim
   })
 }
 
-fn is_due_at(plan: BeltPlan, bag: Bag, beam: BeamPlan) -> Bool {
-  plan.waypoint_after(bag.passed) is :beam(next) and next.at_mm == beam.at_mm
-}
-
-fn length_of(shadow: Shadow) -> Length {
-  if shadow.length() > max_length_mm { return unknown_length }
-  Length { mm: shadow.length(), is_measured: true }
+fn is_suspect(bag: Bag, plan: BeltPlan, beam: BeamPlan, shadow: Shadow, grace: Int) -> Bool {
+  plan.waypoint_after(bag.passed) is :beam(next)
+    and next.at_mm == beam.at_mm
+    and bag.may_be_in(shadow, beam.at_mm, grace)
 }

@@ -54,7 +54,7 @@ fn bench_with_bag() -> Bench {
 
 test "a bag is matched within its window, and leaves when its middle reaches the end" {
   var bench = bench_with_bag()
-  start = each(4950, 5100, 5650)
+  start = each(4950, 5100, 5650, 7650)
   bench.shadow("east-2", start, 700)
   expect bench.seen() == ["a east-2"]
   bench.run_to(start + 2000)
@@ -65,19 +65,19 @@ test "a bag is matched within its window, and leaves when its middle reaches the
 
 test "a shadow in the wrong place or of the wrong length is a stranger's" {
   var bench = bench_with_bag()
-  (start, length) = each((4000, 700), (5651, 700), (5100, 583))
+  (start, length) = each((4000, 700), (7651, 700), (5100, 583))
   bench.shadow("east-2", start, length)
-  bench.run_to(6400)
+  bench.run_to(8400)
   expect bench.gone.has("a overdue") and bench.entered == 2
 }
 
 test "a bag is overdue by travel, and never by time" {
   var bench = bench_with_bag()
-  bench.run_to(5650)
+  bench.run_to(7650)
   bench.time += 1_000_000_000
-  bench.run_to(5650)
+  bench.run_to(7650)
   expect bench.gone.is_empty()
-  bench.run_to(5651)
+  bench.run_to(7651)
   expect bench.gone == ["a overdue"]
 }
 
@@ -85,9 +85,9 @@ test "a beam that stays blocked hides a bag, but not forever" {
   var bench = bench_with_bag()
   bench.run_to(5100)
   bench.belt.block(bench.plan.beams[1])
-  bench.run_to(5650 + max_hidden_mm)
+  bench.run_to(7650 + max_hidden_mm)
   expect bench.gone.is_empty()
-  bench.run_to(5651 + max_hidden_mm)
+  bench.run_to(7651 + max_hidden_mm)
   expect bench.gone == ["a overdue"]
 }
 
@@ -103,6 +103,7 @@ test "the bag after one that vanished keeps its own name" {
   var bench = bench_with_bag()
   bench.shadow("east-1", 1200, 700, ["b"])
   bench.shadow("east-2", 6200, 700)
+  bench.run_to(7700)
   expect bench.gone == ["a overdue"] and bench.seen() == ["b east-2"]
 }
 

@@ -11,9 +11,7 @@ pub data Crossing { bag: Bag, time: Time }
 fn lead(bag: Bag) -> Int { min(position_tolerance_mm, bag.length.mm / 2) }
 
 // The travel after which a bag is taken to be leaving its belt at `position`.
-pub fn leaves_after(bag: Bag, position: Int) -> Int {
-  bag.estimate.due(bag.nose_with_middle_at(position)) - lead(bag)
-}
+pub fn leaves_after(bag: Bag, position: Int) -> Int { bag.middle_due(position) - lead(bag) }
 
 // Returns none if the bag crossed too long ago for the odometer to say when.
 pub fn begin(bag: Bag, belt: Str, odometer: Odometer, position: Int, join: Join) -> Crossing? {

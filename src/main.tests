@@ -49,16 +49,16 @@ test "staff see where a bag is expected, and where it was lost" {
     _ = send("plc-1", east(1, 0, "blocked east-1\ntag east-1 0125"))
     _ = send("plc-1", east(2, 700, "clear east-1"))
     expect ask("belt east")
-      == "ok 1\n#1/0125 in_transit belt=east length_mm=700 last_beam=east-1"
+      == "ok 1\n#1/0125 certain in_transit belt=east length_mm=700 last_beam=east-1"
         + " nose_mm=1700 next=east-2 due_in_mm=4300\n"
     expect ask("bag 0125") == ask("belt east")
-    expect ask("counts") == "ok 1\nentered=1 in_transit=1 delivered=0 lost=0\n"
+    expect ask("counts").starts_with("ok 1\nentered=1 in_transit=1 delivered=0 lost=0 ")
 
-    _ = send("plc-1", east(3, 6000))
+    _ = send("plc-1", east(3, 8000))
     expect ask("bag 0125")
-      == "ok 1\n#1/0125 lost why=overdue place=east-2 last_beam=east-1"
+      == "ok 1\n#1/0125 certain lost why=overdue place=east-2 last_beam=east-1"
         + " entered=1970-01-01T00:00:01.000Z at=1970-01-01T00:00:03.000Z\n"
-    expect ask("counts") == "ok 1\nentered=1 in_transit=0 delivered=0 lost=1\n"
+    expect ask("counts").starts_with("ok 1\nentered=1 in_transit=0 delivered=0 lost=1 ")
     expect ask("bag 9") == "ok 0\n" and ask("belt north") == "error no such belt\n"
   })
 }

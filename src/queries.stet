@@ -38,11 +38,17 @@ pub fn answer(state: State, plant: Layout, query: Query) -> List<Text> fails NoS
 
 // The bags in transit are counted where they are, and not worked out from the other numbers.
 fn counts_row(state: State) -> Text {
-  var in_transit = 0
-  for row in state.belts.all() { in_transit += row.value().bag_count() }
+  var in_transit = 0, uncertain = 0
+  for row in state.belts.all() {
+    belt = row.value()
+    in_transit += belt.bag_count()
+    uncertain += belt.bags.count(it => it.is_uncertain())
+      + belt.arriving.count(it => it.bag.is_uncertain())
+  }
 
   totals = state.totals
   "entered={totals.entered} in_transit={in_transit} delivered={totals.delivered} lost={totals.lost}"
+    + " uncertain_in_transit={uncertain} uncertain_delivered={totals.delivered_uncertain}"
 }
 
 fn belt_row(name: Str, belt: Belt) -> Text {
@@ -78,7 +84,8 @@ fn transit_rows(plan: BeltPlan, belt: Belt, is_wanted: fn(Bag) -> Bool) -> List<
 
 fn transit_row(plan: BeltPlan, bag: Bag) -> Text {
   length = if bag.length.is_measured { "{bag.length.mm}" } else { "?" }
-  "{label(bag.id, bag.tag)} in_transit belt={plan.name} length_mm={length} last_beam={bag.last_beam}"
+  "{label(bag.id, bag.tag)} {certainty(bag.is_uncertain())} in_transit belt={plan.name}"
+    + " length_mm={length} last_beam={bag.last_beam}"
 }
 
 fn journey_row(id: Int, journey: Journey) -> Text {
@@ -87,7 +94,8 @@ fn journey_row(id: Int, journey: Journey) -> Text {
     :lost(loss) => "lost why={loss.name}"
   }
 
-  "{label(id, journey.tag)} {outcome} place={journey.place} last_beam={journey.last_beam}"
+  "{label(id, journey.tag)} {certainty(journey.is_uncertain)} {outcome}"
+    + " place={journey.place} last_beam={journey.last_beam}"
     + " entered={date(journey.entered)} at={date(journey.finished)}"
 }
 
@@ -97,5 +105,9 @@ fn controller_row(state: State, name: Str) -> Text {
 }
 
 fn label(id: Int, tag: Text?) -> Text { "#{id}/{tag else "?"}" }
+
+fn certainty(is_uncertain: Bool) -> Str {
+  if is_uncertain { "uncertain" } else { "certain" }
+}
 
 fn date(time: Time) -> Moment { Moment.from_ms(time) }

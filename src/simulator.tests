@@ -150,8 +150,8 @@ pub fn Airport.ask(self, question: Str) -> List<Text> {
   queries.answer(@state, @plant, query) catch _ { panic("no such belt") }
 }
 
-// The words of a bag's row that follow its name, as in "delivered place=main".
-pub fn Airport.status(self, tag: Str, words: Int = 2) -> Text {
+// The words of a bag's row that follow its name, as in "certain delivered place=main".
+pub fn Airport.status(self, tag: Str, words: Int = 3) -> Text {
   [row] = @ask("bag {tag}")[..] else panic("the tag was read once")
   row.words().list()[1..].first_items(words).join(" ")
 }

@@ -9,7 +9,12 @@ import ./odometer { Time }
 // Older journeys are forgotten, but stay in the totals.
 const max_journeys = 200_000
 
-pub data Totals { entered: Int = 0, delivered: Int = 0, lost: Int = 0 }
+pub data Totals {
+  entered: Int = 0,
+  delivered: Int = 0,
+  delivered_uncertain: Int = 0,  // These are among the delivered.
+  lost: Int = 0,
+}
 
 fn Totals.unfinished(self) -> Int { @entered - @delivered - @lost }
 
@@ -21,6 +26,7 @@ pub data Journey {
   entered: Time,
   finished: Time,
   outcome: Outcome,
+  is_uncertain: Bool,
   place: Text,
   last_beam: Text,
 }
@@ -86,11 +92,13 @@ pub fn State.finish(edit self, bag: Bag, outcome: Outcome, place: Str, time: Tim
     :lost(_) => @totals.lost += 1
   }
 
+  if outcome is :delivered and bag.is_uncertain() { @totals.delivered_uncertain += 1 }
   @journeys.insert(bag.id, Journey {
     tag: bag.tag,
     entered: bag.entered,
     finished: time,
     outcome,
+    is_uncertain: bag.is_uncertain(),
     place,
     last_beam: bag.last_beam,
   })

@@ -13,7 +13,7 @@ test "bags keep their names through a merge, whatever the belts' speeds" {
   airport.run(9s)
   airport.put("c", 700, "west")
   airport.run(35s)
-  for tag in ["a", "b", "c"] { expect airport.status(tag) == "delivered place=main" }
+  for tag in ["a", "b", "c"] { expect airport.status(tag) == "certain delivered place=main" }
   expect airport.state.totals.entered == 3
 }
 
@@ -30,7 +30,9 @@ test "a diverter takes the bag that's in front of it, and not its neighbors" {
   airport.diverting.clear()
   airport.run(10s)
   expect airport.exits == Map.of_pairs([("a", "main"), ("b", "spur"), ("c", "main")])
-  for tag, exit in airport.exits { expect airport.status(tag) == "delivered place={exit}" }
+  for tag, exit in airport.exits {
+    expect airport.status(tag) == "certain delivered place={exit}"
+  }
 }
 
 // The stops fall in each beam, between beams, and all through the crossing from east to main.
@@ -46,7 +48,7 @@ test "stopping a belt never makes its bags overdue, wherever they are" {
 
   airport.drive(belt).speed = 10
   airport.run(25s)
-  expect airport.status("a") == "delivered place=main" and airport.state.totals.entered == 1
+  expect airport.status("a") == "certain delivered place=main" and airport.state.totals.entered == 1
 }
 
 test "a bag that falls off is lost at the next beam, and its neighbors go on" {
@@ -59,8 +61,8 @@ test "a bag that falls off is lost at the next beam, and its neighbors go on" {
   airport.run(5s)
   airport.remove("b")
   airport.run(20s)
-  expect airport.status("b", 4) == "lost why=overdue place=main-1 last_beam=east-2"
-  for tag in ["a", "c"] { expect airport.status(tag) == "delivered place=main" }
+  expect airport.status("b", 5) == "certain lost why=overdue place=main-1 last_beam=east-2"
+  for tag in ["a", "c"] { expect airport.status(tag) == "certain delivered place=main" }
 }
 
 test "a bag that's put on midway enters without a tag" {

@@ -1,0 +1,92 @@
+// Decides which bags cast a shadow, and which of them can still be named with certainty.
+import ./bag { Bag, Estimate, Length, max_length_mm, min_length_mm, Rival, Shadow, unknown_length }
+import ./layout { BeamPlan }
+
+// Returns the suspects as they are after this shadow. Those that were in it have passed the beam,
+// and the others still wait for a shadow of their own.
+pub fn explain(take suspects: List<Bag>, shadow: Shadow, beam: BeamPlan) -> List<Bag> {
+  claim result.size == suspects.size
+
+  // Bags that may have shared a shadow are all uncertain.
+  claim if suspects.size >= 2 { result.all(it => it.is_uncertain()) }
+
+  var bags = place(suspects, shadow, beam)
+  rivals = bags.map(it => Rival { id: it.id, length: it.length })
+  for edit each in bags { each.doubt(rivals) }
+
+  bags
+}
+
+fn place(take suspects: List<Bag>, shadow: Shadow, beam: BeamPlan) -> List<Bag> {
+  claim result.size == suspects.size
+
+  var bags = suspects
+  if beam.reader {
+    length = measure(shadow, bags.size)
+    for edit each in bags { each.length = length }
+  }
+
+  // The likeliest come first, and as many are taken as it needs to make up the shadow's length.
+  bags.sort_by(it => (not it.length.fits(shadow.length()), distance(it, shadow, beam)))
+  var left_out = bags.split_off(if beam.reader { bags.size } else { count_to_cover(bags, shadow) })
+  latest = bags.map(it => it.estimate.latest).max()
+  line_up(edit bags, shadow, beam)
+
+  for edit each in left_out {
+    if each.is_expected_in(shadow, beam.at_mm) { each.cover = shadow }
+
+    // If this was really its shadow, then the one that's still to come is the other bag's.
+    if each.length.fits(shadow.length()) and latest is some(other) {
+      each.estimate.latest = max(each.estimate.latest, other)
+    }
+  }
+
+  bags + left_out
+}
+
+// The length of each of `count` bags that are first seen in this shadow.
+pub fn measure(shadow: Shadow, count: Int) -> Length {
+  if count < 1 or shadow.length() > max_length_mm { return unknown_length }
+  Length { mm: max(shadow.length() / count, min_length_mm), is_measured: count == 1 }
+}
+
+// How far the bag's middle is expected to be from the shadow's.
+fn distance(bag: Bag, shadow: Shadow, beam: BeamPlan) -> Int {
+  (bag.middle_due(beam.at_mm) - shadow.start - shadow.length() / 2).abs()
+}
+
+fn count_to_cover(bags: [Bag], shadow: Shadow) -> Size {
+  claim result <= bags.size
+
+  var covered = 0
+  for index, each in bags {
+    if covered >= shadow.length() { return index }
+    covered += each.length.longest()
+  }
+
+  bags.size
+}
+
+// Puts the bags that were in the shadow past the beam.
+fn line_up(edit bags: List<Bag>, shadow: Shadow, beam: BeamPlan) {
+  claim bags.size == (old bags).size
+
+  if edit bags[..] is [only] and only.length.fits(shadow.length()) {
+    return only.pass(beam, Estimate.exact(shadow.start, beam.at_mm))
+  }
+
+  // A shadow that's longer than its bags either holds another, or was cast by a bag that stuck.
+  // Then only its end says where they are.
+  total = bags.sum(it => it.length.mm)
+  is_too_long = bags.sum(it => it.length.longest()) < shadow.length()
+  extra = Length { mm: shadow.length() - total, is_measured: true }
+  moving = Shadow { ..shadow, start: max(shadow.start, shadow.end - max(total, max_length_mm)) }
+
+  bags.sort_by(it => it.estimate.offset)
+  var nose = max(shadow.start, shadow.end - total)
+  for edit each in bags {
+    each.pass_within(beam, moving, nose)
+    if is_too_long { each.doubt([Rival { id: none, length: extra }]) }
+    nose += each.length.mm
+  }
+}
