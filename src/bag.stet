@@ -120,6 +120,13 @@ pub fn Bag.pass_within(edit self, beam: BeamPlan, shadow: Shadow, nose: Int) {
 
 // ## Identity
 
+// A tag can enter more than once, so staff see a bag's number too.
+pub data Label { id: Int, tag: Text? }
+
+pub fn Label.text(self) -> Text { "#{@id}/{@tag else "?"}" }
+
+pub fn Bag.label(self) -> Label { Label { id: @id, tag: @tag } }
+
 pub fn Bag.is_uncertain(self) -> Bool { not @rivals.is_empty() }
 
 // Records that this bag may be any of these. One with too many rivals to keep stays uncertain.

@@ -1,6 +1,6 @@
 // One belt and the bags on it, and what its controller's reports do to them.
 import server/store
-import ./bag { Bag, Estimate, grace_mm, min_length_mm, Shadow, unknown_length }
+import ./bag { Bag, Estimate, grace_mm, Label, min_length_mm, Shadow, unknown_length }
 import ./crossing { Crossing }
 import ./diverter { Diverter }
 import ./layout { BeamPlan, BeltPlan, Join }
@@ -36,6 +36,10 @@ pub fn Belt.new() -> Belt { Belt {} }
 pub fn Belt.travel(self) -> Int { @odometer.travel() }
 
 pub fn Belt.bag_count(self) -> Int { @bags.size + @arriving.size }
+
+pub fn Belt.uncertain_bags(self) -> List<Label> {
+  @bags.filter(it => it.is_uncertain()).map(it => it.label())
+}
 
 // ## Movement
 
@@ -191,15 +195,18 @@ pub fn Belt.clear(edit self, beam: BeamPlan) -> Shadow? {
   if @travel() - start < min_length_mm { none } else { Shadow { start, end: @travel() } }
 }
 
-// Gives the shadow to the bags that best explain it. Returns false if no bag can have been in it.
-pub fn Belt.match_shadow(edit self, plan: BeltPlan, beam: BeamPlan, shadow: Shadow) -> Bool {
+// How many bags may have been in a shadow.
+pub type Match = nobody | one | several
+
+// Gives the shadow to the bags that best explain it.
+pub fn Belt.match_shadow(edit self, plan: BeltPlan, beam: BeamPlan, shadow: Shadow) -> Match {
   claim @bag_count() == (old self).bag_count()
 
   punctual = @bags.filter(it => is_suspect(it, plan, beam, shadow, 0))
   is_explained = punctual.sum(it => it.length.longest()) >= shadow.length()
   grace = if is_explained or beam.reader { 0 } else { grace_mm }
   var suspects = @bags.filter(it => is_suspect(it, plan, beam, shadow, grace))
-  if suspects.is_empty() { return false }
+  if suspects.is_empty() { return :nobody }
   @bags.retain(it => not is_suspect(it, plan, beam, shadow, grace))
 
   // A shadow of its own is the evidence that separates a bag from those of other lengths.
@@ -210,8 +217,9 @@ pub fn Belt.match_shadow(edit self, plan: BeltPlan, beam: BeamPlan, shadow: Shad
     }
   }
 
+  found = if suspects.size == 1 { Match.one } else { Match.several }
   @bags.append(shadows.explain(suspects, shadow, beam))
-  true
+  found
 }
 
 // Adds a bag without a tag, for a shadow that no bag explains.

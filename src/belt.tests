@@ -37,7 +37,7 @@ fn Bench.shadow(edit self, name: Str, start: Int, length: Int, tags: [Str] = [])
 
   @run_to(start + length)
   shadow = @belt.clear(beam) else return
-  if not @belt.match_shadow(@plan, beam, shadow) {
+  if @belt.match_shadow(@plan, beam, shadow) is :nobody {
     @entered += 1
     @belt.add_stranger(beam, shadow, @entered, @time)
   }

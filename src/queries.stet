@@ -1,6 +1,7 @@
 // The questions that staff can ask, and the rows that answer them.
-import ./bag { Bag }
+import ./bag { Bag, Label }
 import ./belt { Belt }
+import ./incidents { Incident, Tally }
 import ./layout { BeltPlan, Layout }
 import ./odometer { Time }
 import ./state { Journey, State }
@@ -8,7 +9,14 @@ import ./state { Journey, State }
 // The most rows of history in one answer.
 const page_size = 100
 
-pub type Query = counts | belts | belt(name: Text) | bag(tag: Text) | controllers
+pub type Query =
+  | counts
+  | belts
+  | belt(name: Text)
+  | bag(tag: Text)
+  | losses
+  | incidents(before: Int)
+  | controllers
 
 pub data NoSuchBelt {}
 
@@ -18,6 +26,9 @@ pub fn parse(line: [u8]) -> Query? {
     ["belts"] => :belts
     ["belt", name] => :belt(name)
     ["bag", tag] => :bag(tag)
+    ["losses"] => :losses
+    ["incidents"] => :incidents(Int.max_value())
+    ["incidents", before] => :incidents(try before.parse_digits(10))
     ["controllers"] => :controllers
     else => none
   }
@@ -32,6 +43,9 @@ pub fn answer(state: State, plant: Layout, query: Query) -> List<Text> fails NoS
       transit_rows(plan, state.belt(name), _ => true)
     }
     :bag(tag) => bag_rows(state, plant, tag)
+    :losses => state.incidents.worst_places(page_size).map(tally_row)
+    :incidents(before) =>
+      state.incidents.latest(before, page_size).map(((n, it)) => incident_row(n, it))
     :controllers => plant.controllers.map(name => controller_row(state, name))
   }
 }
@@ -84,7 +98,7 @@ fn transit_rows(plan: BeltPlan, belt: Belt, is_wanted: fn(Bag) -> Bool) -> List<
 
 fn transit_row(plan: BeltPlan, bag: Bag) -> Text {
   length = if bag.length.is_measured { "{bag.length.mm}" } else { "?" }
-  "{label(bag.id, bag.tag)} {certainty(bag.is_uncertain())} in_transit belt={plan.name}"
+  "{bag.label().text()} {certainty(bag.is_uncertain())} in_transit belt={plan.name}"
     + " length_mm={length} last_beam={bag.last_beam}"
 }
 
@@ -94,9 +108,20 @@ fn journey_row(id: Int, journey: Journey) -> Text {
     :lost(loss) => "lost why={loss.name}"
   }
 
-  "{label(id, journey.tag)} {certainty(journey.is_uncertain)} {outcome}"
+  "{Label { id, tag: journey.tag }.text()} {certainty(journey.is_uncertain)} {outcome}"
     + " place={journey.place} last_beam={journey.last_beam}"
     + " entered={date(journey.entered)} at={date(journey.finished)}"
+}
+
+fn tally_row(tally: Tally) -> Text {
+  "{tally.kind.name} {location(tally.place, tally.after)} bags={tally.bags}"
+    + " latest={date(tally.latest)}"
+}
+
+fn incident_row(number: Int, incident: Incident) -> Text {
+  bags = incident.bags.map(label => label.text()).join(",")
+  "{number} {incident.kind.name} {location(incident.place, incident.after)} bags={bags}"
+    + " at={date(incident.time)}"
 }
 
 fn controller_row(state: State, name: Str) -> Text {
@@ -104,7 +129,9 @@ fn controller_row(state: State, name: Str) -> Text {
   "{name} run={last.run} report={last.number} at={date(last.time)}"
 }
 
-fn label(id: Int, tag: Text?) -> Text { "#{id}/{tag else "?"}" }
+fn location(place: Str, after: Text?) -> Text {
+  if after is some(beam) { "place={place} last_beam={beam}" } else { "place={place}" }
+}
 
 fn certainty(is_uncertain: Bool) -> Str {
   if is_uncertain { "uncertain" } else { "certain" }

@@ -133,3 +133,13 @@ test "a bag that sticks in a beam is uncertain until it casts a clean shadow" {
   airport.run(20s)
   expect airport.status("a") == "certain delivered place=main"
 }
+
+test "staff read where bags bunched and where they were separated" {
+  var airport = bunched(800, 500)
+  airport.shove("b", -200)
+  airport.run(20s)
+  expect airport.ask_untimed("incidents")
+    == ["2 separated place=main-1 bags=#1/a,#2/b", "1 bunched place=east-2 bags=#1/a,#2/b"]
+  expect airport.ask("incidents 2").size == 1
+  expect airport.ask_untimed("losses") == ["bunched place=east-2 bags=2"]
+}

@@ -155,3 +155,8 @@ pub fn Airport.status(self, tag: Str, words: Int = 3) -> Text {
   [row] = @ask("bag {tag}")[..] else panic("the tag was read once")
   row.words().list()[1..].first_items(words).join(" ")
 }
+
+// The rows of an answer, without the times at their ends.
+pub fn Airport.ask_untimed(self, question: Str) -> List<Text> {
+  @ask(question).map(row => row.words().filter(word => not word.contains("=1970-")).join(" "))
+}

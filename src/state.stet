@@ -4,6 +4,7 @@ import server/store
 import ./bag { Bag }
 import ./belt { Belt, Loss }
 import ./inbox { Progress }
+import ./incidents { Incident, Incidents }
 import ./odometer { Time }
 
 // Older journeys are forgotten, but stay in the totals.
@@ -42,6 +43,7 @@ JourneyIndexes is store.Indexes<Int, Journey> {
 pub type State {
   pub controllers: store.Table<Text, Progress> = store.Table(),
   pub belts: store.Table<Text, Belt> = store.Table(),
+  pub incidents: Incidents = Incidents(),
   pub readonly totals: Totals = Totals {},
   journeys: store.Table<Int, Journey, store.InMemory, JourneyIndexes> = store.Table(),
 }
@@ -88,11 +90,22 @@ pub fn State.count_entry(edit self) { @totals.entered += 1 }
 
 pub fn State.finish(edit self, bag: Bag, outcome: Outcome, place: Str, time: Time) {
   match outcome {
-    :delivered => @totals.delivered += 1
-    :lost(_) => @totals.lost += 1
+    :delivered => {
+      @totals.delivered += 1
+      if bag.is_uncertain() { @totals.delivered_uncertain += 1 }
+    }
+    :lost(_) => {
+      @totals.lost += 1
+      @incidents.record(Incident {
+        time,
+        kind: :lost,
+        place,
+        after: bag.last_beam,
+        bags: [bag.label()],
+      })
+    }
   }
 
-  if outcome is :delivered and bag.is_uncertain() { @totals.delivered_uncertain += 1 }
   @journeys.insert(bag.id, Journey {
     tag: bag.tag,
     entered: bag.entered,

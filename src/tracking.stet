@@ -1,6 +1,8 @@
 // Applies a report to the state. Nothing here waits or reads a clock.
+import ./bag { Label }
 import ./belt { Departure }
 import ./inbox { Progress }
+import ./incidents { Incident, Kind }
 import ./layout { BeamPlan, BeltPlan, Layout }
 import ./odometer { Time }
 import ./report { Change, Report }
@@ -80,11 +82,25 @@ fn apply_change(edit state: State, plan: BeltPlan, change: Change, time: Time) {
 
 fn end_shadow(edit state: State, plan: BeltPlan, beam: BeamPlan, time: Time) {
   shadow = state.belt_to_edit(plan.name).clear(beam) else return
-  if state.belt_to_edit(plan.name).match_shadow(plan, beam, shadow) { return }
-
   id = state.next_bag_id()
-  state.belt_to_edit(plan.name).add_stranger(beam, shadow, id, time)
-  state.count_entry()
+  edit belt = state.belt_to_edit(plan.name)
+  before = belt.uncertain_bags()
+  found = belt.match_shadow(plan, beam, shadow)
+  after = belt.uncertain_bags()
+
+  place = beam.name
+  if found is :nobody {
+    belt.add_stranger(beam, shadow, id, time)
+    state.count_entry()
+    kind: Kind = if beam.reader { :unread } else { :appeared }
+    return state.incidents.record(Incident { time, kind, place, bags: [Label { id, tag: none }] })
+  }
+
+  kind: Kind = if found is :several { :bunched } else { :stretched }
+  doubted = after.filter(it => not before.has(it))
+  separated = before.filter(it => not after.has(it))
+  state.incidents.record(Incident { time, kind, place, bags: doubted })
+  state.incidents.record(Incident { time, kind: :separated, place, bags: separated })
 }
 
 fn beam_of(plan: BeltPlan, name: Str) -> read BeamPlan {

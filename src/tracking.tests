@@ -62,6 +62,7 @@ test "a bag that falls off is lost at the next beam, and its neighbors go on" {
   airport.remove("b")
   airport.run(20s)
   expect airport.status("b", 5) == "certain lost why=overdue place=main-1 last_beam=east-2"
+  expect airport.ask_untimed("losses") == ["lost place=main-1 last_beam=east-2 bags=1"]
   for tag in ["a", "c"] { expect airport.status(tag) == "certain delivered place=main" }
 }
 
@@ -71,6 +72,7 @@ test "a bag that's put on midway enters without a tag" {
   airport.run(15s)
   expect airport.state.totals.entered == 1 and airport.state.totals.delivered == 1
   expect airport.ask("bag a").is_empty()
+  expect airport.ask_untimed("losses") == ["appeared place=main-2 bags=1"]
 }
 
 // Applies a datagram's text, whatever its time.
