@@ -69,6 +69,9 @@ pub data Rival { id: Int?, length: Length }
 // No shadow can rule this one out.
 pub const unknown_rival = Rival { id: none, length: unknown_length }
 
+// The travel at which a bag's nose reached the beam at `position`.
+pub data Sighting { position: Int, travel: Int }
+
 pub data Bag {
   id: Int,
   tag: Text?,
@@ -78,6 +81,7 @@ pub data Bag {
   passed: Int,  // The position of the last beam, diverter or join that it went by.
   estimate: Estimate,
   feeder: Feeder? = none,
+  sighting: Sighting? = none,  // At its last beam, if that was on this belt and it was alone.
   rivals: List<Rival> = [],
   cover: Shadow? = none,  // Another bag's shadow at the next beam, which may have hidden this one.
 }
@@ -105,6 +109,7 @@ pub fn Bag.pass(edit self, beam: BeamPlan, estimate: Estimate) {
   @estimate = estimate
   @feeder = none
   @cover = none
+  @sighting = none
 }
 
 // Passes a beam somewhere in a shadow, and probably with its nose there at the travel `nose`.

@@ -1,11 +1,12 @@
 // One belt and the bags on it, and what its controller's reports do to them.
 import server/store
-import ./bag { Bag, Estimate, grace_mm, Label, min_length_mm, Shadow, unknown_length }
+import ./bag { Bag, Estimate, grace_mm, Label, min_length_mm, Shadow, Sighting, unknown_length }
 import ./crossing { Crossing }
 import ./diverter { Diverter }
 import ./layout { BeamPlan, BeltPlan, Join }
 import ./odometer { Odometer, Time }
 import ./shadows
+import ./slip { Gauge }
 
 // A blocked beam may be hiding a bag that's late. It's given up once the belt has run on this far.
 const max_hidden_mm = 30_000
@@ -16,7 +17,8 @@ const max_bags = 500
 pub type Belt {
   pub readonly odometer: Odometer = Odometer(),
   pub readonly bags: List<Bag> = [],
-  pub readonly arriving: List<Crossing> = [],  // These wait for a count from after they crossed.
+  pub readonly arriving: List<Crossing> = [],     // These wait for a count from after they crossed.
+  pub readonly gauges: Map<Text, Gauge> = Map(),  // By the beam at the end of the stretch.
   diverters: Map<Text, Diverter> = Map(),
   blocked_since: Map<Text, Int> = Map(),  // The travel at which each blocked beam was blocked.
 }
@@ -217,8 +219,18 @@ pub fn Belt.match_shadow(edit self, plan: BeltPlan, beam: BeamPlan, shadow: Shad
     }
   }
 
+  if suspects[..] is [only] and only.sighting is some(last) {
+    edit gauge = @gauges.get_or_insert(beam.name, Gauge {})
+    gauge.add(beam.at_mm - last.position, shadow.start - last.travel)
+  }
+
   found = if suspects.size == 1 { Match.one } else { Match.several }
-  @bags.append(shadows.explain(suspects, shadow, beam))
+  var explained = shadows.explain(suspects, shadow, beam)
+  if edit explained[..] is [only] {
+    only.sighting = Sighting { position: beam.at_mm, travel: shadow.start }
+  }
+
+  @bags.append(explained)
   found
 }
 

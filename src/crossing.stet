@@ -29,6 +29,7 @@ pub fn begin(bag: Bag, belt: Str, odometer: Odometer, position: Int, join: Join)
       ..bag,
       passed: join.at_mm,
       estimate: Estimate { offset, earliest, latest: offset, fixed_at: nose },
+      sighting: none,
       feeder: Feeder { belt, seen: mark, due, clears_at },
     },
     time,

@@ -14,6 +14,7 @@ pub type Query =
   | belts
   | belt(name: Text)
   | bag(tag: Text)
+  | slip
   | losses
   | incidents(before: Int)
   | controllers
@@ -26,6 +27,7 @@ pub fn parse(line: [u8]) -> Query? {
     ["belts"] => :belts
     ["belt", name] => :belt(name)
     ["bag", tag] => :bag(tag)
+    ["slip"] => :slip
     ["losses"] => :losses
     ["incidents"] => :incidents(Int.max_value())
     ["incidents", before] => :incidents(try before.parse_digits(10))
@@ -43,6 +45,7 @@ pub fn answer(state: State, plant: Layout, query: Query) -> List<Text> fails NoS
       transit_rows(plan, state.belt(name), _ => true)
     }
     :bag(tag) => bag_rows(state, plant, tag)
+    :slip => slip_rows(state, plant)
     :losses => state.incidents.worst_places(page_size).map(tally_row)
     :incidents(before) =>
       state.incidents.latest(before, page_size).map(((n, it)) => incident_row(n, it))
@@ -111,6 +114,30 @@ fn journey_row(id: Int, journey: Journey) -> Text {
   "{Label { id, tag: journey.tag }.text()} {certainty(journey.is_uncertain)} {outcome}"
     + " place={journey.place} last_beam={journey.last_beam}"
     + " entered={date(journey.entered)} at={date(journey.finished)}"
+}
+
+// The worst stretch comes first, and the belts with no measured stretch come last.
+fn slip_rows(state: State, plant: Layout) -> List<Text> {
+  var measured = List<(Int, Text)>(), unmeasured = List<Text>()
+  for name, plan in plant.belts {
+    gauges = state.belt(name).gauges
+    rows_before = measured.size
+    for index in 1..plan.beams.size {
+      (from, to) = (plan.beams[index - 1].name, plan.beams[index].name)
+      (word, permille) = match (gauges.get(to) else continue).verdict() {
+        :unmeasured => continue
+        :sound(amount) => ("sound", amount)
+        :slipping(amount) => ("slipping", amount)
+      }
+
+      percent = (F64(permille) / 10.0).to_fixed(1)
+      measured.push((permille, "{name} {word} from={from} to={to} percent={percent}"))
+    }
+
+    if measured.size == rows_before { unmeasured.push("{name} unmeasured") }
+  }
+
+  measured.sorted_by(it => -it.0).map(it => it.1) + unmeasured
 }
 
 fn tally_row(tally: Tally) -> Text {
