@@ -1,8 +1,11 @@
 // One belt and the bags on it, and what its controller's reports do to them.
 import server/store
-import ./bag { Bag, Estimate, grace_mm, Label, min_length_mm, Shadow, Sighting, unknown_length }
+import ./bag {
+  Bag, Estimate, grace_mm, Label, max_length_mm, min_length_mm, Shadow, Sighting, unknown_length,
+}
 import ./crossing { Crossing }
 import ./diverter { Diverter }
+import ./jams { Symptom }
 import ./layout { BeamPlan, BeltPlan, Join }
 import ./odometer { Odometer, Time }
 import ./shadows
@@ -11,14 +14,18 @@ import ./slip { Gauge }
 // A blocked beam may be hiding a bag that's late. It's given up once the belt has run on this far.
 const max_hidden_mm = 30_000
 
+// A beam is starved when this many bags in a row have failed to reach it.
+const starving_misses = 3
+
 // Far more than fit on a belt. Only a faulty or silent controller leads to this many.
 const max_bags = 500
 
 pub type Belt {
   pub readonly odometer: Odometer = Odometer(),
   pub readonly bags: List<Bag> = [],
-  pub readonly arriving: List<Crossing> = [],     // These wait for a count from after they crossed.
+  pub readonly arriving: List<Crossing> = [],  // These wait for a count from after they crossed.
   pub readonly gauges: Map<Text, Gauge> = Map(),  // By the beam at the end of the stretch.
+  misses: Map<Text, Int> = Map(),  // The bags lost at each beam since its last shadow.
   diverters: Map<Text, Diverter> = Map(),
   blocked_since: Map<Text, Int> = Map(),  // The travel at which each blocked beam was blocked.
 }
@@ -57,6 +64,9 @@ pub fn Belt.advance(edit self, plan: BeltPlan, count: u32, time: Time) -> List<D
   for given in replace(edit @bags, []) {
     var bag = given
     fate = @check_in(plan, edit bag) else @carry(plan, edit bag)
+
+    // The bags from a jam that has been cleared by hand are uncertain, and aren't another jam.
+    if fate is some(:lost(:overdue, beam)) and not bag.is_uncertain() { @misses.increment(beam) }
     if fate is some(found) {
       departures.push(Departure { bag, fate: found })
     } else {
@@ -194,7 +204,18 @@ pub fn Belt.read_tag(edit self, reader: BeamPlan, tag: Str, id: Int, time: Time)
 // Returns the shadow that has just ended, if it's long enough to be a bag's.
 pub fn Belt.clear(edit self, beam: BeamPlan) -> Shadow? {
   start = try @blocked_since.swap_remove(beam.name)
-  if @travel() - start < min_length_mm { none } else { Shadow { start, end: @travel() } }
+  if @travel() - start < min_length_mm { return none }
+  _ = @misses.swap_remove(beam.name)
+  Shadow { start, end: @travel() }
+}
+
+// Returns none if the beam shows no sign of a jam.
+pub fn Belt.symptom(self, beam: BeamPlan) -> Symptom? {
+  if @blocked_since.get(beam.name) is some(since) and @travel() - since > max_length_mm {
+    return :blocked
+  }
+
+  if @misses.get(beam.name) is some(count) and count >= starving_misses { :starved } else { none }
 }
 
 // How many bags may have been in a shadow.

@@ -65,7 +65,20 @@ pub fn BeltPlan.beam(self, name: Str) -> read BeamPlan? {
   @beams.first_where(beam => beam.name == name)
 }
 
-pub fn BeltPlan.joins(self) -> List<Join> {
+// The beams that a bag can come to next, once it's past this position.
+pub fn Layout.beams_after(self, plan: BeltPlan, position: Int) -> List<Text> {
+  match plan.waypoint_after(position) {
+    :beam(beam) => [beam.name]
+    :diverter(diverter) => @beams_after_join(diverter.onto) + @beams_after(plan, diverter.at_mm)
+    :end => @beams_after_join(plan.onto else return [])
+  }
+}
+
+fn Layout.beams_after_join(self, join: Join) -> List<Text> {
+  @beams_after(@plan(join.belt), join.at_mm)
+}
+
+fn BeltPlan.joins(self) -> List<Join> {
   var joins = @diverters.map(diverter => diverter.onto)
   if @onto is some(join) { joins.push(join) }
   joins

@@ -15,6 +15,13 @@ test "a bag meets a belt's beams and diverters in order, and then its end" {
   expect plan.waypoint_after(14_000) is :end
 }
 
+test "a beam leads to the next one on each way that a bag can go" {
+  demo = demo_layout()
+  expect demo.beams_after(demo.plan("west"), 6000) == ["main-1"]
+  expect demo.beams_after(demo.plan("main"), 10_000) == ["spur-1", "main-3"]
+  expect demo.beams_after(demo.plan("main"), 14_000).is_empty()
+}
+
 test "beams can be listed in any order" {
   moved = layout_of(demo_json().replace(`"main-1", "at_mm": 4000`, `"main-1", "at_mm": 10500`))
   plan = moved.belts.get("main") else panic("it's in the demo")

@@ -2,6 +2,7 @@
 import ./bag { Bag, Label }
 import ./belt { Belt }
 import ./incidents { Incident, Tally }
+import ./jams { Jam }
 import ./layout { BeltPlan, Layout }
 import ./odometer { Time }
 import ./state { Journey, State }
@@ -15,6 +16,7 @@ pub type Query =
   | belt(name: Text)
   | bag(tag: Text)
   | slip
+  | jams
   | losses
   | incidents(before: Int)
   | controllers
@@ -28,6 +30,7 @@ pub fn parse(line: [u8]) -> Query? {
     ["belt", name] => :belt(name)
     ["bag", tag] => :bag(tag)
     ["slip"] => :slip
+    ["jams"] => :jams
     ["losses"] => :losses
     ["incidents"] => :incidents(Int.max_value())
     ["incidents", before] => :incidents(try before.parse_digits(10))
@@ -46,6 +49,7 @@ pub fn answer(state: State, plant: Layout, query: Query) -> List<Text> fails NoS
     }
     :bag(tag) => bag_rows(state, plant, tag)
     :slip => slip_rows(state, plant)
+    :jams => state.jams.list(page_size).map(((id, jam)) => jam_row(id, jam))
     :losses => state.incidents.worst_places(page_size).map(tally_row)
     :incidents(before) =>
       state.incidents.latest(before, page_size).map(((n, it)) => incident_row(n, it))
@@ -138,6 +142,15 @@ fn slip_rows(state: State, plant: Layout) -> List<Text> {
   }
 
   measured.sorted_by(it => -it.0).map(it => it.1) + unmeasured
+}
+
+fn jam_row(id: Int, jam: Jam) -> Text {
+  status = if jam.ended is none { "current" } else { "ended" }
+  var row = "{id} {status} {jam.origin.symptom.name} place={jam.origin.beam}"
+  if not jam.spread.is_empty() { row.add(" spread={jam.spread.join(",")}") }
+  row.add(" began={date(jam.began)}")
+  if jam.ended is some(time) { row.add(" ended={date(time)}") }
+  row
 }
 
 fn tally_row(tally: Tally) -> Text {

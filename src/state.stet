@@ -5,6 +5,7 @@ import ./bag { Bag }
 import ./belt { Belt, Loss }
 import ./inbox { Progress }
 import ./incidents { Incident, Incidents }
+import ./jams { Jams }
 import ./odometer { Time }
 
 // Older journeys are forgotten, but stay in the totals.
@@ -44,6 +45,7 @@ pub type State {
   pub controllers: store.Table<Text, Progress> = store.Table(),
   pub belts: store.Table<Text, Belt> = store.Table(),
   pub incidents: Incidents = Incidents(),
+  pub jams: Jams = Jams(),
   pub readonly totals: Totals = Totals {},
   journeys: store.Table<Int, Journey, store.InMemory, JourneyIndexes> = store.Table(),
 }

@@ -3,6 +3,7 @@ import ./bag { Label }
 import ./belt { Departure }
 import ./inbox { Progress }
 import ./incidents { Incident, Kind }
+import ./jams { Alarm }
 import ./layout { BeamPlan, BeltPlan, Layout }
 import ./odometer { Time }
 import ./report { Change, Report }
@@ -32,6 +33,7 @@ pub fn apply(edit state: State, plant: Layout, report: Report) {
     for change in part.changes { apply_change(edit state, plan, change, time) }
 
     send_on(edit state, plant, part.belt, state.belt_to_edit(part.belt).shed_excess(plan), time)
+    watch_for_jams(edit state, plant, plan, time)
   }
 }
 
@@ -101,6 +103,18 @@ fn end_shadow(edit state: State, plan: BeltPlan, beam: BeamPlan, time: Time) {
   separated = before.filter(it => not after.has(it))
   state.incidents.record(Incident { time, kind, place, bags: doubted })
   state.incidents.record(Incident { time, kind: :separated, place, bags: separated })
+}
+
+fn watch_for_jams(edit state: State, plant: Layout, plan: BeltPlan, time: Time) {
+  for beam in plan.beams {
+    match state.belt_to_edit(plan.name).symptom(beam) {
+      none => state.jams.release(beam.name, time)
+      some(symptom) => if not state.jams.has_beam(beam.name) {
+        leads_to = plant.beams_after(plan, beam.at_mm)
+        state.jams.raise(Alarm { beam: beam.name, symptom, leads_to }, time)
+      }
+    }
+  }
 }
 
 fn beam_of(plan: BeltPlan, name: Str) -> read BeamPlan {

@@ -1,0 +1,59 @@
+import ./simulator { Airport }
+
+fn Airport.feed(edit self, count: Int) {
+  for i in 0..count {
+    @put("t{i}", 700)
+    @run(1200ms)
+  }
+}
+
+test "a jam is placed at the beam where a bag stuck, and ends when it's freed" {
+  var airport = Airport()
+  airport.feed(1)
+  airport.run(10_200ms)
+  airport.suitcase("t0").is_stuck = true
+  airport.run(2s)
+  expect airport.ask("jams").is_empty()
+  airport.run(2s)
+  expect airport.ask_untimed("jams") == ["1 current blocked place=main-1"]
+
+  airport.suitcase("t0").is_stuck = false
+  airport.run(15s)
+  expect airport.ask_untimed("jams") == ["1 ended blocked place=main-1"]
+  expect airport.status("t0") == "certain delivered place=main"
+}
+
+test "a bag that stands in a beam on a stopped belt is no jam" {
+  var airport = Airport()
+  airport.put("a", 700)
+  airport.run(400ms)
+  airport.drive("east").speed = 0
+  airport.run(1m)
+  expect airport.ask("jams").is_empty()
+}
+
+test "a jam between beams shows as bags that don't come, and backs up to earlier beams" {
+  var airport = Airport()
+  airport.feed(4)
+  airport.run(4s)  // The last bag is now in east-2, and the others are past it.
+  for i in 0..4 { airport.suitcase("t{i}").is_stuck = true }
+  airport.run(10s)
+  expect airport.ask_untimed("jams") == ["1 current starved place=main-1 spread=east-2"]
+
+  for i in 0..4 { airport.remove("t{i}") }
+  airport.put("next", 700)
+  airport.run(15s)
+  expect airport.ask_untimed("jams") == ["1 ended starved place=main-1 spread=east-2"]
+}
+
+test "a jam began at its furthest beam, in whatever order its beams show it" {
+  chain = [("a", "b"), ("b", "c"), ("c", "d")]
+  var jams = Jams()
+  for i in each([0, 1, 2], [2, 1, 0], [1, 0, 2], [1, 2, 0]) {
+    jams.raise(Alarm { beam: chain[i].0, symptom: :blocked, leads_to: [chain[i].1] }, 0)
+  }
+
+  jams.raise(Alarm { beam: "elsewhere", symptom: :blocked, leads_to: [] }, 0)
+  expect jams.list(9).map(it => it.1.origin.beam) == ["c", "elsewhere"]
+  expect jams.list(9)[0].1.spread.sorted() == ["a", "b"]
+}
