@@ -149,6 +149,13 @@ pub fn Bag.doubt(edit self, rivals: [Rival]) {
   }
 }
 
+// Its belt has moved by an unknown amount, so the next shadow in its place may be any bag's.
+pub fn Bag.lose_bearings(edit self) {
+  @doubt([unknown_rival])
+  @estimate.earliest = min(@estimate.earliest, @estimate.offset - grace_mm)
+  @sighting = none
+}
+
 // Call this for a shadow that can only have held one bag, and fits this one. It drops the rivals
 // that couldn't have cast it, and returns their ids.
 pub fn Bag.rule_out_rivals(edit self, shadow: Shadow) -> List<Int> {

@@ -33,7 +33,7 @@ pub type Belt {
 pub Belt is store.Row
 
 // A bag is `unaligned` if it crossed at a time for which one of the two belts has no counts.
-pub type Loss = overdue | unaligned | no_room
+pub type Loss = overdue | unaligned | no_room | belt_removed
 
 pub type Fate = lost(loss: Loss, place: Text) | delivered | crossed(belt: Text, Crossing)
 
@@ -45,6 +45,8 @@ pub fn Belt.new() -> Belt { Belt {} }
 pub fn Belt.travel(self) -> Int { @odometer.travel() }
 
 pub fn Belt.bag_count(self) -> Int { @bags.size + @arriving.size }
+
+pub fn Belt.all_bags(self) -> List<Bag> { @bags + @arriving.map(arrival => arrival.bag) }
 
 pub fn Belt.uncertain_bags(self) -> List<Label> {
   @bags.filter(it => it.is_uncertain()).map(it => it.label())
@@ -118,6 +120,18 @@ fn Belt.is_late(self, bag: Bag, beam: BeamPlan, grace: Int) -> Bool {
   @travel() > deadline + if may_be_hidden { max_hidden_mm } else { 0 }
 }
 
+// Starts again from the next count. Returns the bags that this makes uncertain.
+pub fn Belt.restart_count(edit self) -> List<Label> {
+  claim @bag_count() == (old self).bag_count()
+
+  doubted = @all_bags().filter(it => not it.is_uncertain()).map(it => it.label())
+  @odometer.forget_count()
+  for edit each in @bags { each.lose_bearings() }
+  for edit arrival in @arriving { arrival.bag.lose_bearings() }
+
+  doubted
+}
+
 pub fn Belt.set_diverter(edit self, name: Str, is_diverting: Bool) {
   travel = @travel()
   @diverters.get_or_insert(name, Diverter {}).set(is_diverting, travel)
@@ -160,6 +174,15 @@ pub fn Belt.follow_feeder(edit self, plan: BeltPlan, name: Str, behind: Odometer
     was_missed =
       plan.waypoint_after(@bags[index].passed) is :beam(beam) and @is_late(@bags[index], beam, 0)
     crossing.follow_feeder(edit @bags[index], behind, @odometer, was_missed)
+  }
+}
+
+// Stops waiting for a belt that no longer exists.
+pub fn Belt.forget_feeder(edit self, name: Str) {
+  claim @bag_count() == (old self).bag_count()
+
+  for edit each in @bags {
+    if each.feeder?.belt == name { each.feeder = none }
   }
 }
 

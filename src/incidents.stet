@@ -11,7 +11,8 @@ const max_incidents = 100_000
 // - separated: uncertain bags were told apart.
 // - appeared: a shadow came that no bag explains.
 // - unread: a bag passed a reader without its tag being read.
-pub type Kind = lost | bunched | stretched | separated | appeared | unread
+// - recounted: a belt's count was restarted, and its bags became uncertain.
+pub type Kind = lost | bunched | stretched | separated | appeared | unread | recounted
 
 // `after` is the last beam that saw a lost bag.
 pub data Incident { time: Time, kind: Kind, place: Text, after: Text? = none, bags: List<Label> }

@@ -27,6 +27,8 @@ pub fn Jams.new() -> Jams { Jams {} }
 
 pub fn Jams.has_beam(self, beam: Str) -> Bool { @members.has(beam) }
 
+pub fn Jams.beams(self) -> List<Text> { @members.all().keys() }
+
 // Call this for a beam that isn't part of a jam yet.
 pub fn Jams.raise(edit self, take alarm: Alarm, time: Time) {
   beam = alarm.beam

@@ -8,11 +8,13 @@ import system
 import tasks
 import server/config
 import server/listener
+import server/rules
 import server/saved_state
 import ./collector
 import ./layout { Layout, LayoutFile }
 import ./staff
 import ./state { database }
+import ./tracking
 
 data Options is cli.Cli {
   layout: cli.File,          // the plan of the belts, in JSON
@@ -28,6 +30,10 @@ fn read_layout(path: Path) -> Layout {
 }
 
 fn serve(options: Options, plant: Layout) {
+  database.change(
+    rules.no_caller(),
+    (state, tx) => tracking.adopt_layout(edit state, plant, tx.now.ms()),
+  )
   socket = net.listen_udp(options.controllers.host, options.controllers.port)
   address = options.staff
   has_listened = listener.serve(

@@ -33,13 +33,21 @@ pub fn Odometer.travel(self) -> Int { @travel_um / 1000 }
 // The next count is then only a new starting point.
 pub fn Odometer.forget_count(edit self) { @count = none }
 
+fn Odometer.step_um(self, count: u32, um_per_count: Int) -> Int {
+  Int(i32.wrap(count -% (@count else count))) * um_per_count
+}
+
+pub fn Odometer.is_jump(self, count: u32, um_per_count: Int) -> Bool {
+  not (-max_rollback_um <= @step_um(count, um_per_count) <= max_step_um)
+}
+
 pub fn Odometer.record(edit self, count: u32, um_per_count: Int, time: Time) -> Movement {
   claim (result is :moved) == (@travel() != (old self).travel())
   claim if old @count == count { result is :still }
 
   before = @travel()
-  step_um = Int(i32.wrap(count -% (@count else count))) * um_per_count
-  has_jumped = not (-max_rollback_um <= step_um <= max_step_um)
+  step_um = @step_um(count, um_per_count)
+  has_jumped = @is_jump(count, um_per_count)
 
   // A belt that has rolled back has to make that up before it counts as moving.
   if has_jumped or step_um >= 0 { @count = count }

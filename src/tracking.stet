@@ -12,7 +12,8 @@ import ./state { State }
 // Does nothing unless this is the controller's next report. It may not be, after a save that seemed
 // to fail but didn't.
 pub fn apply(edit state: State, plant: Layout, report: Report) {
-  if not inbox.is_next(report, state.controllers.get(report.controller)) { return }
+  last = state.controllers.get(report.controller)
+  if not inbox.is_next(report, last) { return }
   time = report.time
   state.controllers.put(report.controller, Progress {
     run: report.run,
@@ -20,9 +21,20 @@ pub fn apply(edit state: State, plant: Layout, report: Report) {
     time,
   })
 
+  if last is some(earlier) and earlier.run != report.run {
+    for name, plan in plant.belts {
+      if plan.controller == report.controller { restart_count(edit state, name, time) }
+    }
+  }
+
   // Every belt moves first, since a beam may be reporting a bag that has just crossed to its belt.
   for part in report.belts {
-    departures = state.belt_to_edit(part.belt).advance(plant.plan(part.belt), part.count, time)
+    plan = plant.plan(part.belt)
+    if state.belt_to_edit(part.belt).odometer.is_jump(part.count, plan.um_per_count) {
+      restart_count(edit state, part.belt, time)
+    }
+
+    departures = state.belt_to_edit(part.belt).advance(plan, part.count, time)
     send_on(edit state, plant, part.belt, departures, time)
   }
 
@@ -35,6 +47,24 @@ pub fn apply(edit state: State, plant: Layout, report: Report) {
     send_on(edit state, plant, part.belt, state.belt_to_edit(part.belt).shed_excess(plan), time)
     watch_for_jams(edit state, plant, plan, time)
   }
+}
+
+// Settles what was saved under an earlier layout, for belts and beams that have since gone.
+pub fn adopt_layout(edit state: State, plant: Layout, time: Time) {
+  for name in state.belts.all().keys() {
+    if plant.belts.has(name) { continue }
+    for each in state.belt(name).all_bags() { state.finish(each, :lost(:belt_removed), name, time) }
+    state.belts.remove(name)
+  }
+
+  for beam in state.jams.beams() {
+    if plant.belts.all((_, plan) => plan.beam(beam) is none) { state.jams.release(beam, time) }
+  }
+}
+
+fn restart_count(edit state: State, belt: Str, time: Time) {
+  bags = state.belt_to_edit(belt).restart_count()
+  state.incidents.record(Incident { time, kind: :recounted, place: belt, bags })
 }
 
 // Passes each bag that has left the belt `from` to its next belt, or else ends its journey.
@@ -62,8 +92,10 @@ fn send_on(
 
 fn follow_feeders(edit state: State, plan: BeltPlan) {
   for name in state.belt_to_edit(plan.name).feeders() {
-    behind = state.belts.read(name, feeder => feeder.odometer) else panic("a bag came from it")
-    state.belt_to_edit(plan.name).follow_feeder(plan, name, behind)
+    match state.belts.read(name, feeder => feeder.odometer) {
+      some(behind) => state.belt_to_edit(plan.name).follow_feeder(plan, name, behind)
+      none => state.belt_to_edit(plan.name).forget_feeder(name)
+    }
   }
 }
 

@@ -1,7 +1,7 @@
 // Suitcases ride the simulated conveyors. One that's put on east or west passes its two beams
 // between 0.1 s and 6 s, crosses to main after about 7.5 s, and is out within 25 s.
 import ./helpers
-import ./simulator { Airport }
+import ./simulator { Airport, Drive }
 
 test "bags keep their names through a merge, whatever the belts' speeds" {
   var airport = Airport()
@@ -117,4 +117,47 @@ test "a report that has been applied isn't applied again" {
   }
 
   expect state.totals.entered == 1
+}
+
+test "after a restart or a jump in the count, a bag is still followed, but is uncertain" {
+  var state = State.new()
+  state.receive("report plc-1 1 1 0\nbelt east 9000\nblocked east-1\ntag east-1 a")
+  state.receive("report plc-1 1 2 700\nbelt east 9700\nclear east-1")
+
+  // The belt ran on for a meter that was never reported.
+  (run, number) = each((2, 1), (1, 3))
+  state.receive("report plc-1 {run} {number} 9000\nbelt east 0")
+  state.receive("report plc-1 {run} {number + 1} 12300\nbelt east 3300\nblocked east-2")
+  state.receive("report plc-1 {run} {number + 2} 13000\nbelt east 4000\nclear east-2")
+  expect state.belt("east").bags is [only] and only.last_beam == "east-2" and only.is_uncertain()
+  expect state.incidents.worst_places(9).map(it => it.kind) == [:recounted]
+}
+
+test "the bags on a belt that's taken out of the layout are lost, and its jam ends" {
+  var airport = Airport()
+  airport.put("a", 700)
+  airport.put("b", 700, "west")
+  airport.run(400ms)
+  airport.suitcase("b").is_stuck = true
+  airport.run(4s)
+
+  renamed = helpers.layout_of(helpers.demo_json().replace("west", "north"))
+  adopt_layout(edit airport.state, renamed, 5000)
+  expect airport.status("b", 4) == "certain lost why=belt_removed place=west"
+  expect airport.status("a", 2) == "certain in_transit"
+  expect airport.ask_untimed("jams") == ["1 ended blocked place=west-1"]
+}
+
+test "a bag doesn't wait for a feeder that's taken out of the layout" {
+  var airport = Airport()
+  airport.put("a", 700)
+  airport.run(7460ms)
+  expect airport.state.belt("main").feeders().has("east")
+
+  airport.plant = helpers.layout_of(helpers.demo_json().replace("east", "north"))
+  airport.drives["north"] = Drive {}
+  adopt_layout(edit airport.state, airport.plant, airport.time)
+  airport.remove("a")
+  airport.run(10s)
+  expect airport.status("a") == "certain lost why=overdue"
 }
