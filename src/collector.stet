@@ -2,6 +2,7 @@
 import net
 import tasks
 import server/rules
+import ./access { Signer }
 import ./inbox { Inbox }
 import ./layout { Layout }
 import ./report { Report }
@@ -15,14 +16,15 @@ const save_timeout = 30s
 const pause_after_failure = 1s
 
 type Collector {
+  signer: Signer,
   inbox: Inbox,
   peers: Map<Text, net.Peer> = Map(),  // Where each controller last sent from.
   owed_acks: Set<Text> = Set(),
 }
 
 // Runs until it's canceled.
-pub fn run(socket: net.Socket, plant: Layout) {
-  var collector = Collector { inbox: inbox_after_saved_reports(plant) }
+pub fn run(socket: net.Socket, signer: Signer, plant: Layout) {
+  var collector = Collector { signer, inbox: inbox_after_saved_reports(plant) }
   while not tasks.is_canceled() {
     collector.gather(socket, plant)
     collector.save_batch(plant)
@@ -49,7 +51,7 @@ fn Collector.receive(edit self, socket: net.Socket, plant: Layout) -> Bool {
   match Udp.receive(socket, edit datagram, report.max_datagram_size) {
     :ok(_, sender) => {
       if @accept(datagram, sender, plant) is some(error) {
-        _ = Udp.reply(socket, sender, "error {error}\n")
+        _ = Udp.reply(socket, sender, @signer.sign("error {error}\n"))
       }
 
       true
@@ -65,9 +67,11 @@ fn Collector.receive(edit self, socket: net.Socket, plant: Layout) -> Bool {
 
 // Returns what's wrong with the datagram, if its sender should be told.
 fn Collector.accept(edit self, datagram: [u8], sender: net.Peer, plant: Layout) -> Text? {
+  message = @signer.verify(datagram) else return none
+
   // Two servers that replied to each other's errors would never stop.
-  if not datagram.starts_with("report ") { return none }
-  given = report.parse(datagram, plant, Clock.now()) catch refusal {
+  if not message.starts_with("report ") { return none }
+  given = report.parse(message, plant, Clock.now()) catch refusal {
     return "{refusal.problem.name} line {refusal.line}"
   }
 
@@ -114,6 +118,6 @@ fn Collector.acknowledge(edit self, socket: net.Socket) {
       none => (0, 0)
     }
 
-    _ = Udp.reply(socket, peer, "ack {controller} {run} {number}\n")
+    _ = Udp.reply(socket, peer, @signer.sign("ack {controller} {run} {number}\n"))
   }
 }

@@ -10,6 +10,7 @@ import server/config
 import server/listener
 import server/rules
 import server/saved_state
+import ./access { Signer, Staff }
 import ./collector
 import ./layout { Layout, LayoutFile }
 import ./staff
@@ -29,7 +30,7 @@ fn read_layout(path: Path) -> Layout {
   }
 }
 
-fn serve(options: Options, plant: Layout) {
+fn serve(options: Options, signer: Signer, logins: Staff, plant: Layout) {
   database.change(
     rules.no_caller(),
     (state, tx) => tracking.adopt_layout(edit state, plant, tx.now.ms()),
@@ -41,9 +42,9 @@ fn serve(options: Options, plant: Layout) {
     address.port,
     staff.options,
     port => Console.line("listening for staff on {address.line_with_port(port)}"),
-    connection => staff.handle_connection(edit connection, plant),
+    connection => staff.handle_connection(edit connection, logins, plant),
     staff.send_goodbye,
-    background: () => collector.run(socket, plant),
+    background: () => collector.run(socket, signer, plant),
   )
   if not has_listened { tasks.quit(1) }
 }
@@ -54,8 +55,10 @@ fn main() {
   system.private_file_modes()
   options = cli.read<Options>("beams")
   plant = read_layout(options.layout.path())
+  signer = Signer.for_host(options.controllers.host)
+  logins = Staff.for_host(options.staff.host)
   data: Path = options.data?.path() else "data"
   with saved_state.Store = database.open_in(data) {
-    database.upkeep().run(() => serve(options, plant))
+    database.upkeep().run(() => serve(options, signer, logins, plant))
   }
 }

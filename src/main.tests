@@ -6,12 +6,15 @@ import ./helpers { demo_json }
 
 with scenarios
 
-fn with_server(scenario: fn()) {
+const arguments: List<Text> = [
+  "--layout", "layout.json", "--controllers", "127.0.0.1:9000", "--staff", "127.0.0.1:8090",
+]
+
+fn with_server(secrets: [Text] = [], scenario: fn()) {
+  given = arguments + secrets
   scenarios.run(
     main,
-    settings: [
-      "--layout", "layout.json", "--controllers", "127.0.0.1:9000", "--staff", "127.0.0.1:8090",
-    ],
+    settings: given.map(it => it[..]),
     files: [("layout.json", demo_json())],
     scenario,
   )
@@ -103,5 +106,25 @@ test "a shutdown doesn't wait for an idle client" {
     since = checkpoint()
     send_sigterm()
     expect since.exit_codes() == [0] and checkpoint().at - since.at < 1000
+  })
+}
+
+// The signatures were made with Python's hmac.
+test "with a key, only signed reports are taken, and replies are signed" {
+  with_server(["REPORT_KEY=0123456789abcdef"], () => {
+    mac = "mac 9fbfda03cd653a7baff6f9f59658348857b63eacc2948d78b46cfa1645ea57ad\n"
+    expect send("forger", "report plc-1 1 1 0\n") == ""
+    expect send("forger", "report plc-1 9 1 0\n{mac}") == ""
+    expect send("plc-1", "report plc-1 1 1 0\n{mac}")
+      == "ack plc-1 1 1\nmac 9b1b8c642b3811b6864995b86df6199af7c1034d9049ee0103532b6662a63e79"
+  })
+}
+
+test "with tokens, staff have to log in first" {
+  with_server(["STAFF_TOKENS=ann:0123456789abcdef"], () => {
+    reply = write_bytes("stranger", each("counts\n", "login guess\ncounts\n"), 1s)
+    expect reply.bytes() == "error login refused\n" and reply.is_closed()
+    expect ask("login 0123456789abcdef") == "ok 0\n"
+    expect ask("counts").starts_with("ok 1\nentered=0 ")
   })
 }
