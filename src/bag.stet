@@ -42,6 +42,8 @@ pub data Shadow { start: Int, end: Int }
 
 pub fn Shadow.length(self) -> Int { @end - @start }
 
+pub fn Shadow.holds(self, travel: Int) -> Bool { @start <= travel <= @end }
+
 // The best guess at a bag's offset, and its bounds when the nose was at `fixed_at`.
 pub data Estimate { offset: Int, earliest: Int, latest: Int, fixed_at: Int }
 
@@ -92,10 +94,6 @@ pub data Bag {
 pub fn Bag.may_be_in(self, shadow: Shadow, position: Int, grace: Int) -> Bool {
   nose = max(@estimate.opens(position), shadow.start)
   nose <= @estimate.closes(position) + grace and nose + @length.shortest() <= shadow.end
-}
-
-pub fn Bag.is_expected_in(self, shadow: Shadow, position: Int) -> Bool {
-  shadow.start <= @middle_due(position) <= shadow.end
 }
 
 // Returns the position that the nose has when the bag's middle is at `position`.
@@ -156,12 +154,21 @@ pub fn Bag.lose_bearings(edit self) {
   @sighting = none
 }
 
-// Call this for a shadow that can only have held one bag, and fits this one. It drops the rivals
-// that couldn't have cast it, and returns their ids.
-pub fn Bag.rule_out_rivals(edit self, shadow: Shadow) -> List<Int> {
-  claim every rival in old @rivals { @rivals.has(rival) == rival.length.fits(shadow.length()) }
+// Call this for a shadow that fits this bag, and in which no other was expected. It drops each
+// rival that the shadow is evidence against, and returns their ids. `nearby` has the bags on its
+// belt.
+pub fn Bag.rule_out_rivals(edit self, shadow: Shadow, nearby: [Int]) -> List<Int> {
+  claim every rival in old @rivals {
+    if rival.length.fits(shadow.length()) { @rivals.has(rival) }
+  }
 
-  ids = @rivals.filter(it => not it.length.fits(shadow.length())).filter_map(it => it.id)
-  @rivals.retain(it => it.length.fits(shadow.length()))
+  ids = @rivals.filter(it => it.is_ruled_out(shadow, nearby)).filter_map(it => it.id)
+  @rivals.retain(it => not it.is_ruled_out(shadow, nearby))
   ids
+}
+
+// A shorter rival may be hiding in the shadow, so one that's nearby has to cast its own.
+fn Rival.is_ruled_out(self, shadow: Shadow, nearby: [Int]) -> Bool {
+  if @length.shortest() > shadow.length() { return true }
+  @length.longest() < shadow.length() and not (@id is some(id) and nearby.has(id))
 }

@@ -1,7 +1,8 @@
 // One belt and the bags on it, and what its controller's reports do to them.
 import server/store
 import ./bag {
-  Bag, Estimate, grace_mm, Label, max_length_mm, min_length_mm, Shadow, Sighting, unknown_length,
+  Bag, Estimate, grace_mm, Label, max_length_mm, min_length_mm, Rival, Shadow, Sighting,
+  unknown_length,
 }
 import ./crossing { Crossing }
 import ./diverter { Diverter }
@@ -241,8 +242,8 @@ pub fn Belt.symptom(self, beam: BeamPlan) -> Symptom? {
   if @misses.get(beam.name) is some(count) and count >= starving_misses { :starved } else { none }
 }
 
-// How many bags may have been in a shadow.
-pub type Match = nobody | one | several
+// Which bags may have been in a shadow.
+pub type Match = nobody | one | late | several
 
 // Gives the shadow to the bags that best explain it.
 pub fn Belt.match_shadow(edit self, plan: BeltPlan, beam: BeamPlan, shadow: Shadow) -> Match {
@@ -255,9 +256,13 @@ pub fn Belt.match_shadow(edit self, plan: BeltPlan, beam: BeamPlan, shadow: Shad
   if suspects.is_empty() { return :nobody }
   @bags.retain(it => not is_suspect(it, plan, beam, shadow, grace))
 
-  // A shadow of its own is the evidence that separates a bag from those of other lengths.
-  if edit suspects[..] is [only] and only.length.fits(shadow.length()) {
-    ruled_out = only.rule_out_rivals(shadow)
+  if punctual.is_empty() {
+    // No bag was expected here, so this may be a stranger that looks like the one that's missing.
+    stranger = Rival { id: none, length: shadows.measure(shadow, 1) }
+    for edit each in suspects { each.doubt([stranger]) }
+  } else if edit suspects[..] is [only] and only.length.fits(shadow.length()) {
+    // A shadow of its own is the evidence that separates a bag from those of other lengths.
+    ruled_out = only.rule_out_rivals(shadow, @bags.map(it => it.id))
     for edit other in @bags {
       if ruled_out.has(other.id) { other.rivals.retain(rival => rival.id != only.id) }
     }
@@ -268,7 +273,14 @@ pub fn Belt.match_shadow(edit self, plan: BeltPlan, beam: BeamPlan, shadow: Shad
     gauge.add(beam.at_mm - last.position, shadow.start - last.travel)
   }
 
-  found = if suspects.size == 1 { Match.one } else { Match.several }
+  found: Match = if suspects.size > 1 {
+    :several
+  } else if punctual.is_empty() {
+    :late
+  } else {
+    :one
+  }
+
   var explained = shadows.explain(suspects, shadow, beam)
   if edit explained[..] is [only] {
     only.sighting = Sighting { position: beam.at_mm, travel: shadow.start }

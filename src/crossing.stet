@@ -58,6 +58,7 @@ pub fn follow_feeder(edit bag: Bag, behind: Odometer, ahead: Odometer, was_misse
   reached = min(behind.travel() - 1, feeder.clears_at)
   if behind.time_leaving(reached) is some(time) and not ahead.has_reached(time) { return }
 
+  if was_missed { bag.cover = none }
   nose = bag.estimate.fixed_at
   edit estimate = bag.estimate
   if was_missed and in_step(behind, feeder.seen, ahead) is some(travel) {

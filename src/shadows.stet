@@ -30,10 +30,8 @@ fn place(take suspects: List<Bag>, shadow: Shadow, beam: BeamPlan) -> List<Bag> 
   bags.sort_by(it => (not it.length.fits(shadow.length()), distance(it, shadow, beam)))
   var left_out = bags.split_off(if beam.reader { bags.size } else { count_to_cover(bags, shadow) })
   latest = bags.map(it => it.estimate.latest).max()
-  line_up(edit bags, shadow, beam)
-
   for edit each in left_out {
-    if each.is_expected_in(shadow, beam.at_mm) { each.cover = shadow }
+    if is_likely_hidden(each, bags, shadow, beam) { each.cover = shadow }
 
     // If this was really its shadow, then the one that's still to come is the other bag's.
     if each.length.fits(shadow.length()) and latest is some(other) {
@@ -41,7 +39,21 @@ fn place(take suspects: List<Bag>, shadow: Shadow, beam: BeamPlan) -> List<Bag> 
     }
   }
 
+  line_up(edit bags, shadow, beam)
   bags + left_out
+}
+
+// A bag that a shadow doesn't need may still be in it, beside the others. That's likely if its
+// middle falls in the shadow, either on time or as late as they are.
+fn is_likely_hidden(bag: Bag, others: [Bag], shadow: Shadow, beam: BeamPlan) -> Bool {
+  // Places within a bunch are guesses. So if it hasn't shrunk, its lateness goes by its front.
+  spread = bag.estimate.latest - bag.estimate.earliest
+  is_whole = shadow.length() >= spread + bag.length.shortest()
+  middle = bag.middle_due(beam.at_mm)
+  shadow.holds(middle) or others.any(other => {
+    offset = if is_whole { other.estimate.earliest } else { other.estimate.offset }
+    shadow.holds(middle + shadow.start - offset - beam.at_mm)
+  })
 }
 
 // The length of each of `count` bags that are first seen in this shadow.

@@ -143,3 +143,13 @@ test "staff read where bags bunched and where they were separated" {
   expect airport.ask("incidents 2").size == 1
   expect airport.ask_untimed("losses") == ["bunched place=east-2 bags=2"]
 }
+
+test "a bag that comes later than slip allows is followed on, but may be a stranger" {
+  var airport = Airport()
+  airport.put("a", 700)
+  airport.run(3s)
+  airport.shove("a", -1000)
+  airport.run(25s)
+  expect airport.status("a") == "uncertain delivered place=main"
+  expect airport.ask_untimed("losses") == ["late place=east-2 bags=1"]
+}

@@ -13,14 +13,7 @@ const report_interval_ms = 100
 // A speed of 10 is 1 m/s.
 pub data Drive { speed: Int = 10, slip_percent: Int = 0, count: Int = 0 }
 
-pub data Suitcase {
-  tag: Text,
-  length: Int,
-  belt: Text,
-  middle_um: Int,
-  is_stuck: Bool = false,
-  is_read: Bool = false,
-}
+pub data Suitcase { tag: Text, length: Int, belt: Text, middle_um: Int, is_stuck: Bool = false }
 
 fn Suitcase.covers(self, belt: Str, position: Int) -> Bool {
   @belt == belt and (@middle_um - position * 1000).abs() * 2 < @length * 1000
@@ -35,6 +28,9 @@ pub data Airport {
   exits: Map<Text, Text> = Map(),  // Where each suitcase really came out.
   diverting: Set<Text> = Set(),
   reported: Set<Text> = Set(),  // The beams and diverters last reported as blocked or diverting.
+  touched: Set<(Text, Text)> = Set(),  // Each tag, with each beam that its suitcase has blocked.
+  shading: Map<Text, List<Text>> = Map(),  // The tags in each beam's current shadow.
+  bunched: Set<Text> = Set(),  // The tags that have shared a shadow.
   numbers: Map<Text, Int> = Map(),
 }
 
@@ -102,7 +98,7 @@ fn Airport.report(edit self) {
     var belts = List<BeltReport>()
     for name, plan in @plant.belts {
       if plan.controller != controller { continue }
-      changes = sense(plan, @diverting, edit @suitcases, edit @reported)
+      changes = sense(plan, @diverting, @suitcases, edit @touched, edit @shading, edit @reported)
       drive = @drives.get(name) else panic("no such belt")
       belts.push(BeltReport { belt: name, count: u32(drive.count), changes })
     }
@@ -111,13 +107,39 @@ fn Airport.report(edit self) {
     @numbers.increment(controller)
     number = @numbers.get(controller) else panic("it has just been counted")
     tracking.apply(edit @state, @plant, Report { controller, run: 1, number, time: @time, belts })
+    for part in belts {
+      for change in part.changes {
+        if change is :clear(beam) { @check_shadow(part.belt, beam) }
+      }
+    }
+  }
+}
+
+// Every test checks the rules about identity, at the end of each shadow.
+fn Airport.check_shadow(edit self, belt: Str, beam: Str) {
+  // A suitcase that was taken off partway through has left no trace of its length.
+  tags = (@shading.swap_remove(beam) else []).filter(tag => @suitcases.any(it => it.tag == tag))
+  if tags.size > 1 { @bunched.extend(tags) }
+
+  bags = @state.belt(belt).bags
+  position = @plant.plan(belt).beam(beam)?.at_mm else panic("it has just reported")
+  sharing = bags.filter(it => it.passed <= position and it.tag is some(tag) and tags.has(tag))
+  if sharing.size > 1 { expect sharing.all(it => it.is_uncertain()) }
+
+  // A bag that's certain has really been at the beam where it was last seen.
+  for each in bags {
+    if each.tag is some(tag) and not each.is_uncertain() {
+      expect @touched.has((tag, each.last_beam))
+    }
   }
 }
 
 fn sense(
   plan: BeltPlan,
   diverting: Set<Text>,
-  edit suitcases: List<Suitcase>,
+  suitcases: [Suitcase],
+  edit touched: Set<(Text, Text)>,
+  edit shading: Map<Text, List<Text>>,
   edit reported: Set<Text>,
 ) -> List<Change> {
   var changes = List<Change>()
@@ -125,11 +147,10 @@ fn sense(
     is_blocked = suitcases.any(it => it.covers(plan.name, beam.at_mm))
     if is_blocked and reported.add(beam.name) { changes.push(:blocked(beam.name)) }
     if not is_blocked and reported.swap_remove(beam.name) { changes.push(:clear(beam.name)) }
-    if not beam.reader { continue }
-    for edit suitcase in suitcases {
-      if suitcase.is_read or not suitcase.covers(plan.name, beam.at_mm) { continue }
-      suitcase.is_read = true
-      changes.push(:tag(beam.name, suitcase.tag))
+    for suitcase in suitcases {
+      is_new = suitcase.covers(plan.name, beam.at_mm) and touched.add((suitcase.tag, beam.name))
+      if is_new { shading.get_or_insert(beam.name, []).push(suitcase.tag) }
+      if is_new and beam.reader { changes.push(:tag(beam.name, suitcase.tag)) }
     }
   }
 

@@ -123,14 +123,19 @@ fn end_shadow(edit state: State, plan: BeltPlan, beam: BeamPlan, time: Time) {
   after = belt.uncertain_bags()
 
   place = beam.name
-  if found is :nobody {
-    belt.add_stranger(beam, shadow, id, time)
-    state.count_entry()
-    kind: Kind = if beam.reader { :unread } else { :appeared }
-    return state.incidents.record(Incident { time, kind, place, bags: [Label { id, tag: none }] })
+  kind: Kind = match found {
+    :several => :bunched
+    :late => :late
+    :one => :stretched
+    :nobody => {
+      belt.add_stranger(beam, shadow, id, time)
+      state.count_entry()
+      bags: List<Label> = [Label { id, tag: none }]
+      origin: Kind = if beam.reader { :unread } else { :appeared }
+      return state.incidents.record(Incident { time, kind: origin, place, bags })
+    }
   }
 
-  kind: Kind = if found is :several { :bunched } else { :stretched }
   doubted = after.filter(it => not before.has(it))
   separated = before.filter(it => not after.has(it))
   state.incidents.record(Incident { time, kind, place, bags: doubted })

@@ -1,5 +1,6 @@
 // Suitcases ride the simulated conveyors. One that's put on east or west passes its two beams
 // between 0.1 s and 6 s, crosses to main after about 7.5 s, and is out within 25 s.
+import random
 import ./helpers
 import ./simulator { Airport, Drive }
 
@@ -160,4 +161,113 @@ test "a bag doesn't wait for a feeder that's taken out of the layout" {
   airport.remove("a")
   airport.run(10s)
   expect airport.status("a") == "certain lost why=overdue"
+}
+
+// ## Random shifts
+
+type Line = east | west | main | spur
+
+// In a calm shift, only east has bags, and it stops whenever main does. In a busy one, bags collide
+// at the merge. In a troubled one, they also fall off, and the pusher moves at random.
+type Shift = calm | busy | troubled
+
+type Step = bag(is_west: Bool, size: u8) | speed(Line, u8) | slip(Line, u8) | remove(u8) | flip
+
+// Each step is followed by a pause of up to 1.6 s. Then every belt runs until it's empty.
+fn after_shift(steps: [(Step, u8)], shift: Shift) -> Airport {
+  var airport = Airport()
+  for index, (step, pause) in steps {
+    match step {
+      :bag(is_west, size) => {
+        belt = if is_west and shift is not :calm { "west" } else { "east" }
+        has_room =
+          airport.suitcases.all(it => it.belt != belt or it.middle_um - it.length * 500 > 1_200_000)
+        if has_room { airport.put("t{index}", 300 + 3 * Int(size), belt) }
+      }
+      :speed(line, choice) => airport.drive(line.name).speed = [0, 10, 0, 15][choice % 4]
+      :slip(line, amount) => airport.drive(line.name).slip_percent = Int(amount % 8)
+      :remove(choice) => if shift is :troubled and not airport.suitcases.is_empty() {
+        _ = airport.suitcases.remove(Int(choice) % airport.suitcases.size)
+      }
+      :flip => if shift is :troubled and not airport.diverting.swap_remove("pusher") {
+        airport.diverting.add("pusher")
+      }
+    }
+
+    if shift is :calm {
+      limit = airport.drive("main").speed
+      edit east = airport.drive("east")
+      east.speed = min(east.speed, limit)
+    }
+
+    airport.run(50ms * (1 + Int(pause % 32)))
+    totals = airport.state.totals
+    on_belts = airport.state.belts.all().values().sum(it => it.bag_count())
+    expect totals.entered == on_belts + totals.delivered + totals.lost
+  }
+
+  for _, edit drive in airport.drives { drive.speed = 10 }
+  airport.run(40s)
+  expect airport.ask("counts")[0].contains(" in_transit=0 ")
+  airport
+}
+
+// A long, busy shift, which a generated list of steps seldom is.
+fn busy_steps(seed: u64) -> List<(Step, u8)> {
+  var rng = random.new(seed), steps = List<(Step, u8)>()
+  for _ in 0..80 {
+    (line, amount) = (Line.all[rng.below(4)], u8(rng.below(256)))
+    step: Step = match rng.below(20) {
+      0..=10 => :bag(rng.below(2) == 0, amount)
+      11..=15 => :speed(line, amount)
+      16 => :slip(line, amount)
+      17 => :remove(amount)
+      else => :flip
+    }
+
+    steps.push((step, u8(rng.below(256))))
+  }
+
+  steps
+}
+
+test "stops and slip alone lose no bag, and invent none" (seed: u64) {
+  set_time_limit(120s)
+  airport = after_shift(busy_steps(seed), :calm)
+  expect airport.state.totals.lost == 0 and airport.state.totals.entered == airport.exits.size
+}
+
+// Collisions can lose a bag, since one that's wholly hidden where it wasn't expected looks just
+// like one that vanished. Which bag that was may be in doubt.
+test "a bag that keeps clear of collisions is never named for certain as lost" (seed: u64) {
+  set_time_limit(120s)
+  airport = after_shift(busy_steps(seed), :busy)
+  for tag, _ in airport.exits {
+    if not airport.bunched.has(tag) { expect airport.status(tag, 2) != "certain lost" }
+  }
+}
+
+// These shifts lost bags whose whole bunch was late.
+test "a bunch on a slipping belt keeps all its bags" {
+  expect after_shift(busy_steps(each(6, 29, 56, 195, 233)), :busy).state.totals.lost == 0
+}
+
+// In these, a bag hid one whose feeder stopped just behind it, and became certain at the next beam.
+test "a bag stays uncertain while a shorter one may be hiding beside it" {
+  _ = after_shift(busy_steps(each(52, 623)), :busy)
+}
+
+// In these, a missing bag was matched late to a shadow that wasn't its own, and stayed certain.
+test "a missing bag doesn't take a stray shadow for certain" {
+  _ = after_shift(busy_steps(each(3102, 3517)), :troubled)
+}
+
+test "whatever happens, a bag that's delivered as certain came out at that exit" (seed: u64) {
+  set_time_limit(120s)
+  airport = after_shift(busy_steps(seed), :troubled)
+  for tag, exit in airport.exits {
+    if airport.status(tag, 2) == "certain delivered" {
+      expect airport.status(tag) == "certain delivered place={exit}"
+    }
+  }
 }
