@@ -134,10 +134,10 @@ pub fn Bag.is_uncertain(self) -> Bool { not @rivals.is_empty() }
 
 // Records that this bag may be any of these. One with too many rivals to keep stays uncertain.
 pub fn Bag.doubt(edit self, rivals: [Rival]) {
-  claim if (old self).is_uncertain() or rivals.any(it => it.id != @id) { @is_uncertain() }
+  claim if (old self).is_uncertain() or not rivals.is_empty() { @is_uncertain() }
 
   for rival in rivals {
-    if rival.id == @id or @rivals.has(rival) { continue }
+    if @rivals.has(rival) { continue }
     if @rivals.size >= max_rivals {
       @rivals = [unknown_rival]
       return

@@ -1,8 +1,7 @@
 // One belt and the bags on it, and what its controller's reports do to them.
 import server/store
 import ./bag {
-  Bag, Estimate, grace_mm, Label, max_length_mm, min_length_mm, Rival, Shadow, Sighting,
-  unknown_length,
+  Bag, Estimate, grace_mm, Label, max_length_mm, min_length_mm, Shadow, Sighting, unknown_length,
 }
 import ./crossing { Crossing }
 import ./diverter { Diverter }
@@ -61,6 +60,11 @@ pub fn Belt.advance(edit self, plan: BeltPlan, count: u32, time: Time) -> List<D
 
   // A stopped belt keeps all its bags just as they were, however much time passes.
   claim if @travel() == (old self).travel() { result.is_empty() and @bags == old @bags }
+
+  // Nor is a bag overdue here while it may be standing on the belt before.
+  claim every gone in result {
+    if gone.fate is :lost(:overdue, _) { gone.bag.feeder is none }
+  }
 
   if @odometer.record(count, plan.um_per_count, time) is not :moved { return [] }
   var departures = List<Departure>()
@@ -249,45 +253,60 @@ pub type Match = nobody | one | late | several
 pub fn Belt.match_shadow(edit self, plan: BeltPlan, beam: BeamPlan, shadow: Shadow) -> Match {
   claim @bag_count() == (old self).bag_count()
 
-  punctual = @bags.filter(it => is_suspect(it, plan, beam, shadow, 0))
-  is_explained = punctual.sum(it => it.length.longest()) >= shadow.length()
-  grace = if is_explained or beam.reader { 0 } else { grace_mm }
-  var suspects = @bags.filter(it => is_suspect(it, plan, beam, shadow, grace))
-  if suspects.is_empty() { return :nobody }
-  @bags.retain(it => not is_suspect(it, plan, beam, shadow, grace))
-
-  if punctual.is_empty() {
-    // No bag was expected here, so this may be a stranger that looks like the one that's missing.
-    stranger = Rival { id: none, length: shadows.measure(shadow, 1) }
-    for edit each in suspects { each.doubt([stranger]) }
-  } else if edit suspects[..] is [only] and only.length.fits(shadow.length()) {
-    // A shadow of its own is the evidence that separates a bag from those of other lengths.
-    ruled_out = only.rule_out_rivals(shadow, @bags.map(it => it.id))
-    for edit other in @bags {
-      if ruled_out.has(other.id) { other.rivals.retain(rival => rival.id != only.id) }
+  // If two bags can have been in the shadow, they're still on the belt, and both are uncertain.
+  claim if (old @bags).count(it => is_suspect(it, plan, beam, shadow, 0)) >= 2 {
+    every before in old @bags {
+      if is_suspect(before, plan, beam, shadow, 0) {
+        any after in @bags { after.id == before.id and after.is_uncertain() }
+      }
     }
   }
 
-  if suspects[..] is [only] and only.sighting is some(last) {
+  // No bag becomes certain, unless one that was expected had the shadow to itself.
+  claim if result is not :one {
+    every after in @bags { after.is_uncertain() or (old @bags).has(after) }
+  }
+
+  punctual = @bags.filter(it => is_suspect(it, plan, beam, shadow, 0))
+  is_explained = punctual.sum(it => it.length.longest()) >= shadow.length()
+  grace = if is_explained or beam.reader { 0 } else { grace_mm }
+  suspects = take_suspects(edit @bags, plan, beam, shadow, grace)
+
+  match suspects[..] {
+    [] => :nobody
+    [only] => {
+      @match_one(only, beam, shadow, is_late: punctual.is_empty())
+      if punctual.is_empty() { :late } else { :one }
+    }
+    else => {
+      @bags.append(shadows.explain(suspects, shadow, beam, is_late: punctual.is_empty()))
+      :several
+    }
+  }
+}
+
+// Puts back a bag that had a shadow to itself. That measures slip, and can separate it from others.
+fn Belt.match_one(edit self, take given: Bag, beam: BeamPlan, shadow: Shadow, is_late: Bool) {
+  claim @bag_count() == (old self).bag_count() + 1
+  claim if is_late {
+    every after in @bags { after.is_uncertain() or (old @bags).has(after) }
+  }
+
+  var bag = given
+  if bag.sighting is some(last) {
     edit gauge = @gauges.get_or_insert(beam.name, Gauge {})
     gauge.add(beam.at_mm - last.position, shadow.start - last.travel)
   }
 
-  found: Match = if suspects.size > 1 {
-    :several
-  } else if punctual.is_empty() {
-    :late
-  } else {
-    :one
+  if not is_late and bag.length.fits(shadow.length()) {
+    ruled_out = bag.rule_out_rivals(shadow, @bags.map(it => it.id))
+    for edit other in @bags {
+      if ruled_out.has(other.id) { other.rivals.retain(rival => rival.id != bag.id) }
+    }
   }
 
-  var explained = shadows.explain(suspects, shadow, beam)
-  if edit explained[..] is [only] {
-    only.sighting = Sighting { position: beam.at_mm, travel: shadow.start }
-  }
-
-  @bags.append(explained)
-  found
+  sighting = Sighting { position: beam.at_mm, travel: shadow.start }
+  @bags.append(shadows.explain([bag], shadow, beam, is_late).map(it => Bag { ..it, sighting }))
 }
 
 // Adds a bag without a tag, for a shadow that no bag explains.
@@ -304,6 +323,20 @@ pub fn Belt.add_stranger(edit self, beam: BeamPlan, shadow: Shadow, id: Int, tim
     passed: beam.at_mm,
     estimate: Estimate.exact(shadow.end - length.mm, beam.at_mm),
   })
+}
+
+fn take_suspects(
+  edit bags: List<Bag>,
+  plan: BeltPlan,
+  beam: BeamPlan,
+  shadow: Shadow,
+  grace: Int,
+) -> List<Bag> {
+  claim bags.size + result.size == (old bags).size
+
+  suspects = bags.filter(it => is_suspect(it, plan, beam, shadow, grace))
+  bags.retain(it => not is_suspect(it, plan, beam, shadow, grace))
+  suspects
 }
 
 fn is_suspect(bag: Bag, plan: BeltPlan, beam: BeamPlan, shadow: Shadow, grace: Int) -> Bool {

@@ -67,15 +67,24 @@ pub fn BeltPlan.beam(self, name: Str) -> read BeamPlan? {
 
 // The beams that a bag can come to next, once it's past this position.
 pub fn Layout.beams_after(self, plan: BeltPlan, position: Int) -> List<Text> {
-  match plan.waypoint_after(position) {
-    :beam(beam) => [beam.name]
-    :diverter(diverter) => @beams_after_join(diverter.onto) + @beams_after(plan, diverter.at_mm)
-    :end => @beams_after_join(plan.onto else return [])
+  var beams = List<Text>(), passed = position
+  while plan.waypoint_after(passed) is :diverter(diverter) {
+    beams.push(@beam_after_join(diverter.onto))
+    passed = diverter.at_mm
   }
+
+  if plan.waypoint_after(passed) is :beam(beam) {
+    beams.push(beam.name)
+  } else if plan.onto is some(join) {
+    beams.push(@beam_after_join(join))
+  }
+
+  beams
 }
 
-fn Layout.beams_after_join(self, join: Join) -> List<Text> {
-  @beams_after(@plan(join.belt), join.at_mm)
+fn Layout.beam_after_join(self, join: Join) -> Text {
+  :beam(beam) = @plan(join.belt).waypoint_after(join.at_mm) else panic("each join was checked")
+  beam.name
 }
 
 fn BeltPlan.joins(self) -> List<Join> {

@@ -3,22 +3,32 @@ import ./bag { Bag, Estimate, Length, max_length_mm, min_length_mm, Rival, Shado
 import ./layout { BeamPlan }
 
 // Returns the suspects as they are after this shadow. Those that were in it have passed the beam,
-// and the others still wait for a shadow of their own.
-pub fn explain(take suspects: List<Bag>, shadow: Shadow, beam: BeamPlan) -> List<Bag> {
-  claim result.size == suspects.size
-
-  // Bags that may have shared a shadow are all uncertain.
-  claim if suspects.size >= 2 { result.all(it => it.is_uncertain()) }
+// and the others still wait for a shadow of their own. If they're all late, it may be a stranger's.
+pub fn explain(
+  take suspects: List<Bag>,
+  shadow: Shadow,
+  beam: BeamPlan,
+  is_late: Bool,
+) -> List<Bag> {
+  claim result.size == suspects.size and keeps_all(suspects, result)
+  claim if suspects.size >= 2 or is_late { result.all(it => it.is_uncertain()) }
 
   var bags = place(suspects, shadow, beam)
-  rivals = bags.map(it => Rival { id: it.id, length: it.length })
-  for edit each in bags { each.doubt(rivals) }
+  var rivals = bags.map(it => Rival { id: it.id, length: it.length })
+  if is_late { rivals.push(Rival { id: none, length: measure(shadow, 1) }) }
+  for index, edit each in bags { each.doubt(rivals[..index] + rivals[index + 1..]) }
 
   bags
 }
 
+pub spec fn keeps_all(before: [Bag], after: [Bag]) -> Bool {
+  every earlier in before {
+    any later in after { later.id == earlier.id }
+  }
+}
+
 fn place(take suspects: List<Bag>, shadow: Shadow, beam: BeamPlan) -> List<Bag> {
-  claim result.size == suspects.size
+  claim result.size == suspects.size and keeps_all(suspects, result)
 
   var bags = suspects
   if beam.reader {
@@ -81,7 +91,7 @@ fn count_to_cover(bags: [Bag], shadow: Shadow) -> Size {
 
 // Puts the bags that were in the shadow past the beam.
 fn line_up(edit bags: List<Bag>, shadow: Shadow, beam: BeamPlan) {
-  claim bags.size == (old bags).size
+  claim bags.size == (old bags).size and keeps_all(old bags, bags)
 
   if edit bags[..] is [only] and only.length.fits(shadow.length()) {
     return only.pass(beam, Estimate.exact(shadow.start, beam.at_mm))
