@@ -1,4 +1,5 @@
 // These tests run the real main on a simulated network, disk and clock.
+import tasks
 import server/scenarios {
   checkpoint, power_loss, send_sigterm, set_disk_fault, start, udp_connect_to, write_bytes,
 }
@@ -126,5 +127,49 @@ test "with tokens, staff have to log in first" {
     expect reply.bytes() == "error login refused\n" and reply.is_closed()
     expect ask("login 0123456789abcdef") == "ok 0\n"
     expect ask("counts").starts_with("ok 1\nentered=0 ")
+  })
+}
+
+// A bag enters on east and crosses to main.
+fn journey_reports() -> List<Text> {
+  [
+    "report plc-1 1 1 0\nbelt east 0\nblocked east-1\ntag east-1 a",
+    "report plc-1 1 2 700\nbelt east 700\nclear east-1",
+    "report plc-1 1 3 5000\nbelt east 5000\nblocked east-2",
+    "report plc-1 1 4 5700\nbelt east 5700\nclear east-2",
+    "report plc-1 1 5 9000\nbelt east 9000",
+    "report plc-2 1 1 0\nbelt main 0",
+    "report plc-2 1 2 11000\nbelt main 11000\nblocked main-1",
+    "report plc-2 1 3 11700\nbelt main 11700\nclear main-1",
+  ]
+}
+
+fn expect_one_bag_at_main_1() {
+  expect ask("bag a")
+    == "ok 1\n#1/a certain in_transit belt=main length_mm=700 last_beam=main-1"
+      + " nose_mm=4700 next=main-2 due_in_mm=5300\n"
+  expect ask("counts").starts_with("ok 1\nentered=1 in_transit=1 delivered=0 lost=0 ")
+}
+
+test "two controllers whose datagrams race and are repeated give one result" {
+  with_server(() => {
+    datagrams = journey_reports().reversed() + journey_reports()
+    simulate(only: [], () => {
+      _ = tasks.map_index(datagrams.size, i => send("sender-{i}", datagrams[i]))
+    })
+
+    expect_one_bag_at_main_1()
+  })
+}
+
+// This runs many times, with a crash, a power loss or a bad disk at each write and sync in turn.
+test "whatever fails, an acknowledged tag is kept, and a resent one is counted once" {
+  with_server(() => {
+    reports = journey_reports()
+    reply = simulate(() => send("plc-1", reports[0]))
+    if reply == "ack plc-1 1 1" { expect ask("counts").starts_with("ok 1\nentered=1 ") }
+
+    for datagram in reports { _ = send("again", datagram) }
+    expect_one_bag_at_main_1()
   })
 }
