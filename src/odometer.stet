@@ -58,7 +58,8 @@ pub fn Odometer.record(edit self, count: u32, um_per_count: Int, time: Time) -> 
 }
 
 fn remember(edit readings: List<Reading>, time: Time, travel: Int) {
-  reading = Reading { time: max(time, readings.last()?.time else time), travel }
+  // If the clock has been set back, the later readings no longer line up with other belts'.
+  while readings.last() is some(last) and last.time > time { _ = readings.pop() }
 
   // A stop takes two readings however long it is, so that it can't push out the others.
   if readings.last_items(2) is [previous, last] {
@@ -68,7 +69,7 @@ fn remember(edit readings: List<Reading>, time: Time, travel: Int) {
     if is_within_stop or is_crowded { _ = readings.pop() }
   }
 
-  readings.push(reading)
+  readings.push(Reading { time, travel })
   if readings.size > max_readings { _ = readings.remove(0) }
 }
 

@@ -44,6 +44,11 @@ test "neither a long stop nor frequent reports push out the last few seconds of 
   expect odometer.time_leaving(50) == 50
 }
 
+test "when the clock is set back, times go by its new setting" {
+  odometer = odometer_after([(8000, 0), (9000, 1000), (100, 1100), (1100, 2100)])
+  expect odometer.travel_at(600) == 1600 and not odometer.has_reached(9000)
+}
+
 test "whatever is reported, the readings stay few and in order" (readings: [(Time, u32)]) {
   kept = odometer_after(readings).readings
   expect kept.size <= max_readings
