@@ -10,11 +10,43 @@ SPEC.md is a brief, so these were decided here. The owner may want them otherwis
   length stay uncertain to the end, and are counted as delivered but uncertain.
 - **Is a shadow that nobody expected a bag?** Yes. It enters as a bag without a tag. A lost bag is
   never revived, so one that turns up again is counted once as lost and once more as untagged.
+- **Is a bag that may be wholly hidden beside another lost?** Not if it was predicted to be there:
+  it goes on as uncertain, and can be counted as delivered without a shadow of its own. Otherwise
+  it's lost, since beams can't tell it from one that fell off.
 
 ## Rules that must always hold
 1. Stopping a belt never makes its bags overdue.
 2. When two bags become one shadow, both are uncertain until there is evidence to separate them.
 3. Every bag that entered is counted as in transit, delivered or lost, and as just one of them.
-4. A bag isn't named with certainty when its shadow could be another bag's.
+4. A bag isn't named with certainty when its shadow could be another bag's, going by where
+   bags were predicted and how long they are.
 5. A datagram that's lost, repeated or overtaken changes nothing, once it has been sent again.
 6. What was acknowledged to a controller survives a crash, and is never applied twice.
+
+## Other rules
+- A bag is expected within 150 mm of its prediction, and may be later by 8% of the way from its last
+  beam. Its shadow may differ from its first by 60 mm plus 8%.
+- A bag that's up to 2 m later than that is matched only to a shadow that punctual bags don't
+  explain, and becomes uncertain. After 2 m it's lost, or after 30 m more if the beam is blocked.
+- Beams can be fooled. A lookalike in a missing bag's exact place takes its name, and a chance match
+  of lengths after a pile-up can make a bag certain too soon.
+- A shadow under 100 mm is ignored.
+- Tags that are read in one shadow stay uncertain for good. So does a bag with over eight rivals.
+- A tag that's read again in a later shadow is a new bag.
+- A bag moves with the belt under its middle. A diverter takes it if it's diverting 150 mm before
+  the middle is due. If that guess is wrong, the bag is lost on one branch and appears on the other.
+- A bag stays on its belt until its shadow ends. So if a belt stops for long with a bunch that reaches
+  from a beam onto the next belt, the bags that had already crossed can be lost.
+- A bag is delivered when its belt has carried it from the last beam to the end of an exit.
+- A lost bag's `why` is `overdue`; `unaligned`, if it crossed at a time for which either belt has no
+  counts; `no_room`, if its belt had 500 bags; or `belt_removed`, if the layout no longer has its belt.
+- A new run makes the bags on that controller's belts uncertain for good. So does a count that jumps
+  over 100 m on or 1 m back. A smaller rollback is ignored until the belt has made it up.
+- A stretch is slipping if the median of its last 21 bags is 2% late. It takes five bags, and two
+  beams at least 1 m apart on the same belt.
+- A beam is jammed once it's blocked for over 3 m of travel, or three certain bags in a row miss it.
+  Neighboring jammed beams are one jam, which began at the furthest downstream.
+- A report waits until the other controllers have reported up to its time. It doesn't wait for one
+  that has been silent for 3 s, or for over 10 s in all. One that's over a minute ahead of the
+  server's clock is refused.
+- The latest 200,000 journeys, 100,000 incidents and 10,000 ended jams are kept. Totals are kept forever.

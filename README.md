@@ -1,2 +1,78 @@
 # Following bags between beams
-A server that follows suitcases along an airport's conveyors by belt travel and light beams, and tells maintenance staff where they slip, bunch or vanish.
+A server that follows suitcases along an airport's conveyors, after their tags have been read once. Controllers report belt counts, beam changes and diverter positions over UDP. The server predicts where each bag should appear, and matches shadows by position and length. Maintenance staff ask it, over TCP, where identities were lost, which belts are slipping and where a jam began.
+
+## Try it
+Build it with `stet build`, and start it:
+
+    tmp/main --layout demo/layout.json --controllers 127.0.0.1:7100 --staff 127.0.0.1:7101
+
+In another terminal, play a shift in which a belt slips, two bags bunch, one falls off and one jams:
+
+    python3 demo/shift.py 7100 7101
+
+It prints what staff would read, including:
+
+    entered=9 in_transit=0 delivered=8 lost=1 uncertain_in_transit=0 uncertain_delivered=0
+    bunched place=west-2 bags=2 latest=…
+    lost place=main-2 last_beam=main-1 bags=1 latest=…
+    east slipping from=east-1 to=east-2 percent=4.0
+    1 ended blocked place=main-1 began=… ended=…
+
+The server saves to the folder `data`, or to `--data DIR`. To listen beyond this machine it needs `REPORT_KEY` and `STAFF_TOKENS`, as below. Nothing is encrypted.
+
+## The layout
+[demo/layout.json](demo/layout.json) shows every field. Positions are millimeters from a belt's start.
+- A belt has a `controller`, a `length_mm`, the `um_per_count` of its encoder, at least one beam, and any `diverters`.
+- `onto` says where a belt or a diverter puts its bags. Several may lead onto one belt. A belt without it is an exit, and delivers its bags.
+- A beam with `"reader": true` has a tag reader. It has to be the first thing on its belt, with no join before it.
+- The next thing after a join has to be a beam. A beam has to be at least 1 m after a join, and 1 m before a diverter or the belt's end.
+- Names are unique, and have up to 32 letters, digits, `-` or `_`, as do tags. There can be 2,000 belts, each with 64 beams and diverters.
+
+## Controllers
+A datagram of up to 8,192 bytes describes one moment:
+
+    report plc-1 1 1 1700000000000
+    belt east 18250
+    blocked east-1
+    tag east-1 0125123456
+    belt west 940
+
+The first line is `report CONTROLLER RUN NUMBER TIME`. RUN has to be higher each time that the controller restarts. NUMBER counts the run's reports from 1. TIME is in milliseconds since 1970, and the controllers' clocks should agree to about 50 ms.
+
+Each `belt NAME COUNT` gives an encoder's count, which wraps at 2³². Under it come the changes at that count: `blocked BEAM`, `clear BEAM`, `tag BEAM TAG`, `divert DIVERTER` and `straight DIVERTER`. Send a tag while its bag blocks the beam. Repeating a state is harmless, and a run's first report should state them all.
+
+Report all of a controller's belts at each change, every 100 ms while any moves, and every second otherwise. Resend each report until it's acknowledged, with at most 256 outstanding.
+
+| Reply | Meaning |
+|-|-|
+| `ack CONTROLLER RUN NUMBER` | That run's reports up to NUMBER are applied and on disk. A controller that no longer has the next one has to start a new run. |
+| `error PROBLEM line N` | The whole report was refused, and later ones wait for it. |
+
+If `REPORT_KEY` is set (16 bytes or more), every datagram in both directions ends with `mac HEX` and a newline. HEX is the HMAC-SHA-256 of all that comes before it. Others are ignored.
+
+## Staff
+Send a line, and get `ok N` and N rows, or `error …`. If `STAFF_TOKENS` is set, as in `ann:TOKEN,bo:TOKEN`, the first line has to be `login TOKEN`. A bag is shown as `#NUMBER/TAG`, with `?` for no tag.
+
+| Line | Rows |
+|-|-|
+| `counts` | How many bags entered, and how many are in transit, delivered and lost |
+| `losses` | The 100 places where most identities were lost or put in doubt |
+| `incidents [BEFORE]` | The latest 100 incidents, or those before a number |
+| `slip` | Each stretch between two beams of a belt, worst first |
+| `jams` | Up to 100 jams, current ones first, with where each began and the beams that it spread to |
+| `bag TAG` | Where that bag is, or how its journey ended |
+| `belt NAME` | The bags on a belt, and how far each is from its next beam |
+| `belts`, `controllers` | Each belt's travel, and each controller's last report |
+
+An incident is one of these: a bag was `lost`; bags `bunched` into one shadow, or may have; a shadow was `stretched` or `late`; uncertain bags were `separated`; a shadow `appeared` that no bag explains; a bag passed a reader `unread`; or a belt was `recounted` after a restart. A jam's beam is `blocked` if bags stuck in it, and `starved` if they stuck before it. [NOTES.md](NOTES.md) has the thresholds.
+
+## What's proved
+These are about one belt, in src/belt.stet. Feeding it the right reports, and showing its results, is only tested.
+- A count that doesn't move a belt changes none of its bags, however much time has passed. A bag isn't overdue while it's marked as perhaps still on the belt before. Setting that mark is only tested.
+- If two or more bags' predicted windows let them be in one shadow, they all stay on the belt and are all uncertain afterward. The windows themselves are only tested.
+- A shadow makes no bag certain, unless it was matched to just one bag, on time. Which lengths then separate bags is only tested.
+- Moving a belt, matching a shadow and taking in bags change its number of bags by exactly those that it reports as entering or leaving.
+
+Two rules are checked on every save, and nothing is saved if one is broken: the bags on all belts are as many as entered and weren't delivered or lost, and a controller's reports are never taken back.
+
+The rest is only tested. That includes merges, diverters, slip, jams, the ordering of reports, signatures and recovery from crashes. Simulated conveyors that know the truth check the tracking through random stops, slip and collisions. test/load.py runs 2,000 belts over a lossy link, with a kill halfway.
