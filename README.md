@@ -68,7 +68,7 @@ An incident is one of these: a bag was `lost`; bags `bunched` into one shadow, o
 
 ## What's proved
 These are about one belt, in src/belt.stet. Feeding it the right reports, and showing its results, is only tested.
-- A count that doesn't move a belt changes none of its bags, however much time has passed. A bag isn't overdue while it's marked as perhaps still on the belt before. Setting that mark is only tested.
+- No bag becomes overdue or leaves a belt by a count that adds no travel, however much time has passed. A bag isn't overdue while it's marked as perhaps still on the belt before. Setting that mark is only tested.
 - If two or more bags' predicted windows let them be in one shadow, they all stay on the belt and are all uncertain afterward. The windows themselves are only tested.
 - A shadow makes no bag certain, unless it was matched to just one bag, on time. Which lengths then separate bags is only tested.
 - Moving a belt, matching a shadow and taking in bags change its number of bags by exactly those that it reports as entering or leaving.
