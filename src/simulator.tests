@@ -1,4 +1,4 @@
-// The demo's conveyors as physical things, with controllers that report on them. It shares nothing
+// A layout's conveyors as physical things, with controllers that report on them. It shares nothing
 // with the tracking but the layout, and knows the truth that the tracking has to work out.
 import ./helpers { demo_layout }
 import ./layout { BeltPlan, Layout }
@@ -34,8 +34,9 @@ pub data Airport {
   numbers: Map<Text, Int> = Map(),
 }
 
-pub fn Airport.new() -> Airport {
-  plant = demo_layout()
+pub fn Airport.new() -> Airport { Airport.of(demo_layout()) }
+
+pub fn Airport.of(take plant: Layout) -> Airport {
   var airport = Airport { plant, drives: Map.of(plant.belts.keys(), name => (name, Drive {})) }
   airport.report()
   airport
