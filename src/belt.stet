@@ -154,6 +154,9 @@ pub fn Belt.receive(edit self, take arrival: Crossing) {
 pub fn Belt.land_arrivals(edit self, plan: BeltPlan) -> List<Departure> {
   claim @bag_count() + result.size == (old self).bag_count()
 
+  // A bag is only unaligned if it crossed before this belt's first count.
+  claim if (old @arriving).all(it => @odometer.had_begun(it.time)) { result.is_empty() }
+
   var departures = List<Departure>()
   for arrival in replace(edit @arriving, []) {
     if not @odometer.has_reached(arrival.time) {

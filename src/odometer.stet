@@ -45,6 +45,11 @@ pub fn Odometer.record(edit self, count: u32, um_per_count: Int, time: Time) -> 
   claim (result is :moved) == (@travel() != (old self).travel())
   claim if old @count == count { result is :still }
 
+  // No time is forgotten, unless the clock is set back to before it.
+  claim every earlier: Time {
+    if earlier <= time and (old self).had_begun(earlier) { @had_begun(earlier) }
+  }
+
   before = @travel()
   step_um = @step_um(count, um_per_count)
   has_jumped = @is_jump(count, um_per_count)
@@ -71,6 +76,11 @@ fn remember(edit readings: List<Reading>, time: Time, travel: Int) {
 
   readings.push(Reading { time, travel })
   if readings.size > max_readings { _ = readings.remove(0) }
+}
+
+// Whether it has a count from this time or before.
+pub spec fn Odometer.had_begun(self, time: Time) -> Bool {
+  @readings.first() is some(first) and first.time <= time
 }
 
 pub fn Odometer.has_reached(self, time: Time) -> Bool {

@@ -54,3 +54,21 @@ test "whatever is reported, the readings stay few and in order" (readings: [(Tim
   expect kept.size <= max_readings
   expect kept.map(it => it.time).is_sorted() and kept.map(it => it.travel).is_sorted()
 }
+
+// Each stretch is a speed of up to 2.5 m/s, and how long it lasts: up to 25 s, or ten minutes.
+test "the last 30 m are remembered, however long they took" (stretches: [(u8, u8)]) {
+  var odometer = odometer_after([(0, 0)]), truth = List<(Int, Int)>(), time = 0, travel = 0
+  for (speed, reports) in stretches.first_items(12) {
+    for _ in 0..if reports == 255 { 6000 } else { Int(reports) } {
+      (time, travel) = (time + 100, travel + Int(speed % 26) * 10)
+      _ = odometer.record(u32(travel), 1000, time)
+      truth.push((time, travel))
+    }
+  }
+
+  for (then, there) in truth {
+    found = odometer.travel_at(then)
+    expect found is not none
+    if travel - there <= 30_000 { expect found == there }
+  }
+}
