@@ -13,7 +13,7 @@ fn lead(bag: Bag) -> Int { min(position_tolerance_mm, bag.length.mm / 2) }
 // The travel after which a bag is taken to be leaving its belt at `position`.
 pub fn leaves_after(bag: Bag, position: Int) -> Int { bag.middle_due(position) - lead(bag) }
 
-// Returns none if the bag crossed too long ago for the odometer to say when.
+// Returns none if the odometer has no counts from when the bag crossed.
 pub fn begin(bag: Bag, belt: Str, odometer: Odometer, position: Int, join: Join) -> Crossing? {
   mark = leaves_after(bag, position)
   time = try odometer.time_leaving(mark)

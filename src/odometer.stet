@@ -1,6 +1,6 @@
 // Turns a belt's counts into travel, which is how far it has moved in millimeters. All tracking is
-// by travel. Time only lines up two belts when a bag crosses between them, so the odometer
-// remembers its last few seconds of movement.
+// by travel. Time only lines up two belts when a bag crosses between them. That can come to light
+// long afterward, so the odometer remembers all of its movement, in less detail as it recedes.
 import server/store
 
 const max_readings = 64
@@ -75,7 +75,34 @@ fn remember(edit readings: List<Reading>, time: Time, travel: Int) {
   }
 
   readings.push(Reading { time, travel })
-  if readings.size > max_readings { _ = readings.remove(0) }
+  if readings.size > max_readings { _ = readings.remove(least_useful(readings)) }
+}
+
+// Finds the reading that's best guessed from its neighbors, allowing more error further back. So a
+// steady run takes two readings however long it is, as a stop does.
+fn least_useful(readings: [Reading]) -> Int {
+  require readings.size >= 3
+  claim 0 < result < readings.size - 1
+
+  travel = readings[readings.size - 1].travel
+  var best = 1, least = F64.infinity()
+  for index in 1..readings.size - 1 {
+    meters_back = F64(travel - readings[index].travel) / 1000.0
+    cost =
+      bend(readings[index - 1], readings[index], readings[index + 1]) / (1.0 + meters_back).powi(2)
+    if cost < least { (best, least) = (index, cost) }
+  }
+
+  best
+}
+
+// How far a reading is from the line between two others: in millimeters or in milliseconds,
+// whichever is more.
+fn bend(before: Reading, reading: Reading, after: Reading) -> F64 {
+  (time, travel) = (after.time - before.time, after.travel - before.travel)
+  area =
+    F64(reading.time - before.time) * F64(travel) - F64(reading.travel - before.travel) * F64(time)
+  area.abs() / F64(max(min(time, travel), 1))
 }
 
 // Whether it has a count from this time or before.
@@ -87,7 +114,7 @@ pub fn Odometer.has_reached(self, time: Time) -> Bool {
   @readings.last() is some(last) and last.time >= time
 }
 
-// Returns none if the time is yet to be reported, or has been forgotten.
+// Returns none if the time is yet to be reported, or is from before the first count.
 pub fn Odometer.travel_at(self, time: Time) -> Int? {
   index = try @readings.find_where(reading => reading.time >= time)
   after = @readings[index]
@@ -96,7 +123,7 @@ pub fn Odometer.travel_at(self, time: Time) -> Int? {
   before.travel + share(after.travel - before.travel, time - before.time, after.time - before.time)
 }
 
-// Returns when the belt moved on from this travel, or none if it hasn't or that has been forgotten.
+// Returns when the belt moved on from this travel, or none if it hasn't or that wasn't reported.
 pub fn Odometer.time_leaving(self, travel: Int) -> Time? {
   index = try @readings.find_where(reading => reading.travel > travel)
   after = @readings[index]
