@@ -1,5 +1,5 @@
 // A bunch of bags comes to where they leave the belt `a` for the exit `b`, and `a` stops.
-import ./layout { BeamPlan, BeltPlan, Join, Layout, LayoutFile }
+import ./layout { BeamPlan, BeltPlan, DiverterPlan, Join, Layout, LayoutFile }
 import ./simulator { Airport }
 
 const way_off_mm = 8000
@@ -9,14 +9,19 @@ const tags: List<Text> = ["A", "B", "C"]
 const gap_mm = 200
 const overlap_mm = 20
 
+// Which bags a diverter takes. With `end` there's none, and the belt ends there.
+type Way = end | divert_all | divert_first
+
 data Scene {
   lengths: List<Int>,  // Of the bags A, B and so on, which are read in that order.
   stop_at: Int,        // Where the front bag's middle is when `a` stops.
   stop: Duration,
+  way: Way = :end,
+  has_two_controllers: Bool = false,
 }
 
-fn two_belts() -> Layout {
-  a = BeltPlan {
+fn Scene.layout(self) -> Layout {
+  var a = BeltPlan {
     name: "a",
     controller: "plc-1",
     length_mm: way_off_mm,
@@ -31,8 +36,16 @@ fn two_belts() -> Layout {
   b = BeltPlan {
     ..a,
     name: "b",
+    controller: if @has_two_controllers { "plc-2" } else { "plc-1" },
     beams: [BeamPlan { name: "b-1", at_mm: 1500 }, BeamPlan { name: "b-2", at_mm: 5000 }],
     onto: none,
+  }
+
+  if @way is not :end {
+    a.diverters = [DiverterPlan { name: "pusher", at_mm: way_off_mm, onto: Join { belt: "b" } }]
+    a.beams.push(BeamPlan { name: "a-out", at_mm: 11_000 })
+    a.length_mm = 13_000
+    a.onto = none
   }
 
   Layout(LayoutFile { belts: [a, b] }) catch _ { panic("the layout is valid") }
@@ -40,7 +53,7 @@ fn two_belts() -> Layout {
 
 // Returns the airport with the bags bunched, short of the last beams.
 fn Scene.bunched(self) -> Airport {
-  var airport = Airport.of(two_belts())
+  var airport = Airport.of(@layout())
 
   var nose = 900
   for i, length in @lengths {
@@ -65,21 +78,37 @@ fn Scene.bunched(self) -> Airport {
 fn Scene.stopped(self) -> Airport {
   var airport = @bunched()
   front = airport.suitcase("A").middle_um / 1000
-  airport.run(1ms * (@stop_at - front))
+  @run(edit airport, 1ms * (@stop_at - front))
   airport.drive("a").speed = 0
   airport
 }
 
-fn restart(edit airport: Airport) {
+// Whether the diverter takes the next bag, after this many have gone by.
+table diverts(way: Way, gone_by: Int) -> Bool {
+  :divert_all   | _ => true
+  :divert_first | 0 => true
+  _             | _ => false
+}
+
+fn Scene.run(self, edit airport: Airport, duration: Duration) {
+  for _ in 0..duration.ms() / 10 {
+    to_come = airport.suitcases.count(it => it.belt == "a" and it.middle_um < way_off_mm * 1000)
+    airport.diverting.clear()
+    if diverts(@way, @lengths.size - to_come) { airport.diverting.add("pusher") }
+    airport.run(10ms)
+  }
+}
+
+fn Scene.restart(self, edit airport: Airport) {
   airport.drive("a").speed = 10
   airport.drive("b").speed = 10
-  airport.run(20s)
+  @run(edit airport, 20s)
 }
 
 fn Scene.played(self) -> Airport {
   var airport = @stopped()
   airport.run(@stop)
-  restart(edit airport)
+  @restart(edit airport)
   airport
 }
 
@@ -90,6 +119,21 @@ fn Airport.outcome(self) -> Text {
   [counts] = @ask("counts")[..] else panic("it's one row")
   expect counts.contains(" in_transit=0 ")
   counts.words().filter(it => not it.contains("in_transit=")).join(" ")
+}
+
+test "a bag rides on while its neighbor stands in the beam" {
+  scene = Scene {
+    lengths: [900, 700],
+    stop_at: 8100,
+    stop: each(3s, 10s),
+    way: each(:end, :divert_all, :divert_first),
+    has_two_controllers: each(false, true),
+  }
+
+  airport = scene.played()
+  expect airport.outcome() == "entered=2 delivered=2 lost=0 uncertain_delivered=0"
+  expect airport.status("A") == "certain delivered place=b"
+  expect airport.status("B") == "certain delivered place={airport.exits.get("B") else "?"}"
 }
 
 test "a bunch waits out a long stop on the brink" {
@@ -103,11 +147,85 @@ test "a long bag waits out a long stop with its tail in the beam" {
   expect airport.status("A") == "certain delivered place=b"
 }
 
+test "when one of three lookalikes rides on, all three stay uncertain" {
+  scene = Scene { lengths: [800, 800, 700], stop_at: 8400, stop: 10m, has_two_controllers: true }
+  var airport = scene.stopped()
+  airport.run(scene.stop)
+  expect ["A", "B", "C"].map(it => airport.status(it))
+    == ["uncertain delivered place=b", "uncertain in_transit belt=a", "uncertain in_transit belt=a"]
+
+  scene.restart(edit airport)
+  expect airport.outcome() == "entered=3 delivered=3 lost=0 uncertain_delivered=3"
+  expect airport.ask_untimed("losses") == ["bunched place=a-2 bags=3"]
+}
+
+test "a bag that's lifted off during a stop is lost, and its neighbor isn't" {
+  (gone, kept) = each(("A", "B"), ("B", "A"))
+  scene = Scene { lengths: [900, 700], stop_at: 8100, stop: 10s }
+  var airport = scene.stopped()
+  if gone == "A" { airport.remove(gone) }
+  airport.run(scene.stop)
+  airport.remove(gone)
+  scene.restart(edit airport)
+  expect airport.outcome().starts_with("entered=2 delivered=1 lost=1 ")
+  expect airport.status(gone).ends_with(" lost why=overdue")
+  expect airport.status(kept) == "certain delivered place=b"
+}
+
 test "a bunch that stops across two stopped belts stays a bunch" {
   scene = Scene { lengths: [900, 700], stop_at: 8100, stop: 10s }
   var airport = scene.stopped()
   airport.drive("b").speed = 0
   airport.run(scene.stop)
-  restart(edit airport)
+  scene.restart(edit airport)
   expect airport.outcome() == "entered=2 delivered=2 lost=0 uncertain_delivered=2"
+}
+
+test "a bunch that stops twice and then creeps keeps its bags" {
+  scene = Scene { lengths: [900, 700, 1000], stop_at: each(7900, 8100), stop: 10s }
+  var airport = scene.stopped()
+  airport.run(scene.stop)
+  for (speed, duration) in [(10, 700ms), (0, 1m), (1, 15s)] {
+    airport.drive("a").speed = speed
+    airport.run(duration)
+  }
+
+  scene.restart(edit airport)
+  expect airport.outcome().starts_with("entered=3 delivered=3 lost=0 ")
+}
+
+test "bags that merge during a stop keep their own names" {
+  var airport = Airport()
+  airport.put("a", 1100)
+  airport.put("b", 1700, nose: -300)
+  airport.put("x", 1100, "west", -3000)
+  airport.run(3s)
+  airport.shove("a", -120)
+  airport.run(4850ms)
+  airport.drive("east").speed = 0
+  expect airport.suitcase("a").belt == "main" and airport.reported.has("east-2")
+  airport.run(30s)
+  airport.drive("east").speed = 10
+  airport.run(30s)
+  expect airport.outcome().starts_with("entered=3 delivered=3 lost=0 ")
+  expect airport.status("x") == "certain delivered place=main"
+}
+
+test "a jam's bags aren't taken for those that merge beyond it" {
+  var airport = Airport()
+  for i in 0..8 {
+    airport.put("t{i}", 700, nose: 900 - 900 * i)
+    airport.put("x{i}", 700, "west", -6000 - 1500 * i)
+  }
+
+  for _ in 0..2500 {
+    airport.run(10ms)
+    for edit each in airport.suitcases {
+      if each.belt == "east" and each.middle_um >= 6_000_000 { each.is_stuck = true }
+    }
+  }
+
+  expect airport.ask_untimed("jams") == ["1 current blocked place=east-2"]
+  expect airport.state.belt("east").bags.size == 8
+  for i in 0..8 { expect airport.status("x{i}", 1) == "certain" }
 }
