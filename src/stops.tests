@@ -1,4 +1,5 @@
 // A bunch of bags comes to where they leave the belt `a` for the exit `b`, and `a` stops.
+import random
 import ./layout { BeamPlan, BeltPlan, DiverterPlan, Join, Layout, LayoutFile }
 import ./simulator { Airport }
 
@@ -10,27 +11,39 @@ const gap_mm = 200
 const overlap_mm = 20
 
 // Which bags a diverter takes. With `end` there's none, and the belt ends there.
-type Way = end | divert_all | divert_first
+type Way = end | divert_all | divert_first | divert_second
+
+// The beams on `a`. Its last is 1 m before the way off, and the first reads the tags.
+type Beams = two | three
 
 data Scene {
   lengths: List<Int>,  // Of the bags A, B and so on, which are read in that order.
   stop_at: Int,        // Where the front bag's middle is when `a` stops.
   stop: Duration,
   way: Way = :end,
+  beams: Beams = :two,
   has_two_controllers: Bool = false,
+  slip_percent: Int = 0,
+  b_speed: Int = 10,
 }
 
 fn Scene.layout(self) -> Layout {
+  positions: List<Int> = match @beams {
+    :two => [1000, 7000]
+    :three => [1000, 6600, 7000]
+  }
+
   var a = BeltPlan {
     name: "a",
     controller: "plc-1",
     length_mm: way_off_mm,
     um_per_count: 1000,
-    beams: [
-      BeamPlan { name: "a-1", at_mm: 1000, reader: true },
-      BeamPlan { name: "a-2", at_mm: 7000 },
-    ],
+    beams: [],
     onto: Join { belt: "b" },
+  }
+
+  for i, at_mm in positions {
+    a.beams.push(BeamPlan { name: "a-{i + 1}", at_mm, reader: i == 0 })
   }
 
   b = BeltPlan {
@@ -54,6 +67,8 @@ fn Scene.layout(self) -> Layout {
 // Returns the airport with the bags bunched, short of the last beams.
 fn Scene.bunched(self) -> Airport {
   var airport = Airport.of(@layout())
+  airport.drive("a").slip_percent = @slip_percent
+  airport.drive("b").speed = @b_speed
 
   var nose = 900
   for i, length in @lengths {
@@ -78,16 +93,17 @@ fn Scene.bunched(self) -> Airport {
 fn Scene.stopped(self) -> Airport {
   var airport = @bunched()
   front = airport.suitcase("A").middle_um / 1000
-  @run(edit airport, 1ms * (@stop_at - front))
+  @run(edit airport, 1ms * ((@stop_at - front) * (100 + @slip_percent) / 100))
   airport.drive("a").speed = 0
   airport
 }
 
 // Whether the diverter takes the next bag, after this many have gone by.
 table diverts(way: Way, gone_by: Int) -> Bool {
-  :divert_all   | _ => true
-  :divert_first | 0 => true
-  _             | _ => false
+  :divert_all    | _ => true
+  :divert_first  | 0 => true
+  :divert_second | 1 => true
+  _              | _ => false
 }
 
 fn Scene.run(self, edit airport: Airport, duration: Duration) {
@@ -101,7 +117,7 @@ fn Scene.run(self, edit airport: Airport, duration: Duration) {
 
 fn Scene.restart(self, edit airport: Airport) {
   airport.drive("a").speed = 10
-  airport.drive("b").speed = 10
+  airport.drive("b").speed = @b_speed
   @run(edit airport, 20s)
 }
 
@@ -228,4 +244,46 @@ test "a jam's bags aren't taken for those that merge beyond it" {
   expect airport.ask_untimed("jams") == ["1 current blocked place=east-2"]
   expect airport.state.belt("east").bags.size == 8
   for i in 0..8 { expect airport.status("x{i}", 1) == "certain" }
+}
+
+// ## Random stops
+
+fn pick<T: Copy>(edit rng: random.Rng, choices: [T]) -> T { choices[rng.below(choices.size)] }
+
+// A bunch's lengths are alike or clearly different. README.md has the limit on those in between.
+fn random_scene(edit rng: random.Rng) -> Scene {
+  var scene = Scene {
+    lengths: List.filled_by(1 + rng.below(3), _ => pick(edit rng, [450, 650, 900])),
+    stop_at: 7000 + rng.below(2800),
+    stop: pick(edit rng, [300ms, 1s, 3s, 10s, 45s]),
+    way: pick(edit rng, Way.all),
+    beams: pick(edit rng, [Beams.two, Beams.three]),
+    has_two_controllers: rng.below(2) == 0,
+    slip_percent: pick(edit rng, [0, 0, 2, 5]),
+    b_speed: pick(edit rng, [10, 10, 15, 25]),
+  }
+
+  if scene.lengths.size == 1 { scene.lengths = [300 + rng.below(1700)] }
+
+  scene
+}
+
+fn Scene.check(self) {
+  airport = @played()
+  count = @lengths.size
+  expect airport.outcome().starts_with("entered={count} delivered={count} lost=0 ")
+  for i, length in @lengths {
+    is_uncertain = airport.status(tags[i], 1) == "uncertain"
+    if @lengths.count(it => it == length) > 1 { expect is_uncertain }
+    exit = airport.exits.get(tags[i]) else panic("the belts ran until they were empty")
+    if not is_uncertain {
+      expect airport.status(tags[i]) == "certain delivered place={exit}"
+    }
+  }
+}
+
+test "no stop loses, invents or misnames a bag of a bunch" (seed: u64) {
+  set_time_limit(120s)
+  var rng = random.new(seed)
+  for _ in 0..10 { random_scene(edit rng).check() }
 }
