@@ -44,6 +44,11 @@ pub fn Shadow.length(self) -> Int { @end - @start }
 
 pub fn Shadow.holds(self, travel: Int) -> Bool { @start <= travel <= @end }
 
+// What's left of it after its first `mm`, which is at least enough to be a bag's.
+pub fn Shadow.after(self, mm: Int) -> Shadow {
+  Shadow { start: max(min(@start + mm, @end - min_length_mm), @start), end: @end }
+}
+
 // The best guess at a bag's offset, and its bounds when the nose was at `fixed_at`.
 pub data Estimate { offset: Int, earliest: Int, latest: Int, fixed_at: Int }
 

@@ -1,7 +1,10 @@
 // One belt and the bags on it, and what its controller's reports do to them.
+part riders
+
 import server/store
 import ./bag {
-  Bag, Estimate, grace_mm, Label, max_length_mm, min_length_mm, Shadow, Sighting, unknown_length,
+  Bag, Estimate, grace_mm, Label, max_length_mm, min_length_mm, Rival, Shadow, Sighting,
+  unknown_length,
 }
 import ./crossing { Crossing }
 import ./diverter { Diverter }
@@ -28,6 +31,7 @@ pub type Belt {
   misses: Map<Text, Int> = Map(),  // The bags lost at each beam since its last shadow.
   diverters: Map<Text, Diverter> = Map(),
   blocked_since: Map<Text, Int> = Map(),  // The travel at which each blocked beam was blocked.
+  gone_mm: Map<Text, Int> = Map(),  // How much of each beam's last shadow has already ridden on.
 }
 
 pub Belt is store.Row
@@ -211,7 +215,9 @@ pub fn Belt.shed_excess(edit self, plan: BeltPlan) -> List<Departure> {
 
 // A controller may repeat a beam's state, which changes nothing.
 pub fn Belt.block(edit self, beam: BeamPlan) {
-  if not @blocked_since.has(beam.name) { @blocked_since[beam.name] = @travel() }
+  if @blocked_since.has(beam.name) { return }
+  @blocked_since[beam.name] = @travel()
+  _ = @gone_mm.swap_remove(beam.name)
 }
 
 // Adds the bag whose tag was read, unless it has already been read in this shadow.
@@ -270,9 +276,16 @@ pub fn Belt.match_shadow(edit self, plan: BeltPlan, beam: BeamPlan, shadow: Shad
     every after in @bags { after.is_uncertain() or (old @bags).has(after) }
   }
 
+  // Bags that have ridden on cast some of this shadow, so it's no stranger's and nobody's own.
+  gone_mm = @gone_from(beam)
+  if gone_mm > 0 {
+    rest = take_suspects(edit @bags, plan, beam, shadow, grace_mm)
+    @bags.append(shadows.explain(rest, shadow, beam, false, gone_mm))
+    return :several
+  }
+
   punctual = @bags.filter(it => is_suspect(it, plan, beam, shadow, 0))
-  is_explained = punctual.sum(it => it.length.longest()) >= shadow.length()
-  grace = if is_explained or beam.reader { 0 } else { grace_mm }
+  grace = if @explains(plan, beam, shadow) or beam.reader { 0 } else { grace_mm }
   suspects = take_suspects(edit @bags, plan, beam, shadow, grace)
 
   match suspects[..] {
@@ -286,6 +299,14 @@ pub fn Belt.match_shadow(edit self, plan: BeltPlan, beam: BeamPlan, shadow: Shad
       :several
     }
   }
+}
+
+fn Belt.gone_from(self, beam: BeamPlan) -> Int { @gone_mm.get(beam.name) else 0 }
+
+// Whether the punctual bags are enough to make up a shadow.
+pub fn Belt.explains(self, plan: BeltPlan, beam: BeamPlan, shadow: Shadow) -> Bool {
+  punctual = @bags.filter(it => is_suspect(it, plan, beam, shadow, 0))
+  punctual.sum(it => it.length.longest()) >= shadow.length()
 }
 
 // Puts back a bag that had a shadow to itself. That measures slip, and can separate it from others.

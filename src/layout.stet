@@ -39,7 +39,11 @@ pub data LayoutFile is Json { belts: List<BeltPlan> }
 pub data InvalidLayout { reason: Text }
 
 // A layout that has been checked. Each belt's beams and diverters are in order of position.
-pub type Layout { pub readonly belts: Map<Text, BeltPlan>, pub readonly controllers: Set<Text> }
+pub type Layout {
+  pub readonly belts: Map<Text, BeltPlan>,
+  pub readonly controllers: Set<Text>,
+  pub readonly feeders: Map<Text, Set<Text>>,  // For each beam after a join, the belts that join.
+}
 
 pub fn Layout.plan(self, belt: Str) -> read BeltPlan {
   from self
@@ -111,16 +115,17 @@ pub fn Layout.new(file: LayoutFile) -> Layout fails InvalidLayout {
     belts[plan.name] = plan
   }
 
+  var feeders = Map<Text, Set<Text>>()
   for _, plan in belts {
     for join in plan.joins() {
       target =
         belts.get(join.belt) else refuse("{plan.name} leads to {join.belt}, which is no belt")
       if target.name == plan.name { refuse("{plan.name} leads onto itself") }
-      check_join(target, join.at_mm)
+      feeders.get_or_insert(check_join(target, join.at_mm), Set()).add(plan.name)
     }
   }
 
-  Layout { belts, controllers: Set.of(file.belts.map(plan => Text(plan.controller))) }
+  Layout { belts, controllers: Set.of(file.belts.map(plan => Text(plan.controller))), feeders }
 }
 
 fn check_belt(plan: BeltPlan) fails InvalidLayout {
@@ -148,8 +153,9 @@ fn check_belt(plan: BeltPlan) fails InvalidLayout {
   }
 }
 
-// Every bag has to pass a beam on each belt that it rides, or it could be delivered unseen.
-fn check_join(target: BeltPlan, at_mm: Int) fails InvalidLayout {
+// Every bag has to pass a beam on each belt that it rides, or it could be delivered unseen. Returns
+// that beam's name.
+fn check_join(target: BeltPlan, at_mm: Int) -> Text fails InvalidLayout {
   :beam(beam) = target.waypoint_after(at_mm)
     else refuse("no beam is the next thing after the join at {at_mm} on {target.name}")
   if beam.reader {
@@ -159,6 +165,8 @@ fn check_join(target: BeltPlan, at_mm: Int) fails InvalidLayout {
   if beam.at_mm - at_mm < clearance_mm {
     refuse("{beam.name} is less than {clearance_mm} mm after where bags join its belt")
   }
+
+  beam.name
 }
 
 fn refuse(reason: Str) -> never fails InvalidLayout { fail InvalidLayout { reason } }

@@ -1,21 +1,82 @@
 // Decides which bags cast a shadow, and which of them can still be named with certainty.
-import ./bag { Bag, Estimate, Length, max_length_mm, min_length_mm, Rival, Shadow, unknown_length }
+import ./bag {
+  Bag, Estimate, Length, max_length_mm, min_length_mm, position_tolerance_mm, Rival, Shadow,
+  unknown_length,
+}
 import ./layout { BeamPlan }
 
 // Returns the suspects as they are after this shadow. Those that were in it have passed the beam,
 // and the others still wait for a shadow of their own. If they're all late, it may be a stranger's.
+// The first `gone_mm` of it was cast by bags that have since ridden on.
 pub fn explain(
   take suspects: List<Bag>,
   shadow: Shadow,
   beam: BeamPlan,
   is_late: Bool,
+  gone_mm: Int = 0,
 ) -> List<Bag> {
   claim result.size == suspects.size and keeps_all(suspects, result)
-  claim if suspects.size >= 2 or is_late { result.all(it => it.is_uncertain()) }
+  claim if suspects.size >= 2 or is_late or gone_mm > 0 { result.all(it => it.is_uncertain()) }
 
-  var bags = place(suspects, shadow, beam)
-  var rivals = bags.map(it => Rival { id: it.id, length: it.length })
-  if is_late { rivals.push(Rival { id: none, length: measure(shadow, 1) }) }
+  var others = List<Rival>()
+  if is_late { others.push(Rival { id: none, length: measure(shadow, 1) }) }
+  if gone_mm <= 0 { return confuse(place(suspects, shadow, beam), others) }
+
+  others.push(Rival { id: none, length: Length { mm: gone_mm, is_measured: true } })
+  confuse(place_rest(suspects, shadow, beam, gone_mm), others)
+}
+
+// Puts the suspects behind the bags that have gone, though they may have overlapped them.
+fn place_rest(take suspects: List<Bag>, shadow: Shadow, beam: BeamPlan, gone_mm: Int) -> List<Bag> {
+  claim result.size == suspects.size and keeps_all(suspects, result)
+
+  rest = shadow.after(gone_mm)
+  var bags = place(suspects, rest, beam)
+  for edit each in bags {
+    if each.passed >= beam.at_mm {
+      each.estimate.earliest = shadow.start - beam.at_mm
+      if beam.reader { each.length.is_measured = false }
+    } else if each.cover == rest or shadow.holds(each.middle_due(beam.at_mm)) {
+      each.cover = shadow
+      each.estimate.offset = max(each.estimate.offset, rest.start - beam.at_mm)
+    }
+  }
+
+  bags
+}
+
+// Guesses where the bags in a beam are, from the shadow so far. The last may be only partly in it.
+pub fn guess(take suspects: List<Bag>, shadow: Shadow, beam: BeamPlan) -> List<Bag> {
+  var bags = suspects, covered = position_tolerance_mm, count = 0
+  if beam.reader {
+    length = Length { ..measure(shadow, bags.size), is_measured: false }
+    for edit each in bags { each.length = length }
+  }
+
+  // The shadow has no middle yet, so the likeliest are the least late.
+  bags.sort_by(it => it.estimate.offset)
+  for each in reverse bags {
+    if covered >= shadow.length() and not beam.reader { break }
+    covered += (shadow.end - each.estimate.due(beam.at_mm)).clamp(0, each.length.mm)
+    count += 1
+  }
+
+  var likely = bags.split_off(bags.size - count)
+  for edit each in bags { each.pass_within(beam, shadow, shadow.end) }
+  line_up(edit likely, shadow, beam)
+  bags.append(likely)
+  for edit each in bags { each.estimate.latest = shadow.end - beam.at_mm }
+
+  confuse(bags, [])
+}
+
+// Records that each bag may be any of the rest, or any of `others`.
+fn confuse(take given: List<Bag>, others: [Rival]) -> List<Bag> {
+  claim result.size == given.size and keeps_all(given, result)
+  claim if given.size >= 2 or not others.is_empty() { result.all(it => it.is_uncertain()) }
+
+  var bags = given
+  rivals = bags.map(it => Rival { id: it.id, length: it.length }) + others
   for index, edit each in bags { each.doubt(rivals[..index] + rivals[index + 1..]) }
 
   bags

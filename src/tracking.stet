@@ -1,6 +1,6 @@
 // Applies a report to the state. Nothing here waits or reads a clock.
-import ./bag { Label }
-import ./belt { Departure }
+import ./bag { Label, Shadow }
+import ./belt { Departure, Rider }
 import ./inbox { Progress }
 import ./incidents { Incident, Kind }
 import ./jams { Alarm }
@@ -42,7 +42,7 @@ pub fn apply(edit state: State, plant: Layout, report: Report) {
     plan = plant.plan(part.belt)
     send_on(edit state, plant, part.belt, state.belt_to_edit(part.belt).land_arrivals(plan), time)
     follow_feeders(edit state, plan)
-    for change in part.changes { apply_change(edit state, plan, change, time) }
+    for change in part.changes { apply_change(edit state, plant, plan, change, time) }
 
     send_on(edit state, plant, part.belt, state.belt_to_edit(part.belt).shed_excess(plan), time)
     watch_for_jams(edit state, plant, plan, time)
@@ -99,12 +99,12 @@ fn follow_feeders(edit state: State, plan: BeltPlan) {
   }
 }
 
-fn apply_change(edit state: State, plan: BeltPlan, change: Change, time: Time) {
+fn apply_change(edit state: State, plant: Layout, plan: BeltPlan, change: Change, time: Time) {
   match change {
     :divert(name) => state.belt_to_edit(plan.name).set_diverter(name, true)
     :straight(name) => state.belt_to_edit(plan.name).set_diverter(name, false)
     :blocked(name) => state.belt_to_edit(plan.name).block(beam_of(plan, name))
-    :clear(name) => end_shadow(edit state, plan, beam_of(plan, name), time)
+    :clear(name) => end_shadow(edit state, plant, plan, beam_of(plan, name), time)
     :tag(name, tag) => {
       id = state.next_bag_id()
       if state.belt_to_edit(plan.name).read_tag(beam_of(plan, name), tag, id, time) {
@@ -114,8 +114,9 @@ fn apply_change(edit state: State, plan: BeltPlan, change: Change, time: Time) {
   }
 }
 
-fn end_shadow(edit state: State, plan: BeltPlan, beam: BeamPlan, time: Time) {
+fn end_shadow(edit state: State, plant: Layout, plan: BeltPlan, beam: BeamPlan, time: Time) {
   shadow = state.belt_to_edit(plan.name).clear(beam) else return
+  fetch_riders(edit state, plant, plan, beam, shadow, time)
   id = state.next_bag_id()
   edit belt = state.belt_to_edit(plan.name)
   before = belt.uncertain_bags()
@@ -140,6 +141,39 @@ fn end_shadow(edit state: State, plan: BeltPlan, beam: BeamPlan, time: Time) {
   separated = before.filter(it => not after.has(it))
   state.incidents.record(Incident { time, kind, place, bags: doubted })
   state.incidents.record(Incident { time, kind: :separated, place, bags: separated })
+}
+
+// Takes over the bags that a shadow shows to have ridden on from a feeder, so that they can match
+// it.
+fn fetch_riders(
+  edit state: State,
+  plant: Layout,
+  plan: BeltPlan,
+  beam: BeamPlan,
+  shadow: Shadow,
+  time: Time,
+) {
+  feeders = plant.feeders.get(beam.name) else return
+  belt = state.belt(plan.name)
+  var riders = List<Rider>()
+  for name in feeders {
+    // A jam's bags are likelier to be stuck, so they're only wanted for a stray shadow.
+    is_jammed = plant.plan(name).beams.any(it => state.jams.has_beam(it.name))
+    if is_jammed and belt.explains(plan, beam, shadow) { continue }
+    riders.append(state.belt(name).riders(plant.plan(name), plan.name, belt.odometer))
+  }
+
+  if riders.is_empty() { return }
+  for chosen in belt.choose_riders(plan, beam, shadow, riders) {
+    edit feeder = state.belt_to_edit(chosen.from)
+    before = feeder.uncertain_bags()
+    bag = feeder.release(plant.plan(chosen.from), chosen)
+    var doubted = feeder.uncertain_bags()
+    if bag.is_uncertain() { doubted.insert(0, bag.label()) }
+    doubted.retain(it => not before.has(it))
+    state.incidents.record(Incident { time, kind: :bunched, place: bag.last_beam, bags: doubted })
+    state.belt_to_edit(plan.name).admit(bag)
+  }
 }
 
 fn watch_for_jams(edit state: State, plant: Layout, plan: BeltPlan, time: Time) {

@@ -1,0 +1,122 @@
+// A bag isn't handed on while its shadow lasts, nor before its guessed place in a bunch has
+// crossed. If its belt stops, it may be riding on the next one all the same, and a shadow there
+// shows it.
+part of belt
+
+// A bag of the belt `from`, as it would be on the next belt. It `is_likely` if it has crossed by
+// the best guess at its place, and otherwise only if it was at the front of its bunch.
+pub data Rider { from: Text, bag: Bag, is_likely: Bool }
+
+// The bags that may have crossed to the belt `onto`, whose odometer is `ahead`.
+pub fn Belt.riders(self, plan: BeltPlan, onto: Str, ahead: Odometer) -> List<Rider> {
+  var riders = List<Rider>()
+  for each in @guess_places(plan) {
+    estimate = Estimate { ..each.estimate, offset: each.estimate.earliest }
+    likely = @way_onto(plan, each, onto)
+    arrival = likely else @way_onto(plan, Bag { ..each, estimate }, onto) else continue
+    var bag = arrival.landed(ahead.travel_at(arrival.time) else continue)
+    crossing.follow_feeder(edit bag, @odometer, ahead, false)
+    if likely is none { bag.estimate.offset = ahead.travel() - bag.estimate.fixed_at }
+    riders.push(Rider { from: plan.name, bag, is_likely: likely is not none })
+  }
+
+  riders
+}
+
+// Returns all the bags, with those in a blocked beam put past it.
+fn Belt.guess_places(self, plan: BeltPlan) -> List<Bag> {
+  var bags = @bags.filter(it => not plan.beams.any(beam => @is_in_beam(it, plan, beam)))
+  for beam in plan.beams {
+    shadow = Shadow { start: @blocked_since.get(beam.name) else continue, end: @travel() }
+    inside = @bags.filter(it => @is_in_beam(it, plan, beam))
+    bags.append(shadows.guess(inside, shadow.after(@gone_from(beam)), beam))
+  }
+
+  bags
+}
+
+// Whether any of a bag may have come to a beam since it was blocked.
+fn Belt.is_in_beam(self, bag: Bag, plan: BeltPlan, beam: BeamPlan) -> Bool {
+  start = @blocked_since.get(beam.name) else return false
+  is_suspect(bag, plan, beam, Shadow { start, end: @travel() + bag.length.shortest() }, grace_mm)
+}
+
+// Takes a bag through any beams that are blocked. Returns none unless it's then on the belt `onto`.
+fn Belt.way_onto(self, plan: BeltPlan, take given: Bag, onto: Str) -> Crossing? {
+  var bag = given
+  loop {
+    if @carry(plan, edit bag) is some(fate) {
+      return if fate is :crossed(name, arrival) and name == onto { arrival } else { none }
+    }
+
+    :beam(beam) = plan.waypoint_after(bag.passed) else return none
+    if not @blocked_since.has(beam.name) { return none }
+    bag.pass(beam, bag.estimate)
+  }
+}
+
+// Picks the riders that were in a shadow on this belt, by trying the match with them.
+pub fn Belt.choose_riders(
+  self,
+  plan: BeltPlan,
+  beam: BeamPlan,
+  shadow: Shadow,
+  riders: [Rider],
+) -> List<Rider> {
+  var tried = riders.filter(it => it.is_likely)
+  is_as_guessed = @with_riders(tried).explains(plan, beam, shadow)
+  if not is_as_guessed { tried = copy riders }
+
+  var trial = @with_riders(tried)
+  _ = trial.match_shadow(plan, beam, shadow)
+  seen = trial.bags.filter(it => it.passed == beam.at_mm or (is_as_guessed and it.cover == shadow))
+  tried.filter(rider => seen.any(it => it.id == rider.bag.id))
+}
+
+fn Belt.with_riders(self, riders: [Rider]) -> Belt {
+  Belt { ..self, bags: @bags + riders.map(it => it.bag) }
+}
+
+// Gives up a bag that has ridden on, and puts it in doubt with those that it shared a beam with.
+pub fn Belt.release(edit self, plan: BeltPlan, take rider: Rider) -> Bag {
+  claim @bag_count() == (old self).bag_count() - 1
+
+  var bag = rider.bag
+  places = @guess_places(plan)
+  passed = @bags.remove(index_of(@bags, bag.id)).passed
+  last = plan.beam(bag.last_beam)?.at_mm else return bag
+  for beam in plan.beams.filter(it => passed < it.at_mm <= last) {
+    var gone_mm = @gone_from(beam) + bag.length.mm, left = List<Bag>()
+    for index in 0..@bags.size {
+      if not @is_in_beam(@bags[index], plan, beam) { continue }
+      edit other = @bags[index]
+      other.doubt([Rival { id: bag.id, length: bag.length }])
+      place = places[index_of(places, other.id)].estimate
+      if rider.is_likely and place.offset < places[index_of(places, bag.id)].estimate.offset {
+        other.pass(beam, place)  // It's ahead of the rider, and went another way.
+        gone_mm += other.length.mm
+      } else {
+        left.push(other)
+      }
+    }
+
+    @gone_mm[beam.name] = gone_mm
+
+    // It only takes one to block the beam, so others may have gone with the rider or in its place.
+    if left.size > 1 and left.any(it => it.length.shortest() <= bag.length.longest()) {
+      bag.doubt([Rival { id: none, length: bag.length }])
+    }
+  }
+
+  bag
+}
+
+fn index_of(bags: [Bag], id: Int) -> Int {
+  bags.find_where(it => it.id == id) else panic("it's one of this belt's bags")
+}
+
+pub fn Belt.admit(edit self, take rider: Bag) {
+  claim @bag_count() == (old self).bag_count() + 1
+
+  @bags.push(rider)
+}
