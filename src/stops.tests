@@ -23,6 +23,7 @@ data Scene {
   way: Way = :end,
   beams: Beams = :two,
   has_two_controllers: Bool = false,
+  is_swapped: Bool = false,  // Whether B gets ahead of A.
   slip_percent: Int = 0,
   b_speed: Int = 10,
 }
@@ -64,6 +65,13 @@ fn Scene.layout(self) -> Layout {
   Layout(LayoutFile { belts: [a, b] }) catch _ { panic("the layout is valid") }
 }
 
+// The bags' indexes, from the front of the bunch to its back.
+fn Scene.order(self) -> List<Int> {
+  var order = List.filled_by(@lengths.size, i => i)
+  if @is_swapped { order.swap(0, 1) }
+  order
+}
+
 // Returns the airport with the bags bunched, short of the last beams.
 fn Scene.bunched(self) -> Airport {
   var airport = Airport.of(@layout())
@@ -79,7 +87,7 @@ fn Scene.bunched(self) -> Airport {
   // The leaders snag, so that no bag is any earlier than it would have been.
   while airport.suitcase("A").middle_um + @lengths[0] * 500 < 6_500_000 { airport.run(10ms) }
   var places = List<(Text, Int)>(), front = 0
-  for i in 0..@lengths.size {
+  for i in @order() {
     places.push((tags[i], (front - @lengths[i] / 2) * 1000))
     front -= @lengths[i] - overlap_mm
   }
@@ -92,7 +100,7 @@ fn Scene.bunched(self) -> Airport {
 // Returns the airport at the moment that `a` stops.
 fn Scene.stopped(self) -> Airport {
   var airport = @bunched()
-  front = airport.suitcase("A").middle_um / 1000
+  front = airport.suitcase(tags[@order()[0]]).middle_um / 1000
   @run(edit airport, 1ms * ((@stop_at - front) * (100 + @slip_percent) / 100))
   airport.drive("a").speed = 0
   airport
@@ -244,6 +252,21 @@ test "a jam's bags aren't taken for those that merge beyond it" {
   expect airport.ask_untimed("jams") == ["1 current blocked place=east-2"]
   expect airport.state.belt("east").bags.size == 8
   for i in 0..8 { expect airport.status("x{i}", 1) == "certain" }
+}
+
+test "a bag that got ahead in its bunch rides on under its own name" {
+  scene = Scene {
+    lengths: each([900, 600], [600, 900]),
+    is_swapped: true,
+    stop_at: each(8100, 8400),
+    stop: each(1s, 10s),
+  }
+
+  var airport = scene.stopped()
+  airport.run(scene.stop)
+  if scene.stop == 10s { expect airport.status("B").ends_with(" delivered place=b") }
+  scene.restart(edit airport)
+  expect airport.outcome().starts_with("entered=2 delivered=2 lost=0 ")
 }
 
 // ## Random stops
