@@ -286,7 +286,12 @@ fn random_scene(edit rng: random.Rng) -> Scene {
     b_speed: pick(edit rng, [10, 10, 15, 25]),
   }
 
-  if scene.lengths.size == 1 { scene.lengths = [300 + rng.below(1700)] }
+  if scene.lengths.size == 1 {
+    scene.lengths = [300 + rng.below(1700)]
+  } else if scene.way is :end | :divert_all {
+    // A diverter that takes just one bag goes by a guess at their places, so they stay in order.
+    scene.is_swapped = rng.below(4) == 0
+  }
 
   scene
 }
