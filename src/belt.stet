@@ -183,8 +183,14 @@ pub fn Belt.follow_feeder(edit self, plan: BeltPlan, name: Str, behind: Odometer
 
   for index in 0..@bags.size {
     if @bags[index].feeder?.belt != name { continue }
-    was_missed =
-      plan.waypoint_after(@bags[index].passed) is :beam(beam) and @is_late(@bags[index], beam, 0)
+    was_missed = plan.waypoint_after(@bags[index].passed) is :beam(beam)
+      and crossing.skip_missed(
+        edit @bags[index],
+        behind,
+        @odometer,
+        beam.at_mm,
+        @blocked_since.get(beam.name) else @travel(),
+      )
     crossing.follow_feeder(edit @bags[index], behind, @odometer, was_missed)
   }
 }

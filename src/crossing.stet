@@ -23,14 +23,14 @@ pub fn begin(bag: Bag, belt: Str, odometer: Odometer, position: Int, join: Join)
 
   nose = bag.nose_with_middle_at(join.at_mm)
   offset = lead(bag) - nose
-  earliest = offset - (bag.estimate.offset - bag.estimate.earliest)
+  head_start = bag.estimate.offset - bag.estimate.earliest
   Crossing {
     bag: Bag {
       ..bag,
       passed: join.at_mm,
-      estimate: Estimate { offset, earliest, latest: offset, fixed_at: nose },
+      estimate: Estimate { offset, earliest: offset - head_start, latest: offset, fixed_at: nose },
       sighting: none,
-      feeder: Feeder { belt, seen: mark, due, clears_at },
+      feeder: Feeder { belt, seen: mark - head_start, due, clears_at },
     },
     time,
   }
@@ -50,6 +50,23 @@ pub fn Crossing.landed(self, travel: Int) -> Bag {
   }
 }
 
+// Rules out the crossings that would have brought a bag to the beam at `position`, if no shadow
+// began there by the travel `watched`. Returns whether there were any.
+pub fn skip_missed(
+  edit bag: Bag,
+  behind: Odometer,
+  ahead: Odometer,
+  position: Int,
+  watched: Int,
+) -> Bool {
+  edit feeder = bag.feeder else return false
+  ride = bag.estimate.closes(position) - bag.estimate.latest - bag.estimate.fixed_at
+  missed = in_step(ahead, watched - ride, behind) else return false
+  if missed < feeder.seen { return false }
+  feeder.seen = min(missed, feeder.clears_at)
+  true
+}
+
 // Widens a bag's estimate to cover a crossing at any moment that its feeder has since been moving.
 // If `was_missed`, the bag didn't come when it should have, so it must have waited on the feeder.
 pub fn follow_feeder(edit bag: Bag, behind: Odometer, ahead: Odometer, was_missed: Bool) {
@@ -60,10 +77,16 @@ pub fn follow_feeder(edit bag: Bag, behind: Odometer, ahead: Odometer, was_misse
 
   if was_missed { bag.cover = none }
   nose = bag.estimate.fixed_at
+  lead_mm = lead(bag)
   edit estimate = bag.estimate
-  if was_missed and in_step(behind, feeder.seen, ahead) is some(travel) {
-    estimate.earliest = travel - nose
-    estimate.offset = travel - nose
+  if in_step(behind, feeder.seen, ahead) is some(travel) {
+    estimate.earliest = if was_missed {
+      travel - nose
+    } else {
+      min(estimate.earliest, travel + lead_mm - nose)
+    }
+
+    estimate.offset = max(estimate.offset, estimate.earliest)
   }
 
   if feeder.seen <= feeder.due <= reached and in_step(behind, feeder.due, ahead) is some(travel) {
@@ -80,7 +103,7 @@ pub fn follow_feeder(edit bag: Bag, behind: Odometer, ahead: Odometer, was_misse
   }
 }
 
-// The travel of the belt ahead, as the belt behind moved on from `travel`.
-fn in_step(behind: Odometer, travel: Int, ahead: Odometer) -> Int? {
-  ahead.travel_at(try behind.time_leaving(travel))
+// The travel of the belt `other`, as the belt `one` moved on from `travel`.
+fn in_step(one: Odometer, travel: Int, other: Odometer) -> Int? {
+  other.travel_at(try one.time_leaving(travel))
 }
