@@ -14,7 +14,7 @@ const overlap_mm = 20
 type Way = end | divert_all | divert_first | divert_second
 
 // The beams on `a`. Its last is 1 m before the way off, and the first reads the tags.
-type Beams = two | three
+type Beams = one | two | three
 
 data Scene {
   lengths: List<Int>,  // Of the bags A, B and so on, which are read in that order.
@@ -24,12 +24,14 @@ data Scene {
   beams: Beams = :two,
   has_two_controllers: Bool = false,
   is_swapped: Bool = false,  // Whether B gets ahead of A.
+  tucked: Int? = none,       // If B is wholly beside A, how far its tail is ahead of A's.
   slip_percent: Int = 0,
   b_speed: Int = 10,
 }
 
 fn Scene.layout(self) -> Layout {
   positions: List<Int> = match @beams {
+    :one => [7000]
     :two => [1000, 7000]
     :three => [1000, 6600, 7000]
   }
@@ -88,6 +90,11 @@ fn Scene.bunched(self) -> Airport {
   while airport.suitcase("A").middle_um + @lengths[0] * 500 < 6_500_000 { airport.run(10ms) }
   var places = List<(Text, Int)>(), front = 0
   for i in @order() {
+    if i == 1 and @tucked is some(inset) {
+      places.push(("B", (front - overlap_mm + inset + @lengths[1] / 2) * 1000))
+      continue
+    }
+
     places.push((tags[i], (front - @lengths[i] / 2) * 1000))
     front -= @lengths[i] - overlap_mm
   }
@@ -267,6 +274,17 @@ test "a bag that got ahead in its bunch rides on under its own name" {
   if scene.stop == 10s { expect airport.status("B").ends_with(" delivered place=b") }
   scene.restart(edit airport)
   expect airport.outcome().starts_with("entered=2 delivered=2 lost=0 ")
+}
+
+test "a bag that's hidden beside one that rides on goes with it" {
+  scene = Scene { lengths: [1100, 400], tucked: 250, stop_at: 8200, stop: each(3s, 1m) }
+  airport = scene.played()
+  expect airport.outcome() == "entered=2 delivered=2 lost=0 uncertain_delivered=2"
+}
+
+test "two bags that were read together ride on together" {
+  scene = Scene { lengths: [540, 760], beams: :one, stop_at: 8650, stop: 1s }
+  expect scene.played().outcome() == "entered=2 delivered=2 lost=0 uncertain_delivered=2"
 }
 
 // ## Random stops
