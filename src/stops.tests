@@ -307,8 +307,17 @@ fn random_scene(edit rng: random.Rng) -> Scene {
   if scene.lengths.size == 1 {
     scene.lengths = [300 + rng.below(1700)]
   } else if scene.way is :end | :divert_all {
-    // A diverter that takes just one bag goes by a guess at their places, so they stay in order.
-    scene.is_swapped = rng.below(4) == 0
+    // A diverter that takes just one bag goes by a guess at their places, so it gets none of these.
+    match rng.below(4) {
+      0 => scene.is_swapped = true
+      1 => (scene.lengths, scene.beams) = (copy scene.lengths[..2], :one)
+      2 => {
+        // A hidden bag is only followed where it's predicted, so nothing here makes that doubtful.
+        scene = Scene { ..scene, lengths: [1100, 400], tucked: rng.below(700) }
+        (scene.slip_percent, scene.b_speed, scene.stop) = (0, 10, max(scene.stop, 3s))
+      }
+      else => {}
+    }
   }
 
   scene
