@@ -91,6 +91,7 @@ pub data Bag {
   sighting: Sighting? = none,  // At its last beam, if that was on this belt and it was alone.
   rivals: List<Rival> = [],
   cover: Shadow? = none,  // Another bag's shadow at the next beam, which may have hidden this one.
+  host: Int? = none,  // The bag that it would be beside. This outlasts `cover` if a feeder stops.
 }
 
 // ## Position
@@ -112,6 +113,7 @@ pub fn Bag.pass(edit self, beam: BeamPlan, estimate: Estimate) {
   @estimate = estimate
   @feeder = none
   @cover = none
+  @host = none
   @sighting = none
 }
 
@@ -124,6 +126,19 @@ pub fn Bag.pass_within(edit self, beam: BeamPlan, shadow: Shadow, nose: Int) {
     latest: last - beam.at_mm,
     fixed_at: beam.at_mm,
   })
+}
+
+// Returns this bag as it is if it has been riding beside another.
+pub fn Bag.beside(self, host: Bag) -> Bag {
+  Bag {
+    ..host,
+    id: @id,
+    tag: @tag,
+    entered: @entered,
+    length: @length,
+    rivals: @rivals,
+    sighting: none,
+  }
 }
 
 // ## Identity

@@ -204,6 +204,18 @@ pub fn Belt.forget_feeder(edit self, name: Str) {
   }
 }
 
+// Adds a bag that has been riding beside the bag `host`, which is on this belt.
+pub fn Belt.put_beside(edit self, bag: Bag, host: Int) {
+  claim @bag_count() == (old self).bag_count() + 1
+
+  if @bags.first_where(it => it.id == host) is some(found) {
+    @bags.push(bag.beside(found))
+  } else {
+    found = @arriving.first_where(it => it.bag.id == host) else panic("the host is on this belt")
+    @arriving.push(Crossing { ..found, bag: bag.beside(found.bag) })
+  }
+}
+
 // Gives up the newest bags, if there are too many.
 pub fn Belt.shed_excess(edit self, plan: BeltPlan) -> List<Departure> {
   claim @bag_count() + result.size == (old self).bag_count()

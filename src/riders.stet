@@ -63,7 +63,7 @@ pub fn Belt.choose_riders(
   shadow: Shadow,
   riders: [Rider],
 ) -> List<Rider> {
-  var tried = riders.filter(it => it.is_likely)
+  var tried = riders.filter(it => it.is_likely or not it.bag.length.is_measured)
   is_as_guessed = @with_riders(tried).explains(plan, beam, shadow)
   if not is_as_guessed { tried = copy riders }
 

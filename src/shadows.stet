@@ -101,8 +101,18 @@ fn place(take suspects: List<Bag>, shadow: Shadow, beam: BeamPlan) -> List<Bag> 
   bags.sort_by(it => (not it.length.fits(shadow.length()), distance(it, shadow, beam)))
   var left_out = bags.split_off(if beam.reader { bags.size } else { count_to_cover(bags, shadow) })
   latest = bags.map(it => it.estimate.latest).max()
+  front = copy bags.sorted_by(it => it.estimate.offset).first_items(1)
+  var room = shadow.length() + position_tolerance_mm - bags.sum(it => it.length.mm)
   for edit each in left_out {
-    if is_likely_hidden(each, bags, shadow, beam) { each.cover = shadow }
+    // One unmeasured bag is enough for any shadow, so the rest go by their guessed lengths.
+    has_room = not each.length.is_measured and each.length.mm <= room
+    if has_room or is_likely_hidden(each, bags, shadow, beam) {
+      each.cover = shadow
+      room -= each.length.mm
+    }
+
+    // Going by the front bag alone leaves out one that's just behind the shadow, on a stopped belt.
+    if has_room or is_likely_hidden(each, front, shadow, beam) { each.host = front.first()?.id }
 
     // If this was really its shadow, then the one that's still to come is the other bag's.
     if each.length.fits(shadow.length()) and latest is some(other) {

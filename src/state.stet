@@ -123,6 +123,12 @@ pub fn State.finish(edit self, bag: Bag, outcome: Outcome, place: Str, time: Tim
   }
 }
 
+// Returns none unless that bag has been delivered.
+pub fn State.exit_of(self, id: Int) -> Text? {
+  journey = try @journeys.get(id)
+  if journey.outcome is :delivered { journey.place } else { none }
+}
+
 // The latest come first.
 pub fn State.journeys_of(self, tag: Str, limit: Int) -> List<(Int, Journey)> {
   @journeys.all_with_key(it => it.tag, tag).reversed().limit(limit).to_list()

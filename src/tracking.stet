@@ -1,5 +1,5 @@
 // Applies a report to the state. Nothing here waits or reads a clock.
-import ./bag { Label, Shadow }
+import ./bag { Bag, Label, Shadow }
 import ./belt { Departure, Rider }
 import ./inbox { Progress }
 import ./incidents { Incident, Kind }
@@ -75,8 +75,10 @@ fn send_on(
   take departures: List<Departure>,
   time: Time,
 ) {
+  var hidden = List<(Bag, Text)>()
   for Departure { bag, fate } in take departures {
     match take fate {
+      :lost(:overdue, place) if bag.host is not none => hidden.push((bag, place))
       :delivered => state.finish(bag, :delivered, from, time)
       :lost(loss, place) => state.finish(bag, :lost(loss), place, time)
       :crossed(name, arrival) => {
@@ -88,6 +90,30 @@ fn send_on(
       }
     }
   }
+
+  // These come last, since their hosts may have just left too.
+  for (bag, place) in hidden {
+    if not join_host(edit state, bag, time) { state.finish(bag, :lost(:overdue), place, time) }
+  }
+}
+
+// A bag that seemed to be hidden beside another may have waited on a stopped feeder instead. If it
+// hasn't come since the restart, it was hidden after all. Returns false if its host has been lost.
+fn join_host(edit state: State, bag: Bag, time: Time) -> Bool {
+  host = bag.host else return false
+  if state.exit_of(host) is some(exit) {
+    state.finish(bag, :delivered, exit, time)
+    return true
+  }
+
+  for name in state.belts.all().keys() {
+    if state.belts.read(name, belt => belt.all_bags().any(it => it.id == host)) == true {
+      state.belt_to_edit(name).put_beside(bag, host)
+      return true
+    }
+  }
+
+  false
 }
 
 fn follow_feeders(edit state: State, plan: BeltPlan) {
