@@ -13,9 +13,21 @@ const report_interval_ms = 100
 // A speed of 10 is 1 m/s.
 pub data Drive { speed: Int = 10, slip_percent: Int = 0, count: Int = 0 }
 
-pub data Suitcase { tag: Text, length: Int, belt: Text, middle_um: Int, is_stuck: Bool = false }
+pub data Suitcase {
+  tag: Text,
+  length: Int,
+  belt: Text,
+  middle_um: Int,
+  is_stuck: Bool = false,
+  behind: (Text, Int)? = none,  // The belt that it came from, and where this one starts along that.
+}
 
+// Its tail can still be in a beam of the belt behind.
 fn Suitcase.covers(self, belt: Str, position: Int) -> Bool {
+  if @behind is some((name, start)) and name == belt and position < start {
+    return @covers(@belt, position - start)
+  }
+
   @belt == belt and (@middle_um - position * 1000).abs() * 2 < @length * 1000
 }
 
@@ -88,7 +100,8 @@ fn Airport.move(edit self, take given: Suitcase) {
   if pusher is none and middle_um < plan.length_mm * 1000 {
     @suitcases.push(Suitcase { ..given, middle_um })
   } else if (pusher?.onto else plan.onto) is some(join) {
-    @suitcases.push(Suitcase { ..given, belt: join.belt, middle_um: join.at_mm * 1000 })
+    behind = (given.belt, (pusher?.at_mm else plan.length_mm) - join.at_mm)
+    @suitcases.push(Suitcase { ..given, belt: join.belt, middle_um: join.at_mm * 1000, behind })
   } else {
     @exits[given.tag] = given.belt
   }

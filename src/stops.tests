@@ -287,6 +287,11 @@ test "two bags that were read together ride on together" {
   expect scene.played().outcome() == "entered=2 delivered=2 lost=0 uncertain_delivered=2"
 }
 
+test "the next belt draws a very long bag out of the beam" {
+  airport = Scene { lengths: [2900], stop_at: 8050, stop: 3s }.played()
+  expect airport.outcome() == "entered=1 delivered=1 lost=0 uncertain_delivered=0"
+}
+
 // ## Random stops
 
 fn pick<T: Copy>(edit rng: random.Rng, choices: [T]) -> T { choices[rng.below(choices.size)] }
