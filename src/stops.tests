@@ -311,6 +311,9 @@ fn random_scene(edit rng: random.Rng) -> Scene {
 
   if scene.lengths.size == 1 {
     scene.lengths = [300 + rng.below(1700)]
+    if rng.below(3) == 0 {
+      (scene.lengths, scene.stop_at) = ([2000 + rng.below(850)], 7900 + rng.below(500))
+    }
   } else if scene.way is :end | :divert_all {
     // A diverter that takes just one bag goes by a guess at their places, so it gets none of these.
     match rng.below(4) {
