@@ -382,7 +382,11 @@ fn take_suspects(
 }
 
 fn is_suspect(bag: Bag, plan: BeltPlan, beam: BeamPlan, shadow: Shadow, grace: Int) -> Bool {
-  plan.waypoint_after(bag.passed) is :beam(next)
-    and next.at_mm == beam.at_mm
-    and bag.may_be_in(shadow, beam.at_mm, grace)
+  if not (plan.waypoint_after(bag.passed) is :beam(next) and next.at_mm == beam.at_mm) {
+    return false
+  }
+
+  // The next belt can draw a long bag's tail through the beam, and this one doesn't count that.
+  drawn = max(bag.length.mm / 2 - plan.run_out(beam), 0)
+  bag.may_be_in(Shadow { ..shadow, end: shadow.end + drawn }, beam.at_mm, grace)
 }

@@ -69,6 +69,11 @@ pub fn BeltPlan.beam(self, name: Str) -> read BeamPlan? {
   @beams.first_where(beam => beam.name == name)
 }
 
+// How far it is from a beam to the first place where bags can leave its belt.
+pub fn BeltPlan.run_out(self, beam: BeamPlan) -> Int {
+  (@diverters.first_where(it => it.at_mm > beam.at_mm)?.at_mm else @length_mm) - beam.at_mm
+}
+
 // The beams that a bag can come to next, once it's past this position.
 pub fn Layout.beams_after(self, plan: BeltPlan, position: Int) -> List<Text> {
   var beams = List<Text>(), passed = position
