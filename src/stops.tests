@@ -292,6 +292,20 @@ test "the next belt draws a very long bag out of the beam" {
   expect airport.outcome() == "entered=1 delivered=1 lost=0 uncertain_delivered=0"
 }
 
+test "working a diverter during a stop doesn't change where a bag went" {
+  scene = Scene { lengths: [900, 700], stop_at: 8100, stop: 0s, way: :divert_first }
+  var airport = scene.stopped()
+  for _ in 0..each(16, 17) {
+    if not airport.diverting.swap_remove("pusher") { airport.diverting.add("pusher") }
+    airport.run(20ms)
+  }
+
+  airport.diverting.clear()
+  airport.run(10s)
+  scene.restart(edit airport)
+  expect airport.outcome() == "entered=2 delivered=2 lost=0 uncertain_delivered=0"
+}
+
 // ## Random stops
 
 fn pick<T: Copy>(edit rng: random.Rng, choices: [T]) -> T { choices[rng.below(choices.size)] }
