@@ -26,3 +26,18 @@ test "it knows how it stood a little while ago" {
   expect [99, 100, 199, 200, 300].map(it => diverter.was_diverting(it))
     == [false, true, true, false, true]
 }
+
+test "however it's worked during a stop, it knows how it stood before and after" (
+  before: Bool,
+  during: [Bool],
+  after: Bool,
+) {
+  var diverter = Diverter {}
+  diverter.set(before, 100)
+  for _ in 0..max_flips {
+    for is_diverting in during { diverter.set(is_diverting, 200) }
+  }
+
+  diverter.set(after, 200)
+  expect [99, 199, 200].map(it => diverter.was_diverting(it)) == [false, before, after]
+}
