@@ -8,7 +8,9 @@ pub data Diverter { is_diverting: Bool = false, flips: List<Int> = [] }
 pub fn Diverter.set(edit self, is_diverting: Bool, travel: Int) {
   if is_diverting == @is_diverting { return }
   @is_diverting = is_diverting
-  @flips.push(travel)
+
+  // Two flips during a stop cancel out, so that a long stop can't push out the others.
+  if @flips.last() == travel { _ = @flips.pop() } else { @flips.push(travel) }
   if @flips.size > max_flips { _ = @flips.remove(0) }
 }
 
