@@ -1,22 +1,11 @@
 # Notes
 
 ## Open questions
-SPEC.md is a brief, so these were decided here. The owner may want them otherwise.
-
-- **What do the controllers send?** No wire format was given, so README.md defines one. It asks
-  controllers to number their reports, resend them until acknowledged, and keep their clocks in step.
-- **What is evidence to separate two bags?** A shadow of its own, whose length fits one bag and not
-  the other. Order isn't evidence, since bunched bags can change places. So two bags of the same
-  length stay uncertain to the end, and are counted as delivered but uncertain.
-- **Is a shadow that nobody expected a bag?** Yes. It enters as a bag without a tag. A lost bag is
-  never revived, so one that turns up again is counted once as lost and once more as untagged.
-- **Is a bag that may be wholly hidden beside another lost?** Not if it was predicted to be there:
-  it goes on as uncertain, and can be counted as delivered without a shadow of its own. Otherwise
-  it's lost, since beams can't tell it from one that fell off.
+None.
 
 ## Rules that must always hold
-1. Stopping a belt never makes its bags overdue.
-2. When two bags become one shadow, both are uncertain until there is evidence to separate them.
+1. Stopping a belt never makes its bags overdue or lost, and never counts a bag twice.
+2. Bags that shared a shadow are uncertain until there's evidence to separate them.
 3. Every bag that entered is counted as in transit, delivered or lost, and as just one of them.
 4. A bag isn't named with certainty when its shadow could be another bag's, going by where
    bags were predicted and how long they are.
@@ -24,6 +13,16 @@ SPEC.md is a brief, so these were decided here. The owner may want them otherwis
 6. What was acknowledged to a controller survives a crash, and is never applied twice.
 
 ## Other rules
+- Controllers use the wire format in README.md. They number their reports, resend them until
+  they're acknowledged, and keep their clocks in step.
+- The evidence to separate two bags is a shadow of its own, whose length fits one bag and not the
+  other. Order isn't evidence, since bunched bags can change places. So two bags of the same length
+  stay uncertain to the end, and are counted as delivered but uncertain.
+- A shadow that nobody expected enters as a bag without a tag. A lost bag is never revived, so one
+  that turns up again is counted once as lost and once more as untagged.
+- A bag that may be wholly hidden beside another isn't lost if it was predicted to be there: it goes
+  on as uncertain, and can be counted as delivered without a shadow of its own. Otherwise it's lost,
+  since beams can't tell it from one that fell off.
 - A bag is expected within 150 mm of its prediction, and may be later by 8% of the way from its last
   beam. Its shadow may differ from its first by 60 mm plus 8%.
 - A bag that's up to 2 m later than that is matched only to a shadow that punctual bags don't
@@ -35,11 +34,17 @@ SPEC.md is a brief, so these were decided here. The owner may want them otherwis
 - A tag that's read again in a later shadow is a new bag.
 - A bag moves with the belt under its middle. A diverter takes it if it's diverting 150 mm before
   the middle is due. If that guess is wrong, the bag is lost on one branch and appears on the other.
-- A bag stays on its belt until its shadow ends. So if a belt stops for long with a bunch that reaches
-  from a beam onto the next belt, the bags that had already crossed can be lost.
+- A bag in a blocked beam is shown on that belt until its shadow ends, or until the next belt's first
+  beam shows that it has ridden on. It then keeps its number and tag, and it's `bunched` with those
+  that it left in the beam. If it left two or more, and one could pass for it or hide beside it, it
+  stays uncertain for good.
+- A bag in a jam is only taken to have ridden on by a shadow that no punctual bag explains.
+- A hidden bag that may have stayed on a stopped belt is in transit until after the restart. If it
+  doesn't come then, it's wherever the bag that hid it is.
 - A bag is delivered when its belt has carried it from the last beam to the end of an exit.
-- A lost bag's `why` is `overdue`; `unaligned`, if it crossed at a time for which either belt has no
-  counts; `no_room`, if its belt had 500 bags; or `belt_removed`, if the layout no longer has its belt.
+- A lost bag's `why` is `overdue`; `unaligned`, if it crossed at a time from before either belt's
+  counts begin; `no_room`, if its belt had 500 bags; or `belt_removed`, if the layout no longer has
+  its belt.
 - A new run makes the bags on that controller's belts uncertain for good. So does a count that jumps
   over 100 m on or 1 m back. A smaller rollback is ignored until the belt has made it up.
 - A stretch is slipping if the median of its last 21 bags is 2% late. It takes five bags, and two

@@ -66,13 +66,24 @@ Send a line, and get `ok N` and N rows, or `error …`. If `STAFF_TOKENS` is set
 
 An incident is one of these: a bag was `lost`; bags `bunched` into one shadow, or may have; a shadow was `stretched` or `late`; uncertain bags were `separated`; a shadow `appeared` that no bag explains; a bag passed a reader `unread`; or a belt was `recounted` after a restart. A jam's beam is `blocked` if bags stuck in it, and `starved` if they stuck before it. [NOTES.md](NOTES.md) has the thresholds.
 
+## Stops
+A stop of any length loses no bag and invents none, even if it parts a bunch that reaches from a beam onto the next belt. The bags that ride on are found by their shadows there. Where lengths can't say which those were, they all stay uncertain, and their names may be exchanged.
+
+These limits are left. The first three don't need a stop, and apply to any bunch that's parted.
+- A bag that's wholly hidden beside another is followed only where it's predicted to be, and is lost if the bunch parts just there. Three or more bags that were read in one shadow have only guessed lengths, so the same can happen to one of them.
+- If two bags' lengths differ by about the tolerance, and they've slipped or changed places, one can take the other's shadow. The other is then lost, and an untagged bag appears.
+- If a diverter takes only some of a bunch, which ones is guessed from their order.
+- A bag over 2 m long can stand on a stopped belt while it blocks a running belt's beam. That looks like a jam, and after 30 m of it the bag can be lost.
+- A bag is looked for one belt ahead, so a bunch that reaches from one beam right across the next belt isn't followed onto a third.
+
 ## What's proved
-These are about one belt, in src/belt.stet. Feeding it the right reports, and showing its results, is only tested.
+These are about one belt, in src/belt.stet, src/riders.stet and src/odometer.stet. Feeding it the right reports, and showing its results, is only tested.
 - No bag becomes overdue or leaves a belt by a count that adds no travel, however much time has passed. A bag isn't overdue while it's marked as perhaps still on the belt before. Setting that mark is only tested.
 - If two or more bags' predicted windows let them be in one shadow, they all stay on the belt and are all uncertain afterward. The windows themselves are only tested.
 - A shadow makes no bag certain, unless it was matched to just one bag, on time. Which lengths then separate bags is only tested.
-- Moving a belt, matching a shadow and taking in bags change its number of bags by exactly those that it reports as entering or leaving.
+- A belt's record of its counts always reaches back to the first, unless its clock is set back past that. No bag that crossed since then is `unaligned` as it arrives. How exact the record is, and timing the crossing on the belt before, are only tested.
+- Moving a belt, matching a shadow, and taking in or giving up bags change its number of bags by exactly those that it reports as entering or leaving.
 
 Two rules are checked on every save, and nothing is saved if one is broken: the bags on all belts are as many as entered and weren't delivered or lost, and a controller's reports are never taken back.
 
-The rest is only tested. That includes merges, diverters, slip, jams, the ordering of reports, signatures and recovery from crashes. Simulated conveyors that know the truth check the tracking through random stops, slip and collisions. test/load.py runs 2,000 belts over a lossy link, with a kill halfway.
+The rest is only tested. That includes finding the bags that ride on during a stop, merges, diverters, slip, jams, the ordering of reports, signatures and recovery from crashes. Simulated conveyors that know the truth check the tracking through random stops, slip and collisions. test/load.py runs 2,000 belts over a lossy link, with a kill halfway.
