@@ -1,6 +1,7 @@
 // A layout's conveyors as physical things, with controllers that report on them. It shares nothing
 // with the tracking but the layout, and knows the truth that the tracking has to work out.
 import ./helpers { demo_layout }
+import ./identity { Cast, Judge }
 import ./layout { BeltPlan, Layout }
 import ./queries
 import ./report { BeltReport, Change, Report }
@@ -42,7 +43,8 @@ pub data Airport {
   reported: Set<Text> = Set(),  // The beams and diverters last reported as blocked or diverting.
   touched: Set<(Text, Text)> = Set(),  // Each tag, with each beam that its suitcase has blocked.
   shading: Map<Text, List<Text>> = Map(),  // The tags in each beam's current shadow.
-  bunched: Set<Text> = Set(),  // The tags that have shared a shadow.
+  blocked_at: Map<Text, Int> = Map(),  // The count at which each beam was last blocked.
+  judge: Judge = Judge {},
   numbers: Map<Text, Int> = Map(),
 }
 
@@ -72,6 +74,8 @@ pub fn Airport.suitcase(edit self, tag: Str) -> edit Suitcase {
   edit found = @suitcases.first_where(it => it.tag == tag) else panic("no such suitcase")
   found
 }
+
+pub fn Airport.has_suitcase(self, tag: Str) -> Bool { @suitcases.any(it => it.tag == tag) }
 
 // Moves a suitcase along its belt, where no count shows it.
 pub fn Airport.shove(edit self, tag: Str, mm: Int) { @suitcase(tag).middle_um += mm * 1000 }
@@ -120,32 +124,27 @@ fn Airport.report(edit self) {
     if @time % report_interval_ms != 0 and belts.all(it => it.changes.is_empty()) { continue }
     @numbers.increment(controller)
     number = @numbers.get(controller) else panic("it has just been counted")
+    casts = belts.flat_map(part => @ended_shadows(part))
+    earlier = casts.map(cast => @state.belt(cast.belt).bags)
     tracking.apply(edit @state, @plant, Report { controller, run: 1, number, time: @time, belts })
-    for part in belts {
-      for change in part.changes {
-        if change is :clear(beam) { @check_shadow(part.belt, beam) }
-      }
-    }
+
+    // Every test checks the rules about identity, at the end of each shadow.
+    for index, cast in casts { identity.check_shadow(edit self, cast, earlier[index]) }
   }
 }
 
-// Every test checks the rules about identity, at the end of each shadow.
-fn Airport.check_shadow(edit self, belt: Str, beam: Str) {
-  // A suitcase that was taken off partway through has left no trace of its length.
-  tags = (@shading.swap_remove(beam) else []).filter(tag => @suitcases.any(it => it.tag == tag))
-  if tags.size > 1 { @bunched.extend(tags) }
-
-  bags = @state.belt(belt).bags
-  position = @plant.plan(belt).beam(beam)?.at_mm else panic("it has just reported")
-  sharing = bags.filter(it => it.passed <= position and it.tag is some(tag) and tags.has(tag))
-  if sharing.size > 1 { expect sharing.all(it => it.is_uncertain()) }
-
-  // A bag that's certain has really been at the beam where it was last seen.
-  for each in bags {
-    if each.tag is some(tag) and not each.is_uncertain() {
-      expect @touched.has((tag, each.last_beam))
-    }
+fn Airport.ended_shadows(edit self, part: BeltReport) -> List<Cast> {
+  var casts = List<Cast>()
+  for change in part.changes {
+    if change is :blocked(beam) { @blocked_at[beam] = part.count }
+    :clear(beam) = change else continue
+    start = @blocked_at.get(beam) else panic("it was blocked before it was clear")
+    tags = @shading.swap_remove(beam) else []
+    position = @plant.plan(part.belt).beam(beam)?.at_mm else panic("it has just reported")
+    casts.push(Cast { belt: part.belt, beam, position, start, end: part.count, tags })
   }
+
+  casts
 }
 
 fn sense(

@@ -2,6 +2,7 @@
 // between 0.1 s and 6 s, crosses to main after about 7.5 s, and is out within 25 s.
 import random
 import ./helpers
+import ./identity { Chance }
 import ./simulator { Airport, Drive }
 
 test "bags keep their names through a merge, whatever the belts' speeds" {
@@ -243,7 +244,7 @@ test "a bag that keeps clear of collisions is never named for certain as lost" (
   set_time_limit(120s)
   airport = after_shift(busy_steps(seed), :busy)
   for tag, _ in airport.exits {
-    if not airport.bunched.has(tag) { expect airport.status(tag, 2) != "certain lost" }
+    if not airport.judge.has_bunched(tag) { expect airport.status(tag, 2) != "certain lost" }
   }
 }
 
@@ -254,20 +255,37 @@ test "a bunch on a slipping belt keeps all its bags" {
 
 // In these, a bag hid one whose feeder stopped just behind it, and became certain at the next beam.
 test "a bag stays uncertain while a shorter one may be hiding beside it" {
-  _ = after_shift(busy_steps(each(52, 623)), :busy)
+  expect after_shift(busy_steps(each(52, 623)), :busy).judge.excused.is_empty()
 }
 
 // In these, a missing bag was matched late to a shadow that wasn't its own, and stayed certain.
 test "a missing bag doesn't take a stray shadow for certain" {
-  _ = after_shift(busy_steps(each(3102, 3517)), :troubled)
+  expect after_shift(busy_steps(each(3102, 3517)), :troubled).judge.excused.is_empty()
 }
 
 test "whatever happens, a bag that's delivered as certain came out at that exit" (seed: u64) {
   set_time_limit(120s)
   airport = after_shift(busy_steps(seed), :troubled)
   for tag, exit in airport.exits {
-    if airport.status(tag, 2) == "certain delivered" {
+    if airport.status(tag, 2) == "certain delivered" and not airport.judge.fooled.has(tag) {
       expect airport.status(tag) == "certain delivered place={exit}"
     }
   }
+}
+
+fn excuses(seed: u64, shift: Shift) -> List<(Text, Chance)> {
+  after_shift(busy_steps(seed), shift).judge.excused.keys()
+}
+
+// About one shift in a thousand fools the beams.
+test excuses {
+  3201, :troubled  => [("t51", :cut_short)]
+  7460, :troubled  => [("t7", :cut_short)]
+  7142, :troubled  => [("t13", :unseen)]
+  15810, :troubled => [("t4", :unseen)]
+  7825, :troubled  => [("t18", :lookalike)]  // A wrong guess at the diverter put it in that place.
+  8982, :busy      => [("t53", :pile_up)]    // The bag that it hid has taken the shadow ahead.
+  18854, :busy     => [("t50", :pile_up)]    // The other was taken to be in the pile-up ahead.
+  15502, :troubled => [("t25", :lookalike)]
+  18971, :troubled => [("t5", :cut_short), ("t2", :cut_short)]
 }
