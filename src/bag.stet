@@ -155,6 +155,7 @@ pub fn Bag.is_uncertain(self) -> Bool { not @rivals.is_empty() }
 // Records that this bag may be any of these. One with too many rivals to keep stays uncertain.
 pub fn Bag.doubt(edit self, rivals: [Rival]) {
   claim if (old self).is_uncertain() or not rivals.is_empty() { @is_uncertain() }
+  claim @keeps_doubts_of(old self) and every rival in rivals { @may_be(rival) }
 
   for rival in rivals {
     if @rivals.has(rival) { continue }
@@ -182,6 +183,16 @@ pub fn Bag.rule_out_rivals(edit self, shadow: Shadow, nearby: [Int]) -> List<Int
     if rival.length.fits(shadow.length()) { @rivals.has(rival) }
   }
 
+  claim every rival in old @rivals {
+    @rivals.has(rival) != is_evidence(shadow, rival, rival.id is some(id) and nearby.has(id))
+  }
+
+  claim every id in result {
+    any rival in old @rivals {
+      rival.id == id and is_evidence(shadow, rival, nearby.has(id))
+    }
+  }
+
   ids = @rivals.filter(it => it.is_ruled_out(shadow, nearby)).filter_map(it => it.id)
   @rivals.retain(it => not it.is_ruled_out(shadow, nearby))
   ids
@@ -189,6 +200,40 @@ pub fn Bag.rule_out_rivals(edit self, shadow: Shadow, nearby: [Int]) -> List<Int
 
 // A shorter rival may be hiding in the shadow, so one that's nearby has to cast its own.
 fn Rival.is_ruled_out(self, shadow: Shadow, nearby: [Int]) -> Bool {
+  if not @length.is_measured { return false }
   if @length.shortest() > shadow.length() { return true }
   @length.longest() < shadow.length() and not (@id is some(id) and nearby.has(id))
+}
+
+// ## Evidence, as NOTES.md gives it
+
+spec fn slack(length: Length) -> Int { 60 + length.mm * 8 / 100 }
+
+pub spec fn could_cast(length: Length, shadow: Shadow) -> Bool {
+  mm = shadow.end - shadow.start
+  if length.is_measured { (mm - length.mm).abs() <= slack(length) } else { 100 <= mm <= 3000 }
+}
+
+// Whether a shadow shows that a rival had no part in it. The rival's length is known, and it's too
+// long, or else it's too short and isn't nearby to hide there.
+pub spec fn is_evidence(shadow: Shadow, rival: Rival, is_nearby: Bool) -> Bool {
+  excess = rival.length.mm - (shadow.end - shadow.start)
+  rival.length.is_measured
+    and (excess > slack(rival.length) or (excess < -slack(rival.length) and not is_nearby))
+}
+
+// A bag with the unknown rival may be any other.
+pub spec fn Bag.may_be(self, rival: Rival) -> Bool {
+  @rivals.has(rival) or @rivals.has(unknown_rival)
+}
+
+// Whether this is the same bag, and may still be any that it may have been.
+pub spec fn Bag.keeps_doubts_of(self, earlier: Bag) -> Bool {
+  @id == earlier.id and every rival in earlier.rivals { @may_be(rival) }
+}
+
+pub spec fn keeps_doubts(before: [Bag], after: [Bag]) -> Bool {
+  every later in after {
+    any earlier in before { later.keeps_doubts_of(earlier) }
+  }
 }

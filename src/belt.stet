@@ -1,10 +1,10 @@
 // One belt and the bags on it, and what its controller's reports do to them.
-part riders
+part riders, separation
 
 import server/store
 import ./bag {
-  Bag, Estimate, grace_mm, Label, max_length_mm, min_length_mm, Rival, Shadow, Sighting,
-  unknown_length,
+  Bag, could_cast, Estimate, grace_mm, is_evidence, keeps_doubts, Label, max_length_mm,
+  min_length_mm, Rival, Shadow, Sighting, unknown_length,
 }
 import ./crossing { Crossing }
 import ./diverter { Diverter }
@@ -294,11 +294,25 @@ pub fn Belt.match_shadow(edit self, plan: BeltPlan, beam: BeamPlan, shadow: Shad
     every after in @bags { after.is_uncertain() or (old @bags).has(after) }
   }
 
+  claim if result is :one {
+    (old @bags).count(it => is_suspect(it, plan, beam, shadow, 0)) == 1
+  }
+
+  // Even then, a bag only loses a rival if the shadow is evidence that separates the two.
+  claim if result is :one {
+    any owner in old @bags {
+      is_suspect(owner, plan, beam, shadow, 0)
+        and every later in @bags { is_fair(old @bags, later, owner, shadow) }
+    }
+  }
+
+  claim if result is not :one { keeps_doubts(old @bags, @bags) }
+
   // Bags that have ridden on cast some of this shadow, so it's no stranger's and nobody's own.
   gone_mm = @gone_from(beam)
   if gone_mm > 0 {
     rest = take_suspects(edit @bags, plan, beam, shadow, grace_mm)
-    @bags.append(shadows.explain(rest, shadow, beam, false, gone_mm))
+    @match_several(rest, beam, shadow, false, gone_mm)
     return :several
   }
 
@@ -309,14 +323,44 @@ pub fn Belt.match_shadow(edit self, plan: BeltPlan, beam: BeamPlan, shadow: Shad
   match suspects[..] {
     [] => :nobody
     [only] => {
+      spec others = @bags
       @match_one(only, beam, shadow, is_late: punctual.is_empty())
+      prove every each in others + [only] { (old @bags).has(each) }
+      prove every each in old @bags { (others + [only]).has(each) }
+      prove every later in @bags { is_fair(old @bags, later, only, shadow) } by {
+        fair_in_any_order(others + [only], old @bags, later, only, shadow)
+      }
+
+      prove if not punctual.is_empty() { punctual[0] == only }
       if punctual.is_empty() { :late } else { :one }
     }
     else => {
-      @bags.append(shadows.explain(suspects, shadow, beam, is_late: punctual.is_empty()))
+      @match_several(suspects, beam, shadow, is_late: punctual.is_empty())
       :several
     }
   }
+}
+
+fn Belt.match_several(
+  edit self,
+  take suspects: List<Bag>,
+  beam: BeamPlan,
+  shadow: Shadow,
+  is_late: Bool,
+  gone_mm: Int = 0,
+) {
+  proved require suspects.size >= 2 or gone_mm > 0
+  claim @bag_count() == (old self).bag_count() + suspects.size
+  claim every before in suspects {
+    any after in @bags { after.id == before.id and after.is_uncertain() }
+  }
+
+  claim every after in @bags {
+    (old @bags).has(after)
+      or (after.is_uncertain() and any before in suspects { after.keeps_doubts_of(before) })
+  }
+
+  @bags.append(shadows.explain(suspects, shadow, beam, is_late, gone_mm))
 }
 
 fn Belt.gone_from(self, beam: BeamPlan) -> Int { @gone_mm.get(beam.name) else 0 }
@@ -334,18 +378,16 @@ fn Belt.match_one(edit self, take given: Bag, beam: BeamPlan, shadow: Shadow, is
     every after in @bags { after.is_uncertain() or (old @bags).has(after) }
   }
 
+  claim if is_late { keeps_doubts(old @bags + [given], @bags) }
+  claim every later in @bags { is_fair(old @bags + [given], later, given, shadow) }
+
   var bag = given
   if bag.sighting is some(last) {
     edit gauge = @gauges.get_or_insert(beam.name, Gauge {})
     gauge.add(beam.at_mm - last.position, shadow.start - last.travel)
   }
 
-  if not is_late and bag.length.fits(shadow.length()) {
-    ruled_out = bag.rule_out_rivals(shadow, @bags.map(it => it.id))
-    for edit other in @bags {
-      if ruled_out.has(other.id) { other.rivals.retain(rival => rival.id != bag.id) }
-    }
-  }
+  if not is_late and bag.length.fits(shadow.length()) { separate(edit bag, edit @bags, shadow) }
 
   sighting = Sighting { position: beam.at_mm, travel: shadow.start }
   @bags.append(shadows.explain([bag], shadow, beam, is_late).map(it => Bag { ..it, sighting }))
@@ -374,7 +416,14 @@ fn take_suspects(
   shadow: Shadow,
   grace: Int,
 ) -> List<Bag> {
+  proved require grace >= 0
   claim bags.size + result.size == (old bags).size
+  claim every each in bags + result { (old bags).has(each) }
+  claim every each in old bags {
+    result.has(each) or (bags.has(each) and not is_suspect(each, plan, beam, shadow, 0))
+  }
+
+  claim result.size >= (old bags).count(it => is_suspect(it, plan, beam, shadow, 0))
 
   suspects = bags.filter(it => is_suspect(it, plan, beam, shadow, grace))
   bags.retain(it => not is_suspect(it, plan, beam, shadow, grace))

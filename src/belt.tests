@@ -112,3 +112,12 @@ test "a belt that's given more bags than it could hold gives up the newest" {
   for id in 0..=max_bags { _ = bench.belt.read_tag(bench.plan.beams[0], "t{id}", id, 0) }
   expect bench.belt.shed_excess(bench.plan).map(it => it.bag.id) == [max_bags]
 }
+
+test "a shadow that's longer than any bag's is no evidence against an unknown rival" {
+  var bench = Bench()
+  bench.shadow("east-1", 100, 2900, ["a"])
+  _ = bench.belt.restart_count()
+  bench.run_to(3000)
+  bench.shadow("east-2", 5100, 3050)
+  expect bench.seen() == ["a east-2"] and bench.belt.bags[0].is_uncertain()
+}
