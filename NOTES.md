@@ -40,7 +40,8 @@ None.
   stays uncertain for good.
 - A bag in a jam is only taken to have ridden on by a shadow that no punctual bag explains.
 - A hidden bag that may have stayed on a stopped belt is in transit until after the restart. If it
-  doesn't come then, it's wherever the bag that hid it is.
+  doesn't come then, it's wherever the bag that hid it is, or lost if it has become certain. A bag
+  that goes on to another belt while one that it may hide is waited for stays uncertain.
 - A bag is delivered when its belt has carried it from the last beam to the end of an exit.
 - A lost bag's `why` is `overdue`; `unaligned`, if it crossed at a time from before either belt's
   counts begin; `no_room`, if its belt had 500 bags; or `belt_removed`, if the layout no longer has

@@ -129,7 +129,7 @@ pub fn Bag.pass_within(edit self, beam: BeamPlan, shadow: Shadow, nose: Int) {
 }
 
 // Returns this bag as it is if it has been riding beside another.
-pub fn Bag.beside(self, host: Bag) -> Bag {
+pub fn Bag.beside(take self, host: Bag) -> Bag {
   Bag {
     ..host,
     id: @id,
@@ -151,6 +151,11 @@ pub fn Label.text(self) -> Text { "#{@id}/{@tag else "?"}" }
 pub fn Bag.label(self) -> Label { Label { id: @id, tag: @tag } }
 
 pub fn Bag.is_uncertain(self) -> Bool { not @rivals.is_empty() }
+
+// One that has become certain has been told apart from its host.
+pub fn Bag.may_be_hidden(self) -> Bool { @host is not none and @is_uncertain() }
+
+pub fn Bag.as_rival(self) -> Rival { Rival { id: @id, length: @length } }
 
 // Records that this bag may be any of these. One with too many rivals to keep stays uncertain.
 pub fn Bag.doubt(edit self, rivals: [Rival]) {

@@ -52,6 +52,10 @@ pub fn Belt.bag_count(self) -> Int { @bags.size + @arriving.size }
 
 pub fn Belt.all_bags(self) -> List<Bag> { @bags + @arriving.map(arrival => arrival.bag) }
 
+pub spec fn Belt.held(self) -> [Bag] { @bags + @arriving.map(arrival => arrival.bag) }
+
+spec fn Belt.doubts(self, id: Int) -> Bool { @held().any(it => it.id == id and it.is_uncertain()) }
+
 pub fn Belt.uncertain_bags(self) -> List<Label> {
   @bags.filter(it => it.is_uncertain()).map(it => it.label())
 }
@@ -85,7 +89,24 @@ pub fn Belt.advance(edit self, plan: BeltPlan, count: u32, time: Time) -> List<D
     }
   }
 
+  for edit gone in departures {
+    if edit gone.fate is :crossed(_, arrival) { @doubt_hidden(edit arrival.bag) }
+  }
+
   departures
+}
+
+// A bag that's waited for here may be hiding beside one that leaves. Other belts don't know of it,
+// so no shadow there can rule it out.
+fn Belt.doubt_hidden(self, edit leaving: Bag) {
+  claim leaving.keeps_doubts_of(old leaving)
+
+  for each in @bags {
+    is_waited_for = each.feeder is not none or each.cover is none
+    if each.host == leaving.id and each.may_be_hidden() and is_waited_for {
+      leaving.doubt([Rival { id: each.id, length: unknown_length }])
+    }
+  }
 }
 
 // Looks for a bag that hasn't come to its next beam. Returns none unless it's lost.
@@ -205,15 +226,33 @@ pub fn Belt.forget_feeder(edit self, name: Str) {
 }
 
 // Adds a bag that has been riding beside the bag `host`, which is on this belt.
-pub fn Belt.put_beside(edit self, bag: Bag, host: Int) {
+pub fn Belt.put_beside(edit self, take hidden: Bag, host: Int) {
   claim @bag_count() == (old self).bag_count() + 1
 
-  if @bags.first_where(it => it.id == host) is some(found) {
-    @bags.push(bag.beside(found))
+  // Both are uncertain, and no bag loses a rival.
+  claim @doubts(hidden.id) and @doubts(host)
+  claim keeps_doubts((old self).held() + [hidden], @held())
+
+  var bag = hidden
+  if edit @bags.first_where(it => it.id == host) is some(found) {
+    ride_beside(edit bag, edit found)
+    @bags.push(bag)
   } else {
-    found = @arriving.first_where(it => it.bag.id == host) else panic("the host is on this belt")
-    @arriving.push(Crossing { ..found, bag: bag.beside(found.bag) })
+    edit found =
+      @arriving.first_where(it => it.bag.id == host) else panic("the host is on this belt")
+    ride_beside(edit bag, edit found.bag)
+    time = found.time
+    @arriving.push(Crossing { bag, time })
   }
+}
+
+fn ride_beside(edit bag: Bag, edit host: Bag) {
+  claim bag.is_uncertain() and bag.keeps_doubts_of(old bag)
+  claim host.is_uncertain() and host.keeps_doubts_of(old host)
+
+  bag = bag.beside(host)
+  bag.doubt([host.as_rival()])
+  host.doubt([bag.as_rival()])
 }
 
 // Gives up the newest bags, if there are too many.

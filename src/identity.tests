@@ -48,14 +48,21 @@ pub fn check_shadow(edit airport: Airport, cast: Cast, earlier: [Bag]) {
 
   // Those that shared it are uncertain, unless the others' names have gone to other shadows.
   sharing = bags.filter(it => it.passed <= cast.position and it.tag is some(tag) and whole.has(tag))
-  for each in sharing.filter(it => sharing.size > 1 and not it.is_uncertain()) {
+  for each in sharing.filter(it => whole.size > 1 and not it.is_uncertain()) {
     tag = each.tag else continue
-    others = sharing.filter_map(it => it.tag).filter(it => it != tag)
-    if airport.judge.excuse(tag, tag) { continue }
+    others =
+      (sharing + left_behind(airport, whole)).filter_map(it => it.tag).filter(it => it != tag)
+    if others.is_empty() or airport.judge.excuse(tag, tag) { continue }
     for other in others {
       if not airport.judge.excuse(tag, other) { fail BrokenRule.certain_in_bunch(tag, cast.beam) }
     }
   }
+}
+
+// Those of these bags that are waited for on any belt, and that may be hidden beside another.
+fn left_behind(airport: Airport, tags: [Text]) -> List<Bag> {
+  bags = airport.state.belts.all().values().flat_map(it => it.all_bags())
+  bags.filter(it => it.host is not none and it.tag is some(tag) and tags.has(tag))
 }
 
 // A bag that's given the shadow for certain has cast it.

@@ -81,34 +81,95 @@ fn Belt.with_riders(self, riders: [Rider]) -> Belt {
 pub fn Belt.release(edit self, plan: BeltPlan, take rider: Rider) -> Bag {
   claim @bag_count() == (old self).bag_count() - 1
 
-  var bag = rider.bag
-  places = @guess_places(plan)
-  passed = @bags.remove(index_of(@bags, bag.id)).passed
-  last = plan.beam(bag.last_beam)?.at_mm else return bag
-  for beam in plan.beams.filter(it => passed < it.at_mm <= last) {
-    var gone_mm = @gone_from(beam) + bag.length.mm, left = List<Bag>()
-    for index in 0..@bags.size {
-      if not @is_in_beam(@bags[index], plan, beam) { continue }
-      edit other = @bags[index]
-      other.doubt([Rival { id: bag.id, length: bag.length }])
-      place = places[index_of(places, other.id)].estimate
-      if rider.is_likely and place.offset < places[index_of(places, bag.id)].estimate.offset {
-        other.pass(beam, place)  // It's ahead of the rider, and went another way.
-        gone_mm += other.length.mm
-      } else {
-        left.push(other)
+  // Neither it nor those that stay lose a rival.
+  claim keeps_doubts(old @bags, @bags + [result]) and result.keeps_doubts_of(rider.bag)
+
+  // If it has passed a beam that another bag is in, both are uncertain.
+  claim if (old @bags).first_where(it => it.id == rider.bag.id) is some(stored) {
+    every beam in passed_beams(plan, stored, rider.bag) {
+      every other in old @bags {
+        if other.id != stored.id and (old self).is_in_beam(other, plan, beam) {
+          result.is_uncertain() and @bags.any(it => it.id == other.id and it.is_uncertain())
+        }
       }
-    }
-
-    @gone_mm[beam.name] = gone_mm
-
-    // It only takes one to block the beam, so others may have gone with the rider or in its place.
-    if left.size > 1 and left.any(it => it.length.shortest() <= bag.length.longest()) {
-      bag.doubt([Rival { id: none, length: bag.length }])
     }
   }
 
+  spec chosen = rider.bag
+  var bag = rider.bag
+  places = @guess_places(plan)
+  stored = @bags.remove(index_of(@bags, bag.id))
+
+  // Another rider may have put it in doubt since it was chosen.
+  bag.doubt(stored.rivals)
+  @doubt_hidden(edit bag)
+  spec others = @bags
+  spec unchanged = self
+  beams = passed_beams(plan, stored, bag)
+  for done, beam in beams {
+    invariant bag.keeps_doubts_of(stored) and bag.keeps_doubts_of(chosen)
+    invariant identical(self, Belt { ..unchanged, bags: @bags, gone_mm: @gone_mm })
+    invariant @bags.size == others.size
+    invariant every i in 0..others.size {
+      @bags[i].keeps_doubts_of(others[i])
+        and ((@bags[i].is_uncertain() and bag.is_uncertain())
+          or (@bags[i] == others[i]
+            and every j in 0..done { not unchanged.is_in_beam(others[i], plan, beams[j]) }))
+    }
+
+    @leave_beam(edit bag, plan, beam, places, rider.is_likely)
+  }
+
   bag
+}
+
+// The beams that a bag has gone through in becoming a rider.
+fn passed_beams(plan: BeltPlan, stored: Bag, rider: Bag) -> List<BeamPlan> {
+  last = plan.beam(rider.last_beam)?.at_mm else return []
+  plan.beams.filter(it => stored.passed < it.at_mm <= last)
+}
+
+// Notes that a rider cast part of a beam's shadow. `places` has the guess at each bag's place.
+fn Belt.leave_beam(
+  edit self,
+  edit bag: Bag,
+  plan: BeltPlan,
+  beam: BeamPlan,
+  places: [Bag],
+  is_likely: Bool,
+) {
+  claim bag.keeps_doubts_of(old bag)
+  claim identical(self, Belt { ..old self, bags: @bags, gone_mm: @gone_mm })
+  claim @bags.size == (old @bags).size
+  claim every i, before in old @bags {
+    if (old self).is_in_beam(before, plan, beam) {
+      @bags[i].keeps_doubts_of(before) and @bags[i].is_uncertain() and bag.is_uncertain()
+    } else {
+      @bags[i] == before
+    }
+  }
+
+  var gone_mm = @gone_from(beam) + bag.length.mm, left = List<Bag>()
+  for index in 0..@bags.size {
+    if not @is_in_beam(@bags[index], plan, beam) { continue }
+    edit other = @bags[index]
+    other.doubt([bag.as_rival()])
+    bag.doubt([other.as_rival()])
+    place = places[index_of(places, other.id)].estimate
+    if is_likely and place.offset < places[index_of(places, bag.id)].estimate.offset {
+      other.pass(beam, place)  // It's ahead of the rider, and went another way.
+      gone_mm += other.length.mm
+    } else {
+      left.push(other)
+    }
+  }
+
+  @gone_mm[beam.name] = gone_mm
+
+  // It only takes one to block the beam, so others may have gone with the rider or in its place.
+  if left.size > 1 and left.any(it => it.length.shortest() <= bag.length.longest()) {
+    bag.doubt([Rival { id: none, length: bag.length }])
+  }
 }
 
 fn index_of(bags: [Bag], id: Int) -> Int {

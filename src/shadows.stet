@@ -79,7 +79,7 @@ fn confuse(take given: List<Bag>, others: [Rival]) -> List<Bag> {
   claim if given.size >= 2 or not others.is_empty() { result.all(it => it.is_uncertain()) }
 
   var bags = given
-  rivals = bags.map(it => Rival { id: it.id, length: it.length }) + others
+  rivals = bags.map(it => it.as_rival()) + others
   for index, edit each in bags { each.doubt(rivals[..index] + rivals[index + 1..]) }
 
   bags

@@ -27,6 +27,7 @@ data Scene {
   tucked: Int? = none,       // If B is wholly beside A, how far its tail is ahead of A's.
   slip_percent: Int = 0,
   b_speed: Int = 10,
+  has_third_belt: Bool = false,  // Whether `b` leads onto the exit `c`.
 }
 
 fn Scene.layout(self) -> Layout {
@@ -49,7 +50,7 @@ fn Scene.layout(self) -> Layout {
     a.beams.push(BeamPlan { name: "a-{i + 1}", at_mm, reader: i == 0 })
   }
 
-  b = BeltPlan {
+  var b = BeltPlan {
     ..a,
     name: "b",
     controller: if @has_two_controllers { "plc-2" } else { "plc-1" },
@@ -64,7 +65,19 @@ fn Scene.layout(self) -> Layout {
     a.onto = none
   }
 
-  Layout(LayoutFile { belts: [a, b] }) catch _ { panic("the layout is valid") }
+  var beyond = List<BeltPlan>()
+  if @has_third_belt {
+    beyond.push(BeltPlan {
+      ..b,
+      name: "c",
+      length_mm: 3000,
+      beams: [BeamPlan { name: "c-1", at_mm: 1500 }],
+    })
+
+    b.onto = Join { belt: "c" }
+  }
+
+  Layout(LayoutFile { belts: [a, b] + beyond }) catch _ { panic("the layout is valid") }
 }
 
 // The bags' indexes, from the front of the bunch to its back.
@@ -282,6 +295,40 @@ test "a bag that's hidden beside one that rides on goes with it" {
   expect airport.outcome() == "entered=2 delivered=2 lost=0 uncertain_delivered=2"
 }
 
+test "a bag stays uncertain on later belts while one that it may hide is waited for" {
+  scene = Scene {
+    lengths: [1100, 400],
+    tucked: 250,
+    stop_at: 8200,
+    stop: each(3s, 9s, 1m),
+    has_third_belt: true,
+  }
+
+  expect scene.played().outcome() == "entered=2 delivered=2 lost=0 uncertain_delivered=2"
+}
+
+// Slip makes a's first shadow on main long enough to hide b, and its second shows that it didn't.
+test "a missing bag isn't delivered beside one that it has been told apart from" {
+  var airport = Airport()
+  airport.put("a", 700)
+  airport.run(2150ms)
+  airport.put("b", 850, "west")
+  airport.run(7500ms)
+  airport.drive("west").speed = 0
+  airport.remove("b")
+  airport.run(1s)
+  airport.drive("main").slip_percent = 8
+  airport.run(3s)
+  expect airport.status("b", 1) == "uncertain"
+
+  airport.drive("main").slip_percent = 0
+  airport.run(20s)
+  airport.drive("west").speed = 10
+  airport.run(10s)
+  expect airport.status("a") == "certain delivered place=main"
+  expect airport.status("b") == "certain lost why=overdue"
+}
+
 test "two bags that were read together ride on together" {
   scene = Scene { lengths: [540, 760], beams: :one, stop_at: 8650, stop: 1s }
   expect scene.played().outcome() == "entered=2 delivered=2 lost=0 uncertain_delivered=2"
@@ -337,6 +384,7 @@ fn random_scene(edit rng: random.Rng) -> Scene {
         // A hidden bag is only followed where it's predicted, so nothing here makes that doubtful.
         scene = Scene { ..scene, lengths: [1100, 400], tucked: rng.below(700) }
         (scene.slip_percent, scene.b_speed, scene.stop) = (0, 10, max(scene.stop, 3s))
+        scene.has_third_belt = rng.below(2) == 0
       }
       else => {}
     }

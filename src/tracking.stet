@@ -78,7 +78,7 @@ fn send_on(
   var hidden = List<(Bag, Text)>()
   for Departure { bag, fate } in take departures {
     match take fate {
-      :lost(:overdue, place) if bag.host is not none => hidden.push((bag, place))
+      :lost(:overdue, place) if bag.may_be_hidden() => hidden.push((bag, place))
       :delivered => state.finish(bag, :delivered, from, time)
       :lost(loss, place) => state.finish(bag, :lost(loss), place, time)
       :crossed(name, arrival) => {
@@ -100,6 +100,9 @@ fn send_on(
 // A bag that seemed to be hidden beside another may have waited on a stopped feeder instead. If it
 // hasn't come since the restart, it was hidden after all. Returns false if its host has been lost.
 fn join_host(edit state: State, bag: Bag, time: Time) -> Bool {
+  // It's only delivered without a shadow of its own as uncertain.
+  proved require bag.is_uncertain()
+
   host = bag.host else return false
   if state.exit_of(host) is some(exit) {
     state.finish(bag, :delivered, exit, time)
