@@ -150,6 +150,14 @@ pub fn Label.text(self) -> Text { "#{@id}/{@tag else "?"}" }
 
 pub fn Bag.label(self) -> Label { Label { id: @id, tag: @tag } }
 
+// How many of these bags have this number. If that's the same for every number, then no bag has
+// been dropped, doubled or exchanged for another.
+pub spec fn copies(bags: [Bag], id: Int) -> Int { bags.count(it => it.id == id) }
+
+pub spec fn same_bags(one: [Bag], other: [Bag]) -> Bool {
+  every id: Int { copies(one, id) == copies(other, id) }
+}
+
 pub fn Bag.is_uncertain(self) -> Bool { not @rivals.is_empty() }
 
 // One that has become certain has been told apart from its host.

@@ -3,7 +3,7 @@ part riders, separation
 
 import server/store
 import ./bag {
-  Bag, could_cast, Estimate, grace_mm, is_evidence, keeps_doubts, Label, max_length_mm,
+  Bag, copies, could_cast, Estimate, grace_mm, is_evidence, keeps_doubts, Label, max_length_mm,
   min_length_mm, Rival, Shadow, Sighting, unknown_length,
 }
 import ./crossing { Crossing }
@@ -54,6 +54,38 @@ pub fn Belt.all_bags(self) -> List<Bag> { @bags + @arriving.map(arrival => arriv
 
 pub spec fn Belt.held(self) -> [Bag] { @bags + @arriving.map(arrival => arrival.bag) }
 
+// How many times the belt holds the bag with this number.
+pub spec fn Belt.copies(self, id: Int) -> Int {
+  copies(@bags, id) + @arriving.count(it => it.bag.id == id)
+}
+
+pub spec fn Belt.has_same_bags(self, earlier: Belt) -> Bool {
+  every id: Int { @copies(id) == earlier.copies(id) }
+}
+
+// Whether it has just the bags that it had, and one more with the number `added`.
+pub spec fn Belt.has_gained(self, earlier: Belt, added: Int) -> Bool {
+  every id: Int {
+    @copies(id) == earlier.copies(id) + if id == added { 1 } else { 0 }
+  }
+}
+
+// Whether each bag that it had is either still on it or among those that are `gone`, and no other
+// is. One that has crossed is the same bag on the other side.
+pub spec fn Belt.accounts_for(self, earlier: Belt, gone: [Departure]) -> Bool {
+  gone.all(it => it.is_one_bag()) and every id: Int {
+    @copies(id) + gone.count(it => it.bag.id == id) == earlier.copies(id)
+  }
+}
+
+pub spec fn Departure.is_one_bag(self) -> Bool {
+  if @fate is :crossed(_, arrival) { arrival.bag.id == @bag.id } else { true }
+}
+
+pub spec fn Departure.has_waited(self) -> Bool {
+  if @fate is :lost(:overdue, _) { @bag.feeder is none } else { true }
+}
+
 spec fn Belt.doubts(self, id: Int) -> Bool { @held().any(it => it.id == id and it.is_uncertain()) }
 
 pub fn Belt.uncertain_bags(self) -> List<Label> {
@@ -65,18 +97,22 @@ pub fn Belt.uncertain_bags(self) -> List<Label> {
 pub fn Belt.advance(edit self, plan: BeltPlan, count: u32, time: Time) -> List<Departure> {
   // No bag disappears without a word.
   claim @bag_count() + result.size == (old self).bag_count()
+  claim @accounts_for(old self, result)
 
   // A stopped belt keeps all its bags just as they were, however much time passes.
   claim if @travel() == (old self).travel() { result.is_empty() and @bags == old @bags }
 
   // Nor is a bag overdue here while it may be standing on the belt before.
-  claim every gone in result {
-    if gone.fate is :lost(:overdue, _) { gone.bag.feeder is none }
-  }
+  claim result.all(it => it.has_waited())
 
   if @odometer.record(count, plan.um_per_count, time) is not :moved { return [] }
   var departures = List<Departure>()
-  for given in replace(edit @bags, []) {
+  for done, given in replace(edit @bags, []) {
+    invariant departures.all(it => it.is_one_bag() and it.has_waited())
+    invariant every id: Int {
+      copies(@bags, id) + departures.count(it => it.bag.id == id) == copies((old @bags)[..done], id)
+    }
+
     var bag = given
     fate = @check_in(plan, edit bag) else @carry(plan, edit bag)
 
@@ -89,11 +125,23 @@ pub fn Belt.advance(edit self, plan: BeltPlan, count: u32, time: Time) -> List<D
     }
   }
 
-  for edit gone in departures {
-    if edit gone.fate is :crossed(_, arrival) { @doubt_hidden(edit arrival.bag) }
+  @doubt_crossers(edit departures)
+  departures
+}
+
+fn Belt.doubt_crossers(self, edit departures: List<Departure>) {
+  proved require departures.all(it => it.is_one_bag() and it.has_waited())
+  claim departures.all(it => it.is_one_bag() and it.has_waited())
+  claim departures.size == (old departures).size
+  claim every id: Int {
+    departures.count(it => it.bag.id == id) == (old departures).count(it => it.bag.id == id)
   }
 
-  departures
+  for edit gone in departures {
+    invariant departures.all(it => it.is_one_bag() and it.has_waited())
+
+    if edit gone.fate is :crossed(_, arrival) { @doubt_hidden(edit arrival.bag) }
+  }
 }
 
 // A bag that's waited for here may be hiding beside one that leaves. Other belts don't know of it,
@@ -123,6 +171,9 @@ fn Belt.check_in(self, plan: BeltPlan, edit bag: Bag) -> Fate? {
 
 // Takes a bag past the diverters that it has reached. Returns none if it stays on this belt.
 fn Belt.carry(self, plan: BeltPlan, edit bag: Bag) -> Fate? {
+  claim bag == Bag { ..old bag, passed: bag.passed }
+  claim if result is some(:crossed(_, arrival)) { arrival.bag.keeps_doubts_of(bag) }
+
   while plan.waypoint_after(bag.passed) is :diverter(next) {
     mark = crossing.leaves_after(bag, next.at_mm)
     if @travel() <= mark { return none }
@@ -153,6 +204,7 @@ fn Belt.is_late(self, bag: Bag, beam: BeamPlan, grace: Int) -> Bool {
 // Starts again from the next count. Returns the bags that this makes uncertain.
 pub fn Belt.restart_count(edit self) -> List<Label> {
   claim @bag_count() == (old self).bag_count()
+  claim @has_same_bags(old self)
 
   doubted = @all_bags().filter(it => not it.is_uncertain()).map(it => it.label())
   @odometer.forget_count()
@@ -171,6 +223,7 @@ pub fn Belt.set_diverter(edit self, name: Str, is_diverting: Bool) {
 
 pub fn Belt.receive(edit self, take arrival: Crossing) {
   claim @bag_count() == (old self).bag_count() + 1
+  claim @has_gained(old self, arrival.bag.id)
 
   @arriving.push(arrival)
 }
@@ -178,6 +231,7 @@ pub fn Belt.receive(edit self, take arrival: Crossing) {
 // Places each arriving bag, once it's known where this belt was as it crossed.
 pub fn Belt.land_arrivals(edit self, plan: BeltPlan) -> List<Departure> {
   claim @bag_count() + result.size == (old self).bag_count()
+  claim @accounts_for(old self, result)
 
   // A bag is only unaligned if it crossed before this belt's first count.
   claim if (old @arriving).all(it => @odometer.had_begun(it.time)) { result.is_empty() }
@@ -201,6 +255,7 @@ pub fn Belt.feeders(self) -> Set<Text> { Set.of(@bags.filter_map(it => it.feeder
 
 pub fn Belt.follow_feeder(edit self, plan: BeltPlan, name: Str, behind: Odometer) {
   claim @bag_count() == (old self).bag_count()
+  claim @has_same_bags(old self)
 
   for index in 0..@bags.size {
     if @bags[index].feeder?.belt != name { continue }
@@ -219,6 +274,7 @@ pub fn Belt.follow_feeder(edit self, plan: BeltPlan, name: Str, behind: Odometer
 // Stops waiting for a belt that no longer exists.
 pub fn Belt.forget_feeder(edit self, name: Str) {
   claim @bag_count() == (old self).bag_count()
+  claim @has_same_bags(old self)
 
   for edit each in @bags {
     if each.feeder?.belt == name { each.feeder = none }
@@ -228,6 +284,7 @@ pub fn Belt.forget_feeder(edit self, name: Str) {
 // Adds a bag that has been riding beside the bag `host`, which is on this belt.
 pub fn Belt.put_beside(edit self, take hidden: Bag, host: Int) {
   claim @bag_count() == (old self).bag_count() + 1
+  claim @has_gained(old self, hidden.id)
 
   // Both are uncertain, and no bag loses a rival.
   claim @doubts(hidden.id) and @doubts(host)
@@ -258,6 +315,7 @@ fn ride_beside(edit bag: Bag, edit host: Bag) {
 // Gives up the newest bags, if there are too many.
 pub fn Belt.shed_excess(edit self, plan: BeltPlan) -> List<Departure> {
   claim @bag_count() + result.size == (old self).bag_count()
+  claim @accounts_for(old self, result)
 
   var departures = List<Departure>()
   while @bag_count() > max_bags {
@@ -280,6 +338,7 @@ pub fn Belt.block(edit self, beam: BeamPlan) {
 // Adds the bag whose tag was read, unless it has already been read in this shadow.
 pub fn Belt.read_tag(edit self, reader: BeamPlan, tag: Str, id: Int, time: Time) -> Bool {
   claim @bag_count() == (old self).bag_count() + if result { 1 } else { 0 }
+  claim if result { @has_gained(old self, id) } else { @has_same_bags(old self) }
 
   if @bags.any(it => it.passed < reader.at_mm and it.tag == tag) { return false }
   @bags.push(Bag {
@@ -318,6 +377,7 @@ pub type Match = nobody | one | late | several
 // Gives the shadow to the bags that best explain it.
 pub fn Belt.match_shadow(edit self, plan: BeltPlan, beam: BeamPlan, shadow: Shadow) -> Match {
   claim @bag_count() == (old self).bag_count()
+  claim @has_same_bags(old self)
 
   // If two bags can have been in the shadow, they're still on the belt, and both are uncertain.
   claim if (old @bags).count(it => is_suspect(it, plan, beam, shadow, 0)) >= 2 {
@@ -390,6 +450,7 @@ fn Belt.match_several(
 ) {
   proved require suspects.size >= 2 or gone_mm > 0
   claim @bag_count() == (old self).bag_count() + suspects.size
+  claim every id: Int { @copies(id) == (old self).copies(id) + copies(suspects, id) }
   claim every before in suspects {
     any after in @bags { after.id == before.id and after.is_uncertain() }
   }
@@ -413,6 +474,7 @@ pub fn Belt.explains(self, plan: BeltPlan, beam: BeamPlan, shadow: Shadow) -> Bo
 // Puts back a bag that had a shadow to itself. That measures slip, and can separate it from others.
 fn Belt.match_one(edit self, take given: Bag, beam: BeamPlan, shadow: Shadow, is_late: Bool) {
   claim @bag_count() == (old self).bag_count() + 1
+  claim @has_gained(old self, given.id)
   claim if is_late {
     every after in @bags { after.is_uncertain() or (old @bags).has(after) }
   }
@@ -435,6 +497,7 @@ fn Belt.match_one(edit self, take given: Bag, beam: BeamPlan, shadow: Shadow, is
 // Adds a bag without a tag, for a shadow that no bag explains.
 pub fn Belt.add_stranger(edit self, beam: BeamPlan, shadow: Shadow, id: Int, time: Time) {
   claim @bag_count() == (old self).bag_count() + 1
+  claim @has_gained(old self, id)
 
   length = shadows.measure(shadow, 1)
   @bags.push(Bag {
@@ -457,6 +520,10 @@ fn take_suspects(
 ) -> List<Bag> {
   proved require grace >= 0
   claim bags.size + result.size == (old bags).size
+  claim every id: Int {
+    copies(bags, id) + copies(result, id) == copies(old bags, id)
+  }
+
   claim every each in bags + result { (old bags).has(each) }
   claim every each in old bags {
     result.has(each) or (bags.has(each) and not is_suspect(each, plan, beam, shadow, 0))

@@ -1,7 +1,7 @@
 // Decides which bags cast a shadow, and which of them can still be named with certainty.
 import ./bag {
   Bag, Estimate, keeps_doubts, Length, max_length_mm, min_length_mm, position_tolerance_mm, Rival,
-  Shadow, unknown_length,
+  same_bags, Shadow, unknown_length,
 }
 import ./layout { BeamPlan }
 
@@ -16,7 +16,7 @@ pub fn explain(
   gone_mm: Int = 0,
 ) -> List<Bag> {
   claim result.size == suspects.size and keeps_all(suspects, result)
-  claim keeps_doubts(suspects, result)
+  claim same_bags(suspects, result) and keeps_doubts(suspects, result)
   claim if suspects.size >= 2 or is_late or gone_mm > 0 { result.all(it => it.is_uncertain()) }
 
   var others = List<Rival>()
@@ -30,7 +30,7 @@ pub fn explain(
 // Puts the suspects behind the bags that have gone, though they may have overlapped them.
 fn place_rest(take suspects: List<Bag>, shadow: Shadow, beam: BeamPlan, gone_mm: Int) -> List<Bag> {
   claim result.size == suspects.size and keeps_all(suspects, result)
-  claim keeps_doubts(suspects, result)
+  claim same_bags(suspects, result) and keeps_doubts(suspects, result)
 
   rest = shadow.after(gone_mm)
   var bags = place(suspects, rest, beam)
@@ -75,7 +75,7 @@ pub fn guess(take suspects: List<Bag>, shadow: Shadow, beam: BeamPlan) -> List<B
 // Records that each bag may be any of the rest, or any of `others`.
 fn confuse(take given: List<Bag>, others: [Rival]) -> List<Bag> {
   claim result.size == given.size and keeps_all(given, result)
-  claim keeps_doubts(given, result)
+  claim same_bags(given, result) and keeps_doubts(given, result)
   claim if given.size >= 2 or not others.is_empty() { result.all(it => it.is_uncertain()) }
 
   var bags = given
@@ -93,7 +93,7 @@ pub spec fn keeps_all(before: [Bag], after: [Bag]) -> Bool {
 
 fn place(take suspects: List<Bag>, shadow: Shadow, beam: BeamPlan) -> List<Bag> {
   claim result.size == suspects.size and keeps_all(suspects, result)
-  claim keeps_doubts(suspects, result)
+  claim same_bags(suspects, result) and keeps_doubts(suspects, result)
 
   var bags = suspects
   if beam.reader {
@@ -167,7 +167,7 @@ fn count_to_cover(bags: [Bag], shadow: Shadow) -> Size {
 // Puts the bags that were in the shadow past the beam.
 fn line_up(edit bags: List<Bag>, shadow: Shadow, beam: BeamPlan) {
   claim bags.size == (old bags).size and keeps_all(old bags, bags)
-  claim keeps_doubts(old bags, bags)
+  claim same_bags(old bags, bags) and keeps_doubts(old bags, bags)
 
   if edit bags[..] is [only] and only.length.fits(shadow.length()) {
     return only.pass(beam, Estimate.exact(shadow.start, beam.at_mm))
