@@ -105,6 +105,7 @@ fn Collector.save_batch(edit self, plant: Layout) {
 
 fn save(batch: [Report], plant: Layout) {
   database.change(rules.no_caller(), (state, _) => {
+    state.forget_old_journeys()
     for next in batch { tracking.apply(edit state, plant, next) }
   })
 }

@@ -1,7 +1,7 @@
 // The stored data, and the rules that every change to it has to follow.
 import server/saved_state
 import server/store
-import ./bag { Bag }
+import ./bag { Bag, copies }
 import ./belt { Belt, Loss }
 import ./inbox { Progress }
 import ./incidents { Incident, Incidents }
@@ -72,6 +72,50 @@ pub State is saved_state.Stored {
 
 pub fn State.new() -> State { State {} }
 
+// ## Where each bag is counted
+
+// How many places have the bag with this number: on a belt, or among the journeys that have ended.
+pub spec fn State.places(self, id: Int) -> Int {
+  @belts.sum(belt => belt.copies(id)) + if @journeys.row(id) is none { 0 } else { 1 }
+}
+
+// Each number that has been given out is owed one place. This is how many more it has.
+pub spec fn State.surplus(self, id: Int) -> Int {
+  @places(id) - if id <= @totals.entered { 1 } else { 0 }
+}
+
+// How far the totals are from the bags on the belts, and from the journeys that are kept.
+pub spec fn State.transit_gap(self) -> Int {
+  @belts.sum(belt => belt.bags.size + belt.arriving.size)
+    + @totals.delivered
+    + @totals.lost
+    - @totals.entered
+}
+
+spec fn State.delivered_gap(self) -> Int { @journeys.sum(as_delivered) - @totals.delivered }
+
+spec fn State.lost_gap(self) -> Int { @journeys.sum(as_lost) - @totals.lost }
+
+// Whether each bag has as many places as it had, each that has entered since has just one, and the
+// totals have moved with them.
+pub spec fn State.balances(self, earlier: State) -> Bool { @has_placed([], earlier) }
+
+// The same, except that each of these bags had no place, and has been given one.
+pub spec fn State.has_placed(self, bags: [Bag], earlier: State) -> Bool {
+  @transit_gap() == earlier.transit_gap() + bags.size
+    and @delivered_gap() == earlier.delivered_gap()
+    and @lost_gap() == earlier.lost_gap()
+    and every id: Int { @surplus(id) == earlier.surplus(id) + copies(bags, id) }
+}
+
+spec fn as_delivered(journey: Journey) -> Int {
+  if journey.outcome is :delivered { 1 } else { 0 }
+}
+
+spec fn as_lost(journey: Journey) -> Int {
+  if journey.outcome is :lost(_) { 1 } else { 0 }
+}
+
 // ## Belts
 
 // A belt has no row until something happens on it.
@@ -91,6 +135,9 @@ pub fn State.next_bag_id(self) -> Int { @totals.entered + 1 }
 pub fn State.count_entry(edit self) { @totals.entered += 1 }
 
 pub fn State.finish(edit self, bag: Bag, outcome: Outcome, place: Str, time: Time) {
+  claim @has_placed([bag], old self)
+  claim identical(@belts, old @belts) and @totals.entered == old @totals.entered
+
   match outcome {
     :delivered => {
       @totals.delivered += 1
@@ -117,10 +164,13 @@ pub fn State.finish(edit self, bag: Bag, outcome: Outcome, place: Str, time: Tim
     place,
     last_beam: bag.last_beam,
   })
+}
 
-  if @journeys.size() > max_journeys {
-    for id in @journeys.all().limit(1).keys() { @journeys.remove(id) }
-  }
+// Call this at the start of a change, so that each bag that finishes in it still has its journey
+// when the rules are checked.
+pub fn State.forget_old_journeys(edit self, limit: Int = max_journeys) {
+  excess = max(@journeys.size() - limit, 0)
+  for id in @journeys.all().limit(excess).keys() { @journeys.remove(id) }
 }
 
 // Returns none unless that bag has been delivered.

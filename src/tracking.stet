@@ -1,17 +1,21 @@
 // Applies a report to the state. Nothing here waits or reads a clock.
-import ./bag { Bag, Label, Shadow }
+import ./bag { Bag, copies, Label, Shadow }
 import ./belt { Departure, Rider }
+import ./crossing { Crossing }
 import ./inbox { Progress }
 import ./incidents { Incident, Kind }
 import ./jams { Alarm }
 import ./layout { BeamPlan, BeltPlan, Layout }
 import ./odometer { Time }
-import ./report { Change, Report }
+import ./report { BeltReport, Change, Report }
 import ./state { State }
 
 // Does nothing unless this is the controller's next report. It may not be, after a save that seemed
 // to fail but didn't.
 pub fn apply(edit state: State, plant: Layout, report: Report) {
+  // No bag is dropped, doubled or exchanged for another, on its way between belts or as it ends.
+  claim state.balances(old state)
+
   last = state.controllers.get(report.controller)
   if not inbox.is_next(report, last) { return }
   time = report.time
@@ -23,46 +27,89 @@ pub fn apply(edit state: State, plant: Layout, report: Report) {
 
   if last is some(earlier) and earlier.run != report.run {
     for name, plan in plant.belts {
+      invariant state.balances(old state)
+
       if plan.controller == report.controller { restart_count(edit state, name, time) }
     }
   }
 
   // Every belt moves first, since a beam may be reporting a bag that has just crossed to its belt.
   for part in report.belts {
-    plan = plant.plan(part.belt)
-    if state.belt_to_edit(part.belt).odometer.is_jump(part.count, plan.um_per_count) {
-      restart_count(edit state, part.belt, time)
-    }
+    invariant state.balances(old state)
 
-    departures = state.belt_to_edit(part.belt).advance(plan, part.count, time)
-    send_on(edit state, plant, part.belt, departures, time)
+    move_belt(edit state, plant, part, time)
   }
 
   for part in report.belts {
-    plan = plant.plan(part.belt)
-    send_on(edit state, plant, part.belt, state.belt_to_edit(part.belt).land_arrivals(plan), time)
-    follow_feeders(edit state, plan)
-    for change in part.changes { apply_change(edit state, plant, plan, change, time) }
+    invariant state.balances(old state)
 
-    send_on(edit state, plant, part.belt, state.belt_to_edit(part.belt).shed_excess(plan), time)
-    watch_for_jams(edit state, plant, plan, time)
+    apply_changes(edit state, plant, part, time)
   }
+}
+
+fn move_belt(edit state: State, plant: Layout, part: BeltReport, time: Time) {
+  claim state.balances(old state)
+
+  plan = plant.plan(part.belt)
+  if state.belt_to_edit(part.belt).odometer.is_jump(part.count, plan.um_per_count) {
+    restart_count(edit state, part.belt, time)
+  }
+
+  departures = state.belt_to_edit(part.belt).advance(plan, part.count, time)
+  send_on(edit state, plant, part.belt, departures, time)
+}
+
+fn apply_changes(edit state: State, plant: Layout, part: BeltReport, time: Time) {
+  claim state.balances(old state)
+
+  plan = plant.plan(part.belt)
+  send_on(edit state, plant, part.belt, state.belt_to_edit(part.belt).land_arrivals(plan), time)
+  prove state.balances(old state)
+  follow_feeders(edit state, plan)
+  for change in part.changes {
+    invariant state.balances(old state)
+
+    apply_change(edit state, plant, plan, change, time)
+  }
+
+  send_on(edit state, plant, part.belt, state.belt_to_edit(part.belt).shed_excess(plan), time)
+  prove state.balances(old state)
+  watch_for_jams(edit state, plant, plan, time)
 }
 
 // Settles what was saved under an earlier layout, for belts and beams that have since gone.
 pub fn adopt_layout(edit state: State, plant: Layout, time: Time) {
+  claim state.balances(old state)
+
   for name in state.belts.all().keys() {
-    if plant.belts.has(name) { continue }
-    for each in state.belt(name).all_bags() { state.finish(each, :lost(:belt_removed), name, time) }
-    state.belts.remove(name)
+    invariant state.balances(old state)
+
+    if not plant.belts.has(name) { remove_belt(edit state, name, time) }
   }
 
   for beam in state.jams.beams() {
+    invariant state.balances(old state)
+
     if plant.belts.all((_, plan) => plan.beam(beam) is none) { state.jams.release(beam, time) }
   }
 }
 
+fn remove_belt(edit state: State, name: Str, time: Time) {
+  claim state.balances(old state)
+
+  bags = state.belt(name).all_bags()
+  for done, each in bags {
+    invariant state.has_placed(bags[..done], old state) and identical(state.belts, old state.belts)
+
+    state.finish(each, :lost(:belt_removed), name, time)
+  }
+
+  state.belts.remove(name)
+}
+
 fn restart_count(edit state: State, belt: Str, time: Time) {
+  claim state.balances(old state)
+
   bags = state.belt_to_edit(belt).restart_count()
   state.incidents.record(Incident { time, kind: :recounted, place: belt, bags })
 }
@@ -75,25 +122,53 @@ fn send_on(
   take departures: List<Departure>,
   time: Time,
 ) {
+  proved require departures.all(it => it.is_one_bag())
+  claim state.has_placed(departures.map(it => it.bag), old state)
+
   var hidden = List<(Bag, Text)>()
-  for Departure { bag, fate } in take departures {
+  spec given = departures
+  spec var placed = List<Bag>()
+  for done, Departure { bag, fate } in take departures {
+    invariant hidden.all(it => it.0.is_uncertain()) and placed.size + hidden.size == done
+    invariant state.has_placed(placed, old state)
+    invariant every id: Int {
+      copies(placed, id) + hidden.count(it => it.0.id == id)
+        == given[..done].count(it => it.bag.id == id)
+    }
+
+    spec placed = if fate is :lost(:overdue, _) and bag.may_be_hidden() {
+      placed
+    } else {
+      placed + [bag]
+    }
+
     match take fate {
       :lost(:overdue, place) if bag.may_be_hidden() => hidden.push((bag, place))
       :delivered => state.finish(bag, :delivered, from, time)
       :lost(loss, place) => state.finish(bag, :lost(loss), place, time)
-      :crossed(name, arrival) => {
-        edit next = state.belt_to_edit(name)
-        next.receive(arrival)
-        for excess in next.shed_excess(plant.plan(name)) {
-          state.finish(excess.bag, :lost(:no_room), name, time)
-        }
-      }
+      :crossed(name, arrival) => hand_over(edit state, plant.plan(name), arrival, time)
     }
   }
 
   // These come last, since their hosts may have just left too.
-  for (bag, place) in hidden {
+  for done, (bag, place) in hidden {
+    invariant state.has_placed(placed + hidden[..done].map(it => it.0), old state)
+
     if not join_host(edit state, bag, time) { state.finish(bag, :lost(:overdue), place, time) }
+  }
+}
+
+fn hand_over(edit state: State, plan: BeltPlan, take arrival: Crossing, time: Time) {
+  claim state.has_placed([arrival.bag], old state)
+
+  edit next = state.belt_to_edit(plan.name)
+  next.receive(arrival)
+  excess = next.shed_excess(plan)
+  spec shed = state
+  for done, gone in excess {
+    invariant state.has_placed(excess[..done].map(it => it.bag), shed)
+
+    state.finish(gone.bag, :lost(:no_room), plan.name, time)
   }
 }
 
@@ -102,6 +177,7 @@ fn send_on(
 fn join_host(edit state: State, bag: Bag, time: Time) -> Bool {
   // It's only delivered without a shadow of its own as uncertain.
   proved require bag.is_uncertain()
+  claim if result { state.has_placed([bag], old state) } else { identical(state, old state) }
 
   host = bag.host else return false
   if state.exit_of(host) is some(exit) {
@@ -120,7 +196,11 @@ fn join_host(edit state: State, bag: Bag, time: Time) -> Bool {
 }
 
 fn follow_feeders(edit state: State, plan: BeltPlan) {
+  claim state.balances(old state)
+
   for name in state.belt_to_edit(plan.name).feeders() {
+    invariant state.balances(old state)
+
     match state.belts.read(name, feeder => feeder.odometer) {
       some(behind) => state.belt_to_edit(plan.name).follow_feeder(plan, name, behind)
       none => state.belt_to_edit(plan.name).forget_feeder(name)
@@ -129,6 +209,8 @@ fn follow_feeders(edit state: State, plan: BeltPlan) {
 }
 
 fn apply_change(edit state: State, plant: Layout, plan: BeltPlan, change: Change, time: Time) {
+  claim state.balances(old state)
+
   match change {
     :divert(name) => state.belt_to_edit(plan.name).set_diverter(name, true)
     :straight(name) => state.belt_to_edit(plan.name).set_diverter(name, false)
@@ -144,8 +226,16 @@ fn apply_change(edit state: State, plant: Layout, plan: BeltPlan, change: Change
 }
 
 fn end_shadow(edit state: State, plant: Layout, plan: BeltPlan, beam: BeamPlan, time: Time) {
+  claim state.balances(old state)
+
   shadow = state.belt_to_edit(plan.name).clear(beam) else return
   fetch_riders(edit state, plant, plan, beam, shadow, time)
+  match_shadow(edit state, plan, beam, shadow, time)
+}
+
+fn match_shadow(edit state: State, plan: BeltPlan, beam: BeamPlan, shadow: Shadow, time: Time) {
+  claim state.balances(old state)
+
   id = state.next_bag_id()
   edit belt = state.belt_to_edit(plan.name)
   before = belt.uncertain_bags()
@@ -182,6 +272,8 @@ fn fetch_riders(
   shadow: Shadow,
   time: Time,
 ) {
+  claim state.balances(old state)
+
   feeders = plant.feeders.get(beam.name) else return
   belt = state.belt(plan.name)
   var riders = List<Rider>()
@@ -194,18 +286,30 @@ fn fetch_riders(
 
   if riders.is_empty() { return }
   for chosen in belt.choose_riders(plan, beam, shadow, riders) {
-    edit feeder = state.belt_to_edit(chosen.from)
-    before = feeder.uncertain_bags()
-    bag = feeder.release(plant.plan(chosen.from), chosen)
-    var doubted = feeder.uncertain_bags()
-    if bag.is_uncertain() { doubted.insert(0, bag.label()) }
-    doubted.retain(it => not before.has(it))
-    state.incidents.record(Incident { time, kind: :bunched, place: bag.last_beam, bags: doubted })
-    state.belt_to_edit(plan.name).admit(bag)
+    invariant state.balances(old state)
+
+    take_over(edit state, plant, plan, chosen, time)
   }
 }
 
+fn take_over(edit state: State, plant: Layout, plan: BeltPlan, rider: Rider, time: Time) {
+  claim state.balances(old state)
+
+  edit feeder = state.belt_to_edit(rider.from)
+  before = feeder.uncertain_bags()
+  bag = feeder.release(plant.plan(rider.from), rider)
+  var doubted = feeder.uncertain_bags()
+  if bag.is_uncertain() { doubted.insert(0, bag.label()) }
+  doubted.retain(it => not before.has(it))
+  prove (old state).has_placed([bag], state)
+  state.incidents.record(Incident { time, kind: :bunched, place: bag.last_beam, bags: doubted })
+  prove (old state).has_placed([bag], state)
+  state.belt_to_edit(plan.name).admit(bag)
+}
+
 fn watch_for_jams(edit state: State, plant: Layout, plan: BeltPlan, time: Time) {
+  claim state.balances(old state)
+
   for beam in plan.beams {
     match state.belt_to_edit(plan.name).symptom(beam) {
       none => state.jams.release(beam.name, time)
