@@ -52,6 +52,8 @@ pub fn Belt.bag_count(self) -> Int { @bags.size + @arriving.size }
 
 pub fn Belt.all_bags(self) -> List<Bag> { @bags + @arriving.map(arrival => arrival.bag) }
 
+pub fn Belt.ids(self) -> List<Int> { @bags.map(it => it.id) + @arriving.map(it => it.bag.id) }
+
 pub spec fn Belt.held(self) -> [Bag] { @bags + @arriving.map(arrival => arrival.bag) }
 
 // How many times the belt holds the bag with this number.

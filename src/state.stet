@@ -67,7 +67,27 @@ pub State is saved_state.Stored {
     more_on_belts = after.belts.total_change(before.belts, belt => belt.bag_count())
     more_unfinished = i128(after.totals.unfinished()) - i128(before.totals.unfinished())
     tx.guard_rule("every bag is in transit, delivered or lost", more_on_belts == more_unfinished)
+    tx.guard_rule("no bag is dropped, doubled or exchanged", keeps_each_bag(before, after))
   }
+}
+
+// Whether the bags that have left belts or entered are just those that have come onto belts or
+// finished. It reads only the rows that changed.
+fn keeps_each_bag(before: State, after: State) -> Bool {
+  var sources = List<Int>(), places = List<Int>()
+  for id in before.totals.entered + 1..=after.totals.entered { sources.push(id) }
+  _ = after.belts.all_changes(before.belts, (_, earlier, later) => {
+    if earlier is some(belt) { sources.append(belt.ids()) }
+    if later is some(belt) { places.append(belt.ids()) }
+    true
+  })
+
+  _ = after.journeys.all_changes(before.journeys, (id, earlier, _) => {
+    if earlier is none { places.push(id) }
+    true
+  })
+
+  sources.sorted() == places.sorted()
 }
 
 pub fn State.new() -> State { State {} }

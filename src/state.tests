@@ -23,3 +23,77 @@ test "the oldest journeys are forgotten, and stay in the totals" {
   expect state.exit_of(1) is none and state.exit_of(2) == "main"
   expect state.totals.delivered == 2
 }
+
+// ## The rules on each save
+
+// Returns the name of the first rule that an edit breaks.
+fn broken_rule(make_edit: fn(edit State)) -> Text? {
+  before = sample_state()
+  var after = copy before, tx = saved_state.fake_tx("", Moment.epoch())
+  make_edit(edit after)
+  saved_state.run_rules(before, after, edit tx)
+  tx.broken_rule.map(it => Text(it.text()))
+}
+
+// Takes the only bag off a belt, and leaves no record of it.
+fn State.lift(edit self, belt: Str) -> Bag {
+  bag = copy @belt(belt).bags[0]
+  @belts.remove(belt)
+  bag
+}
+
+// Moves #3 to main, where it has this number.
+fn State.move_as(edit self, id: Int) {
+  bag = @lift("east")
+  @belt_to_edit("main").admit(Bag { ..bag, id })
+}
+
+test "a bag may move to another belt, finish or enter, and its journey may be forgotten" {
+  expect broken_rule(state => state.move_as(3)) is none
+  expect broken_rule(state => {
+    bag = state.lift("east")
+    state.finish(bag, :delivered, "main", 0)
+  }) is none
+
+  expect broken_rule(state => state.forget_old_journeys(0)) is none
+  expect broken_rule(state => {
+    bag = Bag { ..state.belt("east").bags[0], id: state.next_bag_id() }
+    state.belt_to_edit("main").admit(bag)
+    state.count_entry()
+  }) is none
+}
+
+test "a bag can't vanish, or be counted twice" {
+  rule = "every bag is in transit, delivered or lost"
+  expect broken_rule(state => { _ = state.lift("east") }) == rule
+  expect broken_rule(state => state.count_entry()) == rule
+  expect broken_rule(state => state.finish(state.belt("east").bags[0], :delivered, "main", 0))
+    == rule
+}
+
+// The counts add up in each of these.
+test "one bag can't stand in for another" {
+  rule = "no bag is dropped, doubled or exchanged"
+  for id in [1, 4, 5] { expect broken_rule(state => state.move_as(id)) == rule }
+  expect broken_rule(state => {
+    _ = state.lift("east")
+    state.finish(state.belt("west").bags[0], :lost(:overdue), "west-2", 0)
+  }) == rule
+}
+
+test "a controller's reports can go on, but can't be taken back" {
+  rule = "a controller's reports are never taken back"
+  expect broken_rule(state => state.controllers.put("plc-1", Progress {
+    run: 2,
+    number: 1,
+    time: 0,
+  })) is none
+
+  expect broken_rule(state => state.controllers.put("plc-1", Progress {
+    run: 1,
+    number: 1,
+    time: 0,
+  })) == rule
+
+  expect broken_rule(state => state.controllers.remove("plc-1")) == rule
+}
