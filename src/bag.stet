@@ -96,6 +96,21 @@ pub data Bag {
 
 // ## Position
 
+// Whether it still waits for any feeder that it did, and for just as far.
+pub spec fn Bag.keeps_mark_of(self, earlier: Bag) -> Bool {
+  mark = earlier.feeder else return true
+  @feeder is some(kept) and kept.belt == mark.belt and kept.clears_at == mark.clears_at
+}
+
+// Whether each bag does, unless it has been put past the beam at `position`.
+pub spec fn keeps_marks(before: [Bag], after: [Bag], position: Int) -> Bool {
+  every later in after {
+    any earlier in before {
+      later.id == earlier.id and (later.passed == position or later.keeps_mark_of(earlier))
+    }
+  }
+}
+
 // Whether all of the bag could have passed a beam at `position` during this shadow.
 pub fn Bag.may_be_in(self, shadow: Shadow, position: Int, grace: Int) -> Bool {
   nose = max(@estimate.opens(position), shadow.start)

@@ -3,8 +3,8 @@ part riders, separation
 
 import server/store
 import ./bag {
-  Bag, copies, could_cast, Estimate, grace_mm, is_evidence, keeps_doubts, Label, max_length_mm,
-  min_length_mm, Rival, Shadow, Sighting, unknown_length,
+  Bag, copies, could_cast, Estimate, grace_mm, is_evidence, keeps_doubts, keeps_marks, Label,
+  max_length_mm, min_length_mm, Rival, Shadow, Sighting, unknown_length,
 }
 import ./crossing { Crossing }
 import ./diverter { Diverter }
@@ -88,6 +88,20 @@ pub spec fn Departure.has_waited(self) -> Bool {
   if @fate is :lost(:overdue, _) { @bag.feeder is none } else { true }
 }
 
+spec fn Departure.is_marked(self, plan: BeltPlan) -> Bool {
+  if @fate is :crossed(_, arrival) { arrival.bag.feeder?.belt == plan.name } else { true }
+}
+
+spec fn Departure.is_timed(self, plan: BeltPlan, odometer: Odometer) -> Bool {
+  @fate is not :lost(:unaligned, _)
+    or not odometer.reaches_back_to(@bag.estimate.offset + plan.length_mm)
+    or plan.diverters.any(it => not odometer.reaches_back_to(@bag.estimate.offset + it.at_mm))
+}
+
+spec fn Departure.is_sound(self, plan: BeltPlan, odometer: Odometer) -> Bool {
+  @is_one_bag() and @has_waited() and @is_marked(plan) and @is_timed(plan, odometer)
+}
+
 spec fn Belt.doubts(self, id: Int) -> Bool { @held().any(it => it.id == id and it.is_uncertain()) }
 
 pub fn Belt.uncertain_bags(self) -> List<Label> {
@@ -106,11 +120,24 @@ pub fn Belt.advance(edit self, plan: BeltPlan, count: u32, time: Time) -> List<D
 
   // Nor is a bag overdue here while it may be standing on the belt before.
   claim result.all(it => it.has_waited())
+  claim every each in old @bags {
+    if each.feeder is not none and plan.waypoint_after(each.passed) is :beam(_) { @bags.has(each) }
+  }
+
+  // Each bag that crosses is marked in that way. It's only unaligned if, by its estimate, it was at
+  // a way off before this belt's first count.
+  claim result.all(it => it.is_marked(plan) and it.is_timed(plan, @odometer))
 
   if @odometer.record(count, plan.um_per_count, time) is not :moved { return [] }
   var departures = List<Departure>()
   for done, given in replace(edit @bags, []) {
-    invariant departures.all(it => it.is_one_bag() and it.has_waited())
+    invariant departures.all(it => it.is_sound(plan, @odometer))
+    invariant every each in (old @bags)[..done] {
+      if each.feeder is not none and plan.waypoint_after(each.passed) is :beam(_) {
+        @bags.has(each)
+      }
+    }
+
     invariant every id: Int {
       copies(@bags, id) + departures.count(it => it.bag.id == id) == copies((old @bags)[..done], id)
     }
@@ -127,20 +154,20 @@ pub fn Belt.advance(edit self, plan: BeltPlan, count: u32, time: Time) -> List<D
     }
   }
 
-  @doubt_crossers(edit departures)
+  @doubt_crossers(plan, edit departures)
   departures
 }
 
-fn Belt.doubt_crossers(self, edit departures: List<Departure>) {
-  proved require departures.all(it => it.is_one_bag() and it.has_waited())
-  claim departures.all(it => it.is_one_bag() and it.has_waited())
+fn Belt.doubt_crossers(self, plan: BeltPlan, edit departures: List<Departure>) {
+  proved require departures.all(it => it.is_sound(plan, @odometer))
+  claim departures.all(it => it.is_sound(plan, @odometer))
   claim departures.size == (old departures).size
   claim every id: Int {
     departures.count(it => it.bag.id == id) == (old departures).count(it => it.bag.id == id)
   }
 
   for edit gone in departures {
-    invariant departures.all(it => it.is_one_bag() and it.has_waited())
+    invariant departures.all(it => it.is_sound(plan, @odometer))
 
     if edit gone.fate is :crossed(_, arrival) { @doubt_hidden(edit arrival.bag) }
   }
@@ -149,7 +176,7 @@ fn Belt.doubt_crossers(self, edit departures: List<Departure>) {
 // A bag that's waited for here may be hiding beside one that leaves. Other belts don't know of it,
 // so no shadow there can rule it out.
 fn Belt.doubt_hidden(self, edit leaving: Bag) {
-  claim leaving.keeps_doubts_of(old leaving)
+  claim leaving.keeps_doubts_of(old leaving) and leaving.feeder == (old leaving).feeder
 
   for each in @bags {
     is_waited_for = each.feeder is not none or each.cover is none
@@ -175,6 +202,11 @@ fn Belt.check_in(self, plan: BeltPlan, edit bag: Bag) -> Fate? {
 fn Belt.carry(self, plan: BeltPlan, edit bag: Bag) -> Fate? {
   claim bag == Bag { ..old bag, passed: bag.passed }
   claim if result is some(:crossed(_, arrival)) { arrival.bag.keeps_doubts_of(bag) }
+  claim if result is some(fate) and @odometer.is_current() {
+    Departure { bag, fate }.is_sound(plan, @odometer)
+  }
+
+  claim if plan.waypoint_after((old bag).passed) is :beam(_) { result is none and bag == old bag }
 
   while plan.waypoint_after(bag.passed) is :diverter(next) {
     mark = crossing.leaves_after(bag, next.at_mm)
@@ -234,6 +266,14 @@ pub fn Belt.receive(edit self, take arrival: Crossing) {
 pub fn Belt.land_arrivals(edit self, plan: BeltPlan) -> List<Departure> {
   claim @bag_count() + result.size == (old self).bag_count()
   claim @accounts_for(old self, result)
+  claim result.all(it => it.fate is :lost(:unaligned, _))
+
+  // A bag lands with its mark and its rivals.
+  claim every later in @held() {
+    any earlier in (old self).held() {
+      later.keeps_doubts_of(earlier) and later.keeps_mark_of(earlier)
+    }
+  }
 
   // A bag is only unaligned if it crossed before this belt's first count.
   claim if (old @arriving).all(it => @odometer.had_begun(it.time)) { result.is_empty() }
@@ -259,6 +299,16 @@ pub fn Belt.follow_feeder(edit self, plan: BeltPlan, name: Str, behind: Odometer
   claim @bag_count() == (old self).bag_count()
   claim @has_same_bags(old self)
 
+  // A bag stays marked until its own feeder has run far enough.
+  claim @bags.size == (old @bags).size
+  claim every i, earlier in old @bags {
+    @bags[i].keeps_doubts_of(earlier)
+      and (@bags[i].keeps_mark_of(earlier)
+        or (earlier.feeder is some(mark)
+          and mark.belt == name
+          and behind.travel() > mark.clears_at))
+  }
+
   for index in 0..@bags.size {
     if @bags[index].feeder?.belt != name { continue }
     was_missed = plan.waypoint_after(@bags[index].passed) is :beam(beam)
@@ -277,6 +327,8 @@ pub fn Belt.follow_feeder(edit self, plan: BeltPlan, name: Str, behind: Odometer
 pub fn Belt.forget_feeder(edit self, name: Str) {
   claim @bag_count() == (old self).bag_count()
   claim @has_same_bags(old self)
+  claim @bags.size == (old @bags).size
+  claim every i, earlier in old @bags { earlier.feeder?.belt == name or @bags[i] == earlier }
 
   for edit each in @bags {
     if each.feeder?.belt == name { each.feeder = none }
@@ -318,6 +370,7 @@ fn ride_beside(edit bag: Bag, edit host: Bag) {
 pub fn Belt.shed_excess(edit self, plan: BeltPlan) -> List<Departure> {
   claim @bag_count() + result.size == (old self).bag_count()
   claim @accounts_for(old self, result)
+  claim result.all(it => it.fate is :lost(:no_room, _))
 
   var departures = List<Departure>()
   while @bag_count() > max_bags {
@@ -409,6 +462,9 @@ pub fn Belt.match_shadow(edit self, plan: BeltPlan, beam: BeamPlan, shadow: Shad
 
   claim if result is not :one { keeps_doubts(old @bags, @bags) }
 
+  // A bag that may be on its feeder stays marked, unless it's taken to have cast the shadow.
+  claim keeps_marks(old @bags, @bags, beam.at_mm)
+
   // Bags that have ridden on cast some of this shadow, so it's no stranger's and nobody's own.
   gone_mm = @gone_from(beam)
   if gone_mm > 0 {
@@ -453,6 +509,7 @@ fn Belt.match_several(
   proved require suspects.size >= 2 or gone_mm > 0
   claim @bag_count() == (old self).bag_count() + suspects.size
   claim every id: Int { @copies(id) == (old self).copies(id) + copies(suspects, id) }
+  claim keeps_marks(old @bags + suspects, @bags, beam.at_mm)
   claim every before in suspects {
     any after in @bags { after.id == before.id and after.is_uncertain() }
   }
@@ -481,6 +538,7 @@ fn Belt.match_one(edit self, take given: Bag, beam: BeamPlan, shadow: Shadow, is
     every after in @bags { after.is_uncertain() or (old @bags).has(after) }
   }
 
+  claim keeps_marks(old @bags + [given], @bags, beam.at_mm)
   claim if is_late { keeps_doubts(old @bags + [given], @bags) }
   claim every later in @bags { is_fair(old @bags + [given], later, given, shadow) }
 

@@ -15,6 +15,18 @@ pub fn leaves_after(bag: Bag, position: Int) -> Int { bag.middle_due(position) -
 
 // Returns none if the odometer has no counts from when the bag crossed.
 pub fn begin(bag: Bag, belt: Str, odometer: Odometer, position: Int, join: Join) -> Crossing? {
+  // It's marked as perhaps still on this belt, until that has run as far as its middle can need.
+  claim if result is some(begun) {
+    begun.bag.feeder is some(feeder)
+      and feeder.belt == belt
+      and feeder.clears_at >= bag.estimate.latest + position + bag.length.mm / 2 + 150
+  }
+
+  // It can always be timed, unless it was already there at the first count.
+  claim if odometer.is_current() and odometer.travel() > leaves_after(bag, position) {
+    result is not none or not odometer.reaches_back_to(bag.estimate.offset + position)
+  }
+
   mark = leaves_after(bag, position)
   time = try odometer.time_leaving(mark)
   old_nose = bag.nose_with_middle_at(position)
@@ -59,6 +71,8 @@ pub fn skip_missed(
   position: Int,
   watched: Int,
 ) -> Bool {
+  claim bag == Bag { ..old bag, feeder: bag.feeder } and bag.keeps_mark_of(old bag)
+
   edit feeder = bag.feeder else return false
   ride = bag.estimate.closes(position) - bag.estimate.latest - bag.estimate.fixed_at
   missed = in_step(ahead, watched - ride, behind) else return false
@@ -70,6 +84,19 @@ pub fn skip_missed(
 // Widens a bag's estimate to cover a crossing at any moment that its feeder has since been moving.
 // If `was_missed`, the bag didn't come when it should have, so it must have waited on the feeder.
 pub fn follow_feeder(edit bag: Bag, behind: Odometer, ahead: Odometer, was_missed: Bool) {
+  claim bag.keeps_doubts_of(old bag)
+
+  // However long the feeder stands, the mark stays until it has run far enough.
+  claim bag.keeps_mark_of(old bag)
+    or ((old bag).feeder is some(mark) and behind.travel() > mark.clears_at)
+
+  // The bag then has its whole window from where this belt was at that moment, so the stop isn't
+  // held against it.
+  claim if (old bag).feeder is some(mark) and bag.feeder is none {
+    bag.estimate.latest + bag.estimate.fixed_at
+      >= (in_step(behind, mark.clears_at, ahead) else ahead.travel())
+  }
+
   feeder = bag.feeder else return
   if behind.travel() <= feeder.seen { return }
   reached = min(behind.travel() - 1, feeder.clears_at)

@@ -50,6 +50,14 @@ pub fn Odometer.record(edit self, count: u32, um_per_count: Int, time: Time) -> 
     if earlier <= time and (old self).had_begun(earlier) { @had_begun(earlier) }
   }
 
+  // Nor is any travel.
+  claim @is_current()
+  claim every travel: Int {
+    if (old self).had_begun(time) and (old self).reaches_back_to(travel) {
+      @reaches_back_to(travel)
+    }
+  }
+
   before = @travel()
   step_um = @step_um(count, um_per_count)
   has_jumped = @is_jump(count, um_per_count)
@@ -110,6 +118,16 @@ pub spec fn Odometer.had_begun(self, time: Time) -> Bool {
   @readings.first() is some(first) and first.time <= time
 }
 
+// Whether it has a count from this travel or before.
+pub spec fn Odometer.reaches_back_to(self, travel: Int) -> Bool {
+  @readings.first() is some(first) and first.travel <= travel
+}
+
+// Whether its readings go right up to its travel.
+pub spec fn Odometer.is_current(self) -> Bool {
+  @readings.last() is some(last) and last.travel == @travel_um / 1000
+}
+
 pub fn Odometer.has_reached(self, time: Time) -> Bool {
   @readings.last() is some(last) and last.time >= time
 }
@@ -125,6 +143,8 @@ pub fn Odometer.travel_at(self, time: Time) -> Int? {
 
 // Returns when the belt moved on from this travel, or none if it hasn't or that wasn't reported.
 pub fn Odometer.time_leaving(self, travel: Int) -> Time? {
+  claim if @is_current() and @reaches_back_to(travel) and travel < @travel() { result is not none }
+
   index = try @readings.find_where(reading => reading.travel > travel)
   after = @readings[index]
   before = try @readings.get(index - 1)

@@ -7,6 +7,7 @@ fn separate(edit owner: Bag, edit others: List<Bag>, shadow: Shadow) {
   claim owner == Bag { ..old owner, rivals: owner.rivals }
   claim follows(old owner, owner, old others + [old owner], old owner, shadow)
   claim others.size == (old others).size
+  claim every i, each in others { each == Bag { ..(old others)[i], rivals: each.rivals } }
   claim every i in 0..others.size {
     follows((old others)[i], others[i], old others + [old owner], old owner, shadow)
   }

@@ -1,7 +1,7 @@
 // Decides which bags cast a shadow, and which of them can still be named with certainty.
 import ./bag {
-  Bag, Estimate, keeps_doubts, Length, max_length_mm, min_length_mm, position_tolerance_mm, Rival,
-  same_bags, Shadow, unknown_length,
+  Bag, Estimate, keeps_doubts, keeps_marks, Length, max_length_mm, min_length_mm,
+  position_tolerance_mm, Rival, same_bags, Shadow, unknown_length,
 }
 import ./layout { BeamPlan }
 
@@ -17,6 +17,7 @@ pub fn explain(
 ) -> List<Bag> {
   claim result.size == suspects.size and keeps_all(suspects, result)
   claim same_bags(suspects, result) and keeps_doubts(suspects, result)
+  claim keeps_marks(suspects, result, beam.at_mm)
   claim if suspects.size >= 2 or is_late or gone_mm > 0 { result.all(it => it.is_uncertain()) }
 
   var others = List<Rival>()
@@ -31,6 +32,7 @@ pub fn explain(
 fn place_rest(take suspects: List<Bag>, shadow: Shadow, beam: BeamPlan, gone_mm: Int) -> List<Bag> {
   claim result.size == suspects.size and keeps_all(suspects, result)
   claim same_bags(suspects, result) and keeps_doubts(suspects, result)
+  claim keeps_marks(suspects, result, beam.at_mm)
 
   rest = shadow.after(gone_mm)
   var bags = place(suspects, rest, beam)
@@ -76,6 +78,7 @@ pub fn guess(take suspects: List<Bag>, shadow: Shadow, beam: BeamPlan) -> List<B
 fn confuse(take given: List<Bag>, others: [Rival]) -> List<Bag> {
   claim result.size == given.size and keeps_all(given, result)
   claim same_bags(given, result) and keeps_doubts(given, result)
+  claim every i, each in result { each == Bag { ..given[i], rivals: each.rivals } }
   claim if given.size >= 2 or not others.is_empty() { result.all(it => it.is_uncertain()) }
 
   var bags = given
@@ -94,6 +97,7 @@ pub spec fn keeps_all(before: [Bag], after: [Bag]) -> Bool {
 fn place(take suspects: List<Bag>, shadow: Shadow, beam: BeamPlan) -> List<Bag> {
   claim result.size == suspects.size and keeps_all(suspects, result)
   claim same_bags(suspects, result) and keeps_doubts(suspects, result)
+  claim keeps_marks(suspects, result, beam.at_mm)
 
   var bags = suspects
   if beam.reader {
@@ -168,6 +172,7 @@ fn count_to_cover(bags: [Bag], shadow: Shadow) -> Size {
 fn line_up(edit bags: List<Bag>, shadow: Shadow, beam: BeamPlan) {
   claim bags.size == (old bags).size and keeps_all(old bags, bags)
   claim same_bags(old bags, bags) and keeps_doubts(old bags, bags)
+  claim bags.all(it => it.passed == beam.at_mm)
 
   if edit bags[..] is [only] and only.length.fits(shadow.length()) {
     return only.pass(beam, Estimate.exact(shadow.start, beam.at_mm))

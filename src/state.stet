@@ -155,6 +155,9 @@ pub fn State.next_bag_id(self) -> Int { @totals.entered + 1 }
 pub fn State.count_entry(edit self) { @totals.entered += 1 }
 
 pub fn State.finish(edit self, bag: Bag, outcome: Outcome, place: Str, time: Time) {
+  // No bag is given up as overdue while it may be standing on the belt before.
+  proved require outcome is not :lost(:overdue) or bag.feeder is none
+
   claim @has_placed([bag], old self)
   claim identical(@belts, old @belts) and @totals.entered == old @totals.entered
 

@@ -122,14 +122,15 @@ fn send_on(
   take departures: List<Departure>,
   time: Time,
 ) {
-  proved require departures.all(it => it.is_one_bag())
+  proved require departures.all(it => it.is_one_bag() and it.has_waited())
   claim state.has_placed(departures.map(it => it.bag), old state)
 
   var hidden = List<(Bag, Text)>()
   spec given = departures
   spec var placed = List<Bag>()
   for done, Departure { bag, fate } in take departures {
-    invariant hidden.all(it => it.0.is_uncertain()) and placed.size + hidden.size == done
+    invariant hidden.all(it => it.0.is_uncertain() and it.0.feeder is none)
+      and placed.size + hidden.size == done
     invariant state.has_placed(placed, old state)
     invariant every id: Int {
       copies(placed, id) + hidden.count(it => it.0.id == id)
@@ -195,16 +196,49 @@ fn join_host(edit state: State, bag: Bag, time: Time) -> Bool {
   false
 }
 
+// Whether each of a belt's bags keeps its mark, unless that feeder has run far enough or is gone.
+spec fn waits_for_feeders(earlier: State, later: State, name: Text) -> Bool {
+  before = earlier.belts.row(name) else return true
+  later.belts.row(name) is some(after)
+    and after.bags.size == before.bags.size
+    and every i, bag in before.bags {
+      if bag.feeder is some(mark)
+          and earlier.belts.row(mark.belt) is some(behind)
+          and behind.travel() <= mark.clears_at {
+        after.bags[i].keeps_mark_of(bag)
+      }
+    }
+}
+
 fn follow_feeders(edit state: State, plan: BeltPlan) {
   claim state.balances(old state)
+  claim waits_for_feeders(old state, state, plan.name)
 
   for name in state.belt_to_edit(plan.name).feeders() {
     invariant state.balances(old state)
-
-    match state.belts.read(name, feeder => feeder.odometer) {
-      some(behind) => state.belt_to_edit(plan.name).follow_feeder(plan, name, behind)
-      none => state.belt_to_edit(plan.name).forget_feeder(name)
+    invariant waits_for_feeders(old state, state, plan.name)
+    invariant state.belts.differs_only_at(old state.belts, plan.name)
+    invariant if (old state).belts.row(plan.name) is some(before) {
+      state.belts.row(plan.name) is some(after) and after.travel() == before.travel()
     }
+
+    follow_feeder(edit state, plan, name)
+  }
+}
+
+fn follow_feeder(edit state: State, plan: BeltPlan, name: Text) {
+  claim state.balances(old state)
+  claim waits_for_feeders(old state, state, plan.name)
+  claim state.belts.differs_only_at(old state.belts, plan.name)
+  claim if (old state).belts.row(plan.name) is some(before) {
+    state.belts.row(plan.name) is some(after) and after.travel() == before.travel()
+  }
+
+  behind = state.belts.read(name, feeder => feeder.odometer)
+  edit belt = state.belt_to_edit(plan.name)
+  match behind {
+    some(odometer) => belt.follow_feeder(plan, name, odometer)
+    none => belt.forget_feeder(name)
   }
 }
 
