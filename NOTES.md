@@ -1,7 +1,9 @@
 # Notes
 
 ## Open questions
-None.
+- Is the last limit under "Stops" in README.md acceptable? It breaks rule 1 at a merge whose feeders
+  stop with bags on the brink. Removing it means following several guesses at once for each bag,
+  which is a change of design. For now it's left, and the bags that are mixed up are uncertain.
 
 ## Rules that must always hold
 1. Stopping a belt never makes its bags overdue or lost, and never counts a bag twice.
@@ -38,6 +40,8 @@ None.
   beam shows that it has ridden on. It then keeps its number and tag, and it's `bunched` with those
   that it left in the beam. If it left two or more, and one could pass for it or hide beside it, it
   stays uncertain for good.
+- If a shadow fits two bags, and one may still be on a stopped feeder, it goes to the other. Both
+  become uncertain.
 - A bag in a jam is only taken to have ridden on by a shadow that no punctual bag explains.
 - A hidden bag that may have stayed on a stopped belt is in transit until after the restart. If it
   doesn't come then, it's wherever the bag that hid it is, or lost if it has become certain. A bag

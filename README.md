@@ -75,6 +75,7 @@ These limits are left. The first three don't need a stop, and apply to any bunch
 - If a diverter takes only some of a bunch, which ones is guessed from their order.
 - A bag over 2 m long can stand on a stopped belt while it blocks a running belt's beam. That looks like a jam, and after 30 m of it the bag can be lost.
 - A bag is looked for one belt ahead, so a bunch that reaches from one beam right across the next belt isn't followed onto a third.
+- If a feeder stops with a bag on the brink of a merge, nobody knows when that bag crossed. A shadow can then go to the wrong one of two bags of about the same length, and the other is lost or counted twice. That happens in about 1 of 1,800 simulated shifts of ten bags with many such stops, and in 1 of 200 if they come in bunches.
 
 ## What's proved
 These are about one belt, in src/belt.stet, src/riders.stet and src/odometer.stet. Feeding it the right reports, and showing its results, is only tested.

@@ -22,8 +22,9 @@ pub data Cast { belt: Text, beam: Text, position: Int, start: Int, end: Int, tag
 
 pub data Judge {
   companions: Set<(Text, Text)> = Set(),  // Each two tags that have shared a shadow, both ways.
-  fooled: Map<Text, Chance> = Map(),      // The bags that have taken another's shadow by chance.
-  excused: Set<(Text, Chance)> = Set(),   // Those that would otherwise have broken a rule.
+  fooled: Map<Text, Chance> = Map(),  // The bags that have taken another's shadow by chance.
+  excused: Set<(Text, Chance)> = Set(),  // Those that would otherwise have broken a rule.
+  has_mix_up: Bool = false,  // Whether a stop has led to a shadow going to the wrong bag.
 }
 
 pub fn Judge.has_bunched(self, tag: Str) -> Bool { @companions.any(it => it.0 == tag) }
@@ -45,6 +46,7 @@ pub fn check_shadow(edit airport: Airport, cast: Cast, earlier: [Bag]) {
   bags = airport.state.belt(cast.belt).bags
   check_takers(edit airport, cast, earlier.filter(it => it.passed < cast.position), bags)
   check_last_beams(edit airport, earlier, bags)
+  if is_mix_up(cast, earlier, bags) { airport.judge.has_mix_up = true }
 
   // Those that shared it are uncertain, unless the others' names have gone to other shadows.
   sharing = bags.filter(it => it.passed <= cast.position and it.tag is some(tag) and whole.has(tag))
@@ -79,6 +81,26 @@ fn check_takers(edit airport: Airport, cast: Cast, waiting: [Bag], bags: [Bag]) 
       fail BrokenRule.misnamed(tag, cast.beam)
     }
   }
+}
+
+// Whether the shadow went to the wrong bag, when a feeder's stop had left one of the two adrift. A
+// bag that may still be on its feeder has to give way to one that's known to be on the belt.
+fn is_mix_up(cast: Cast, earlier: [Bag], bags: [Bag]) -> Bool {
+  takers = bags.filter(it => it.passed == cast.position).filter_map(it => it.tag)
+  missed = cast.tags.filter(it => not takers.has(it)).map(it => bearings(it, cast, earlier))
+  wrong = takers.filter(it => not cast.tags.has(it)).map(it => bearings(it, cast, earlier))
+  wrong.has(:wide) or (wrong.any(it => it is not :past) and missed.any(it => it is :wide | :feeder))
+}
+
+// Where a bag was thought to be: past the beam, in a known place before it, anywhere in over a
+// meter, or perhaps still on a feeder. The last two are adrift.
+type Bearings = past | known | wide | feeder
+
+fn bearings(tag: Str, cast: Cast, earlier: [Bag]) -> Bearings {
+  bag = earlier.first_where(it => it.tag == tag) else return :feeder
+  if bag.passed >= cast.position { return :past }
+  if bag.feeder is not none { return :feeder }
+  if bag.estimate.latest - bag.estimate.earliest > 1000 { :wide } else { :known }
 }
 
 // A bag that's certain has really been at the beam where it was last seen.

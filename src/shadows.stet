@@ -106,7 +106,11 @@ fn place(take suspects: List<Bag>, shadow: Shadow, beam: BeamPlan) -> List<Bag> 
   }
 
   // The likeliest come first, and as many are taken as it needs to make up the shadow's length.
-  bags.sort_by(it => (not it.length.fits(shadow.length()), distance(it, shadow, beam)))
+  // One that may still be on its feeder gives way, as it's only waited for if it's left out.
+  bags.sort_by(it => {
+    (not it.length.fits(shadow.length()), it.feeder is not none, distance(it, shadow, beam))
+  })
+
   var left_out = bags.split_off(if beam.reader { bags.size } else { count_to_cover(bags, shadow) })
   latest = bags.map(it => it.estimate.latest).max()
   front = copy bags.sorted_by(it => it.estimate.offset).first_items(1)

@@ -176,14 +176,21 @@ type Step = bag(is_west: Bool, size: u8) | speed(Line, u8) | slip(Line, u8) | re
 
 // Each step is followed by a pause of up to 1.6 s. Then every belt runs until it's empty.
 fn after_shift(steps: [(Step, u8)], shift: Shift) -> Airport {
-  var airport = Airport()
+  var airport = Airport(), crowded = Set<Text>()
   for index, (step, pause) in steps {
     match step {
       :bag(is_west, size) => {
         belt = if is_west and shift is not :calm { "west" } else { "east" }
         has_room =
           airport.suitcases.all(it => it.belt != belt or it.middle_um - it.length * 500 > 1_200_000)
-        if has_room { airport.put("t{index}", 300 + 3 * Int(size), belt) }
+        if has_room {
+          // Within 700 mm of each other, two bags' windows can overlap.
+          near = airport.suitcases.first_where(
+            it => it.belt == belt and it.middle_um - it.length * 500 < 1_600_000
+          )
+          if near is some(last) { crowded.extend([last.tag, "t{index}"]) }
+          airport.put("t{index}", 300 + 3 * Int(size), belt)
+        }
       }
       :speed(line, choice) => airport.drive(line.name).speed = [0, 10, 0, 15][choice % 4]
       :slip(line, amount) => airport.drive(line.name).slip_percent = Int(amount % 8)
@@ -210,6 +217,10 @@ fn after_shift(steps: [(Step, u8)], shift: Shift) -> Airport {
   for _, edit drive in airport.drives { drive.speed = 10 }
   airport.run(40s)
   expect airport.ask("counts")[0].contains(" in_transit=0 ")
+  for tag in airport.exits.keys().filter(it => shift is :calm and not crowded.has(it)) {
+    expect airport.status(tag) == "certain delivered place=main"
+  }
+
   airport
 }
 
@@ -232,7 +243,7 @@ fn busy_steps(seed: u64) -> List<(Step, u8)> {
   steps
 }
 
-test "stops and slip alone lose no bag, and invent none" (seed: u64) {
+test "stops and slip alone lose no bag, invent none, and doubt none that has room" (seed: u64) {
   set_time_limit(120s)
   airport = after_shift(busy_steps(seed), :calm)
   expect airport.state.totals.lost == 0 and airport.state.totals.entered == airport.exits.size
