@@ -198,6 +198,8 @@ pub fn Bag.doubt(edit self, rivals: [Rival]) {
 
 // Its belt has moved by an unknown amount, so the next shadow in its place may be any bag's.
 pub fn Bag.lose_bearings(edit self) {
+  claim @is_uncertain_for_good() and @id == old @id
+
   @doubt([unknown_rival])
   @estimate.earliest = min(@estimate.earliest, @estimate.offset - grace_mm)
   @sighting = none
@@ -242,6 +244,13 @@ pub spec fn could_cast(length: Length, shadow: Shadow) -> Bool {
   if length.is_measured { (mm - length.mm).abs() <= slack(length) } else { 100 <= mm <= 3000 }
 }
 
+// Whether a shadow begins within 150 mm of a prediction, or later by 8% of the way from the last
+// beam.
+pub spec fn is_on_time(estimate: Estimate, position: Int, shadow: Shadow) -> Bool {
+  slip = max(position - estimate.fixed_at, 0) * 8 / 100
+  estimate.earliest - 150 <= shadow.start - position <= estimate.latest + 150 + slip
+}
+
 // Whether a shadow shows that a rival had no part in it. The rival's length is known, and it's too
 // long, or else it's too short and isn't nearby to hide there.
 pub spec fn is_evidence(shadow: Shadow, rival: Rival, is_nearby: Bool) -> Bool {
@@ -250,9 +259,11 @@ pub spec fn is_evidence(shadow: Shadow, rival: Rival, is_nearby: Bool) -> Bool {
     and (excess > slack(rival.length) or (excess < -slack(rival.length) and not is_nearby))
 }
 
+pub spec fn Bag.is_uncertain_for_good(self) -> Bool { @rivals.has(unknown_rival) }
+
 // A bag with the unknown rival may be any other.
 pub spec fn Bag.may_be(self, rival: Rival) -> Bool {
-  @rivals.has(rival) or @rivals.has(unknown_rival)
+  @rivals.has(rival) or @is_uncertain_for_good()
 }
 
 // Whether this is the same bag, and may still be any that it may have been.

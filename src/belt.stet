@@ -3,8 +3,8 @@ part riders, separation
 
 import server/store
 import ./bag {
-  Bag, copies, could_cast, Estimate, grace_mm, is_evidence, keeps_doubts, keeps_marks, Label,
-  max_length_mm, min_length_mm, Rival, Shadow, Sighting, unknown_length,
+  Bag, copies, could_cast, Estimate, grace_mm, is_evidence, is_on_time, keeps_doubts, keeps_marks,
+  Label, max_length_mm, min_length_mm, Rival, Shadow, Sighting, unknown_length,
 }
 import ./crossing { Crossing }
 import ./diverter { Diverter }
@@ -73,7 +73,7 @@ pub spec fn Belt.has_gained(self, earlier: Belt, added: Int) -> Bool {
 }
 
 // Whether each bag that it had is either still on it or among those that are `gone`, and no other
-// is. One that has crossed is the same bag on the other side.
+// is. One that has crossed is the same bag on the other side, with the same doubts.
 pub spec fn Belt.accounts_for(self, earlier: Belt, gone: [Departure]) -> Bool {
   gone.all(it => it.is_one_bag()) and every id: Int {
     @copies(id) + gone.count(it => it.bag.id == id) == earlier.copies(id)
@@ -81,7 +81,7 @@ pub spec fn Belt.accounts_for(self, earlier: Belt, gone: [Departure]) -> Bool {
 }
 
 pub spec fn Departure.is_one_bag(self) -> Bool {
-  if @fate is :crossed(_, arrival) { arrival.bag.id == @bag.id } else { true }
+  if @fate is :crossed(_, arrival) { arrival.bag.keeps_doubts_of(@bag) } else { true }
 }
 
 pub spec fn Departure.has_waited(self) -> Bool {
@@ -124,6 +124,9 @@ pub fn Belt.advance(edit self, plan: BeltPlan, count: u32, time: Time) -> List<D
     if each.feeder is not none and plan.waypoint_after(each.passed) is :beam(_) { @bags.has(each) }
   }
 
+  // Moving ends no doubt.
+  claim keeps_doubts(old @bags, @bags) and keeps_doubts(old @bags, result.map(it => it.bag))
+
   // Each bag that crosses is marked in that way. It's only unaligned if, by its estimate, it was at
   // a way off before this belt's first count.
   claim result.all(it => it.is_marked(plan) and it.is_timed(plan, @odometer))
@@ -132,6 +135,11 @@ pub fn Belt.advance(edit self, plan: BeltPlan, count: u32, time: Time) -> List<D
   var departures = List<Departure>()
   for done, given in replace(edit @bags, []) {
     invariant departures.all(it => it.is_sound(plan, @odometer))
+    invariant keeps_doubts(old @bags, @bags)
+    invariant every gone in departures {
+      any earlier in old @bags { gone.bag.keeps_doubts_of(earlier) }
+    }
+
     invariant every each in (old @bags)[..done] {
       if each.feeder is not none and plan.waypoint_after(each.passed) is :beam(_) {
         @bags.has(each)
@@ -162,6 +170,7 @@ fn Belt.doubt_crossers(self, plan: BeltPlan, edit departures: List<Departure>) {
   proved require departures.all(it => it.is_sound(plan, @odometer))
   claim departures.all(it => it.is_sound(plan, @odometer))
   claim departures.size == (old departures).size
+  claim every i, gone in departures { gone.bag == (old departures)[i].bag }
   claim every id: Int {
     departures.count(it => it.bag.id == id) == (old departures).count(it => it.bag.id == id)
   }
@@ -239,6 +248,8 @@ fn Belt.is_late(self, bag: Bag, beam: BeamPlan, grace: Int) -> Bool {
 pub fn Belt.restart_count(edit self) -> List<Label> {
   claim @bag_count() == (old self).bag_count()
   claim @has_same_bags(old self)
+  claim @bags.all(it => it.is_uncertain_for_good())
+  claim @arriving.all(it => it.bag.is_uncertain_for_good())
 
   doubted = @all_bags().filter(it => not it.is_uncertain()).map(it => it.label())
   @odometer.forget_count()
@@ -597,6 +608,19 @@ fn take_suspects(
 }
 
 fn is_suspect(bag: Bag, plan: BeltPlan, beam: BeamPlan, shadow: Shadow, grace: Int) -> Bool {
+  // No bag is overlooked that's due at this beam, and could have cast all or part of the shadow.
+  claim every own: Shadow {
+    if plan.waypoint_after(bag.passed) is :beam(next)
+        and next.at_mm == beam.at_mm
+        and grace >= 0
+        and shadow.start <= own.start
+        and own.end <= shadow.end
+        and could_cast(bag.length, own)
+        and is_on_time(bag.estimate, beam.at_mm, own) {
+      result
+    }
+  }
+
   if not (plan.waypoint_after(bag.passed) is :beam(next) and next.at_mm == beam.at_mm) {
     return false
   }
