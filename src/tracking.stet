@@ -16,6 +16,16 @@ pub fn apply(edit state: State, plant: Layout, report: Report) {
   // No bag is dropped, doubled or exchanged for another, on its way between belts or as it ends.
   claim state.balances(old state)
 
+  // A report that's repeated, or has overtaken another, changes nothing. The next one is noted as
+  // applied, so it's a repeat from then on.
+  claim if is_due(report, (old state).controllers.row(report.controller)) {
+    state.controllers.row(report.controller) is some(now)
+      and now.run == report.run
+      and now.number == report.number
+  } else {
+    identical(state, old state)
+  }
+
   last = state.controllers.get(report.controller)
   if not inbox.is_next(report, last) { return }
   time = report.time
@@ -45,6 +55,12 @@ pub fn apply(edit state: State, plant: Layout, report: Report) {
 
     apply_changes(edit state, plant, part, time)
   }
+}
+
+// Each run is higher than the last, and numbers its reports from 1.
+spec fn is_due(report: Report, progress: Progress?) -> Bool {
+  (run, number) = (progress?.run else 0, progress?.number else 0)
+  report.run >= run and report.number == if report.run == run { number + 1 } else { 1 }
 }
 
 fn move_belt(edit state: State, plant: Layout, part: BeltReport, time: Time) {
