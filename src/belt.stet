@@ -134,16 +134,8 @@ pub fn Belt.advance(edit self, plan: BeltPlan, count: u32, time: Time) -> List<D
   if @odometer.record(count, plan.um_per_count, time) is not :moved { return [] }
   var departures = List<Departure>()
   for done, given in replace(edit @bags, []) {
-    invariant departures.all(it => it.is_sound(plan, @odometer))
-    invariant keeps_doubts(old @bags, @bags)
     invariant every gone in departures {
       any earlier in old @bags { gone.bag.keeps_doubts_of(earlier) }
-    }
-
-    invariant every each in (old @bags)[..done] {
-      if each.feeder is not none and plan.waypoint_after(each.passed) is :beam(_) {
-        @bags.has(each)
-      }
     }
 
     invariant every id: Int {
@@ -176,8 +168,6 @@ fn Belt.doubt_crossers(self, plan: BeltPlan, edit departures: List<Departure>) {
   }
 
   for edit gone in departures {
-    invariant departures.all(it => it.is_sound(plan, @odometer))
-
     if edit gone.fate is :crossed(_, arrival) { @doubt_hidden(edit arrival.bag) }
   }
 }

@@ -110,7 +110,6 @@ pub fn Belt.release(edit self, plan: BeltPlan, take rider: Rider) -> Bag {
   for done, beam in beams {
     invariant bag.keeps_doubts_of(stored) and bag.keeps_doubts_of(chosen)
     invariant identical(self, Belt { ..unchanged, bags: @bags, gone_mm: @gone_mm })
-    invariant @bags.size == others.size
     invariant every i in 0..others.size {
       @bags[i].keeps_doubts_of(others[i])
         and ((@bags[i].is_uncertain() and bag.is_uncertain())

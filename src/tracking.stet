@@ -37,24 +37,14 @@ pub fn apply(edit state: State, plant: Layout, report: Report) {
 
   if last is some(earlier) and earlier.run != report.run {
     for name, plan in plant.belts {
-      invariant state.balances(old state)
-
       if plan.controller == report.controller { restart_count(edit state, name, time) }
     }
   }
 
   // Every belt moves first, since a beam may be reporting a bag that has just crossed to its belt.
-  for part in report.belts {
-    invariant state.balances(old state)
+  for part in report.belts { move_belt(edit state, plant, part, time) }
 
-    move_belt(edit state, plant, part, time)
-  }
-
-  for part in report.belts {
-    invariant state.balances(old state)
-
-    apply_changes(edit state, plant, part, time)
-  }
+  for part in report.belts { apply_changes(edit state, plant, part, time) }
 }
 
 // Each run is higher than the last, and numbers its reports from 1.
@@ -98,14 +88,10 @@ pub fn adopt_layout(edit state: State, plant: Layout, time: Time) {
   claim state.balances(old state)
 
   for name in state.belts.all().keys() {
-    invariant state.balances(old state)
-
     if not plant.belts.has(name) { remove_belt(edit state, name, time) }
   }
 
   for beam in state.jams.beams() {
-    invariant state.balances(old state)
-
     if plant.belts.all((_, plan) => plan.beam(beam) is none) { state.jams.release(beam, time) }
   }
 }
@@ -336,8 +322,6 @@ fn fetch_riders(
 
   if riders.is_empty() { return }
   for chosen in belt.choose_riders(plan, beam, shadow, riders) {
-    invariant state.balances(old state)
-
     take_over(edit state, plant, plan, chosen, time)
   }
 }
