@@ -259,6 +259,7 @@ pub fn Belt.set_diverter(edit self, name: Str, is_diverting: Bool) {
 pub fn Belt.receive(edit self, take arrival: Crossing) {
   claim @bag_count() == (old self).bag_count() + 1
   claim @has_gained(old self, arrival.bag.id)
+  claim @arriving == old @arriving + [arrival] and @bags == old @bags
 
   @arriving.push(arrival)
 }

@@ -6,7 +6,7 @@ import ./access { Signer }
 import ./inbox { Inbox }
 import ./layout { Layout }
 import ./report { Report }
-import ./state { database }
+import ./state { database, State }
 import ./tracking
 
 // Reports are gathered for this long, and then saved as one change.
@@ -104,6 +104,9 @@ fn Collector.save_batch(edit self, plant: Layout) {
 }
 
 fn save(batch: [Report], plant: Layout) {
+  // No test runs long enough to notice if journeys piled up.
+  claim before tracking.apply(_, _, _) { State.forget_old_journeys called }
+
   database.change(rules.no_caller(), (state, _) => {
     state.forget_old_journeys()
     for next in batch { tracking.apply(edit state, plant, next) }

@@ -179,6 +179,7 @@ fn index_of(bags: [Bag], id: Int) -> Int {
 pub fn Belt.admit(edit self, take rider: Bag) {
   claim @bag_count() == (old self).bag_count() + 1
   claim @has_gained(old self, rider.id)
+  claim @bags == old @bags + [rider]
 
   @bags.push(rider)
 }
