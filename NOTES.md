@@ -3,7 +3,7 @@
 ## Open questions
 - Is the last limit under "Stops" in README.md acceptable? It breaks rule 1 at a merge whose feeders
   stop with bags on the brink. Removing it means following several guesses at once for each bag,
-  which is a change of design. For now it's left, and the bags that are mixed up are uncertain.
+  which is a change of design. For now it's left.
 
 ## Rules that must always hold
 1. Stopping a belt never makes its bags overdue or lost, and never counts a bag twice.
@@ -30,7 +30,8 @@
 - A bag that's up to 2 m later than that is matched only to a shadow that punctual bags don't
   explain, and becomes uncertain. After 2 m it's lost, or after 30 m more if the beam is blocked.
 - Beams can be fooled. A lookalike in a missing bag's exact place takes its name, and a chance match
-  of lengths after a pile-up can make a bag certain too soon.
+  of lengths after a pile-up can make a bag certain too soon. So can a shadow that's cut short as a
+  bag is lifted off. If a missing bag was supposed to be hidden, its `last_beam` may be a guess.
 - A shadow under 100 mm is ignored.
 - Tags that are read in one shadow stay uncertain for good. So does a bag with over eight rivals.
 - A tag that's read again in a later shadow is a new bag.

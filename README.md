@@ -67,7 +67,7 @@ Send a line, and get `ok N` and N rows, or `error …`. If `STAFF_TOKENS` is set
 An incident is one of these: a bag was `lost`; bags `bunched` into one shadow, or may have; a shadow was `stretched` or `late`; uncertain bags were `separated`; a shadow `appeared` that no bag explains; a bag passed a reader `unread`; or a belt was `recounted` after a restart. A jam's beam is `blocked` if bags stuck in it, and `starved` if they stuck before it. [NOTES.md](NOTES.md) has the thresholds.
 
 ## Stops
-A stop of any length loses no bag and invents none, even if it parts a bunch that reaches from a beam onto the next belt. The bags that ride on are found by their shadows there. Where lengths can't say which those were, they all stay uncertain, and their names may be exchanged.
+Within the limits below, a stop of any length loses no bag and invents none, even if it parts a bunch that reaches from a beam onto the next belt. The bags that ride on are found by their shadows there. Where lengths can't say which those were, they all stay uncertain, and their names may be exchanged.
 
 These limits are left. The first three don't need a stop, and apply to any bunch that's parted.
 - A bag that's wholly hidden beside another is followed only where it's predicted to be, and is lost if the bunch parts just there. Three or more bags that were read in one shadow have only guessed lengths, so the same can happen to one of them.
@@ -78,13 +78,31 @@ These limits are left. The first three don't need a stop, and apply to any bunch
 - If a feeder stops with a bag on the brink of a merge, nobody knows when that bag crossed. A shadow can then go to the wrong one of two bags of about the same length, and the other is lost or counted twice. That happens in about 1 of 1,800 simulated shifts of ten bags with many such stops, and in 1 of 200 if they come in bunches.
 
 ## What's proved
-These are about one belt, in src/belt.stet, src/riders.stet and src/odometer.stet. Feeding it the right reports, and showing its results, is only tested.
-- No bag becomes overdue or leaves a belt by a count that adds no travel, however much time has passed. A bag isn't overdue while it's marked as perhaps still on the belt before. Setting that mark is only tested.
-- If two or more bags' predicted windows let them be in one shadow, they all stay on the belt and are all uncertain afterward. The windows themselves are only tested.
-- A shadow makes no bag certain, unless it was matched to just one bag, on time. Which lengths then separate bags is only tested.
-- A belt's record of its counts always reaches back to the first, unless its clock is set back past that. No bag that crossed since then is `unaligned` as it arrives. How exact the record is, and timing the crossing on the belt before, are only tested.
-- Moving a belt, matching a shadow, and taking in or giving up bags change its number of bags by exactly those that it reports as entering or leaving.
+The proofs are about calls that return, and take the store's word for what its tables do. Parsing reports and showing the results to staff are only tested.
 
-Two rules are checked on every save, and nothing is saved if one is broken: the bags on all belts are as many as entered and weren't delivered or lost, and a controller's reports are never taken back.
+**Every bag is counted once.** This is proved of a whole report, with its hand-overs between belts, and of a change of layout.
+- Each bag that was on one belt, or that enters, is afterward either on just one belt or among the ended journeys. That goes by its number, so none is dropped, doubled or exchanged for another. That it keeps its tag is only tested.
+- The totals of entered, delivered and lost bags move with those bags.
+- A report that's repeated, or isn't its controller's next, changes nothing. The next one is noted as applied.
 
-The rest is only tested. That includes finding the bags that ride on during a stop, merges, diverters, slip, jams, the ordering of reports, signatures and recovery from crashes. Simulated conveyors that know the truth check the tracking through random stops, slip and collisions. test/load.py runs 2,000 belts over a lossy link, with a kill halfway.
+The others are proved of each step on a belt. Beyond a bag's number, that a report takes the right steps and passes the bag on unchanged is only tested.
+
+**Stops**
+- No bag becomes overdue or leaves a belt by a count that adds no travel, however much time has passed.
+- A bag that a belt carries onto the next is marked as perhaps still on its feeder. Landing, moving and other bags' shadows keep that mark. It lasts until that feeder has run far enough or is gone from the layout, or until the bag is taken to have passed a beam. Whether it really cast that shadow is only tested, as are the marks of bags that ride on from a beam or are put beside a host.
+- Nothing in the program can give up a marked bag as overdue.
+- A belt's record of its counts always reaches back to the first, unless its clock is set back past that. A bag is only `unaligned` if, by its estimate, it crossed before that on one of the two belts. How exact the record is, and so the time of a crossing, is only tested.
+
+**Doubt**
+- If two or more bags are due at a beam and could be in its shadow, by the windows and lengths in NOTES.md, they all stay on the belt and are all uncertain afterward. The predictions themselves are only tested.
+- A shadow only ends the doubt between two bags if one of them was alone in being expected, and the shadow fits its length and not the other's. The other's length has to be known, and if it's short enough to hide there, it can't be on that belt. That such a shadow does end it is only tested.
+- Moving, landing and waiting for a feeder end no doubt. A recount makes a belt's bags uncertain for good.
+- When a bag rides on, neither it nor those that it leaves lose any doubt, and it and any that are found in a beam with it are uncertain. Finding them, and the bags that ride on, is only tested.
+- A hidden bag that's put beside its host is uncertain, and so is the host. Only an uncertain bag is delivered as having been beside its host. That a host stays uncertain on later belts meanwhile is only tested.
+
+## What's checked or tested
+Three rules are checked on every save, and nothing is saved if one is broken. The bags on all belts are as many as entered and weren't delivered or lost. The bags that left belts or entered are the very ones that came onto belts or finished. And a controller's reports are never taken back.
+
+The rest is only tested. That includes merges, diverters, slip, jams, the ordering of reports, signatures and recovery from crashes. test/load.py runs 2,000 belts over a lossy link, with a kill halfway.
+
+Simulated conveyors that know the truth check the tracking through random stops, slip and collisions, and through merges whose feeders stop many times. At every shadow, src/identity.tests judges the names that were given. A wrong one fails the test, unless the truth shows that this bag met one of the coincidences that NOTES.md allows, as happens in about one troubled shift in a thousand. The drawn merges may lose or double a bag only in a run that meets the last limit under "Stops".
