@@ -1,7 +1,15 @@
 fn two_controllers() -> Inbox { Inbox([("a", none), ("b", none)], Clock.monotonic()) }
 
-fn Inbox.send(edit self, controller: Str, number: Serial, time: Time, run: Serial = 1) -> Receipt {
-  @offer(Report { controller, run, number, time, belts: [] }, Clock.monotonic())
+// Offers a report once `delay` has passed.
+fn Inbox.send(
+  edit self,
+  controller: Str,
+  number: Serial,
+  time: Time,
+  run: Serial = 1,
+  delay: Duration = 0s,
+) -> Receipt {
+  @offer(Report { controller, run, number, time, belts: [] }, Clock.monotonic() + delay)
 }
 
 // Takes what's due once `delay` has passed, and names each report as in "a1".
@@ -37,11 +45,20 @@ test "a controller whose clock is behind can't hold up the others forever" {
   var inbox = two_controllers()
   _ = inbox.send("a", 1, 1_000_000)
   for second in 1..10 {
-    _ = inbox.send("b", second, second * 1000)
+    _ = inbox.send("b", second, second * 1000, delay: 1s * second)
     expect inbox.drain(1s * second) == ["b{second}"]
   }
 
   expect inbox.drain(max_wait) == ["a1"]
+}
+
+test "nor does it hold up each of their later reports" {
+  var inbox = two_controllers()
+  _ = inbox.send("a", 1, 1_000_000)
+  _ = inbox.send("b", 1, 1000, delay: max_wait)
+  expect inbox.drain(max_wait) == ["b1", "a1"]
+  _ = inbox.send("a", 2, 1_010_000, delay: max_wait)
+  expect inbox.drain(max_wait) == ["a2"]
 }
 
 test "it goes on from what was saved, and a new run starts from 1" {
