@@ -61,6 +61,34 @@ test "nor does it hold up each of their later reports" {
   expect inbox.drain(max_wait) == ["a2"]
 }
 
+test "a controller that's heard isn't silent, though its next report is missing" {
+  var inbox = two_controllers()
+  _ = inbox.send("a", 1, 100)
+  for second in 0..6 {
+    _ = inbox.send("b", 2, 100, delay: 1s * second)
+    expect inbox.drain(1s * second).is_empty()
+  }
+
+  _ = inbox.send("b", 1, 50, delay: 6s)
+  expect inbox.drain(6s) == ["b1", "a1", "b2"]
+}
+
+test "after nobody has been heard, the first controller to come back waits for the others" {
+  var inbox = two_controllers()
+  _ = inbox.send("a", 1, 100, delay: 1m)
+  expect inbox.drain(1m).is_empty()
+  expect inbox.drain(1m + max_silence) == ["a1"]
+}
+
+test "a backlog stays in order, however long it takes to come" {
+  var inbox = two_controllers()
+  for number in 1..=30 { _ = inbox.send("a", number, number * 2000) }
+  for number in 1..=30 {
+    _ = inbox.send("b", number, number * 2000, delay: 1s * number)
+    expect inbox.drain(1s * number) == ["a{number}", "b{number}"]
+  }
+}
+
 test "it goes on from what was saved, and a new run starts from 1" {
   var inbox = Inbox([("a", Progress { run: 5, number: 9, time: 0 })], Clock.monotonic())
   expect inbox.send("a", 9, 0, run: 5) is :repeated
