@@ -13,11 +13,16 @@ const epoch_ms = 1_700_000_000_000
 // its reports is always refused.
 type Trouble = dead | stuck | clock_off(ms: Int) | clock_frozen | clock_slow
 
+// For a time, a link loses every datagram, or else just every copy of one report.
+data Fault { from: Int, until: Int, is_total: Bool }
+
 data Controller {
   name: Text,
   interval_ms: Int,
   phase_ms: Int,  // When it resends, within each `resend_ms`.
   trouble: (Int, Trouble)? = none,
+  fault: Fault? = none,
+  window: Int = max_outstanding,
   sent: Int = 0,
   acked: Int = 0,
 }
@@ -25,6 +30,10 @@ data Controller {
 // Returns none for a report that doesn't get as far as the inbox.
 fn Controller.report(self, number: Int, now: Int) -> Report? {
   made = number * @interval_ms
+  if @fault is some(fault) and fault.from <= now < fault.until {
+    if fault.is_total or fault.from <= made < fault.from + @interval_ms { return none }
+  }
+
   var clock = made
   if @trouble is some((since, trouble)) {
     if trouble is :dead and now >= since { return none }
@@ -43,7 +52,7 @@ fn Controller.report(self, number: Int, now: Int) -> Report? {
 // Its new reports, and now and then all that are outstanding.
 fn Controller.send(edit self, now: Int) -> List<Report> {
   first = 1 + if now % resend_ms == @phase_ms { @acked } else { @sent }
-  @sent = min(now / @interval_ms, @acked + max_outstanding)
+  @sent = min(now / @interval_ms, @acked + @window)
   List.filled_by(@sent + 1 - first, i => first + i).filter_map(number => @report(number, now))
 }
 
@@ -66,17 +75,22 @@ fn Site.new(edit rng: random.Rng) -> Site {
   }
 }
 
-fn Site.tick(edit self) {
+// Returns the times of the reports that were taken.
+fn Site.tick(edit self) -> List<Int> {
   @now += tick_ms
   clock = @start + Duration.from_ms(@now)
   for edit controller in @controllers {
     for sent in controller.send(@now) { _ = @inbox.offer(sent, clock) }
   }
 
+  var times = List<Int>()
   while @inbox.take_next(clock) is some(taken) {
     edit sender = @controllers.first_where(it => it.name == taken.controller) else panic("it sent")
     sender.acked = taken.number
+    times.push(taken.time - epoch_ms)
   }
+
+  times
 }
 
 test "whatever goes wrong with one controller, the others keep up" (seed: u64) {
@@ -93,7 +107,43 @@ test "whatever goes wrong with one controller, the others keep up" (seed: u64) {
 
   site.controllers[0].trouble = (rng.below(10_000), troubles[rng.below(troubles.size)])
   while site.now < 70_000 {
-    site.tick()
+    _ = site.tick()
     for healthy in site.controllers[1..] { expect healthy.lag_ms(site.now) < 15_000 }
   }
+}
+
+// Runs until the controllers have caught up with `until`. Those reports that came just before a
+// link failed at `cut` can't be kept for a controller that may never come back.
+fn Site.expect_order(edit self, until: Int, cut: Int = 0) {
+  var latest = 0
+  while @controllers.any(it => it.acked * it.interval_ms < until) {
+    expect @now < 10 * until
+    for time in @tick() {
+      expect time >= latest or latest <= cut
+      latest = max(latest, time)
+    }
+  }
+}
+
+test "reports stay in order if one is lost for seconds, or a link fails briefly" (seed: u64) {
+  set_time_limit(120s)
+  var rng = random.new(seed), site = Site(edit rng)
+  (from, is_total) = (1000 * (1 + rng.below(5)), rng.below(2) == 0)
+  until = from + rng.below(if is_total { 1500 } else { 8000 })
+  site.controllers[0].fault = Fault { from, until, is_total }
+  site.expect_order(20_000)
+}
+
+// A controller with a small window takes longer over its backlog.
+test "reports stay in order after the server's link has failed for any time" (seed: u64) {
+  set_time_limit(120s)
+  var rng = random.new(seed), site = Site(edit rng)
+  from = rng.below(5000)
+  until = from + rng.below([5000, 60_000][rng.below(2)])
+  for edit each in site.controllers {
+    each.fault = Fault { from, until: until + rng.below(1000), is_total: true }
+    each.window = [4, max_outstanding][rng.below(2)]
+  }
+
+  site.expect_order(until + 5000, cut: from)
 }
