@@ -10,8 +10,15 @@ pub const window = 256
 // The others stop waiting for a controller whose next report is this late.
 pub const max_silence = 3s
 
-// A controller whose clock is behind keeps sending earlier reports. They hold up another this long.
+// A controller whose clock is behind keeps sending earlier reports. They set another back this far.
 const max_wait = 10s
+
+// Reports are taken in batches, so a wait can overrun. More than this is a stall of the server's.
+const max_setback = max_wait + 1s
+
+// Once a controller has got this far ahead of another, their order is past saving, and it stops
+// waiting until the gap closes.
+const max_lead_ms = 3_000
 
 // The last report that was taken from a controller.
 pub data Progress { run: Serial, number: Serial, time: Time }
@@ -27,20 +34,31 @@ pub fn is_next(report: Report, progress: Progress?) -> Bool {
 
 data Held { report: Report, arrived: MonotonicTime }
 
-// `run` and `taken` are 0 until there has been one.
+// `run`, `taken` and `time` are those of the last report taken, or 0 until there has been one.
 type Stream {
   run: Int,
   taken: Int,
   time: Int,
   taken_at: MonotonicTime,
+  setback: Duration = 0s,  // How far waiting had set it back by then.
   held: Map<Int, Held> = Map(),
 }
 
 fn Stream.head(self) -> read Held? { @held.get(@taken + 1) }
 
-// Whether this controller may be about to send a report from before `time`.
-fn Stream.may_precede(self, time: Time, now: MonotonicTime) -> Bool {
-  @head() is none and @time < time and now - @taken_at < max_silence
+// A controller is set back while its next report waits, and makes that up as its reports' times go
+// on. One report's age wouldn't do: in a backlog it's old though all is well, and behind a full
+// window it's young however late it is.
+fn Stream.setback_at(self, head: Held, now: MonotonicTime) -> Duration {
+  made_up = Duration.from_ms(max(head.report.time - @time, 0))
+  max(@setback - made_up, 0s) + (now - max(head.arrived, @taken_at))
+}
+
+// Whether it's worth waiting for `other` to send a report from before `time`.
+fn Stream.waits_for(self, other: Stream, time: Time, now: MonotonicTime) -> Bool {
+  other.head() is none
+    and @time - max_lead_ms <= other.time < time
+    and now - other.taken_at < max_silence
 }
 
 pub type Inbox { streams: Map<Text, Stream> }
@@ -82,11 +100,16 @@ pub fn Inbox.offer(edit self, take report: Report, now: MonotonicTime) -> Receip
 
 // Takes the earliest report, unless it's worth waiting for an earlier one.
 pub fn Inbox.take_next(edit self, now: MonotonicTime) -> Report? {
-  (controller, time, arrived) = try @earliest()
-  is_waiting = @streams.any((_, stream) => stream.may_precede(time, now))
-  if is_waiting and now - arrived < max_wait { return none }
+  controller = try @earliest()
+  sender = @streams.get(controller) else panic("it has the earliest report")
+  head = sender.head() else panic("it's the earliest report")
+  (time, setback) = (head.report.time, sender.setback_at(head, now))
+  if setback < max_wait and @streams.any((_, other) => sender.waits_for(other, time, now)) {
+    return none
+  }
 
   edit stream = @streams.get(controller) else panic("it has the earliest report")
+  stream.setback = min(setback, max_setback)
   stream.taken += 1
   stream.time = time
   stream.taken_at = now
@@ -94,13 +117,14 @@ pub fn Inbox.take_next(edit self, now: MonotonicTime) -> Report? {
   held.report
 }
 
-fn Inbox.earliest(self) -> (Text, Time, MonotonicTime)? {
-  var best: (Text, Time, MonotonicTime)? = none
+// The controller whose next report is the earliest.
+fn Inbox.earliest(self) -> Text? {
+  var best: (Text, Time)? = none
   for name, stream in @streams {
     head = stream.head() else continue
-    if best is some((_, time, _)) and time <= head.report.time { continue }
-    best = (name, head.report.time, head.arrived)
+    if best is some((_, time)) and time <= head.report.time { continue }
+    best = (name, head.report.time)
   }
 
-  best
+  best?.0
 }
