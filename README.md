@@ -41,7 +41,7 @@ The first line is `report CONTROLLER RUN NUMBER TIME`. RUN has to be higher each
 
 Each `belt NAME COUNT` gives an encoder's count, which wraps at 2³². Under it come the changes at that count: `blocked BEAM`, `clear BEAM`, `tag BEAM TAG`, `divert DIVERTER` and `straight DIVERTER`. Send a tag while its bag blocks the beam. Repeating a state is harmless, and a run's first report should state them all.
 
-Report all of a controller's belts at each change, every 100 ms while any moves, and every second otherwise. Resend each report until it's acknowledged, with at most 256 outstanding.
+Report all of a controller's belts at each change, every 100 ms while any moves, and every second otherwise. Resend each report at least once a second until it's acknowledged, with at most 256 outstanding.
 
 | Reply | Meaning |
 |-|-|

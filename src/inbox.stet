@@ -7,8 +7,11 @@ import ./report { Report, Serial }
 // How many of a controller's reports can be held. Later ones are dropped, and have to be resent.
 pub const window = 256
 
-// The others stop waiting for a controller whose next report is this late.
+// The others stop waiting for a controller that hasn't been heard for this long, while they have.
 pub const max_silence = 3s
+
+// Every controller reports each second, so one that's heard after a longer gap was cut off.
+const max_gap = 1.5s
 
 // A controller whose clock is behind keeps sending earlier reports. They set another back this far.
 const max_wait = 10s
@@ -34,13 +37,15 @@ pub fn is_next(report: Report, progress: Progress?) -> Bool {
 
 data Held { report: Report, arrived: MonotonicTime }
 
-// `run`, `taken` and `time` are those of the last report taken, or 0 until there has been one.
+// `taken` and `time` are those of the last report taken, or 0 until there has been one.
 type Stream {
   run: Int,
   taken: Int,
   time: Int,
   taken_at: MonotonicTime,
   setback: Duration = 0s,  // How far waiting had set it back by then.
+  heard_at: MonotonicTime,
+  heard_since: MonotonicTime,  // The end of its last gap.
   held: Map<Int, Held> = Map(),
 }
 
@@ -58,7 +63,7 @@ fn Stream.setback_at(self, head: Held, now: MonotonicTime) -> Duration {
 fn Stream.waits_for(self, other: Stream, time: Time, now: MonotonicTime) -> Bool {
   other.head() is none
     and @time - max_lead_ms <= other.time < time
-    and now - other.taken_at < max_silence
+    and now - max(other.heard_at, @heard_since) < max_silence
 }
 
 pub type Inbox { streams: Map<Text, Stream> }
@@ -73,6 +78,8 @@ pub fn Inbox.new(controllers: [(Text, Progress?)], now: MonotonicTime) -> Inbox 
         taken: last?.number else 0,
         time: last?.time else 0,
         taken_at: now,
+        heard_at: now,
+        heard_since: now,
       },
     ),
   )
@@ -88,8 +95,11 @@ pub fn Inbox.offer(edit self, take report: Report, now: MonotonicTime) -> Receip
   edit stream = @streams.get(report.controller) else panic("the parser checked the controller")
   if report.run < stream.run { return :old_run }
   if report.run > stream.run {
-    stream = Stream { run: report.run, taken: 0, time: stream.time, taken_at: now }
+    stream = Stream { ..stream, run: report.run, taken: 0, held: Map() }
   }
+
+  if now - stream.heard_at > max_gap { stream.heard_since = now }
+  stream.heard_at = now
 
   number = report.number
   if number <= stream.taken or stream.held.has(number) { return :repeated }
@@ -108,6 +118,7 @@ pub fn Inbox.take_next(edit self, now: MonotonicTime) -> Report? {
     return none
   }
 
+  if sender.time == 0 { @begin_at(time) }
   edit stream = @streams.get(controller) else panic("it has the earliest report")
   stream.setback = min(setback, max_setback)
   stream.taken += 1
@@ -115,6 +126,13 @@ pub fn Inbox.take_next(edit self, now: MonotonicTime) -> Report? {
   stream.taken_at = now
   held = stream.held.swap_remove(stream.taken) else panic("it's the earliest report")
   held.report
+}
+
+// The controllers that have yet to report start level with the first, and not decades behind it.
+fn Inbox.begin_at(edit self, time: Time) {
+  for _, edit stream in @streams {
+    if stream.time == 0 { stream.time = time }
+  }
 }
 
 // The controller whose next report is the earliest.

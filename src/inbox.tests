@@ -80,6 +80,14 @@ test "after nobody has been heard, the first controller to come back waits for t
   expect inbox.drain(1m + max_silence) == ["a1"]
 }
 
+test "it also waits for one that has never been heard" {
+  var inbox = two_controllers()
+  _ = inbox.send("a", 1, 1_000_000)
+  expect inbox.drain(max_silence) == ["a1"]
+  _ = inbox.send("a", 2, 1_000_100, delay: 1m)
+  expect inbox.drain(1m).is_empty()
+}
+
 test "a backlog stays in order, however long it takes to come" {
   var inbox = two_controllers()
   for number in 1..=30 { _ = inbox.send("a", number, number * 2000) }
