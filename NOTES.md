@@ -58,8 +58,8 @@
 - A beam is jammed once it's blocked for over 3 m of travel, or three certain bags in a row miss it.
   Neighboring jammed beams are one jam, which began at the furthest downstream.
 - A report waits until the other controllers have reported up to its time. It doesn't wait for one
-  that has been silent for 3 s while its own controller was heard, or once waiting has set its own
-  back by 10 s. A controller that has then got 3 s ahead of another doesn't wait for it until the
-  gap closes.
+  that has been silent for 3 s, and those 3 s start again if its own is heard after a gap of 1.5 s.
+- Nor does it wait once waiting has set its controller back by 10 s. A controller that has got 3 s
+  ahead of another doesn't wait for that one until the gap closes.
 - A report that's over a minute ahead of the server's clock is refused.
 - The latest 200,000 journeys, 100,000 incidents and 10,000 ended jams are kept. Totals are kept forever.

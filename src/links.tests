@@ -134,14 +134,16 @@ test "reports stay in order if one is lost for seconds, or a link fails briefly"
   site.expect_order(20_000)
 }
 
-// A controller with a small window takes longer over its backlog.
+// The controllers come back up to a second apart, unless the failure was too brief to be noticed.
+// One with a small window takes longer over its backlog.
 test "reports stay in order after the server's link has failed for any time" (seed: u64) {
   set_time_limit(120s)
   var rng = random.new(seed), site = Site(edit rng)
   from = rng.below(5000)
   until = from + rng.below([5000, 60_000][rng.below(2)])
   for edit each in site.controllers {
-    each.fault = Fault { from, until: until + rng.below(1000), is_total: true }
+    delay = if until - from > 1500 { rng.below(1000) } else { 0 }
+    each.fault = Fault { from, until: until + delay, is_total: true }
     each.window = [4, max_outstanding][rng.below(2)]
   }
 
