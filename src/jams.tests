@@ -49,11 +49,23 @@ test "a jam between beams shows as bags that don't come, and backs up to earlier
 test "a jam began at its furthest beam, in whatever order its beams show it" {
   chain = [("a", "b"), ("b", "c"), ("c", "d")]
   var jams = Jams()
-  for i in each([0, 1, 2], [2, 1, 0], [1, 0, 2], [1, 2, 0]) {
+  for i in each([0, 1, 2], [0, 2, 1], [1, 0, 2], [1, 2, 0], [2, 0, 1], [2, 1, 0]) {
     jams.raise(Alarm { beam: chain[i].0, symptom: :blocked, leads_to: [chain[i].1] }, 0)
   }
 
   jams.raise(Alarm { beam: "elsewhere", symptom: :blocked, leads_to: [] }, 0)
   expect jams.list(9).map(it => it.1.origin.beam) == ["c", "elsewhere"]
   expect jams.list(9)[0].1.spread.sorted() == ["a", "b"]
+}
+
+test "a jam at a merge takes in both feeders, even if they showed it first" {
+  var airport = Airport()
+  for (belt, nose) in [("east", 6300), ("west", 6300), ("main", 4300)] {
+    airport.put(belt, 700, belt, nose)
+    airport.suitcase(belt).is_stuck = true
+    airport.run(1s)
+  }
+
+  airport.run(5s)
+  expect airport.ask_untimed("jams") == ["1 current blocked place=main-1 spread=east-2,west-2"]
 }
