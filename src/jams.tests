@@ -1,3 +1,4 @@
+import random
 import ./simulator { Airport }
 
 fn Airport.feed(edit self, count: Int) {
@@ -68,4 +69,68 @@ test "a jam at a merge takes in both feeders, even if they showed it first" {
 
   airport.run(5s)
   expect airport.ask_untimed("jams") == ["1 current blocked place=main-1 spread=east-2,west-2"]
+}
+
+// ## Drawn jams
+
+const beam_count = 6
+
+// Each beam leads to some of those after it, which makes merges, forks and bypasses.
+fn random_alarms(edit rng: random.Rng) -> List<Alarm> {
+  var alarms = List<Alarm>()
+  for i in 0..beam_count {
+    var leads_to = List<Text>()
+    for next in i + 1..beam_count {
+      if rng.below(3) == 0 { leads_to.push("{next}") }
+    }
+
+    alarms.push(Alarm { beam: "{i}", symptom: :blocked, leads_to })
+  }
+
+  alarms
+}
+
+fn Jam.beams(self) -> List<Text> { [@origin.beam] + @spread }
+
+// Whether bags can go between any two of these beams, one way or the other, by way of the rest.
+fn is_connected(beams: [Text], alarms: [Alarm]) -> Bool {
+  var reached = Set.of(beams[..1])
+  for _ in beams {
+    for alarm in alarms.filter(it => beams.has(it.beam)) {
+      for next in alarm.leads_to.filter(it => beams.has(it)) {
+        if reached.has(alarm.beam) or reached.has(next) { reached.extend([alarm.beam, next]) }
+      }
+    }
+  }
+
+  reached.size == beams.size
+}
+
+test "however beams jam and are freed, neighbors are one jam that began downstream" (seed: u64) {
+  var rng = random.new(seed), jams = Jams(), jammed = Set<Text>()
+  alarms = random_alarms(edit rng)
+  for time in 0..30 {
+    alarm = alarms[rng.below(beam_count)]
+    if jammed.swap_remove(alarm.beam) {
+      jams.release(alarm.beam, time)
+    } else {
+      jammed.add(alarm.beam)
+      jams.raise(alarm, time)
+    }
+
+    current = jams.list(99).filter(it => it.1.ended is none)
+    for each in alarms.filter(it => jammed.has(it.beam)) {
+      id = jams.members.get(each.beam)
+      expect current.first_where(it => it.0 == id) is some((_, jam)) and jam.beams().has(each.beam)
+      for next in each.leads_to.filter(it => jammed.has(it)) {
+        expect jams.members.get(next) == id
+        expect not current.any(it => it.0 == id and it.1.origin.beam == each.beam)
+      }
+    }
+
+    for (id, jam) in current {
+      expect is_connected(jam.beams(), alarms)
+      expect jammed.any(beam => jams.members.get(beam) == id)
+    }
+  }
 }
