@@ -56,7 +56,8 @@
 - A stretch is slipping if the median of its last 21 bags is 2% late. It takes five bags, and two
   beams at least 1 m apart on the same belt.
 - A beam is jammed once it's blocked for over 3 m of travel, or three certain bags in a row miss it.
-  Neighboring jammed beams are one jam, which began at the furthest downstream.
+  Neighboring jammed beams are one jam, which began at the furthest downstream. Jams that meet take
+  the oldest one's number and time.
 - A report waits until the other controllers have reported up to its time. It doesn't wait for one
   that has been silent for 3 s, and those 3 s start again if its own is heard after a gap of 1.5 s.
 - Nor does it wait once waiting has set its controller back by 10 s. A controller that has got 3 s

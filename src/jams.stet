@@ -14,11 +14,14 @@ pub data Alarm { beam: Text, symptom: Symptom, leads_to: List<Text> }
 // `began` is when it first showed. `spread` has the beams that it backed up to.
 pub data Jam { origin: Alarm, began: Time, spread: List<Text> = [], ended: Time? = none }
 
+fn Jam.beams(self) -> List<Text> { [@origin.beam] + @spread }
+
 pub type Jams {
   opened: Int = 0,
   current: store.Table<Int, Jam> = store.Table(),
   ended: store.Table<Int, Jam> = store.Table(),
-  members: store.Table<Text, Int> = store.Table(),  // The jam that each jammed beam is part of.
+  members: store.Table<Text, Int> = store.Table(),   // The jam that each jammed beam is part of.
+  alarms: store.Table<Text, Alarm> = store.Table(),  // Each jammed beam's.
 }
 
 pub Jams is store.Tables
@@ -29,36 +32,56 @@ pub fn Jams.has_beam(self, beam: Str) -> Bool { @members.has(beam) }
 
 pub fn Jams.beams(self) -> List<Text> { @members.all().keys() }
 
-// Call this for a beam that isn't part of a jam yet.
+// Call this for a beam that isn't part of a jam yet. If it touches several, they become the oldest.
 pub fn Jams.raise(edit self, take alarm: Alarm, time: Time) {
-  beam = alarm.beam
-  if alarm.leads_to.filter_map(next => @members.get(next)).min() is some(id) {
-    @members.insert(beam, id)
-    edit jam = @current.get_to_edit(id) else panic("a jam with a member is current")
-    if jam.origin.beam != beam { _ = jam.spread.push_unique(beam) }
-  } else if @jam_just_behind(beam) is some(id) {
-    @members.insert(beam, id)
-    edit jam = @current.get_to_edit(id) else panic("it has just been found")
-    _ = jam.spread.push_unique(jam.origin.beam)
-    jam.origin = alarm
-  } else {
-    @opened += 1
-    @members.insert(beam, @opened)
-    @current.insert(@opened, Jam { origin: alarm, began: time })
+  behind = @alarms.all().values().filter(it => it.leads_to.has(alarm.beam)).map(it => it.beam)
+  touched = Set.of((behind + alarm.leads_to).filter_map(it => @members.get(it))).keys().sorted()
+  id = touched.first() else @open(alarm, time)
+  var jam = @current_jam(id), beams = jam.beams()
+  for other in touched.filter(it => it != id) {
+    beams.append(@current_jam(other).beams())
+    @current.remove(other)
+    for beam in @beams().filter(it => @members.get(it) == other) { @members.put(beam, id) }
   }
+
+  beams.push(alarm.beam)
+  @members.insert(alarm.beam, id)
+  @alarms.insert(alarm.beam, alarm)
+  jam.origin = @furthest_from(jam.origin, id)
+  jam.spread = Set.of(beams).keys().filter(it => it != jam.origin.beam)
+  @current.put(id, jam)
 }
 
-fn Jams.jam_just_behind(self, beam: Str) -> Int? {
-  @current.all().to_list().first_where(((_, jam)) => jam.origin.leads_to.has(beam))?.0
+fn Jams.open(edit self, alarm: Alarm, time: Time) -> Int {
+  @opened += 1
+  @current.insert(@opened, Jam { origin: alarm, began: time })
+  @opened
+}
+
+fn Jams.current_jam(self, id: Int) -> Jam {
+  @current.get(id) else panic("a jam with a member is current")
+}
+
+// Follows a jam's beams downstream. One that goes right round a loop has no furthest beam, so it
+// keeps its `origin`.
+fn Jams.furthest_from(self, take origin: Alarm, id: Int) -> Alarm {
+  var furthest = origin, passed = Set<Text>()
+  while passed.add(furthest.beam) {
+    ahead = furthest.leads_to.filter(it => @members.get(it) == id).filter_map(it => @alarms.get(it))
+    furthest = ahead.first() else return furthest
+  }
+
+  origin
 }
 
 // A jam ends when the last of its beams is free.
 pub fn Jams.release(edit self, beam: Str, time: Time) {
   id = @members.get(beam) else return
   @members.remove(beam)
+  @alarms.remove(beam)
   if @members.all().values().has(id) { return }
 
-  jam = @current.get(id) else panic("a jam with a member is current")
+  jam = @current_jam(id)
   @current.remove(id)
   @ended.insert(id, Jam { ..jam, ended: time })
   if @ended.size() > max_ended_jams {

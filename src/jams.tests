@@ -71,6 +71,15 @@ test "a jam at a merge takes in both feeders, even if they showed it first" {
   expect airport.ask_untimed("jams") == ["1 current blocked place=main-1 spread=east-2,west-2"]
 }
 
+test "a jam that backs up right round a loop keeps the place where it began" {
+  var jams = Jams()
+  for (beam, next) in [("c", "a"), ("b", "c"), ("a", "b")] {
+    jams.raise(Alarm { beam, symptom: :blocked, leads_to: [next] }, 0)
+  }
+
+  expect jams.list(9) is [(1, jam)] and jam.origin.beam == "c" and jam.spread == ["b", "a"]
+}
+
 // ## Drawn jams
 
 const beam_count = 6
@@ -89,8 +98,6 @@ fn random_alarms(edit rng: random.Rng) -> List<Alarm> {
 
   alarms
 }
-
-fn Jam.beams(self) -> List<Text> { [@origin.beam] + @spread }
 
 // Whether bags can go between any two of these beams, one way or the other, by way of the rest.
 fn is_connected(beams: [Text], alarms: [Alarm]) -> Bool {
