@@ -135,6 +135,29 @@ test "after a restart or a jump in the count, a bag is still followed, but is un
   expect state.incidents.worst_places(9).map(it => it.kind) == [:recounted]
 }
 
+test "a bag that backs out of a beam as its belt rolls back is still one bag" {
+  var state = State.new()
+  rows: List<Text> = [
+    "0\nblocked east-1\ntag east-1 a",
+    "700\nclear east-1",
+    "5000\nblocked east-2",
+    "5150",
+    "5000\nclear east-2",
+    "4950",
+    "5000\nblocked east-2",
+    "5700\nclear east-2",
+  ]
+
+  for i, row in rows {
+    state.receive("report plc-1 1 {i + 1} {i * 1000}\nbelt east {row}")
+  }
+
+  expect state.totals.entered == 1
+  expect state.belt("east").bags is [only]
+    and only.last_beam == "east-2"
+    and not only.is_uncertain()
+}
+
 test "the bags on a belt that's taken out of the layout are lost, and its jam ends" {
   var airport = Airport()
   airport.put("a", 700)
