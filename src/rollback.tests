@@ -1,0 +1,85 @@
+// A row of bags rides one belt, which stops and rolls back by up to 1 m at any moment.
+import random
+import ./bag { Bag }
+import ./layout { BeamPlan, BeltPlan, Layout, LayoutFile }
+import ./report { BeltReport, Change, Report }
+import ./state { State, Totals }
+import ./tracking
+
+const step_mm = 10
+const max_rollback_mm = 1000
+
+const beams: List<BeamPlan> = [
+  BeamPlan { name: "reader", at_mm: 1000, reader: true },
+  BeamPlan { name: "beam", at_mm: 3000 },
+]
+
+// `nose` is where it is at a count of 0.
+data Parcel { tag: Text, nose: Int, length: Int }
+
+data Conveyor {
+  plant: Layout,
+  parcels: List<Parcel>,
+  state: State = State.new(),
+  count: Int = 0,
+  reports: Int = 0,
+  blocked: Set<Text> = Set(),
+}
+
+fn Conveyor.new(take parcels: List<Parcel>) -> Conveyor {
+  plan = BeltPlan { name: "a", controller: "plc", length_mm: 4000, um_per_count: 1000, beams }
+  plant = Layout(LayoutFile { belts: [plan] }) catch _ { panic("the layout is valid") }
+  Conveyor { plant, parcels }
+}
+
+// The reader reads a tag each time that its bag comes into the beam, from either side.
+fn Conveyor.move(edit self, mm: Int) {
+  @count += mm
+  var changes = List<Change>()
+  for beam in beams {
+    inside = @parcels.first_where(it => 0 <= it.nose + @count - beam.at_mm < it.length)
+    if inside is some(parcel) and @blocked.add(beam.name) {
+      changes.push(:blocked(beam.name))
+      if beam.reader { changes.push(:tag(beam.name, parcel.tag)) }
+    } else if inside is none and @blocked.swap_remove(beam.name) {
+      changes.push(:clear(beam.name))
+    }
+  }
+
+  @reports += 1
+  tracking.apply(edit @state, @plant, Report {
+    controller: "plc",
+    run: 1,
+    number: @reports,
+    time: @reports * 10,
+    belts: [BeltReport { belt: "a", count: u32.wrap(@count), changes }],
+  })
+}
+
+// The bags on the belt, without the times at which they entered.
+fn Conveyor.bags(self) -> List<Bag> { @state.belt("a").bags.map(it => Bag { ..it, entered: 0 }) }
+
+test "a rollback changes nothing, once the belt has made it up" (seed: u64) {
+  set_time_limit(120s)
+  var rng = random.new(seed), parcels = List<Parcel>(), nose = 900
+  for tag in ["a", "b", "c"] {
+    length = 300 + step_mm * rng.below(70)
+    parcels.push(Parcel { tag, nose, length })
+    nose -= length + 200 + step_mm * rng.below(60)
+  }
+
+  var steady = Conveyor(parcels), rolling = Conveyor(parcels)
+  while steady.count < 10_000 {
+    steady.move(step_mm)
+    rolling.move(step_mm)
+    if rng.below(60) == 0 {
+      steps = 1 + rng.below(max_rollback_mm / step_mm)
+      for _ in 0..steps { rolling.move(-step_mm) }
+      for _ in 0..steps { rolling.move(step_mm) }
+    }
+
+    expect rolling.state.totals == steady.state.totals and rolling.bags() == steady.bags()
+  }
+
+  expect rolling.state.totals == Totals { entered: 3, delivered: 3 }
+}
