@@ -52,7 +52,8 @@
   counts begin; `no_room`, if its belt had 500 bags; or `belt_removed`, if the layout no longer has
   its belt.
 - A new run makes the bags on that controller's belts uncertain for good. So does a count that jumps
-  over 100 m on or 1 m back. A smaller rollback is ignored until the belt has made it up.
+  over 100 m on or 1 m back. A smaller rollback is ignored until the belt has made it up, and so
+  are the shadows and tags of bags that it takes back through a beam.
 - A stretch is slipping if the median of its last 21 bags is 2% late. It takes five bags, and two
   beams at least 1 m apart on the same belt.
 - A beam is jammed once it's blocked for over 3 m of travel, or three certain bags in a row miss it.

@@ -32,6 +32,7 @@ pub type Belt {
   diverters: Map<Text, Diverter> = Map(),
   blocked_since: Map<Text, Int> = Map(),  // The travel at which each blocked beam was blocked.
   gone_mm: Map<Text, Int> = Map(),  // How much of each beam's last shadow has already ridden on.
+  paused: Map<Text, Int> = Map(),  // The starts of the shadows that bags may have backed out of.
 }
 
 pub Belt is store.Row
@@ -132,6 +133,7 @@ pub fn Belt.advance(edit self, plan: BeltPlan, count: u32, time: Time) -> List<D
   claim result.all(it => it.is_marked(plan) and it.is_timed(plan, @odometer))
 
   if @odometer.record(count, plan.um_per_count, time) is not :moved { return [] }
+  @paused.clear()
   var departures = List<Departure>()
   for done, given in replace(edit @bags, []) {
     invariant every gone in departures {
@@ -388,7 +390,7 @@ pub fn Belt.shed_excess(edit self, plan: BeltPlan) -> List<Departure> {
 // A controller may repeat a beam's state, which changes nothing.
 pub fn Belt.block(edit self, beam: BeamPlan) {
   if @blocked_since.has(beam.name) { return }
-  @blocked_since[beam.name] = @travel()
+  @blocked_since[beam.name] = @paused.swap_remove(beam.name) else @travel()
   _ = @gone_mm.swap_remove(beam.name)
 }
 
@@ -397,7 +399,7 @@ pub fn Belt.read_tag(edit self, reader: BeamPlan, tag: Str, id: Int, time: Time)
   claim @bag_count() == (old self).bag_count() + if result { 1 } else { 0 }
   claim if result { @has_gained(old self, id) } else { @has_same_bags(old self) }
 
-  if @bags.any(it => it.passed < reader.at_mm and it.tag == tag) { return false }
+  if @bags.any(it => it.tag == tag and @may_be_at(it, reader)) { return false }
   @bags.push(Bag {
     id,
     tag,
@@ -411,10 +413,21 @@ pub fn Belt.read_tag(edit self, reader: BeamPlan, tag: Str, id: Int, time: Time)
   true
 }
 
-// Returns the shadow that has just ended, if it's long enough to be a bag's.
+// Whether a bag is yet to pass a reader, or the belt has rolled its tail back into it.
+fn Belt.may_be_at(self, bag: Bag, reader: BeamPlan) -> Bool {
+  clears_at = bag.estimate.due(reader.at_mm) + bag.length.longest()
+  bag.passed < reader.at_mm or @odometer.position() < min(clears_at, @travel())
+}
+
+// Returns the shadow that has just ended, if it's long enough to be a bag's. It isn't if the belt
+// has rolled back to its start, and then it goes on if the beam is blocked before that's made up.
 pub fn Belt.clear(edit self, beam: BeamPlan) -> Shadow? {
   start = try @blocked_since.swap_remove(beam.name)
-  if @travel() - start < min_length_mm { return none }
+  if @odometer.position() - start < min_length_mm {
+    @paused[beam.name] = start
+    return none
+  }
+
   _ = @misses.swap_remove(beam.name)
   Shadow { start, end: @travel() }
 }

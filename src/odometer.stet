@@ -18,6 +18,7 @@ data Reading { time: Time, travel: Int }
 pub type Odometer {
   count: u32? = none,  // The highest count so far, allowing for wrapping.
   travel_um: Int = 0,
+  rollback_um: Int = 0,          // How far the latest count is behind the highest.
   readings: List<Reading> = [],  // Neither the times nor the travel ever go back.
 }
 
@@ -29,6 +30,9 @@ pub type Movement = still | moved | jumped
 pub fn Odometer.new() -> Odometer { Odometer {} }
 
 pub fn Odometer.travel(self) -> Int { @travel_um / 1000 }
+
+// Where the belt really stands, which is short of its travel if it has rolled back.
+pub fn Odometer.position(self) -> Int { (@travel_um - @rollback_um) / 1000 }
 
 // The next count is then only a new starting point.
 pub fn Odometer.forget_count(edit self) { @count = none }
@@ -64,6 +68,7 @@ pub fn Odometer.record(edit self, count: u32, um_per_count: Int, time: Time) -> 
 
   // A belt that has rolled back has to make that up before it counts as moving.
   if has_jumped or step_um >= 0 { @count = count }
+  @rollback_um = if has_jumped { 0 } else { max(-step_um, 0) }
   if not has_jumped and step_um > 0 { @travel_um += step_um }
   remember(edit @readings, time, @travel_um / 1000)
 
