@@ -47,3 +47,10 @@ test "a layout that bags couldn't be followed through is refused" {
     == "bags that are being followed would pass the reader east-1"
   expect layout_of(`{"belts": []}`) fails InvalidLayout { .. }
 }
+
+test "a beam is refused where it would see bags that don't go through it" {
+  expect refusal_with("14000", "12200")
+    == "main-3 is less than 1000 mm after where bags leave its belt"
+  expect refusal_with(`{"name": "main-1"`, `{"name": "x", "at_mm": 1800}, {"name": "main-1"`)
+    == "x is less than 1000 mm before where bags join its belt"
+}
