@@ -25,7 +25,7 @@ The server saves to the folder `data`, or to `--data DIR`. To listen beyond this
 - A belt has a `controller`, a `length_mm`, the `um_per_count` of its encoder, at least one beam, and any `diverters`.
 - `onto` says where a belt or a diverter puts its bags. Several may lead onto one belt. A belt without it is an exit, and delivers its bags.
 - A beam with `"reader": true` has a tag reader. It has to be the first thing on its belt, with no join before it.
-- The next thing after a join has to be a beam. A beam has to be at least 1 m after a join, and 1 m before a diverter or the belt's end.
+- The next thing after a join has to be a beam. A beam has to be at least 1 m from each join and diverter on its belt, on either side, and from the belt's end.
 - Names are unique, and have up to 32 letters, digits, `-` or `_`, as do tags. There can be 2,000 belts, each with 64 beams and diverters.
 
 ## Controllers

@@ -6,7 +6,7 @@ const max_belts = 2_000
 const max_fixtures = 64  // The beams and diverters on one belt.
 
 // A shadow is measured by the count of the beam's belt, so a bag has to ride on that belt for as
-// long as it blocks the beam.
+// long as it blocks the beam. And one that blocks a beam has to go right through it.
 const clearance_mm = 1_000
 
 pub fn is_name(text: Str) -> Bool {
@@ -151,9 +151,7 @@ fn check_belt(plan: BeltPlan) fails InvalidLayout {
     }
 
     for way_off in plan.diverters.map(it => it.at_mm) + [plan.length_mm] {
-      if 0 < way_off - beam.at_mm < clearance_mm {
-        refuse("{beam.name} is less than {clearance_mm} mm before where bags leave its belt")
-      }
+      check_clearance(beam, way_off, "leave")
     }
   }
 }
@@ -167,11 +165,15 @@ fn check_join(target: BeltPlan, at_mm: Int) -> Text fails InvalidLayout {
     refuse("bags that are being followed would pass the reader {beam.name}")
   }
 
-  if beam.at_mm - at_mm < clearance_mm {
-    refuse("{beam.name} is less than {clearance_mm} mm after where bags join its belt")
-  }
+  for each in target.beams { check_clearance(each, at_mm, "join") }
 
   beam.name
+}
+
+fn check_clearance(beam: BeamPlan, position: Int, verb: Str) fails InvalidLayout {
+  if (beam.at_mm - position).abs() >= clearance_mm { return }
+  side = if beam.at_mm < position { "before" } else { "after" }
+  refuse("{beam.name} is less than {clearance_mm} mm {side} where bags {verb} its belt")
 }
 
 fn refuse(reason: Str) -> never fails InvalidLayout { fail InvalidLayout { reason } }
