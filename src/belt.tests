@@ -113,6 +113,13 @@ test "a belt that's given more bags than it could hold gives up the newest" {
   expect bench.belt.shed_excess(bench.plan).map(it => it.bag.id) == [max_bags]
 }
 
+test "a long belt keeps all the bags that are really on it" {
+  plan = BeltPlan { ..demo_layout().plan("east"), length_mm: 800_000 }
+  var bench = Bench { plan: BeltPlan { ..plan, beams: [plan.beams[0]] } }
+  for i in 0..520 { bench.shadow("east-1", 1200 * i, 700, ["t{i}"]) }
+  expect bench.belt.shed_excess(bench.plan).size == 0 and bench.belt.bags.size == 520
+}
+
 test "a shadow that's longer than any bag's is no evidence against an unknown rival" {
   var bench = Bench()
   bench.shadow("east-1", 100, 2900, ["a"])
