@@ -376,6 +376,9 @@ pub fn Belt.shed_excess(edit self, plan: BeltPlan) -> List<Departure> {
   claim @accounts_for(old self, result)
   claim result.all(it => it.fate is :lost(:no_room, _))
 
+  // No bag is given up while they could all fit end to end, at 100 mm each.
+  claim if (old self).bag_count() * 100 <= plan.length_mm { result.is_empty() }
+
   var departures = List<Departure>()
   while @bag_count() > max_bags {
     bag = @arriving.pop()?.bag else @bags.pop() else panic("there are too many")
