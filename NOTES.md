@@ -49,8 +49,8 @@
   that goes on to another belt while one that it may hide is waited for stays uncertain.
 - A bag is delivered when its belt has carried it from the last beam to the end of an exit.
 - A lost bag's `why` is `overdue`; `unaligned`, if it crossed at a time from before either belt's
-  counts begin; `no_room`, if its belt had 500 bags; or `belt_removed`, if the layout no longer has
-  its belt.
+  counts begin; `no_room`, if its belt had over 500 bags, and more than one for each 100 mm; or
+  `belt_removed`, if the layout no longer has its belt.
 - A new run makes the bags on that controller's belts uncertain for good. So does a count that jumps
   over 100 m on or 1 m back. A smaller rollback is ignored until the belt has made it up, and so
   are the shadows and tags of bags that it takes back through a beam.

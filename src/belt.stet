@@ -20,8 +20,8 @@ const max_hidden_mm = 30_000
 // A beam is starved when this many bags in a row have failed to reach it.
 const starving_misses = 3
 
-// Far more than fit on a belt. Only a faulty or silent controller leads to this many.
-const max_bags = 500
+// Even a short belt has room for this many bags, since they pile up if its controller is silent.
+const min_room = 500
 
 pub type Belt {
   pub readonly odometer: Odometer = Odometer(),
@@ -379,8 +379,9 @@ pub fn Belt.shed_excess(edit self, plan: BeltPlan) -> List<Departure> {
   // No bag is given up while they could all fit end to end, at 100 mm each.
   claim if (old self).bag_count() * 100 <= plan.length_mm { result.is_empty() }
 
+  room = max(min_room, plan.length_mm / min_length_mm)
   var departures = List<Departure>()
-  while @bag_count() > max_bags {
+  while @bag_count() > room {
     bag = @arriving.pop()?.bag else @bags.pop() else panic("there are too many")
     departures.push(Departure { bag, fate: :lost(:no_room, plan.name) })
   }

@@ -109,8 +109,8 @@ test "the bag after one that vanished keeps its own name" {
 
 test "a belt that's given more bags than it could hold gives up the newest" {
   var bench = Bench()
-  for id in 0..=max_bags { _ = bench.belt.read_tag(bench.plan.beams[0], "t{id}", id, 0) }
-  expect bench.belt.shed_excess(bench.plan).map(it => it.bag.id) == [max_bags]
+  for id in 0..=min_room { _ = bench.belt.read_tag(bench.plan.beams[0], "t{id}", id, 0) }
+  expect bench.belt.shed_excess(bench.plan).map(it => it.bag.id) == [min_room]
 }
 
 test "a long belt keeps all the bags that are really on it" {
