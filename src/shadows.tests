@@ -153,3 +153,14 @@ test "a bag that comes later than slip allows is followed on, but may be a stran
   expect airport.status("a") == "uncertain delivered place=main"
   expect airport.ask_untimed("losses") == ["late place=east-2 bags=1"]
 }
+
+test "a stranger that's ahead of a missing bag's place doesn't take its name for certain" {
+  var airport = Airport()
+  airport.put("a", 700)
+  airport.run(2s)
+  airport.remove("a")
+  airport.put("stranger", 800, nose: 2900 + 270)
+  airport.run(25s)
+  expect airport.status("a") == "uncertain delivered place=main"
+  expect airport.ask_untimed("losses") == ["early place=east-2 bags=1"]
+}
