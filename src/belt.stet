@@ -479,6 +479,14 @@ pub fn Belt.match_shadow(edit self, plan: BeltPlan, beam: BeamPlan, shadow: Shad
     }
   }
 
+  // A shadow of a bag's length is only its own if it began on time.
+  claim if result is :one {
+    any owner in old @bags {
+      is_suspect(owner, plan, beam, shadow, 0)
+        and (is_on_time(owner.estimate, beam.at_mm, shadow) or not could_cast(owner.length, shadow))
+    }
+  }
+
   claim if result is not :one { keeps_doubts(old @bags, @bags) }
 
   // A bag that may be on its feeder stays marked, unless it's taken to have cast the shadow.

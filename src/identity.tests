@@ -143,8 +143,9 @@ fn looks_like(bag: Bag, cast: Cast) -> Bool {
   tolerance = 60 + bag.length.mm * 8 / 100
   slip = (cast.position - bag.estimate.fixed_at) * 8 / 100
   (cast.end - cast.start - bag.length.mm).abs() <= tolerance
-    and bag.estimate.earliest - 150 + bag.length.mm - tolerance <= cast.end - cast.position
-    and cast.start - cast.position <= bag.estimate.latest + 150 + slip
+    and bag.estimate.earliest - 150
+      <= cast.start - cast.position
+      <= bag.estimate.latest + 150 + slip
 }
 
 // Whether a suitcase has been taken off, or has gone another way than through this beam.
