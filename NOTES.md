@@ -27,7 +27,9 @@
   since beams can't tell it from one that fell off.
 - A bag is expected within 150 mm of its prediction, and may be later by 8% of the way from its last
   beam. Its shadow may differ from its first by 60 mm plus 8%.
-- A bag that's up to 2 m later than that is matched only to a shadow that punctual bags don't
+- A shadow that begins earlier than that is matched if the bag could still lie inside it, and the
+  bag becomes uncertain.
+- A bag that's up to 2 m later than expected is matched only to a shadow that punctual bags don't
   explain, and becomes uncertain. After 2 m it's lost, or after 30 m more if the beam is blocked.
 - Beams can be fooled. A lookalike in a missing bag's exact place takes its name, and a chance match
   of lengths after a pile-up can make a bag certain too soon. So can a shadow that's cut short as a

@@ -64,7 +64,7 @@ Send a line, and get `ok N` and N rows, or `error …`. If `STAFF_TOKENS` is set
 | `belt NAME` | The bags on a belt, and how far each is from its next beam |
 | `belts`, `controllers` | Each belt's travel, and each controller's last report |
 
-An incident is one of these: a bag was `lost`; bags `bunched` into one shadow, or may have; a shadow was `stretched` or `late`; uncertain bags were `separated`; a shadow `appeared` that no bag explains; a bag passed a reader `unread`; or a belt was `recounted` after a restart. A jam's beam is `blocked` if bags stuck in it, and `starved` if they stuck before it. [NOTES.md](NOTES.md) has the thresholds.
+An incident is one of these: a bag was `lost`; bags `bunched` into one shadow, or may have; a shadow was `stretched`, `early` or `late`; uncertain bags were `separated`; a shadow `appeared` that no bag explains; a bag passed a reader `unread`; or a belt was `recounted` after a restart. A jam's beam is `blocked` if bags stuck in it, and `starved` if they stuck before it. [NOTES.md](NOTES.md) has the thresholds.
 
 ## Stops
 Within the limits below, a stop of any length loses no bag and invents none, even if it parts a bunch that reaches from a beam onto the next belt. The bags that ride on are found by their shadows there. Where lengths can't say which those were, they all stay uncertain, and their names may be exchanged.

@@ -117,6 +117,11 @@ pub fn Bag.may_be_in(self, shadow: Shadow, position: Int, grace: Int) -> Bool {
   nose <= @estimate.closes(position) + grace and nose + @length.shortest() <= shadow.end
 }
 
+// Whether a shadow began too soon for the bag, and isn't long enough to hold another ahead of it.
+pub fn Bag.is_early_for(self, shadow: Shadow, position: Int) -> Bool {
+  shadow.start < @estimate.opens(position) and shadow.length() <= @length.longest()
+}
+
 // Returns the position that the nose has when the bag's middle is at `position`.
 pub fn Bag.nose_with_middle_at(self, position: Int) -> Int { position + @length.mm / 2 }
 

@@ -446,7 +446,7 @@ pub fn Belt.symptom(self, beam: BeamPlan) -> Symptom? {
 }
 
 // Which bags may have been in a shadow.
-pub type Match = nobody | one | late | several
+pub type Match = nobody | one | early | late | several
 
 // Gives the shadow to the bags that best explain it.
 pub fn Belt.match_shadow(edit self, plan: BeltPlan, beam: BeamPlan, shadow: Shadow) -> Match {
@@ -508,7 +508,8 @@ pub fn Belt.match_shadow(edit self, plan: BeltPlan, beam: BeamPlan, shadow: Shad
     [] => :nobody
     [only] => {
       spec others = @bags
-      @match_one(only, beam, shadow, is_late: punctual.is_empty())
+      is_early = only.is_early_for(shadow, beam.at_mm)
+      @match_one(only, beam, shadow, is_off_time: is_early or punctual.is_empty())
       prove every each in others + [only] { (old @bags).has(each) }
       prove every each in old @bags { (others + [only]).has(each) }
       prove every later in @bags { is_fair(old @bags, later, only, shadow) } by {
@@ -516,10 +517,10 @@ pub fn Belt.match_shadow(edit self, plan: BeltPlan, beam: BeamPlan, shadow: Shad
       }
 
       prove if not punctual.is_empty() { punctual[0] == only }
-      if punctual.is_empty() { :late } else { :one }
+      if punctual.is_empty() { :late } else if is_early { :early } else { :one }
     }
     else => {
-      @match_several(suspects, beam, shadow, is_late: punctual.is_empty())
+      @match_several(suspects, beam, shadow, is_off_time: punctual.is_empty())
       :several
     }
   }
@@ -530,7 +531,7 @@ fn Belt.match_several(
   take suspects: List<Bag>,
   beam: BeamPlan,
   shadow: Shadow,
-  is_late: Bool,
+  is_off_time: Bool,
   gone_mm: Int = 0,
 ) {
   proved require suspects.size >= 2 or gone_mm > 0
@@ -546,7 +547,7 @@ fn Belt.match_several(
       or (after.is_uncertain() and any before in suspects { after.keeps_doubts_of(before) })
   }
 
-  @bags.append(shadows.explain(suspects, shadow, beam, is_late, gone_mm))
+  @bags.append(shadows.explain(suspects, shadow, beam, is_off_time, gone_mm))
 }
 
 fn Belt.gone_from(self, beam: BeamPlan) -> Int { @gone_mm.get(beam.name) else 0 }
@@ -558,15 +559,15 @@ pub fn Belt.explains(self, plan: BeltPlan, beam: BeamPlan, shadow: Shadow) -> Bo
 }
 
 // Puts back a bag that had a shadow to itself. That measures slip, and can separate it from others.
-fn Belt.match_one(edit self, take given: Bag, beam: BeamPlan, shadow: Shadow, is_late: Bool) {
+fn Belt.match_one(edit self, take given: Bag, beam: BeamPlan, shadow: Shadow, is_off_time: Bool) {
   claim @bag_count() == (old self).bag_count() + 1
   claim @has_gained(old self, given.id)
-  claim if is_late {
+  claim if is_off_time {
     every after in @bags { after.is_uncertain() or (old @bags).has(after) }
   }
 
   claim keeps_marks(old @bags + [given], @bags, beam.at_mm)
-  claim if is_late { keeps_doubts(old @bags + [given], @bags) }
+  claim if is_off_time { keeps_doubts(old @bags + [given], @bags) }
   claim every later in @bags { is_fair(old @bags + [given], later, given, shadow) }
 
   var bag = given
@@ -575,10 +576,10 @@ fn Belt.match_one(edit self, take given: Bag, beam: BeamPlan, shadow: Shadow, is
     gauge.add(beam.at_mm - last.position, shadow.start - last.travel)
   }
 
-  if not is_late and bag.length.fits(shadow.length()) { separate(edit bag, edit @bags, shadow) }
+  if not is_off_time and bag.length.fits(shadow.length()) { separate(edit bag, edit @bags, shadow) }
 
   sighting = Sighting { position: beam.at_mm, travel: shadow.start }
-  @bags.append(shadows.explain([bag], shadow, beam, is_late).map(it => Bag { ..it, sighting }))
+  @bags.append(shadows.explain([bag], shadow, beam, is_off_time).map(it => Bag { ..it, sighting }))
 }
 
 // Adds a bag without a tag, for a shadow that no bag explains.

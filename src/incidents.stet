@@ -8,12 +8,22 @@ const max_incidents = 100_000
 // - lost: a bag didn't come.
 // - bunched: bags shared a shadow, or may have, and became uncertain.
 // - stretched: a bag's shadow was too long to be its alone, and it became uncertain.
+// - early: a bag's shadow began before it could be due, and it became uncertain.
 // - late: a bag came later than slip allows, and became uncertain.
 // - separated: uncertain bags were told apart.
 // - appeared: a shadow came that no bag explains.
 // - unread: a bag passed a reader without its tag being read.
 // - recounted: a belt's count was restarted, and its bags became uncertain.
-pub type Kind = lost | bunched | stretched | late | separated | appeared | unread | recounted
+pub type Kind =
+  | lost
+  | bunched
+  | stretched
+  | early
+  | late
+  | separated
+  | appeared
+  | unread
+  | recounted
 
 // `after` is the last beam that saw a lost bag.
 pub data Incident { time: Time, kind: Kind, place: Text, after: Text? = none, bags: List<Label> }

@@ -6,22 +6,22 @@ import ./bag {
 import ./layout { BeamPlan }
 
 // Returns the suspects as they are after this shadow. Those that were in it have passed the beam,
-// and the others still wait for a shadow of their own. If they're all late, it may be a stranger's.
+// and the others still wait for a shadow of their own. If none was on time, it may be a stranger's.
 // The first `gone_mm` of it was cast by bags that have since ridden on.
 pub fn explain(
   take suspects: List<Bag>,
   shadow: Shadow,
   beam: BeamPlan,
-  is_late: Bool,
+  is_off_time: Bool,
   gone_mm: Int = 0,
 ) -> List<Bag> {
   claim result.size == suspects.size and keeps_all(suspects, result)
   claim same_bags(suspects, result) and keeps_doubts(suspects, result)
   claim keeps_marks(suspects, result, beam.at_mm)
-  claim if suspects.size >= 2 or is_late or gone_mm > 0 { result.all(it => it.is_uncertain()) }
+  claim if suspects.size >= 2 or is_off_time or gone_mm > 0 { result.all(it => it.is_uncertain()) }
 
   var others = List<Rival>()
-  if is_late { others.push(Rival { id: none, length: measure(shadow, 1) }) }
+  if is_off_time { others.push(Rival { id: none, length: measure(shadow, 1) }) }
   if gone_mm <= 0 { return confuse(place(suspects, shadow, beam), others) }
 
   others.push(Rival { id: none, length: Length { mm: gone_mm, is_measured: true } })

@@ -281,6 +281,7 @@ fn match_shadow(edit state: State, plan: BeltPlan, beam: BeamPlan, shadow: Shado
   place = beam.name
   kind: Kind = match found {
     :several => :bunched
+    :early => :early
     :late => :late
     :one => :stretched
     :nobody => {
