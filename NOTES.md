@@ -1,9 +1,29 @@
 # Notes
 
 ## Open questions
-- Is the last limit under "Stops" in README.md acceptable? It breaks rule 1 at a merge whose feeders
-  stop with bags on the brink. Removing it means following several guesses at once for each bag,
-  which is a change of design. For now it's left.
+Each of these has been tried, and is left as built until the owner decides.
+1. How long should tracking wait for one silent controller? It waits 3 s. If a feeder's link is down
+   for longer while its belts run, each bag that crosses is counted as lost and again as untagged,
+   which breaks rule 5 (4 of 12 bags, in 8 s). A longer wait would pause the whole site for as long
+   whenever a controller dies. A controller whose clock is far off doubles its bags too.
+2. Should a bag be uncertain while the one ahead of it is overdue? It isn't, so that one fallen bag
+   doesn't taint the rest. But if a row of lookalikes slips by just their spacing, each takes the
+   shadow of the one ahead, for certain. And a small bag that snags until it's wholly beside the
+   next is lost, while that one stays certain, which the spec's rule on shared shadows doesn't
+   allow.
+3. When do the real diverters move? One that moves in the last 150 mm before a bag's middle is
+   always guessed wrong, and the bag is counted twice. If no beam follows it on an exit, the bag is
+   shown as delivered for certain at the wrong exit. Such a layout could be refused, or the bag
+   looked for on both branches.
+4. Are the limits under "Stops" in README.md acceptable? They break rule 1, and some are common in
+   their case: bags of 700 and 810 mm that changed places on a slipping belt went wrong at 27 of 28
+   stops. Removing them means following several guesses for each bag, which is a change of design.
+5. Are stretches between beams short, next to the spacing of bags? On 20 m with lookalikes 1.5 m
+   apart, one that fell off made all 38 behind it uncertain and `bunched`, and wasn't lost until the
+   row ended. Going by a stretch's measured slip, and not by 8%, would narrow that.
+6. Should a broken shadow be mended? If a beam is clear for an instant in the middle of a bag, or
+   its controller restarts then, the bag is lost and the pieces enter as untagged bags. Mending the
+   first would mean waiting some travel after every shadow.
 
 ## Rules that must always hold
 1. Stopping a belt never makes its bags overdue or lost, and never counts a bag twice.
@@ -38,11 +58,12 @@
 - Tags that are read in one shadow stay uncertain for good. So does a bag with over eight rivals.
 - A tag that's read again in a later shadow is a new bag.
 - A bag moves with the belt under its middle. A diverter takes it if it's diverting 150 mm before
-  the middle is due. If that guess is wrong, the bag is lost on one branch and appears on the other.
-- A bag in a blocked beam is shown on that belt until its shadow ends, or until the next belt's first
-  beam shows that it has ridden on. It then keeps its number and tag, and it's `bunched` with those
-  that it left in the beam. If it left two or more, and one could pass for it or hide beside it, it
-  stays uncertain for good.
+  the middle is due. If that guess is wrong, the bag appears on the other branch, and is lost on
+  this one, or delivered if that's an exit with no more beams.
+- A bag in a blocked beam is shown on that belt until its shadow ends, or until the next belt's
+  first beam shows that it has ridden on. It then keeps its number and tag, and it's `bunched` with
+  those that it left in the beam. If it left two or more, and one could pass for it or hide beside
+  it, it stays uncertain for good.
 - If a shadow fits two bags, and one may still be on a stopped feeder, it goes to the other. Both
   become uncertain.
 - A bag in a jam is only taken to have ridden on by a shadow that no punctual bag explains.
@@ -53,11 +74,13 @@
 - A lost bag's `why` is `overdue`; `unaligned`, if it crossed at a time from before either belt's
   counts begin; `no_room`, if its belt had over 500 bags, and more than one for each 100 mm; or
   `belt_removed`, if the layout no longer has its belt.
+- A bag that has already gone by a beam when that's added to the layout is lost there, and appears
+  at the next.
 - A new run makes the bags on that controller's belts uncertain for good. So does a count that jumps
   over 100 m on or 1 m back. A smaller rollback is ignored until the belt has made it up, and so
   are the shadows and tags of bags that it takes back through a beam.
 - A stretch is slipping if the median of its last 21 bags is 2% late. It takes five bags, and two
-  beams at least 1 m apart on the same belt.
+  beams at least 1 m apart on the same belt. Slip so bad that bags are lost there isn't measured.
 - A beam is jammed once it's blocked for over 3 m of travel, or three certain bags in a row miss it.
   Neighboring jammed beams are one jam, which began at the furthest downstream. Jams that meet take
   the oldest one's number and time.
@@ -66,4 +89,5 @@
 - Nor does it wait once waiting has set its controller back by 10 s. A controller that has got 3 s
   ahead of another doesn't wait for that one until the gap closes.
 - A report that's over a minute ahead of the server's clock is refused.
-- The latest 200,000 journeys, 100,000 incidents and 10,000 ended jams are kept. Totals are kept forever.
+- The latest 200,000 journeys, 100,000 incidents and 10,000 ended jams are kept. Totals are kept
+  forever.

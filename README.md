@@ -29,7 +29,7 @@ The server saves to the folder `data`, or to `--data DIR`. To listen beyond this
 - Names are unique, and have up to 32 letters, digits, `-` or `_`, as do tags. There can be 2,000 belts, each with 64 beams and diverters.
 
 ## Controllers
-A datagram of up to 8,192 bytes describes one moment:
+A datagram describes one moment. One of over 8,192 bytes is dropped without a reply.
 
     report plc-1 1 1 1700000000000
     belt east 18250
@@ -82,19 +82,21 @@ The proofs are about calls that return, and take the store's word for what its t
 
 **Every bag is counted once.** This is proved of a whole report, with its hand-overs between belts, and of a change of layout.
 - Each bag that was on one belt, or that enters, is afterward either on just one belt or among the ended journeys. That goes by its number, so none is dropped, doubled or exchanged for another. That it keeps its tag is only tested.
-- The totals of entered, delivered and lost bags move with those bags.
+- The totals of entered, delivered and lost bags move with those bags. A suitcase that's lost and turns up again gets a second number, so it's in the totals twice.
+- No bag is lost as `no_room` while those on its belt could fit end to end, at 100 mm each. That's proved of the one step that gives bags up.
 - A report that's repeated, or isn't its controller's next, changes nothing. The next one is noted as applied.
 
 The others are proved of each step on a belt. Beyond a bag's number, that a report takes the right steps and passes the bag on unchanged is only tested.
 
 **Stops**
-- No bag becomes overdue or leaves a belt by a count that adds no travel, however much time has passed.
+- No bag becomes overdue or leaves a belt by a count that adds no travel, however much time has passed. When a moving belt's bag is overdue, and where it's delivered, are only tested.
 - A bag that a belt carries onto the next is marked as perhaps still on its feeder. Landing, moving and other bags' shadows keep that mark. It lasts until that feeder has run far enough or is gone from the layout, or until the bag is taken to have passed a beam. Whether it really cast that shadow is only tested, as are the marks of bags that ride on from a beam or are put beside a host.
 - Nothing in the program can give up a marked bag as overdue.
 - A belt's record of its counts always reaches back to the first, unless its clock is set back past that. A bag is only `unaligned` if, by its estimate, it crossed before that on one of the two belts. How exact the record is, and so the time of a crossing, is only tested.
 
 **Doubt**
 - If two or more bags are due at a beam and could be in its shadow, by the windows and lengths in NOTES.md, they all stay on the belt and are all uncertain afterward. The predictions themselves are only tested.
+- If a shadow fits the one bag that could be in it, but begins too early, any bag that takes it is uncertain.
 - A shadow only ends the doubt between two bags if one of them was alone in being expected, and the shadow fits its length and not the other's. The other's length has to be known, and if it's short enough to hide there, it can't be on that belt. That such a shadow does end it is only tested.
 - Moving, landing and waiting for a feeder end no doubt. A recount makes a belt's bags uncertain for good.
 - When a bag rides on, neither it nor those that it leaves lose any doubt, and it and any that are found in a beam with it are uncertain. Finding them, and the bags that ride on, is only tested.
@@ -103,6 +105,6 @@ The others are proved of each step on a belt. Beyond a bag's number, that a repo
 ## What's checked or tested
 Three rules are checked on every save, and nothing is saved if one is broken. The bags on all belts are as many as entered and weren't delivered or lost. The bags that left belts or entered are the very ones that came onto belts or finished. And a controller's reports are never taken back.
 
-The rest is only tested. That includes merges, diverters, slip, jams, the ordering of reports, signatures and recovery from crashes. test/load.py runs 2,000 belts over a lossy link, with a kill halfway.
+The rest is only tested. That includes merges, diverters, rollbacks, slip, jams, the ordering of reports, signatures and recovery from crashes. src/links.tests draws failing links and controllers, src/nonsense.tests draws reports that make no sense, and test/load.py runs 2,000 belts over a lossy link, with a kill halfway.
 
 Simulated conveyors that know the truth check the tracking through random stops, slip and collisions, and through merges whose feeders stop many times. At every shadow, src/identity.tests judges the names that were given. A wrong one fails the test, unless the truth shows that this bag met one of the coincidences that NOTES.md allows, as happens in about one troubled shift in a thousand. The drawn merges may lose or double a bag only in a run that meets the last limit under "Stops".
