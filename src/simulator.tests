@@ -46,6 +46,7 @@ pub data Airport {
   blocked_at: Map<Text, Int> = Map(),  // The count at which each beam was last blocked.
   judge: Judge = Judge {},
   numbers: Map<Text, Int> = Map(),
+  reports: List<Report> = [],  // All that its controllers have made.
 }
 
 pub fn Airport.new() -> Airport { Airport.of(demo_layout()) }
@@ -126,7 +127,9 @@ fn Airport.report(edit self) {
     number = @numbers.get(controller) else panic("it has just been counted")
     casts = belts.flat_map(part => @ended_shadows(part))
     earlier = casts.map(cast => @state.belt(cast.belt).bags)
-    tracking.apply(edit @state, @plant, Report { controller, run: 1, number, time: @time, belts })
+    made = Report { controller, run: 1, number, time: @time, belts }
+    tracking.apply(edit @state, @plant, made)
+    @reports.push(made)
 
     // Every test checks the rules about identity, at the end of each shadow.
     for index, cast in casts { identity.check_shadow(edit self, cast, earlier[index]) }

@@ -1,0 +1,97 @@
+// A simulated shift's reports are sent again, over a link that fails, to an inbox and a new state.
+// All times are in milliseconds from the start.
+import ./helpers { entry_belt, later_belt, layout_with }
+import ./inbox { Inbox }
+import ./layout { Join }
+import ./report { Report }
+import ./simulator { Airport }
+import ./state { State }
+import ./tracking
+
+const tick_ms = 50
+const resend_ms = 1000
+const max_outstanding = 256
+const epoch_ms = 1_700_000_000_000
+
+// For a time, all of a controller's datagrams are dropped.
+data Outage { controller: Text, from: Int, until: Int }
+
+// `lag` is how long its oldest report has gone without being acknowledged.
+data Sender {
+  reports: List<Report>,
+  sent: Int = 0,
+  acked: Int = 0,
+  lag: Int = 0,
+  worst_lag: Int = 0,
+}
+
+// Its new reports, and each second all that are outstanding.
+fn Sender.send(edit self, now: Int) -> List<Report> {
+  first = if now % resend_ms == 0 { @acked } else { @sent }
+  @sent = min(@reports.partition_point(it => it.time <= now), @acked + max_outstanding)
+  @lag = max(now - (@reports.get(@acked)?.time else now), 0)
+  @worst_lag = max(@worst_lag, @lag)
+  @reports[first..@sent].map(it => Report { ..it, time: epoch_ms + it.time })
+}
+
+data Replay { airport: Airport, senders: Map<Text, Sender> }
+
+fn Replay.sender(self, name: Str) -> Sender { @senders.get(name) else panic("no such controller") }
+
+fn replay(shift: Airport, outage: Outage) -> Replay {
+  start = Clock.monotonic()
+  names = shift.plant.controllers.keys()
+  var state = State.new(), inbox = Inbox(names.map(name => (name, none)), start)
+  var senders = Map.of(names, name => {
+    (name, Sender { reports: shift.reports.filter(it => it.controller == name) })
+  })
+
+  for now in 0..=shift.time by tick_ms {
+    clock = start + Duration.from_ms(now)
+    for name, edit sender in senders {
+      is_down = name == outage.controller and outage.from <= now < outage.until
+      for sent in sender.send(now).filter(_ => not is_down) { _ = inbox.offer(sent, clock) }
+    }
+
+    while inbox.take_next(clock) is some(taken) {
+      edit sender = senders.get(taken.controller) else panic("it sent the report")
+      sender.acked = taken.number
+      tracking.apply(edit state, shift.plant, Report { ..taken, time: taken.time - epoch_ms })
+    }
+  }
+
+  Replay { airport: Airport { ..shift, state }, senders }
+}
+
+// The belt a, on p, leads onto the exit b, on q. The belt c, on r, has nothing to do with them.
+fn twelve_bags() -> Airport {
+  var airport = Airport.of(layout_with([
+    entry_belt("a", "p", Join { belt: "b" }),
+    later_belt("b", "q"),
+    entry_belt("c", "r"),
+  ]))
+
+  for i in 0..12 {
+    airport.put("t{i}", 700, "a")
+    airport.run(2s)
+  }
+
+  airport.run(66s)
+  airport
+}
+
+test "a feeder's link that's down for under a minute changes no answer" {
+  outage = Outage { controller: "p", from: 9100, until: 9100 + 1000 * each(8, 25, 55) }
+  again = replay(twelve_bags(), outage)
+  expect again.airport.ask("counts")
+    == ["entered=12 in_transit=0 delivered=12 lost=0 uncertain_in_transit=0 uncertain_delivered=0"]
+  expect again.airport.ask("incidents").is_empty() and again.airport.ask("jams").is_empty()
+  expect again.sender("r").worst_lag <= 3000 + tick_ms
+}
+
+test "if the feeder never comes back, the next belt goes on after a minute, and catches up" {
+  again = replay(twelve_bags(), Outage { controller: "p", from: 9100, until: 1_000_000 })
+  expect 60_000 <= again.sender("q").worst_lag <= 60_000 + tick_ms
+  expect again.sender("q").lag <= tick_ms
+  expect again.sender("r").worst_lag <= 3000 + tick_ms
+}
