@@ -105,10 +105,14 @@ test "whatever goes wrong with one controller, the others keep up" (seed: u64) {
     :clock_off(rng.below(60_000) - 30_000),
   ]
 
-  site.controllers[0].trouble = (rng.below(10_000), troubles[rng.below(troubles.size)])
-  while site.now < 70_000 {
+  since = [0, rng.below(10_000)][rng.below(2)]
+  site.controllers[0].trouble = (since, troubles[rng.below(troubles.size)])
+  while site.now < 100_000 {
     _ = site.tick()
-    for healthy in site.controllers[1..] { expect healthy.lag_ms(site.now) < 15_000 }
+
+    // A clock that's under 3 s behind is still waited for, and its reports can be 1 s apart.
+    limit = if site.now < 90_000 { 15_000 } else { 5000 }
+    for healthy in site.controllers[1..] { expect healthy.lag_ms(site.now) <= limit }
   }
 }
 

@@ -1,5 +1,6 @@
 // A simulated shift's reports are sent again, over a link that fails, to an inbox and a new state.
 // All times are in milliseconds from the start.
+import random
 import ./helpers { entry_belt, later_belt, layout_with }
 import ./inbox { Inbox }
 import ./layout { Join }
@@ -94,4 +95,70 @@ test "if the feeder never comes back, the next belt goes on after a minute, and 
   expect 60_000 <= again.sender("q").worst_lag <= 60_000 + tick_ms
   expect again.sender("q").lag <= tick_ms
   expect again.sender("r").worst_lag <= 3000 + tick_ms
+}
+
+// ## Drawn outages
+
+// The belt east leads by way of mid onto the exit main, and west joins one of those two. Any belts
+// may share a controller, and any may stop. The first minute has the bags.
+fn random_shift(edit rng: random.Rng) -> Airport {
+  owners = List.filled_by(5, _ => "plc-{rng.below(5)}")
+  var airport = Airport.of(layout_with([
+    entry_belt("east", owners[0], Join { belt: "mid" }),
+    entry_belt("west", owners[1], Join { belt: ["mid", "main"][rng.below(2)], at_mm: 3000 }),
+    later_belt("mid", owners[2], Join { belt: "main" }),
+    later_belt("main", owners[3]),
+    entry_belt("apart", owners[4]),
+  ]))
+
+  belts = airport.plant.belts.keys()
+  for i in 0..30 {
+    belt = ["east", "west", "apart"][rng.below(3)]
+    if airport.suitcases.all(it => it.belt != belt or it.middle_um > 2_200_000) {
+      airport.put("t{i}", 300 + rng.below(900), belt)
+    }
+
+    airport.drive(belts[rng.below(belts.size)]).speed = [0, 10, 10, 15][rng.below(4)]
+    airport.run(100ms * (1 + rng.below(30)))
+  }
+
+  for _, edit drive in airport.drives { drive.speed = 10 }
+  airport.run(1ms * (125_000 - airport.time))
+  airport
+}
+
+// What staff would read, without the numbers of bags, which go by the order of the whole site.
+fn Airport.answers(self) -> List<Text> {
+  bags = @exits.keys().map(tag => "{tag} {@status(tag, 5)}")
+  @ask("counts") + @ask("losses").sorted() + @ask("slip") + @ask("jams") + bags
+}
+
+// The controllers of the belts that bags can get to from those of `controller`, its own included.
+// A controller's reports are taken whole, so holding one of its belts holds them all.
+fn Airport.downstream_of(self, controller: Str) -> Set<Text> {
+  var found = Set.of([Text(controller)])
+  for _ in 0..@plant.belts.size {
+    for _, plan in @plant.belts {
+      next = plan.onto else continue
+      if found.has(plan.controller) { found.add(@plant.plan(next.belt).controller) }
+    }
+  }
+
+  found
+}
+
+test "any link that's back within a minute changes no answer, and only holds up those it feeds" (
+  seed: u64,
+) {
+  set_time_limit(120s)
+  var rng = random.new(seed)
+  shift = random_shift(edit rng)
+  names = shift.plant.controllers.keys()
+  (controller, from) = (names[rng.below(names.size)], rng.below(50_000))
+  again = replay(shift, Outage { controller, from, until: from + rng.below(58_500) })
+  expect again.airport.answers() == shift.answers()
+  for name, sender in again.senders {
+    expect sender.lag <= tick_ms
+    if not shift.downstream_of(controller).has(name) { expect sender.worst_lag <= 3000 + tick_ms }
+  }
 }
