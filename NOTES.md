@@ -2,10 +2,6 @@
 
 ## Open questions
 Each of these has been tried, and is left as built until the owner decides.
-1. How long should tracking wait for one silent controller? It waits 3 s. If a feeder's link is down
-   for longer while its belts run, each bag that crosses is counted as lost and again as untagged,
-   which breaks rule 5 (4 of 12 bags, in 8 s). A longer wait would pause the whole site for as long
-   whenever a controller dies. A controller whose clock is far off doubles its bags too.
 2. Should a bag be uncertain while the one ahead of it is overdue? It isn't, so that one fallen bag
    doesn't taint the rest. But if a row of lookalikes slips by just their spacing, each takes the
    shadow of the one ahead, for certain. And a small bag that snags until it's wholly beside the
@@ -31,7 +27,7 @@ Each of these has been tried, and is left as built until the owner decides.
 3. Every bag that entered is counted as in transit, delivered or lost, and as just one of them.
 4. A bag isn't named with certainty when its shadow could be another bag's, going by where
    bags were predicted and how long they are.
-5. A datagram that's lost, repeated or overtaken changes nothing, once it has been sent again.
+5. A datagram that's lost, repeated or overtaken changes nothing, if it gets through within the wait.
 6. What was acknowledged to a controller survives a crash, and is never applied twice.
 
 ## Other rules
@@ -86,8 +82,14 @@ Each of these has been tried, and is left as built until the owner decides.
   the oldest one's number and time.
 - A report waits until the other controllers have reported up to its time. It doesn't wait for one
   that has been silent for 3 s, and those 3 s start again if its own is heard after a gap of 1.5 s.
-- Nor does it wait once waiting has set its controller back by 10 s. A controller that has got 3 s
-  ahead of another doesn't wait for that one until the gap closes.
+  Nor does it wait once such waits have set its controller back by 10 s.
+- It waits longer for a feeder, which is a controller whose belts send bags to its own controller's,
+  directly or by way of others. If a feeder's next report doesn't come, whether or not later ones do,
+  it waits until it's set back by 60 s. A controller's reports are taken whole, so one that waits
+  holds up every controller that any of its belts feeds.
+- A controller that has got 3 s ahead of another doesn't wait for that one until the gap closes. One
+  that stays set back by 3 s or more for a minute, without gaining, stops waiting until it has caught
+  up. So only a clock that's under about 3 s behind delays the others for good, by that much.
 - A report that's over a minute ahead of the server's clock is refused.
 - The latest 200,000 journeys, 100,000 incidents and 10,000 ended jams are kept. Totals are kept
   forever.

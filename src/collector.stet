@@ -34,7 +34,8 @@ pub fn run(socket: net.Socket, signer: Signer, plant: Layout) {
 
 fn inbox_after_saved_reports(plant: Layout) -> Inbox {
   saved = database.state()
-  Inbox(plant.controllers.map(name => (name, saved.controllers.get(name))), Clock.monotonic())
+  known = plant.controllers.map((name, feeders) => (name, feeders, saved.controllers.get(name)))
+  Inbox(known, Clock.monotonic())
 }
 
 // The first wait has no limit while there's nothing to save, so that an idle server sleeps.
@@ -87,9 +88,7 @@ fn Collector.accept(edit self, datagram: [u8], sender: net.Peer, plant: Layout) 
 }
 
 fn Collector.save_batch(edit self, plant: Layout) {
-  var batch = List<Report>()
-  now = Clock.monotonic()
-  while batch.size < max_batch_size and @inbox.take_next(now) is some(next) { batch.push(next) }
+  batch = @inbox.take_due(Clock.monotonic(), max_batch_size)
   if batch.is_empty() { return }
 
   // A panic ends only this save, so staff can still read what was tracked before it.

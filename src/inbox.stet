@@ -10,6 +10,10 @@ pub const window = 256
 // The others stop waiting for a controller that hasn't been heard for this long, while they have.
 pub const max_silence = 3s
 
+// But those that it sends bags to wait until they're set back this far, or they'd count the bags
+// twice. No setback lasts longer than this either, unless it's being made up.
+const max_outage = 60s
+
 // Every controller reports each second, so one that's heard after a longer gap was cut off.
 const max_gap = 1.5s
 
@@ -17,7 +21,7 @@ const max_gap = 1.5s
 const max_wait = 10s
 
 // Reports are taken in batches, so a wait can overrun. More than this is a stall of the server's.
-const max_setback = max_wait + 1s
+const max_overrun = 1s
 
 // Once a controller has got this far ahead of another, their order is past saving, and it stops
 // waiting until the gap closes.
@@ -37,13 +41,25 @@ pub fn is_next(report: Report, progress: Progress?) -> Bool {
 
 data Held { report: Report, arrived: MonotonicTime }
 
-// `taken` and `time` are those of the last report taken, or 0 until there has been one.
+// How far waiting has set a controller back. `outage` is the part that was for a silent feeder, and
+// `ordinary` is the rest.
+data Setback { ordinary: Duration = 0s, outage: Duration = 0s }
+
+fn Setback.total(self) -> Duration { @ordinary + @outage }
+
+// `taken`, `time` and `arrived` are those of the last report taken. The first two are 0 until there
+// has been one.
 type Stream {
+  feeders: Set<Text>,  // The controllers whose belts lead straight onto its own.
   run: Int,
   taken: Int,
   time: Int,
+  arrived: MonotonicTime,
   taken_at: MonotonicTime,
-  setback: Duration = 0s,  // How far waiting had set it back by then.
+  setback: Setback = Setback {},  // As it was then.
+  on_hold_at: MonotonicTime,      // When it was last found waiting for a silent feeder.
+  lasted_ms: Int = 0,             // How long it has been reporting with much the same setback.
+  hurries_until: Int = 0,         // Its reports up to this time only wait for a silent feeder.
   heard_at: MonotonicTime,
   heard_since: MonotonicTime,  // The end of its last gap.
   held: Map<Int, Held> = Map(),
@@ -54,30 +70,66 @@ fn Stream.head(self) -> read Held? { @held.get(@taken + 1) }
 // A controller is set back while its next report waits, and makes that up as its reports' times go
 // on. One report's age wouldn't do: in a backlog it's old though all is well, and behind a full
 // window it's young however late it is.
-fn Stream.setback_at(self, head: Held, now: MonotonicTime) -> Duration {
+fn Stream.setback_at(self, head: Held, now: MonotonicTime) -> Setback {
   made_up = Duration.from_ms(max(head.report.time - @time, 0))
-  max(@setback - made_up, 0s) + (now - max(head.arrived, @taken_at))
+  began = max(head.arrived, @taken_at)
+  resumed = max(began, @on_hold_at)
+  Setback {
+    ordinary: max(@setback.ordinary - made_up, 0s) + (now - resumed),
+    outage: max(@setback.outage - max(made_up - @setback.ordinary, 0s), 0s) + (resumed - began),
+  }
 }
 
-// Whether it's worth waiting for `other` to send a report from before `time`.
+// Whether a report from this time is recent enough to be kept in order with its own.
+fn Stream.is_near(self, time: Int) -> Bool { @time - max_lead_ms <= time }
+
+// Whether `other` has yet to send a report from before `time`, that's worth keeping in order.
+fn Stream.misses(self, other: Stream, time: Time) -> Bool {
+  other.time < time and @is_near(other.time) and other.head() is none
+}
+
 fn Stream.waits_for(self, other: Stream, time: Time, now: MonotonicTime) -> Bool {
-  other.head() is none
-    and @time - max_lead_ms <= other.time < time
-    and now - max(other.heard_at, @heard_since) < max_silence
+  @misses(other, time) and now - max(other.heard_at, @heard_since) < max_silence
+}
+
+fn Stream.take_head(edit self, now: MonotonicTime) -> Report {
+  head = @held.swap_remove(@taken + 1) else panic("its next report is due")
+  setback = @setback_at(head, now)
+
+  // A setback that lasts comes of a wrong clock. Making it all up leaves that clock behind.
+  is_steady = setback.total() >= max_silence and setback.outage == @setback.outage
+  interval_ms = (head.report.time - @time).clamp(0, max_gap.ms())  // A clock's jump takes no time.
+  @lasted_ms = if is_steady { @lasted_ms + interval_ms } else { 0 }
+  if @lasted_ms >= max_outage.ms() { @hurries_until = head.report.time + setback.total().ms() }
+
+  @setback = Setback {
+    ordinary: min(setback.ordinary, max_wait + max_overrun),
+    outage: min(setback.outage, max_outage + max_overrun),
+  }
+
+  @taken += 1
+  @time = head.report.time
+  @arrived = head.arrived
+  @taken_at = now
+  head.report
 }
 
 pub type Inbox { streams: Map<Text, Stream> }
 
-pub fn Inbox.new(controllers: [(Text, Progress?)], now: MonotonicTime) -> Inbox {
+// Each controller is given with its feeders, and its last report that was saved.
+pub fn Inbox.new(controllers: [(Text, Set<Text>, Progress?)], now: MonotonicTime) -> Inbox {
   streams = Map.of(
     controllers,
-    ((name, last)) => (
+    ((name, feeders, last)) => (
       name,
       Stream {
+        feeders,
         run: last?.run else 0,
         taken: last?.number else 0,
         time: last?.time else 0,
+        arrived: now,
         taken_at: now,
+        on_hold_at: now,
         heard_at: now,
         heard_since: now,
       },
@@ -108,24 +160,58 @@ pub fn Inbox.offer(edit self, take report: Report, now: MonotonicTime) -> Receip
   :held
 }
 
-// Takes the earliest report, unless it's worth waiting for an earlier one.
-pub fn Inbox.take_next(edit self, now: MonotonicTime) -> Report? {
-  controller = try @earliest()
-  sender = @streams.get(controller) else panic("it has the earliest report")
-  head = sender.head() else panic("it's the earliest report")
-  (time, setback) = (head.report.time, sender.setback_at(head, now))
-  if setback < max_wait and @streams.any((_, other) => sender.waits_for(other, time, now)) {
-    return none
+// Takes up to `limit` reports, earliest first, and passes over those that should wait for an
+// earlier one. So a controller that's held by a silent feeder only holds up those that it feeds.
+pub fn Inbox.take_due(edit self, now: MonotonicTime, limit: Int) -> List<Report> {
+  var due = List<Report>(), heads = Heap<Head>(), on_hold = Set<Text>(), waiting: Time? = none
+  for name, stream in @streams { queue(edit heads, name, stream) }
+  while due.size < limit and heads.pop(is_earlier) is some((time, name)) {
+    sender = @stream(name)
+    setback = sender.setback_at(sender.head() else panic("it was queued"), now)
+    is_patient =
+      setback.ordinary < max_wait and setback.total() < max_outage and time > sender.hurries_until
+    if @has_outage(sender, time, setback, on_hold, now) {
+      @stream(name).on_hold_at = now
+      on_hold.add(name)
+    } else if (waiting is some(earlier) and sender.is_near(earlier))
+        or (is_patient and @streams.any((_, other) => sender.waits_for(other, time, now))) {
+      waiting = time
+    } else {
+      if sender.time == 0 { @begin_at(time) }
+      due.push(@stream(name).take_head(now))
+      queue(edit heads, name, @stream(name))
+    }
   }
 
-  if sender.time == 0 { @begin_at(time) }
-  edit stream = @streams.get(controller) else panic("it has the earliest report")
-  stream.setback = min(setback, max_setback)
-  stream.taken += 1
-  stream.time = time
-  stream.taken_at = now
-  held = stream.held.swap_remove(stream.taken) else panic("it's the earliest report")
-  held.report
+  due
+}
+
+fn Inbox.stream(self, controller: Str) -> edit Stream {
+  from self
+
+  @streams.get(controller) else panic("it's one of the layout's controllers")
+}
+
+// Whether a report should wait for a feeder that's silent, or that's `on_hold` for one of its own.
+// It's silent if its next report doesn't come, even if later ones do.
+fn Inbox.has_outage(
+  self,
+  sender: Stream,
+  time: Time,
+  setback: Setback,
+  on_hold: Set<Text>,
+  now: MonotonicTime,
+) -> Bool {
+  sender.feeders.any(name => {
+    feeder = @stream(name)
+    if feeder.head() is some(head) {
+      return on_hold.has(name) and sender.is_near(head.report.time)
+    }
+
+    sender.misses(feeder, time)
+      and now - feeder.arrived >= max_silence
+      and setback.total() < max_outage
+  })
 }
 
 // The controllers that have yet to report start level with the first, and not decades behind it.
@@ -135,14 +221,11 @@ fn Inbox.begin_at(edit self, time: Time) {
   }
 }
 
-// The controller whose next report is the earliest.
-fn Inbox.earliest(self) -> Text? {
-  var best: (Text, Time)? = none
-  for name, stream in @streams {
-    head = stream.head() else continue
-    if best is some((_, time)) and time <= head.report.time { continue }
-    best = (name, head.report.time)
-  }
+// The time of a controller's next report, and its name.
+type Head = (Time, Text)
 
-  best?.0
+fn is_earlier(one: Head, other: Head) -> Bool { one < other }
+
+fn queue(edit heads: Heap<Head>, controller: Str, stream: Stream) {
+  if stream.head() is some(head) { heads.push((head.report.time, controller), is_earlier) }
 }

@@ -1,4 +1,6 @@
-fn two_controllers() -> Inbox { Inbox([("a", none), ("b", none)], Clock.monotonic()) }
+fn two_controllers() -> Inbox {
+  Inbox([("a", Set(), none), ("b", Set(), none)], Clock.monotonic())
+}
 
 // Offers a report once `delay` has passed.
 fn Inbox.send(
@@ -14,12 +16,7 @@ fn Inbox.send(
 
 // Takes what's due once `delay` has passed, and names each report as in "a1".
 fn Inbox.drain(edit self, delay: Duration = 0s) -> List<Text> {
-  var names = List<Text>()
-  while @take_next(Clock.monotonic() + delay) is some(taken) {
-    names.push("{taken.controller}{taken.number}")
-  }
-
-  names
+  @take_due(Clock.monotonic() + delay, 999).map(it => "{it.controller}{it.number}")
 }
 
 test "a report waits until every other controller has reached its time" {
@@ -98,7 +95,7 @@ test "a backlog stays in order, however long it takes to come" {
 }
 
 test "it goes on from what was saved, and a new run starts from 1" {
-  var inbox = Inbox([("a", Progress { run: 5, number: 9, time: 0 })], Clock.monotonic())
+  var inbox = Inbox([("a", Set(), Progress { run: 5, number: 9, time: 0 })], Clock.monotonic())
   expect inbox.send("a", 9, 0, run: 5) is :repeated
   expect inbox.send("a", 10, 0, run: 4) is :old_run
   expect inbox.send("a", 10 + window, 0, run: 5) is :outside_window

@@ -41,7 +41,7 @@ pub data InvalidLayout { reason: Text }
 // A layout that has been checked. Each belt's beams and diverters are in order of position.
 pub type Layout {
   pub readonly belts: Map<Text, BeltPlan>,
-  pub readonly controllers: Set<Text>,
+  pub readonly controllers: Map<Text, Set<Text>>,  // For each, the others that send it bags.
   pub readonly feeders: Map<Text, Set<Text>>,  // For each beam after a join, the belts that join.
 }
 
@@ -121,16 +121,20 @@ pub fn Layout.new(file: LayoutFile) -> Layout fails InvalidLayout {
   }
 
   var feeders = Map<Text, Set<Text>>()
+  var controllers = Map.of(file.belts, plan => (Text(plan.controller), Set<Text>()))
   for _, plan in belts {
     for join in plan.joins() {
       target =
         belts.get(join.belt) else refuse("{plan.name} leads to {join.belt}, which is no belt")
       if target.name == plan.name { refuse("{plan.name} leads onto itself") }
       feeders.get_or_insert(check_join(target, join.at_mm), Set()).add(plan.name)
+      if target.controller != plan.controller {
+        controllers.get_or_insert(target.controller, Set()).add(plan.controller)
+      }
     }
   }
 
-  Layout { belts, controllers: Set.of(file.belts.map(plan => Text(plan.controller))), feeders }
+  Layout { belts, controllers, feeders }
 }
 
 fn check_belt(plan: BeltPlan) fails InvalidLayout {

@@ -60,9 +60,21 @@ fn Controller.lag_ms(self, now: Int) -> Int { now - @acked * @interval_ms }
 
 data Site { controllers: List<Controller>, inbox: Inbox, start: MonotonicTime, now: Int = 0 }
 
+// Which controllers' belts lead onto which. In a chain a feeds b, which feeds c, and in a ring c
+// also feeds a.
+type Plan = apart | chain | ring
+
+table feeder_of(plan: Plan, controller: Str) -> Text? {
+  :chain or :ring | "b" => "a"
+  :chain or :ring | "c" => "b"
+  :ring           | _   => "c"
+  _               | _   => none
+}
+
 // Three controllers, each of which is idle, running or busy.
-fn Site.new(edit rng: random.Rng) -> Site {
+fn Site.new(edit rng: random.Rng, plan: Plan = :apart) -> Site {
   names: List<Text> = ["a", "b", "c"]
+  feeders = names.map(name => Set.of(names.filter(it => feeder_of(plan, name) == it)))
   start = Clock.monotonic()
   Site {
     controllers: names.map(name => Controller {
@@ -70,7 +82,7 @@ fn Site.new(edit rng: random.Rng) -> Site {
       interval_ms: [1000, 100, 20][rng.below(3)],
       phase_ms: tick_ms * rng.below(resend_ms / tick_ms),
     }),
-    inbox: Inbox(names.map(name => (name, none)), start),
+    inbox: Inbox(List.filled_by(3, i => (names[i], feeders[i], none)), start),
     start,
   }
 }
@@ -84,7 +96,7 @@ fn Site.tick(edit self) -> List<Int> {
   }
 
   var times = List<Int>()
-  while @inbox.take_next(clock) is some(taken) {
+  for taken in @inbox.take_due(clock, 2000) {
     edit sender = @controllers.first_where(it => it.name == taken.controller) else panic("it sent")
     sender.acked = taken.number
     times.push(taken.time - epoch_ms)
@@ -95,7 +107,8 @@ fn Site.tick(edit self) -> List<Int> {
 
 test "whatever goes wrong with one controller, the others keep up" (seed: u64) {
   set_time_limit(120s)
-  var rng = random.new(seed), site = Site(edit rng)
+  plan = each(Plan.all)
+  var rng = random.new(seed), site = Site(edit rng, plan)
   troubles: List<Trouble> = [
     :dead,
     :stuck,
@@ -106,12 +119,16 @@ test "whatever goes wrong with one controller, the others keep up" (seed: u64) {
   ]
 
   since = [0, rng.below(10_000)][rng.below(2)]
-  site.controllers[0].trouble = (since, troubles[rng.below(troubles.size)])
+  trouble = troubles[rng.below(troubles.size)]
+  site.controllers[0].trouble = (since, trouble)
+
+  // Only a silent feeder is waited for any longer.
+  pause = if plan is not :apart and trouble is :dead | :stuck { 65_000 } else { 15_000 }
   while site.now < 100_000 {
     _ = site.tick()
 
     // A clock that's under 3 s behind is still waited for, and its reports can be 1 s apart.
-    limit = if site.now < 90_000 { 15_000 } else { 5000 }
+    limit = if site.now < 90_000 { pause } else { 5000 }
     for healthy in site.controllers[1..] { expect healthy.lag_ms(site.now) <= limit }
   }
 }
@@ -136,6 +153,30 @@ test "reports stay in order if one is lost for seconds, or a link fails briefly"
   until = from + rng.below(if is_total { 1500 } else { 8000 })
   site.controllers[0].fault = Fault { from, until, is_total }
   site.expect_order(20_000)
+}
+
+test "a feeder's reports stay in order with those it feeds, if they come within a minute" (
+  seed: u64,
+) {
+  set_time_limit(120s)
+  var rng = random.new(seed), site = Site(edit rng, each(:chain, :ring))
+  from = 1000 * (1 + rng.below(5))
+  until = from + rng.below(58_000)
+  site.controllers[0].fault = Fault { from, until, is_total: rng.below(2) == 0 }
+  for edit each in site.controllers { each.window = [4, max_outstanding][rng.below(2)] }
+
+  site.expect_order(until + 5000, cut: from)
+}
+
+test "a feeder that's silent and has its clock behind causes no lasting delay" (seed: u64) {
+  set_time_limit(120s)
+  var rng = random.new(seed), site = Site(edit rng, :chain)
+  until = rng.below(58_000)
+  site.controllers[0].fault = Fault { from: 0, until, is_total: true }
+  site.controllers[0].trouble = (0, :clock_off(-rng.below(60_000)))
+  while site.now < until + 80_000 { _ = site.tick() }
+
+  for healthy in site.controllers[1..] { expect healthy.lag_ms(site.now) <= 5000 }
 }
 
 // The controllers come back up to a second apart, unless the failure was too brief to be noticed.

@@ -1,7 +1,7 @@
 // These tests run the real main on a simulated network, disk and clock.
 import tasks
 import server/scenarios {
-  checkpoint, power_loss, send_sigterm, set_disk_fault, start, udp_connect_to, write_bytes,
+  checkpoint, power_loss, send_sigterm, set_disk_fault, start, udp_connect_to, wait, write_bytes,
 }
 import ./helpers { demo_json }
 
@@ -138,6 +138,7 @@ fn journey_reports() -> List<Text> {
     "report plc-1 1 3 5000\nbelt east 5000\nblocked east-2",
     "report plc-1 1 4 5700\nbelt east 5700\nclear east-2",
     "report plc-1 1 5 9000\nbelt east 9000",
+    "report plc-1 1 6 12000\nbelt east 12000",
     "report plc-2 1 1 0\nbelt main 0",
     "report plc-2 1 2 11000\nbelt main 11000\nblocked main-1",
     "report plc-2 1 3 11700\nbelt main 11700\nclear main-1",
@@ -159,6 +160,15 @@ test "two controllers whose datagrams race and are repeated give one result" {
     })
 
     expect_one_bag_at_main_1()
+  })
+}
+
+test "a report waits a minute for a silent feeder, and then tracking goes on" {
+  with_server(() => {
+    expect send("plc-1", east(1, 0)) == "ack plc-1 1 1"
+    expect send("plc-2", "report plc-2 1 1 2000\nbelt main 0", 59s) == ""
+    wait(2s)
+    expect ask("controllers").contains("plc-2 run=1 report=1 ")
   })
 }
 

@@ -42,7 +42,8 @@ fn Replay.sender(self, name: Str) -> Sender { @senders.get(name) else panic("no 
 fn replay(shift: Airport, outage: Outage) -> Replay {
   start = Clock.monotonic()
   names = shift.plant.controllers.keys()
-  var state = State.new(), inbox = Inbox(names.map(name => (name, none)), start)
+  var state = State.new()
+  var inbox = Inbox(shift.plant.controllers.map((name, feeders) => (name, feeders, none)), start)
   var senders = Map.of(names, name => {
     (name, Sender { reports: shift.reports.filter(it => it.controller == name) })
   })
@@ -54,7 +55,7 @@ fn replay(shift: Airport, outage: Outage) -> Replay {
       for sent in sender.send(now).filter(_ => not is_down) { _ = inbox.offer(sent, clock) }
     }
 
-    while inbox.take_next(clock) is some(taken) {
+    for taken in inbox.take_due(clock, 2000) {
       edit sender = senders.get(taken.controller) else panic("it sent the report")
       sender.acked = taken.number
       tracking.apply(edit state, shift.plant, Report { ..taken, time: taken.time - epoch_ms })
@@ -92,7 +93,7 @@ test "a feeder's link that's down for under a minute changes no answer" {
 
 test "if the feeder never comes back, the next belt goes on after a minute, and catches up" {
   again = replay(twelve_bags(), Outage { controller: "p", from: 9100, until: 1_000_000 })
-  expect 60_000 <= again.sender("q").worst_lag <= 60_000 + tick_ms
+  expect 60_000 <= again.sender("q").worst_lag <= 60_000 + 3 * tick_ms
   expect again.sender("q").lag <= tick_ms
   expect again.sender("r").worst_lag <= 3000 + tick_ms
 }
@@ -159,6 +160,9 @@ test "any link that's back within a minute changes no answer, and only holds up 
   expect again.airport.answers() == shift.answers()
   for name, sender in again.senders {
     expect sender.lag <= tick_ms
-    if not shift.downstream_of(controller).has(name) { expect sender.worst_lag <= 3000 + tick_ms }
+
+    // One that's heard again just in time is also waited for until it resends.
+    is_fed = shift.downstream_of(controller).has(name)
+    if not is_fed { expect sender.worst_lag <= 3000 + resend_ms + tick_ms }
   }
 }

@@ -53,7 +53,7 @@ pub fn answer(state: State, plant: Layout, query: Query) -> List<Text> fails NoS
     :losses => state.incidents.worst_places(page_size).map(tally_row)
     :incidents(before) =>
       state.incidents.latest(before, page_size).map(((n, it)) => incident_row(n, it))
-    :controllers => plant.controllers.map(name => controller_row(state, name))
+    :controllers => plant.controllers.map((name, _) => controller_row(state, name))
   }
 }
 
