@@ -2,7 +2,7 @@
 // with the tracking but the layout, and knows the truth that the tracking has to work out.
 import ./helpers { demo_layout }
 import ./identity { Cast, Judge }
-import ./layout { BeltPlan, Layout }
+import ./layout { BeamPlan, BeltPlan, Layout }
 import ./queries
 import ./report { BeltReport, Change, Report }
 import ./state { State }
@@ -21,6 +21,17 @@ pub data Suitcase {
   middle_um: Int,
   is_stuck: Bool = false,
   behind: (Text, Int)? = none,  // The belt that it came from, and where this one starts along that.
+  holes: List<Hole> = [],
+}
+
+// A beam shines through a suitcase for `mm`, once `after` of it has gone by.
+pub data Hole { beam: Text, after: Int, mm: Int }
+
+fn Suitcase.blocks(self, belt: Str, beam: BeamPlan) -> Bool {
+  gone_by = @middle_um / 1000 + @length / 2 - beam.at_mm
+  @covers(belt, beam.at_mm) and not @holes.any(it => {
+    @belt == belt and it.beam == beam.name and it.after < gone_by <= it.after + it.mm
+  })
 }
 
 // Its tail can still be in a beam of the belt behind.
@@ -160,7 +171,7 @@ fn sense(
 ) -> List<Change> {
   var changes = List<Change>()
   for beam in plan.beams {
-    is_blocked = suitcases.any(it => it.covers(plan.name, beam.at_mm))
+    is_blocked = suitcases.any(it => it.blocks(plan.name, beam))
     if is_blocked and reported.add(beam.name) { changes.push(:blocked(beam.name)) }
     if not is_blocked and reported.swap_remove(beam.name) { changes.push(:clear(beam.name)) }
     for suitcase in suitcases {
