@@ -1,4 +1,5 @@
 // The belt a leads onto the exit b, and their beams can be clear for an instant within a bag.
+import random
 import ./helpers { entry_belt, later_belt, layout_with }
 import ./layout { Join }
 import ./simulator { Airport, Hole }
@@ -28,4 +29,53 @@ test "two bags share a shadow if they're under 50 mm apart" {
   for tag in ["A", "B"] {
     expect airport.status(tag) == "{certainty} delivered place=b"
   }
+}
+
+// ## Drawn flickers
+
+// Bags ride the two belts, which slip, creep and stop. With `has_holes`, any beam may flicker
+// anywhere in any bag, and a belt is likely to stop while one of its beams does.
+fn random_shift(seed: u64, has_holes: Bool) -> Airport {
+  var rng = random.new(seed), airport = line(), nose = 900, holes = List<(Text, Hole)>()
+  for tag in ["A", "B", "C", "D"] {
+    length = 300 + rng.below(900)
+    airport.put(tag, length, "a", nose)
+    nose -= length + 100 + rng.below(1500)
+    for beam in ["a-1", "a-2", "b-1", "b-2"] {
+      var after = 20 + rng.below(length)
+      while after + 50 < length {
+        hole = Hole { beam, after, mm: 10 + rng.below(21) }
+        holes.push((tag, hole))
+        if has_holes { airport.suitcase(tag).holes.push(hole) }
+        after += 50 + rng.below(length)
+      }
+    }
+  }
+
+  airport.drive("a").slip_percent = rng.below(6)
+  while not airport.suitcases.is_empty() {
+    airport.run(10ms)
+    is_in_hole = airport.suitcases.any(it => {
+      holes.any(((tag, hole)) => tag == it.tag and it.is_in(hole, airport.plant.plan(it.belt)))
+    })
+
+    if rng.below(if is_in_hole { 20 } else { 500 }) == 0 {
+      for _, edit drive in airport.drives { drive.speed = rng.below(2) }
+      airport.run(100ms * rng.below(30))
+      for _, edit drive in airport.drives { drive.speed = 10 }
+    }
+  }
+
+  airport.run(5s)
+  airport
+}
+
+test "flickers change no answer, even if a belt stops during one" (seed: u64) {
+  set_time_limit(120s)
+  (solid, flickering) = (random_shift(seed, false), random_shift(seed, true))
+  for question in ["counts", "incidents", "slip", "jams", "bag A", "bag B", "bag C", "bag D"] {
+    expect flickering.ask_untimed(question) == solid.ask_untimed(question)
+  }
+
+  expect solid.ask("counts")[0].starts_with("entered=4 in_transit=0 delivered=4 lost=0 ")
 }

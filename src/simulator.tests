@@ -2,7 +2,7 @@
 // with the tracking but the layout, and knows the truth that the tracking has to work out.
 import ./helpers { demo_layout }
 import ./identity { Cast, Judge }
-import ./layout { BeamPlan, BeltPlan, Layout }
+import ./layout { BeltPlan, Layout }
 import ./queries
 import ./report { BeltReport, Change, Report }
 import ./state { State }
@@ -27,11 +27,9 @@ pub data Suitcase {
 // A beam shines through a suitcase for `mm`, once `after` of it has gone by.
 pub data Hole { beam: Text, after: Int, mm: Int }
 
-fn Suitcase.blocks(self, belt: Str, beam: BeamPlan) -> Bool {
-  gone_by = @middle_um / 1000 + @length / 2 - beam.at_mm
-  @covers(belt, beam.at_mm) and not @holes.any(it => {
-    @belt == belt and it.beam == beam.name and it.after < gone_by <= it.after + it.mm
-  })
+pub fn Suitcase.is_in(self, hole: Hole, plan: BeltPlan) -> Bool {
+  beam = plan.beam(hole.beam) else return false
+  @belt == plan.name and hole.after < @middle_um / 1000 + @length / 2 - beam.at_mm <= hole.after + hole.mm
 }
 
 // Its tail can still be in a beam of the belt behind.
@@ -171,7 +169,11 @@ fn sense(
 ) -> List<Change> {
   var changes = List<Change>()
   for beam in plan.beams {
-    is_blocked = suitcases.any(it => it.blocks(plan.name, beam))
+    is_blocked = suitcases.any(it => {
+      it.covers(plan.name, beam.at_mm)
+        and not it.holes.any(hole => hole.beam == beam.name and it.is_in(hole, plan))
+    })
+
     if is_blocked and reported.add(beam.name) { changes.push(:blocked(beam.name)) }
     if not is_blocked and reported.swap_remove(beam.name) { changes.push(:clear(beam.name)) }
     for suitcase in suitcases {
