@@ -17,9 +17,6 @@ Each of these has been tried, and is left as built until the owner decides.
 5. Are stretches between beams short, next to the spacing of bags? On 20 m with lookalikes 1.5 m
    apart, one that fell off made all 38 behind it uncertain and `bunched`, and wasn't lost until the
    row ended. Going by a stretch's measured slip, and not by 8%, would narrow that.
-6. Should a broken shadow be mended? If a beam is clear for an instant in the middle of a bag, or
-   its controller restarts then, the bag is lost and the pieces enter as untagged bags. Mending the
-   first would mean waiting some travel after every shadow.
 
 ## Rules that must always hold
 1. Stopping a belt never makes its bags overdue or lost, and never counts a bag twice.
@@ -50,6 +47,11 @@ Each of these has been tried, and is left as built until the owner decides.
 - Beams can be fooled. A lookalike in a missing bag's exact place takes its name, and a chance match
   of lengths after a pile-up can make a bag certain too soon. So can a shadow that's cut short as a
   bag is lifted off. If a missing bag was supposed to be hidden, its `last_beam` may be a guess.
+- A beam or reader that's blocked again within less than 50 mm of its belt's travel has one shadow,
+  from the first block to the last clear. So two bags that are closer than that share a shadow.
+- A shadow is matched as its beam clears, and matched afresh if that was a flicker. Its incidents,
+  and any stranger, only show once the belt has run those 50 mm, unless the stranger is long enough
+  to be leaving the belt. A bag that has gone on to a diverter or another belt by then keeps its match.
 - A shadow under 100 mm is ignored.
 - Tags that are read in one shadow stay uncertain for good. So does a bag with over eight rivals.
 - A tag that's read again in a later shadow is a new bag.

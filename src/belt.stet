@@ -1,13 +1,15 @@
 // One belt and the bags on it, and what its controller's reports do to them.
-part riders, separation
+part endings, riders, separation
 
 import server/store
 import ./bag {
   Bag, copies, could_cast, Estimate, grace_mm, is_evidence, is_on_time, keeps_doubts, keeps_marks,
-  Label, max_length_mm, min_length_mm, Rival, Shadow, Sighting, unknown_length,
+  Label, max_length_mm, min_length_mm, position_tolerance_mm, Rival, Shadow, Sighting,
+  unknown_length,
 }
 import ./crossing { Crossing }
 import ./diverter { Diverter }
+import ./incidents { Incident, Kind }
 import ./jams { Symptom }
 import ./layout { BeamPlan, BeltPlan, Join }
 import ./odometer { Odometer, Time }
@@ -33,6 +35,7 @@ pub type Belt {
   blocked_since: Map<Text, Int> = Map(),  // The travel at which each blocked beam was blocked.
   gone_mm: Map<Text, Int> = Map(),  // How much of each beam's last shadow has already ridden on.
   paused: Map<Text, Int> = Map(),  // The starts of the shadows that bags may have backed out of.
+  endings: Map<Text, Ending> = Map(),  // The shadows that have ended, but aren't final.
 }
 
 pub Belt is store.Row
@@ -190,13 +193,16 @@ fn Belt.doubt_hidden(self, edit leaving: Bag) {
 // Looks for a bag that hasn't come to its next beam. Returns none unless it's lost.
 fn Belt.check_in(self, plan: BeltPlan, edit bag: Bag) -> Fate? {
   :beam(beam) = plan.waypoint_after(bag.passed) else return none
-  if bag.feeder is not none or not @is_late(bag, beam, 0) { return none }
+  if bag.feeder is not none or not @is_late(bag, beam, 0, @blocked_since.get(beam.name)) {
+    return none
+  }
+
   if bag.cover is some(shadow) {
     bag.pass_within(beam, shadow, bag.estimate.due(beam.at_mm))
     return none
   }
 
-  if @is_late(bag, beam, grace_mm) { :lost(:overdue, beam.name) } else { none }
+  if @is_late(bag, beam, grace_mm, @shadow_start(beam)) { :lost(:overdue, beam.name) } else { none }
 }
 
 // Takes a bag past the diverters that it has reached. Returns none if it stays on this belt.
@@ -230,9 +236,9 @@ fn Belt.cross(self, plan: BeltPlan, bag: Bag, position: Int, join: Join) -> Fate
   :crossed(join.belt, begun)
 }
 
-fn Belt.is_late(self, bag: Bag, beam: BeamPlan, grace: Int) -> Bool {
+fn Belt.is_late(self, bag: Bag, beam: BeamPlan, grace: Int, blocked: Int?) -> Bool {
   deadline = bag.estimate.closes(beam.at_mm) + grace
-  may_be_hidden = @blocked_since.get(beam.name) is some(since) and since <= deadline
+  may_be_hidden = blocked is some(since) and since <= deadline
   @travel() > deadline + if may_be_hidden { max_hidden_mm } else { 0 }
 }
 
@@ -321,7 +327,7 @@ pub fn Belt.follow_feeder(edit self, plan: BeltPlan, name: Str, behind: Odometer
         behind,
         @odometer,
         beam.at_mm,
-        @blocked_since.get(beam.name) else @travel(),
+        @shadow_start(beam) else @travel(),
       )
     crossing.follow_feeder(edit @bags[index], behind, @odometer, was_missed)
   }
@@ -393,7 +399,14 @@ pub fn Belt.shed_excess(edit self, plan: BeltPlan) -> List<Departure> {
 
 // A controller may repeat a beam's state, which changes nothing.
 pub fn Belt.block(edit self, beam: BeamPlan) {
+  claim @bag_count() == (old self).bag_count()
+  claim @has_same_bags(old self)
+
   if @blocked_since.has(beam.name) { return }
+  if @broken_shadow(beam) is not none and @endings.swap_remove(beam.name) is some(ending) {
+    return @resume(beam, ending)
+  }
+
   @blocked_since[beam.name] = @paused.swap_remove(beam.name) else @travel()
   _ = @gone_mm.swap_remove(beam.name)
 }
@@ -423,17 +436,9 @@ fn Belt.may_be_at(self, bag: Bag, reader: BeamPlan) -> Bool {
   bag.passed < reader.at_mm or @odometer.position() < min(clears_at, @travel())
 }
 
-// Returns the shadow that has just ended, if it's long enough to be a bag's. It isn't if the belt
-// has rolled back to its start, and then it goes on if the beam is blocked before that's made up.
-pub fn Belt.clear(edit self, beam: BeamPlan) -> Shadow? {
-  start = try @blocked_since.swap_remove(beam.name)
-  if @odometer.position() - start < min_length_mm {
-    @paused[beam.name] = start
-    return none
-  }
-
-  _ = @misses.swap_remove(beam.name)
-  Shadow { start, end: @travel() }
+// Where a beam's shadow began, if it's blocked or may be flickering.
+fn Belt.shadow_start(self, beam: BeamPlan) -> Int? {
+  @blocked_since.get(beam.name) else @broken_shadow(beam)?.start
 }
 
 // Returns none if the beam shows no sign of a jam.
@@ -441,6 +446,10 @@ pub fn Belt.symptom(self, beam: BeamPlan) -> Symptom? {
   if @blocked_since.get(beam.name) is some(since) and @travel() - since > max_length_mm {
     return :blocked
   }
+
+  // A jam outlasts a flicker, but ends at once if it's cleared while the belt stands.
+  was_jammed = @broken_shadow(beam) is some(shadow) and shadow.length() > max_length_mm
+  if was_jammed and not @odometer.is_still() { return :blocked }
 
   if @misses.get(beam.name) is some(count) and count >= starving_misses { :starved } else { none }
 }

@@ -36,7 +36,7 @@ fn Bench.shadow(edit self, name: Str, start: Int, length: Int, tags: [Str] = [])
   }
 
   @run_to(start + length)
-  shadow = @belt.clear(beam) else return
+  shadow = @belt.clear(beam, @time) else return
   if @belt.match_shadow(@plan, beam, shadow) is :nobody {
     @entered += 1
     @belt.add_stranger(beam, shadow, @entered, @time)

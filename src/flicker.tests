@@ -31,6 +31,47 @@ test "two bags share a shadow if they're under 50 mm apart" {
   }
 }
 
+test "a beam that flickers before the tag is read, or at a bag's very ends, sees one bag" {
+  var airport = line()
+  airport.put("A", 800, "a")
+  airport.suitcase("A").holes.push(Hole { beam: each("a-1", "b-1"), after: each(20, 750), mm: 30 })
+  airport.touched.add(("A", "a-1"))
+  airport.run(600ms)
+  airport.touched.clear()  // The tag is read now.
+  airport.run(25s)
+  expect airport.status("A") == "certain delivered place=b" and airport.ask("incidents").is_empty()
+}
+
+test "a stranger enters once, however its beams flicker" {
+  var airport = line()
+  airport.put("A", 800, "a", 3000)
+  for beam in ["a-2", "b-1"] {
+    airport.suitcase("A").holes.push(Hole { beam, after: 400, mm: 30 })
+  }
+
+  airport.run(25s)
+  expect airport.ask_untimed("incidents") == ["1 appeared place=a-2 bags=#1/?"]
+}
+
+test "a flicker doesn't end a jam, but freeing it on a stopped belt does" {
+  var airport = line()
+  airport.put("A", 800, "a")
+  airport.run(5500ms)
+  airport.suitcase("A").is_stuck = true
+  airport.run(5s)
+  airport.suitcase("A").holes = [Hole { beam: "a-2", after: 0, mm: 800 }]
+  airport.run(30ms)
+  airport.suitcase("A").holes = []
+  airport.run(1s)
+  expect airport.ask_untimed("jams") == ["1 current blocked place=a-2"]
+
+  airport.drive("a").speed = 0
+  airport.run(1s)
+  airport.remove("A")
+  airport.run(10ms)
+  expect airport.ask_untimed("jams") == ["1 ended blocked place=a-2"]
+}
+
 // ## Drawn flickers
 
 // Bags ride the two belts, which slip, creep and stop. With `has_holes`, any beam may flicker

@@ -45,6 +45,11 @@ pub fn Odometer.is_jump(self, count: u32, um_per_count: Int) -> Bool {
   not (-max_rollback_um <= @step_um(count, um_per_count) <= max_step_um)
 }
 
+// Whether the latest count added no travel.
+pub fn Odometer.is_still(self) -> Bool {
+  @readings.last_items(2) is [previous, last] and previous.travel == last.travel
+}
+
 pub fn Odometer.record(edit self, count: u32, um_per_count: Int, time: Time) -> Movement {
   claim (result is :moved) == (@travel() != (old self).travel())
   claim if old @count == count { result is :still }

@@ -29,7 +29,8 @@ pub data Hole { beam: Text, after: Int, mm: Int }
 
 pub fn Suitcase.is_in(self, hole: Hole, plan: BeltPlan) -> Bool {
   beam = plan.beam(hole.beam) else return false
-  @belt == plan.name and hole.after < @middle_um / 1000 + @length / 2 - beam.at_mm <= hole.after + hole.mm
+  @belt == plan.name
+    and hole.after < @middle_um / 1000 + @length / 2 - beam.at_mm <= hole.after + hole.mm
 }
 
 // Its tail can still be in a beam of the belt behind.
@@ -52,7 +53,8 @@ pub data Airport {
   reported: Set<Text> = Set(),  // The beams and diverters last reported as blocked or diverting.
   touched: Set<(Text, Text)> = Set(),  // Each tag, with each beam that its suitcase has blocked.
   shading: Map<Text, List<Text>> = Map(),  // The tags in each beam's current shadow.
-  blocked_at: Map<Text, Int> = Map(),  // The count at which each beam was last blocked.
+  blocked_at: Map<Text, Int> = Map(),  // The count at which each beam's shadow began.
+  last_casts: Map<Text, Cast> = Map(),
   judge: Judge = Judge {},
   numbers: Map<Text, Int> = Map(),
   reports: List<Report> = [],  // All that its controllers have made.
@@ -145,15 +147,27 @@ fn Airport.report(edit self) {
   }
 }
 
+// A shadow goes on if its beam is blocked again within 50 mm.
 fn Airport.ended_shadows(edit self, part: BeltReport) -> List<Cast> {
   var casts = List<Cast>()
   for change in part.changes {
-    if change is :blocked(beam) { @blocked_at[beam] = part.count }
+    if change is :blocked(beam) {
+      @blocked_at[beam] = part.count
+      if @last_casts.get(beam) is some(last) and part.count - last.end < 50 {
+        @blocked_at[beam] = last.start
+        @shading.get_or_insert(beam, []).extend(last.tags)
+      }
+    }
+
     :clear(beam) = change else continue
     start = @blocked_at.get(beam) else panic("it was blocked before it was clear")
     tags = @shading.swap_remove(beam) else []
     position = @plant.plan(part.belt).beam(beam)?.at_mm else panic("it has just reported")
-    casts.push(Cast { belt: part.belt, beam, position, start, end: part.count, tags })
+    cast = Cast { belt: part.belt, beam, position, start, end: part.count, tags }
+    @last_casts[beam] = cast
+
+    // The names that are given during a flicker are only for now.
+    if not @suitcases.any(it => it.covers(part.belt, position)) { casts.push(cast) }
   }
 
   casts

@@ -1,7 +1,7 @@
 // A bunch of bags comes to where they leave the belt `a` for the exit `b`, and `a` stops.
 import random
 import ./layout { BeamPlan, BeltPlan, DiverterPlan, Join, Layout, LayoutFile }
-import ./simulator { Airport }
+import ./simulator { Airport, Hole }
 
 const way_off_mm = 8000
 const tags: List<Text> = ["A", "B", "C"]
@@ -351,6 +351,36 @@ test "working a diverter during a stop doesn't change where a bag went" {
   airport.run(10s)
   scene.restart(edit airport)
   expect airport.outcome() == "entered=2 delivered=2 lost=0 uncertain_delivered=0"
+}
+
+test "a stop just as a beam clears, or flickers, loses no bag that rides on" {
+  scene = Scene { lengths: each([900, 700], [2400]), stop_at: 0, stop: 0s, b_speed: each(10, 25) }
+  var airport = scene.bunched()
+  if each(false, true) {
+    last = scene.lengths.size - 1
+    hole = Hole { beam: "a-2", after: scene.lengths[last] - each(80, 300), mm: 30 }
+    airport.suitcase(tags[last]).holes.push(hole)
+  }
+
+  while not airport.reported.has("a-2") { airport.run(10ms) }
+  while airport.reported.has("a-2") { airport.run(10ms) }
+  airport.run(10ms * each(0, 2))
+  airport.drive("a").speed = 0
+  airport.run(10s)
+  scene.restart(edit airport)
+  count = scene.lengths.size
+  expect airport.outcome().starts_with("entered={count} delivered={count} lost=0 ")
+}
+
+test "a long stranger that rides on during a stop enters once" {
+  scene = Scene { lengths: [], stop_at: 0, stop: 0s }
+  var airport = Airport.of(scene.layout())
+  airport.put("A", 2100, "a", 6900)
+  airport.run(2220ms)
+  airport.drive("a").speed = 0
+  airport.run(10s)
+  scene.restart(edit airport)
+  expect airport.ask("counts")[0].starts_with("entered=1 in_transit=0 delivered=1 lost=0 ")
 }
 
 // ## Random stops

@@ -36,8 +36,8 @@ pub fn apply(edit state: State, plant: Layout, report: Report) {
   })
 
   if last is some(earlier) and earlier.run != report.run {
-    for name, plan in plant.belts {
-      if plan.controller == report.controller { restart_count(edit state, name, time) }
+    for _, plan in plant.belts {
+      if plan.controller == report.controller { restart_count(edit state, plan, time) }
     }
   }
 
@@ -58,7 +58,7 @@ fn move_belt(edit state: State, plant: Layout, part: BeltReport, time: Time) {
 
   plan = plant.plan(part.belt)
   if state.belt_to_edit(part.belt).odometer.is_jump(part.count, plan.um_per_count) {
-    restart_count(edit state, part.belt, time)
+    restart_count(edit state, plan, time)
   }
 
   departures = state.belt_to_edit(part.belt).advance(plan, part.count, time)
@@ -72,6 +72,7 @@ fn apply_changes(edit state: State, plant: Layout, part: BeltReport, time: Time)
   send_on(edit state, plant, part.belt, state.belt_to_edit(part.belt).land_arrivals(plan), time)
   prove state.balances(old state)
   follow_feeders(edit state, plan)
+  settle_shadows(edit state, plan, is_forced: false)
   for change in part.changes {
     invariant state.balances(old state)
 
@@ -109,11 +110,12 @@ fn remove_belt(edit state: State, name: Str, time: Time) {
   state.belts.remove(name)
 }
 
-fn restart_count(edit state: State, belt: Str, time: Time) {
+fn restart_count(edit state: State, plan: BeltPlan, time: Time) {
   claim state.balances(old state)
 
-  bags = state.belt_to_edit(belt).restart_count()
-  state.incidents.record(Incident { time, kind: :recounted, place: belt, bags })
+  settle_shadows(edit state, plan, is_forced: true)
+  bags = state.belt_to_edit(plan.name).restart_count()
+  state.incidents.record(Incident { time, kind: :recounted, place: plan.name, bags })
 }
 
 // Passes each bag that has left the belt `from` to its next belt, or else ends its journey.
@@ -264,39 +266,45 @@ fn apply_change(edit state: State, plant: Layout, plan: BeltPlan, change: Change
 fn end_shadow(edit state: State, plant: Layout, plan: BeltPlan, beam: BeamPlan, time: Time) {
   claim state.balances(old state)
 
-  shadow = state.belt_to_edit(plan.name).clear(beam) else return
+  shadow = state.belt_to_edit(plan.name).clear(beam, time) else return
   fetch_riders(edit state, plant, plan, beam, shadow, time)
-  match_shadow(edit state, plan, beam, shadow, time)
+  state.belt_to_edit(plan.name).match_for_now(plan, beam, shadow, time)
+  if state.belt_to_edit(plan.name).take_long_stranger(plan, beam) {
+    explain_shadow(edit state, plan, beam, shadow, time)
+  }
 }
 
-fn match_shadow(edit state: State, plan: BeltPlan, beam: BeamPlan, shadow: Shadow, time: Time) {
+// Does what had to wait until a belt's shadows were final.
+fn settle_shadows(edit state: State, plan: BeltPlan, is_forced: Bool) {
+  claim state.balances(old state)
+
+  for beam in plan.beams {
+    ending = state.belt_to_edit(plan.name).take_ending(beam, is_forced) else continue
+    for incident in ending.incidents { state.incidents.record(incident) }
+
+    if ending.is_unexplained {
+      explain_shadow(edit state, plan, beam, ending.shadow, ending.time)
+    }
+  }
+}
+
+// It's a stranger's, unless its bag has just entered at a beam that's a little way back.
+fn explain_shadow(edit state: State, plan: BeltPlan, beam: BeamPlan, shadow: Shadow, time: Time) {
   claim state.balances(old state)
 
   id = state.next_bag_id()
   edit belt = state.belt_to_edit(plan.name)
-  before = belt.uncertain_bags()
-  found = belt.match_shadow(plan, beam, shadow)
-  after = belt.uncertain_bags()
+  if belt.match_and_report(plan, beam, shadow, time) is some(incidents) {
+    for incident in incidents { state.incidents.record(incident) }
 
-  place = beam.name
-  kind: Kind = match found {
-    :several => :bunched
-    :early => :early
-    :late => :late
-    :one => :stretched
-    :nobody => {
-      belt.add_stranger(beam, shadow, id, time)
-      state.count_entry()
-      bags: List<Label> = [Label { id, tag: none }]
-      origin: Kind = if beam.reader { :unread } else { :appeared }
-      return state.incidents.record(Incident { time, kind: origin, place, bags })
-    }
+    return
   }
 
-  doubted = after.filter(it => not before.has(it))
-  separated = before.filter(it => not after.has(it))
-  state.incidents.record(Incident { time, kind, place, bags: doubted })
-  state.incidents.record(Incident { time, kind: :separated, place, bags: separated })
+  belt.add_stranger(beam, shadow, id, time)
+  state.count_entry()
+  kind: Kind = if beam.reader { :unread } else { :appeared }
+  bags: List<Label> = [Label { id, tag: none }]
+  state.incidents.record(Incident { time, kind, place: beam.name, bags })
 }
 
 // Takes over the bags that a shadow shows to have ridden on from a feeder, so that they can match
