@@ -1,4 +1,5 @@
 // The diverter d, on the belt a, leads onto the exit s. It moves just as bags come to it.
+import random
 import ./helpers { layout_with }
 import ./layout { BeamPlan, BeltPlan, DiverterPlan, Join }
 import ./simulator { Airport }
@@ -66,4 +67,83 @@ test "a bag that may be on a stopped branch is in transit until that runs again"
   airport.drive("s").speed = 10
   airport.run(15s)
   airport.expect_one_delivered("certain delivered place=s")
+}
+
+// ## Drawn diverters
+
+// What comes next for a bag that d lets by: a beam, the end of an exit, the belt t, or a second
+// diverter that leads onto t. The last three may come very soon.
+type Straight = beam | exit | belt | diverter
+
+fn random_sorter(edit rng: random.Rng) -> Airport {
+  straight = Straight.all[rng.below(4)]
+  var a = sorter(straight is :beam or (straight is :diverter and rng.below(2) == 0))
+  next = 6000 + [100, 300, 1000][rng.below(3)]
+  if straight is :exit | :belt { a.length_mm = next }
+  if straight is :belt { a.onto = Join { belt: "t" } }
+  if straight is :diverter {
+    a.diverters.push(DiverterPlan { name: "e", at_mm: next, onto: Join { belt: "t" } })
+  }
+
+  branches =
+    ["s", "t"].map(name => BeltPlan { ..branch(name), controller: ["p", "q"][rng.below(2)] })
+  Airport.of(layout_with([a] + branches))
+}
+
+// Each bag is counted once, and listed once.
+fn Airport.expect_accounts(self) {
+  rows = ["a", "s", "t"].flat_map(belt => @ask("belt {belt}"))
+  totals = @state.totals
+  expect Set.of(rows.map(it => it.cut(' ').0)).size == rows.size
+  expect totals.entered == rows.size + totals.delivered + totals.lost
+}
+
+// Lookalikes ride by, and the diverters move at any time, but mostly when a bag is near. Belts slip
+// and stop, though a waits for its branches, so that no bags collide.
+fn random_shift(seed: u64) -> Airport {
+  var rng = random.new(seed), airport = random_sorter(edit rng)
+  for i in 0..5 {
+    airport.put("t{i}", [500, 700][rng.below(2)], "a", 900 - 3000 * i)
+  }
+
+  airport.drive("a").slip_percent = rng.below(7)
+  while not airport.suitcases.is_empty() {
+    for it in copy airport.plant.plan("a").diverters {
+      is_near = airport.suitcases.any(bag => {
+        bag.belt == "a" and (bag.middle_um / 1000 - it.at_mm).abs() < 300
+      })
+
+      if rng.below(if is_near { 40 } else { 400 }) == 0 { airport.flip(it.name) }
+    }
+
+    if rng.below(100) == 0 {
+      stopped = ["a", "s", "t"][rng.below(3)]
+      is_stopping = rng.below(3) == 0
+      for name, edit drive in airport.drives {
+        drive.speed = if is_stopping and (name == stopped or name == "a") { 0 } else { 10 }
+      }
+
+      airport.expect_accounts()
+    }
+
+    airport.run(10ms)
+  }
+
+  for _, edit drive in airport.drives { drive.speed = 10 }
+  airport.run(10s)
+  airport
+}
+
+test "whenever diverters move, each bag is delivered once, where it came out" (seed: u64) {
+  set_time_limit(120s)
+  airport = random_shift(seed)
+  expect airport.ask("counts")[0].starts_with("entered=5 in_transit=0 delivered=5 lost=0 ")
+  expect airport.ask("incidents").is_empty() and airport.ask("jams").is_empty()
+  for tag, exit in airport.exits {
+    expect airport.status(tag).ends_with(" delivered place={exit}")
+
+    // Only a bag that no beam has shown since the diverter can be in doubt.
+    is_shown = exit != "a" or airport.touched.has((tag, "a-3"))
+    if is_shown { expect airport.status(tag, 1) == "certain" }
+  }
 }
