@@ -7,10 +7,6 @@ Each of these has been tried, and is left as built until the owner decides.
    shadow of the one ahead, for certain. And a small bag that snags until it's wholly beside the
    next is lost, while that one stays certain, which the spec's rule on shared shadows doesn't
    allow.
-3. When do the real diverters move? One that moves in the last 150 mm before a bag's middle is
-   always guessed wrong, and the bag is counted twice. If no beam follows it on an exit, the bag is
-   shown as delivered for certain at the wrong exit. Such a layout could be refused, or the bag
-   looked for on both branches.
 4. Are the limits under "Stops" in README.md acceptable? They break rule 1, and some are common in
    their case: bags of 700 and 810 mm that changed places on a slipping belt went wrong at 27 of 28
    stops. Removing them means following several guesses for each bag, which is a change of design.
@@ -55,20 +51,25 @@ Each of these has been tried, and is left as built until the owner decides.
 - A shadow under 100 mm is ignored.
 - Tags that are read in one shadow stay uncertain for good. So does a bag with over eight rivals.
 - A tag that's read again in a later shadow is a new bag.
-- A bag moves with the belt under its middle. A diverter takes it if it's diverting 150 mm before
-  the middle is due. If that guess is wrong, the bag appears on the other branch, and is lost on
-  this one, or delivered if that's an exit with no more beams.
+- A bag moves with the belt under its middle, and a diverter takes it if it's diverting as that
+  passes. If the diverter moves while the middle could be at it, by the window above, the bag is
+  looked for both ways. It belongs to the way whose next beam shows it, and that alone doesn't make
+  it uncertain. Meanwhile it's in transit, and listed on the diverter's belt.
+- If neither way shows such a bag, it's lost once, on the way that its prediction favored. If the
+  straight way is an exit with no more beams, it's delivered there as uncertain instead. Either
+  takes until the branch has run far enough, and is only done once that bag's belt moves.
 - A bag in a blocked beam is shown on that belt until its shadow ends, or until the next belt's
   first beam shows that it has ridden on. It then keeps its number and tag, and it's `bunched` with
   those that it left in the beam. If it left two or more, and one could pass for it or hide beside
   it, it stays uncertain for good.
-- If a shadow fits two bags, and one may still be on a stopped feeder, it goes to the other. Both
-  become uncertain.
+- If a shadow fits two bags, and one may still be on a stopped feeder or is looked for both ways,
+  it goes to the other. Both become uncertain.
 - A bag in a jam is only taken to have ridden on by a shadow that no punctual bag explains.
 - A hidden bag that may have stayed on a stopped belt is in transit until after the restart. If it
   doesn't come then, it's wherever the bag that hid it is, or lost if it has become certain. A bag
   that goes on to another belt while one that it may hide is waited for stays uncertain.
-- A bag is delivered when its belt has carried it from the last beam to the end of an exit.
+- A bag is delivered when its belt has carried it from the last beam to the end of an exit, and
+  no diverter could still take it.
 - A lost bag's `why` is `overdue`; `unaligned`, if it crossed at a time from before either belt's
   counts begin; `no_room`, if its belt had over 500 bags, and more than one for each 100 mm; or
   `belt_removed`, if the layout no longer has its belt.

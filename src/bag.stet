@@ -66,9 +66,28 @@ pub fn Estimate.closes(self, position: Int) -> Int {
   @latest + position + position_tolerance_mm + max(position - @fixed_at, 0) * max_slip_percent / 100
 }
 
+// Allows for a movement of its belt that wasn't counted.
+pub fn Estimate.loosen(edit self) { @earliest = min(@earliest, @offset - grace_mm) }
+
 // The belt that a bag has just come from, and may really still be on. The rest is in that belt's
 // travel: how far it has been allowed for, when the bag should cross, and when it must have.
-pub data Feeder { belt: Text, seen: Int, due: Int, clears_at: Int }
+pub data Feeder { belt: Text, seen: Int, due: Int, clears_at: Int, origin: Origin? = none }
+
+// Where a bag left its feeder, and its place there, in case a diverter moves and it's called back.
+pub data Origin { left_at: Int, passed: Int, estimate: Estimate, sighting: Sighting? }
+
+// Another belt that a bag may have gone onto, and its place there if it has.
+pub data Way {
+  belt: Text,
+  left_at: Int,  // The position at which it would have left its own belt.
+  passed: Int,
+  estimate: Estimate,
+  feeder: Feeder?,
+  host: Int?,
+  crossed: Time? = none,  // Until it has landed, as in a Crossing.
+  is_last: Bool = false,  // Whether it can't have gone straight on from there.
+  is_missed: Bool = false,
+}
 
 // Another bag that this one may be. It has no id if it isn't a bag that's being followed.
 pub data Rival { id: Int?, length: Length }
@@ -92,6 +111,7 @@ pub data Bag {
   rivals: List<Rival> = [],
   cover: Shadow? = none,  // Another bag's shadow at the next beam, which may have hidden this one.
   host: Int? = none,  // The bag that it would be beside. This outlasts `cover` if a feeder stops.
+  ways: List<Way> = [],  // Where else it's sought, since a diverter moved as it came by.
 }
 
 // ## Position
@@ -127,6 +147,35 @@ pub fn Bag.nose_with_middle_at(self, position: Int) -> Int { position + @length.
 
 pub fn Bag.middle_due(self, position: Int) -> Int { @estimate.due(@nose_with_middle_at(position)) }
 
+// The least and the most travel at which its middle can be at a position.
+pub fn Bag.middle_window(self, position: Int) -> Shadow {
+  nose = @nose_with_middle_at(position)
+  Shadow { start: @estimate.opens(nose), end: @estimate.closes(nose) }
+}
+
+pub fn Bag.is_sought(self) -> Bool { not @ways.is_empty() }
+
+// Whether it's only sought on other belts.
+pub fn Bag.has_left(self) -> Bool { @ways.any(it => it.is_last) }
+
+// Returns this bag as it is if it went that way.
+pub fn Bag.on(self, way: Way) -> Bag {
+  Bag {
+    ..self,
+    passed: way.passed,
+    estimate: way.estimate,
+    feeder: way.feeder,
+    host: way.host,
+    cover: none,
+    sighting: none,
+  }
+}
+
+// Its place on `belt`, as a way that it may have gone.
+pub fn Bag.as_way(self, belt: Str, left_at: Int) -> Way {
+  Way { belt, left_at, passed: @passed, estimate: @estimate, feeder: @feeder, host: @host }
+}
+
 pub fn Bag.pass(edit self, beam: BeamPlan, estimate: Estimate) {
   @last_beam = beam.name
   @passed = beam.at_mm
@@ -135,6 +184,7 @@ pub fn Bag.pass(edit self, beam: BeamPlan, estimate: Estimate) {
   @cover = none
   @host = none
   @sighting = none
+  @ways = []
 }
 
 // Passes a beam somewhere in a shadow, and probably with its nose there at the travel `nose`.
@@ -206,7 +256,7 @@ pub fn Bag.lose_bearings(edit self) {
   claim @is_uncertain_for_good() and @id == old @id
 
   @doubt([unknown_rival])
-  @estimate.earliest = min(@estimate.earliest, @estimate.offset - grace_mm)
+  @estimate.loosen()
   @sighting = none
 }
 

@@ -1,17 +1,17 @@
 // One belt and the bags on it, and what its controller's reports do to them.
-part endings, riders, separation
+part endings, riders, separation, ways
 
 import server/store
 import ./bag {
   Bag, copies, could_cast, Estimate, grace_mm, is_evidence, is_on_time, keeps_doubts, keeps_marks,
   Label, max_length_mm, min_length_mm, position_tolerance_mm, Rival, Shadow, Sighting,
-  unknown_length,
+  unknown_length, unknown_rival, Way,
 }
 import ./crossing { Crossing }
 import ./diverter { Diverter }
 import ./incidents { Incident, Kind }
 import ./jams { Symptom }
-import ./layout { BeamPlan, BeltPlan, Join }
+import ./layout { BeamPlan, BeltPlan, DiverterPlan, Join }
 import ./odometer { Odometer, Time }
 import ./shadows
 import ./slip { Gauge }
@@ -183,7 +183,7 @@ fn Belt.doubt_hidden(self, edit leaving: Bag) {
   claim leaving.keeps_doubts_of(old leaving) and leaving.feeder == (old leaving).feeder
 
   for each in @bags {
-    is_waited_for = each.feeder is not none or each.cover is none
+    is_waited_for = each.feeder is not none or each.is_sought() or each.cover is none
     if each.host == leaving.id and each.may_be_hidden() and is_waited_for {
       leaving.doubt([Rival { id: each.id, length: unknown_length }])
     }
@@ -193,10 +193,8 @@ fn Belt.doubt_hidden(self, edit leaving: Bag) {
 // Looks for a bag that hasn't come to its next beam. Returns none unless it's lost.
 fn Belt.check_in(self, plan: BeltPlan, edit bag: Bag) -> Fate? {
   :beam(beam) = plan.waypoint_after(bag.passed) else return none
-  if bag.feeder is not none or not @is_late(bag, beam, 0, @blocked_since.get(beam.name)) {
-    return none
-  }
-
+  if bag.feeder is not none or bag.is_sought() { return none }
+  if not @is_late(bag, beam, 0, @blocked_since.get(beam.name)) { return none }
   if bag.cover is some(shadow) {
     bag.pass_within(beam, shadow, bag.estimate.due(beam.at_mm))
     return none
@@ -207,7 +205,7 @@ fn Belt.check_in(self, plan: BeltPlan, edit bag: Bag) -> Fate? {
 
 // Takes a bag past the diverters that it has reached. Returns none if it stays on this belt.
 fn Belt.carry(self, plan: BeltPlan, edit bag: Bag) -> Fate? {
-  claim bag == Bag { ..old bag, passed: bag.passed }
+  claim bag == Bag { ..old bag, passed: bag.passed, ways: bag.ways }
   claim if result is some(:crossed(_, arrival)) { arrival.bag.keeps_doubts_of(bag) }
   claim if result is some(fate) and @odometer.is_current() {
     Departure { bag, fate }.is_sound(plan, @odometer)
@@ -215,11 +213,15 @@ fn Belt.carry(self, plan: BeltPlan, edit bag: Bag) -> Fate? {
 
   claim if plan.waypoint_after((old bag).passed) is :beam(_) { result is none and bag == old bag }
 
+  if bag.has_left() { return none }
   while plan.waypoint_after(bag.passed) is :diverter(next) {
     mark = crossing.leaves_after(bag, next.at_mm)
     if @travel() <= mark { return none }
-    if @diverters.get(next.name) is some(diverter) and diverter.was_diverting(mark) {
-      return @cross(plan, bag, next.at_mm, next.onto)
+    (diverter, window) = (@diverter(next), bag.middle_window(next.at_mm))
+    is_in_doubt = diverter.moved_between(window.start, window.end)
+      and @add_way(plan, edit bag, next.at_mm, next.onto, is_last: false)
+    if not is_in_doubt and diverter.was_diverting(mark) {
+      return @cross(plan, edit bag, next.at_mm, next.onto)
     }
 
     bag.passed = next.at_mm
@@ -227,10 +229,16 @@ fn Belt.carry(self, plan: BeltPlan, edit bag: Bag) -> Fate? {
 
   if plan.waypoint_after(bag.passed) is not :end { return none }
   if @travel() <= crossing.leaves_after(bag, plan.length_mm) { return none }
-  @cross(plan, bag, plan.length_mm, plan.onto else return :delivered)
+  if plan.onto is some(join) { return @cross(plan, edit bag, plan.length_mm, join) }
+
+  // A delivery can't be taken back, so it waits while a diverter could still take the bag.
+  may_be_taken = plan.diverters.any(it => is_in_reach(bag, plan, it, @travel()))
+  if bag.is_sought() or may_be_taken { none } else { :delivered }
 }
 
-fn Belt.cross(self, plan: BeltPlan, bag: Bag, position: Int, join: Join) -> Fate {
+// A bag that's sought elsewhere too stays here, with this as its last way.
+fn Belt.cross(self, plan: BeltPlan, edit bag: Bag, position: Int, join: Join) -> Fate? {
+  if bag.is_sought() and @add_way(plan, edit bag, position, join, is_last: true) { return none }
   begun = crossing.begin(bag, plan.name, @odometer, position, join)
     else return :lost(:unaligned, join.belt)
   :crossed(join.belt, begun)
@@ -257,9 +265,14 @@ pub fn Belt.restart_count(edit self) -> List<Label> {
   doubted
 }
 
-pub fn Belt.set_diverter(edit self, name: Str, is_diverting: Bool) {
+// Returns whether it has moved.
+pub fn Belt.set_diverter(edit self, name: Str, is_diverting: Bool) -> Bool {
   travel = @travel()
   @diverters.get_or_insert(name, Diverter {}).set(is_diverting, travel)
+}
+
+fn Belt.diverter(self, plan: DiverterPlan) -> Diverter {
+  @diverters.get(plan.name) else Diverter {}
 }
 
 // ## Bags from other belts
@@ -321,16 +334,23 @@ pub fn Belt.follow_feeder(edit self, plan: BeltPlan, name: Str, behind: Odometer
 
   for index in 0..@bags.size {
     if @bags[index].feeder?.belt != name { continue }
-    was_missed = plan.waypoint_after(@bags[index].passed) is :beam(beam)
-      and crossing.skip_missed(
-        edit @bags[index],
-        behind,
-        @odometer,
-        beam.at_mm,
-        @shadow_start(beam) else @travel(),
-      )
-    crossing.follow_feeder(edit @bags[index], behind, @odometer, was_missed)
+    var bag = copy @bags[index]
+    @follow(plan, edit bag, behind)
+    @bags[index] = bag
   }
+}
+
+// Allows for how a bag's feeder, whose odometer is `behind`, has moved.
+fn Belt.follow(self, plan: BeltPlan, edit bag: Bag, behind: Odometer) {
+  was_missed = plan.waypoint_after(bag.passed) is :beam(beam)
+    and crossing.skip_missed(
+      edit bag,
+      behind,
+      @odometer,
+      beam.at_mm,
+      @shadow_start(beam) else @travel(),
+    )
+  crossing.follow_feeder(edit bag, behind, @odometer, was_missed)
 }
 
 // Stops waiting for a belt that no longer exists.

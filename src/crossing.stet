@@ -1,6 +1,6 @@
 // Carries a bag's estimate from one belt to the next. A bag moves with the belt under its middle,
 // and the two belts are lined up by the time at which that crossed.
-import ./bag { Bag, Estimate, Feeder, position_tolerance_mm }
+import ./bag { Bag, Estimate, Feeder, Origin, position_tolerance_mm }
 import ./layout { Join }
 import ./odometer { Odometer, Time }
 
@@ -36,13 +36,20 @@ pub fn begin(bag: Bag, belt: Str, odometer: Odometer, position: Int, join: Join)
   nose = bag.nose_with_middle_at(join.at_mm)
   offset = lead(bag) - nose
   head_start = bag.estimate.offset - bag.estimate.earliest
+  origin = Origin {
+    left_at: position,
+    passed: bag.passed,
+    estimate: bag.estimate,
+    sighting: bag.sighting,
+  }
+
   Crossing {
     bag: Bag {
       ..bag,
       passed: join.at_mm,
       estimate: Estimate { offset, earliest: offset - head_start, latest: offset, fixed_at: nose },
       sighting: none,
-      feeder: Feeder { belt, seen: mark - head_start, due, clears_at },
+      feeder: Feeder { belt, seen: mark - head_start, due, clears_at, origin },
     },
     time,
   }

@@ -5,13 +5,19 @@ const max_flips = 16
 // `flips` has the belt's travel at each change.
 pub data Diverter { is_diverting: Bool = false, flips: List<Int> = [] }
 
-pub fn Diverter.set(edit self, is_diverting: Bool, travel: Int) {
-  if is_diverting == @is_diverting { return }
+// Returns whether it has moved.
+pub fn Diverter.set(edit self, is_diverting: Bool, travel: Int) -> ignorable Bool {
+  if is_diverting == @is_diverting { return false }
   @is_diverting = is_diverting
 
   // Two flips during a stop cancel out, so that a long stop can't push out the others.
   if @flips.last() == travel { _ = @flips.pop() } else { @flips.push(travel) }
   if @flips.size > max_flips { _ = @flips.remove(0) }
+  true
+}
+
+pub fn Diverter.moved_between(self, first: Int, last: Int) -> Bool {
+  @flips.any(flip => first <= flip <= last)
 }
 
 // Whether it was diverting as the belt moved on from this travel.

@@ -1,8 +1,9 @@
 // The diverter d, on the belt a, leads onto the exit s. It moves just as bags come to it.
 import random
-import ./helpers { layout_with }
+import ./helpers { entry_belt, layout_with }
 import ./layout { BeamPlan, BeltPlan, DiverterPlan, Join }
-import ./simulator { Airport }
+import ./simulator { Airport, Hole }
+import ./tracking
 
 fn branch(name: Str) -> BeltPlan {
   beams: List<BeamPlan> = [BeamPlan { name: "{name}-1", at_mm: 2000 }]
@@ -67,6 +68,129 @@ test "a bag that may be on a stopped branch is in transit until that runs again"
   airport.drive("s").speed = 10
   airport.run(15s)
   airport.expect_one_delivered("certain delivered place=s")
+}
+
+// The window for its middle is from 150 mm before d, to 150 mm and 8% of 2,350 mm after.
+test "a diverter that moves clear of a bag decides its way, and one within its window doesn't" {
+  (middle, status) = each(
+    (5840, "certain delivered place=a"),
+    (5860, "uncertain delivered place=a"),
+    (6330, "certain delivered place=s"),
+  )
+  var airport = flipped(false, was_diverting: true, middle)
+  airport.run(20ms)
+  expect airport.ask("bag A")[0].ends_with(" also_sought_on=s") == (middle != 5840)
+  airport.run(15s)
+  airport.expect_one_delivered(status)
+
+  airport = flipped(false, was_diverting: true, 6350)
+  expect airport.status("A") == "certain in_transit belt=s"
+}
+
+test "a bag that neither way shows is lost once, on the way that it most likely went" {
+  (was_diverting, place) = each((false, "s-1"), (true, "a-3"))
+  var airport = flipped(true, was_diverting)
+  airport.remove("A")
+  airport.run(15s)
+  expect airport.ask("counts")[0].starts_with("entered=1 in_transit=0 delivered=0 lost=1 ")
+  expect airport.ask_untimed("incidents") == ["1 lost place={place} last_beam=a-2 bags=#1/A"]
+}
+
+test "unless the straight way is an exit with no more beams" {
+  var airport = flipped(false, was_diverting: each(false, true))
+  airport.remove("A")
+  airport.run(15s)
+  airport.expect_one_delivered("uncertain delivered place=a")
+}
+
+// A pusher fires for 200 mm around the middle of each of these bags.
+fn Airport.push(edit self, tags: [Str], duration: Duration) {
+  for _ in 0..duration.ms() / 10 {
+    is_due = @suitcases.any(it => {
+      tags.has(it.tag) and it.belt == "a" and (it.middle_um - 6_000_000).abs() <= 100_000
+    })
+
+    if is_due != @diverting.has("d") { @flip() }
+    @run(10ms)
+  }
+}
+
+fn row_of_five(gap: Int) -> Airport {
+  var airport = Airport.of(layout_with([sorter(true), branch("s")]))
+  for i in 0..5 { airport.put("t{i}", 700, "a", 900 - (700 + gap) * i) }
+
+  airport
+}
+
+test "a pusher that aims at their middles picks lookalikes out of a close row" {
+  var airport = row_of_five(each(100, 300, 800))
+  airport.push(["t1", "t3", "t4"], 25s)
+  expect airport.state.totals.entered == 5 and airport.ask("incidents").is_empty()
+  for i, exit in ["a", "s", "a", "s", "s"] {
+    expect airport.status("t{i}") == "certain delivered place={exit}"
+  }
+}
+
+test "a jam on the branch is placed there" {
+  var airport = row_of_five(800)
+  for _ in 0..200 {
+    airport.push(["t0", "t1", "t2", "t3", "t4"], 100ms)
+    for edit each in airport.suitcases { each.is_stuck = each.belt == "s" }
+  }
+
+  expect airport.ask_untimed("jams") == ["1 current starved place=s-1"]
+}
+
+test "a bag that's sought on a branch gives way to a lookalike that's known to be there" {
+  var airport =
+    Airport.of(layout_with([sorter(true), branch("s"), entry_belt("w", "p", Join { belt: "s" })]))
+
+  airport.put("X", 700, "w")
+  airport.run(2050ms)
+  airport.flip()
+  airport.put("A", 700, "a")
+  airport.run(5350ms)
+  airport.flip()
+  airport.run(15s)
+  expect airport.ask("counts")[0].starts_with("entered=2 in_transit=0 delivered=2 lost=0 ")
+  expect airport.status("X") == "uncertain delivered place=s"
+  expect airport.status("A") == "uncertain delivered place=a"
+}
+
+test "a small bag that's hidden beside one that's pushed goes with it" {
+  var airport = Airport.of(layout_with([sorter(true), branch("s")]))
+  airport.put("A", 1100, "a")
+  airport.put("B", 400, "a", -400)
+  airport.run(2500ms)
+  airport.shove("A", -950)
+  airport.push(["A", "B"], 20s)
+  expect airport.state.totals.entered == 2
+  for tag in ["A", "B"] { expect airport.status(tag) == "uncertain delivered place=s" }
+}
+
+test "a bag is found on a branch whose beam flickers" {
+  var airport = flipped(each(false, true), was_diverting: false)
+  airport.suitcase("A").holes.push(Hole { beam: "s-1", after: each(300, 650), mm: 30 })
+  airport.run(15s)
+  airport.expect_one_delivered("certain delivered place=s")
+}
+
+test "a bag that may be on a branch is uncertain once that's recounted" {
+  var airport = flipped(true, was_diverting: false)
+  airport.run(1s)
+  airport.drive("s").count += 1_000_000
+  airport.run(15s)
+  expect airport.status("A") == "uncertain delivered place=s"
+  expect airport.ask_untimed("incidents") == ["1 recounted place=s bags=#1/A"]
+}
+
+test "a bag isn't sought on a branch that's taken out of the layout" {
+  var airport = flipped(true, was_diverting: false)
+  airport.remove("A")
+  airport.plant = layout_with([BeltPlan { ..sorter(true), diverters: [] }])
+  tracking.adopt_layout(edit airport.state, airport.plant, airport.time)
+  airport.run(15s)
+  expect airport.status("A", 4) == "certain lost why=overdue place=a-3"
 }
 
 // ## Drawn diverters

@@ -42,7 +42,11 @@ pub fn Belt.match_for_now(edit self, plan: BeltPlan, beam: BeamPlan, shadow: Sha
   incidents = @match_and_report(plan, beam, shadow, time)
   matched = @bags.filter_map(after => {
     earlier = try before.get(after.id)
-    if earlier == after { none } else { (earlier, after) }
+    if earlier == after { return none }
+
+    // One that was only lent to this belt won't be given back now.
+    was_lent = earlier.ways.any(it => it.belt == plan.name)
+    (if was_lent { Bag { ..earlier, ways: [] } } else { earlier }, after)
   })
 
   edit ending = @endings.get(beam.name) else panic("the beam has just cleared")

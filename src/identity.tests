@@ -6,7 +6,7 @@ import ./simulator { Airport }
 
 // In the first three, a bag took another suitcase's shadow, which had its length and was on time.
 // The bag whose shadow it took may then be fooled in turn.
-// - lookalike: its own suitcase was missing, or the other was wrongly guessed to be diverted.
+// - lookalike: its own suitcase was missing.
 // - cut_short: the other was lifted off partway through the beam.
 // - pile_up: one of the two had been in a pile-up, or was taken to have been, and the other hadn't
 //   been in it.
@@ -132,9 +132,7 @@ fn coincidence(airport: Airport, tag: Str, cast: Cast, waiting: [Bag]) -> Chance
   if is_missing(airport, tag, cast.beam) { return :lookalike }
   [other] = cast.tags[..] else return none
   if waiting.any(it => it.tag == other) { return none }
-  if airport.status(other, 1) == "uncertain" { return :pile_up }
-  branches = airport.plant.plan(cast.belt).diverters.map(it => airport.state.belt(it.onto.belt))
-  if branches.any(belt => belt.all_bags().any(it => it.tag == other)) { :lookalike } else { none }
+  if airport.status(other, 1) == "uncertain" { :pile_up } else { none }
 }
 
 // Whether a shadow has a bag's length, and is where it was expected. The limits are those in

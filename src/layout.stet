@@ -96,7 +96,7 @@ fn Layout.beam_after_join(self, join: Join) -> Text {
   beam.name
 }
 
-fn BeltPlan.joins(self) -> List<Join> {
+pub fn BeltPlan.joins(self) -> List<Join> {
   var joins = @diverters.map(diverter => diverter.onto)
   if @onto is some(join) { joins.push(join) }
   joins

@@ -3,7 +3,7 @@
 import random
 import ./helpers { entry_belt, later_belt, layout_with }
 import ./inbox { Inbox }
-import ./layout { Join }
+import ./layout { BeltPlan, DiverterPlan, Join }
 import ./report { Report }
 import ./simulator { Airport }
 import ./state { State }
@@ -96,6 +96,22 @@ test "if the feeder never comes back, the next belt goes on after a minute, and 
   expect 60_000 <= again.sender("q").worst_lag <= 60_000 + 3 * tick_ms
   expect again.sender("q").lag <= tick_ms
   expect again.sender("r").worst_lag <= 3000 + tick_ms
+}
+
+test "a bag that's sought both ways is found, whichever belt's link is down" {
+  diverters: List<DiverterPlan> = [
+    DiverterPlan { name: "d", at_mm: 7000, onto: Join { belt: "s" } },
+  ]
+  var shift =
+    Airport.of(layout_with([BeltPlan { ..entry_belt("a", "p"), diverters }, later_belt("s", "q")]))
+  shift.put("A", 700, "a")
+  shift.run(6350ms)
+  shift.diverting.add("d")
+  shift.run(40s)
+  again =
+    replay(shift, Outage { controller: each("p", "q"), from: each(5000, 7000), until: 30_000 })
+  expect again.airport.status("A") == "certain delivered place=s"
+  expect again.airport.state.totals.entered == 1
 }
 
 // ## Drawn outages

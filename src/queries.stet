@@ -96,7 +96,9 @@ fn transit_rows(plan: BeltPlan, belt: Belt, is_wanted: fn(Bag) -> Bool) -> List<
       :end => " next=end"
     }
 
-    "{transit_row(plan, it)} nose_mm={position}{next}"
+    ways = it.ways.filter(way => not way.is_missed).map(way => way.belt)
+    others = if ways.is_empty() { "" } else { " also_sought_on={ways.join(",")}" }
+    "{transit_row(plan, it)} nose_mm={position}{next}{others}"
   })
 
   arriving = belt.arriving.filter(it => is_wanted(it.bag))

@@ -45,7 +45,13 @@ fn Belt.is_in_beam(self, bag: Bag, plan: BeltPlan, beam: BeamPlan) -> Bool {
 fn Belt.way_onto(self, plan: BeltPlan, take given: Bag, onto: Str) -> Crossing? {
   var bag = given
   loop {
-    if @carry(plan, edit bag) is some(fate) {
+    known = bag.ways.size
+    found = @carry(plan, edit bag)
+    if bag.ways[known..].first_where(it => it.belt == onto) is some(way) {
+      return Crossing { bag: Bag { ..bag.on(way), ways: [] }, time: try way.crossed }
+    }
+
+    if found is some(fate) {
       return if fate is :crossed(name, arrival) and name == onto { arrival } else { none }
     }
 

@@ -106,9 +106,13 @@ fn place(take suspects: List<Bag>, shadow: Shadow, beam: BeamPlan) -> List<Bag> 
   }
 
   // The likeliest come first, and as many are taken as it needs to make up the shadow's length.
-  // One that may still be on its feeder gives way, as it's only waited for if it's left out.
+  // One that may be on another belt gives way, as it's only looked for there if it's left out.
   bags.sort_by(it => {
-    (not it.length.fits(shadow.length()), it.feeder is not none, distance(it, shadow, beam))
+    (
+      not it.length.fits(shadow.length()),
+      it.feeder is not none or it.is_sought(),
+      distance(it, shadow, beam),
+    )
   })
 
   var left_out = bags.split_off(if beam.reader { bags.size } else { count_to_cover(bags, shadow) })
@@ -124,7 +128,11 @@ fn place(take suspects: List<Bag>, shadow: Shadow, beam: BeamPlan) -> List<Bag> 
     }
 
     // Going by the front bag alone leaves out one that's just behind the shadow, on a stopped belt.
-    if has_room or is_likely_hidden(each, front, shadow, beam) { each.host = front.first()?.id }
+    // One that's sought elsewhere will be too late to use its cover.
+    is_beside = each.is_sought() and each.cover == shadow
+    if has_room or is_beside or is_likely_hidden(each, front, shadow, beam) {
+      each.host = front.first()?.id
+    }
 
     // If this was really its shadow, then the one that's still to come is the other bag's.
     if each.length.fits(shadow.length()) and latest is some(other) {

@@ -1,5 +1,7 @@
 // Applies a report to the state. Nothing here waits or reads a clock.
-import ./bag { Bag, copies, Label, Shadow }
+part searches
+
+import ./bag { Bag, copies, Label, Shadow, Way }
 import ./belt { Departure, Rider }
 import ./crossing { Crossing }
 import ./inbox { Progress }
@@ -37,7 +39,7 @@ pub fn apply(edit state: State, plant: Layout, report: Report) {
 
   if last is some(earlier) and earlier.run != report.run {
     for _, plan in plant.belts {
-      if plan.controller == report.controller { restart_count(edit state, plan, time) }
+      if plan.controller == report.controller { restart_count(edit state, plant, plan, time) }
     }
   }
 
@@ -58,7 +60,7 @@ fn move_belt(edit state: State, plant: Layout, part: BeltReport, time: Time) {
 
   plan = plant.plan(part.belt)
   if state.belt_to_edit(part.belt).odometer.is_jump(part.count, plan.um_per_count) {
-    restart_count(edit state, plan, time)
+    restart_count(edit state, plant, plan, time)
   }
 
   departures = state.belt_to_edit(part.belt).advance(plan, part.count, time)
@@ -79,6 +81,7 @@ fn apply_changes(edit state: State, plant: Layout, part: BeltReport, time: Time)
     apply_change(edit state, plant, plan, change, time)
   }
 
+  end_searches(edit state, plant, plan)
   send_on(edit state, plant, part.belt, state.belt_to_edit(part.belt).shed_excess(plan), time)
   prove state.balances(old state)
   watch_for_jams(edit state, plant, plan, time)
@@ -110,11 +113,17 @@ fn remove_belt(edit state: State, name: Str, time: Time) {
   state.belts.remove(name)
 }
 
-fn restart_count(edit state: State, plan: BeltPlan, time: Time) {
+fn restart_count(edit state: State, plant: Layout, plan: BeltPlan, time: Time) {
   claim state.balances(old state)
 
   settle_shadows(edit state, plan, is_forced: true)
-  bags = state.belt_to_edit(plan.name).restart_count()
+  var bags = state.belt_to_edit(plan.name).restart_count()
+  for beam in plan.beams {
+    for name in seekers(state, plant, plan, beam) {
+      bags.append(state.belt_to_edit(name).lose_bearings_on(plan.name))
+    }
+  }
+
   state.incidents.record(Incident { time, kind: :recounted, place: plan.name, bags })
 }
 
@@ -250,8 +259,8 @@ fn apply_change(edit state: State, plant: Layout, plan: BeltPlan, change: Change
   claim state.balances(old state)
 
   match change {
-    :divert(name) => state.belt_to_edit(plan.name).set_diverter(name, true)
-    :straight(name) => state.belt_to_edit(plan.name).set_diverter(name, false)
+    :divert(name) => move_diverter(edit state, plan, name, true)
+    :straight(name) => move_diverter(edit state, plan, name, false)
     :blocked(name) => state.belt_to_edit(plan.name).block(beam_of(plan, name))
     :clear(name) => end_shadow(edit state, plant, plan, beam_of(plan, name), time)
     :tag(name, tag) => {
@@ -267,8 +276,11 @@ fn end_shadow(edit state: State, plant: Layout, plan: BeltPlan, beam: BeamPlan, 
   claim state.balances(old state)
 
   shadow = state.belt_to_edit(plan.name).clear(beam, time) else return
+  loans = borrow_sought(edit state, plant, plan, beam, shadow)
   fetch_riders(edit state, plant, plan, beam, shadow, time)
   state.belt_to_edit(plan.name).match_for_now(plan, beam, shadow, time)
+  for loan in loans { give_back(edit state, loan) }
+
   if state.belt_to_edit(plan.name).take_long_stranger(plan, beam) {
     explain_shadow(edit state, plan, beam, shadow, time)
   }

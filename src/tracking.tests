@@ -317,9 +317,9 @@ test excuses {
   7460, :troubled  => [("t7", :cut_short)]
   7142, :troubled  => [("t13", :unseen)]
   15810, :troubled => [("t4", :unseen)]
-  7825, :troubled  => [("t18", :lookalike)]  // A wrong guess at the diverter put it in that place.
-  8982, :busy      => [("t53", :pile_up)]    // The bag that it hid has taken the shadow ahead.
-  18854, :busy     => [("t50", :pile_up)]    // The other was taken to be in the pile-up ahead.
-  15502, :troubled => []                     // A shadow that comes 270 mm early fools nothing.
+  7825, :troubled  => []                   // Nor does a diverter that moves late.
+  8982, :busy      => [("t53", :pile_up)]  // The bag that it hid has taken the shadow ahead.
+  18854, :busy     => [("t50", :pile_up)]  // The other was taken to be in the pile-up ahead.
+  15502, :troubled => []                   // A shadow that comes 270 mm early fools nothing.
   18971, :troubled => [("t5", :cut_short), ("t2", :cut_short)]
 }
