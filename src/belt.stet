@@ -92,6 +92,8 @@ pub spec fn Departure.has_waited(self) -> Bool {
   if @fate is :lost(:overdue, _) { @bag.feeder is none } else { true }
 }
 
+spec fn Departure.is_decided(self) -> Bool { not @bag.is_sought() or @fate is :lost(:unaligned, _) }
+
 spec fn Departure.is_marked(self, plan: BeltPlan) -> Bool {
   if @fate is :crossed(_, arrival) { arrival.bag.feeder?.belt == plan.name } else { true }
 }
@@ -103,7 +105,11 @@ spec fn Departure.is_timed(self, plan: BeltPlan, odometer: Odometer) -> Bool {
 }
 
 spec fn Departure.is_sound(self, plan: BeltPlan, odometer: Odometer) -> Bool {
-  @is_one_bag() and @has_waited() and @is_marked(plan) and @is_timed(plan, odometer)
+  @is_one_bag()
+    and @has_waited()
+    and @is_decided()
+    and @is_marked(plan)
+    and @is_timed(plan, odometer)
 }
 
 spec fn Belt.doubts(self, id: Int) -> Bool { @held().any(it => it.id == id and it.is_uncertain()) }
@@ -127,6 +133,9 @@ pub fn Belt.advance(edit self, plan: BeltPlan, count: u32, time: Time) -> List<D
   claim every each in old @bags {
     if each.feeder is not none and plan.waypoint_after(each.passed) is :beam(_) { @bags.has(each) }
   }
+
+  // A bag that's sought on another belt too is neither overdue, delivered nor handed on.
+  claim result.all(it => it.is_decided())
 
   // Moving ends no doubt.
   claim keeps_doubts(old @bags, @bags) and keeps_doubts(old @bags, result.map(it => it.bag))

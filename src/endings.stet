@@ -113,6 +113,8 @@ pub fn Belt.take_ending(edit self, beam: BeamPlan, is_forced: Bool) -> Ending? {
 // A stranger that's long enough to be leaving the belt can't wait, or it would enter again on the
 // next. Returns whether this shadow is one, which the caller then has to add.
 pub fn Belt.take_long_stranger(edit self, plan: BeltPlan, beam: BeamPlan) -> Bool {
+  claim @bags == old @bags and @arriving == old @arriving
+
   edit ending = @endings.get(beam.name) else return false
   shadow = ending.shadow
   middle = shadow.length() / 2 + min_gap_mm + position_tolerance_mm

@@ -8,21 +8,53 @@ fn move_diverter(edit state: State, plan: BeltPlan, name: Str, is_diverting: Boo
   diverter = plan.diverters.first_where(it => it.name == name) else panic("the parser checked it")
   travel = state.belt_to_edit(plan.name).travel()
   for join in plan.joins() {
-    while state.belt_to_edit(join.belt).recall(join.belt, plan, diverter, travel) is some(bag) {
-      state.belt_to_edit(plan.name).admit(bag)
+    invariant state.balances(old state)
+
+    while recall(edit state, plan, diverter, join.belt, travel) {
+      invariant state.balances(old state)
     }
   }
 
   state.belt_to_edit(plan.name).reopen(plan, diverter)
 }
 
+// Returns false if the belt `from` has no more bags that the diverter could still take.
+fn recall(
+  edit state: State,
+  plan: BeltPlan,
+  diverter: DiverterPlan,
+  from: Text,
+  travel: Int,
+) -> Bool {
+  claim state.balances(old state)
+
+  bag = state.belt_to_edit(from).recall(from, plan, diverter, travel) else return false
+  prove (old state).has_placed([bag], state)
+  admit(edit state, plan.name, bag)
+  true
+}
+
+fn admit(edit state: State, belt: Str, take bag: Bag) {
+  claim state.has_placed([bag], old state)
+
+  state.belt_to_edit(belt).admit(bag)
+}
+
 fn follow_ways(edit state: State, plant: Layout, from: Str) {
   claim state.balances(old state)
 
   for name in state.belt_to_edit(from).branches() {
-    ahead = state.belt(name)
-    state.belt_to_edit(from).follow_ways(name, plant.belts.get(name), ahead)
+    invariant state.balances(old state)
+
+    follow_ways_onto(edit state, from, name, plant.belts.get(name))
   }
+}
+
+fn follow_ways_onto(edit state: State, from: Str, name: Text, plan: BeltPlan?) {
+  claim state.balances(old state)
+
+  ahead = state.belt(name)
+  state.belt_to_edit(from).follow_ways(name, plan, ahead)
 }
 
 fn end_searches(edit state: State, plant: Layout, plan: BeltPlan) {
@@ -39,7 +71,8 @@ fn send_along(edit state: State, from: Str, id: Int, way: Way) -> Bag {
   claim state.balances(old state)
 
   bag = state.belt_to_edit(from).lift(id)
-  state.belt_to_edit(way.belt).admit(bag.on(way))
+  prove (old state).has_placed([bag], state)
+  admit(edit state, way.belt, bag.on(way))
   bag
 }
 
@@ -63,8 +96,12 @@ fn borrow_sought(
 
   var loans = List<Loan>()
   for from in seekers(state, plant, plan, beam) {
+    invariant state.balances(old state)
+
     follow_ways(edit state, plant, from)
-    for (id, way) in state.belt_to_edit(from).sought_in(plan, beam, shadow) {
+    for (id, way) in state.belt(from).sought_in(plan, beam, shadow) {
+      invariant state.balances(old state)
+
       loans.push(Loan { from, home: send_along(edit state, from, id, way), way })
     }
   }
@@ -76,5 +113,20 @@ fn give_back(edit state: State, loan: Loan) {
   claim state.balances(old state)
 
   bag = state.belt_to_edit(loan.way.belt).give_back(loan.home, loan.way) else return
-  state.belt_to_edit(loan.from).admit(bag)
+  prove (old state).has_placed([bag], state)
+  admit(edit state, loan.from, bag)
+}
+
+// Returns the bags that are made uncertain, since they're sought on a belt that's recounted.
+fn doubt_sought(edit state: State, plant: Layout, plan: BeltPlan) -> List<Label> {
+  claim state.balances(old state)
+
+  var doubted = List<Label>()
+  for name in plan.beams.flat_map(beam => seekers(state, plant, plan, beam)) {
+    invariant state.balances(old state)
+
+    doubted.append(state.belt_to_edit(name).lose_bearings_on(plan.name))
+  }
+
+  doubted
 }

@@ -7,7 +7,7 @@ import ./crossing { Crossing }
 import ./inbox { Progress }
 import ./incidents { Incident, Kind }
 import ./jams { Alarm }
-import ./layout { BeamPlan, BeltPlan, Layout }
+import ./layout { BeamPlan, BeltPlan, DiverterPlan, Layout }
 import ./odometer { Time }
 import ./report { BeltReport, Change, Report }
 import ./state { State }
@@ -118,12 +118,8 @@ fn restart_count(edit state: State, plant: Layout, plan: BeltPlan, time: Time) {
 
   settle_shadows(edit state, plan, is_forced: true)
   var bags = state.belt_to_edit(plan.name).restart_count()
-  for beam in plan.beams {
-    for name in seekers(state, plant, plan, beam) {
-      bags.append(state.belt_to_edit(name).lose_bearings_on(plan.name))
-    }
-  }
-
+  prove state.balances(old state)
+  bags.append(doubt_sought(edit state, plant, plan))
   state.incidents.record(Incident { time, kind: :recounted, place: plan.name, bags })
 }
 
@@ -276,14 +272,32 @@ fn end_shadow(edit state: State, plant: Layout, plan: BeltPlan, beam: BeamPlan, 
   claim state.balances(old state)
 
   shadow = state.belt_to_edit(plan.name).clear(beam, time) else return
+  prove state.balances(old state)
   loans = borrow_sought(edit state, plant, plan, beam, shadow)
   fetch_riders(edit state, plant, plan, beam, shadow, time)
   state.belt_to_edit(plan.name).match_for_now(plan, beam, shadow, time)
-  for loan in loans { give_back(edit state, loan) }
+  prove state.balances(old state)
+  for loan in loans {
+    invariant state.balances(old state)
 
-  if state.belt_to_edit(plan.name).take_long_stranger(plan, beam) {
-    explain_shadow(edit state, plan, beam, shadow, time)
+    give_back(edit state, loan)
   }
+
+  enter_long_stranger(edit state, plan, beam, shadow, time)
+}
+
+fn enter_long_stranger(
+  edit state: State,
+  plan: BeltPlan,
+  beam: BeamPlan,
+  shadow: Shadow,
+  time: Time,
+) {
+  claim state.balances(old state)
+
+  if not state.belt_to_edit(plan.name).take_long_stranger(plan, beam) { return }
+  prove state.balances(old state)
+  explain_shadow(edit state, plan, beam, shadow, time)
 }
 
 // Does what had to wait until a belt's shadows were final.

@@ -125,6 +125,14 @@ pub fn Belt.follow_ways(edit self, name: Str, plan: BeltPlan?, ahead: Belt) {
 
 // A way onto this belt is landed, waited for and missed just as a bag would be.
 fn Belt.followed(self, plan: BeltPlan, bag: Bag, way: Way, behind: Odometer) -> Way {
+  // Once it has landed, only this belt's travel can rule it out, and not time. That has to be 2 m
+  // past the bag's window, which is open for as long as it may be standing on its feeder.
+  claim if result.is_missed
+      and way.crossed is none
+      and plan.waypoint_after(way.passed) is :beam(next) {
+    result.feeder is none and @travel() > result.estimate.latest + next.at_mm + 150 + 2000
+  }
+
   missed = Way { ..way, is_missed: true }
   :beam(beam) = plan.waypoint_after(way.passed) else return missed
   var there = bag.on(way)
@@ -174,6 +182,19 @@ pub fn Belt.lose_bearings_on(edit self, name: Str) -> List<Label> {
 pub fn Belt.end_searches(edit self, plan: BeltPlan) -> List<(Int, Way)> {
   claim @bag_count() == (old self).bag_count()
   claim @has_same_bags(old self)
+
+  // No search ends while any way is open, and no doubt ends with it.
+  claim @bags.size == (old @bags).size
+  claim every i, before in old @bags {
+    @bags[i].keeps_doubts_of(before) and (@bags[i] == before or before.ways.all(it => it.is_missed))
+  }
+
+  // A bag that was sought is only left to be delivered unseen as uncertain.
+  claim every i, before in old @bags {
+    if before.is_sought() and not before.has_left() and plan.waypoint_after(before.passed) is :end {
+      @bags[i].is_sought() or @bags[i].is_uncertain()
+    }
+  }
 
   var moves = List<(Int, Way)>()
   for index in 0..@bags.size {
@@ -230,6 +251,9 @@ pub fn Belt.give_back(edit self, home: Bag, way: Way) -> Bag? {
   } else {
     @has_same_bags(old self)
   }
+
+  // It takes any doubt that it has gained here with it.
+  claim if result is some(bag) { keeps_doubts(old @bags, @bags + [bag]) }
 
   if not @bags[index_of(@bags, home.id)].is_sought() { return none }
   lent = @lift(home.id)
