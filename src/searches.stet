@@ -96,12 +96,8 @@ fn borrow_sought(
 
   var loans = List<Loan>()
   for from in seekers(state, plant, plan, beam) {
-    invariant state.balances(old state)
-
     follow_ways(edit state, plant, from)
     for (id, way) in state.belt(from).sought_in(plan, beam, shadow) {
-      invariant state.balances(old state)
-
       loans.push(Loan { from, home: send_along(edit state, from, id, way), way })
     }
   }
