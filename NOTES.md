@@ -1,26 +1,22 @@
 # Notes
 
 ## Open questions
-Each of these has been tried, and is left as built until the owner decides.
-2. Should a bag be uncertain while the one ahead of it is overdue? It isn't, so that one fallen bag
-   doesn't taint the rest. But if a row of lookalikes slips by just their spacing, each takes the
-   shadow of the one ahead, for certain. And a small bag that snags until it's wholly beside the
-   next is lost, while that one stays certain, which the spec's rule on shared shadows doesn't
-   allow.
-4. Are the limits under "Stops" in README.md acceptable? They break rule 1, and some are common in
-   their case: bags of 700 and 810 mm that changed places on a slipping belt went wrong at 27 of 28
-   stops. Removing them means following several guesses for each bag, which is a change of design.
-5. Are stretches between beams short, next to the spacing of bags? On 20 m with lookalikes 1.5 m
-   apart, one that fell off made all 38 behind it uncertain and `bunched`, and wasn't lost until the
-   row ended. Going by a stretch's measured slip, and not by 8%, would narrow that.
+None.
 
 ## Rules that must always hold
-1. Stopping a belt never makes its bags overdue or lost, and never counts a bag twice.
-2. Bags that shared a shadow are uncertain until there's evidence to separate them.
-3. Every bag that entered is counted as in transit, delivered or lost, and as just one of them.
+The limits that these name are under "Limits" in README.md.
+1. Stopping a belt never makes its bags overdue or lost, and never counts a bag twice. Its limits are
+   those under "Stops", and "A bunch that parts while reports are held up".
+2. Bags that shared a shadow are uncertain until there's evidence to separate them. Its limits are "A
+   small bag that snags" and "A row of lookalikes that slips". With "Long stretches", bags are also
+   uncertain that never shared one.
+3. Every bag that entered is counted as in transit, delivered or lost, and as just one of them, also
+   while it's looked for both ways.
 4. A bag isn't named with certainty when its shadow could be another bag's, going by where
    bags were predicted and how long they are.
 5. A datagram that's lost, repeated or overtaken changes nothing, if it gets through within the wait.
+   Its limits are "A link that's down for over 60 s", "A clock that's far off", "A controller that
+   restarts" and "A bunch that parts while reports are held up".
 6. What was acknowledged to a controller survives a crash, and is never applied twice.
 
 ## Other rules
@@ -57,7 +53,7 @@ Each of these has been tried, and is left as built until the owner decides.
   it uncertain. Meanwhile it's in transit, and listed on the diverter's belt.
 - If neither way shows such a bag, it's lost once, on the way that its prediction favored. If the
   straight way is an exit with no more beams, it's delivered there as uncertain instead. Either
-  takes until the branch has run far enough, and is only done once that bag's belt moves.
+  waits until each way's belt has run far enough. A recount of any of them makes the bag uncertain.
 - A bag in a blocked beam is shown on that belt until its shadow ends, or until the next belt's
   first beam shows that it has ridden on. It then keeps its number and tag, and it's `bunched` with
   those that it left in the beam. If it left two or more, and one could pass for it or hide beside

@@ -43,6 +43,8 @@ Each `belt NAME COUNT` gives an encoder's count, which wraps at 2³². Under it 
 
 Report all of a controller's belts at each change, every 100 ms while any moves, and every second otherwise. Resend each report at least once a second until it's acknowledged, with at most 256 outstanding.
 
+If a controller falls silent, those that its belts send bags to are held up for as much as 60 s, and so are those that they send bags to. Their reports aren't acknowledged meanwhile, and staff see their belts as they were. Once it has resent its reports, tracking catches up as if nothing had happened. The rest of the site only pauses for 3 s.
+
 | Reply | Meaning |
 |-|-|
 | `ack CONTROLLER RUN NUMBER` | That run's reports up to NUMBER are applied and on disk. A controller that no longer has the next one has to start a new run. |
@@ -64,12 +66,37 @@ Send a line, and get `ok N` and N rows, or `error …`. If `STAFF_TOKENS` is set
 | `belt NAME` | The bags on a belt, and how far each is from its next beam |
 | `belts`, `controllers` | Each belt's travel, and each controller's last report |
 
+A bag that a diverter may or may not have taken is listed on the diverter's belt, with `also_sought_on=BELT`, until a beam shows which way it went.
+
 An incident is one of these: a bag was `lost`; bags `bunched` into one shadow, or may have; a shadow was `stretched`, `early` or `late`; uncertain bags were `separated`; a shadow `appeared` that no bag explains; a bag passed a reader `unread`; or a belt was `recounted` after a restart. A jam's beam is `blocked` if bags stuck in it, and `starved` if they stuck before it. [NOTES.md](NOTES.md) has the thresholds.
 
-## Stops
-Within the limits below, a stop of any length loses no bag and invents none, even if it parts a bunch that reaches from a beam onto the next belt. The bags that ride on are found by their shadows there. Where lengths can't say which those were, they all stay uncertain, and their names may be exchanged.
+## Limits
+In these cases, what you read can be wrong. Check for them before you send anyone after a bag. The usual sign is a `lost` bag and an untagged one that `appeared` nearby.
 
-These limits are left. The first three don't need a stop, and apply to any bunch that's parted.
+### Links and controllers
+- **A link that's down for over 60 s,** counting until its reports have been resent. Tracking goes on without that controller. Each bag that leaves its belts meanwhile appears without a tag on the next, and is counted as lost when the link is back.
+- **A clock that's far off.** Bags that cross to or from that controller's belts are counted twice in the same way. Compare the times under `controllers`. A clock that's under about 3 s behind also makes all answers that much late.
+- **A controller that restarts** with a bag in a beam. That bag can be lost, and its pieces enter without tags.
+- **A bunch that parts while reports are held up.** A belt's controller doesn't wait over 3 s for the belt that it feeds, whether that one's link is down or it's held up by another feeder. If a stop or a faster belt parts a bunch between the two just then, a bag of it can be lost or counted twice. That happened at 42 of 1,500 simulated stops of bunches and long bags.
+
+### Bags that look as if they fell
+- **A row of lookalikes that slips** by just its spacing. Each bag is given the name of the one behind it, as certain, and the first is shown as lost. An untagged bag appears at the back.
+- **A small bag that snags** until it's wholly beside another. It's shown as lost and the other stays certain, so look beside that one at its exit.
+
+### Long stretches
+With closely spaced bags, a long stretch between beams can't tell one bag from the next. If one falls off, all behind it become uncertain and `bunched`, and it isn't shown as lost until the row ends. To avoid that, keep beams closer than 12.5 × (spacing − 150 mm), or on a belt that slips, 12.5 × (spacing − 350 mm). That's for bags of about 700 mm.
+
+| Spacing, nose to nose | Beams can be this far apart | On a belt that slips up to 8% |
+|-|-|-|
+| 1 m | 10 m | 8 m |
+| 1.5 m | 16 m | 14 m |
+| 2 m | 22 m | 20 m |
+| 3 m | 35 m | 33 m |
+
+### Stops
+With the exceptions below, a stop of any length loses no bag and invents none, even if it parts a bunch that reaches from a beam onto the next belt. The bags that ride on are found by their shadows there. Where lengths can't say which those were, they all stay uncertain, and their names may be exchanged.
+
+The first three exceptions don't need a stop, and apply to any bunch that's parted.
 - A bag that's wholly hidden beside another is followed only where it's predicted to be, and is lost if the bunch parts just there. Three or more bags that were read in one shadow have only guessed lengths, so the same can happen to one of them.
 - If two bags' lengths differ by about the tolerance, and they've slipped or changed places, one can take the other's shadow. The other is then lost, and an untagged bag appears.
 - If a diverter takes only some of a bunch, which ones is guessed from their order.
@@ -80,7 +107,7 @@ These limits are left. The first three don't need a stop, and apply to any bunch
 ## What's proved
 The proofs are about calls that return, and take the store's word for what its tables do. Parsing reports and showing the results to staff are only tested.
 
-**Every bag is counted once.** This is proved of a whole report, with its hand-overs between belts, and of a change of layout.
+**Every bag is counted once.** This is proved of a whole report, with its hand-overs between belts, its flickers and its bags that are sought both ways, and of a change of layout.
 - Each bag that was on one belt, or that enters, is afterward either on just one belt or among the ended journeys. That goes by its number, so none is dropped, doubled or exchanged for another. That it keeps its tag is only tested.
 - The totals of entered, delivered and lost bags move with those bags. A suitcase that's lost and turns up again gets a second number, so it's in the totals twice.
 - No bag is lost as `no_room` while those on its belt could fit end to end, at 100 mm each. That's proved of the one step that gives bags up.
@@ -94,17 +121,24 @@ The others are proved of each step on a belt. Beyond a bag's number, that a repo
 - Nothing in the program can give up a marked bag as overdue.
 - A belt's record of its counts always reaches back to the first, unless its clock is set back past that. A bag is only `unaligned` if, by its estimate, it crossed before that on one of the two belts. How exact the record is, and so the time of a crossing, is only tested.
 
+**Bags that are sought both ways**
+- Moving its belt never makes such a bag overdue, delivers it or hands it on.
+- Once its place on a branch is known, only that branch's travel rules the branch out, unless the layout changes. That takes 2 m past the bag's window, however long the branch stands.
+- The step that gives up a search only does so when every branch is ruled out. If the bag has come to an exit unseen, it's then uncertain.
+- Which bags are sought, finding them, and where one is said to be lost, are only tested.
+
 **Doubt**
 - If two or more bags are due at a beam and could be in its shadow, by the windows and lengths in NOTES.md, they all stay on the belt and are all uncertain afterward. The predictions themselves are only tested.
 - If a shadow fits the one bag that could be in it, but begins too early, any bag that takes it is uncertain.
 - A shadow only ends the doubt between two bags if one of them was alone in being expected, and the shadow fits its length and not the other's. The other's length has to be known, and if it's short enough to hide there, it can't be on that belt. That such a shadow does end it is only tested.
 - Moving, landing and waiting for a feeder end no doubt. A recount makes a belt's bags uncertain for good.
 - When a bag rides on, neither it nor those that it leaves lose any doubt, and it and any that are found in a beam with it are uncertain. Finding them, and the bags that ride on, is only tested.
+- A sought bag keeps any doubt that a branch's shadow gave it. Taking a match back after a flicker also takes back its doubts, and that the whole shadow then gives the right ones is only tested.
 - A hidden bag that's put beside its host is uncertain, and so is the host. Only an uncertain bag is delivered as having been beside its host. That a host stays uncertain on later belts meanwhile is only tested.
 
 ## What's checked or tested
 Three rules are checked on every save, and nothing is saved if one is broken. The bags on all belts are as many as entered and weren't delivered or lost. The bags that left belts or entered are the very ones that came onto belts or finished. And a controller's reports are never taken back.
 
-The rest is only tested. That includes merges, diverters, rollbacks, slip, jams, the ordering of reports, signatures and recovery from crashes. src/links.tests draws failing links and controllers, src/nonsense.tests draws reports that make no sense, and test/load.py runs 2,000 belts over a lossy link, with a kill halfway.
+The rest is only tested. That includes merges, diverters, flickers, rollbacks, slip, jams, the ordering of reports, signatures and recovery from crashes. src/links.tests draws failing links and controllers, src/outages.tests compares the answers with those of links that never fail, src/nonsense.tests draws reports that make no sense, and test/load.py runs 2,000 belts over a lossy link, with a kill halfway. slow/outage.py cuts a feeder's link in real time, and is run by hand.
 
 Simulated conveyors that know the truth check the tracking through random stops, slip and collisions, and through merges whose feeders stop many times. At every shadow, src/identity.tests judges the names that were given. A wrong one fails the test, unless the truth shows that this bag met one of the coincidences that NOTES.md allows, as happens in about one troubled shift in a thousand. The drawn merges may lose or double a bag only in a run that meets the last limit under "Stops".
