@@ -72,6 +72,21 @@ test "a flicker doesn't end a jam, but freeing it on a stopped belt does" {
   expect airport.ask_untimed("jams") == ["1 ended blocked place=a-2"]
 }
 
+test "a flicker in a jam doesn't let the bags that are piled up there go on" {
+  var airport = line()
+  for i in 0..5 { airport.put("t{i}", 700, "a", 900 - 1500 * i) }
+
+  for tick in 0..2000 {
+    airport.run(10ms)
+    for i, edit each in airport.suitcases {
+      each.is_stuck = each.middle_um >= 6_000_000 - 700_000 * i
+      each.holes = if 1400 <= tick < 1403 { [Hole { beam: "a-2", after: 0, mm: 700 }] } else { [] }
+    }
+  }
+
+  expect airport.ask("belt a").size == 5 and airport.ask("incidents").is_empty()
+}
+
 // ## Drawn flickers
 
 // Bags ride the two belts, which slip, creep and stop. With `has_holes`, any beam may flicker
