@@ -157,7 +157,11 @@ pub fn Belt.advance(edit self, plan: BeltPlan, count: u32, time: Time) -> List<D
     }
 
     var bag = given
-    fate = @check_in(plan, edit bag) else @carry(plan, edit bag)
+    fate = if @may_be_stuck(bag) {
+      none
+    } else {
+      @check_in(plan, edit bag) else @carry(plan, edit bag)
+    }
 
     // The bags from a jam that has been cleared by hand are uncertain, and aren't another jam.
     if fate is some(:lost(:overdue, beam)) and not bag.is_uncertain() { @misses.increment(beam) }

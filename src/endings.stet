@@ -105,6 +105,15 @@ fn Belt.broken_shadow(self, beam: BeamPlan) -> Shadow? {
   if @travel() < ending.final_at { ending.shadow } else { none }
 }
 
+// A shadow that's longer than its bags is a jam's. They stay where they are while it may go on.
+fn Belt.may_be_stuck(self, bag: Bag) -> Bool {
+  ending = @endings.get(bag.last_beam) else return false
+  passed = ending.matched.filter(it => it.1.last_beam == bag.last_beam)
+  @travel() < ending.final_at
+    and passed.any(it => it.1.id == bag.id)
+    and passed.sum(it => it.1.length.longest()) < ending.shadow.length()
+}
+
 // Returns a beam's last shadow if that has just become final, as it does early if `is_forced`.
 pub fn Belt.take_ending(edit self, beam: BeamPlan, is_forced: Bool) -> Ending? {
   if @broken_shadow(beam) is none or is_forced { @endings.swap_remove(beam.name) } else { none }
