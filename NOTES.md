@@ -9,24 +9,28 @@ The limits that these name are under "Limits" in README.md.
    those under "Stops", and "A bunch that parts while reports are held up".
 2. Bags that shared a shadow are uncertain until there's evidence to separate them. Its limits are "A
    small bag that snags" and "A row of lookalikes that slips". With "Long stretches", bags are also
-   uncertain that never shared one.
-3. Every bag that entered is counted as in transit, delivered or lost, and as just one of them, also
-   while it's looked for both ways.
+   uncertain that never shared one. They're uncertain afterward whatever tags were read in it.
+3. Every bag that entered and wasn't struck off is counted as in transit, delivered or lost, and as
+   just one of them: while it's looked for both ways, however often it's found or displaced, and after
+   a crash.
 4. A bag isn't named with certainty when its shadow could be another bag's, going by where
-   bags were predicted and how long they are.
+   bags were predicted and how long they are, unless a checkpoint's read has settled that.
 5. A datagram that's lost, repeated or overtaken changes nothing, if it gets through within the wait.
    Its limits are "A link that's down for over 60 s", "A clock that's far off", "A controller that
    restarts" and "A bunch that parts while reports are held up".
 6. What was acknowledged to a controller survives a crash, and is never applied twice.
+7. A bag whose tag a checkpoint reads, in a shadow of its own, is then there and certain, under the
+   number that it entered with.
 
 ## Other rules
 - Controllers use the wire format in README.md. They number their reports, resend them until
   they're acknowledged, and keep their clocks in step.
 - The evidence to separate two bags is a shadow of its own, whose length fits one bag and not the
-  other. Order isn't evidence, since bunched bags can change places. So two bags of the same length
-  stay uncertain to the end, and are counted as delivered but uncertain.
-- A shadow that nobody expected enters as a bag without a tag. A lost bag is never revived, so one
-  that turns up again is counted once as lost and once more as untagged.
+  other, or in which a checkpoint reads its tag. Order isn't evidence, since bunched bags can change
+  places. So without a checkpoint, two bags of the same length are delivered as uncertain.
+- A shadow that nobody expected enters as a bag without a tag, unless a checkpoint reads one in it. A
+  lost bag that turns up again is counted once as lost and once more as untagged, until a checkpoint
+  reads it.
 - A bag that may be wholly hidden beside another isn't lost if it was predicted to be there: it goes
   on as uncertain, and can be counted as delivered without a shadow of its own. Otherwise it's lost,
   since beams can't tell it from one that fell off.
@@ -45,8 +49,9 @@ The limits that these name are under "Limits" in README.md.
   and any stranger, only show once the belt has run those 50 mm, unless the stranger is long enough
   to be leaving the belt. A bag that has gone on to a diverter or another belt by then keeps its match.
 - A shadow under 100 mm is ignored.
-- Tags that are read in one shadow stay uncertain for good. So does a bag with over eight rivals.
-- A tag that's read again in a later shadow is a new bag.
+- Tags that enter in one shadow stay uncertain for good. So does a bag with over eight rivals. Here
+  and below, "for good" means until a checkpoint's read settles it.
+- A tag that's read again in a later shadow is a new bag, except at a checkpoint.
 - A bag moves with the belt under its middle, and a diverter takes it if it's diverting as that
   passes. If the diverter moves while the middle could be at it, by the window above, the bag is
   looked for both ways. It belongs to the way whose next beam shows it, and that alone doesn't make
@@ -92,3 +97,23 @@ The limits that these name are under "Limits" in README.md.
 - A report that's over a minute ahead of the server's clock is refused.
 - The latest 200,000 journeys, 100,000 incidents and 10,000 ended jams are kept. Totals are kept
   forever.
+
+### Checkpoints
+- A checkpoint is a reader with a beam, diverter or join before it on its belt. In a shadow where it
+  reads no tag, it's a plain beam.
+- The beams match a shadow first, with their usual incidents. Its tags take effect once the belt has
+  run the 50 mm that end it. A tag that's sent outside a shadow is ignored.
+- A tag means the latest bag that has it, unless that was delivered as certain. Failing that, an
+  untagged bag that the shadow may belong to takes the tag. Failing that, a new bag enters, with no
+  `appeared`. The tag's bag is then in transit at the checkpoint, wherever it was.
+- A shadow may belong to the bags that the beams put in it, to their rivals, and to bags that are up
+  to 2 m late for it.
+- A shadow is a bag's own if it has one tag, at most one bag by the beams, and isn't too long for the
+  tag's bag. A bag that's taken to be hidden in it counts as one by the beams.
+- The owner becomes certain, and no other bag in transit is still taken to be perhaps that one.
+- If the beams gave the shadow to another bag, that one is displaced, and is uncertain until a
+  checkpoint reads it. It takes the owner's old place or ending, or is still waited for if the owner is
+  new. An untagged one that would take a lost ending is struck off, and its number isn't used again.
+- Any other shadow is shared. Each tag's bag joins those that the beams put there, and all are
+  uncertain.
+- A bag that's moved by its tag adds nothing to the slip of the stretch before the checkpoint.
