@@ -38,11 +38,18 @@ pub data LayoutFile is Json { belts: List<BeltPlan> }
 
 pub data InvalidLayout { reason: Text }
 
-// A layout that has been checked. Each belt's beams and diverters are in order of position.
+// A layout that has been checked. Each belt's beams and diverters are in order of position. Only
+// a beam at which bags enter is still a `reader`, and the other readers are among the
+// `checkpoints`.
 pub type Layout {
   pub readonly belts: Map<Text, BeltPlan>,
   pub readonly controllers: Map<Text, Set<Text>>,  // For each, the others that send it bags.
   pub readonly feeders: Map<Text, Set<Text>>,  // For each beam after a join, the belts that join.
+  pub readonly checkpoints: Set<Text>,
+}
+
+pub fn Layout.reads_tags(self, beam: BeamPlan) -> Bool {
+  beam.reader or @checkpoints.has(beam.name)
 }
 
 pub fn Layout.plan(self, belt: Str) -> read BeltPlan {
@@ -134,7 +141,22 @@ pub fn Layout.new(file: LayoutFile) -> Layout fails InvalidLayout {
     }
   }
 
-  Layout { belts, controllers, feeders }
+  var checkpoints = Set<Text>()
+  for _, edit plan in belts {
+    first = plan.first_position()
+    for edit beam in plan.beams {
+      if beam.reader and (beam.at_mm > first or feeders.has(beam.name)) {
+        beam.reader = false
+        checkpoints.add(beam.name)
+      }
+    }
+  }
+
+  Layout { belts, controllers, feeders, checkpoints }
+}
+
+fn BeltPlan.first_position(self) -> Int {
+  min(@beams[0].at_mm, @diverters.first()?.at_mm else @length_mm)
 }
 
 fn check_belt(plan: BeltPlan) fails InvalidLayout {
@@ -150,10 +172,6 @@ fn check_belt(plan: BeltPlan) fails InvalidLayout {
   }
 
   for beam in plan.beams {
-    if beam.reader and beam.at_mm != positions[0] {
-      refuse("the reader {beam.name} isn't the first thing on its belt")
-    }
-
     for way_off in plan.diverters.map(it => it.at_mm) + [plan.length_mm] {
       check_clearance(beam, way_off, "leave")
     }
@@ -165,10 +183,6 @@ fn check_belt(plan: BeltPlan) fails InvalidLayout {
 fn check_join(target: BeltPlan, at_mm: Int) -> Text fails InvalidLayout {
   :beam(beam) = target.waypoint_after(at_mm)
     else refuse("no beam is the next thing after the join at {at_mm} on {target.name}")
-  if beam.reader {
-    refuse("bags that are being followed would pass the reader {beam.name}")
-  }
-
   for each in target.beams { check_clearance(each, at_mm, "join") }
 
   beam.name

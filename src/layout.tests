@@ -35,17 +35,29 @@ test "a layout that bags couldn't be followed through is refused" {
   expect refusal_with(`{"name": "spur-1", "at_mm": 2000}`, "") == "spur has no beam"
   expect refusal_with("14000", "16000") == "16000 isn't a place on main"
   expect refusal_with("14000", "12000") == "main has two things at 12000"
-  expect refusal_with(`"east-2", "at_mm": 6000`, `"east-2", "at_mm": 500`)
-    == "the reader east-1 isn't the first thing on its belt"
   expect refusal_with("10000", "11001")
     == "main-2 is less than 1000 mm before where bags leave its belt"
   expect refusal_with(`"main", "at_mm": 2000`, `"main", "at_mm": 3001`)
     == "main-1 is less than 1000 mm after where bags join its belt"
   expect refusal_with(`"main", "at_mm": 2000`, `"main", "at_mm": 11000`)
     == "no beam is the next thing after the join at 11000 on main"
-  expect refusal_with(`"belt": "spur"`, `"belt": "east"`)
-    == "bags that are being followed would pass the reader east-1"
   expect layout_of(`{"belts": []}`) fails InvalidLayout { .. }
+}
+
+fn checkpoints_with(old_text: Str, new_text: Str) -> List<Text> {
+  layout_of(demo_json().replace(old_text, new_text)).checkpoints.keys()
+}
+
+test "a reader is a checkpoint if a beam, a diverter or a join comes before it" {
+  expect demo_layout().checkpoints.is_empty()
+  expect checkpoints_with(`"east-2", "at_mm": 6000`, `"east-2", "at_mm": 500`) == ["east-1"]
+  expect checkpoints_with(`"belt": "spur"`, `"belt": "east"`) == ["east-1"]
+  expect checkpoints_with(`"belt": "spur"`, `"belt": "east", "at_mm": 3000`).is_empty()
+  expect checkpoints_with(
+    `{"name": "east-1", "at_mm": 1000, "reader": true}, {"name": "east-2", "at_mm": 6000}]`,
+    `{"name": "east-1", "at_mm": 3000, "reader": true}],`
+      + `"diverters": [{"name": "d", "at_mm": 1000, "onto": {"belt": "spur"}}]`,
+  ) == ["east-1"]
 }
 
 test "a beam is refused where it would see bags that don't go through it" {

@@ -1,4 +1,4 @@
-import ./helpers { demo_layout }
+import ./helpers { demo_json, demo_layout, layout_of }
 
 fn parsed(text: Str) -> Report { parse(text, demo_layout(), Moment.from_ms(1000)) }
 
@@ -46,6 +46,11 @@ test "a line that doesn't fit the layout is refused" {
   )
   expect parsed("report plc-1 1 1 0\nbelt east 5\n{line}") fails Refusal { line: 3, problem }
   expect parsed("report plc-1 1 1 0\nclear east-1") fails Refusal { line: 2, problem: :syntax }
+}
+
+test "a checkpoint can report a tag" {
+  plant = layout_of(demo_json().replace(`"at_mm": 6000`, `"at_mm": 6000, "reader": true`))
+  expect parse("report plc-1 1 1 0\nbelt east 5\ntag east-2 a", plant, Moment.epoch()) succeeds
 }
 
 test "any bytes are parsed or refused" (head: Bool, bytes: List<u8>) {

@@ -52,6 +52,7 @@ pub data Airport {
   diverting: Set<Text> = Set(),
   reported: Set<Text> = Set(),  // The beams and diverters last reported as blocked or diverting.
   touched: Set<(Text, Text)> = Set(),  // Each tag, with each beam that its suitcase has blocked.
+  unread: Set<(Text, Text)> = Set(),  // Each tag, with each reader that misses it.
   shading: Map<Text, List<Text>> = Map(),  // The tags in each beam's current shadow.
   blocked_at: Map<Text, Int> = Map(),  // The count at which each beam's shadow began.
   last_casts: Map<Text, Cast> = Map(),
@@ -128,7 +129,9 @@ fn Airport.report(edit self) {
     var belts = List<BeltReport>()
     for name, plan in @plant.belts {
       if plan.controller != controller { continue }
-      changes = sense(plan, @diverting, @suitcases, edit @touched, edit @shading, edit @reported)
+      var changes =
+        sense(plan, @diverting, @suitcases, edit @touched, edit @shading, edit @reported)
+      changes.retain(it => @is_noticed(it, plan))
       drive = @drives.get(name) else panic("no such belt")
       belts.push(BeltReport { belt: name, count: u32(drive.count), changes })
     }
@@ -145,6 +148,12 @@ fn Airport.report(edit self) {
     // Every test checks the rules about identity, at the end of each shadow.
     for index, cast in casts { identity.check_shadow(edit self, cast, earlier[index]) }
   }
+}
+
+// A tag goes by every beam, but only a reader can notice it.
+fn Airport.is_noticed(self, change: Change, plan: BeltPlan) -> Bool {
+  :tag(name, tag) = change else return true
+  plan.beam(name) is some(beam) and @plant.reads_tags(beam) and not @unread.has((tag, name))
 }
 
 // A shadow goes on if its beam is blocked again within 50 mm.
@@ -192,8 +201,9 @@ fn sense(
     if not is_blocked and reported.swap_remove(beam.name) { changes.push(:clear(beam.name)) }
     for suitcase in suitcases {
       is_new = suitcase.covers(plan.name, beam.at_mm) and touched.add((suitcase.tag, beam.name))
-      if is_new { shading.get_or_insert(beam.name, []).push(suitcase.tag) }
-      if is_new and beam.reader { changes.push(:tag(beam.name, suitcase.tag)) }
+      if not is_new { continue }
+      shading.get_or_insert(beam.name, []).push(suitcase.tag)
+      changes.push(:tag(beam.name, suitcase.tag))
     }
   }
 

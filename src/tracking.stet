@@ -259,6 +259,7 @@ fn apply_change(edit state: State, plant: Layout, plan: BeltPlan, change: Change
     :straight(name) => move_diverter(edit state, plan, name, false)
     :blocked(name) => state.belt_to_edit(plan.name).block(beam_of(plan, name))
     :clear(name) => end_shadow(edit state, plant, plan, beam_of(plan, name), time)
+    :tag(name, _) if plant.checkpoints.has(name) => {}
     :tag(name, tag) => {
       id = state.next_bag_id()
       if state.belt_to_edit(plan.name).read_tag(beam_of(plan, name), tag, id, time) {
