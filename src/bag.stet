@@ -114,6 +114,17 @@ pub data Bag {
   ways: List<Way> = [],  // Where else it's sought, since a diverter moved as it came by.
 }
 
+// A bag that's about to be given its place on a belt.
+pub fn Bag.unplaced(
+  id: Int,
+  take tag: Text?,
+  entered: Time,
+  length: Length,
+  last_beam: Str,
+) -> Bag {
+  Bag { id, tag, entered, length, last_beam, passed: 0, estimate: Estimate.exact(0, 0) }
+}
+
 // ## Position
 
 // Whether it still waits for any feeder that it did, and for just as far.
@@ -211,6 +222,13 @@ pub fn Bag.beside(take self, host: Bag) -> Bag {
   }
 }
 
+// Returns this bag in the place that another has left. If that one was beside this, it's now the
+// host.
+pub fn Bag.instead_of(take self, other: Bag) -> Bag {
+  host = if other.host == @id { other.id } else { other.host }
+  Bag { ..@beside(other), host }
+}
+
 // ## Identity
 
 // A tag can enter more than once, so staff see a bag's number too.
@@ -259,6 +277,28 @@ pub fn Bag.lose_bearings(edit self) {
   @estimate.loosen()
   @sighting = none
 }
+
+// A checkpoint has read its tag in a shadow of its own, which the beams gave to it if
+// `was_matched`.
+pub fn Bag.identify(edit self, beam: BeamPlan, shadow: Shadow, was_matched: Bool) {
+  is_moved = not was_matched or @passed < beam.at_mm
+  if is_moved { @pass(beam, Estimate.exact(shadow.start, beam.at_mm)) }
+  if @passed == beam.at_mm {
+    @sighting = Sighting { position: beam.at_mm, travel: shadow.start }
+  }
+
+  // With a wrong length, it would be lost at the next beam.
+  if not @length.is_measured or (is_moved and not @length.fits(shadow.length())) {
+    @length = Length { mm: shadow.length(), is_measured: true }
+  }
+
+  @rivals = []
+}
+
+pub fn Bag.has_rival(self, id: Int) -> Bool { @rivals.any(it => it.id == id) }
+
+// A checkpoint has shown where the bag `id` is, so this isn't that one.
+pub fn Bag.rule_out(edit self, id: Int) { @rivals.retain(it => it.id != id) }
 
 // Call this for a shadow that fits this bag, and in which no other was expected. It drops each
 // rival that the shadow is evidence against, and returns their ids. `nearby` has the bags on its

@@ -1,5 +1,5 @@
 // One belt and the bags on it, and what its controller's reports do to them.
-part endings, riders, separation, ways
+part endings, readings, riders, separation, ways
 
 import server/store
 import ./bag {
@@ -36,6 +36,7 @@ pub type Belt {
   gone_mm: Map<Text, Int> = Map(),  // How much of each beam's last shadow has already ridden on.
   paused: Map<Text, Int> = Map(),  // The starts of the shadows that bags may have backed out of.
   endings: Map<Text, Ending> = Map(),  // The shadows that have ended, but aren't final.
+  readings: List<Reading> = [],
 }
 
 pub Belt is store.Row
@@ -157,7 +158,7 @@ pub fn Belt.advance(edit self, plan: BeltPlan, count: u32, time: Time) -> List<D
     }
 
     var bag = given
-    fate = if @may_be_stuck(bag) {
+    fate = if @may_be_stuck(bag) or @awaits_tags(plan, bag) {
       none
     } else {
       @check_in(plan, edit bag) else @carry(plan, edit bag)

@@ -34,6 +34,18 @@ fn Airport.put_bunch(edit self, b_speed: Int) {
   @shove("A", -300)
 }
 
+// The lookalikes A and B change places as A comes this far.
+fn Airport.swap_at(edit self, belt: Str, middle: Int) {
+  @run_to("A", belt, middle)
+  (@suitcases[0].tag, @suitcases[1].tag) = ("B", "A")
+}
+
+// The start of a tag's only row.
+fn Airport.row(self, tag: Str) -> Text {
+  [row] = @ask("bag {tag}")[..] else panic("one bag has the tag")
+  row.words().list().first_items(4).join(" ")
+}
+
 test "a checkpoint that reads no tag is a plain beam" {
   var airport = line()
   airport.unread.extend([("A", "b-2"), ("B", "b-2")])
@@ -48,4 +60,93 @@ test "a stranger at a checkpoint has appeared, and isn't unread" {
   airport.put("A", 700, "b", 3000)
   expect airport.run_out() == "entered=1 delivered=1 lost=0 uncertain_delivered=0"
   expect airport.ask_untimed("incidents") == ["1 appeared place=b-2 bags=#1/?"]
+}
+
+// ## A shadow of its own
+
+test "reading one or both of two lookalikes that have parted makes both certain" {
+  var airport = line()
+  if each(false, true) { airport.unread.add(("B", "b-2")) }
+  airport.put_bunch(b_speed: 20)
+  expect airport.run_out() == "entered=2 delivered=2 lost=0 uncertain_delivered=0"
+  expect airport.ask_untimed("incidents")
+    == ["2 separated place=b-2 bags=#1/A,#2/B", "1 bunched place=a-2 bags=#1/A,#2/B"]
+}
+
+test "a bag that changed places is displaced, and is uncertain until it's read" {
+  var airport = line()
+  is_read = each(false, true)
+  if not is_read { airport.unread.add(("A", "b-2")) }
+  airport.put_bunch(b_speed: 20)
+  airport.swap_at("a", 7500)
+  _ = airport.run_out()
+  expect airport.row("B") == "#2/B certain delivered place=b"
+  expect airport.row("A")
+    == "#1/A {if is_read { "certain" } else { "uncertain" }} delivered place=b"
+  expect airport.ask_untimed("losses") == ["bunched place=a-2 bags=2"]
+}
+
+test "a bag that entered unread takes its tag, and keeps its number" {
+  var airport = line()
+  airport.unread.add(("X", "a-1"))
+  airport.put("X", 700, "a")
+  expect airport.run_out() == "entered=1 delivered=1 lost=0 uncertain_delivered=0"
+  expect airport.row("X") == "#1/X certain delivered place=b"
+}
+
+test "it does so though the beams gave its shadow to a rival" {
+  var airport = line()
+  airport.unread.add(("B", "a-1"))
+  airport.put_bunch(b_speed: 20)
+  airport.swap_at("a", 7500)
+  expect airport.run_out() == "entered=2 delivered=2 lost=0 uncertain_delivered=0"
+  expect airport.row("B") == "#2/B certain delivered place=b"
+}
+
+test "a new bag in another's place enters, and the other is misnamed and then lost" {
+  var airport = line()
+  airport.put("A", 700, "a")
+  airport.run_to("A", "b", 3000)
+  airport.suitcase("A").tag = "Z"
+  expect airport.run_out() == "entered=2 delivered=1 lost=1 uncertain_delivered=0"
+  expect airport.row("Z") == "#2/Z certain delivered place=b"
+  expect airport.ask_untimed("incidents")
+    == ["2 lost place=b-2 last_beam=b-1 bags=#1/A", "1 misnamed place=b-2 bags=#1/A"]
+}
+
+test "a bag is fetched from another belt, and leaves nothing behind" {
+  var airport = line()
+  airport.put("A", 700, "a")
+  airport.run_to("A", "a", 3000)
+  airport.remove("A")
+  airport.put("A", 700, "b", 4900)
+  airport.run(900ms)
+  expect airport.row("A") == "#1/A certain in_transit belt=b"
+  expect airport.run_out() == "entered=1 delivered=1 lost=0 uncertain_delivered=0"
+  expect airport.ask("incidents").is_empty()
+}
+
+test "a bag that was read with another is measured, and is certain from then on" {
+  var airport = line()
+  airport.drive("b").speed = 20
+  airport.put("A", 600, "a")
+  airport.put("B", 800, "a", 300)
+  airport.run_to("B", "b", 6000)
+
+  // The simulator's beams see a bag as one step of its belt shorter than it is.
+  expect airport.ask("bag B")[0].starts_with("#2/B certain in_transit belt=b length_mm=780 ")
+  expect airport.run_out() == "entered=2 delivered=2 lost=0 uncertain_delivered=0"
+}
+
+test "a bag that's moved by its tag adds nothing to the slip" {
+  var airport = line()
+  is_exchanged = each(false, true)
+  for i in 0..5 {
+    airport.put("t{i}", 700, "a")
+    airport.run_to("t{i}", "b", 3000)
+    if is_exchanged and i == 2 { airport.suitcase("t2").tag = "Z" }
+  }
+
+  _ = airport.run_out()
+  expect airport.ask("slip").has("b unmeasured") == is_exchanged
 }

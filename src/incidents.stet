@@ -14,6 +14,7 @@ const max_incidents = 100_000
 // - appeared: a shadow came that no bag explains.
 // - unread: a bag passed a reader without its tag being read.
 // - recounted: a belt's count was restarted, and its bags became uncertain.
+// - misnamed: a checkpoint showed that a certain bag had been given another's shadow.
 pub type Kind =
   | lost
   | bunched
@@ -24,6 +25,7 @@ pub type Kind =
   | appeared
   | unread
   | recounted
+  | misnamed
 
 // `after` is the last beam that saw a lost bag.
 pub data Incident { time: Time, kind: Kind, place: Text, after: Text? = none, bags: List<Label> }

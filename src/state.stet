@@ -4,6 +4,7 @@ import server/store
 import ./bag { Bag, copies }
 import ./belt { Belt, Loss }
 import ./inbox { Progress }
+import ./crossing { Crossing }
 import ./incidents { Incident, Incidents }
 import ./jams { Jams }
 import ./odometer { Time }
@@ -145,6 +146,67 @@ pub fn State.belt_to_edit(edit self, name: Str) -> edit Belt {
   if not @belts.has(name) { @belts.insert(name, Belt()) }
   edit belt = @belts.get_to_edit(name) else panic("it has just been added")
   belt
+}
+
+pub fn State.belts_where(self, is_wanted: fn(Belt) -> Bool) -> List<Text> {
+  var names = List<Text>()
+  for row in @belts.all() {
+    if is_wanted(row.value()) { names.push(row.key()) }
+  }
+
+  names
+}
+
+// ## Moving a bag by its tag
+
+// Where a bag is counted. One that's `arriving` crossed at that time.
+pub type Spot = riding(belt: Text) | arriving(belt: Text, time: Time)
+
+pub data Located { bag: Bag, spot: Spot }
+
+// The latest of a belt's bags that are wanted.
+fn latest_on(name: Str, belt: Belt, is_wanted: fn(Bag) -> Bool) -> Located? {
+  riding = belt.bags.filter(is_wanted).map(bag => Located { bag, spot: :riding(name) })
+  arriving = belt.arriving
+    .filter(it => is_wanted(it.bag))
+    .map(it => Located { bag: it.bag, spot: :arriving(name, it.time) })
+  (riding + arriving).max_by(it => it.bag.id)
+}
+
+fn State.latest_in_transit(self, is_wanted: fn(Bag) -> Bool) -> Located? {
+  names =
+    @belts_where(belt => belt.bags.any(is_wanted) or belt.arriving.any(it => is_wanted(it.bag)))
+  names.filter_map(name => latest_on(name, @belt(name), is_wanted)).max_by(it => it.bag.id)
+}
+
+pub fn State.latest_with(self, tag: Str) -> Located? { @latest_in_transit(it => it.tag == tag) }
+
+// The bag is likely to be on the belt `near`.
+pub fn State.locate(self, id: Int, near: Str) -> Located? {
+  if @belts.read(near, belt => latest_on(near, belt, it => it.id == id)) is some(some(found)) {
+    return found
+  }
+
+  @latest_in_transit(it => it.id == id)
+}
+
+// Takes a bag from where it has been located.
+pub fn State.withdraw(edit self, located: Located) -> Bag {
+  claim (old self).has_placed([result], self) and result.id == located.bag.id
+
+  match located.spot {
+    :riding(name) => @belt_to_edit(name).lift(located.bag.id)
+    :arriving(name, _) => @belt_to_edit(name).lift_arrival(located.bag.id)
+  }
+}
+
+pub fn State.put(edit self, take bag: Bag, spot: Spot) {
+  claim @has_placed([bag], old self)
+
+  match spot {
+    :riding(name) => @belt_to_edit(name).admit(bag)
+    :arriving(name, time) => @belt_to_edit(name).receive(Crossing { bag, time })
+  }
 }
 
 // ## Journeys

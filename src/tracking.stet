@@ -1,8 +1,8 @@
 // Applies a report to the state. Nothing here waits or reads a clock.
-part searches
+part checkpoints, searches
 
-import ./bag { Bag, copies, Label, Shadow, Way }
-import ./belt { Departure, Rider }
+import ./bag { Bag, copies, Label, Shadow, unknown_length, unknown_rival, Way }
+import ./belt { Departure, Ending, Reading, Rider }
 import ./crossing { Crossing }
 import ./inbox { Progress }
 import ./incidents { Incident, Kind }
@@ -10,7 +10,7 @@ import ./jams { Alarm }
 import ./layout { BeamPlan, BeltPlan, DiverterPlan, Layout }
 import ./odometer { Time }
 import ./report { BeltReport, Change, Report }
-import ./state { State }
+import ./state { Located, Spot, State }
 
 // Does nothing unless this is the controller's next report. It may not be, after a save that seemed
 // to fail but didn't.
@@ -259,7 +259,8 @@ fn apply_change(edit state: State, plant: Layout, plan: BeltPlan, change: Change
     :straight(name) => move_diverter(edit state, plan, name, false)
     :blocked(name) => state.belt_to_edit(plan.name).block(beam_of(plan, name))
     :clear(name) => end_shadow(edit state, plant, plan, beam_of(plan, name), time)
-    :tag(name, _) if plant.checkpoints.has(name) => {}
+    :tag(name, tag) if plant.checkpoints.has(name) =>
+      state.belt_to_edit(plan.name).note_reading(beam_of(plan, name), tag, time)
     :tag(name, tag) => {
       id = state.next_bag_id()
       if state.belt_to_edit(plan.name).read_tag(beam_of(plan, name), tag, id, time) {
@@ -309,7 +310,10 @@ fn settle_shadows(edit state: State, plan: BeltPlan, is_forced: Bool) {
     ending = state.belt_to_edit(plan.name).take_ending(beam, is_forced) else continue
     for incident in ending.incidents { state.incidents.record(incident) }
 
-    if ending.is_unexplained {
+    readings = state.belt_to_edit(plan.name).take_readings(beam, ending.shadow)
+    if not readings.is_empty() {
+      apply_readings(edit state, plan, beam, ending, readings)
+    } else if ending.is_unexplained {
       explain_shadow(edit state, plan, beam, ending.shadow, ending.time)
     }
   }

@@ -1,0 +1,116 @@
+// A checkpoint's tags say which bags were in a shadow, once the beams have made their own match.
+part of tracking
+
+fn apply_readings(
+  edit state: State,
+  plan: BeltPlan,
+  beam: BeamPlan,
+  ending: Ending,
+  readings: [Reading],
+) {
+  claim state.balances(old state)
+
+  inside = state.belt_to_edit(plan.name).bags_in(beam, ending)
+  candidates = candidates_for(state, plan, beam, ending.shadow, inside)
+  if readings is [only] and inside.size <= 1 {
+    meant = meant_by(state, only.tag, candidates)
+    if ending.shadow.length() <= (meant?.bag.length else unknown_length).longest() {
+      taker = state.belt_to_edit(plan.name).bags.first_where(it => inside.has(it))?.id
+      give_to_owner(edit state, plan, beam, ending, only, meant, taker)
+    }
+  }
+}
+
+// The bags that a shadow may belong to, the likeliest first.
+fn candidates_for(
+  state: State,
+  plan: BeltPlan,
+  beam: BeamPlan,
+  shadow: Shadow,
+  inside: [Bag],
+) -> List<Located> {
+  ids = state.belts.read(plan.name, it => it.contenders(plan, beam, shadow, inside)) else []
+  others = ids
+    .filter_map(id => state.locate(id, near: plan.name))
+    .filter(it => it.bag.length.shortest() <= shadow.length())
+    .sorted_by(it => not it.bag.length.fits(shadow.length()))
+  inside.filter_map(it => state.locate(it.id, near: plan.name)) + others
+}
+
+// Returns none if the tag is a new bag's.
+fn meant_by(state: State, tag: Str, candidates: [Located]) -> Located? {
+  state.latest_with(tag) else candidates.first_where(it => it.bag.tag is none)
+}
+
+// Takes a tag's bag from wherever it is, or enters a new one. The caller has to give it a place.
+fn fetch(edit state: State, reading: Reading, meant: Located?) -> Bag {
+  claim (old state).has_placed([result], state)
+
+  if meant is some(located) { return Bag { ..state.withdraw(located), tag: reading.tag } }
+  id = state.next_bag_id()
+  state.count_entry()
+  Bag.unplaced(id, reading.tag, reading.time, unknown_length, reading.beam)
+}
+
+// Gives a shadow to the bag whose own it is. The beams gave it to the bag `taker`.
+fn give_to_owner(
+  edit state: State,
+  plan: BeltPlan,
+  beam: BeamPlan,
+  ending: Ending,
+  reading: Reading,
+  meant: Located?,
+  taker: Int?,
+) {
+  claim state.balances(old state)
+
+  var owner = fetch(edit state, reading, meant)
+  var separated: List<Label> = if owner.is_uncertain() { [owner.label()] } else { [] }
+  if taker is some(id) and id != owner.id {
+    displace(edit state, plan, beam, ending, id, owner, meant?.spot)
+  }
+
+  separated.append(rule_out(edit state, owner.id))
+  record(edit state, :separated, beam, separated, ending.time)
+  owner.identify(beam, ending.shadow, was_matched: taker == owner.id)
+  admit(edit state, plan.name, owner)
+}
+
+// Puts the bag `id` in the spot that a shadow's owner has left, which is none if the owner is new.
+fn displace(
+  edit state: State,
+  plan: BeltPlan,
+  beam: BeamPlan,
+  ending: Ending,
+  id: Int,
+  owner: Bag,
+  vacated: Spot?,
+) {
+  claim state.balances(old state)
+
+  var bag = state.belt_to_edit(plan.name).unmatch(beam, ending, id)
+  if bag.tag is not none and not bag.is_uncertain() {
+    record(edit state, :misnamed, beam, [bag.label()], ending.time)
+  }
+
+  bag.doubt([unknown_rival])
+  spot = vacated else return admit(edit state, plan.name, ending.waiting(bag))
+  if spot is :riding(name) { state.belt_to_edit(name).substitute(bag, owner.id) }
+  state.put(bag.instead_of(owner), spot)
+}
+
+// No other bag can be the bag `id`. Returns those that this makes certain.
+fn rule_out(edit state: State, id: Int) -> List<Label> {
+  claim state.balances(old state)
+
+  var separated = List<Label>()
+  for name in state.belts_where(it => it.has_rival(id)) {
+    separated.append(state.belt_to_edit(name).rule_out(id))
+  }
+
+  separated
+}
+
+fn record(edit state: State, kind: Kind, beam: BeamPlan, take bags: List<Label>, time: Time) {
+  state.incidents.record(Incident { time, kind, place: beam.name, bags })
+}
