@@ -43,10 +43,18 @@ fn meant_by(state: State, tag: Str, candidates: [Located]) -> Located? {
 }
 
 // Takes a tag's bag from wherever it is, or enters a new one. The caller has to give it a place.
-fn fetch(edit state: State, reading: Reading, meant: Located?) -> Bag {
+fn fetch(edit state: State, reading: Reading, meant: Located?, time: Time) -> Bag {
   claim (old state).has_placed([result], state)
 
-  if meant is some(located) { return Bag { ..state.withdraw(located), tag: reading.tag } }
+  if meant is some(located) {
+    bag = Bag { ..state.withdraw(located), tag: reading.tag }
+    if located.spot.is_lost() {
+      record(edit state, :found, reading.beam, [bag.label()], time)
+    }
+
+    return bag
+  }
+
   id = state.next_bag_id()
   state.count_entry()
   Bag.unplaced(id, reading.tag, reading.time, unknown_length, reading.beam)
@@ -64,19 +72,21 @@ fn give_to_owner(
 ) {
   claim state.balances(old state)
 
-  var owner = fetch(edit state, reading, meant)
+  var owner = fetch(edit state, reading, meant, ending.time)
   var separated: List<Label> = if owner.is_uncertain() { [owner.label()] } else { [] }
   if taker is some(id) and id != owner.id {
-    displace(edit state, plan, beam, ending, id, owner, meant?.spot)
+    is_same = displace(edit state, plan, beam, ending, id, owner, meant?.spot)
+    if is_same { separated.append(rule_out(edit state, id)) }
   }
 
   separated.append(rule_out(edit state, owner.id))
-  record(edit state, :separated, beam, separated, ending.time)
+  record(edit state, :separated, beam.name, separated, ending.time)
   owner.identify(beam, ending.shadow, was_matched: taker == owner.id)
   admit(edit state, plan.name, owner)
 }
 
 // Puts the bag `id` in the spot that a shadow's owner has left, which is none if the owner is new.
+// Returns whether it was the owner's own suitcase, and has been struck off instead.
 fn displace(
   edit state: State,
   plan: BeltPlan,
@@ -85,18 +95,28 @@ fn displace(
   id: Int,
   owner: Bag,
   vacated: Spot?,
-) {
+) -> Bool {
   claim state.balances(old state)
 
   var bag = state.belt_to_edit(plan.name).unmatch(beam, ending, id)
   if bag.tag is not none and not bag.is_uncertain() {
-    record(edit state, :misnamed, beam, [bag.label()], ending.time)
+    record(edit state, :misnamed, beam.name, [bag.label()], ending.time)
   }
 
   bag.doubt([unknown_rival])
-  spot = vacated else return admit(edit state, plan.name, ending.waiting(bag))
-  if spot is :riding(name) { state.belt_to_edit(name).substitute(bag, owner.id) }
-  state.put(bag.instead_of(owner), spot)
+  match vacated {
+    none => admit(edit state, plan.name, ending.waiting(bag))
+    some(spot) if spot.is_lost() and bag.tag is none => {
+      state.finish(bag, :struck_off, beam.name, ending.time)
+      return true
+    }
+    some(spot) => {
+      if spot is :riding(name) { state.belt_to_edit(name).substitute(bag, owner.id) }
+      state.put(bag.instead_of(owner), spot)
+    }
+  }
+
+  false
 }
 
 // No other bag can be the bag `id`. Returns those that this makes certain.
@@ -111,6 +131,6 @@ fn rule_out(edit state: State, id: Int) -> List<Label> {
   separated
 }
 
-fn record(edit state: State, kind: Kind, beam: BeamPlan, take bags: List<Label>, time: Time) {
-  state.incidents.record(Incident { time, kind, place: beam.name, bags })
+fn record(edit state: State, kind: Kind, place: Str, take bags: List<Label>, time: Time) {
+  state.incidents.record(Incident { time, kind, place, bags })
 }

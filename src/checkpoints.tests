@@ -1,6 +1,6 @@
 // The belt a leads onto the exit b, whose second beam is a checkpoint.
 import ./helpers { entry_belt, later_belt, layout_with }
-import ./layout { BeltPlan, Join }
+import ./layout { BeamPlan, BeltPlan, DiverterPlan, Join }
 import ./simulator { Airport }
 
 fn exit_belt() -> BeltPlan {
@@ -44,6 +44,11 @@ fn Airport.swap_at(edit self, belt: Str, middle: Int) {
 fn Airport.row(self, tag: Str) -> Text {
   [row] = @ask("bag {tag}")[..] else panic("one bag has the tag")
   row.words().list().first_items(4).join(" ")
+}
+
+// The kinds of the incidents, the oldest first.
+fn Airport.kinds(self) -> List<Text> {
+  @ask("incidents").reversed().map(row => Text(row.words().list()[1]))
 }
 
 test "a checkpoint that reads no tag is a plain beam" {
@@ -149,4 +154,106 @@ test "a bag that's moved by its tag adds nothing to the slip" {
 
   _ = airport.run_out()
   expect airport.ask("slip").has("b unmeasured") == is_exchanged
+}
+
+// ## Journeys that had ended
+
+// A diverter on b leads onto the exit s, long before the checkpoint.
+fn sorter() -> Airport {
+  var b = BeltPlan { ..exit_belt(), length_mm: 20_000 }
+  b.beams[1].at_mm = 15_000
+  b.diverters.push(DiverterPlan { name: "d", at_mm: 3000, onto: Join { belt: "s" } })
+  beams: List<BeamPlan> = [BeamPlan { name: "s-1", at_mm: 2000 }]
+  var airport = line([b, BeltPlan { ..later_belt("s", "p"), length_mm: 4000, beams }])
+  airport.drive("s").speed = 20
+  airport
+}
+
+test "a bag that was delivered as uncertain gives that ending to the one that it displaces" {
+  var airport = sorter()
+  if each(false, true) { airport.unread.add(("A", "a-1")) }
+  airport.diverting.add("d")
+  airport.put_bunch(b_speed: 20)
+  airport.swap_at("a", 7500)
+  airport.run_to("B", "s", 700)
+  airport.diverting.clear()
+  expect airport.run_out() == "entered=2 delivered=2 lost=0 uncertain_delivered=1"
+  expect airport.row("A") == "#1/A certain delivered place=b"
+  expect airport.row("B") == "#2/B uncertain delivered place=s"
+  expect not airport.kinds().has("misnamed") and not airport.kinds().has("found")
+}
+
+// The bag A snags for 4 m, with its middle at 3 m on this belt.
+fn snagged_on(belt: Str) -> Airport {
+  var airport = line()
+  airport.put("A", 700, "a")
+  airport.run_to("A", belt, 3000)
+  airport.suitcase("A").is_stuck = true
+  airport.run(4s)
+  airport.suitcase("A").is_stuck = false
+  airport
+}
+
+test "a lost bag is found, and the stranger that was its suitcase is struck off" {
+  var airport = snagged_on("a")
+  expect airport.run_out() == "entered=1 delivered=1 lost=0 uncertain_delivered=0"
+  expect airport.row("A") == "#1/A certain delivered place=b"
+  expect airport.ask_untimed("incidents") == [
+    "3 found place=b-2 bags=#1/A",
+    "2 appeared place=a-2 bags=#2/?",
+    "1 lost place=a-2 last_beam=a-1 bags=#1/A",
+  ]
+  expect airport.ask_untimed("losses")
+    == ["appeared place=a-2 bags=1", "lost place=a-2 last_beam=a-1 bags=1"]
+
+  airport.put("B", 700, "a")
+  expect airport.run_out() == "entered=2 delivered=2 lost=0 uncertain_delivered=0"
+  expect airport.row("B") == "#3/B certain delivered place=b"
+}
+
+test "a bag that's lost at the checkpoint itself is found there, and no stranger appears" {
+  var airport = snagged_on("b")
+  expect airport.run_out() == "entered=1 delivered=1 lost=0 uncertain_delivered=0"
+  expect airport.row("A") == "#1/A certain delivered place=b"
+  expect airport.kinds() == ["lost", "found"]
+}
+
+test "a row that slips by its spacing hands one lost ending back, until nobody has it" {
+  var airport = line()
+  tags: List<Text> = ["T1", "T2", "T3"]
+  for i, tag in tags { airport.put(tag, 700, "a", 900 - 1200 * i) }
+  airport.run_to("T1", "a", 5000)
+  for tag in tags { airport.shove(tag, -1200) }
+
+  // The plain beams are fooled, as README.md says that they are.
+  for tag in tags[1..] { airport.judge.fooled[tag] = :lookalike }
+
+  expect airport.run_out() == "entered=3 delivered=3 lost=0 uncertain_delivered=0"
+  for i, tag in tags {
+    expect airport.row(tag) == "#{i + 1}/{tag} certain delivered place=b"
+  }
+
+  kinds = airport.kinds()
+  expect kinds.count(it => it == "lost") == 1 and kinds.count(it => it == "found") == 3
+  expect airport.ask_untimed("losses").has("misnamed place=b-2 bags=2")
+  expect airport.ask_untimed("incidents")
+      .filter(it => it.contains("misnamed"))
+      .map(it => it.cut_last('=').1 else "")
+    == ["#3/T3", "#2/T2"]
+}
+
+test "a tag means its latest bag, and a new one once that's delivered as certain" {
+  var airport = line()
+  airport.put("A", 700, "a")
+  airport.run(2s)
+  airport.remove("A")
+  for (belt, nose) in [("a", 900), ("b", 3000)] {
+    _ = airport.run_out()
+    airport.touched.clear()
+    airport.put("A", 700, belt, nose)
+  }
+
+  expect airport.run_out() == "entered=3 delivered=2 lost=1 uncertain_delivered=0"
+  expect airport.ask("bag A").map(it => it.words().list().first_items(3).join(" "))
+    == ["#3/A certain delivered", "#2/A certain delivered", "#1/A certain lost"]
 }

@@ -15,6 +15,7 @@ const max_incidents = 100_000
 // - unread: a bag passed a reader without its tag being read.
 // - recounted: a belt's count was restarted, and its bags became uncertain.
 // - misnamed: a checkpoint showed that a certain bag had been given another's shadow.
+// - found: a checkpoint read a lost bag's tag.
 pub type Kind =
   | lost
   | bunched
@@ -26,6 +27,7 @@ pub type Kind =
   | unread
   | recounted
   | misnamed
+  | found
 
 // `after` is the last beam that saw a lost bag.
 pub data Incident { time: Time, kind: Kind, place: Text, after: Text? = none, bags: List<Label> }
@@ -46,7 +48,7 @@ pub fn Incidents.new() -> Incidents { Incidents {} }
 pub fn Incidents.record(edit self, take incident: Incident) {
   if incident.bags.is_empty() { return }
   Incident { time, kind, place, after, .. } = incident
-  if kind is not :separated {
+  if kind is not :separated | :found {
     key = (place, after else "", Text(kind.name))
     bags = (@tallies.get(key)?.bags else 0) + incident.bags.size
     @tallies.put(key, Tally { kind, place, after, bags, latest: time })

@@ -11,12 +11,14 @@ const arguments: List<Text> = [
   "--layout", "layout.json", "--controllers", "127.0.0.1:9000", "--staff", "127.0.0.1:8090",
 ]
 
-fn with_server(secrets: [Text] = [], scenario: fn()) {
+fn with_server(secrets: [Text] = [], scenario: fn()) { with_layout(demo_json(), secrets, scenario) }
+
+fn with_layout(layout_json: Str, secrets: [Text], scenario: fn()) {
   given = arguments + secrets
   scenarios.run(
     main,
     settings: given.map(it => it[..]),
-    files: [("layout.json", demo_json())],
+    files: [("layout.json", layout_json)],
     scenario,
   )
 }
@@ -181,5 +183,40 @@ test "whatever fails, an acknowledged tag is kept, and a resent one is counted o
 
     for datagram in reports { _ = send("again", datagram) }
     expect_one_bag_at_main_1()
+  })
+}
+
+// With main-1 as a checkpoint, the bag is lost at east-2, appears there 4 m late, and is then read.
+fn snag_reports() -> List<Text> {
+  [
+    "report plc-1 1 1 0\nbelt east 0\nblocked east-1\ntag east-1 a",
+    "report plc-1 1 2 700\nbelt east 700\nclear east-1",
+    "report plc-1 1 3 9000\nbelt east 9000\nblocked east-2",
+    "report plc-1 1 4 9700\nbelt east 9700\nclear east-2",
+    "report plc-1 1 5 9800\nbelt east 9800",
+    "report plc-1 1 6 16000\nbelt east 16000",
+    "report plc-2 1 1 0\nbelt main 0",
+    "report plc-2 1 2 15000\nbelt main 15000\nblocked main-1\ntag main-1 a",
+    "report plc-2 1 3 15700\nbelt main 15700\nclear main-1",
+    "report plc-2 1 4 15800\nbelt main 15800",
+  ]
+}
+
+test "whatever fails, a bag is found once, and a number that's struck off isn't used again" {
+  with_layout(demo_json().replace(`"at_mm": 4000}`, `"at_mm": 4000, "reader": true}`), [], () => {
+    reports = snag_reports()
+    for datagram in reports[..9] { _ = send("plc", datagram) }
+    before = write_bytes("early", "counts\n", 1s).bytes()
+    expect before.starts_with("ok 1\nentered=2 in_transit=1 delivered=0 lost=1 ")
+    _ = simulate(() => send("plc", reports[9]))
+    expect send("again", reports[9]) == "ack plc-2 1 4"
+
+    power_loss()
+    start([])
+    expect ask("counts").starts_with("ok 1\nentered=1 in_transit=1 delivered=0 lost=0 ")
+    expect ask("bag a").starts_with("ok 1\n#1/a certain in_transit belt=main ")
+    expect ask("incidents").starts_with("ok 3\n3 found place=main-1 bags=#1/a ")
+    _ = send("again", "report plc-1 1 7 17000\nbelt east 17000\nblocked east-1\ntag east-1 b")
+    expect ask("bag b").starts_with("ok 1\n#3/b ")
   })
 }

@@ -115,6 +115,7 @@ fn journey_row(id: Int, journey: Journey) -> Text {
   outcome = match journey.outcome {
     :delivered => "delivered"
     :lost(loss) => "lost why={loss.name}"
+    :struck_off => panic("it has no tag to be asked for by")
   }
 
   "{Label { id, tag: journey.tag }.text()} {certainty(journey.is_uncertain)} {outcome}"

@@ -1,7 +1,7 @@
 // The stored data, and the rules that every change to it has to follow.
 import server/saved_state
 import server/store
-import ./bag { Bag, copies }
+import ./bag { Bag, copies, Length, unknown_length, unknown_rival }
 import ./belt { Belt, Loss }
 import ./inbox { Progress }
 import ./crossing { Crossing }
@@ -17,11 +17,30 @@ pub data Totals {
   delivered: Int = 0,
   delivered_uncertain: Int = 0,  // These are among the delivered.
   lost: Int = 0,
+  struck_off: Int = 0,  // These are no longer among the entered.
+}
+
+fn Totals.last_number(self) -> Int { @entered + @struck_off }
+
+// Counts a journey, or with an `amount` of -1, takes it back.
+fn Totals.count(edit self, journey: Journey, amount: Int) {
+  match journey.outcome {
+    :delivered => {
+      @delivered += amount
+      if journey.is_uncertain { @delivered_uncertain += amount }
+    }
+    :lost(_) => @lost += amount
+    :struck_off => {
+      @struck_off += amount
+      @entered -= amount
+    }
+  }
 }
 
 fn Totals.unfinished(self) -> Int { @entered - @delivered - @lost }
 
-pub type Outcome = delivered | lost(Loss)
+// A bag is `struck_off` if it had no tag, and turned out to be a lost bag's suitcase.
+pub type Outcome = delivered | lost(Loss) | struck_off
 
 // A bag that's no longer in transit. `place` is its exit, or where it was missed.
 pub data Journey {
@@ -32,6 +51,7 @@ pub data Journey {
   is_uncertain: Bool,
   place: Text,
   last_beam: Text,
+  length: Length = unknown_length,
 }
 
 data JourneyIndexes { tag: store.Index<Text> }
@@ -72,22 +92,25 @@ pub State is saved_state.Stored {
   }
 }
 
-// Whether the bags that have left belts or entered are just those that have come onto belts or
-// finished. It reads only the rows that changed.
+// Whether the bags that have left belts, entered or been found are just those that have come onto
+// belts or finished. It reads only the rows that changed.
 fn keeps_each_bag(before: State, after: State) -> Bool {
-  var sources = List<Int>(), places = List<Int>()
-  for id in before.totals.entered + 1..=after.totals.entered { sources.push(id) }
+  var sources = List<Int>(), places = List<Int>(), removed = Set<Int>()
+  for id in before.totals.last_number() + 1..=after.totals.last_number() { sources.push(id) }
   _ = after.belts.all_changes(before.belts, (_, earlier, later) => {
     if earlier is some(belt) { sources.append(belt.ids()) }
     if later is some(belt) { places.append(belt.ids()) }
     true
   })
 
-  _ = after.journeys.all_changes(before.journeys, (id, earlier, _) => {
+  // A journey that's gone has been forgotten, unless its bag is back on a belt.
+  _ = after.journeys.all_changes(before.journeys, (id, earlier, later) => {
     if earlier is none { places.push(id) }
+    if later is none { removed.add(id) }
     true
   })
 
+  sources.append(places.filter(id => removed.swap_remove(id)))
   sources.sorted() == places.sorted()
 }
 
@@ -102,7 +125,7 @@ pub spec fn State.places(self, id: Int) -> Int {
 
 // Each number that has been given out is owed one place. This is how many more it has.
 pub spec fn State.surplus(self, id: Int) -> Int {
-  @places(id) - if id <= @totals.entered { 1 } else { 0 }
+  @places(id) - if id <= @totals.entered + @totals.struck_off { 1 } else { 0 }
 }
 
 // How far the totals are from the bags on the belts, and from the journeys that are kept.
@@ -117,6 +140,8 @@ spec fn State.delivered_gap(self) -> Int { @journeys.sum(as_delivered) - @totals
 
 spec fn State.lost_gap(self) -> Int { @journeys.sum(as_lost) - @totals.lost }
 
+spec fn State.struck_gap(self) -> Int { @journeys.sum(as_struck) - @totals.struck_off }
+
 // Whether each bag has as many places as it had, each that has entered since has just one, and the
 // totals have moved with them.
 pub spec fn State.balances(self, earlier: State) -> Bool { @has_placed([], earlier) }
@@ -126,6 +151,7 @@ pub spec fn State.has_placed(self, bags: [Bag], earlier: State) -> Bool {
   @transit_gap() == earlier.transit_gap() + bags.size
     and @delivered_gap() == earlier.delivered_gap()
     and @lost_gap() == earlier.lost_gap()
+    and @struck_gap() == earlier.struck_gap()
     and every id: Int { @surplus(id) == earlier.surplus(id) + copies(bags, id) }
 }
 
@@ -135,6 +161,10 @@ spec fn as_delivered(journey: Journey) -> Int {
 
 spec fn as_lost(journey: Journey) -> Int {
   if journey.outcome is :lost(_) { 1 } else { 0 }
+}
+
+spec fn as_struck(journey: Journey) -> Int {
+  if journey.outcome is :struck_off { 1 } else { 0 }
 }
 
 // ## Belts
@@ -160,9 +190,20 @@ pub fn State.belts_where(self, is_wanted: fn(Belt) -> Bool) -> List<Text> {
 // ## Moving a bag by its tag
 
 // Where a bag is counted. One that's `arriving` crossed at that time.
-pub type Spot = riding(belt: Text) | arriving(belt: Text, time: Time)
+pub type Spot = riding(belt: Text) | arriving(belt: Text, time: Time) | ended(Journey)
+
+pub fn Spot.is_lost(self) -> Bool { self is :ended(journey) and journey.outcome is :lost(_) }
 
 pub data Located { bag: Bag, spot: Spot }
+
+// Returns none if no tag can bring the bag back, since it was delivered as certain or struck off.
+fn reopened(id: Int, journey: Journey) -> Located? {
+  is_closed = journey.outcome is :delivered and not journey.is_uncertain
+  if is_closed or journey.outcome is :struck_off { return none }
+  var bag = Bag.unplaced(id, journey.tag, journey.entered, journey.length, journey.last_beam)
+  if journey.is_uncertain { bag.doubt([unknown_rival]) }
+  Located { bag, spot: :ended(journey) }
+}
 
 // The latest of a belt's bags that are wanted.
 fn latest_on(name: Str, belt: Belt, is_wanted: fn(Bag) -> Bool) -> Located? {
@@ -179,10 +220,16 @@ fn State.latest_in_transit(self, is_wanted: fn(Bag) -> Bool) -> Located? {
   names.filter_map(name => latest_on(name, @belt(name), is_wanted)).max_by(it => it.bag.id)
 }
 
-pub fn State.latest_with(self, tag: Str) -> Located? { @latest_in_transit(it => it.tag == tag) }
+// Returns none if the latest bag with this tag was delivered as certain.
+pub fn State.latest_with(self, tag: Str) -> Located? {
+  moving = @latest_in_transit(it => it.tag == tag)
+  (id, journey) = @journeys_of(tag, 1).first() else return moving
+  if moving is some(it) and it.bag.id > id { moving } else { reopened(id, journey) }
+}
 
 // The bag is likely to be on the belt `near`.
 pub fn State.locate(self, id: Int, near: Str) -> Located? {
+  if @journeys.get(id) is some(journey) { return reopened(id, journey) }
   if @belts.read(near, belt => latest_on(near, belt, it => it.id == id)) is some(some(found)) {
     return found
   }
@@ -197,6 +244,12 @@ pub fn State.withdraw(edit self, located: Located) -> Bag {
   match located.spot {
     :riding(name) => @belt_to_edit(name).lift(located.bag.id)
     :arriving(name, _) => @belt_to_edit(name).lift_arrival(located.bag.id)
+    :ended(_) => {
+      journey = @journeys.get(located.bag.id) else panic("it has just been located")
+      @journeys.remove(located.bag.id)
+      @totals.count(journey, -1)
+      located.bag
+    }
   }
 }
 
@@ -206,13 +259,15 @@ pub fn State.put(edit self, take bag: Bag, spot: Spot) {
   match spot {
     :riding(name) => @belt_to_edit(name).admit(bag)
     :arriving(name, time) => @belt_to_edit(name).receive(Crossing { bag, time })
+    :ended(journey) =>
+      @end(bag, journey.outcome, journey.place, journey.finished, journey.last_beam)
   }
 }
 
 // ## Journeys
 
 // Bags are numbered as they enter. Call `count_entry` once this number has been given to one.
-pub fn State.next_bag_id(self) -> Int { @totals.entered + 1 }
+pub fn State.next_bag_id(self) -> Int { @totals.last_number() + 1 }
 
 pub fn State.count_entry(edit self) { @totals.entered += 1 }
 
@@ -220,35 +275,44 @@ pub fn State.finish(edit self, bag: Bag, outcome: Outcome, place: Str, time: Tim
   // No bag is given up as overdue while it may be standing on the belt before.
   proved require outcome is not :lost(:overdue) or bag.feeder is none
 
-  claim @has_placed([bag], old self)
-  claim identical(@belts, old @belts) and @totals.entered == old @totals.entered
+  // No bag with a tag is ever struck off.
+  proved require outcome is not :struck_off or bag.tag is none
 
-  match outcome {
-    :delivered => {
-      @totals.delivered += 1
-      if bag.is_uncertain() { @totals.delivered_uncertain += 1 }
-    }
-    :lost(_) => {
-      @totals.lost += 1
-      @incidents.record(Incident {
-        time,
-        kind: :lost,
-        place,
-        after: bag.last_beam,
-        bags: [bag.label()],
-      })
-    }
+  claim @has_placed([bag], old self)
+  claim identical(@belts, old @belts)
+  claim outcome is :struck_off or @totals.entered == old @totals.entered
+
+  if outcome is :lost(_) {
+    @incidents.record(Incident {
+      time,
+      kind: :lost,
+      place,
+      after: bag.last_beam,
+      bags: [bag.label()],
+    })
   }
 
-  @journeys.insert(bag.id, Journey {
+  @end(bag, outcome, place, time, bag.last_beam)
+}
+
+fn State.end(edit self, bag: Bag, outcome: Outcome, place: Str, time: Time, last_beam: Str) {
+  claim @has_placed([bag], old self)
+  claim identical(@belts, old @belts)
+  claim outcome is :struck_off or @totals.entered == old @totals.entered
+
+  journey = Journey {
     tag: bag.tag,
     entered: bag.entered,
     finished: time,
     outcome,
     is_uncertain: bag.is_uncertain(),
     place,
-    last_beam: bag.last_beam,
-  })
+    last_beam,
+    length: bag.length,
+  }
+
+  @totals.count(journey, 1)
+  @journeys.insert(bag.id, journey)
 }
 
 // Call this at the start of a change, so that each bag that finishes in it still has its journey

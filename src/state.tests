@@ -63,6 +63,30 @@ test "a bag may move to another belt, finish or enter, and its journey may be fo
   }) is none
 }
 
+// Takes back the delivery of #1, as a checkpoint would if it were uncertain.
+fn State.revive(edit self) -> Bag {
+  journey = @journeys.get(1) else panic("it was delivered")
+  @withdraw(reopened(1, Journey { ..journey, is_uncertain: true }) else panic("it's uncertain"))
+}
+
+test "a bag may come back from its ending, but only once and under its own number" {
+  expect broken_rule(state => {
+    bag = state.revive()
+    state.put(bag, :riding("main"))
+  }) is none
+
+  expect broken_rule(state => { _ = state.revive() }) is not none
+  expect broken_rule(state => {
+    bag = state.revive()
+    state.put(Bag { ..bag, id: 2 }, :riding("main"))
+  }) == "no bag is dropped, doubled or exchanged"
+
+  expect broken_rule(state => {
+    (bag, _) = (state.revive(), state.lift("east"))
+    for belt in ["main", "spur"] { state.put(bag, :riding(belt)) }
+  }) == "no bag is dropped, doubled or exchanged"
+}
+
 test "a bag can't vanish, or be counted twice" {
   rule = "every bag is in transit, delivered or lost"
   expect broken_rule(state => { _ = state.lift("east") }) == rule
