@@ -16,9 +16,11 @@ fn apply_readings(
     meant = meant_by(state, only.tag, candidates)
     if ending.shadow.length() <= (meant?.bag.length else unknown_length).longest() {
       taker = state.belt_to_edit(plan.name).bags.first_where(it => inside.has(it))?.id
-      give_to_owner(edit state, plan, beam, ending, only, meant, taker)
+      return give_to_owner(edit state, plan, beam, ending, only, meant, taker)
     }
   }
+
+  share(edit state, plan, beam, ending, readings, inside.map(it => it.id), candidates)
 }
 
 // The bags that a shadow may belong to, the likeliest first.
@@ -117,6 +119,47 @@ fn displace(
   }
 
   false
+}
+
+// Adds each tag's bag to those that the beams put `inside` a shadow.
+fn share(
+  edit state: State,
+  plan: BeltPlan,
+  beam: BeamPlan,
+  ending: Ending,
+  readings: [Reading],
+  inside: [Int],
+  take candidates: List<Located>,
+) {
+  claim state.balances(old state)
+
+  var unnamed = candidates, joining = List<Bag>()
+  is_guess = unnamed.count(it => it.bag.tag is none) > 1
+  for reading in readings {
+    invariant (old state).has_placed(joining, state)
+
+    meant = meant_by(state, reading.tag, unnamed)
+    unnamed.retain(it => it.bag.id != meant?.bag.id)
+    var bag = fetch(edit state, reading, meant, ending.time)
+
+    // If it may have taken another's tag, its length can't say which it is.
+    if is_guess and meant is some(it) and it.bag.tag is none { bag.doubt([unknown_rival]) }
+    has_passed = inside.has(bag.id) and bag.passed >= beam.at_mm and not bag.is_sought()
+    if has_passed and meant is some(it) {
+      state.put(bag, it.spot)
+    } else {
+      joining.push(Bag { ..bag, estimate: Estimate.exact(reading.position, beam.at_mm) })
+    }
+  }
+
+  kind: Kind = if Set.of(inside + joining.map(it => it.id)).size > 1 {
+    :bunched
+  } else {
+    :stretched
+  }
+
+  doubted = state.belt_to_edit(plan.name).share(beam, ending.shadow, inside, joining)
+  record(edit state, kind, beam.name, doubted, ending.time)
 }
 
 // No other bag can be the bag `id`. Returns those that this makes certain.

@@ -257,3 +257,71 @@ test "a tag means its latest bag, and a new one once that's delivered as certain
   expect airport.ask("bag A").map(it => it.words().list().first_items(3).join(" "))
     == ["#3/A certain delivered", "#2/A certain delivered", "#1/A certain lost"]
 }
+
+// ## Shared shadows
+
+test "bags that still share a shadow stay uncertain, whichever tags are read" {
+  var airport = line()
+  airport.unread.add((each("none", "A", "B"), "b-2"))
+  airport.put_bunch(b_speed: 10)
+  expect airport.run_out() == "entered=2 delivered=2 lost=0 uncertain_delivered=2"
+  expect airport.kinds() == ["bunched"]
+}
+
+// The small bag S snags until it's wholly beside L, which fools the plain beams.
+fn Airport.put_tucked(edit self) {
+  @put("S", 400, "a")
+  @put("L", 900, "a", -600)
+  @run_to("S", "a", 4000)
+  @shove("S", -1700)
+  @judge.fooled["S"] = :unseen
+}
+
+test "a lost bag that's read beside another joins it, and both are uncertain" {
+  var airport = line()
+  if each(false, true) { airport.unread.add(("L", "b-2")) }
+  airport.put_tucked()
+  expect airport.run_out() == "entered=2 delivered=2 lost=0 uncertain_delivered=2"
+  expect airport.kinds() == ["lost", "found", "bunched"]
+}
+
+test "a bag that's predicted to be hidden shares the shadow, though only its host is read" {
+  var airport = line()
+  airport.unread.add(("S", "b-2"))
+  airport.put("L", 900, "a")
+  airport.put("S", 400, "a", -100)
+  airport.run_to("L", "a", 3000)
+  airport.shove("L", -550)
+  expect airport.run_out() == "entered=2 delivered=2 lost=0 uncertain_delivered=2"
+}
+
+test "bags that enter in a shared shadow are followed to the next beam" {
+  var plan = exit_belt()
+  plan.beams[0].reader = true
+  var airport = line([plan])
+  airport.put("X", 700, "b", 1400)
+  airport.put("Y", 700, "b", 720)
+  expect airport.run_out() == "entered=2 delivered=2 lost=0 uncertain_delivered=2"
+  expect airport.ask_untimed("incidents") == ["1 bunched place=b-1 bags=#1/X,#2/Y"]
+}
+
+test "two unread bags take the tags in their shadow, and lengths can't say which took which" {
+  var airport = line([BeltPlan { ..exit_belt(), onto: Join { belt: "c" } }, later_belt("c", "p")])
+  airport.drive("c").speed = 20
+  airport.unread.extend([("X", "a-1"), ("Y", "a-1")])
+  airport.put("X", 500, "a")
+  airport.put("Y", 900, "a", 100)
+  airport.run_to("X", "a", 3000)
+  airport.shove("X", -300)
+  expect airport.run_out() == "entered=2 delivered=2 lost=0 uncertain_delivered=2"
+  for tag in ["X", "Y"] { expect airport.status(tag) == "uncertain delivered place=c" }
+}
+
+// README.md gives this limit.
+test "a lost bag that's read in a bunch leaves its own stranger there as a bag too many" {
+  var airport = snagged_on("a")
+  airport.put("B", 700, "a", 2350)
+  airport.run_to("A", "b", 3000)
+  airport.shove("A", -300)
+  expect airport.run_out() == "entered=3 delivered=3 lost=0 uncertain_delivered=3"
+}

@@ -69,6 +69,24 @@ pub fn Ending.waiting(self, take bag: Bag) -> Bag {
   bag.beside(pair.0)
 }
 
+// Puts more bags in a shadow, with those that are `inside`. Returns the ones that were certain.
+pub fn Belt.share(
+  edit self,
+  beam: BeamPlan,
+  shadow: Shadow,
+  inside: [Int],
+  take joining: List<Bag>,
+) -> List<Label> {
+  claim @bag_count() == (old self).bag_count() + joining.size
+  claim every id: Int { @copies(id) == (old self).copies(id) + copies(joining, id) }
+
+  present = @bags.filter(it => inside.has(it.id))
+  @bags.retain(it => not inside.has(it.id))
+  doubted = (present + joining).filter(it => not it.is_uncertain()).map(it => it.label())
+  @bags.append(shadows.join(present, joining, shadow.after(@gone_from(beam)), beam))
+  doubted
+}
+
 // Takes off a bag that's yet to land.
 pub fn Belt.lift_arrival(edit self, id: Int) -> Bag {
   claim @bag_count() == (old self).bag_count() - 1

@@ -1,7 +1,7 @@
 // Decides which bags cast a shadow, and which of them can still be named with certainty.
 import ./bag {
   Bag, Estimate, keeps_doubts, keeps_marks, Length, max_length_mm, min_length_mm,
-  position_tolerance_mm, Rival, same_bags, Shadow, unknown_length,
+  position_tolerance_mm, Rival, same_bags, Shadow, unknown_length, unknown_rival,
 }
 import ./layout { BeamPlan }
 
@@ -72,6 +72,29 @@ pub fn guess(take suspects: List<Bag>, shadow: Shadow, beam: BeamPlan) -> List<B
   for edit each in bags { each.estimate.latest = shadow.end - beam.at_mm }
 
   confuse(bags, [])
+}
+
+// Returns the bags that the beams put in a shadow, and those that are `joining` them by their tags.
+pub fn join(
+  take present: List<Bag>,
+  take joining: List<Bag>,
+  shadow: Shadow,
+  beam: BeamPlan,
+) -> List<Bag> {
+  var bags = present
+  if not joining.is_empty() {
+    var passing = bags.filter(it => it.passed == beam.at_mm) + joining
+    bags.retain(it => it.passed != beam.at_mm)
+    line_up(edit passing, shadow, beam)
+    bags.append(passing)
+  }
+
+  bags = confuse(bags, [])
+  for edit each in bags {
+    if not each.is_uncertain() { each.doubt([unknown_rival]) }
+  }
+
+  bags
 }
 
 // Records that each bag may be any of the rest, or any of `others`.

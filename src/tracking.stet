@@ -1,7 +1,7 @@
 // Applies a report to the state. Nothing here waits or reads a clock.
 part checkpoints, searches
 
-import ./bag { Bag, copies, Label, Shadow, unknown_length, unknown_rival, Way }
+import ./bag { Bag, copies, Estimate, Label, Shadow, unknown_length, unknown_rival, Way }
 import ./belt { Departure, Ending, Reading, Rider }
 import ./crossing { Crossing }
 import ./inbox { Progress }
