@@ -297,8 +297,11 @@ pub fn Bag.identify(edit self, beam: BeamPlan, shadow: Shadow, was_matched: Bool
 
 pub fn Bag.has_rival(self, id: Int) -> Bool { @rivals.any(it => it.id == id) }
 
-// A checkpoint has shown where the bag `id` is, so this isn't that one.
-pub fn Bag.rule_out(edit self, id: Int) { @rivals.retain(it => it.id != id) }
+// A checkpoint has shown where the bag `id` is, so this isn't that one. But if it's waited for
+// and may be hidden beside that one, it stays in doubt, or it would be lost when it doesn't come.
+pub fn Bag.rule_out(edit self, id: Int) {
+  if @host != id and @ways.all(it => it.host != id) { @rivals.retain(it => it.id != id) }
+}
 
 // Call this for a shadow that fits this bag, and in which no other was expected. It drops each
 // rival that the shadow is evidence against, and returns their ids. `nearby` has the bags on its

@@ -37,6 +37,7 @@ pub type Belt {
   paused: Map<Text, Int> = Map(),  // The starts of the shadows that bags may have backed out of.
   endings: Map<Text, Ending> = Map(),  // The shadows that have ended, but aren't final.
   readings: List<Reading> = [],
+  gone_bags: Map<Text, List<Label>> = Map(),  // Those that have left each checkpoint's shadow.
 }
 
 pub Belt is store.Row
@@ -273,6 +274,7 @@ pub fn Belt.restart_count(edit self) -> List<Label> {
 
   doubted = @all_bags().filter(it => not it.is_uncertain()).map(it => it.label())
   @odometer.forget_count()
+  @readings.clear()
   for edit each in @bags { each.lose_bearings() }
   for edit arrival in @arriving { arrival.bag.lose_bearings() }
 

@@ -1,42 +1,53 @@
 // A checkpoint's tags say which bags were in a shadow, once the beams have made their own match.
 part of tracking
 
-fn apply_readings(
-  edit state: State,
-  plan: BeltPlan,
-  beam: BeamPlan,
-  ending: Ending,
-  readings: [Reading],
-) {
+fn apply_check(edit state: State, plan: BeltPlan, beam: BeamPlan, check: Check) {
   claim state.balances(old state)
 
-  inside = state.belt_to_edit(plan.name).bags_in(beam, ending)
-  candidates = candidates_for(state, plan, beam, ending.shadow, inside)
-  if readings is [only] and inside.size <= 1 {
+  for reading in check.readings { forget_earlier(edit state, reading) }
+
+  candidates = candidates_for(state, plan, beam, check)
+  if check.readings[..] is [only] and check.inside.size <= 1 and check.is_whole {
     meant = meant_by(state, only.tag, candidates)
-    if ending.shadow.length() <= (meant?.bag.length else unknown_length).longest() {
-      taker = state.belt_to_edit(plan.name).bags.first_where(it => inside.has(it))?.id
-      return give_to_owner(edit state, plan, beam, ending, only, meant, taker)
+    if check.ending.shadow.length() <= (meant?.bag.length else unknown_length).longest() {
+      taker = state.belt_to_edit(plan.name).bags.first_where(it => check.inside.has(it))?.id
+      return give_to_owner(edit state, plan, beam, check.ending, only, meant, taker)
     }
   }
 
-  share(edit state, plan, beam, ending, readings, inside.map(it => it.id), candidates)
+  share(edit state, plan, beam, check, candidates)
+}
+
+// The same tag may still be waiting on a belt that has stopped, and mustn't call its bag back.
+fn forget_earlier(edit state: State, reading: Reading) {
+  claim state.balances(old state)
+
+  for name in state.belts_where(it => it.has_earlier(reading)) {
+    state.belt_to_edit(name).forget_earlier(reading)
+  }
+}
+
+// A bag that has been drawn off a stopped feeder has to be named before the next belt can take it.
+fn settle_drawn_off(edit state: State, plant: Layout, feeder: BeltPlan) {
+  claim state.balances(old state)
+
+  for beam in feeder.beams {
+    if not plant.checkpoints.has(beam.name) { continue }
+    if state.belts.read(feeder.name, it => it.is_drawn_off(feeder, beam)) == true {
+      settle_shadow(edit state, feeder, beam, is_forced: true)
+    }
+  }
 }
 
 // The bags that a shadow may belong to, the likeliest first.
-fn candidates_for(
-  state: State,
-  plan: BeltPlan,
-  beam: BeamPlan,
-  shadow: Shadow,
-  inside: [Bag],
-) -> List<Located> {
-  ids = state.belts.read(plan.name, it => it.contenders(plan, beam, shadow, inside)) else []
+fn candidates_for(state: State, plan: BeltPlan, beam: BeamPlan, check: Check) -> List<Located> {
+  mm = check.ending.shadow.length()
+  ids = state.belts.read(plan.name, it => it.contenders(plan, beam, check)) else []
   others = ids
     .filter_map(id => state.locate(id, near: plan.name))
-    .filter(it => it.bag.length.shortest() <= shadow.length())
-    .sorted_by(it => not it.bag.length.fits(shadow.length()))
-  inside.filter_map(it => state.locate(it.id, near: plan.name)) + others
+    .filter(it => it.bag.length.shortest() <= mm)
+    .sorted_by(it => not it.bag.length.fits(mm))
+  check.inside.filter_map(it => state.locate(it.id, near: plan.name)) + others
 }
 
 // Returns none if the tag is a new bag's.
@@ -121,45 +132,43 @@ fn displace(
   false
 }
 
-// Adds each tag's bag to those that the beams put `inside` a shadow.
+// Adds each tag's bag to those that the beams put in a shadow. One that has ridden on from it stays
+// where it is, or a stop would count it twice.
 fn share(
   edit state: State,
   plan: BeltPlan,
   beam: BeamPlan,
-  ending: Ending,
-  readings: [Reading],
-  inside: [Int],
+  check: Check,
   take candidates: List<Located>,
 ) {
   claim state.balances(old state)
 
+  (inside, time) = (check.inside.map(it => it.id), check.ending.time)
   var unnamed = candidates, joining = List<Bag>()
   is_guess = unnamed.count(it => it.bag.tag is none) > 1
-  for reading in readings {
+  for reading in check.readings {
     invariant (old state).has_placed(joining, state)
 
+    if check.gone.any(it => it.tag == reading.tag) { continue }
     meant = meant_by(state, reading.tag, unnamed)
     unnamed.retain(it => it.bag.id != meant?.bag.id)
-    var bag = fetch(edit state, reading, meant, ending.time)
+    var bag = fetch(edit state, reading, meant, time)
 
     // If it may have taken another's tag, its length can't say which it is.
     if is_guess and meant is some(it) and it.bag.tag is none { bag.doubt([unknown_rival]) }
     has_passed = inside.has(bag.id) and bag.passed >= beam.at_mm and not bag.is_sought()
-    if has_passed and meant is some(it) {
+    if meant is some(it) and (has_passed or check.has_gone(bag.id)) and not it.spot.is_lost() {
       state.put(bag, it.spot)
+    } else if inside.has(bag.id) and not bag.is_sought() {
+      joining.push(bag)
     } else {
       joining.push(Bag { ..bag, estimate: Estimate.exact(reading.position, beam.at_mm) })
     }
   }
 
-  kind: Kind = if Set.of(inside + joining.map(it => it.id)).size > 1 {
-    :bunched
-  } else {
-    :stretched
-  }
-
-  doubted = state.belt_to_edit(plan.name).share(beam, ending.shadow, inside, joining)
-  record(edit state, kind, beam.name, doubted, ending.time)
+  is_alone = check.is_whole and Set.of(inside + joining.map(it => it.id)).size == 1
+  doubted = state.belt_to_edit(plan.name).share(beam, check.ending.shadow, inside, joining)
+  record(edit state, if is_alone { :stretched } else { :bunched }, beam.name, doubted, time)
 }
 
 // No other bag can be the bag `id`. Returns those that this makes certain.

@@ -124,18 +124,19 @@ pub fn Belt.take_ending(edit self, beam: BeamPlan, is_forced: Bool) -> Ending? {
 pub fn Belt.take_long_stranger(edit self, plan: BeltPlan, beam: BeamPlan) -> Bool {
   claim @bags == old @bags and @arriving == old @arriving
 
+  if @has_readings(beam) { return false }
   edit ending = @endings.get(beam.name) else return false
   shadow = ending.shadow
   middle = shadow.length() / 2 + min_gap_mm + position_tolerance_mm
   if not ending.is_unexplained or middle < plan.run_out(beam) { return false }
-
-  // It may be the front of a bag that's longer still.
-  longer = Shadow { ..shadow, end: shadow.end + max_length_mm }
-  if @bags.any(it => it.length.mm > shadow.length() and is_suspect(it, plan, beam, longer, 0)) {
-    return false
-  }
-
+  if may_be_front(@bags, plan, beam, shadow) { return false }
   ending.is_unexplained = false
   @gone_mm[beam.name] = shadow.length()
   true
+}
+
+// Whether a shadow may be the front of a bag that's longer still.
+fn may_be_front(bags: [Bag], plan: BeltPlan, beam: BeamPlan, shadow: Shadow) -> Bool {
+  longer = Shadow { ..shadow, end: shadow.end + max_length_mm }
+  bags.any(it => it.length.mm > shadow.length() and is_suspect(it, plan, beam, longer, 0))
 }

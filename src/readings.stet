@@ -12,12 +12,37 @@ pub fn Belt.note_reading(edit self, beam: BeamPlan, tag: Str, time: Time) {
   @readings.push(Reading { beam: beam.name, tag, position, time })
 }
 
-// Returns what was read in a shadow that has become final, unless it's too short to be a bag's.
-pub fn Belt.take_readings(edit self, beam: BeamPlan, shadow: Shadow) -> List<Reading> {
-  taken = @readings.filter(it => it.beam == beam.name and it.position >= shadow.start)
-  @readings.retain(it => it.beam != beam.name)
-  if shadow.length() < min_length_mm { [] } else { taken }
+// A checkpoint's shadow that's final, and in which tags were read. The beams put some bags `inside`
+// it, and any that are `gone` have already ridden on from it.
+pub data Check {
+  ending: Ending,
+  readings: List<Reading>,
+  inside: List<Bag>,
+  gone: List<Label>,
+  is_whole: Bool,  // Whether none of it was cast by a bag that has gone.
 }
+
+// Returns none if no tag was read in the shadow, or it's too short to be a bag's.
+pub fn Belt.take_check(edit self, beam: BeamPlan, ending: Ending) -> Check? {
+  readings = @readings.filter(it => it.beam == beam.name and it.position >= ending.shadow.start)
+  @readings.retain(it => it.beam != beam.name)
+  gone = @gone_bags.swap_remove(beam.name) else []
+  if readings.is_empty() or ending.shadow.length() < min_length_mm { return none }
+  is_whole = gone.is_empty() and @gone_from(beam) == 0
+  Check { ending, readings, inside: @bags_in(beam, ending), gone, is_whole }
+}
+
+pub fn Check.has_gone(self, id: Int) -> Bool { @gone.any(it => it.id == id) }
+
+pub fn Belt.has_earlier(self, reading: Reading) -> Bool {
+  @readings.any(it => it.precedes(reading))
+}
+
+pub fn Belt.forget_earlier(edit self, reading: Reading) {
+  @readings.retain(it => not it.precedes(reading))
+}
+
+fn Reading.precedes(self, other: Reading) -> Bool { @tag == other.tag and @time < other.time }
 
 fn Belt.has_readings(self, beam: BeamPlan) -> Bool { @readings.any(it => it.beam == beam.name) }
 
@@ -35,23 +60,43 @@ fn Belt.awaits_tags(self, plan: BeltPlan, bag: Bag) -> Bool {
   })
 }
 
+// Whether the belt has stopped before a shadow's tags took effect, and its one bag is long enough
+// to be riding on the next belt.
+pub fn Belt.is_drawn_off(self, plan: BeltPlan, beam: BeamPlan) -> Bool {
+  ending = @endings.get(beam.name) else return false
+  @has_readings(beam)
+    and @odometer.is_still()
+    and ending.shadow.length() >= 2 * plan.run_out(beam)
+    and @bags_in(beam, ending).size <= 1
+    and not may_be_front(@bags, plan, beam, ending.shadow)
+}
+
+// Notes the bags that have left a checkpoint's shadow as `rider` was released from among `earlier`.
+pub fn Belt.note_gone(edit self, plan: BeltPlan, beam: BeamPlan, earlier: [Bag], rider: Bag) {
+  for before in earlier {
+    has_gone = if before.id == rider.id {
+      passed_beams(plan, before, rider).has(beam)
+        or (@endings.get(beam.name) is some(ending) and ending.holds(beam, rider.id))
+    } else {
+      @bags.any(it => it.id == before.id and before.passed < beam.at_mm <= it.passed)
+    }
+
+    if has_gone { @gone_bags.get_or_insert(beam.name, []).push(before.label()) }
+  }
+}
+
 // The bags that the beams put in a shadow. One that's sought both ways is kept on another belt.
-pub fn Belt.bags_in(self, beam: BeamPlan, ending: Ending) -> List<Bag> {
+fn Belt.bags_in(self, beam: BeamPlan, ending: Ending) -> List<Bag> {
   sought = ending.matched.map(it => it.1).filter(it => it.is_sought() and not @ids().has(it.id))
   (@bags + sought).filter(it => ending.holds(beam, it.id))
 }
 
 // The numbers of the other bags that a shadow may belong to.
-pub fn Belt.contenders(
-  self,
-  plan: BeltPlan,
-  beam: BeamPlan,
-  shadow: Shadow,
-  inside: [Bag],
-) -> List<Int> {
-  rivals = inside.flat_map(bag => bag.rivals.filter_map(it => it.id))
-  late = @bags.filter(it => is_suspect(it, plan, beam, shadow, grace_mm)).map(it => it.id)
-  Set.of(rivals + late).keys().filter(id => not inside.any(it => it.id == id))
+pub fn Belt.contenders(self, plan: BeltPlan, beam: BeamPlan, check: Check) -> List<Int> {
+  rivals = check.inside.flat_map(bag => bag.rivals.filter_map(it => it.id))
+  late = @bags.filter(it => is_suspect(it, plan, beam, check.ending.shadow, grace_mm))
+  ids = Set.of(check.gone.map(it => it.id) + rivals + late.map(it => it.id))
+  ids.keys().filter(id => not check.inside.any(it => it.id == id))
 }
 
 // Takes off the bag that was wrongly given a shadow, and forgets the slip that it seemed to show.

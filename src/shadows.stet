@@ -75,21 +75,25 @@ pub fn guess(take suspects: List<Bag>, shadow: Shadow, beam: BeamPlan) -> List<B
 }
 
 // Returns the bags that the beams put in a shadow, and those that are `joining` them by their tags.
+// Those are hidden beside the others, unless the shadow is long enough to need them.
 pub fn join(
   take present: List<Bag>,
   take joining: List<Bag>,
   shadow: Shadow,
   beam: BeamPlan,
 ) -> List<Bag> {
-  var bags = present
-  if not joining.is_empty() {
-    var passing = bags.filter(it => it.passed == beam.at_mm) + joining
+  var bags = present, passing = joining
+  if passing.is_empty() or bags.sum(it => it.length.longest()) >= shadow.length() {
+    for edit each in passing {
+      each.pass_within(beam, shadow, each.estimate.due(beam.at_mm))
+    }
+  } else {
+    passing.append(bags.filter(it => it.passed == beam.at_mm))
     bags.retain(it => it.passed != beam.at_mm)
     line_up(edit passing, shadow, beam)
-    bags.append(passing)
   }
 
-  bags = confuse(bags, [])
+  bags = confuse(bags + passing, [])
   for edit each in bags {
     if not each.is_uncertain() { each.doubt([unknown_rival]) }
   }

@@ -28,6 +28,8 @@ data Scene {
   slip_percent: Int = 0,
   b_speed: Int = 10,
   has_third_belt: Bool = false,  // Whether `b` leads onto the exit `c`.
+  checkpoints: List<Text> = [],
+  unread: List<(Text, Text)> = [],  // Each tag, with each checkpoint that misses it.
 }
 
 fn Scene.layout(self) -> Layout {
@@ -77,7 +79,14 @@ fn Scene.layout(self) -> Layout {
     b.onto = Join { belt: "c" }
   }
 
-  Layout(LayoutFile { belts: [a, b] + beyond }) catch _ { panic("the layout is valid") }
+  var belts = [a, b] + beyond
+  for edit plan in belts {
+    for edit beam in plan.beams {
+      if @checkpoints.has(beam.name) { beam.reader = true }
+    }
+  }
+
+  Layout(LayoutFile { belts }) catch _ { panic("the layout is valid") }
 }
 
 // The bags' indexes, from the front of the bunch to its back.
@@ -91,6 +100,7 @@ fn Scene.order(self) -> List<Int> {
 fn Scene.bunched(self) -> Airport {
   var airport = Airport.of(@layout())
   airport.drive("a").slip_percent = @slip_percent
+  airport.unread.extend(@unread)
   airport.drive("b").speed = @b_speed
 
   var nose = 900
@@ -383,6 +393,55 @@ test "a long stranger that rides on during a stop enters once" {
   expect airport.ask("counts")[0].starts_with("entered=1 in_transit=0 delivered=1 lost=0 ")
 }
 
+// ## Stops at checkpoints
+
+test "a tag doesn't call back a bag that has ridden on from its shadow" {
+  scene = Scene {
+    lengths: each([700, 700], [900, 450]),
+    stop_at: 8100,
+    stop: each(3s, 20s),
+    is_swapped: each(false, true),
+    checkpoints: if each(false, true) { ["a-2", "b-2"] } else { ["a-2"] },
+  }
+
+  airport = scene.played()
+  expect airport.outcome().starts_with("entered=2 delivered=2 lost=0 ")
+  if scene.checkpoints.has("b-2") { expect airport.state.totals.delivered_uncertain == 0 }
+}
+
+test "a long bag that's drawn through a stopped checkpoint keeps the tag that was read" {
+  scene = Scene { lengths: [], stop_at: 0, stop: 0s, checkpoints: ["a-2"] }
+  var airport = Airport.of(scene.layout())
+  airport.unread.add(("A", "a-1"))
+  airport.put("A", 2400, "a", each(900, 6900))
+  while airport.suitcase("A").belt == "a" { airport.run(10ms) }
+  airport.drive("a").speed = 0
+  airport.run(15s)
+  scene.restart(edit airport)
+  expect airport.outcome().starts_with("entered=1 delivered=1 lost=0 ")
+  expect airport.status("A") == "certain delivered place=b"
+}
+
+test "a bag that's hidden beside one that rides on isn't lost when only its host is read" {
+  scene = Scene {
+    lengths: [1100, 400],
+    tucked: each(0, 300),
+    stop_at: each(8050, 8200, 8400),
+    stop: 20s,
+    checkpoints: ["b-2"],
+    unread: [("B", "b-2")],
+  }
+
+  expect scene.played().outcome().starts_with("entered=2 delivered=2 lost=0 ")
+}
+
+test "a hidden bag that's read keeps its predicted place, and rides on with its host" {
+  (tucked, stop_at, stop) = each((573, 8046, 45s), (339, 8153, 3s))
+  checkpoints: List<Text> = ["a-2", "b-2"]
+  scene = Scene { lengths: [1100, 400], tucked, stop_at, stop, checkpoints }
+  expect scene.played().outcome() == "entered=2 delivered=2 lost=0 uncertain_delivered=2"
+}
+
 // ## Random stops
 
 fn pick<T: Copy>(edit rng: random.Rng, choices: [T]) -> T { choices[rng.below(choices.size)] }
@@ -429,7 +488,7 @@ fn Scene.check(self) {
   expect airport.outcome().starts_with("entered={count} delivered={count} lost=0 ")
   for i, length in @lengths {
     is_uncertain = airport.status(tags[i], 1) == "uncertain"
-    if @lengths.count(it => it == length) > 1 { expect is_uncertain }
+    if @checkpoints.is_empty() and @lengths.count(it => it == length) > 1 { expect is_uncertain }
     exit = airport.exits.get(tags[i]) else panic("the belts ran until they were empty")
     if not is_uncertain {
       expect airport.status(tags[i]) == "certain delivered place={exit}"
@@ -441,4 +500,18 @@ test "no stop loses, invents or misnames a bag of a bunch" (seed: u64) {
   set_time_limit(120s)
   var rng = random.new(seed)
   for _ in 0..10 { random_scene(edit rng).check() }
+}
+
+test "nor does it with checkpoints, which may miss any tag" (seed: u64) {
+  set_time_limit(120s)
+  var rng = random.new(seed)
+  for _ in 0..10 {
+    var scene = random_scene(edit rng)
+    for beam in ["a-2", "a-3", "a-out", "b-1", "b-2", "c-1"] {
+      if rng.below(2) == 0 { scene.checkpoints.push(beam) }
+      scene.unread.append(tags.filter(_ => rng.below(5) == 0).map(tag => (tag, Text(beam))))
+    }
+
+    scene.check()
+  }
 }

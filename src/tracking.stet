@@ -2,7 +2,7 @@
 part checkpoints, searches
 
 import ./bag { Bag, copies, Estimate, Label, Shadow, unknown_length, unknown_rival, Way }
-import ./belt { Departure, Ending, Reading, Rider }
+import ./belt { Check, Departure, Ending, Reading, Rider }
 import ./crossing { Crossing }
 import ./inbox { Progress }
 import ./incidents { Incident, Kind }
@@ -306,16 +306,21 @@ fn enter_long_stranger(
 fn settle_shadows(edit state: State, plan: BeltPlan, is_forced: Bool) {
   claim state.balances(old state)
 
-  for beam in plan.beams {
-    ending = state.belt_to_edit(plan.name).take_ending(beam, is_forced) else continue
-    for incident in ending.incidents { state.incidents.record(incident) }
+  for beam in plan.beams { settle_shadow(edit state, plan, beam, is_forced) }
+}
 
-    readings = state.belt_to_edit(plan.name).take_readings(beam, ending.shadow)
-    if not readings.is_empty() {
-      apply_readings(edit state, plan, beam, ending, readings)
-    } else if ending.is_unexplained {
-      explain_shadow(edit state, plan, beam, ending.shadow, ending.time)
-    }
+fn settle_shadow(edit state: State, plan: BeltPlan, beam: BeamPlan, is_forced: Bool) {
+  claim state.balances(old state)
+
+  edit belt = state.belt_to_edit(plan.name)
+  ending = belt.take_ending(beam, is_forced) else return
+  check = belt.take_check(beam, ending)
+  for incident in ending.incidents { state.incidents.record(incident) }
+
+  if check is some(tagged) {
+    apply_check(edit state, plan, beam, tagged)
+  } else if ending.is_unexplained {
+    explain_shadow(edit state, plan, beam, ending.shadow, ending.time)
   }
 }
 
@@ -351,6 +356,8 @@ fn fetch_riders(
   claim state.balances(old state)
 
   feeders = plant.feeders.get(beam.name) else return
+  for name in feeders { settle_drawn_off(edit state, plant, plant.plan(name)) }
+
   belt = state.belt(plan.name)
   var riders = List<Rider>()
   for name in feeders {
@@ -371,7 +378,12 @@ fn take_over(edit state: State, plant: Layout, plan: BeltPlan, rider: Rider, tim
 
   edit feeder = state.belt_to_edit(rider.from)
   before = feeder.uncertain_bags()
-  bag = feeder.release(plant.plan(rider.from), rider)
+  (behind, earlier) = (plant.plan(rider.from), copy feeder.bags)
+  bag = feeder.release(behind, rider)
+  for beam in behind.beams {
+    if plant.checkpoints.has(beam.name) { feeder.note_gone(behind, beam, earlier, bag) }
+  }
+
   var doubted = feeder.uncertain_bags()
   if bag.is_uncertain() { doubted.insert(0, bag.label()) }
   doubted.retain(it => not before.has(it))
