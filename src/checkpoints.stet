@@ -50,9 +50,12 @@ fn candidates_for(state: State, plan: BeltPlan, beam: BeamPlan, check: Check) ->
   check.inside.filter_map(it => state.locate(it.id, near: plan.name)) + others
 }
 
-// Returns none if the tag is a new bag's.
+// Returns none if the tag is a new bag's. A bag that took it at an earlier checkpoint may have a
+// lower number than the one that was delivered with it.
 fn meant_by(state: State, tag: Str, candidates: [Located]) -> Located? {
-  state.latest_with(tag) else candidates.first_where(it => it.bag.tag is none)
+  state.latest_with(tag)
+    else candidates.first_where(it => it.bag.tag == tag)
+    else candidates.first_where(it => it.bag.tag is none)
 }
 
 // Takes a tag's bag from wherever it is, or enters a new one. The caller has to give it a place.

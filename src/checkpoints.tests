@@ -1,7 +1,9 @@
 // The belt a leads onto the exit b, whose second beam is a checkpoint.
 import ./helpers { entry_belt, later_belt, layout_with }
 import ./layout { BeamPlan, BeltPlan, DiverterPlan, Join }
+import ./report
 import ./simulator { Airport }
+import ./tracking
 
 fn exit_belt() -> BeltPlan {
   var plan = later_belt("b", "p")
@@ -159,9 +161,13 @@ test "a bag that's moved by its tag adds nothing to the slip" {
 // ## Journeys that had ended
 
 // A diverter on b leads onto the exit s, long before the checkpoint.
-fn sorter() -> Airport {
+fn sorter(has_second: Bool = false) -> Airport {
   var b = BeltPlan { ..exit_belt(), length_mm: 20_000 }
   b.beams[1].at_mm = 15_000
+  if has_second {
+    b.beams.push(BeamPlan { name: "b-3", at_mm: 18_000, reader: true })
+  }
+
   b.diverters.push(DiverterPlan { name: "d", at_mm: 3000, onto: Join { belt: "s" } })
   beams: List<BeamPlan> = [BeamPlan { name: "s-1", at_mm: 2000 }]
   var airport = line([b, BeltPlan { ..later_belt("s", "p"), length_mm: 4000, beams }])
@@ -324,4 +330,71 @@ test "a lost bag that's read in a bunch leaves its own stranger there as a bag t
   airport.run_to("A", "b", 3000)
   airport.shove("A", -300)
   expect airport.run_out() == "entered=3 delivered=3 lost=0 uncertain_delivered=3"
+}
+
+// ## Several checkpoints, and odd reports
+
+test "an unread bag that took a delivered bag's tag keeps it at the next checkpoint" {
+  var airport = sorter(has_second: true)
+  airport.unread.add(("U", "a-1"))
+  airport.put("U", 700, "a")
+  airport.put("X", 700, "a", -1100)
+  airport.run_to("U", "a", 7000)
+  (airport.suitcases[0].tag, airport.suitcases[1].tag) = ("X", "U")
+  airport.judge.fooled["X"] = :lookalike
+  airport.run_to("X", "b", 4000)
+  airport.diverting.add("d")
+  expect airport.run_out() == "entered=2 delivered=2 lost=0 uncertain_delivered=0"
+  expect airport.kinds() == ["unread"]
+}
+
+// Two branches of one length end in checkpoints, and each has the other's bag.
+test "two checkpoints that read exchanged bags at the same moment put both right" {
+  var belts = List<BeltPlan>()
+  for name in ["x", "y"] {
+    belts.push(entry_belt(name, "p"))
+    belts[belts.size - 1].beams[1].reader = true
+  }
+
+  var airport = Airport.of(layout_with(belts))
+  airport.put("A", 700, "x")
+  airport.put("B", 700, "y")
+  airport.run(3s)
+  airport.swap_at("x", 3000)
+  for tag in ["A", "B"] { airport.judge.fooled[tag] = :lookalike }
+  expect airport.run_out() == "entered=2 delivered=2 lost=0 uncertain_delivered=0"
+  expect airport.row("A") == "#1/A certain delivered place=y"
+  expect airport.row("B") == "#2/B certain delivered place=x"
+}
+
+// Applies a report of the belt b, whose count is also its time.
+fn Airport.hear(edit self, run: Int, count: Int, changes: Str = "") {
+  last = @state.controllers.get("p") else panic("it has reported")
+  number = if last.run == run { last.number + 1 } else { 1 }
+  text = "report p {run} {number} {count}\nbelt b {count}\n{changes}"
+  tracking.apply(edit @state, @plant, report.parse(text, @plant, Moment.epoch()))
+}
+
+test "a tag counts once, and only in its own shadow, when that's final" {
+  var airport = line()
+  airport.hear(1, 100, "tag b-2 stray")
+  airport.hear(1, 200, "blocked b-2\ntag b-2 strap")
+  airport.hear(1, 290, "clear b-2")
+  airport.hear(1, 500, "tag b-2 A\nblocked b-2")
+  airport.hear(1, 900, "tag b-2 A")
+  airport.hear(1, 1200, "clear b-2")
+  airport.hear(1, 1249)
+  expect airport.ask("belt b").is_empty()
+  airport.hear(1, 1250)
+  expect airport.ask("belt b")
+    == ["#1/A certain in_transit belt=b length_mm=700 last_beam=b-2 nose_mm=5750 next=end"]
+}
+
+test "a tag is forgotten if its controller restarts in the shadow, which may then be another's" {
+  var airport = line()
+  airport.hear(1, 500, "blocked b-2\ntag b-2 A")
+  airport.hear(2, 600, "blocked b-2")
+  airport.hear(2, 1200, "clear b-2")
+  airport.hear(2, 1300)
+  expect airport.ask("bag A").is_empty() and airport.kinds() == ["appeared"]
 }

@@ -1,11 +1,13 @@
 // The belt a leads onto the exit b, and their beams can be clear for an instant within a bag.
 import random
 import ./helpers { entry_belt, later_belt, layout_with }
-import ./layout { Join }
+import ./layout { BeltPlan, Join }
 import ./simulator { Airport, Hole }
 
-fn line() -> Airport {
-  Airport.of(layout_with([entry_belt("a", "p", Join { belt: "b" }), later_belt("b", "p")]))
+fn line(has_checkpoints: Bool = false) -> Airport {
+  var belts: List<BeltPlan> = [entry_belt("a", "p", Join { belt: "b" }), later_belt("b", "p")]
+  for edit plan in belts { plan.beams[1].reader = has_checkpoints }
+  Airport.of(layout_with(belts))
 }
 
 test "a beam or a reader that's clear under a handle sees one bag" {
@@ -21,7 +23,7 @@ test "a beam or a reader that's clear under a handle sees one bag" {
 test "two bags share a shadow if they're under 50 mm apart" {
   // The simulator's beams see a gap as 10 mm more than it is.
   (gap, certainty) = each((30, "uncertain"), (40, "certain"), (100, "certain"))
-  var airport = line()
+  var airport = line(has_checkpoints: each(false, true))
   airport.put("A", 700, "a")
   airport.put("B", 700, "a", 200 - gap)
   airport.run(25s)
@@ -91,8 +93,11 @@ test "a flicker in a jam doesn't let the bags that are piled up there go on" {
 
 // Bags ride the two belts, which slip, creep and stop. With `has_holes`, any beam may flicker
 // anywhere in any bag, and a belt is likely to stop while one of its beams does.
-fn random_shift(seed: u64, has_holes: Bool) -> Airport {
-  var rng = random.new(seed), airport = line(), nose = 900, holes = List<(Text, Hole)>()
+fn random_shift(seed: u64, has_holes: Bool, has_checkpoints: Bool) -> Airport {
+  var rng = random.new(seed)
+  var airport = line(has_checkpoints)
+  var nose = 900
+  var holes = List<(Text, Hole)>()
   for tag in ["A", "B", "C", "D"] {
     length = 300 + rng.below(900)
     airport.put(tag, length, "a", nose)
@@ -128,7 +133,9 @@ fn random_shift(seed: u64, has_holes: Bool) -> Airport {
 
 test "flickers change no answer, even if a belt stops during one" (seed: u64) {
   set_time_limit(120s)
-  (solid, flickering) = (random_shift(seed, false), random_shift(seed, true))
+  has_checkpoints = each(false, true)
+  (solid, flickering) =
+    (random_shift(seed, false, has_checkpoints), random_shift(seed, true, has_checkpoints))
   for question in ["counts", "incidents", "slip", "jams", "bag A", "bag B", "bag C", "bag D"] {
     expect flickering.ask_untimed(question) == solid.ask_untimed(question)
   }

@@ -132,7 +132,7 @@ fn coincidence(airport: Airport, tag: Str, cast: Cast, waiting: [Bag]) -> Chance
   if is_missing(airport, tag, cast.beam) { return :lookalike }
   [other] = cast.tags[..] else return none
   if waiting.any(it => it.tag == other) { return none }
-  if airport.status(other, 1) == "uncertain" { :pile_up } else { none }
+  if airport.ask("bag {other}").any(it => it.contains(" uncertain ")) { :pile_up } else { none }
 }
 
 // Whether a shadow has a bag's length, and is where it was expected. The limits are those in

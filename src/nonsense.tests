@@ -8,7 +8,7 @@ import ./report { BeltReport, Change, Report }
 import ./state { State }
 import ./tracking
 
-// Only b0 has a reader, so nothing leads onto it. The other two may make a loop.
+// Nothing leads onto b0, where bags enter. The other two may make a loop.
 fn random_belt(edit rng: random.Rng, number: Int) -> BeltPlan {
   var plan = BeltPlan {
     name: "b{number}",
@@ -20,7 +20,8 @@ fn random_belt(edit rng: random.Rng, number: Int) -> BeltPlan {
 
   for i in 0..1 + rng.below(3) {
     at_mm = 500 * (1 + rng.below(10))
-    plan.beams.push(BeamPlan { name: "beam-{number}-{i}", at_mm, reader: number == 0 and i == 0 })
+    reader = (number == 0 and i == 0) or rng.below(2) == 0
+    plan.beams.push(BeamPlan { name: "beam-{number}-{i}", at_mm, reader })
   }
 
   for i in 0..rng.below(3) {
@@ -53,13 +54,13 @@ fn random_step(edit rng: random.Rng) -> Int {
   }
 }
 
-fn random_changes(edit rng: random.Rng, plan: BeltPlan) -> List<Change> {
+fn random_changes(edit rng: random.Rng, plant: Layout, plan: BeltPlan) -> List<Change> {
   var changes = List<Change>()
   for beam in plan.beams {
     match rng.below(10) {
       0 | 1 => changes.push(:blocked(beam.name))
       2 => changes.push(:clear(beam.name))
-      3 if beam.reader => changes.push(:tag(beam.name, "t{rng.below(50)}"))
+      3 if plant.reads_tags(beam) => changes.push(:tag(beam.name, "t{rng.below(50)}"))
       else => {}
     }
   }
@@ -96,7 +97,7 @@ test "any reports can be applied, saved and shown, through any changes of layout
       belts.push(BeltReport {
         belt,
         count: u32.wrap(count),
-        changes: random_changes(edit rng, plan),
+        changes: random_changes(edit rng, plant, plan),
       })
     }
 

@@ -26,13 +26,14 @@ data Conveyor {
   blocked: Set<Text> = Set(),
 }
 
-fn Conveyor.new(take parcels: List<Parcel>) -> Conveyor {
-  plan = BeltPlan { name: "a", controller: "plc", length_mm: 4000, um_per_count: 1000, beams }
+fn Conveyor.new(take parcels: List<Parcel>, has_checkpoint: Bool) -> Conveyor {
+  var plan = BeltPlan { name: "a", controller: "plc", length_mm: 4000, um_per_count: 1000, beams }
+  plan.beams[1].reader = has_checkpoint
   plant = Layout(LayoutFile { belts: [plan] }) catch _ { panic("the layout is valid") }
   Conveyor { plant, parcels }
 }
 
-// The reader reads a tag each time that its bag comes into the beam, from either side.
+// A reader reads a tag each time that its bag comes into the beam, from either side.
 fn Conveyor.move(edit self, mm: Int) {
   @count += mm
   var changes = List<Change>()
@@ -40,7 +41,7 @@ fn Conveyor.move(edit self, mm: Int) {
     inside = @parcels.first_where(it => 0 <= it.nose + @count - beam.at_mm < it.length)
     if inside is some(parcel) and @blocked.add(beam.name) {
       changes.push(:blocked(beam.name))
-      if beam.reader { changes.push(:tag(beam.name, parcel.tag)) }
+      if @plant.reads_tags(beam) { changes.push(:tag(beam.name, parcel.tag)) }
     } else if inside is none and @blocked.swap_remove(beam.name) {
       changes.push(:clear(beam.name))
     }
@@ -61,6 +62,7 @@ fn Conveyor.bags(self) -> List<Bag> { @state.belt("a").bags.map(it => Bag { ..it
 
 test "a rollback changes nothing, once the belt has made it up" (seed: u64) {
   set_time_limit(120s)
+  has_checkpoint = each(false, true)
   var rng = random.new(seed), parcels = List<Parcel>(), nose = 900
   for tag in ["a", "b", "c"] {
     length = 300 + step_mm * rng.below(70)
@@ -68,7 +70,7 @@ test "a rollback changes nothing, once the belt has made it up" (seed: u64) {
     nose -= length + 200 + step_mm * rng.below(60)
   }
 
-  var steady = Conveyor(parcels), rolling = Conveyor(parcels)
+  var steady = Conveyor(parcels, has_checkpoint), rolling = Conveyor(parcels, has_checkpoint)
   while steady.count < 10_000 {
     steady.move(step_mm)
     rolling.move(step_mm)
