@@ -26,7 +26,7 @@ data Merge {
 
 fn pick<T: Copy>(edit rng: random.Rng, choices: [T]) -> T { choices[rng.below(choices.size)] }
 
-fn random_layout(edit rng: random.Rng) -> Layout {
+fn random_layout(edit rng: random.Rng, has_checkpoint: Bool) -> Layout {
   main = BeltPlan {
     name: "main",
     controller: "plc-1",
@@ -34,7 +34,7 @@ fn random_layout(edit rng: random.Rng) -> Layout {
     um_per_count: 1000,
     beams: [
       BeamPlan { name: "main-1", at_mm: pick(edit rng, [3000, 4000]) },
-      BeamPlan { name: "main-2", at_mm: 7000 },
+      BeamPlan { name: "main-2", at_mm: 7000, reader: has_checkpoint },
     ],
   }
 
@@ -118,11 +118,11 @@ fn Merge.run(edit self, duration: Duration) {
 }
 
 // Each step is followed by a pause of up to 1.6 s. Then every belt runs until it's empty.
-fn after_merge(seed: u64, traffic: Traffic) -> Merge {
+fn after_merge(seed: u64, traffic: Traffic, has_checkpoint: Bool = false) -> Merge {
   var rng = random.new(seed)
   belts = feeders + ["main"]
   var merge = Merge {
-    airport: Airport.of(random_layout(edit rng)),
+    airport: Airport.of(random_layout(edit rng, has_checkpoint)),
     hold_mm: if traffic is :gentle { 700 } else { pick(edit rng, [30, 150, 700]) },
     speeds: Map.of(belts, name => (name, 10)),
   }
@@ -175,6 +175,18 @@ test "stops at a merge leave every bag certain, unless one was on the brink" (se
   merge = after_merge(seed, :gentle)
   merge.check()
   if not merge.has_stopped_on_brink { expect merge.airport.state.totals.delivered_uncertain == 0 }
+}
+
+test "a checkpoint after the merge leaves every bag certain, even after a stop on the brink" (
+  seed: u64,
+) {
+  set_time_limit(120s)
+  merge = after_merge(seed, :singles, has_checkpoint: true)
+  merge.check()
+  if merge.has_stopped_on_brink and merge.airport.judge.has_mix_up { return }
+  for tag in merge.airport.exits.keys() {
+    expect merge.airport.ask("bag {tag}")[0].contains(" certain delivered place=main ")
+  }
 }
 
 // If the judge saw a mix-up in every run, the drawn tests would check nothing.
