@@ -178,11 +178,12 @@ pub fn State.belt_to_edit(edit self, name: Str) -> edit Belt {
   belt
 }
 
+// It reads every belt, but copies none.
 pub fn State.belts_where(self, is_wanted: fn(Belt) -> Bool) -> List<Text> {
   var names = List<Text>()
-  for row in @belts.all() {
-    if is_wanted(row.value()) { names.push(row.key()) }
-  }
+  @belts.with_prefix("", (name, belt) => {
+    if is_wanted(belt) { names.push(name) }
+  })
 
   names
 }

@@ -3,11 +3,13 @@
 and kills the server halfway. Every bag has to come out once, and certain.
 
 There are 2,000 belts, in 400 lines of five. Neighboring belts have different controllers, and each
-of the 100 controllers reports ten times a second. The test runner sets PROGRAM and PORT.
+of the 100 controllers reports ten times a second. It runs with plain beams, and then with every one
+after the first as a checkpoint. The test runner sets PROGRAM and PORT.
 """
 import json
 import os
 import random
+import shutil
 import socket
 import subprocess
 import time
@@ -20,20 +22,20 @@ REPORTS = (BAGS * PITCH_MM + BELTS_IN_LINE * BELT_MM) // STEP_MM
 IN_FLIGHT = 8
 
 
-def plan(line, place):
+def plan(line, place, has_checkpoints):
     belt = {
         "name": f"b{line}-{place}",
         "controller": f"c{(line * BELTS_IN_LINE + place) % CONTROLLERS}",
         "length_mm": BELT_MM,
         "um_per_count": 1000,
-        "beams": [{"name": f"e{line}-{place}", "at_mm": BEAM_MM, "reader": place == 0}],
+        "beams": [{"name": f"e{line}-{place}", "at_mm": BEAM_MM, "reader": place == 0 or has_checkpoints}],
     }
     if place + 1 < BELTS_IN_LINE:
         belt["onto"] = {"belt": f"b{line}-{place + 1}"}
     return belt
 
 
-def report(controller, number):
+def report(controller, number, has_checkpoints):
     travel = number * STEP_MM
     rows = [f"report c{controller} 1 {number} {travel}"]
     for index in range(controller, LINES * BELTS_IN_LINE, CONTROLLERS):
@@ -42,7 +44,7 @@ def report(controller, number):
         bag, past = divmod(travel - STEP_MM - place * BELT_MM, PITCH_MM)
         if 0 <= bag < BAGS and past == 0:
             rows.append(f"blocked e{line}-{place}")
-            if place == 0:
+            if place == 0 or has_checkpoints:
                 rows.append(f"tag e{line}-{place} t{line}-{bag}")
         if 0 <= bag < BAGS and past == BAG_MM:
             rows.append(f"clear e{line}-{place}")
@@ -82,12 +84,12 @@ def ask(question):
         return [replies.readline().strip() for _ in range(int(replies.readline().split()[1]))]
 
 
-def main():
+def run(has_checkpoints):
     random.seed(1)
     with open("layout.json", "w") as file:
-        belts = [plan(line, place) for line in range(LINES) for place in range(BELTS_IN_LINE)]
+        belts = [plan(*divmod(i, BELTS_IN_LINE), has_checkpoints) for i in range(LINES * BELTS_IN_LINE)]
         json.dump({"belts": belts}, file)
-    datagrams = [[report(c, n + 1) for n in range(REPORTS)] for c in range(CONTROLLERS)]
+    datagrams = [[report(c, n + 1, has_checkpoints) for n in range(REPORTS)] for c in range(CONTROLLERS)]
     acked = [0] * CONTROLLERS
     link = socket.socket(socket.AF_INET, socket.SOCK_DGRAM)
     link.settimeout(0.02)
@@ -117,4 +119,6 @@ def main():
         server.kill()
 
 
-main()
+run(has_checkpoints=False)
+shutil.rmtree("data")
+run(has_checkpoints=True)
