@@ -246,6 +246,23 @@ pub spec fn same_bags(one: [Bag], other: [Bag]) -> Bool {
   every id: Int { copies(one, id) == copies(other, id) }
 }
 
+// Takes the bags that are wanted out of a list.
+pub fn take_where(edit bags: List<Bag>, is_wanted: pure fn(Bag) -> Bool) -> List<Bag> {
+  claim bags.size + result.size == (old bags).size
+  claim every id: Int {
+    copies(bags, id) + copies(result, id) == copies(old bags, id)
+  }
+
+  claim every each in bags { (old bags).has(each) and not is_wanted(each) }
+
+  var taken = List<Bag>()
+  for each in replace(edit bags, []) {
+    if is_wanted(each) { taken.push(each) } else { bags.push(each) }
+  }
+
+  taken
+}
+
 pub fn Bag.is_uncertain(self) -> Bool { not @rivals.is_empty() }
 
 // One that has become certain has been told apart from its host.
@@ -281,6 +298,8 @@ pub fn Bag.lose_bearings(edit self) {
 // A checkpoint has read its tag in a shadow of its own, which the beams gave to it if
 // `was_matched`.
 pub fn Bag.identify(edit self, beam: BeamPlan, shadow: Shadow, was_matched: Bool) {
+  claim @label() == (old self).label() and not @is_uncertain() and @passed >= beam.at_mm
+
   is_moved = not was_matched or @passed < beam.at_mm
   if is_moved { @pass(beam, Estimate.exact(shadow.start, beam.at_mm)) }
   if @passed == beam.at_mm {
@@ -300,6 +319,9 @@ pub fn Bag.has_rival(self, id: Int) -> Bool { @rivals.any(it => it.id == id) }
 // A checkpoint has shown where the bag `id` is, so this isn't that one. But if it's waited for
 // and may be hidden beside that one, it stays in doubt, or it would be lost when it doesn't come.
 pub fn Bag.rule_out(edit self, id: Int) {
+  claim self == Bag { ..old self, rivals: @rivals }
+  claim every rival in old @rivals { rival.id == id or @rivals.has(rival) }
+
   if @host != id and @ways.all(it => it.host != id) { @rivals.retain(it => it.id != id) }
 }
 

@@ -4,7 +4,7 @@ part endings, readings, riders, separation, ways
 import server/store
 import ./bag {
   Bag, copies, could_cast, Estimate, grace_mm, is_evidence, is_on_time, keeps_doubts, keeps_marks,
-  Label, max_length_mm, min_length_mm, position_tolerance_mm, Rival, Shadow, Sighting,
+  Label, max_length_mm, min_length_mm, position_tolerance_mm, Rival, Shadow, Sighting, take_where,
   unknown_length, unknown_rival, Way,
 }
 import ./crossing { Crossing }

@@ -4,6 +4,9 @@ part of tracking
 fn apply_check(edit state: State, plan: BeltPlan, beam: BeamPlan, check: Check) {
   claim state.balances(old state)
 
+  // If a shadow has two tags or two bags, then those that the beams put in it are uncertain.
+  claim if check.readings.size >= 2 or check.inside.size >= 2 { doubts_all(state, plan, check) }
+
   for reading in check.readings { forget_earlier(edit state, reading) }
 
   candidates = candidates_for(state, plan, beam, check)
@@ -16,6 +19,12 @@ fn apply_check(edit state: State, plan: BeltPlan, beam: BeamPlan, check: Check) 
   }
 
   share(edit state, plan, beam, check, candidates)
+}
+
+spec fn doubts_all(state: State, plan: BeltPlan, check: Check) -> Bool {
+  state.belts.row(plan.name) is some(belt) and every bag in belt.bags {
+    bag.is_uncertain() or not check.inside.any(it => it.id == bag.id)
+  }
 }
 
 // The same tag may still be waiting on a belt that has stopped, and mustn't call its bag back.
@@ -61,6 +70,7 @@ fn meant_by(state: State, tag: Str, candidates: [Located]) -> Located? {
 // Takes a tag's bag from wherever it is, or enters a new one. The caller has to give it a place.
 fn fetch(edit state: State, reading: Reading, meant: Located?, time: Time) -> Bag {
   claim (old state).has_placed([result], state)
+  claim result.tag == reading.tag and result.id == (meant?.bag.id else (old state).next_bag_id())
 
   if meant is some(located) {
     bag = Bag { ..state.withdraw(located), tag: reading.tag }
@@ -87,6 +97,14 @@ fn give_to_owner(
   taker: Int?,
 ) {
   claim state.balances(old state)
+
+  // The tag's bag is then on this belt, past the checkpoint and certain, under its own number.
+  claim state.belts.row(plan.name) is some(belt) and any bag in belt.bags {
+    bag.id == (meant?.bag.id else (old state).next_bag_id())
+      and bag.tag == reading.tag
+      and bag.passed >= beam.at_mm
+      and not bag.is_uncertain()
+  }
 
   var owner = fetch(edit state, reading, meant, ending.time)
   var separated: List<Label> = if owner.is_uncertain() { [owner.label()] } else { [] }
@@ -120,19 +138,25 @@ fn displace(
   }
 
   bag.doubt([unknown_rival])
+  prove (old state).has_placed([bag], state)
   match vacated {
     none => admit(edit state, plan.name, ending.waiting(bag))
     some(spot) if spot.is_lost() and bag.tag is none => {
       state.finish(bag, :struck_off, beam.name, ending.time)
       return true
     }
-    some(spot) => {
-      if spot is :riding(name) { state.belt_to_edit(name).substitute(bag, owner.id) }
-      state.put(bag.instead_of(owner), spot)
-    }
+    some(spot) => take_place(edit state, bag, owner, spot)
   }
 
   false
+}
+
+fn take_place(edit state: State, take bag: Bag, owner: Bag, spot: Spot) {
+  claim state.has_placed([bag], old state)
+
+  if spot is :riding(name) { state.belt_to_edit(name).substitute(bag, owner.id) }
+  prove state.balances(old state)
+  state.put(bag.instead_of(owner), spot)
 }
 
 // Adds each tag's bag to those that the beams put in a shadow. One that has ridden on from it stays
@@ -145,6 +169,7 @@ fn share(
   take candidates: List<Located>,
 ) {
   claim state.balances(old state)
+  claim doubts_all(state, plan, check)
 
   (inside, time) = (check.inside.map(it => it.id), check.ending.time)
   var unnamed = candidates, joining = List<Bag>()

@@ -71,18 +71,30 @@ pub fn Belt.is_drawn_off(self, plan: BeltPlan, beam: BeamPlan) -> Bool {
     and not may_be_front(@bags, plan, beam, ending.shadow)
 }
 
-// Notes the bags that have left a checkpoint's shadow as `rider` was released from among `earlier`.
-pub fn Belt.note_gone(edit self, plan: BeltPlan, beam: BeamPlan, earlier: [Bag], rider: Bag) {
-  for before in earlier {
-    has_gone = if before.id == rider.id {
-      passed_beams(plan, before, rider).has(beam)
-        or (@endings.get(beam.name) is some(ending) and ending.holds(beam, rider.id))
-    } else {
-      @bags.any(it => it.id == before.id and before.passed < beam.at_mm <= it.passed)
-    }
+// Notes the bags that left checkpoints' shadows as `rider` was released from among `earlier`.
+pub fn Belt.note_gone(
+  edit self,
+  plan: BeltPlan,
+  checkpoints: Set<Text>,
+  earlier: [Bag],
+  rider: Bag,
+) {
+  claim @bags == old @bags and @arriving == old @arriving
 
-    if has_gone { @gone_bags.get_or_insert(beam.name, []).push(before.label()) }
+  for beam in plan.beams.filter(it => checkpoints.has(it.name)) {
+    gone = earlier.filter(it => @has_left(plan, beam, it, rider)).map(it => it.label())
+    if not gone.is_empty() { @gone_bags.get_or_insert(beam.name, []).append(gone) }
   }
+}
+
+// Whether a bag left a beam's shadow as the rider itself, or ahead of it.
+fn Belt.has_left(self, plan: BeltPlan, beam: BeamPlan, before: Bag, rider: Bag) -> Bool {
+  if before.id != rider.id {
+    return @bags.any(it => it.id == before.id and before.passed < beam.at_mm <= it.passed)
+  }
+
+  passed_beams(plan, before, rider).has(beam)
+    or (@endings.get(beam.name) is some(ending) and ending.holds(beam, rider.id))
 }
 
 // The bags that the beams put in a shadow. One that's sought both ways is kept on another belt.
@@ -125,8 +137,12 @@ pub fn Belt.share(
   claim @bag_count() == (old self).bag_count() + joining.size
   claim every id: Int { @copies(id) == (old self).copies(id) + copies(joining, id) }
 
-  present = @bags.filter(it => inside.has(it.id))
-  @bags.retain(it => not inside.has(it.id))
+  // Each is uncertain afterward. Any other bag on the belt is one that was there, and isn't inside.
+  claim every each in @bags {
+    each.is_uncertain() or ((old @bags).has(each) and not inside.has(each.id))
+  }
+
+  present = take_where(edit @bags, it => inside.has(it.id))
   doubted = (present + joining).filter(it => not it.is_uncertain()).map(it => it.label())
   @bags.append(shadows.join(present, joining, shadow.after(@gone_from(beam)), beam))
   doubted
@@ -143,6 +159,8 @@ pub fn Belt.lift_arrival(edit self, id: Int) -> Bag {
 
 // A bag that has taken the place of the bag `id` takes its part in any shadow that isn't final.
 pub fn Belt.substitute(edit self, bag: Bag, id: Int) {
+  claim @bags == old @bags and @arriving == old @arriving
+
   for _, edit ending in @endings {
     ending.matched = ending.matched.map(((before, after)) => {
       if before.id == id { (bag.beside(before), bag.beside(after)) } else { (before, after) }
@@ -158,6 +176,12 @@ pub fn Belt.has_rival(self, id: Int) -> Bool {
 pub fn Belt.rule_out(edit self, id: Int) -> List<Label> {
   claim @bag_count() == (old self).bag_count()
   claim @has_same_bags(old self)
+
+  // No other doubt ends with it.
+  claim @bags.size == (old @bags).size
+  claim every i, before in old @bags {
+    every rival in before.rivals { rival.id == id or @bags[i].rivals.has(rival) }
+  }
 
   doubted = @all_bags().filter(it => it.is_uncertain()).map(it => it.id)
   for edit each in @bags { each.rule_out(id) }

@@ -36,6 +36,7 @@ fn recall(
 
 fn admit(edit state: State, belt: Str, take bag: Bag) {
   claim state.has_placed([bag], old state)
+  claim state.belts.row(belt) is some(after) and after.bags.has(bag)
 
   state.belt_to_edit(belt).admit(bag)
 }

@@ -1,7 +1,7 @@
 // Decides which bags cast a shadow, and which of them can still be named with certainty.
 import ./bag {
-  Bag, Estimate, keeps_doubts, keeps_marks, Length, max_length_mm, min_length_mm,
-  position_tolerance_mm, Rival, same_bags, Shadow, unknown_length, unknown_rival,
+  Bag, copies, Estimate, keeps_doubts, keeps_marks, Length, max_length_mm, min_length_mm,
+  position_tolerance_mm, Rival, same_bags, Shadow, take_where, unknown_length, unknown_rival,
 }
 import ./layout { BeamPlan }
 
@@ -82,14 +82,20 @@ pub fn join(
   shadow: Shadow,
   beam: BeamPlan,
 ) -> List<Bag> {
+  claim result.size == present.size + joining.size
+  claim every id: Int {
+    copies(result, id) == copies(present, id) + copies(joining, id)
+  }
+
+  claim result.all(it => it.is_uncertain())
+
   var bags = present, passing = joining
   if passing.is_empty() or bags.sum(it => it.length.longest()) >= shadow.length() {
     for edit each in passing {
       each.pass_within(beam, shadow, each.estimate.due(beam.at_mm))
     }
   } else {
-    passing.append(bags.filter(it => it.passed == beam.at_mm))
-    bags.retain(it => it.passed != beam.at_mm)
+    passing.append(take_where(edit bags, it => it.passed == beam.at_mm))
     line_up(edit passing, shadow, beam)
   }
 

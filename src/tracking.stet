@@ -380,10 +380,7 @@ fn take_over(edit state: State, plant: Layout, plan: BeltPlan, rider: Rider, tim
   before = feeder.uncertain_bags()
   (behind, earlier) = (plant.plan(rider.from), copy feeder.bags)
   bag = feeder.release(behind, rider)
-  for beam in behind.beams {
-    if plant.checkpoints.has(beam.name) { feeder.note_gone(behind, beam, earlier, bag) }
-  }
-
+  feeder.note_gone(behind, plant.checkpoints, earlier, bag)
   var doubted = feeder.uncertain_bags()
   if bag.is_uncertain() { doubted.insert(0, bag.label()) }
   doubted.retain(it => not before.has(it))
