@@ -1,7 +1,8 @@
 # Notes
 
 ## Open questions
-None.
+- Should rule 1 outrank a checkpoint's tag? For now it does, in the two cases under "Checkpoints" that
+  begin "For rule 1". Going by the tag alone, a stop would lose a bag or count it twice there.
 
 ## Rules that must always hold
 The limits that these name are under "Limits" in README.md.
@@ -9,7 +10,8 @@ The limits that these name are under "Limits" in README.md.
    those under "Stops", and "A bunch that parts while reports are held up".
 2. Bags that shared a shadow are uncertain until there's evidence to separate them. Its limits are "A
    small bag that snags" and "A row of lookalikes that slips". With "Long stretches", bags are also
-   uncertain that never shared one. They're uncertain afterward whatever tags were read in it.
+   uncertain that never shared one. They're uncertain afterward whatever tags were read in it, within
+   the limit "A tag that's missed".
 3. Every bag that entered and wasn't struck off is counted as in transit, delivered or lost, and as
    just one of them: while it's looked for both ways, however often it's found or displaced, and after
    a crash.
@@ -20,7 +22,7 @@ The limits that these name are under "Limits" in README.md.
    restarts" and "A bunch that parts while reports are held up".
 6. What was acknowledged to a controller survives a crash, and is never applied twice.
 7. A bag whose tag a checkpoint reads, in a shadow of its own, is then there and certain, under the
-   number that it entered with.
+   number that it entered with, unless that one was delivered as certain or has been forgotten.
 
 ## Other rules
 - Controllers use the wire format in README.md. They number their reports, resend them until
@@ -99,21 +101,23 @@ The limits that these name are under "Limits" in README.md.
   forever.
 
 ### Checkpoints
-- A checkpoint is a reader with a beam, diverter or join before it on its belt. In a shadow where it
-  reads no tag, it's a plain beam.
-- The beams match a shadow first, with their usual incidents. Its tags take effect once the belt has
-  run the 50 mm that end it. A tag that's sent outside a shadow is ignored.
-- A tag means the latest bag that has it, unless that was delivered as certain. Failing that, an
-  untagged bag that the shadow may belong to takes the tag. Failing that, a new bag enters, with no
-  `appeared`. The tag's bag is then in transit at the checkpoint, wherever it was.
-- A shadow may belong to the bags that the beams put in it, to their rivals, and to bags that are up
-  to 2 m late for it.
-- A shadow is a bag's own if it has one tag, at most one bag by the beams, and isn't too long for the
-  tag's bag. A bag that's taken to be hidden in it counts as one by the beams.
-- The owner becomes certain, and no other bag in transit is still taken to be perhaps that one.
-- If the beams gave the shadow to another bag, that one is displaced, and is uncertain until a
-  checkpoint reads it. It takes the owner's old place or ending, or is still waited for if the owner is
-  new. An untagged one that would take a lost ending is struck off, and its number isn't used again.
-- Any other shadow is shared. Each tag's bag joins those that the beams put there, and all are
-  uncertain.
-- A bag that's moved by its tag adds nothing to the slip of the stretch before the checkpoint.
+README.md says which bag a tag means, and what a shadow of its own or a shared one does.
+- The beams match a shadow first, with their usual incidents, and then its tags take effect. So a late
+  bag that's read is `late` and then `separated`, and one that the match made uncertain isn't
+  `misnamed`. A shadow with a tag never `appeared`.
+- A bag that's taken to be hidden in a shadow counts as one of its bags by the beams.
+- A shadow may belong to the bags that the beams put in it, and then to any of their rivals, or any bag
+  up to 2 m late, that's short enough. If the latest bag with a tag was delivered as certain, one of
+  those that already has the tag comes before an untagged one.
+- A shadow's owner is measured afresh if it had no measured length, or was moved to a shadow that's too
+  short for it.
+- Certain bags that come to share a shadow by their tags are `bunched`, or `stretched` if there's only
+  one. If it has several untagged bags, those that take its tags are uncertain for good.
+- A bag that's moved by its tag adds nothing to the slip of the stretch before the checkpoint, and nor
+  does the one that it displaces.
+- A tag is ignored if it's sent outside a shadow, or if its belt is recounted while the beam is blocked.
+- For rule 1, a tag doesn't call back a bag that has ridden on from its shadow, or that a checkpoint
+  has since read in a later one.
+- For rule 1, a bag that's waited for, and may be hidden beside a shadow's owner, stays uncertain.
+- A long bag that's drawn out of a stopped belt's checkpoint is named when the next belt's beam clears,
+  without waiting for the 50 mm.

@@ -1,5 +1,5 @@
 # Following bags between beams
-A server that follows suitcases along an airport's conveyors, after their tags have been read once. Controllers report belt counts, beam changes and diverter positions over UDP. The server predicts where each bag should appear, and matches shadows by position and length. Maintenance staff ask it, over TCP, where identities were lost, which belts are slipping and where a jam began.
+A server that follows suitcases along an airport's conveyors, after their tags have been read once. A reader further along can say which bag is which again. Controllers report belt counts, beam changes and diverter positions over UDP. The server predicts where each bag should appear, and matches shadows by position and length. Maintenance staff ask it, over TCP, where identities were lost, which belts are slipping and where a jam began.
 
 ## Try it
 Build it with `stet build`, and start it:
@@ -24,9 +24,19 @@ The server saves to the folder `data`, or to `--data DIR`. To listen beyond this
 [demo/layout.json](demo/layout.json) shows every field. Positions are millimeters from a belt's start.
 - A belt has a `controller`, a `length_mm`, the `um_per_count` of its encoder, at least one beam, and any `diverters`.
 - `onto` says where a belt or a diverter puts its bags. Several may lead onto one belt. A belt without it is an exit, and delivers its bags.
-- A beam with `"reader": true` has a tag reader. It has to be the first thing on its belt, with no join before it.
+- A beam with `"reader": true` has a tag reader. If a beam, a diverter or a join comes before it on its belt, it's a [checkpoint](#checkpoints). Otherwise bags enter there.
 - The next thing after a join has to be a beam. A beam has to be at least 1 m from each join and diverter on its belt, on either side, and from the belt's end.
 - Names are unique, and have up to 32 letters, digits, `-` or `_`, as do tags. There can be 2,000 belts, each with 64 beams and diverters.
+
+## Checkpoints
+A checkpoint's tags take effect once their shadow has ended, and the belt has run 50 mm more. If it reads no tag in a shadow, it's a plain beam.
+
+A tag means the latest bag that has it, unless that was delivered as certain. Failing that, an untagged bag that the shadow may belong to takes the tag, or else a new bag enters. That bag is then in transit at the checkpoint, under its own number, even if it was on another belt, lost, or delivered as uncertain.
+
+- **A shadow of its own** has one tag, at most one bag by the beams, and isn't too long for the tag's bag. That bag becomes certain, and so does any other in transit whose only doubt was that it might be that one.
+- If the beams gave that shadow to another bag, that one is **displaced**, and is uncertain until a checkpoint reads it. It takes the place or the ending that the tag's bag had, or is still waited for if the tag's bag is new.
+- An untagged bag that would take a lost ending was the same suitcase, and is **struck off**. `entered` and `lost` each fall by one, and its number is never used again.
+- **Any other shadow is shared.** Each tag's bag joins those that the beams put there, and all are uncertain.
 
 ## Controllers
 A datagram describes one moment. One of over 8,192 bytes is dropped without a reply.
@@ -57,7 +67,7 @@ Send a line, and get `ok N` and N rows, or `error …`. If `STAFF_TOKENS` is set
 
 | Line | Rows |
 |-|-|
-| `counts` | How many bags entered, and how many are in transit, delivered and lost |
+| `counts` | How many bags entered and weren't struck off, and how many are in transit, delivered and lost |
 | `losses` | The 100 places where most identities were lost or put in doubt |
 | `incidents [BEFORE]` | The latest 100 incidents, or those before a number |
 | `slip` | Each stretch between two beams of a belt, worst first |
@@ -68,7 +78,7 @@ Send a line, and get `ok N` and N rows, or `error …`. If `STAFF_TOKENS` is set
 
 A bag that a diverter may or may not have taken is listed on the diverter's belt, with `also_sought_on=BELT`, until a beam shows which way it went.
 
-An incident is one of these: a bag was `lost`; bags `bunched` into one shadow, or may have; a shadow was `stretched`, `early` or `late`; uncertain bags were `separated`; a shadow `appeared` that no bag explains; a bag passed a reader `unread`; or a belt was `recounted` after a restart. A jam's beam is `blocked` if bags stuck in it, and `starved` if they stuck before it. [NOTES.md](NOTES.md) has the thresholds.
+An incident is one of these: a bag was `lost`; bags `bunched` into one shadow, or may have; a shadow was `stretched`, `early` or `late`; uncertain bags were `separated`; a shadow `appeared` that no bag explains; a bag passed a reader `unread`; or a belt was `recounted` after a restart. At a checkpoint, a lost bag can be `found`, or a certain one `misnamed` as it's displaced. `losses` leaves out `separated` and `found`, and keeps a found bag's `lost`, since that place still needs a visit. A jam's beam is `blocked` if bags stuck in it, and `starved` if they stuck before it. [NOTES.md](NOTES.md) has the thresholds.
 
 ## Limits
 In these cases, what you read can be wrong. Check for them before you send anyone after a bag. The usual sign is a `lost` bag and an untagged one that `appeared` nearby.
@@ -80,8 +90,13 @@ In these cases, what you read can be wrong. Check for them before you send anyon
 - **A bunch that parts while reports are held up.** A belt's controller doesn't wait over 3 s for the belt that it feeds, whether that one's link is down or it's held up by another feeder. If a stop or a faster belt parts a bunch between the two just then, a bag of it can be lost or counted twice. That happened at 42 of 1,500 simulated stops of bunches and long bags.
 
 ### Bags that look as if they fell
-- **A row of lookalikes that slips** by just its spacing. Each bag is given the name of the one behind it, as certain, and the first is shown as lost. An untagged bag appears at the back.
-- **A small bag that snags** until it's wholly beside another. It's shown as lost and the other stays certain, so look beside that one at its exit.
+- **A row of lookalikes that slips** by just its spacing. Each bag is given the name of the one behind it, as certain, and the first is shown as lost. An untagged bag appears at the back. A checkpoint that reads them puts that right.
+- **A small bag that snags** until it's wholly beside another. It's shown as lost and the other stays certain, so look beside that one at its exit. A checkpoint only finds it by reading the small bag's tag.
+
+### What a checkpoint can't settle
+- **A shared shadow can leave a bag too many.** No bag is displaced or struck off there. So if the beams had a tag's suitcase under another name, or as an untagged bag, both go on. `entered` is then one too high, and the extra bag is delivered as uncertain, or is lost once the bunch parts. If it's only the names that were exchanged, the suitcase that's elsewhere appears without a tag.
+- **A bag that's lifted out of a checkpoint's beam** after its tag was read is taken to have passed it. It's lost at the next beam, or delivered if there's none.
+- **A tag that's missed** can't show that a shadow is shared. If the one that's read is a new bag's, or has no measured length, two suitcases can pass for that one. Bags whose journeys ended before checkpoints were added to this program have no measured length.
 
 ### Long stretches
 With closely spaced bags, a long stretch between beams can't tell one bag from the next. If one falls off, all behind it become uncertain and `bunched`, and it isn't shown as lost until the row ends. To avoid that, keep beams closer than 12.5 × (spacing − 150 mm), or on a belt that slips, 12.5 × (spacing − 350 mm). That's for bags of about 700 mm.
@@ -107,18 +122,25 @@ The first three exceptions don't need a stop, and apply to any bunch that's part
 ## What's proved
 The proofs are about calls that return, and take the store's word for what its tables do. Parsing reports and showing the results to staff are only tested.
 
-**Every bag is counted once.** This is proved of a whole report, with its hand-overs between belts, its flickers and its bags that are sought both ways, and of a change of layout.
-- Each bag that was on one belt, or that enters, is afterward either on just one belt or among the ended journeys. That goes by its number, so none is dropped, doubled or exchanged for another. That it keeps its tag is only tested.
-- The totals of entered, delivered and lost bags move with those bags. A suitcase that's lost and turns up again gets a second number, so it's in the totals twice.
+**Every bag is counted once.** This is proved of a whole report, with its hand-overs between belts, its flickers, its bags that are sought both ways and its checkpoints, and of a change of layout.
+- Each bag that was on one belt or among the ended journeys, or that enters, is afterward in just one of those places, however it's found or displaced. A bag that's struck off is among the ended journeys. That goes by its number, so none is dropped, doubled or exchanged for another. That it keeps its tag is only tested.
+- The totals of entered, delivered, lost and struck-off bags move with those bags. A suitcase that's lost and turns up again gets a second number, so it's in the totals twice until that's struck off. Which bags are struck off is only tested.
 - No bag is lost as `no_room` while those on its belt could fit end to end, at 100 mm each. That's proved of the one step that gives bags up.
 - A report that's repeated, or isn't its controller's next, changes nothing. The next one is noted as applied.
 
 The others are proved of each step on a belt. Beyond a bag's number, that a report takes the right steps and passes the bag on unchanged is only tested.
 
+**Checkpoints**
+- The step that gives a shadow to its owner leaves that bag on the checkpoint's belt, past the checkpoint and certain, with the tag and under its own number. Which bag a tag means, which shadows are a bag's own, and what becomes of a displaced bag, are only tested.
+- If a shadow has two tags, or two bags by the beams, then those that the beams put in it and that are on its belt are uncertain afterward. So is each bag that's put in with them. That each tag's bag is put in is only tested.
+- Showing where one bag is takes no other doubt from the rest of a belt's bags. That it does take that one is only tested.
+
+What follows is about the beams. A checkpoint's tag can end a doubt, and move a bag whatever it was waiting for.
+
 **Stops**
 - No bag becomes overdue or leaves a belt by a count that adds no travel, however much time has passed. When a moving belt's bag is overdue, and where it's delivered, are only tested.
 - A bag that a belt carries onto the next is marked as perhaps still on its feeder. Landing, moving and other bags' shadows keep that mark. It lasts until that feeder has run far enough or is gone from the layout, or until the bag is taken to have passed a beam. Whether it really cast that shadow is only tested, as are the marks of bags that ride on from a beam or are put beside a host.
-- Nothing in the program can give up a marked bag as overdue.
+- Nothing in the program can give up a marked bag as overdue, though a displaced bag can take over another's lost ending.
 - A belt's record of its counts always reaches back to the first, unless its clock is set back past that. A bag is only `unaligned` if, by its estimate, it crossed before that on one of the two belts. How exact the record is, and so the time of a crossing, is only tested.
 
 **Bags that are sought both ways**
@@ -137,8 +159,12 @@ The others are proved of each step on a belt. Beyond a bag's number, that a repo
 - A hidden bag that's put beside its host is uncertain, and so is the host. Only an uncertain bag is delivered as having been beside its host. That a host stays uncertain on later belts meanwhile is only tested.
 
 ## What's checked or tested
-Three rules are checked on every save, and nothing is saved if one is broken. The bags on all belts are as many as entered and weren't delivered or lost. The bags that left belts or entered are the very ones that came onto belts or finished. And a controller's reports are never taken back.
+Three rules are checked on every save, and nothing is saved if one is broken. The bags on all belts are as many as entered and weren't delivered or lost. The bags that left belts, entered or came back from an ending are the very ones that came onto belts or finished. And a controller's reports are never taken back.
 
-The rest is only tested. That includes merges, diverters, flickers, rollbacks, slip, jams, the ordering of reports, signatures and recovery from crashes. src/links.tests draws failing links and controllers, src/outages.tests compares the answers with those of links that never fail, src/nonsense.tests draws reports that make no sense, and test/load.py runs 2,000 belts over a lossy link, with a kill halfway. slow/outage.py cuts a feeder's link in real time, and is run by hand.
+The rest is only tested. That includes merges, diverters, flickers, rollbacks, slip, jams, the ordering of reports, signatures and recovery from crashes. src/links.tests draws failing links and controllers, src/outages.tests compares the answers with those of links that never fail, src/nonsense.tests draws reports that make no sense, and test/load.py runs 2,000 belts over a lossy link, with a kill halfway, both with and without checkpoints. slow/outage.py cuts a feeder's link in real time, and is run by hand.
 
 Simulated conveyors that know the truth check the tracking through random stops, slip and collisions, and through merges whose feeders stop many times. At every shadow, src/identity.tests judges the names that were given. A wrong one fails the test, unless the truth shows that this bag met one of the coincidences that NOTES.md allows, as happens in about one troubled shift in a thousand. The drawn merges may lose or double a bag only in a run that meets the last limit under "Stops".
+
+src/checkpoints.tests has the worked cases for checkpoints. src/mishaps.tests draws bags that snag, fall off, change places or aren't read, and judges each checkpoint's shadow by the truth. The drawn stops, flickers, rollbacks and merges run with checkpoints too.
+
+Each tag that a checkpoint reads is looked for on every belt. With 2,000 belts, that takes about 1 ms.
