@@ -82,9 +82,14 @@ fn apply_changes(edit state: State, plant: Layout, part: BeltReport, time: Time)
   }
 
   end_searches(edit state, plant, plan)
-  send_on(edit state, plant, part.belt, state.belt_to_edit(part.belt).shed_excess(plan), time)
-  prove state.balances(old state)
+  shed_excess(edit state, plant, plan, time)
   watch_for_jams(edit state, plant, plan, time)
+}
+
+fn shed_excess(edit state: State, plant: Layout, plan: BeltPlan, time: Time) {
+  claim state.balances(old state)
+
+  send_on(edit state, plant, plan.name, state.belt_to_edit(plan.name).shed_excess(plan), time)
 }
 
 // Settles what was saved under an earlier layout, for belts and beams that have since gone.
