@@ -7,7 +7,8 @@
 ## Rules that must always hold
 The limits that these name are under "Limits" in README.md.
 1. Stopping a belt never makes its bags overdue or lost, and never counts a bag twice. Its limits are
-   those under "Stops", and "A bunch that parts while reports are held up".
+   those under "Stops", "A bunch that parts while reports are held up" and "A shared shadow can leave a
+   bag too many".
 2. Bags that shared a shadow are uncertain until there's evidence to separate them. Its limits are "A
    small bag that snags" and "A row of lookalikes that slips". With "Long stretches", bags are also
    uncertain that never shared one. They're uncertain afterward whatever tags were read in it, within

@@ -94,7 +94,7 @@ In these cases, what you read can be wrong. Check for them before you send anyon
 - **A small bag that snags** until it's wholly beside another. It's shown as lost and the other stays certain, so look beside that one at its exit. A checkpoint only finds it by reading the small bag's tag.
 
 ### What a checkpoint can't settle
-- **A shared shadow can leave a bag too many.** No bag is displaced or struck off there. So if the beams had a tag's suitcase under another name, or as an untagged bag, both go on. `entered` is then one too high, and the extra bag is delivered as uncertain, or is lost once the bunch parts. If it's only the names that were exchanged, the suitcase that's elsewhere appears without a tag.
+- **A shared shadow can leave a bag too many.** No bag is displaced or struck off there. So if the beams had a tag's suitcase under another name, or as an untagged bag, both go on. `entered` is then one too high, and the extra bag is delivered as uncertain, or is lost once the bunch parts. If it's only the names that were exchanged, the suitcase that's elsewhere appears without a tag. That happened at 5 of 25,000 simulated stops of bunches and long bags, with checkpoints that missed one tag in five.
 - **A bag that's lifted out of a checkpoint's beam** after its tag was read is taken to have passed it. It's lost at the next beam, or delivered if there's none.
 - **A tag that's missed** can't show that a shadow is shared. If the one that's read is a new bag's, or has no measured length, two suitcases can pass for that one. Bags whose journeys ended before checkpoints were added to this program have no measured length.
 
@@ -165,6 +165,6 @@ The rest is only tested. That includes merges, diverters, flickers, rollbacks, s
 
 Simulated conveyors that know the truth check the tracking through random stops, slip and collisions, and through merges whose feeders stop many times. At every shadow, src/identity.tests judges the names that were given. A wrong one fails the test, unless the truth shows that this bag met one of the coincidences that NOTES.md allows, as happens in about one troubled shift in a thousand. The drawn merges may lose or double a bag only in a run that meets the last limit under "Stops".
 
-src/checkpoints.tests has the worked cases for checkpoints. src/mishaps.tests draws bags that snag, fall off, change places or aren't read, and judges each checkpoint's shadow by the truth. The drawn stops, flickers, rollbacks and merges run with checkpoints too.
+src/checkpoints.tests has the worked cases for checkpoints. src/mishaps.tests draws bags that snag, fall off, change places or aren't read, and judges each checkpoint's shadow by the truth. The drawn stops, flickers, rollbacks and merges run with checkpoints too. A drawn stop may only leave a bag too many where the truth shows a wrong name in a shared shadow.
 
 Each tag that a checkpoint reads is looked for on every belt. With 2,000 belts, that takes about 1 ms.

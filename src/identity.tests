@@ -25,6 +25,7 @@ pub data Judge {
   fooled: Map<Text, Chance> = Map(),  // The bags that have taken another's shadow by chance.
   excused: Set<(Text, Chance)> = Set(),  // Those that would otherwise have broken a rule.
   has_mix_up: Bool = false,  // Whether a stop has led to a shadow going to the wrong bag.
+  extra_bags: Int = 0,  // How many bags too many the checkpoints' shared shadows may have left.
 }
 
 pub fn Judge.has_bunched(self, tag: Str) -> Bool { @companions.any(it => it.0 == tag) }
@@ -47,6 +48,7 @@ pub fn check_shadow(edit airport: Airport, cast: Cast, earlier: [Bag]) {
   check_takers(edit airport, cast, earlier.filter(it => it.passed < cast.position), bags)
   check_last_beams(edit airport, earlier, bags)
   if is_mix_up(cast, earlier, bags) { airport.judge.has_mix_up = true }
+  airport.judge.extra_bags += extra_bags(airport, cast, bags)
 
   // Those that shared it are uncertain, unless the others' names have gone to other shadows.
   sharing = bags.filter(it => it.passed <= cast.position and it.tag is some(tag) and whole.has(tag))
@@ -90,6 +92,24 @@ fn is_mix_up(cast: Cast, earlier: [Bag], bags: [Bag]) -> Bool {
   missed = cast.tags.filter(it => not takers.has(it)).map(it => bearings(it, cast, earlier))
   wrong = takers.filter(it => not cast.tags.has(it)).map(it => bearings(it, cast, earlier))
   wrong.has(:wide) or (wrong.any(it => it is not :past) and missed.any(it => it is :wide | :feeder))
+}
+
+// No bag is displaced from a shared shadow. So if the beams put a wrong bag there, it stays beside
+// the one that's brought by its tag, and README.md gives that as a limit.
+fn extra_bags(airport: Airport, cast: Cast, bags: [Bag]) -> Int {
+  if not airport.plant.checkpoints.has(cast.beam) { return 0 }
+  placed = bags.filter(it => cast.start <= it.middle_due(cast.position) <= cast.end)
+  everywhere = airport.state.belts.all().values().flat_map(it => it.bags)
+  hides_one = everywhere.any(bag => {
+    placed.any(it => bag.host == it.id or bag.ways.any(way => way.host == it.id))
+  })
+
+  if cast.tags.size == 1 and not hides_one { return 0 }
+  wrong = placed.count(it => it.tag is some(tag) and not cast.tags.has(tag))
+  min(wrong, cast.tags.count(tag => {
+    not airport.unread.has((tag, cast.beam))
+      and not placed.any(it => it.tag == tag and it.passed == cast.position)
+  }))
 }
 
 // Where a bag was thought to be: past the beam, in a known place before it, anywhere in over a

@@ -442,6 +442,24 @@ test "a hidden bag that's read keeps its predicted place, and rides on with its 
   expect scene.played().outcome() == "entered=2 delivered=2 lost=0 uncertain_delivered=2"
 }
 
+// README.md gives this limit. The stop parts the bunch, and the beams guess wrong which two stayed
+// together.
+test "a shared shadow whose names were exchanged leaves a bag too many" {
+  scene = Scene {
+    lengths: [450, 450, 450],
+    stop_at: 8276,
+    stop: 1s,
+    is_swapped: true,
+    slip_percent: 2,
+    checkpoints: ["b-1"],
+    unread: [("B", "b-1")],
+  }
+
+  airport = scene.played()
+  expect airport.judge.extra_bags == 1
+  expect airport.ask("counts")[0].starts_with("entered=4 in_transit=0 delivered=4 lost=0 ")
+}
+
 // ## Random stops
 
 fn pick<T: Copy>(edit rng: random.Rng, choices: [T]) -> T { choices[rng.below(choices.size)] }
@@ -485,7 +503,13 @@ fn random_scene(edit rng: random.Rng) -> Scene {
 fn Scene.check(self) {
   airport = @played()
   count = @lengths.size
-  expect airport.outcome().starts_with("entered={count} delivered={count} lost=0 ")
+  totals = airport.state.totals
+  if count < totals.entered <= count + airport.judge.extra_bags {
+    expect totals.delivered + totals.lost == totals.entered and totals.delivered >= count
+  } else {
+    expect airport.outcome().starts_with("entered={count} delivered={count} lost=0 ")
+  }
+
   for i, length in @lengths {
     is_uncertain = airport.status(tags[i], 1) == "uncertain"
     if @checkpoints.is_empty() and @lengths.count(it => it == length) > 1 { expect is_uncertain }
