@@ -57,8 +57,10 @@ fn Conveyor.move(edit self, mm: Int) {
   })
 }
 
-// The bags on the belt, without the times at which they entered.
-fn Conveyor.bags(self) -> List<Bag> { @state.belt("a").bags.map(it => Bag { ..it, entered: 0 }) }
+// The bags on the belt by number, without the times at which they entered.
+fn Conveyor.bags(self) -> List<Bag> {
+  @state.belt("a").bags.map(it => Bag { ..it, entered: 0 }).sorted_by(it => it.id)
+}
 
 test "a rollback changes nothing, once the belt has made it up" (seed: u64) {
   set_time_limit(120s)
