@@ -37,6 +37,13 @@ fn forget_earlier(edit state: State, reading: Reading) {
 }
 
 // A bag that has been drawn off a stopped feeder has to be named before the next belt can take it.
+fn settle_feeders(edit state: State, plant: Layout, beam: BeamPlan) {
+  claim state.balances(old state)
+
+  feeders = plant.feeders.get(beam.name) else return
+  for name in feeders { settle_drawn_off(edit state, plant, plant.plan(name)) }
+}
+
 fn settle_drawn_off(edit state: State, plant: Layout, feeder: BeltPlan) {
   claim state.balances(old state)
 

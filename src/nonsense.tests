@@ -76,8 +76,7 @@ fn random_changes(edit rng: random.Rng, plant: Layout, plan: BeltPlan) -> List<C
   changes
 }
 
-test "any reports can be applied, saved and shown, through any changes of layout" (seed: u64) {
-  set_time_limit(120s)
+fn play_nonsense(seed: u64) {
   var rng = random.new(seed), plant = random_layout(edit rng), state = State.new()
   var counts = Map<Text, Int>(), time = 1_000_000
   for _ in 0..600 {
@@ -122,4 +121,13 @@ test "any reports can be applied, saved and shown, through any changes of layout
     :belt("b1"),
   ]
   for question in questions { expect queries.answer(state, plant, question) succeeds }
+}
+
+test "any reports can be applied, saved and shown, through any changes of layout" (seed: u64) {
+  set_time_limit(120s)
+  play_nonsense(seed)
+}
+
+test "a tag on a stopped feeder doesn't move a bag that's on loan to the next belt" {
+  play_nonsense(6489255884318445299)
 }

@@ -280,6 +280,9 @@ fn end_shadow(edit state: State, plant: Layout, plan: BeltPlan, beam: BeamPlan, 
 
   shadow = state.belt_to_edit(plan.name).clear(beam, time) else return
   prove state.balances(old state)
+
+  // This comes first, since a tag mustn't move a bag that's on loan.
+  settle_feeders(edit state, plant, beam)
   loans = borrow_sought(edit state, plant, plan, beam, shadow)
   fetch_riders(edit state, plant, plan, beam, shadow, time)
   state.belt_to_edit(plan.name).match_for_now(plan, beam, shadow, time)
@@ -361,8 +364,6 @@ fn fetch_riders(
   claim state.balances(old state)
 
   feeders = plant.feeders.get(beam.name) else return
-  for name in feeders { settle_drawn_off(edit state, plant, plant.plan(name)) }
-
   belt = state.belt(plan.name)
   var riders = List<Rider>()
   for name in feeders {
