@@ -91,7 +91,14 @@ fn Belt.resume(edit self, beam: BeamPlan, take ending: Ending) {
   @blocked_since[beam.name] = ending.shadow.start
   @gauges[beam.name] = ending.gauge else Gauge {}
   for (before, after) in take ending.matched {
-    if edit @bags.first_where(it => it.id == before.id and it == after) is some(found) {
+    // One that was hidden in the shadow may have been taken to pass with it, once the beam cleared.
+    var hidden = copy after
+    if after.cover == ending.shadow {
+      hidden.pass_within(beam, ending.shadow, after.estimate.due(beam.at_mm))
+    }
+
+    if edit @bags.first_where(it => it.id == before.id and (it == after or it == hidden))
+        is some(found) {
       found = before
     } else if after.passed == beam.at_mm {
       @gone_mm.get_or_insert(beam.name, 0) += after.length.mm

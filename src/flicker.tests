@@ -131,9 +131,7 @@ fn random_shift(seed: u64, has_holes: Bool, has_checkpoints: Bool) -> Airport {
   airport
 }
 
-test "flickers change no answer, even if a belt stops during one" (seed: u64) {
-  set_time_limit(120s)
-  has_checkpoints = each(false, true)
+fn compare_shifts(seed: u64, has_checkpoints: Bool) {
   (solid, flickering) =
     (random_shift(seed, false, has_checkpoints), random_shift(seed, true, has_checkpoints))
   for question in ["counts", "incidents", "slip", "jams", "bag A", "bag B", "bag C", "bag D"] {
@@ -141,4 +139,13 @@ test "flickers change no answer, even if a belt stops during one" (seed: u64) {
   }
 
   expect solid.ask("counts")[0].starts_with("entered=4 in_transit=0 delivered=4 lost=0 ")
+}
+
+test "flickers change no answer, even if a belt stops during one" (seed: u64) {
+  set_time_limit(120s)
+  compare_shifts(seed, each(false, true))
+}
+
+test "a bag that seemed to be hidden in the first part of a shadow is matched afresh" {
+  compare_shifts(each(549755813914, 3881439243006454658), each(false, true))
 }
