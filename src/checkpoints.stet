@@ -120,6 +120,7 @@ fn give_to_owner(
     if is_same { separated.append(rule_out(edit state, id)) }
   }
 
+  if taker != owner.id { leave_shadows(edit state, meant) }
   separated.append(rule_out(edit state, owner.id))
   record(edit state, :separated, beam.name, separated, ending.time)
   owner.identify(beam, ending.shadow, was_matched: taker == owner.id)
@@ -166,6 +167,15 @@ fn take_place(edit state: State, take bag: Bag, owner: Bag, spot: Spot) {
   state.put(bag.instead_of(owner), spot)
 }
 
+// The beams may have just put a tag's bag in another shadow, whose own tags are yet to take effect.
+fn leave_shadows(edit state: State, moved: Located?) {
+  claim state.balances(old state)
+
+  if moved is some(it) and it.spot is :riding(name) {
+    state.belt_to_edit(name).forget_matches(it.bag.id)
+  }
+}
+
 // Adds each tag's bag to those that the beams put in a shadow. One that has ridden on from it stays
 // where it is, or a stop would count it twice.
 fn share(
@@ -197,6 +207,7 @@ fn share(
     } else if inside.has(bag.id) and not bag.is_sought() {
       joining.push(bag)
     } else {
+      leave_shadows(edit state, meant)
       joining.push(Bag { ..bag, estimate: Estimate.exact(reading.position, beam.at_mm) })
     }
   }

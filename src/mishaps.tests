@@ -155,3 +155,7 @@ test "whatever befalls a bag, a checkpoint that reads it has it there, under its
   set_time_limit(120s)
   expect random_shift(seed).airport.ask("counts")[0].contains(" in_transit=0 ")
 }
+
+test "a bag that's read at one checkpoint leaves the shadow that it was just given at another" {
+  expect random_shift(2032116).airport.ask("counts")[0].contains(" in_transit=0 ")
+}

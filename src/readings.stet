@@ -168,6 +168,13 @@ pub fn Belt.substitute(edit self, bag: Bag, id: Int) {
   }
 }
 
+// A bag that a tag has moved has no part in any shadow that isn't final.
+pub fn Belt.forget_matches(edit self, id: Int) {
+  claim @bags == old @bags and @arriving == old @arriving
+
+  for _, edit ending in @endings { ending.matched.retain(it => it.0.id != id) }
+}
+
 pub fn Belt.has_rival(self, id: Int) -> Bool {
   @bags.any(it => it.has_rival(id)) or @arriving.any(it => it.bag.has_rival(id))
 }
