@@ -1,8 +1,11 @@
 # Notes
 
 ## Open questions
-- Should rule 1 outrank a checkpoint's tag? For now it does, in the two cases under "Checkpoints" that
-  begin "For rule 1". Going by the tag alone, a stop would lose a bag or count it twice there.
+- Which shift has a bag that's in transit at a handover, or that a checkpoint brings back after one?
+  The ticket doesn't say, and subtracting the closing row would break rule 3 or go below 0. For now
+  the new shift takes it over, and counts it in `entered` too. So `counts` isn't all 0 after a
+  `new_shift` with bags on the belts, and the shifts' `entered` can add up to more than `counts all`.
+  Leaving it out instead would keep its delivery or loss out of every shift's row.
 
 ## Rules that must always hold
 The limits that these name are under "Limits" in README.md.
@@ -15,7 +18,8 @@ The limits that these name are under "Limits" in README.md.
    the limit "A tag that's missed".
 3. Every bag that entered and wasn't struck off is counted as in transit, delivered or lost, and as
    just one of them: while it's looked for both ways, however often it's found or displaced, and after
-   a crash.
+   a crash. So `entered` is `in_transit` + `delivered` + `lost` in every row of counts, a shift's
+   included, and no field is below 0.
 4. A bag isn't named with certainty when its shadow could be another bag's, going by where
    bags were predicted and how long they are, unless a checkpoint's read has settled that.
 5. A datagram that's lost, repeated or overtaken changes nothing, if it gets through within the wait.
@@ -24,6 +28,9 @@ The limits that these name are under "Limits" in README.md.
 6. What was acknowledged to a controller survives a crash, and is never applied twice.
 7. A bag whose tag a checkpoint reads, in a shadow of its own, is then there and certain, under the
    number that it entered with, unless that one was delivered as certain or has been forgotten.
+   Rule 1 outranks this, in the two cases under "Checkpoints" that begin "For rule 1".
+8. Once `new_shift` has been answered with its row, the new shift survives a crash.
+9. Starting a shift changes no answer but that of `counts` and of the next `new_shift`.
 
 ## Other rules
 - Controllers use the wire format in README.md. They number their reports, resend them until
@@ -122,3 +129,10 @@ README.md says which bag a tag means, and what a shadow of its own or a shared o
 - For rule 1, a bag that's waited for, and may be hidden beside a shadow's owner, stays uncertain.
 - A long bag that's drawn out of a stopped belt's checkpoint is named when the next belt's beam clears,
   without waiting for the 50 mm.
+
+### Shifts
+- A delivery or a loss belongs to the shift in which the server applied it, whatever the report's time.
+  So reports that are held up over a handover count for the new shift.
+- An ending stays in its shift when it passes to a displaced bag. If that's an earlier shift, the
+  displaced bag leaves the current one's `entered`, as the tag's bag joins it.
+- Taking back an earlier shift's ending lowers `lost` or `delivered` in `counts all` alone.
