@@ -1,6 +1,7 @@
 // The belt a leads onto the exit b, whose second beam is a checkpoint.
 import ./helpers { entry_belt, later_belt, layout_with }
 import ./layout { BeamPlan, BeltPlan, DiverterPlan, Join }
+import ./queries { close_shift }
 import ./report
 import ./simulator { Airport }
 import ./tracking
@@ -397,4 +398,40 @@ test "a tag is forgotten if its controller restarts in the shadow, which may the
   airport.hear(2, 1200, "clear b-2")
   airport.hear(2, 1300)
   expect airport.ask("bag A").is_empty() and airport.kinds() == ["appeared"]
+}
+
+// ## Bags that come back in a later shift
+
+test "a bag that's found in a later shift is delivered in that one, and takes no loss from it" {
+  var airport = snagged_on("a")
+
+  // Its stranger has appeared by the later of these.
+  airport.run_to("A", "a", each(5000, 7000))
+  expect close_shift(edit airport.state).contains(" lost=1 ")
+  expect airport.run_out() == "entered=1 delivered=1 lost=0 uncertain_delivered=0"
+  expect airport.ask("counts all") == airport.ask("counts")
+}
+
+test "it takes none of the later shift's own losses either" {
+  var airport = snagged_on("a")
+  airport.run_to("A", "a", 7000)
+  _ = close_shift(edit airport.state)
+  airport.put("B", 700, "a")
+  airport.run(2s)
+  airport.remove("B")
+  expect airport.run_out() == "entered=2 delivered=1 lost=1 uncertain_delivered=0"
+}
+
+test "an ending that passes to a displaced bag stays in the shift that closed with it" {
+  var airport = sorter()
+  airport.diverting.add("d")
+  airport.put_bunch(b_speed: 20)
+  airport.swap_at("a", 7500)
+  airport.run_to("B", "s", 700)
+  airport.diverting.clear()
+  airport.run_to("A", "b", 13_000)
+  expect close_shift(edit airport.state)
+    == "entered=2 in_transit=1 delivered=1 lost=0 uncertain_in_transit=1 uncertain_delivered=1"
+  expect airport.run_out() == "entered=1 delivered=1 lost=0 uncertain_delivered=0"
+  expect airport.row("B") == "#2/B uncertain delivered place=s"
 }

@@ -5,13 +5,14 @@ import ./incidents { Incident, Tally }
 import ./jams { Jam }
 import ./layout { BeltPlan, Layout }
 import ./odometer { Time }
-import ./state { Journey, State }
+import ./state { Journey, State, Totals }
 
 // The most rows of history in one answer.
 const page_size = 100
 
 pub type Query =
   | counts
+  | all_counts
   | belts
   | belt(name: Text)
   | bag(tag: Text)
@@ -26,6 +27,7 @@ pub data NoSuchBelt {}
 pub fn parse(line: [u8]) -> Query? {
   match (try line.utf8()).words().list() {
     ["counts"] => :counts
+    ["counts", "all"] => :all_counts
     ["belts"] => :belts
     ["belt", name] => :belt(name)
     ["bag", tag] => :bag(tag)
@@ -41,7 +43,8 @@ pub fn parse(line: [u8]) -> Query? {
 
 pub fn answer(state: State, plant: Layout, query: Query) -> List<Text> fails NoSuchBelt {
   match query {
-    :counts => [counts_row(state)]
+    :counts => [counts_row(state, state.shift_totals())]
+    :all_counts => [counts_row(state, state.totals)]
     :belts => plant.belts.map((name, _) => belt_row(name, state.belt(name)))
     :belt(name) => {
       plan = plant.belts.get(name) else fail NoSuchBelt {}
@@ -57,8 +60,15 @@ pub fn answer(state: State, plant: Layout, query: Query) -> List<Text> fails NoS
   }
 }
 
+// Starts the next shift, and returns the closing row of the one that it ends.
+pub fn close_shift(edit state: State) -> Text {
+  row = counts_row(state, state.shift_totals())
+  state.start_shift()
+  row
+}
+
 // The bags in transit are counted where they are, and not worked out from the other numbers.
-fn counts_row(state: State) -> Text {
+fn counts_row(state: State, totals: Totals) -> Text {
   var in_transit = 0, uncertain = 0
   for row in state.belts.all() {
     belt = row.value()
@@ -67,7 +77,6 @@ fn counts_row(state: State) -> Text {
       + belt.arriving.count(it => it.bag.is_uncertain())
   }
 
-  totals = state.totals
   "entered={totals.entered} in_transit={in_transit} delivered={totals.delivered} lost={totals.lost}"
     + " uncertain_in_transit={uncertain} uncertain_delivered={totals.delivered_uncertain}"
 }

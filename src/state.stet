@@ -52,7 +52,12 @@ pub data Journey {
   place: Text,
   last_beam: Text,
   length: Length = unknown_length,
+  shift: Int = 0,  // The number of the shift that has this ending in its counts.
 }
+
+// `earlier` has the part of the totals that's for journeys which ended in earlier shifts. Only
+// their endings are used.
+data Shift { number: Int = 0, earlier: Totals = Totals {} }
 
 data JourneyIndexes { tag: store.Index<Text> }
 
@@ -68,6 +73,7 @@ pub type State {
   pub incidents: Incidents = Incidents(),
   pub jams: Jams = Jams(),
   pub readonly totals: Totals = Totals {},
+  shift: Shift = Shift {},
   journeys: store.Table<Int, Journey, store.InMemory, JourneyIndexes> = store.Table(),
 }
 
@@ -248,7 +254,7 @@ pub fn State.withdraw(edit self, located: Located) -> Bag {
     :ended(_) => {
       journey = @journeys.get(located.bag.id) else panic("it has just been located")
       @journeys.remove(located.bag.id)
-      @totals.count(journey, -1)
+      @count(journey, -1)
       located.bag
     }
   }
@@ -261,7 +267,7 @@ pub fn State.put(edit self, take bag: Bag, spot: Spot) {
     :riding(name) => @belt_to_edit(name).admit(bag)
     :arriving(name, time) => @belt_to_edit(name).receive(Crossing { bag, time })
     :ended(journey) =>
-      @end(bag, journey.outcome, journey.place, journey.finished, journey.last_beam)
+      @end(bag, journey.outcome, journey.place, journey.finished, journey.last_beam, journey.shift)
   }
 }
 
@@ -293,10 +299,18 @@ pub fn State.finish(edit self, bag: Bag, outcome: Outcome, place: Str, time: Tim
     })
   }
 
-  @end(bag, outcome, place, time, bag.last_beam)
+  @end(bag, outcome, place, time, bag.last_beam, @shift.number)
 }
 
-fn State.end(edit self, bag: Bag, outcome: Outcome, place: Str, time: Time, last_beam: Str) {
+fn State.end(
+  edit self,
+  bag: Bag,
+  outcome: Outcome,
+  place: Str,
+  time: Time,
+  last_beam: Str,
+  shift: Int,
+) {
   claim @has_placed([bag], old self)
   claim identical(@belts, old @belts)
   claim outcome is :struck_off or @totals.entered == old @totals.entered
@@ -310,10 +324,17 @@ fn State.end(edit self, bag: Bag, outcome: Outcome, place: Str, time: Time, last
     place,
     last_beam,
     length: bag.length,
+    shift,
   }
 
-  @totals.count(journey, 1)
+  @count(journey, 1)
   @journeys.insert(bag.id, journey)
+}
+
+// A checkpoint can take back an earlier shift's ending, or pass it to another bag.
+fn State.count(edit self, journey: Journey, amount: Int) {
+  @totals.count(journey, amount)
+  if journey.shift != @shift.number { @shift.earlier.count(journey, amount) }
 }
 
 // Call this at the start of a change, so that each bag that finishes in it still has its journey
@@ -332,4 +353,22 @@ pub fn State.exit_of(self, id: Int) -> Text? {
 // The latest come first.
 pub fn State.journeys_of(self, tag: Str, limit: Int) -> List<(Int, Journey)> {
   @journeys.all_with_key(it => it.tag, tag).reversed().limit(limit).to_list()
+}
+
+// ## Shifts
+
+// A shift has the bags that are in transit, whenever they entered, and those whose journeys ended
+// in it.
+pub fn State.shift_totals(self) -> Totals {
+  earlier = @shift.earlier
+  Totals {
+    entered: @totals.entered - earlier.delivered - earlier.lost,
+    delivered: @totals.delivered - earlier.delivered,
+    delivered_uncertain: @totals.delivered_uncertain - earlier.delivered_uncertain,
+    lost: @totals.lost - earlier.lost,
+  }
+}
+
+pub fn State.start_shift(edit self) {
+  @shift = Shift { number: @shift.number + 1, earlier: @totals }
 }
