@@ -1,7 +1,8 @@
 // These tests run the real main on a simulated network, disk and clock.
 import tasks
 import server/scenarios {
-  checkpoint, power_loss, send_sigterm, set_disk_fault, start, udp_connect_to, wait, write_bytes,
+  checkpoint, kill, power_loss, send_sigterm, set_disk_fault, start, udp_connect_to, wait,
+  write_bytes,
 }
 import ./helpers { demo_json }
 
@@ -218,5 +219,204 @@ test "whatever fails, a bag is found once, and a number that's struck off isn't 
     expect ask("incidents").starts_with("ok 3\n3 found place=main-1 bags=#1/a ")
     _ = send("again", "report plc-1 1 7 17000\nbelt east 17000\nblocked east-1\ntag east-1 b")
     expect ask("bag b").starts_with("ok 1\n#3/b ")
+  })
+}
+
+// ## Shifts
+
+// The belt a leads onto the exit b, whose second beam is a checkpoint.
+const line_json = """
+  \{"belts": [
+    \{"name": "a", "controller": "p", "length_mm": 8000, "um_per_count": 1000,
+      "onto": \{"belt": "b"},
+      "beams": [\{"name": "a-1", "at_mm": 1000, "reader": true}, \{"name": "a-2", "at_mm": 6000}]},
+    \{"name": "b", "controller": "p", "length_mm": 8000, "um_per_count": 1000,
+      "beams": [\{"name": "b-1", "at_mm": 1500}, \{"name": "b-2", "at_mm": 5000, "reader": true}]}
+  ]}
+  """
+
+// The line's controller. Both belts have the same count, which is also the time.
+data Plc { number: Int = 0, count: Int = 0 }
+
+// Returns the next report, which is made once the belts have run `mm` more.
+fn Plc.report(edit self, mm: Int, on_a: Str = "", on_b: Str = "") -> Text {
+  @number += 1
+  @count += mm
+  a = "belt a {@count}\n{on_a}"
+  "report p 1 {@number} {@count}\n{a.trim_end()}\nbelt b {@count}\n{on_b}"
+}
+
+fn Plc.run(edit self, mm: Int, on_a: Str = "", on_b: Str = "") {
+  expect send("p", @report(mm, on_a, on_b)) == "ack p 1 {@number}"
+}
+
+fn Plc.enter(edit self, tag: Str) {
+  @run(300, "blocked a-1\ntag a-1 {tag}")
+  @run(700, "clear a-1")
+}
+
+// Takes one shadow from a-2, which it reaches in `mm`, to the exit.
+fn Plc.carry_out(edit self, tags: [Str], mm: Int = 4300) {
+  length = 700 * tags.size
+  @run(mm, "blocked a-2")
+  @run(length, "clear a-2")
+  @run(100)
+  @run(3400 - length, on_b: "blocked b-1")
+  @run(length, on_b: "clear b-1")
+  @run(3500 - length, on_b: "blocked b-2{tags.map(tag => "\ntag b-2 {tag}").join("")}")
+  @run(length, on_b: "clear b-2")
+  @run(100)
+  @run(5000)
+}
+
+fn Plc.deliver(edit self, tag: Str) {
+  @enter(tag)
+  @carry_out([tag])
+}
+
+fn with_line(secrets: [Text] = [], scenario: fn(edit Plc)) {
+  with_layout(line_json, secrets, () => {
+    var plc = Plc {}
+    scenario(edit plc)
+  })
+}
+
+// The answer with these counts, and nothing in transit.
+fn counts(entered: Int = 0, delivered: Int = 0, lost: Int = 0, uncertain: Int = 0) -> Text {
+  "ok 1\nentered={entered} in_transit=0 delivered={delivered} lost={lost}"
+    + " uncertain_in_transit=0 uncertain_delivered={uncertain}\n"
+}
+
+fn ask_as(name: Str, line: Str) -> Text { write_bytes(name, "{line}\n", 5s).bytes().utf8_lossy() }
+
+fn restart() {
+  kill()
+  start([])
+}
+
+test "a new shift starts only the counts afresh, for all staff, and they outlast a restart" {
+  with_line(plc => {
+    for tag in ["A", "B"] { plc.deliver(tag) }
+    plc.enter("C")
+    plc.run(10_000)
+    bag_a = ask("bag A")
+    expect bag_a.starts_with("ok 1\n#1/A certain delivered ")
+    expect ask("new_shift") == counts(entered: 3, delivered: 2, lost: 1)
+    expect ask("counts") == counts() and ask_as("other", "counts") == counts()
+    expect ask("losses").starts_with("ok 1\nlost place=a-2 last_beam=a-1 bags=1 ")
+    expect ask("bag A") == bag_a
+
+    plc.deliver("D")
+    bag_d = ask("bag D")
+    expect bag_d.starts_with("ok 1\n#4/D certain delivered ")
+    for name in ["before", "after"] {
+      expect ask_as(name, "counts") == counts(entered: 1, delivered: 1)
+      expect ask_as(name, "counts all") == counts(entered: 4, delivered: 3, lost: 1)
+      expect ask_as(name, "bag D") == bag_d
+      restart()
+    }
+  })
+}
+
+test "a shift's uncertain deliveries close with it" {
+  with_line(plc => {
+    for tag in ["A", "B"] { plc.enter(tag) }
+    plc.carry_out(["A", "B"], mm: 3600)
+    both = counts(entered: 2, delivered: 2, uncertain: 2)
+    expect ask("new_shift") == both
+    expect ask("new_shift") == counts()
+    expect ask("counts all") == both
+  })
+}
+
+test "a bag that's lost and found in one shift is counted once, and numbers carry on" {
+  with_line(plc => {
+    plc.deliver("A")
+    _ = ask("new_shift")
+    plc.enter("B")
+    plc.carry_out(["B"], mm: 8300)
+    expect ask("incidents").starts_with("ok 3\n3 found place=b-2 bags=#2/B ")
+    expect ask("counts") == counts(entered: 1, delivered: 1)
+    expect ask("counts all") == counts(entered: 2, delivered: 2)
+    plc.enter("C")
+    expect ask("bag C").starts_with("ok 1\n#4/C ")
+  })
+}
+
+test "a `new_shift` with more after it, or before a login, changes nothing" {
+  with_line(["STAFF_TOKENS=ann:0123456789abcdef"], plc => {
+    plc.deliver("A")
+    login = "login 0123456789abcdef"
+    for line in ["new_shift now", "counts today"] {
+      expect ask_as(line, "{login}\n{line}") == "ok 0\nerror unknown command\n"
+    }
+
+    expect ask_as("stranger", "new_shift") == "error login refused\n"
+    expect ask(login) == "ok 0\n"
+    for line in ["counts", "counts all", "new_shift"] {
+      expect ask(line) == counts(entered: 1, delivered: 1)
+    }
+  })
+}
+
+test "a shift that has been answered survives a kill or a power loss" {
+  with_line(plc => {
+    plc.deliver("A")
+    expect ask("new_shift") == counts(entered: 1, delivered: 1)
+    if each(true, false) { kill() } else { power_loss() }
+    start([])
+    expect ask_as("after", "counts") == counts()
+    expect ask_as("after", "counts all") == counts(entered: 1, delivered: 1)
+  })
+}
+
+test "a shift that can't be saved isn't started, and can be asked for again" {
+  with_line(plc => {
+    plc.deliver("A")
+    set_disk_fault(:full)
+    expect ask("new_shift") == "error not saved\n"
+    set_disk_fault(:ok)
+    expect ask("counts") == counts(entered: 1, delivered: 1)
+    expect ask("new_shift") == counts(entered: 1, delivered: 1)
+  })
+}
+
+test "whatever fails, a shift has started if it was answered, and hasn't if it was refused" {
+  with_line(plc => {
+    plc.deliver("A")
+    one = counts(entered: 1, delivered: 1)
+    reply = simulate(() => ask("new_shift"))
+    power_loss()
+    start([])
+    now = ask_as("after", "counts")
+    match reply[..] {
+      "error not saved\n" => expect now == one
+      "error may have been saved\n" | "" => expect now == one or now == counts()
+      else => expect reply == one and now == counts()
+    }
+
+    expect ask_as("after", "counts all") == one
+  })
+}
+
+test "staff who race each other and a report get each loss in just one row" {
+  with_line(plc => {
+    plc.enter("A")
+    plc.run(10_000)
+    plc.enter("B")
+    last = plc.report(10_000)
+    replies = simulate(only: [], () => tasks.map_index(4, i => {
+      if i == 0 { return send("p", last) }
+
+      // The report is saved 50 ms after it arrives.
+      _ = tasks.sleep(Duration.from_ms(48 + i))
+      ask_as("staff-{i}", "new_shift")
+    }))
+
+    expect replies[0] == "ack p 1 {plc.number}"
+    rows = replies[1..] + [ask("counts")]
+    expect rows.sum(row => row.cut_text(" lost=").1?.words().first()?.to_int() else panic("{row}"))
+      == 2
+    expect ask("counts all") == counts(entered: 2, lost: 2)
   })
 }
