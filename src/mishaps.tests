@@ -5,7 +5,10 @@ import random
 import server/saved_state
 import ./helpers { demo_layout, layout_with }
 import ./identity { Cast }
+import ./queries { close_shift }
 import ./simulator { Airport }
+import ./state { counts_since, State }
+import ./tracking
 
 const checkpoints: List<Text> = ["west-2", "main-1", "main-2", "main-3", "spur-1"]
 
@@ -158,4 +161,32 @@ test "whatever befalls a bag, a checkpoint that reads it has it there, under its
 
 test "a bag that's read at one checkpoint leaves the shadow that it was just given at another" {
   expect random_shift(2032116).airport.ask("counts")[0].contains(" in_transit=0 ")
+}
+
+// ## Handovers
+
+// Every answer but that of `counts`.
+fn other_answers(airport: Airport) -> List<List<Text>> {
+  lines: List<Text> = ["counts all", "losses", "incidents", "slip", "jams", "belts", "controllers"]
+  belts = airport.plant.belts.keys().map(name => "belt {name}")
+  (lines + belts + List.filled_by(60, i => "bag t{i}")).map(line => airport.ask(line))
+}
+
+test "handovers at any moments give each shift its own endings, and change no other answer" (
+  seed: u64,
+) {
+  set_time_limit(120s)
+  plain = random_shift(seed).airport
+  var again = Airport { ..plain, state: State.new() }, rng = random.new(seed), handover = 0
+  for moment in plain.reports.chunks_by(it => it.time) {
+    for report in moment { tracking.apply(edit again.state, again.plant, report) }
+    row = counts_since(again.state, handover)
+    expect again.ask("counts") == [row]
+    if rng.below(60) == 0 {
+      expect close_shift(edit again.state) == row
+      handover = moment[0].time
+    }
+  }
+
+  expect other_answers(again) == other_answers(plain)
 }

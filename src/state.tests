@@ -121,3 +121,27 @@ test "a controller's reports can go on, but can't be taken back" {
 
   expect broken_rule(state => state.controllers.remove("plc-1")) == rule
 }
+
+// ## Shifts
+
+// A slow model of a shift's counts, which goes by the times at which journeys ended. It needs every
+// journey to have been kept, and the reports' times to be in order.
+pub fn counts_since(state: State, handover: Time) -> Text {
+  moving = state.belts.all().values().flat_map(belt => belt.all_bags())
+  ended = state.journeys.all().values().filter(it => it.finished > handover)
+  delivered = ended.filter(it => it.outcome is :delivered)
+  lost = ended.count(it => it.outcome is :lost(_))
+  "entered={moving.size + delivered.size + lost} in_transit={moving.size}"
+    + " delivered={delivered.size} lost={lost}"
+    + " uncertain_in_transit={moving.count(it => it.is_uncertain())}"
+    + " uncertain_delivered={delivered.count(it => it.is_uncertain)}"
+}
+
+test "a shift's counts outlast its journeys" {
+  var state = sample_state()
+  state.start_shift()
+  bag = state.lift("east")
+  state.finish(bag, :lost(:overdue), "east-2", 0)
+  state.forget_old_journeys(0)
+  expect state.shift_totals() == Totals { entered: 2, lost: 1 }
+}
