@@ -148,6 +148,19 @@ spec fn State.lost_gap(self) -> Int { @journeys.sum(as_lost) - @totals.lost }
 
 spec fn State.struck_gap(self) -> Int { @journeys.sum(as_struck) - @totals.struck_off }
 
+// How far the current shift's counts are from the journeys that are kept, and that ended in it.
+spec fn State.shift_gaps(self) -> (Int, Int, Int) {
+  (number, earlier) = (@shift.number, @shift.earlier)
+  (
+    @journeys.sum(it => if it.shift == number { as_delivered(it) } else { 0 })
+      - (@totals.delivered - earlier.delivered),
+    @journeys.sum(it => if it.shift == number and it.is_uncertain { as_delivered(it) } else { 0 })
+      - (@totals.delivered_uncertain - earlier.delivered_uncertain),
+    @journeys.sum(it => if it.shift == number { as_lost(it) } else { 0 })
+      - (@totals.lost - earlier.lost),
+  )
+}
+
 // Whether each bag has as many places as it had, each that has entered since has just one, and the
 // totals have moved with them.
 pub spec fn State.balances(self, earlier: State) -> Bool { @has_placed([], earlier) }
@@ -158,6 +171,8 @@ pub spec fn State.has_placed(self, bags: [Bag], earlier: State) -> Bool {
     and @delivered_gap() == earlier.delivered_gap()
     and @lost_gap() == earlier.lost_gap()
     and @struck_gap() == earlier.struck_gap()
+    and @shift.number == earlier.shift.number
+    and @shift_gaps() == earlier.shift_gaps()
     and every id: Int { @surplus(id) == earlier.surplus(id) + copies(bags, id) }
 }
 
@@ -263,6 +278,9 @@ pub fn State.withdraw(edit self, located: Located) -> Bag {
 pub fn State.put(edit self, take bag: Bag, spot: Spot) {
   claim @has_placed([bag], old self)
 
+  // An ending stays in its shift, whichever bag has it.
+  claim if spot is :ended(journey) { @journeys.row(bag.id)?.shift == journey.shift }
+
   match spot {
     :riding(name) => @belt_to_edit(name).admit(bag)
     :arriving(name, time) => @belt_to_edit(name).receive(Crossing { bag, time })
@@ -288,6 +306,7 @@ pub fn State.finish(edit self, bag: Bag, outcome: Outcome, place: Str, time: Tim
   claim @has_placed([bag], old self)
   claim identical(@belts, old @belts)
   claim outcome is :struck_off or @totals.entered == old @totals.entered
+  claim @journeys.row(bag.id)?.shift == @shift.number
 
   if outcome is :lost(_) {
     @incidents.record(Incident {
@@ -360,6 +379,10 @@ pub fn State.journeys_of(self, tag: Str, limit: Int) -> List<(Int, Journey)> {
 // A shift has the bags that are in transit, whenever they entered, and those whose journeys ended
 // in it.
 pub fn State.shift_totals(self) -> Totals {
+  // No bag in transit is left out.
+  claim result.entered - result.delivered - result.lost
+    == @totals.entered - @totals.delivered - @totals.lost
+
   earlier = @shift.earlier
   Totals {
     entered: @totals.entered - earlier.delivered - earlier.lost,
@@ -370,5 +393,10 @@ pub fn State.shift_totals(self) -> Totals {
 }
 
 pub fn State.start_shift(edit self) {
+  // Nothing else changes, and the new shift has only the bags in transit.
+  claim identical(self, State { ..old self, shift: @shift })
+  claim @shift.number > old @shift.number
+  claim @shift_totals() == Totals { entered: @totals.unfinished() }
+
   @shift = Shift { number: @shift.number + 1, earlier: @totals }
 }
