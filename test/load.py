@@ -1,6 +1,6 @@
 #!/usr/bin/env python3
 """Runs the largest layout through the built server, over a link that loses and repeats datagrams,
-and kills the server halfway. Every bag has to come out once, and certain.
+and kills the server halfway. Every bag has to come out once, and certain, and in one of two shifts.
 
 There are 2,000 belts, in 400 lines of five. Neighboring belts have different controllers, and each
 of the 100 controllers reports ten times a second. It runs with plain beams, and then with every one
@@ -101,15 +101,21 @@ def run(has_checkpoints):
         server.kill()
         server.wait()
         server = start()
+        send_through(link, datagrams, acked, REPORTS * 3 // 4, began + 120)
+        closing = ask("counts")
+        assert ask("new_shift") == closing
         send_through(link, datagrams, acked, REPORTS, began + 120)
         print(f"{REPORTS / 10} s of reports took {time.monotonic() - began:.1f} s")
 
         total = LINES * BAGS
-        counts = ask("counts")
-        assert counts == [
-            f"entered={total} in_transit=0 delivered={total} lost=0"
-            " uncertain_in_transit=0 uncertain_delivered=0"
-        ], counts
+        early = int(closing[0].split("delivered=")[1].split()[0])
+        assert 0 < early < total, closing
+        for question, bags in [("counts all", total), ("counts", total - early)]:
+            counts = ask(question)
+            assert counts == [
+                f"entered={bags} in_transit=0 delivered={bags} lost=0"
+                " uncertain_in_transit=0 uncertain_delivered=0"
+            ], counts
         assert ask("incidents") == ask("losses") == ask("jams") == []
         assert len(ask("belts")) == len(ask("slip")) == len(belts)
         assert " certain delivered place=b399-4 " in ask("bag t399-7")[0]
