@@ -67,7 +67,9 @@ Send a line, and get `ok N` and N rows, or `error …`. If `STAFF_TOKENS` is set
 
 | Line | Rows |
 |-|-|
-| `counts` | How many bags entered and weren't struck off, and how many are in transit, delivered and lost |
+| `counts` | How many bags entered and weren't struck off, and how many are in transit, delivered and lost, for the current [shift](#shifts) |
+| `counts all` | The same since the server was first started, whatever shifts there have been |
+| `new_shift` | The closing row of `counts`. It ends the current shift, and starts the next |
 | `losses` | The 100 places where most identities were lost or put in doubt |
 | `incidents [BEFORE]` | The latest 100 incidents, or those before a number |
 | `slip` | Each stretch between two beams of a belt, worst first |
@@ -79,6 +81,13 @@ Send a line, and get `ok N` and N rows, or `error …`. If `STAFF_TOKENS` is set
 A bag that a diverter may or may not have taken is listed on the diverter's belt, with `also_sought_on=BELT`, until a beam shows which way it went.
 
 An incident is one of these: a bag was `lost`; bags `bunched` into one shadow, or may have; a shadow was `stretched`, `early` or `late`; uncertain bags were `separated`; a shadow `appeared` that no bag explains; a bag passed a reader `unread`; or a belt was `recounted` after a restart. At a checkpoint, a lost bag can be `found`, or a certain one `misnamed` as it's displaced. `losses` leaves out `separated` and `found`, and keeps a found bag's `lost`, since that place still needs a visit. A jam's beam is `blocked` if bags stuck in it, and `starved` if they stuck before it. [NOTES.md](NOTES.md) has the thresholds.
+
+### Shifts
+There's one shift for the whole site, and only the current one is kept, so copy the closing row down. Only `counts` starts afresh, and bags' numbers carry on.
+
+A new shift takes over the bags that are in transit, and counts them in its `entered`. So with three bags on the belts it starts at `entered=3 in_transit=3`, and it gets their deliveries or losses. It also takes over a bag that a checkpoint brings back from an earlier shift. Every row adds up, but such bags are in the `entered` of both shifts, so use `counts all` for a total.
+
+`new_shift` is answered once the new shift is on disk. After `error not saved`, nothing has changed. After `error may have been saved`, or no answer, look at `counts` before you send it again. If the shift did start, its closing row is gone.
 
 ## Limits
 In these cases, what you read can be wrong. Check for them before you send anyone after a bag. The usual sign is a `lost` bag and an untagged one that `appeared` nearby.
@@ -128,6 +137,11 @@ The proofs are about calls that return, and take the store's word for what its t
 - No bag is lost as `no_room` while those on its belt could fit end to end, at 100 mm each. That's proved of the one step that gives bags up.
 - A report that's repeated, or isn't its controller's next, changes nothing. The next one is noted as applied.
 
+**Shifts**
+- Through a whole report or a change of layout, a shift's `delivered`, `lost` and `uncertain_delivered` move with its own journeys, and with no others. A journey that ends is the current shift's, and an ending that's put back or passed on keeps its shift.
+- A shift's `entered`, less its `delivered` and `lost`, is the same as for `counts all`, so no bag in transit is left out.
+- Starting a shift changes nothing that's stored but the shift, and leaves it with only the bags in transit. That no count goes below 0, that later answers are unchanged, the closing row and surviving a crash are only tested.
+
 The others are proved of each step on a belt. Beyond a bag's number, that a report takes the right steps and passes the bag on unchanged is only tested.
 
 **Checkpoints**
@@ -161,10 +175,10 @@ What follows is about the beams. A checkpoint's tag can end a doubt, and move a 
 ## What's checked or tested
 Three rules are checked on every save, and nothing is saved if one is broken. The bags on all belts are as many as entered and weren't delivered or lost. The bags that left belts, entered or came back from an ending are the very ones that came onto belts or finished. And a controller's reports are never taken back.
 
-The rest is only tested. That includes merges, diverters, flickers, rollbacks, slip, jams, the ordering of reports, signatures and recovery from crashes. src/links.tests draws failing links and controllers, src/outages.tests compares the answers with those of links that never fail, src/nonsense.tests draws reports that make no sense, and test/load.py runs 2,000 belts over a lossy link, with a kill halfway, both with and without checkpoints. slow/outage.py cuts a feeder's link in real time, and is run by hand.
+The rest is only tested. That includes merges, diverters, flickers, rollbacks, slip, jams, the ordering of reports, signatures and recovery from crashes. src/links.tests draws failing links and controllers, src/outages.tests compares the answers with those of links that never fail, src/nonsense.tests draws reports that make no sense, and test/load.py runs 2,000 belts over a lossy link, with a kill halfway and then a new shift, both with and without checkpoints. slow/outage.py cuts a feeder's link in real time, and is run by hand.
 
 Simulated conveyors that know the truth check the tracking through random stops, slip and collisions, and through merges whose feeders stop many times. At every shadow, src/identity.tests judges the names that were given. A wrong one fails the test, unless the truth shows that this bag met one of the coincidences that NOTES.md allows, as happens in about one troubled shift in a thousand. The drawn merges may lose or double a bag only in a run that meets the last limit under "Stops".
 
-src/checkpoints.tests has the worked cases for checkpoints. src/mishaps.tests draws bags that snag, fall off, change places or aren't read, and judges each checkpoint's shadow by the truth. The drawn stops, flickers, rollbacks and merges run with checkpoints too. A drawn stop may only leave a bag too many where the truth shows a wrong name in a shared shadow.
+src/checkpoints.tests has the worked cases for checkpoints. src/mishaps.tests draws bags that snag, fall off, change places or aren't read, and judges each checkpoint's shadow by the truth. It also draws handovers among them, and compares each shift's counts with a slow model, and every other answer with a run that has none. The drawn stops, flickers, rollbacks and merges run with checkpoints too. A drawn stop may only leave a bag too many where the truth shows a wrong name in a shared shadow.
 
 Each tag that a checkpoint reads is looked for on every belt. With 2,000 belts, that takes about 1 ms.
