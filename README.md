@@ -131,46 +131,51 @@ The first three exceptions don't need a stop, and apply to any bunch that's part
 ## What's proved
 The proofs are about calls that return, and take the store's word for what its tables do. Parsing reports and showing the results to staff are only tested.
 
-**Every bag is counted once.** This is proved of a whole report, with its hand-overs between belts, its flickers, its bags that are sought both ways and its checkpoints, and of a change of layout.
+They're about the server's numbered bags, and not the real suitcases. It isn't proved that a suitcase has just one number, that a `lost` bag is really missing, or that a `certain` name is right. [Limits](#limits) and [REVIEWS.md](REVIEWS.md) have cases in which each of those is wrong.
+
+**Every numbered bag is counted once.** This is proved of a whole report, with its hand-overs between belts, its flickers, its bags that are sought both ways and its checkpoints, and of a change of layout.
 - Each bag that was on one belt or among the ended journeys, or that enters, is afterward in just one of those places, however it's found or displaced. A bag that's struck off is among the ended journeys. That goes by its number, so none is dropped, doubled or exchanged for another. That it keeps its tag is only tested.
-- The totals of entered, delivered, lost and struck-off bags move with those bags. A suitcase that's lost and turns up again gets a second number, so it's in the totals twice until that's struck off. Which bags are struck off is only tested.
+- The totals of entered, delivered, lost and struck-off bags move with those bags. A suitcase that the beams don't recognize gets a second number, so it's in the totals twice unless that's struck off. Which bags are struck off is only tested.
 - No bag is lost as `no_room` while those on its belt could fit end to end, at 100 mm each. That's proved of the one step that gives bags up.
 - A report that's repeated, or isn't its controller's next, changes nothing. The next one is noted as applied.
 
 **Shifts**
-- Through a whole report or a change of layout, a shift's `delivered`, `lost` and `uncertain_delivered` move with its own journeys, and with no others. A journey that ends is the current shift's, and an ending that's put back or passed on keeps its shift.
+- Through a whole report or a change of layout, what's stored of a shift's deliveries, uncertain deliveries and losses moves with its own journeys, and with no others. That `counts` gives each of those numbers is only tested.
+- A journey that ends is the current shift's. If a checkpoint gives a delivery or a loss to another bag, it stays in its shift.
 - A shift's `entered`, less its `delivered` and `lost`, is the same as for `counts all`, so no bag in transit is left out.
 - Starting a shift changes nothing that's stored but the shift, and leaves it with only the bags in transit. That no count goes below 0, that later answers are unchanged, the closing row and surviving a crash are only tested.
 
-The others are proved of each step on a belt. Beyond a bag's number, that a report takes the right steps and passes the bag on unchanged is only tested.
+The rest are proved of single steps, such as moving one belt or matching one shadow. That a report takes the right steps, and that a bag keeps anything but its number between them, is only tested.
+
+An uncertain bag has a list of *doubts*, which are the other bags that it may be. It becomes certain when the last one ends. The proofs say when a doubt may end, but not that the list has every bag that it should. It can miss one after two bunches in a row, and a checkpoint can then make a wrong name certain (bug 1 in REVIEWS.md).
 
 **Checkpoints**
 - The step that gives a shadow to its owner leaves that bag on the checkpoint's belt, past the checkpoint and certain, with the tag and under its own number. Which bag a tag means, which shadows are a bag's own, and what becomes of a displaced bag, are only tested.
 - If a shadow has two tags, or two bags by the beams, then those that the beams put in it and that are on its belt are uncertain afterward. So is each bag that's put in with them. That each tag's bag is put in is only tested.
-- Showing where one bag is takes no other doubt from the rest of a belt's bags. That it does take that one is only tested.
+- When a checkpoint shows where a bag is, the rest of a belt's bags lose no doubt but the one about that bag. That they do lose it is only tested.
 
 What follows is about the beams. A checkpoint's tag can end a doubt, and move a bag whatever it was waiting for.
 
 **Stops**
 - No bag becomes overdue or leaves a belt by a count that adds no travel, however much time has passed. When a moving belt's bag is overdue, and where it's delivered, are only tested.
-- A bag that a belt carries onto the next is marked as perhaps still on its feeder. Landing, moving and other bags' shadows keep that mark. It lasts until that feeder has run far enough or is gone from the layout, or until the bag is taken to have passed a beam. Whether it really cast that shadow is only tested, as are the marks of bags that ride on from a beam or are put beside a host.
+- A bag that a belt carries onto the next is marked as perhaps still on the first, its feeder. It keeps that mark as it arrives, as the belt moves and as other bags cast shadows. It lasts until that feeder has run far enough or is gone from the layout, or until the bag is taken to have passed a beam. Whether it really cast that shadow is only tested. So are the marks of bags that leave a beam while it's still blocked, or are hidden beside another.
 - Nothing in the program can give up a marked bag as overdue, though a displaced bag can take over another's lost ending.
 - A belt's record of its counts always reaches back to the first, unless its clock is set back past that. A bag is only `unaligned` if, by its estimate, it crossed before that on one of the two belts. How exact the record is, and so the time of a crossing, is only tested.
 
-**Bags that are sought both ways**
+**Bags that a diverter may have taken,** and that are sought both ways
 - Moving its belt never makes such a bag overdue, delivers it or hands it on.
-- Once its place on a branch is known, only that branch's travel rules the branch out, unless the layout changes. That takes 2 m past the bag's window, however long the branch stands.
+- Once its place on a branch is known, only that branch's travel rules the branch out, unless the layout changes. The branch has to run 2 m past the latest that the bag could be due, however long it stands.
 - The step that gives up a search only does so when every branch is ruled out. If the bag has come to an exit unseen, it's then uncertain.
-- Which bags are sought, finding them, and where one is said to be lost, are only tested.
+- Which bags are sought and stay so, finding them, and where one is said to be lost, are only tested.
 
 **Doubt**
 - If two or more bags are due at a beam and could be in its shadow, by the windows and lengths in NOTES.md, they all stay on the belt and are all uncertain afterward. The predictions themselves are only tested.
 - If a shadow fits the one bag that could be in it, but begins too early, any bag that takes it is uncertain.
 - A shadow only ends the doubt between two bags if one of them was alone in being expected, and the shadow fits its length and not the other's. The other's length has to be known, and if it's short enough to hide there, it can't be on that belt. That such a shadow does end it is only tested.
-- Moving, landing and waiting for a feeder end no doubt. A recount makes a belt's bags uncertain for good.
-- When a bag rides on, neither it nor those that it leaves lose any doubt, and it and any that are found in a beam with it are uncertain. Finding them, and the bags that ride on, is only tested.
+- Moving, arriving on a belt and waiting for a feeder end no doubt. A recount makes a belt's bags uncertain for good.
+- When a bag is found to have ridden on to the next belt, neither it nor those that it leaves lose any doubt. If others are found in a beam that it has left, it and they are uncertain. Finding any of them is only tested, and can fail in a jam (bug 2 in REVIEWS.md).
 - A sought bag keeps any doubt that a branch's shadow gave it. Taking a match back after a flicker also takes back its doubts, and that the whole shadow then gives the right ones is only tested.
-- A hidden bag that's put beside its host is uncertain, and so is the host. Only an uncertain bag is delivered as having been beside its host. That a host stays uncertain on later belts meanwhile is only tested.
+- When a missing bag is put beside the one that may have hidden it, both are uncertain. If that one has been delivered already, the missing bag is only delivered with it as uncertain. That the other stays uncertain on later belts, while the missing bag is waited for, is only tested.
 
 ## What's checked or tested
 Three rules are checked on every save, and nothing is saved if one is broken. The bags on all belts are as many as entered and weren't delivered or lost. The bags that left belts, entered or came back from an ending are the very ones that came onto belts or finished. And a controller's reports are never taken back.
