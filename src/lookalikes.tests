@@ -1,4 +1,5 @@
 // What a checkpoint's read says of the other bags, when all are 700 mm long.
+import random
 import ./layout { BeltPlan }
 import ./script { belt_of, diverter_of, Script }
 
@@ -77,4 +78,85 @@ test "if just two shared a shadow, reading one makes the other certain" {
   script.run_to(25_000)
   expect script.row("A") == "#1/A certain delivered place=b"
   expect script.row("B") == "#2/B certain delivered place=b"
+}
+
+// ## Drawn bunches
+
+const stretch_mm = 8000
+const checkpoint_count = 8
+
+// How far apart two neighbors are, nose to nose.
+const bunched_mm = 600
+const apart_mm = 1200
+
+// The beams take it to be `entered_as`, which isn't its tag if they were fooled before the draw.
+data Suitcase { tag: Text, entered_as: Text }
+
+// A shadow as it really was. The belt's count is the time.
+data Passing { position: Int, start: Int, end: Int, inside: List<Suitcase> }
+
+// At each checkpoint, two neighbors in a row have bunched or parted. Those that share a shadow
+// change places, which no beam can see.
+fn random_passings(edit rng: random.Rng, first: [Suitcase]) -> List<Passing> {
+  var row = copy first
+  var noses = List.filled_by(first.size, i => apart_mm * i)
+  var passings = List<Passing>()
+  for stretch in 1..=checkpoint_count {
+    split = 1 + rng.below(row.size - 1)
+    was_apart = noses[split] - noses[split - 1] == apart_mm
+    for i, edit nose in noses {
+      if (i < split) == was_apart { nose += apart_mm - bunched_mm }
+    }
+
+    position = 1000 + stretch * stretch_mm
+    var front = 0
+    for next in 1..=row.size {
+      if next < row.size and noses[next] - noses[next - 1] == bunched_mm { continue }
+      rng.shuffle(edit row[front..next])
+      (start, end) = (position + noses[front], position + noses[next - 1] + 700)
+      passings.push(Passing { position, start, end, inside: copy row[front..next] })
+      front = next
+    }
+  }
+
+  passings
+}
+
+fn check_random_row(edit rng: random.Rng) {
+  tags = List.filled_by(3 + rng.below(3), i => "t{i}")
+  var names = copy tags
+  if rng.below(3) == 0 { names.swap(rng.below(tags.size), rng.below(tags.size)) }
+  row = List.filled_by(tags.size, i => Suitcase { tag: tags[i], entered_as: names[i] })
+  passings = random_passings(edit rng, row)
+
+  var lines = List<Text>()
+  for i, name in names {
+    lines.push("a-1 {1000 + apart_mm * i}-{1700 + apart_mm * i} {name}")
+  }
+
+  for it in passings {
+    tag = if rng.below(5) == 0 and it.inside.size == 1 { it.inside[0].tag } else { "" }
+    lines.push("a-{it.position / stretch_mm + 1} {it.start}-{it.end} {tag}")
+  }
+
+  beams = List.filled_by(checkpoint_count + 1, i => 1000 + i * stretch_mm)
+  plan = belt_of("a", 20_000 + checkpoint_count * stretch_mm, beams, readers: beams)
+  var script = Script([plan], lines.map(it => it[..]))
+  for end in passings.map(it => it.end).sorted() {
+    script.run_to(end + 200)
+    for bag in script.airport.state.belt("a").bags.filter(it => not it.is_uncertain()) {
+      nose = bag.estimate.due(bag.passed)
+      real = passings.first_where(it => it.position == bag.passed and it.start <= nose <= it.end)
+        else continue
+      expect real.inside.any(it => bag.tag == it.tag or bag.tag == it.entered_as)
+    }
+  }
+}
+
+test "however lookalikes bunch, change places and are read, a certain one is in its place" (
+  seed: u64,
+) {
+  set_time_limit(120s)
+  var rng = random.new(seed)
+  for _ in 0..20 { check_random_row(edit rng) }
 }
