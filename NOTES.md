@@ -31,6 +31,8 @@ The limits that these name are under "Limits" in README.md.
    Rule 1 outranks this, in the two cases under "Checkpoints" that begin "For rule 1".
 8. Once `new_shift` has been answered with its row, the new shift survives a crash.
 9. Starting a shift changes no answer but that of `counts` and of the next `new_shift`.
+10. A checkpoint's read never makes a bag certain while another suitcase that it shared a shadow with
+    could still be that bag.
 
 ## Other rules
 - Controllers use the wire format in README.md. They number their reports, resend them until
@@ -117,6 +119,12 @@ README.md says which bag a tag means, and what a shadow of its own or a shared o
 - A shadow may belong to the bags that the beams put in it, and then to any of their rivals, or any bag
   up to 2 m late, that's short enough. If the latest bag with a tag was delivered as certain, one of
   those that already has the tag comes before an untagged one.
+- When a bag is read alone where the beams had it, each bag that might have been it may instead be any
+  other that it had bunched with. So after A with B, and B with C, reading B leaves A and C uncertain
+  until one of them is read or their lengths separate them. The same goes for a lost bag that's found,
+  unless it displaces a tagged bag, or an untagged one that entered before it was lost.
+- When a tag moves any other bag, those that might have been it may instead be the bag that it
+  displaces. If it displaces none, only their own tags or lengths can make them certain.
 - A shadow's owner is measured afresh if it had no measured length, or was moved to a shadow that's too
   short for it.
 - Certain bags that come to share a shadow by their tags are `bunched`, or `stretched` if there's only

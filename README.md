@@ -33,7 +33,8 @@ A checkpoint's tags take effect once their shadow has ended, and the belt has ru
 
 A tag means the latest bag that has it, unless that was delivered as certain. Failing that, an untagged bag that the shadow may belong to takes the tag, or else a new bag enters. That bag is then in transit at the checkpoint, under its own number, even if it was on another belt, lost, or delivered as uncertain.
 
-- **A shadow of its own** has one tag, at most one bag by the beams, and isn't too long for the tag's bag. That bag becomes certain, and so does any other in transit whose only doubt was that it might be that one.
+- **A shadow of its own** has one tag, at most one bag by the beams, and isn't too long for the tag's bag. That bag becomes certain.
+- Another bag in transit becomes certain with it only if no other suitcase could be that bag, as when just those two had bunched. It stays uncertain if the tag's bag had also bunched with a third that's still in doubt, or is read away from where the beams had it. A lost bag that turns up again counts as read in its place.
 - If the beams gave that shadow to another bag, that one is **displaced**, and is uncertain until a checkpoint reads it. It takes the place or the ending that the tag's bag had, or is still waited for if the tag's bag is new.
 - An untagged bag that would take a lost ending was the same suitcase, and is **struck off**. `entered` and `lost` each fall by one, and its number is never used again.
 - **Any other shadow is shared.** Each tag's bag joins those that the beams put there, and all are uncertain.
@@ -147,12 +148,12 @@ They're about the server's numbered bags, and not the real suitcases. It isn't p
 
 The rest are proved of single steps, such as moving one belt or matching one shadow. That a report takes the right steps, and that a bag keeps anything but its number between them, is only tested.
 
-An uncertain bag has a list of *doubts*, which are the other bags that it may be. It becomes certain when the last one ends. The proofs say when a doubt may end, but not that the list has every bag that it should. It can miss one after two bunches in a row, and a checkpoint can then make a wrong name certain (bug 1 in REVIEWS.md).
+An uncertain bag has a list of *doubts*, which are the other bags that it may be. It becomes certain when the last one ends. The proofs say when a doubt may end, but not that the list has every bag that it should.
 
 **Checkpoints**
 - The step that gives a shadow to its owner leaves that bag on the checkpoint's belt, past the checkpoint and certain, with the tag and under its own number. Which bag a tag means, which shadows are a bag's own, and what becomes of a displaced bag, are only tested.
 - If a shadow has two tags, or two bags by the beams, then those that the beams put in it and that are on its belt are uncertain afterward. So is each bag that's put in with them. That each tag's bag is put in is only tested.
-- When a checkpoint shows where a bag is, the rest of a belt's bags lose no doubt but the one about that bag. That they do lose it is only tested.
+- When a checkpoint shows where a bag is, the rest of a belt's bags lose no doubt but the one about that bag, and each that had it gets the doubts that are passed on in its place. Which those are, and that they do lose it, are only tested.
 
 What follows is about the beams. A checkpoint's tag can end a doubt, and move a bag whatever it was waiting for.
 
@@ -184,6 +185,6 @@ The rest is only tested. That includes merges, diverters, flickers, rollbacks, s
 
 Simulated conveyors that know the truth check the tracking through random stops, slip and collisions, and through merges whose feeders stop many times. At every shadow, src/identity.tests judges the names that were given. A wrong one fails the test, unless the truth shows that this bag met one of the coincidences that NOTES.md allows, as happens in about one troubled shift in a thousand. The drawn merges may lose or double a bag only in a run that meets the last limit under "Stops".
 
-src/checkpoints.tests has the worked cases for checkpoints. src/mishaps.tests draws bags that snag, fall off, change places or aren't read, and judges each checkpoint's shadow by the truth. It also draws handovers among them, and compares each shift's counts with a slow model, and every other answer with a run that has none. The drawn stops, flickers, rollbacks and merges run with checkpoints too. A drawn stop may only leave a bag too many where the truth shows a wrong name in a shared shadow.
+src/checkpoints.tests has the worked cases for checkpoints. src/lookalikes.tests draws bags of one length that bunch, change places and are read, and checks that each certain one is in its place. src/mishaps.tests draws bags that snag, fall off, change places or aren't read, and judges each checkpoint's shadow by the truth. It also draws handovers among them, and compares each shift's counts with a slow model, and every other answer with a run that has none. The drawn stops, flickers, rollbacks and merges run with checkpoints too. A drawn stop may only leave a bag too many where the truth shows a wrong name in a shared shadow.
 
 Each tag that a checkpoint reads is looked for on every belt. With 2,000 belts, that takes about 1 ms.

@@ -95,6 +95,10 @@ pub data Rival { id: Int?, length: Length }
 // No shadow can rule this one out.
 pub const unknown_rival = Rival { id: none, length: unknown_length }
 
+// It stands for a bag that was followed, and whose number is no longer known. No bag is number 0,
+// so no tag can rule it out.
+pub fn Rival.nameless(length: Length) -> Rival { Rival { id: 0, length } }
+
 // The travel at which a bag's nose reached the beam at `position`.
 pub data Sighting { position: Int, travel: Int }
 
@@ -278,7 +282,7 @@ pub fn Bag.doubt(edit self, rivals: [Rival]) {
   for rival in rivals {
     if @rivals.has(rival) { continue }
     if @rivals.size >= max_rivals {
-      @rivals = [unknown_rival]
+      @rivals = [unknown_rival, Rival.nameless(unknown_length)]
       return
     }
 
@@ -316,13 +320,26 @@ pub fn Bag.identify(edit self, beam: BeamPlan, shadow: Shadow, was_matched: Bool
 
 pub fn Bag.has_rival(self, id: Int) -> Bool { @rivals.any(it => it.id == id) }
 
-// A checkpoint has shown where the bag `id` is, so this isn't that one. But if it's waited for
-// and may be hidden beside that one, it stays in doubt, or it would be lost when it doesn't come.
-pub fn Bag.rule_out(edit self, id: Int) {
-  claim self == Bag { ..old self, rivals: @rivals }
-  claim every rival in old @rivals { rival.id == id or @rivals.has(rival) }
+// The bags that it may have changed places with. A suitcase can go from one to another through it.
+pub fn Bag.partners(self) -> List<Rival> { @rivals.filter(it => it.id is not none) }
 
+// A checkpoint has shown where the bag `id` is, so this isn't that one. It may still be any of the
+// `heirs`, whose suitcase may have been going by that number. And if it's waited for and may be
+// hidden beside that one, it stays in doubt, or it would be lost when it doesn't come.
+pub fn Bag.rule_out(edit self, id: Int, heirs: [Rival]) {
+  claim self == Bag { ..old self, rivals: @rivals }
+  claim @inherits(old self, id, heirs)
+
+  if not @has_rival(id) { return }
   if @host != id and @ways.all(it => it.host != id) { @rivals.retain(it => it.id != id) }
+  own = @id
+  @doubt(heirs.filter(it => it.id != own))
+}
+
+// Whether it has lost no doubt but one about the bag `id`, and has the `heirs` in place of that.
+pub spec fn Bag.inherits(self, earlier: Bag, id: Int, heirs: [Rival]) -> Bool {
+  (every rival in earlier.rivals { rival.id == id or @may_be(rival) })
+    and (not earlier.has_rival(id) or every heir in heirs { heir.id == @id or @may_be(heir) })
 }
 
 // Call this for a shadow that fits this bag, and in which no other was expected. It drops each

@@ -13,7 +13,7 @@ fn apply_check(edit state: State, plan: BeltPlan, beam: BeamPlan, check: Check) 
   if check.readings[..] is [only] and check.inside.size <= 1 and check.is_whole {
     meant = meant_by(state, only.tag, candidates)
     if check.ending.shadow.length() <= (meant?.bag.length else unknown_length).longest() {
-      taker = state.belt_to_edit(plan.name).bags.first_where(it => check.inside.has(it))?.id
+      taker = copy state.belt_to_edit(plan.name).bags.first_where(it => check.inside.has(it))
       return give_to_owner(edit state, plan, beam, check.ending, only, meant, taker)
     }
   }
@@ -101,7 +101,7 @@ fn give_to_owner(
   ending: Ending,
   reading: Reading,
   meant: Located?,
-  taker: Int?,
+  taker: Bag?,
 ) {
   claim state.balances(old state)
 
@@ -115,16 +115,39 @@ fn give_to_owner(
 
   var owner = fetch(edit state, reading, meant, ending.time)
   var separated: List<Label> = if owner.is_uncertain() { [owner.label()] } else { [] }
-  if taker is some(id) and id != owner.id {
-    is_same = displace(edit state, plan, beam, ending, id, owner, meant?.spot)
-    if is_same { separated.append(rule_out(edit state, id)) }
+  if taker is some(other) and other.id != owner.id {
+    is_same = displace(edit state, plan, beam, ending, other.id, owner, meant?.spot)
+    if is_same {
+      separated.append(rule_out(edit state, other.id, joint_partners(owner, other)))
+    }
   }
 
-  if taker != owner.id { leave_shadows(edit state, meant) }
-  separated.append(rule_out(edit state, owner.id))
+  if taker?.id != owner.id { leave_shadows(edit state, meant) }
+  if meant is some(it) {
+    separated.append(rule_out(edit state, owner.id, heirs_of(owner, it.spot, taker)))
+  }
+
   record(edit state, :separated, beam.name, separated, ending.time)
-  owner.identify(beam, ending.shadow, was_matched: taker == owner.id)
+  owner.identify(beam, ending.shadow, was_matched: taker?.id == owner.id)
   admit(edit state, plan.name, owner)
+}
+
+// What a bag may still be, if it may have been a shadow's owner. Its doubt was really about
+// whichever suitcase went by the owner's number, and that was last in the spot `left`.
+fn heirs_of(owner: Bag, left: Spot, taker: Bag?) -> List<Rival> {
+  stranded: List<Rival> = [Rival.nameless(owner.length)]
+  other = taker else return if left.is_lost() { owner.partners() } else { stranded }
+  if other.id == owner.id { return owner.partners() }
+  if not left.is_lost() or other.tag is not none { return [other.as_rival()] }
+
+  // A stranger that entered before the owner went missing needn't be the suitcase that did.
+  is_earlier = left is :ended(journey) and other.entered < journey.finished
+  if is_earlier { stranded } else { joint_partners(owner, other) }
+}
+
+// The partners of two bags that were one suitcase.
+fn joint_partners(one: Bag, other: Bag) -> List<Rival> {
+  (one.partners() + other.partners()).filter(it => it.id != one.id and it.id != other.id)
 }
 
 // Puts the bag `id` in the spot that a shadow's owner has left, which is none if the owner is new.
@@ -145,7 +168,7 @@ fn displace(
     record(edit state, :misnamed, beam.name, [bag.label()], ending.time)
   }
 
-  bag.doubt([unknown_rival])
+  bag.doubt([unknown_rival] + owner.partners().filter(it => it.id != id))
   prove (old state).has_placed([bag], state)
   match vacated {
     none => admit(edit state, plan.name, ending.waiting(bag))
@@ -208,6 +231,7 @@ fn share(
       joining.push(bag)
     } else {
       leave_shadows(edit state, meant)
+      if not inside.has(bag.id) { strand(edit state, plan, beam, check.ending.shadow, meant) }
       joining.push(Bag { ..bag, estimate: Estimate.exact(reading.position, beam.at_mm) })
     }
   }
@@ -217,13 +241,26 @@ fn share(
   record(edit state, if is_alone { :stretched } else { :bunched }, beam.name, doubted, time)
 }
 
-// No other bag can be the bag `id`. Returns those that this makes certain.
-fn rule_out(edit state: State, id: Int) -> List<Label> {
+// A bag that a tag brings to a shared shadow from far away may leave a suitcase behind. Its rivals
+// may be that one, wherever the bag is read next.
+fn strand(edit state: State, plan: BeltPlan, beam: BeamPlan, shadow: Shadow, moved: Located?) {
+  claim state.balances(old state)
+
+  Located { bag, spot } = moved else return
+  was_due = spot == :riding(plan.name) and bag.may_be_in(shadow, beam.at_mm, grace_mm)
+  if not was_due and not spot.is_lost() {
+    _ = rule_out(edit state, bag.id, [Rival.nameless(bag.length)])
+  }
+}
+
+// Each bag that may have been the bag `id` may now be any of the `heirs` instead. Returns those
+// that this makes certain.
+fn rule_out(edit state: State, id: Int, heirs: [Rival]) -> List<Label> {
   claim state.balances(old state)
 
   var separated = List<Label>()
   for name in state.belts_where(it => it.has_rival(id)) {
-    separated.append(state.belt_to_edit(name).rule_out(id))
+    separated.append(state.belt_to_edit(name).rule_out(id, heirs))
   }
 
   separated

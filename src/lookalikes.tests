@@ -80,6 +80,61 @@ test "if just two shared a shadow, reading one makes the other certain" {
   expect script.row("B") == "#2/B certain delivered place=b"
 }
 
+// B and C bunch at a-2 and part again, so that their shadows are due at a-4 at 25000 and 26200.
+fn parted_pair(lines: [Str]) -> Script {
+  a = belt_of("a", 60_000, [1000, 9000, 17_000, 25_000, 33_000], readers: [1000, 33_000])
+  var all: List<Str> = ["a-1 400-1100 B, 1600-2300 C", "a-2 9000-10300"]
+  all.push("a-3 17000-17700, 18200-18900")
+  all.extend(lines)
+  var script = Script([a], all)
+  script.run_to(45_000)
+  script
+}
+
+test "so it does if that one snagged until it was lost, or only came late" {
+  script = parted_pair(
+    each(
+      ["a-4 26200-26900, 30000-30700", "a-5 34200-34900, 38000-38700 B"],
+      ["a-4 25000-25700, 26200-26900", "a-5 33000-33700, 39000-39700 C"],
+      ["a-4 25000-25700, 28000-28700", "a-5 33000-33700, 36000-36700 C"],
+    )
+  )
+
+  expect script.ask("belt a").map(it => it.contains(" certain ")) == [true, true]
+}
+
+test "but not if the one that's read was never in the bunch" {
+  script = parted_pair(
+    each(
+      // It comes from nowhere, while both of the bunch ride on.
+      ["a-4 25000-25700, 26200-26900", "a-5 28000-28700 B, 33000-33700, 34200-34900"],
+
+      // It's a stranger that was already there when one of the bunch went missing.
+      ["a-4 22000-22700, 26200-26900", "a-5 30000-30700 B, 34200-34900"],
+    )
+  )
+
+  expect script.row("B").starts_with("#1/B certain ")
+  expect script.row("C").starts_with("#2/C uncertain ")
+}
+
+test "nor if it's brought to a shared shadow from far away, and is then read alone" {
+  a = belt_of("a", 60_000, [1000, 9000, 17_000, 25_000], readers: [1000, 17_000, 25_000])
+  var script = Script(
+    [a],
+    [
+      "a-1 400-1100 B, 1600-2300 C",
+      "a-2 9000-10300",
+      "a-3 12000-13000 B, 17000-17700",
+      "a-4 20000-20700 B",
+    ],
+  )
+
+  script.run_to(21_000)
+  expect script.row("B").starts_with("#1/B certain ")
+  expect script.row("C").starts_with("#2/C uncertain ")
+}
+
 // ## Drawn bunches
 
 const stretch_mm = 8000
@@ -135,7 +190,7 @@ fn check_random_row(edit rng: random.Rng) {
   }
 
   for it in passings {
-    tag = if rng.below(5) == 0 and it.inside.size == 1 { it.inside[0].tag } else { "" }
+    tag = if rng.below(5) == 0 { it.inside[0].tag } else { "" }
     lines.push("a-{it.position / stretch_mm + 1} {it.start}-{it.end} {tag}")
   }
 
@@ -144,7 +199,8 @@ fn check_random_row(edit rng: random.Rng) {
   var script = Script([plan], lines.map(it => it[..]))
   for end in passings.map(it => it.end).sorted() {
     script.run_to(end + 200)
-    for bag in script.airport.state.belt("a").bags.filter(it => not it.is_uncertain()) {
+    bags = script.airport.state.belt("a").bags
+    for bag in bags.filter(it => it.tag is not none and not it.is_uncertain()) {
       nose = bag.estimate.due(bag.passed)
       real = passings.first_where(it => it.position == bag.passed and it.start <= nose <= it.end)
         else continue

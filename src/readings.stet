@@ -180,23 +180,21 @@ pub fn Belt.has_rival(self, id: Int) -> Bool {
 }
 
 // A checkpoint has shown where the bag `id` is. Returns the bags that this makes certain.
-pub fn Belt.rule_out(edit self, id: Int) -> List<Label> {
+pub fn Belt.rule_out(edit self, id: Int, heirs: [Rival]) -> List<Label> {
   claim @bag_count() == (old self).bag_count()
   claim @has_same_bags(old self)
 
-  // No other doubt ends with it.
+  // No other doubt ends with it, and that one passes to its heirs.
   claim @bags.size == (old @bags).size
-  claim every i, before in old @bags {
-    every rival in before.rivals { rival.id == id or @bags[i].rivals.has(rival) }
-  }
+  claim every i, before in old @bags { @bags[i].inherits(before, id, heirs) }
 
   doubted = @all_bags().filter(it => it.is_uncertain()).map(it => it.id)
-  for edit each in @bags { each.rule_out(id) }
-  for edit arrival in @arriving { arrival.bag.rule_out(id) }
+  for edit each in @bags { each.rule_out(id, heirs) }
+  for edit arrival in @arriving { arrival.bag.rule_out(id, heirs) }
   for _, edit ending in @endings {
     for edit pair in ending.matched {
-      pair.0.rule_out(id)
-      pair.1.rule_out(id)
+      pair.0.rule_out(id, heirs)
+      pair.1.rule_out(id, heirs)
     }
   }
 

@@ -66,13 +66,17 @@ fn Script.add(edit self, time: Str, fixture: Str, take change: Change) {
   plan = plans.first_where(it => {
     it.beam(fixture) is not none or it.diverters.any(each => each.name == fixture)
   }) else panic("no belt has it")
+
   @changes.push((time.to_int() else panic("it isn't a time"), plan.name, change))
 }
 
 fn Script.count(self, belt: Str, time: Int) -> Int {
   var last = (0, 0)
   for next in @counts.get(belt) else [] {
-    if time < next.0 { return last.1 + (next.1 - last.1) * (time - last.0) / (next.0 - last.0) }
+    if time < next.0 {
+      return last.1 + (next.1 - last.1) * (time - last.0) / (next.0 - last.0)
+    }
+
     last = next
   }
 

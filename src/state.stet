@@ -1,7 +1,7 @@
 // The stored data, and the rules that every change to it has to follow.
 import server/saved_state
 import server/store
-import ./bag { Bag, copies, Length, unknown_length, unknown_rival }
+import ./bag { Bag, copies, Length, Rival, unknown_length, unknown_rival }
 import ./belt { Belt, Loss }
 import ./inbox { Progress }
 import ./crossing { Crossing }
@@ -52,7 +52,8 @@ pub data Journey {
   place: Text,
   last_beam: Text,
   length: Length = unknown_length,
-  shift: Int = 0,  // The number of the shift that has this ending in its counts.
+  shift: Int = 0,               // The number of the shift that has this ending in its counts.
+  rivals: List<Rival>? = none,  // They're only kept for a lost bag.
 }
 
 // `earlier` has the part of the totals that's for journeys which ended in earlier shifts. Only
@@ -223,7 +224,11 @@ fn reopened(id: Int, journey: Journey) -> Located? {
   is_closed = journey.outcome is :delivered and not journey.is_uncertain
   if is_closed or journey.outcome is :struck_off { return none }
   var bag = Bag.unplaced(id, journey.tag, journey.entered, journey.length, journey.last_beam)
-  if journey.is_uncertain { bag.doubt([unknown_rival]) }
+  if journey.is_uncertain {
+    bag.doubt([unknown_rival])
+    bag.doubt(journey.rivals else [Rival.nameless(unknown_length)])
+  }
+
   Located { bag, spot: :ended(journey) }
 }
 
@@ -344,6 +349,7 @@ fn State.end(
     last_beam,
     length: bag.length,
     shift,
+    rivals: if outcome is :lost(_) { bag.rivals } else { none },
   }
 
   @count(journey, 1)

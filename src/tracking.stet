@@ -1,7 +1,9 @@
 // Applies a report to the state. Nothing here waits or reads a clock.
 part checkpoints, searches
 
-import ./bag { Bag, copies, Estimate, Label, Shadow, unknown_length, unknown_rival, Way }
+import ./bag {
+  Bag, copies, Estimate, grace_mm, Label, Rival, Shadow, unknown_length, unknown_rival, Way,
+}
 import ./belt { Check, Departure, Ending, Reading, Rider }
 import ./crossing { Crossing }
 import ./inbox { Progress }
