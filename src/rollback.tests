@@ -3,6 +3,7 @@ import random
 import ./bag { Bag }
 import ./layout { BeamPlan, BeltPlan, Layout, LayoutFile }
 import ./report { BeltReport, Change, Report }
+import ./script { belt_of, Script }
 import ./state { State, Totals }
 import ./tracking
 
@@ -86,4 +87,33 @@ test "a rollback changes nothing, once the belt has made it up" (seed: u64) {
   }
 
   expect rolling.state.totals == Totals { entered: 3, delivered: 3 }
+}
+
+// ## Bags that come onto a belt that has rolled back
+
+// The bag A comes onto b at 8350. It's due at b-1 when the count of b has gained 1150 from then.
+fn onto_rolled_back(take counts: List<(Int, Int)>, due: Int) -> Script {
+  a = belt_of("a", 8000, [1000, 6000], readers: [1000], onto: "b")
+  var script = Script(
+    [a, belt_of("b", 8000, [1500, 5000])],
+    ["a-1 1000-1700 A", "a-2 6000-6700", "b-1 {due}-{due + 700}", "b-2 {due + 3500}-{due + 4200}"],
+  )
+
+  script.counts["b"] = counts
+  script.run_to(25_000)
+  script
+}
+
+fn Script.expect_one_delivered(self, exit: Str) {
+  expect @totals() == (1, 1, 0) and @ask("incidents").is_empty()
+  expect @row("A") == "#1/A certain delivered place={exit}"
+}
+
+test "a bag that comes onto a belt that stands rolled back is on time at its beam" {
+  count = 7000 - each(160, 300, 900)
+  onto_rolled_back([(7000, 7000), (7100, count), (12_000, count)], 13_150).expect_one_delivered("b")
+}
+
+test "so is one that comes on while the belt makes that up" {
+  onto_rolled_back([(7000, 7000), (7100, 6100), (8000, 6100)], 9500).expect_one_delivered("b")
 }
