@@ -1,9 +1,11 @@
-// A row of bags rides one belt, which stops and rolls back by up to 1 m at any moment.
+// Belts stop and roll back by up to 1 m at any moment. First, a row of bags rides one belt.
 import random
 import ./bag { Bag }
-import ./layout { BeamPlan, BeltPlan, Layout, LayoutFile }
+import ./helpers { layout_with }
+import ./layout { BeamPlan, BeltPlan, DiverterPlan, Join, Layout, LayoutFile }
 import ./report { BeltReport, Change, Report }
 import ./script { belt_of, Script }
+import ./simulator { Airport }
 import ./state { State, Totals }
 import ./tracking
 
@@ -79,7 +81,12 @@ test "a rollback changes nothing, once the belt has made it up" (seed: u64) {
     rolling.move(step_mm)
     if rng.below(60) == 0 {
       steps = 1 + rng.below(max_rollback_mm / step_mm)
-      for _ in 0..steps { rolling.move(-step_mm) }
+      if rng.below(2) == 0 {
+        rolling.move(-step_mm * steps)  // It's all over between two reports.
+      } else {
+        for _ in 0..steps { rolling.move(-step_mm) }
+      }
+
       for _ in 0..steps { rolling.move(step_mm) }
     }
 
@@ -116,4 +123,92 @@ test "a bag that comes onto a belt that stands rolled back is on time at its bea
 
 test "so is one that comes on while the belt makes that up" {
   onto_rolled_back([(7000, 7000), (7100, 6100), (8000, 6100)], 9500).expect_one_delivered("b")
+}
+
+// ## Drawn rollbacks
+
+const way_off_mm = 6000
+
+// Bags leave a at 6 m, by its end or a diverter. The first beam on b may be as near as is allowed.
+fn random_line(edit rng: random.Rng) -> Airport {
+  join = Join { belt: "b", at_mm: [0, 2000][rng.below(2)] }
+  first = join.at_mm + [1000, 1000, 1500, 3000][rng.below(4)]
+  readers = [first, 7000].filter(_ => rng.below(3) == 0)
+  b = BeltPlan {
+    ..belt_of("b", 9000, [first, 7000], readers),
+    controller: ["p", "q"][rng.below(2)],
+  }
+
+  var a = BeltPlan { ..belt_of("a", way_off_mm, [1000, 3500], readers: [1000]), onto: join }
+  if rng.below(2) == 0 {
+    a = belt_of("a", 10_000, [1000, 3500, 8000], readers: [1000])
+    a.diverters.push(DiverterPlan { name: "d", at_mm: way_off_mm, onto: join })
+  }
+
+  var airport = Airport { ..Airport.of(layout_with([a, b])), is_judged: false }
+  airport.diverting.add("d")
+  airport.run(2s)  // The simulator's counts can't go below 0.
+  airport
+}
+
+// Bags are put on just short of the reader, and a waits for room on b, so that none collide. A
+// reader reads a tag each time that its bag comes into the beam.
+fn Airport.tend(edit self, edit rng: random.Rng, edit to_load: Int) {
+  tails = @suitcases.filter(it => it.belt == "a").map(it => it.middle_um / 1000 - it.length / 2)
+  if to_load > 0 and tails.all(it => it > 1300) and rng.below(100) == 0 {
+    @put("t{to_load}", 300 + rng.below(600), "a")
+    to_load -= 1
+  }
+
+  join = @plant.plan("a").joins()[0].at_mm
+  is_near = @suitcases.any(it => {
+    it.belt == "a" and 0 < way_off_mm - it.middle_um / 1000 < 700
+  })
+
+  is_full = @suitcases.any(it => it.belt == "b" and it.middle_um / 1000 < join + 1200)
+  edit feeder = @drive("a")
+  if is_near and is_full { feeder.speed = min(feeder.speed, 0) }
+  blocked = copy @reported
+  @touched.retain(it => blocked.has(it.1))
+}
+
+fn random_rollbacks(edit rng: random.Rng) -> Airport {
+  var airport = random_line(edit rng), to_load = 4
+  var speeds = Map<Text, Int>(), highest = Map<Text, Int>()
+  while to_load > 0 or not airport.suitcases.is_empty() {
+    for name, edit drive in airport.drives {
+      edit speed = speeds.get_or_insert(name, 10)
+      if rng.below(if speed > 0 { 250 } else { 80 }) == 0 {
+        speed = [-10, -10, 0, 3, 10, 10, 15][rng.below(7)]
+      }
+
+      highest[name] = max(highest.get(name) else 0, drive.count)
+      is_at_limit = (highest.get(name) else 0) - drive.count - speed >= max_rollback_mm
+      drive.speed = if is_at_limit { 0 } else { speed }
+    }
+
+    airport.tend(edit rng, edit to_load)
+    airport.run(10ms)
+  }
+
+  for _, edit drive in airport.drives { drive.speed = 10 }
+  airport.run(8s)
+  airport
+}
+
+fn check_rollbacks(seed: u64) {
+  var rng = random.new(seed)
+  for _ in 0..5 {
+    airport = random_rollbacks(edit rng)
+    expect airport.ask("counts")[0].starts_with("entered=4 in_transit=0 delivered=4 lost=0 ")
+    expect airport.ask("incidents").is_empty() and airport.ask("jams").is_empty()
+    for tag, exit in airport.exits {
+      expect airport.status(tag) == "certain delivered place={exit}"
+    }
+  }
+}
+
+test "however two belts stop and roll back, each bag is delivered once" (seed: u64) {
+  set_time_limit(120s)
+  check_rollbacks(seed)
 }

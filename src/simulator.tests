@@ -57,6 +57,7 @@ pub data Airport {
   blocked_at: Map<Text, Int> = Map(),  // The count at which each beam's shadow began.
   last_casts: Map<Text, Cast> = Map(),
   judge: Judge = Judge {},
+  is_judged: Bool = true,  // The judge takes each shadow to be cast once, going forward.
   numbers: Map<Text, Int> = Map(),
   reports: List<Report> = [],  // All that its controllers have made.
 }
@@ -139,7 +140,7 @@ fn Airport.report(edit self) {
     if @time % report_interval_ms != 0 and belts.all(it => it.changes.is_empty()) { continue }
     @numbers.increment(controller)
     number = @numbers.get(controller) else panic("it has just been counted")
-    casts = belts.flat_map(part => @ended_shadows(part))
+    casts = belts.filter(_ => @is_judged).flat_map(part => @ended_shadows(part))
     earlier = casts.map(cast => @state.belt(cast.belt).bags)
     made = Report { controller, run: 1, number, time: @time, belts }
     tracking.apply(edit @state, @plant, made)
