@@ -9,9 +9,9 @@
 
 ## Rules that must always hold
 The limits that these name are under "Limits" in README.md.
-1. Stopping a belt never makes its bags overdue or lost, and never counts a bag twice. Its limits are
-   those under "Stops", "A bunch that parts while reports are held up" and "A shared shadow can leave a
-   bag too many".
+1. Stopping a belt never makes its bags overdue or lost, and never counts a bag twice, even if it rolls
+   back by under 1 m. Its limits are those under "Stops", "A bunch that parts while reports are held
+   up" and "A shared shadow can leave a bag too many".
 2. Bags that shared a shadow are uncertain until there's evidence to separate them. Its limits are "A
    small bag that snags" and "A row of lookalikes that slips". With "Long stretches", bags are also
    uncertain that never shared one. They're uncertain afterward whatever tags were read in it, within
@@ -89,8 +89,9 @@ The limits that these name are under "Limits" in README.md.
 - A bag that has already gone by a beam when that's added to the layout is lost there, and appears
   at the next.
 - A new run makes the bags on that controller's belts uncertain for good. So does a count that jumps
-  over 100 m on or 1 m back. A smaller rollback is ignored until the belt has made it up, and so
-  are the shadows and tags of bags that it takes back through a beam.
+  over 100 m on or 1 m back. The shadows and tags of bags that a smaller rollback takes back through a
+  beam are ignored. A bag that comes on meanwhile is expected by where the belt really stood. Until
+  the rollback is made up, `nose_mm` and `due_in_mm` show every bag as it will be then.
 - A stretch is slipping if the median of its last 21 bags is 2% late. It takes five bags, and two
   beams at least 1 m apart on the same belt. Slip so bad that bags are lost there isn't measured.
 - A beam is jammed once it's blocked for over 3 m of travel, or three certain bags in a row miss it.

@@ -183,7 +183,7 @@ Three rules are checked on every save, and nothing is saved if one is broken. Th
 
 The rest is only tested. That includes merges, diverters, flickers, rollbacks, slip, jams, the ordering of reports, signatures and recovery from crashes. src/links.tests draws failing links and controllers, src/outages.tests compares the answers with those of links that never fail, src/nonsense.tests draws reports that make no sense, and test/load.py runs 2,000 belts over a lossy link, with a kill halfway and then a new shift, both with and without checkpoints. slow/outage.py cuts a feeder's link in real time, and is run by hand.
 
-Simulated conveyors that know the truth check the tracking through random stops, slip and collisions, and through merges whose feeders stop many times. At every shadow, src/identity.tests judges the names that were given. A wrong one fails the test, unless the truth shows that this bag met one of the coincidences that NOTES.md allows, as happens in about one troubled shift in a thousand. The drawn merges may lose or double a bag only in a run that meets the last limit under "Stops".
+Simulated conveyors that know the truth check the tracking through random stops, rollbacks, slip and collisions, and through merges whose feeders stop many times. At every shadow, src/identity.tests judges the names that were given. A wrong one fails the test, unless the truth shows that this bag met one of the coincidences that NOTES.md allows, as happens in about one troubled shift in a thousand. The drawn merges may lose or double a bag only in a run that meets the last limit under "Stops".
 
 src/checkpoints.tests has the worked cases for checkpoints. src/lookalikes.tests draws bags of one length that bunch, change places and are read, and checks that each certain one is in its place. src/mishaps.tests draws bags that snag, fall off, change places or aren't read, and judges each checkpoint's shadow by the truth. It also draws handovers among them, and compares each shift's counts with a slow model, and every other answer with a run that has none. The drawn stops, flickers, rollbacks and merges run with checkpoints too. A drawn stop may only leave a bag too many where the truth shows a wrong name in a shared shadow.
 

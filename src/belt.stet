@@ -35,6 +35,7 @@ pub type Belt {
   blocked_since: Map<Text, Int> = Map(),  // The travel at which each blocked beam was blocked.
   gone_mm: Map<Text, Int> = Map(),  // How much of each beam's last shadow has already ridden on.
   paused: Map<Text, Int> = Map(),  // The starts of the shadows that bags may have backed out of.
+  cleared_at: Map<Text, Int> = Map(),  // The furthest that the belt has stood as each beam cleared.
   endings: Map<Text, Ending> = Map(),  // The shadows that have ended, but aren't final.
   readings: List<Reading> = [],
   gone_bags: Map<Text, List<Label>> = Map(),  // Those that have left each checkpoint's shadow.
@@ -321,8 +322,8 @@ pub fn Belt.land_arrivals(edit self, plan: BeltPlan) -> List<Departure> {
   for arrival in replace(edit @arriving, []) {
     if not @odometer.has_reached(arrival.time) {
       @arriving.push(arrival)
-    } else if @odometer.travel_at(arrival.time) is some(travel) {
-      @bags.push(arrival.landed(travel))
+    } else if @odometer.position_at(arrival.time) is some(position) {
+      @bags.push(arrival.landed(position))
     } else {
       departures.push(Departure { bag: arrival.bag, fate: :lost(:unaligned, plan.name) })
     }
@@ -364,7 +365,7 @@ fn Belt.follow(self, plan: BeltPlan, edit bag: Bag, behind: Odometer) {
       behind,
       @odometer,
       beam.at_mm,
-      @shadow_start(beam) else @travel(),
+      @shadow_start(beam) else @paused.get(beam.name) else @travel(),
     )
   crossing.follow_feeder(edit bag, behind, @odometer, was_missed)
 }
@@ -443,8 +444,17 @@ pub fn Belt.block(edit self, beam: BeamPlan) {
     return @resume(beam, ending)
   }
 
-  @blocked_since[beam.name] = @paused.swap_remove(beam.name) else @travel()
+  @blocked_since[beam.name] = @next_start(beam)
+  _ = @paused.swap_remove(beam.name)
   _ = @gone_mm.swap_remove(beam.name)
+}
+
+// Where a shadow begins if the beam is blocked now. A belt that has rolled back brings its old bags
+// through again, and they begin none. But one that has since come on may reach the beam too.
+fn Belt.next_start(self, beam: BeamPlan) -> Int {
+  position = @odometer.position()
+  is_old = @cleared_at.get(beam.name) is some(end) and position < end + min_gap_mm
+  if is_old { @paused.get(beam.name) else @travel() } else { position }
 }
 
 // Adds the bag whose tag was read, unless it has already been read in this shadow.
@@ -460,7 +470,10 @@ pub fn Belt.read_tag(edit self, reader: BeamPlan, tag: Str, id: Int, time: Time)
     length: unknown_length,
     last_beam: reader.name,
     passed: 0,
-    estimate: Estimate.exact(@blocked_since.get(reader.name) else @travel(), reader.at_mm),
+    estimate: Estimate.exact(
+      @blocked_since.get(reader.name) else @next_start(reader),
+      reader.at_mm,
+    ),
   })
 
   true

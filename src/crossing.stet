@@ -4,7 +4,7 @@ import ./bag { Bag, Estimate, Feeder, Origin, position_tolerance_mm }
 import ./layout { Join }
 import ./odometer { Odometer, Time }
 
-// A bag on its way to another belt. Its estimate supposes that belt's travel to be 0 at `time`.
+// A bag on its way to another belt. Its estimate supposes that belt to stand at 0 at `time`.
 pub data Crossing { bag: Bag, time: Time }
 
 // A bag is handed on a little before it's expected to cross, in case its belt stops just then.
@@ -55,16 +55,16 @@ pub fn begin(bag: Bag, belt: Str, odometer: Odometer, position: Int, join: Join)
   }
 }
 
-// `travel` is the new belt's, at the time of the crossing.
-pub fn Crossing.landed(self, travel: Int) -> Bag {
+// `position` is where the new belt stood, at the time of the crossing.
+pub fn Crossing.landed(self, position: Int) -> Bag {
   given = @bag.estimate
   Bag {
     ..@bag,
     estimate: Estimate {
       ..given,
-      offset: given.offset + travel,
-      earliest: given.earliest + travel,
-      latest: given.latest + travel,
+      offset: given.offset + position,
+      earliest: given.earliest + position,
+      latest: given.latest + position,
     },
   }
 }
@@ -82,7 +82,7 @@ pub fn skip_missed(
 
   edit feeder = bag.feeder else return false
   ride = bag.estimate.closes(position) - bag.estimate.latest - bag.estimate.fixed_at
-  missed = in_step(ahead, watched - ride, behind) else return false
+  missed = behind.travel_at(ahead.time_leaving(watched - ride) else return false) else return false
   if missed < feeder.seen { return false }
   feeder.seen = min(missed, feeder.clears_at)
   true
@@ -113,23 +113,26 @@ pub fn follow_feeder(edit bag: Bag, behind: Odometer, ahead: Odometer, was_misse
   nose = bag.estimate.fixed_at
   lead_mm = lead(bag)
   edit estimate = bag.estimate
-  if in_step(behind, feeder.seen, ahead) is some(travel) {
+  if in_step(behind, feeder.seen, ahead) is some(position) {
     estimate.earliest = if was_missed {
-      travel - nose
+      position - nose
     } else {
-      min(estimate.earliest, travel + lead_mm - nose)
+      min(estimate.earliest, position + lead_mm - nose)
     }
 
     estimate.offset = max(estimate.offset, estimate.earliest)
   }
 
-  if feeder.seen <= feeder.due <= reached and in_step(behind, feeder.due, ahead) is some(travel) {
-    estimate.offset = travel - nose
+  if feeder.seen <= feeder.due <= reached and in_step(behind, feeder.due, ahead) is some(position) {
+    estimate.offset = position - nose
   }
 
   estimate.earliest = min(estimate.earliest, estimate.offset)
-  estimate.latest =
-    max(estimate.latest, (in_step(behind, reached, ahead) else ahead.travel()) - nose)
+
+  // The last crossing may be the furthest ahead, if the new belt has rolled back.
+  last = (in_step(behind, reached, ahead) else ahead.travel()) - nose
+  if ahead.position() < ahead.travel() { estimate.earliest = min(estimate.earliest, last) }
+  estimate.latest = max(estimate.latest, last)
   bag.feeder = if reached == feeder.clears_at {
     none
   } else {
@@ -137,7 +140,7 @@ pub fn follow_feeder(edit bag: Bag, behind: Odometer, ahead: Odometer, was_misse
   }
 }
 
-// The travel of the belt `other`, as the belt `one` moved on from `travel`.
-fn in_step(one: Odometer, travel: Int, other: Odometer) -> Int? {
-  other.travel_at(try one.time_leaving(travel))
+// Where the belt `ahead` stood, as the belt `behind` moved on from `travel`.
+fn in_step(behind: Odometer, travel: Int, ahead: Odometer) -> Int? {
+  ahead.position_at(try behind.time_leaving(travel))
 }

@@ -9,7 +9,7 @@ const min_gap_mm = 50
 pub data Ending {
   shadow: Shadow,
   time: Time,
-  final_at: Int,  // The travel at which it can no longer be a flicker.
+  final_at: Int,  // Where the belt stands once it can no longer be a flicker.
   is_unexplained: Bool = false,
   incidents: List<Incident> = [],
   matched: List<(Bag, Bag)> = [],  // Each bag that the match changed, before and after.
@@ -20,13 +20,14 @@ pub data Ending {
 // back to its start, and then it goes on if the beam is blocked before that's made up.
 pub fn Belt.clear(edit self, beam: BeamPlan, time: Time) -> Shadow? {
   shadow = Shadow { start: try @blocked_since.swap_remove(beam.name), end: @odometer.position() }
+  @cleared_at[beam.name] = max(@cleared_at.get(beam.name) else shadow.end, shadow.end)
   is_short = shadow.length() < min_length_mm
   if is_short and shadow.end < @travel() {
     @paused[beam.name] = shadow.start
     return none
   }
 
-  final_at = max(shadow.end + min_gap_mm, @travel() + 1)
+  final_at = shadow.end + min_gap_mm
   @endings[beam.name] = Ending { shadow, time, final_at, gauge: @gauges.get(beam.name) }
   if is_short { return none }
   _ = @misses.swap_remove(beam.name)
@@ -109,7 +110,7 @@ fn Belt.resume(edit self, beam: BeamPlan, take ending: Ending) {
 // The shadow of a beam that may be flickering.
 fn Belt.broken_shadow(self, beam: BeamPlan) -> Shadow? {
   ending = try @endings.get(beam.name)
-  if @travel() < ending.final_at { ending.shadow } else { none }
+  if @odometer.position() < ending.final_at { ending.shadow } else { none }
 }
 
 // A shadow that's longer than its bags is a jam's. They stay where they are while it may go on.

@@ -13,7 +13,10 @@ const max_rollback_um = 1_000_000
 // Milliseconds since 1970, by a controller's clock.
 pub type Time = Int where 0 <= it <= 1 << 47
 
-data Reading { time: Time, travel: Int }
+// `rollback` is how far the belt then stood behind its travel.
+data Reading { time: Time, travel: Int, rollback: Int = 0 }
+
+fn Reading.position(self) -> Int { @travel - @rollback }
 
 pub type Odometer {
   count: u32? = none,  // The highest count so far, allowing for wrapping.
@@ -75,24 +78,29 @@ pub fn Odometer.record(edit self, count: u32, um_per_count: Int, time: Time) -> 
   if has_jumped or step_um >= 0 { @count = count }
   @rollback_um = if has_jumped { 0 } else { max(-step_um, 0) }
   if not has_jumped and step_um > 0 { @travel_um += step_um }
-  remember(edit @readings, time, @travel_um / 1000)
+  travel = @travel()
+  reading = Reading { time, travel, rollback: travel - @position() }
+  remember(edit @readings, reading)
 
   if has_jumped { :jumped } else if @travel() != before { :moved } else { :still }
 }
 
-fn remember(edit readings: List<Reading>, time: Time, travel: Int) {
+fn remember(edit readings: List<Reading>, reading: Reading) {
+  Reading { time, travel, rollback } = reading
+
   // If the clock has been set back, the later readings no longer line up with other belts'.
   while readings.last() is some(last) and last.time > time { _ = readings.pop() }
 
   // A stop takes two readings however long it is, so that it can't push out the others.
   if readings.last_items(2) is [previous, last] {
-    is_within_stop = previous.travel == travel
+    is_within_stop =
+      previous.travel == travel and previous.rollback == rollback and last.rollback == rollback
     is_crowded =
       previous.travel < last.travel < travel and last.time - previous.time < min_reading_interval_ms
     if is_within_stop or is_crowded { _ = readings.pop() }
   }
 
-  readings.push(Reading { time, travel })
+  readings.push(reading)
   if readings.size > max_readings { _ = readings.remove(least_useful(readings)) }
 }
 
@@ -106,8 +114,9 @@ fn least_useful(readings: [Reading]) -> Int {
   var best = 1, least = F64.infinity()
   for index in 1..readings.size - 1 {
     meters_back = F64(travel - readings[index].travel) / 1000.0
-    cost =
-      bend(readings[index - 1], readings[index], readings[index + 1]) / (1.0 + meters_back).powi(2)
+    (before, reading, after) = (readings[index - 1], readings[index], readings[index + 1])
+    error = max(bend(before, reading, after), rollback_bend(before, reading, after))
+    cost = error / (1.0 + meters_back).powi(2)
     if cost < least { (best, least) = (index, cost) }
   }
 
@@ -121,6 +130,12 @@ fn bend(before: Reading, reading: Reading, after: Reading) -> F64 {
   area =
     F64(reading.time - before.time) * F64(travel) - F64(reading.travel - before.travel) * F64(time)
   area.abs() / F64(max(min(time, travel), 1))
+}
+
+// How many millimeters a reading's rollback is from the line between two others.
+fn rollback_bend(before: Reading, reading: Reading, after: Reading) -> F64 {
+  part = F64(reading.time - before.time) / F64(max(after.time - before.time, 1))
+  (F64(reading.rollback - before.rollback) - part * F64(after.rollback - before.rollback)).abs()
 }
 
 // Whether it has a count from this time or before.
@@ -143,12 +158,17 @@ pub fn Odometer.has_reached(self, time: Time) -> Bool {
 }
 
 // Returns none if the time is yet to be reported, or is from before the first count.
-pub fn Odometer.travel_at(self, time: Time) -> Int? {
+pub fn Odometer.travel_at(self, time: Time) -> Int? { @value_at(time, it => it.travel) }
+
+// The same for where the belt really stood, which is where a bag that came onto it then is put.
+pub fn Odometer.position_at(self, time: Time) -> Int? { @value_at(time, it => it.position()) }
+
+fn Odometer.value_at(self, time: Time, value: pure fn(Reading) -> Int) -> Int? {
   index = try @readings.find_where(reading => reading.time >= time)
   after = @readings[index]
-  if after.time == time { return after.travel }
+  if after.time == time { return value(after) }
   before = try @readings.get(index - 1)
-  before.travel + share(after.travel - before.travel, time - before.time, after.time - before.time)
+  value(before) + share(value(after) - value(before), time - before.time, after.time - before.time)
 }
 
 // Returns when the belt moved on from this travel, or none if it hasn't or that wasn't reported.
@@ -158,8 +178,8 @@ pub fn Odometer.time_leaving(self, travel: Int) -> Time? {
   index = try @readings.find_where(reading => reading.travel > travel)
   after = @readings[index]
   before = try @readings.get(index - 1)
-  before.time
-    + share(after.time - before.time, travel - before.travel, after.travel - before.travel)
+  from = before.position()
+  before.time + share(after.time - before.time, travel - from, after.travel - from)
 }
 
 fn share(amount: Int, part: Int, whole: Int) -> Int {

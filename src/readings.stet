@@ -6,7 +6,7 @@ part of belt
 pub data Reading { beam: Text, tag: Text, position: Int, time: Time }
 
 pub fn Belt.note_reading(edit self, beam: BeamPlan, tag: Str, time: Time) {
-  (position, start) = (@odometer.position(), @shadow_start(beam) else @travel())
+  (position, start) = (@odometer.position(), @shadow_start(beam) else @next_start(beam))
   if position < start { return }  // The belt has rolled an earlier bag back.
   @readings.retain(it => it.beam != beam.name or (it.tag != tag and it.position >= start))
   @readings.push(Reading { beam: beam.name, tag, position, time })

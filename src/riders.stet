@@ -14,9 +14,12 @@ pub fn Belt.riders(self, plan: BeltPlan, onto: Str, ahead: Odometer) -> List<Rid
     estimate = Estimate { ..each.estimate, offset: each.estimate.earliest }
     likely = @way_onto(plan, each, onto)
     arrival = likely else @way_onto(plan, Bag { ..each, estimate }, onto) else continue
-    var bag = arrival.landed(ahead.travel_at(arrival.time) else continue)
+    var bag = arrival.landed(ahead.position_at(arrival.time) else continue)
     crossing.follow_feeder(edit bag, @odometer, ahead, false)
-    if likely is none { bag.estimate.offset = ahead.travel() - bag.estimate.fixed_at }
+    if likely is none {
+      bag.estimate.offset = ahead.position() - bag.estimate.fixed_at
+    }
+
     riders.push(Rider { from: plan.name, bag, is_likely: likely is not none })
   }
 

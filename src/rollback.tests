@@ -212,3 +212,11 @@ test "however two belts stop and roll back, each bag is delivered once" (seed: u
   set_time_limit(120s)
   check_rollbacks(seed)
 }
+
+test "a bag may cross as the next belt rolls back, and then back out of its first beam" {
+  check_rollbacks(each(15, 5675718182874828901, 2097163))
+}
+
+test "two bags that are put on while a belt makes up a rollback have a shadow each" {
+  check_rollbacks(15927926242194517196)
+}

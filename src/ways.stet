@@ -138,7 +138,7 @@ fn Belt.followed(self, plan: BeltPlan, bag: Bag, way: Way, behind: Odometer) -> 
   var there = bag.on(way)
   if way.crossed is some(time) {
     if not @odometer.has_reached(time) { return way }
-    there = Crossing { bag: there, time }.landed(@odometer.travel_at(time) else return missed)
+    there = Crossing { bag: there, time }.landed(@odometer.position_at(time) else return missed)
   }
 
   @follow(plan, edit there, behind)
