@@ -4,7 +4,7 @@ import ./bag { Bag }
 import ./helpers { layout_with }
 import ./layout { BeamPlan, BeltPlan, DiverterPlan, Join, Layout, LayoutFile }
 import ./report { BeltReport, Change, Report }
-import ./script { belt_of, Script }
+import ./script { belt_of, diverter_of, Script }
 import ./simulator { Airport }
 import ./state { State, Totals }
 import ./tracking
@@ -219,4 +219,21 @@ test "a bag may cross as the next belt rolls back, and then back out of its firs
 
 test "two bags that are put on while a belt makes up a rollback have a shadow each" {
   check_rollbacks(15927926242194517196)
+}
+
+// ## Diverters
+
+// The middle of A goes by d at 5350. The belt stops 500 mm later, and rolls back until 8000.
+test "a bag that's rolled back behind a diverter is followed if that then takes it" {
+  places: List<Int> = if each(false, true) { [1000, 3000, 8000] } else { [1000, 3000] }
+  var a = belt_of("a", 10_000, places, readers: [1000])
+  a.diverters.push(diverter_of("d", 5000, "s"))
+  var script = Script(
+    [a, belt_of("s", 5000, [2000])],
+    ["a-1 1000-1700 A", "a-2 3000-3700", "divert d {each(5800, 7500)}", "s-1 9950-10650"],
+  )
+
+  script.counts["a"] = [(5850, 5850), (6000, 5850), (6800, 5050), (8000, 5050)]
+  script.run_to(25_000)
+  script.expect_one_delivered("s")
 }
