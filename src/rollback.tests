@@ -172,7 +172,7 @@ fn Airport.tend(edit self, edit rng: random.Rng, edit to_load: Int) {
   @touched.retain(it => blocked.has(it.1))
 }
 
-fn random_rollbacks(edit rng: random.Rng) -> Airport {
+fn random_rollbacks(edit rng: random.Rng, has_flips: Bool = false) -> Airport {
   var airport = random_line(edit rng), to_load = 4
   var speeds = Map<Text, Int>(), highest = Map<Text, Int>()
   while to_load > 0 or not airport.suitcases.is_empty() {
@@ -185,6 +185,10 @@ fn random_rollbacks(edit rng: random.Rng) -> Airport {
       highest[name] = max(highest.get(name) else 0, drive.count)
       is_at_limit = (highest.get(name) else 0) - drive.count - speed >= max_rollback_mm
       drive.speed = if is_at_limit { 0 } else { speed }
+    }
+
+    if has_flips and rng.below(100) == 0 and not airport.diverting.swap_remove("d") {
+      airport.diverting.add("d")
     }
 
     airport.tend(edit rng, edit to_load)
@@ -236,4 +240,21 @@ test "a bag that's rolled back behind a diverter is followed if that then takes 
   script.counts["a"] = [(5850, 5850), (6000, 5850), (6800, 5050), (8000, 5050)]
   script.run_to(25_000)
   script.expect_one_delivered("s")
+}
+
+fn check_flips(seed: u64) {
+  var rng = random.new(seed)
+  for _ in 0..5 {
+    airport = random_rollbacks(edit rng, has_flips: true)
+    expect airport.ask("counts")[0].starts_with("entered=4 in_transit=0 delivered=4 lost=0 ")
+    for tag, exit in airport.exits {
+      expect airport.status(tag) == "certain delivered place={exit}"
+        or airport.status(tag, 2) == "uncertain delivered"
+    }
+  }
+}
+
+test "whenever a diverter moves among the rollbacks, each bag is delivered once" (seed: u64) {
+  set_time_limit(120s)
+  check_flips(seed)
 }
