@@ -68,6 +68,8 @@ The limits that these name are under "Limits" in README.md.
   passes. If the diverter moves while the middle could be at it, by the window above, the bag is
   looked for both ways. It belongs to the way whose next beam shows it, and that alone doesn't make
   it uncertain. Meanwhile it's in transit, and listed on the diverter's belt.
+- A bag that went straight on is also looked for both ways if a rollback brings it to the diverter
+  again while that's diverting.
 - If neither way shows such a bag, it's lost once, on the way that its prediction favored. If the
   straight way is an exit with no more beams, it's delivered there as uncertain instead. Either
   waits until each way's belt has run far enough. A recount of any of them makes the bag uncertain.

@@ -127,6 +127,7 @@ The first three exceptions don't need a stop, and apply to any bunch that's part
 - If a diverter takes only some of a bunch, which ones is guessed from their order.
 - A bag over 2 m long can stand on a stopped belt while it blocks a running belt's beam. That looks like a jam, and after 30 m of it the bag can be lost.
 - A bag is looked for one belt ahead, so a bunch that reaches from one beam right across the next belt isn't followed onto a third.
+- If two bags of about the same length are both sought on a branch that stands still, either can take the other's shadow. One suitcase is then counted twice.
 - If a feeder stops with a bag on the brink of a merge, nobody knows when that bag crossed. A shadow can then go to the wrong one of two bags of about the same length, and the other is lost or counted twice. That happens in about 1 of 1,800 simulated shifts of ten bags with many such stops, and in 1 of 200 if they come in bunches.
 
 ## What's proved

@@ -193,6 +193,23 @@ test "a bag isn't sought on a branch that's taken out of the layout" {
   expect airport.status("A", 4) == "certain lost why=overdue place=a-3"
 }
 
+// README.md gives this limit. A goes straight on and stops in a-3, and B is pushed.
+test "of two lookalikes that are sought on a stopped branch, the wrong one can take its shadow" {
+  var airport = Airport { ..flipped(true, was_diverting: true), is_judged: false }
+  airport.drive("s").speed = 0
+  airport.put("B", 700, "a", 3990)
+  airport.run(2260ms)
+  airport.flip()
+  airport.run(150ms)
+  airport.drive("a").speed = 0
+  airport.drive("s").speed = 10
+  airport.run(10s)
+  airport.drive("a").speed = 10
+  airport.run(15s)
+  expect airport.exits == Map.of_pairs([("B", "s"), ("A", "a")])
+  expect airport.ask("counts")[0].starts_with("entered=3 in_transit=0 delivered=3 lost=0 ")
+}
+
 // ## Drawn diverters
 
 // What comes next for a bag that d lets by: a beam, the end of an exit, the belt t, or a second

@@ -153,10 +153,11 @@ fn random_line(edit rng: random.Rng) -> Airport {
 
 // Bags are put on just short of the reader, and a waits for room on b, so that none collide. A
 // reader reads a tag each time that its bag comes into the beam.
-fn Airport.tend(edit self, edit rng: random.Rng, edit to_load: Int) {
+fn Airport.tend(edit self, edit rng: random.Rng, edit to_load: Int, are_unlike: Bool) {
   tails = @suitcases.filter(it => it.belt == "a").map(it => it.middle_um / 1000 - it.length / 2)
   if to_load > 0 and tails.all(it => it > 1300) and rng.below(100) == 0 {
-    @put("t{to_load}", 300 + rng.below(600), "a")
+    length = 300 + rng.below(600)
+    @put("t{to_load}", if are_unlike { [300, 470, 670, 900][to_load - 1] } else { length }, "a")
     to_load -= 1
   }
 
@@ -191,7 +192,8 @@ fn random_rollbacks(edit rng: random.Rng, has_flips: Bool = false) -> Airport {
       airport.diverting.add("d")
     }
 
-    airport.tend(edit rng, edit to_load)
+    // README.md has the limit on two lookalikes that are both sought on a stopped branch.
+    airport.tend(edit rng, edit to_load, are_unlike: has_flips)
     airport.run(10ms)
   }
 
@@ -232,13 +234,28 @@ test "a bag that's rolled back behind a diverter is followed if that then takes 
   places: List<Int> = if each(false, true) { [1000, 3000, 8000] } else { [1000, 3000] }
   var a = belt_of("a", 10_000, places, readers: [1000])
   a.diverters.push(diverter_of("d", 5000, "s"))
+
+  // It may stop again until 20000, with the bag a little short of d, or a little past.
+  (count, taken) = each((5300, 8250), (5300, 20_050), (5400, 8300), (5400, 20_000))
   var script = Script(
     [a, belt_of("s", 5000, [2000])],
-    ["a-1 1000-1700 A", "a-2 3000-3700", "divert d {each(5800, 7500)}", "s-1 9950-10650"],
+    [
+      "a-1 1000-1700 A",
+      "a-2 3000-3700",
+      "divert d {each(5800, 7500)}",
+      "s-1 {taken + 1650}-{taken + 2350}",
+    ],
   )
 
-  script.counts["a"] = [(5850, 5850), (6000, 5850), (6800, 5050), (8000, 5050)]
-  script.run_to(25_000)
+  script.counts["a"] = [
+    (5850, 5850),
+    (6000, 5850),
+    (6800, 5050),
+    (8000, 5050),
+    (count + 2950, count),
+    (20_000, count),
+  ]
+  script.run_to(35_000)
   script.expect_one_delivered("s")
 }
 

@@ -65,7 +65,10 @@ fn move_belt(edit state: State, plant: Layout, part: BeltReport, time: Time) {
     restart_count(edit state, plant, plan, time)
   }
 
-  departures = state.belt_to_edit(part.belt).advance(plan, part.count, time)
+  edit belt = state.belt_to_edit(part.belt)
+  (stood_at, travel) = (belt.odometer.position(), belt.travel())
+  departures = belt.advance(plan, part.count, time)
+  if stood_at < travel { belt.retrace(plan, stood_at, time) }
   send_on(edit state, plant, part.belt, departures, time)
 }
 

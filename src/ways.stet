@@ -46,6 +46,65 @@ pub fn Belt.reopen(edit self, plan: BeltPlan, diverter: DiverterPlan) {
   }
 }
 
+// Call this as the belt makes up a rollback, having stood at `from`. A bag that went straight on at
+// a diverter may be coming to it again, so each step that could take it there adds a way.
+pub fn Belt.retrace(edit self, plan: BeltPlan, from: Int, time: Time) {
+  claim @bag_count() == (old self).bag_count()
+  claim @has_same_bags(old self)
+
+  to = @odometer.position()
+  for diverter in plan.diverters.filter(it => from < to and @diverter(it).is_diverting) {
+    for edit each in @bags {
+      nearest = each.middle_due(diverter.at_mm).clamp(from, to)
+      if each.passed >= diverter.at_mm and is_in_reach(each, plan, diverter, nearest) {
+        add_second_way(edit each, diverter, to - from, time)
+      }
+    }
+  }
+}
+
+// The bag may have crossed in the `step_mm` that ended at `time`.
+fn add_second_way(edit bag: Bag, diverter: DiverterPlan, step_mm: Int, time: Time) {
+  claim bag.id == (old bag).id
+
+  // So that they can't pile up, it keeps none that's missed, and only two that are yet to land.
+  bag.ways.retain(it => it.left_at != diverter.at_mm or not it.is_missed)
+  waiting =
+    bag.ways.last_items(2).count(it => it.left_at == diverter.at_mm and it.crossed is not none)
+  if waiting == 2 { _ = bag.ways.pop() }
+
+  estimate = Estimate.exact(0, bag.nose_with_middle_at(diverter.onto.at_mm))
+  bag.ways.push(Way {
+    belt: diverter.onto.belt,
+    left_at: diverter.at_mm,
+    passed: diverter.onto.at_mm,
+    estimate: Estimate { ..estimate, earliest: estimate.earliest - step_mm },
+    feeder: none,
+    host: none,
+    crossed: time,
+  })
+}
+
+// Makes one way of those that a rollback has given a bag at one diverter.
+fn merge_ways(take ways: List<Way>) -> List<Way> {
+  var merged = List<Way>()
+  for way in take ways {
+    if edit merged.first_where(it => can_merge(it, way)) is some(first) {
+      first.estimate.earliest = min(first.estimate.earliest, way.estimate.earliest)
+      first.estimate.latest = max(first.estimate.latest, way.estimate.latest)
+    } else {
+      merged.push(way)
+    }
+  }
+
+  merged
+}
+
+fn can_merge(one: Way, other: Way) -> Bool {
+  one.left_at == other.left_at
+    and [one, other].all(it => it.crossed is none and it.feeder is none and not it.is_missed)
+}
+
 // Gives back a bag that has been handed on to this belt, which is `name`, though it could still be
 // at its feeder's diverter. It's returned as it was there, with this belt as its only way.
 pub fn Belt.recall(
@@ -116,10 +175,10 @@ pub fn Belt.follow_ways(edit self, name: Str, plan: BeltPlan?, ahead: Belt) {
   claim @has_same_bags(old self)
 
   for edit each in @bags {
-    each.ways = each.ways.map(way => {
+    each.ways = merge_ways(each.ways.map(way => {
       if way.belt != name or way.is_missed { return way }
       ahead.followed(plan else return Way { ..way, is_missed: true }, each, way, @odometer)
-    })
+    }))
   }
 }
 
