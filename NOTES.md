@@ -73,13 +73,15 @@ The limits that these name are under "Limits" in README.md.
 - If neither way shows such a bag, it's lost once, on the way that its prediction favored. If the
   straight way is an exit with no more beams, it's delivered there as uncertain instead. Either
   waits until each way's belt has run far enough. A recount of any of them makes the bag uncertain.
-- A bag in a blocked beam is shown on that belt until its shadow ends, or until the next belt's
-  first beam shows that it has ridden on. It then keeps its number and tag, and it's `bunched` with
+- A bag in a blocked beam is shown on that belt until its shadow ends, or until the next beam, on
+  that belt or the next, shows that it has ridden on. It then keeps its number and tag, and it's `bunched` with
   those that it left in the beam. If it left two or more, and one could pass for it or hide beside
   it, it stays uncertain for good.
 - If a shadow fits two bags, and one may still be on a stopped feeder or is looked for both ways,
   it goes to the other. Both become uncertain.
-- A bag in a jam is only taken to have ridden on by a shadow that no punctual bag explains.
+- A bag in a jam is only taken to have ridden on by a shadow that no punctual bag explains. If the jam
+  had two or more, any of them may have got away since it began, even if it's over by the time that
+  shadow comes. They're looked for both ways at a diverter that has moved meanwhile.
 - A hidden bag that may have stayed on a stopped belt is in transit until after the restart. If it
   doesn't come then, it's wherever the bag that hid it is, or lost if it has become certain. A bag
   that goes on to another belt while one that it may hide is waited for stays uncertain.

@@ -121,8 +121,9 @@ With closely spaced bags, a long stretch between beams can't tell one bag from t
 ### Stops
 With the exceptions below, a stop of any length loses no bag and invents none, even if it parts a bunch that reaches from a beam onto the next belt. The bags that ride on are found by their shadows there. Where lengths can't say which those were, they all stay uncertain, and their names may be exchanged.
 
-The first three exceptions don't need a stop, and apply to any bunch that's parted.
-- A bag that's wholly hidden beside another is followed only where it's predicted to be, and is lost if the bunch parts just there. Three or more bags that were read in one shadow have only guessed lengths, so the same can happen to one of them.
+The first four exceptions don't need a stop, and apply to any bunch that's parted, as by a jam.
+- A bag that's wholly hidden beside another is followed only where it's predicted to be, and is lost if the bunch parts just there. Three or more bags that were read in one shadow have only guessed lengths, so the same can happen to one of them. It can to one of two, if they jam there and one gets away to a faster belt or a diverter.
+- If one bag of three sticks for under about 4 s and the others pass it, their shadow can go to the wrong ones, and a suitcase is counted twice. A bag that gets away from a jam is lost if the beam has been blocked for over 30 m by the time that it reaches the next.
 - If two bags' lengths differ by about the tolerance, and they've slipped or changed places, one can take the other's shadow. The other is then lost, and an untagged bag appears.
 - If a diverter takes only some of a bunch, which ones is guessed from their order.
 - A bag over 2 m long can stand on a stopped belt while it blocks a running belt's beam. That looks like a jam, and after 30 m of it the bag can be lost.
@@ -175,7 +176,7 @@ What follows is about the beams. A checkpoint's tag can end a doubt, and move a 
 - If a shadow fits the one bag that could be in it, but begins too early, any bag that takes it is uncertain.
 - A shadow only ends the doubt between two bags if one of them was alone in being expected, and the shadow fits its length and not the other's. The other's length has to be known, and if it's short enough to hide there, it can't be on that belt. That such a shadow does end it is only tested.
 - Moving, arriving on a belt and waiting for a feeder end no doubt. A recount makes a belt's bags uncertain for good.
-- When a bag is found to have ridden on to the next belt, neither it nor those that it leaves lose any doubt. If others are found in a beam that it has left, it and they are uncertain. Finding any of them is only tested, and can fail in a jam (bug 2 in REVIEWS.md).
+- When a bag is found to have ridden on from a beam, neither it nor those that it leaves lose any doubt. If others are found in a beam that it has left, it and they are uncertain. Finding any of them is only tested.
 - A sought bag keeps any doubt that a branch's shadow gave it. Taking a match back after a flicker also takes back its doubts, and that the whole shadow then gives the right ones is only tested.
 - When a missing bag is put beside the one that may have hidden it, both are uncertain. If that one has been delivered already, the missing bag is only delivered with it as uncertain. That the other stays uncertain on later belts, while the missing bag is waited for, is only tested.
 
@@ -184,7 +185,7 @@ Three rules are checked on every save, and nothing is saved if one is broken. Th
 
 The rest is only tested. That includes merges, diverters, flickers, rollbacks, slip, jams, the ordering of reports, signatures and recovery from crashes. src/links.tests draws failing links and controllers, src/outages.tests compares the answers with those of links that never fail, src/nonsense.tests draws reports that make no sense, and test/load.py runs 2,000 belts over a lossy link, with a kill halfway and then a new shift, both with and without checkpoints. slow/outage.py cuts a feeder's link in real time, and is run by hand.
 
-Simulated conveyors that know the truth check the tracking through random stops, rollbacks, slip and collisions, and through merges whose feeders stop many times. At every shadow, src/identity.tests judges the names that were given. A wrong one fails the test, unless the truth shows that this bag met one of the coincidences that NOTES.md allows, as happens in about one troubled shift in a thousand. The drawn merges may lose or double a bag only in a run that meets the last limit under "Stops".
+Simulated conveyors that know the truth check the tracking through random stops, rollbacks, jams, slip and collisions, and through merges whose feeders stop many times. At every shadow, src/identity.tests judges the names that were given. A wrong one fails the test, unless the truth shows that this bag met one of the coincidences that NOTES.md allows, as happens in about one troubled shift in a thousand. The drawn merges may lose or double a bag only in a run that meets the last limit under "Stops".
 
 src/checkpoints.tests has the worked cases for checkpoints. src/lookalikes.tests draws bags of one length that bunch, change places and are read, and checks that each certain one is in its place. src/mishaps.tests draws bags that snag, fall off, change places or aren't read, and judges each checkpoint's shadow by the truth. It also draws handovers among them, and compares each shift's counts with a slow model, and every other answer with a run that has none. The drawn stops, flickers, rollbacks and merges run with checkpoints too. A drawn stop may only leave a bag too many where the truth shows a wrong name in a shared shadow.
 

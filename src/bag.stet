@@ -49,8 +49,9 @@ pub fn Shadow.after(self, mm: Int) -> Shadow {
   Shadow { start: max(min(@start + mm, @end - min_length_mm), @start), end: @end }
 }
 
-// The best guess at a bag's offset, and its bounds when the nose was at `fixed_at`.
-pub data Estimate { offset: Int, earliest: Int, latest: Int, fixed_at: Int }
+// The best guess at a bag's offset, and its bounds when the nose was at `fixed_at`. If it was in a
+// jam with others, `getaway` is the least that its offset can be if it rode on while they stuck.
+pub data Estimate { offset: Int, earliest: Int, latest: Int, fixed_at: Int, getaway: Int? = none }
 
 pub fn Estimate.exact(travel: Int, position: Int) -> Estimate {
   offset = travel - position
@@ -64,6 +65,11 @@ pub fn Estimate.opens(self, position: Int) -> Int { @earliest + position - posit
 
 pub fn Estimate.closes(self, position: Int) -> Int {
   @latest + position + position_tolerance_mm + max(position - @fixed_at, 0) * max_slip_percent / 100
+}
+
+// Returns it with room for any getaway. That's unlikely, so it's only for a stray shadow.
+pub fn Estimate.freed(self) -> Estimate {
+  Estimate { ..self, earliest: min(@earliest, @getaway else @earliest) }
 }
 
 // Allows for a movement of its belt that wasn't counted.
@@ -165,8 +171,10 @@ pub fn Bag.middle_due(self, position: Int) -> Int { @estimate.due(@nose_with_mid
 // The least and the most travel at which its middle can be at a position.
 pub fn Bag.middle_window(self, position: Int) -> Shadow {
   nose = @nose_with_middle_at(position)
-  Shadow { start: @estimate.opens(nose), end: @estimate.closes(nose) }
+  Shadow { start: @estimate.freed().opens(nose), end: @estimate.closes(nose) }
 }
+
+pub fn Bag.freed(self) -> Bag { Bag { ..self, estimate: @estimate.freed() } }
 
 pub fn Bag.is_sought(self) -> Bool { not @ways.is_empty() }
 

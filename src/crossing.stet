@@ -110,6 +110,7 @@ pub fn follow_feeder(edit bag: Bag, behind: Odometer, ahead: Odometer, was_misse
   if behind.time_leaving(reached) is some(time) and not ahead.has_reached(time) { return }
 
   if was_missed { bag.cover = none }
+  if getaway_after(bag, behind, ahead) is some(offset) { bag.estimate.getaway = offset }
   nose = bag.estimate.fixed_at
   lead_mm = lead(bag)
   edit estimate = bag.estimate
@@ -138,6 +139,13 @@ pub fn follow_feeder(edit bag: Bag, behind: Odometer, ahead: Odometer, was_misse
   } else {
     Feeder { ..feeder, seen: reached + 1 }
   }
+}
+
+// The least offset that a bag has on its new belt, if it got away from a jam on its feeder.
+fn getaway_after(bag: Bag, behind: Odometer, ahead: Odometer) -> Int? {
+  origin = try bag.feeder?.origin
+  crosses = (try origin.estimate.getaway) + bag.nose_with_middle_at(origin.left_at)
+  (try in_step(behind, crosses - lead(bag), ahead)) - bag.estimate.fixed_at
 }
 
 // Where the belt `ahead` stood, as the belt `behind` moved on from `travel`.

@@ -1,18 +1,28 @@
 // A bag isn't handed on while its shadow lasts, nor before its guessed place in a bunch has
 // crossed. If its belt stops, it may be riding on the next one all the same, and a shadow there
-// shows it.
+// shows it. A bag can also ride on from a jam, to a beam on the next belt or on its own.
 part of belt
 
 // A bag of the belt `from`, as it would be on the next belt. It `is_likely` if it has crossed by
-// the best guess at its place, and otherwise only if it was at the front of its bunch.
-pub data Rider { from: Text, bag: Bag, is_likely: Bool }
+// the best guess at its place, and otherwise only if it was at the front of its bunch, or
+// `is_getaway`, which means that it rode on while another stuck.
+pub data Rider { from: Text, bag: Bag, is_likely: Bool, is_getaway: Bool }
 
-// The bags that may have crossed to the belt `onto`, whose odometer is `ahead`.
-pub fn Belt.riders(self, plan: BeltPlan, onto: Str, ahead: Odometer) -> List<Rider> {
+// The bags that may have crossed to the belt `onto`, whose odometer is `ahead`. They're for a
+// shadow there, which `is_stray` if its punctual bags don't explain it.
+pub fn Belt.riders(
+  self,
+  plan: BeltPlan,
+  onto: Str,
+  ahead: Odometer,
+  is_stray: Bool,
+) -> List<Rider> {
   var riders = List<Rider>()
-  for each in @guess_places(plan) {
+  for guessed in @guess_places(plan) {
+    is_getaway = is_stray and guessed.estimate.getaway is not none
+    each = if is_getaway { guessed.freed() } else { guessed }
     estimate = Estimate { ..each.estimate, offset: each.estimate.earliest }
-    likely = @way_onto(plan, each, onto)
+    likely = if is_getaway { none } else { @way_onto(plan, each, onto) }
     arrival = likely else @way_onto(plan, Bag { ..each, estimate }, onto) else continue
     var bag = arrival.landed(ahead.position_at(arrival.time) else continue)
     crossing.follow_feeder(edit bag, @odometer, ahead, false)
@@ -20,10 +30,40 @@ pub fn Belt.riders(self, plan: BeltPlan, onto: Str, ahead: Odometer) -> List<Rid
       bag.estimate.offset = ahead.position() - bag.estimate.fixed_at
     }
 
-    riders.push(Rider { from: plan.name, bag, is_likely: likely is not none })
+    riders.push(Rider { from: plan.name, bag, is_likely: likely is not none, is_getaway })
   }
 
   riders
+}
+
+// The bags that may have got away from a jam, or from a bunch that's still in an earlier beam, and
+// be coming to this one.
+pub fn Belt.getaways(self, plan: BeltPlan, beam: BeamPlan) -> List<Rider> {
+  bunched = plan.beams
+    .map(earlier => @bags.filter(it => @is_in_beam(it, plan, earlier)).map(it => it.id))
+    .filter(it => it.size > 1)
+  @guess_places(plan).filter_map(each => {
+    if each.estimate.getaway is none and not bunched.any(it => it.has(each.id)) { return none }
+    bag = try @way_to(plan, each.freed(), beam)
+    Rider { from: plan.name, bag, is_likely: false, is_getaway: true }
+  })
+}
+
+// Takes a bag through any beams that are blocked, at its earliest. Returns none unless that brings
+// it to `beam`.
+fn Belt.way_to(self, plan: BeltPlan, given: Bag, beam: BeamPlan) -> Bag? {
+  var bag = Bag {
+    ..given,
+    estimate: Estimate { ..given.estimate, offset: given.estimate.earliest },
+  }
+
+  while @carry(plan, edit bag) is none and plan.waypoint_after(bag.passed) is :beam(next) {
+    if next == beam { return Bag { ..bag, estimate: given.estimate } }
+    if not @blocked_since.has(next.name) { break }
+    bag.pass(next, bag.estimate)
+  }
+
+  none
 }
 
 // Returns all the bags, with those in a blocked beam put past it.
@@ -79,11 +119,42 @@ pub fn Belt.choose_riders(
   var trial = @with_riders(tried)
   _ = trial.match_shadow(plan, beam, shadow)
   seen = trial.bags.filter(it => it.passed == beam.at_mm or (is_as_guessed and it.cover == shadow))
-  tried.filter(rider => seen.any(it => it.id == rider.bag.id))
+  chosen = tried.filter(rider => seen.any(it => it.id == rider.bag.id))
+  if seen.size < 2 or seen.size > chosen.size or not chosen.all(it => it.is_getaway) {
+    return chosen
+  }
+
+  getaways = riders.filter(it => it.is_getaway and is_suspect(it.bag, plan, beam, shadow, grace_mm))
+  run = best_run(getaways, beam, shadow)
+  if run.map(it => it.bag.id) == chosen.map(it => it.bag.id) { chosen } else { run }
+}
+
+// Any bag of a jam can be the one that stuck, so those that got away needn't be at its front. This
+// finds the neighbors whose lengths best add up to a shadow, and expects them in the middle of it.
+fn best_run(riders: [Rider], beam: BeamPlan, shadow: Shadow) -> List<Rider> {
+  var runs = List<(Int, Int, Int)>()
+  for first in 0..riders.size {
+    var total = 0
+    for last in first..riders.size {
+      total += riders[last].bag.length.mm
+      runs.push(((total - shadow.length()).abs(), first, last))
+      if total >= shadow.length() { break }
+    }
+  }
+
+  (_, first, last) = runs.min() else return []
+  var run = copy riders[first..=last]
+  for edit each in run {
+    each.bag.estimate.offset =
+      (shadow.start + shadow.end) / 2 - each.bag.nose_with_middle_at(beam.at_mm)
+  }
+
+  run
 }
 
 fn Belt.with_riders(self, riders: [Rider]) -> Belt {
-  Belt { ..self, bags: @bags + riders.map(it => it.bag) }
+  others = @bags.filter(bag => not riders.any(it => it.bag.id == bag.id))
+  Belt { ..self, bags: others + riders.map(it => it.bag) }
 }
 
 // Gives up a bag that has ridden on, and puts it in doubt with those that it shared a beam with.

@@ -224,7 +224,7 @@ fn line_up(edit bags: List<Bag>, shadow: Shadow, beam: BeamPlan) {
   }
 
   // A shadow that's longer than its bags either holds another, or was cast by a bag that stuck.
-  // Then only its end says where they are.
+  // Then only its end says where they are, unless there are several and some got away.
   total = bags.sum(it => it.length.mm)
   is_too_long = bags.sum(it => it.length.longest()) < shadow.length()
   extra = Length { mm: shadow.length() - total, is_measured: true }
@@ -232,8 +232,11 @@ fn line_up(edit bags: List<Bag>, shadow: Shadow, beam: BeamPlan) {
 
   bags.sort_by(it => it.estimate.offset)
   var nose = max(shadow.start, shadow.end - total)
+  may_have_parted = bags.size > 1 and (is_too_long or moving != shadow)
   for edit each in bags {
+    getaway = max(shadow.start - beam.at_mm, each.estimate.freed().earliest)
     each.pass_within(beam, moving, nose)
+    if may_have_parted { each.estimate.getaway = getaway }
     if is_too_long { each.doubt([Rival { id: none, length: extra }]) }
     nose += each.length.mm
   }

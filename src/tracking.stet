@@ -356,8 +356,8 @@ fn explain_shadow(edit state: State, plan: BeltPlan, beam: BeamPlan, shadow: Sha
   state.incidents.record(Incident { time, kind, place: beam.name, bags })
 }
 
-// Takes over the bags that a shadow shows to have ridden on from a feeder, so that they can match
-// it.
+// Takes over the bags that a shadow shows to have ridden on from a feeder or a jam, so that they
+// can match it.
 fn fetch_riders(
   edit state: State,
   plant: Layout,
@@ -368,20 +368,30 @@ fn fetch_riders(
 ) {
   claim state.balances(old state)
 
-  feeders = plant.feeders.get(beam.name) else return
-  belt = state.belt(plan.name)
-  var riders = List<Rider>()
-  for name in feeders {
-    // A jam's bags are likelier to be stuck, so they're only wanted for a stray shadow.
-    is_jammed = plant.plan(name).beams.any(it => state.jams.has_beam(it.name))
-    if is_jammed and belt.explains(plan, beam, shadow) { continue }
-    riders.append(state.belt(name).riders(plant.plan(name), plan.name, belt.odometer))
-  }
-
-  if riders.is_empty() { return }
-  for chosen in belt.choose_riders(plan, beam, shadow, riders) {
+  for chosen in riders_in(state, plant, plan, beam, shadow) {
     take_over(edit state, plant, plan, chosen, time)
   }
+}
+
+fn riders_in(
+  state: State,
+  plant: Layout,
+  plan: BeltPlan,
+  beam: BeamPlan,
+  shadow: Shadow,
+) -> List<Rider> {
+  // A jam's bags are likelier to be stuck, so they're only wanted for a stray shadow.
+  is_stray = state.belts.read(plan.name, it => it.explains(plan, beam, shadow)) == false
+  if not is_stray and not plant.feeders.has(beam.name) { return [] }
+  belt = state.belt(plan.name)
+  var riders: List<Rider> = if is_stray { belt.getaways(plan, beam) } else { [] }
+  for name in plant.feeders.get(beam.name) else Set() {
+    is_jammed = plant.plan(name).beams.any(it => state.jams.has_beam(it.name))
+    if is_jammed and not is_stray { continue }
+    riders.append(state.belt(name).riders(plant.plan(name), plan.name, belt.odometer, is_stray))
+  }
+
+  if riders.is_empty() { [] } else { belt.choose_riders(plan, beam, shadow, riders) }
 }
 
 fn take_over(edit state: State, plant: Layout, plan: BeltPlan, rider: Rider, time: Time) {

@@ -211,7 +211,7 @@ pub fn Belt.sought_in(self, ahead: BeltPlan, beam: BeamPlan, shadow: Shadow) -> 
     ways = bag.ways.filter(it => {
       it.belt == ahead.name
         and it.crossed is none
-        and is_suspect(bag.on(it), ahead, beam, shadow, grace_mm)
+        and is_suspect(bag.on(it).freed(), ahead, beam, shadow, grace_mm)
     })
 
     (bag.id, try ways.min_by(it => (it.estimate.due(beam.at_mm) - shadow.start).abs()))
