@@ -1,4 +1,5 @@
 import random
+import ./script { belt_of, Script }
 import ./simulator { Airport }
 
 fn Airport.feed(edit self, count: Int) {
@@ -22,6 +23,26 @@ test "a jam is placed at the beam where a bag stuck, and ends when it's freed" {
   airport.run(15s)
   expect airport.ask_untimed("jams") == ["1 ended blocked place=main-1"]
   expect airport.status("t0") == "certain delivered place=main"
+}
+
+test "a jam that's cleared during a stop doesn't come back as the belt starts gently" {
+  a = belt_of("a", 8000, [1000, 6000], readers: [1000], onto: "b")
+  var script = Script([a, belt_of("b", 8000, [1500, 5000])], ["a-1 1000-1700 A", "a-2 6000-20000"])
+  for belt in ["a", "b"] {
+    script.counts[belt] = [(9500, 9500), (60_000, 9500), (65_000, 10_500)]
+  }
+
+  for time in [20_000, 60_100, 60_300, 65_000] {
+    script.run_to(time)
+    expect script.airport.ask("jams")
+      == ["1 ended blocked place=a-2 began={Moment.from_ms(9100)} ended={Moment.from_ms(20_000)}"]
+  }
+}
+
+test "nor does one begin as its beam clears" {
+  var script = Script([belt_of("a", 8000, [1000, 6000])], ["a-2 6000-9050"])
+  script.run_to(10_000)
+  expect script.ask("jams").is_empty()
 }
 
 test "a bag that stands in a beam on a stopped belt is no jam" {
