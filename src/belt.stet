@@ -492,6 +492,10 @@ fn Belt.shadow_start(self, beam: BeamPlan) -> Int? {
 
 // Returns none if the beam shows no sign of a jam.
 pub fn Belt.symptom(self, beam: BeamPlan) -> Symptom? {
+  // A beam shows a `blocked` jam just when it's blocked, and has been for over 3 m.
+  claim (result is some(:blocked))
+    == (@blocked_since.get(beam.name) is some(since) and @travel() - since > 3000)
+
   if @blocked_since.get(beam.name) is some(since) and @travel() - since > max_length_mm {
     return :blocked
   }

@@ -2,6 +2,8 @@ import random
 import ./script { belt_of, Script }
 import ./simulator { Airport }
 
+pub fn symptom_at(jams: Jams, beam: Str) -> Symptom? { jams.alarms.get(beam)?.symptom }
+
 fn Airport.feed(edit self, count: Int) {
   for i in 0..count {
     @put("t{i}", 700)

@@ -2,6 +2,7 @@
 // every other controller's. So any report that parses has to apply, however little sense it makes.
 import random
 import server/saved_state
+import ./jams
 import ./layout { BeamPlan, BeltPlan, DiverterPlan, Join, Layout, LayoutFile }
 import ./queries { Query }
 import ./report { BeltReport, Change, Report }
@@ -78,7 +79,7 @@ fn random_changes(edit rng: random.Rng, plant: Layout, plan: BeltPlan) -> List<C
 
 fn play_nonsense(seed: u64) {
   var rng = random.new(seed), plant = random_layout(edit rng), state = State.new()
-  var counts = Map<Text, Int>(), time = 1_000_000
+  var counts = Map<Text, Int>(), blocked = Set<Text>(), time = 1_000_000
   for _ in 0..600 {
     before = copy state
     time += if rng.below(100) == 0 { rng.below(20_000) - 10_000 } else { rng.below(150) }
@@ -105,6 +106,16 @@ fn play_nonsense(seed: u64) {
     next = Report { controller, run, number, time, belts }
     restarted = Report { ..next, run: run + 1, number: 1 }
     tracking.apply(edit state, plant, if rng.below(200) == 0 { restarted } else { next })
+
+    // No `blocked` jam begins at a beam that's clear, or spreads to one.
+    for change in belts.flat_map(it => copy it.changes) {
+      if change is :blocked(beam) { blocked.add(beam) }
+      if change is :clear(beam) { blocked.swap_remove(beam) }
+    }
+
+    for beam in state.jams.beams().filter(it => not before.jams.has_beam(it)) {
+      expect blocked.has(beam) or jams.symptom_at(state.jams, beam) == :starved
+    }
 
     var tx = saved_state.fake_tx("", Moment.epoch())
     saved_state.run_rules(before, state, edit tx)
