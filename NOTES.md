@@ -33,6 +33,7 @@ The limits that these name are under "Limits" in README.md.
 9. Starting a shift changes no answer but that of `counts` and of the next `new_shift`.
 10. A checkpoint's read never makes a bag certain while another suitcase that it shared a shadow with
     could still be that bag.
+11. No `blocked` jam begins at a beam that's clear.
 
 ## Other rules
 - Controllers use the wire format in README.md. They number their reports, resend them until
@@ -101,6 +102,8 @@ The limits that these name are under "Limits" in README.md.
 - A beam is jammed once it's blocked for over 3 m of travel, or three certain bags in a row miss it.
   Neighboring jammed beams are one jam, which began at the furthest downstream. Jams that meet take
   the oldest one's number and time.
+- A `blocked` beam is free as it clears if its belt is standing. Otherwise that waits until the belt
+  stops or has run 50 mm, in case it's a flicker.
 - A report waits until the other controllers have reported up to its time. It doesn't wait for one
   that has been silent for 3 s, and those 3 s start again if its own is heard after a gap of 1.5 s.
   Nor does it wait once such waits have set its controller back by 10 s.

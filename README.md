@@ -171,6 +171,9 @@ What follows is about the beams. A checkpoint's tag can end a doubt, and move a 
 - The step that gives up a search only does so when every branch is ruled out. If the bag has come to an exit unseen, it's then uncertain.
 - Which bags are sought and stay so, finding them, and where one is said to be lost, are only tested.
 
+**Jams**
+- A beam shows a `blocked` jam just when it's blocked, and has been for over 3 m of travel. That only this begins such a jam, and when one ends, are only tested.
+
 **Doubt**
 - If two or more bags are due at a beam and could be in its shadow, by the windows and lengths in NOTES.md, they all stay on the belt and are all uncertain afterward. The predictions themselves are only tested.
 - If a shadow fits the one bag that could be in it, but begins too early, any bag that takes it is uncertain.

@@ -500,11 +500,13 @@ pub fn Belt.symptom(self, beam: BeamPlan) -> Symptom? {
     return :blocked
   }
 
-  // A jam outlasts a flicker, but ends at once if it's cleared while the belt stands.
-  was_jammed = @broken_shadow(beam) is some(shadow) and shadow.length() > max_length_mm
-  if was_jammed and not @odometer.is_still() { return :blocked }
-
   if @misses.get(beam.name) is some(count) and count >= starving_misses { :starved } else { none }
+}
+
+// A jam outlasts a flicker, but ends at once if it's cleared while the belt stands.
+pub fn Belt.may_still_be_jammed(self, beam: BeamPlan) -> Bool {
+  was_jammed = @broken_shadow(beam) is some(shadow) and shadow.length() > max_length_mm
+  was_jammed and not @odometer.is_still()
 }
 
 // Which bags may have been in a shadow.

@@ -415,8 +415,9 @@ fn watch_for_jams(edit state: State, plant: Layout, plan: BeltPlan, time: Time) 
   claim state.balances(old state)
 
   for beam in plan.beams {
-    match state.belt_to_edit(plan.name).symptom(beam) {
-      none => state.jams.release(beam.name, time)
+    edit belt = state.belt_to_edit(plan.name)
+    match belt.symptom(beam) {
+      none => if not belt.may_still_be_jammed(beam) { state.jams.release(beam.name, time) }
       some(symptom) => if not state.jams.has_beam(beam.name) {
         leads_to = plant.beams_after(plan, beam.at_mm)
         state.jams.raise(Alarm { beam: beam.name, symptom, leads_to }, time)
