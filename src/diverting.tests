@@ -2,6 +2,7 @@
 import random
 import ./helpers { entry_belt, layout_with }
 import ./layout { BeamPlan, BeltPlan, DiverterPlan, Join }
+import ./script { Script }
 import ./simulator { Airport, Hole }
 import ./tracking
 
@@ -68,6 +69,27 @@ test "a bag that may be on a stopped branch is in transit until that runs again"
   airport.drive("s").speed = 10
   airport.run(15s)
   airport.expect_one_delivered("certain delivered place=s")
+}
+
+test "meanwhile it's shown no further than the end of its belt" {
+  var script = Script(
+    [sorter(true), branch("s")],
+    [
+      "a-1 1000-1700 A",
+      "a-2 4000-4700",
+      "divert d 6250",
+      "s-1 68000-68700",
+    ],
+  )
+
+  script.counts["s"] = [(7350, 7350), (67_350, 7350)]
+  script.run_to(7000)
+  expect script.ask("bag A")[0].ends_with(" nose_mm=7000 next=a-3 due_in_mm=1000 also_sought_on=s")
+  script.run_to(60_000)
+  expect script.ask(each("bag A", "belt a")) is [row]
+    and row.ends_with(" nose_mm=10000 next=a-3 due_in_mm=-2000 also_sought_on=s")
+  script.run_to(80_000)
+  expect script.row("A") == "#1/A certain delivered place=s"
 }
 
 // The window for its middle is from 150 mm before d, to 150 mm and 8% of 2,350 mm after.
