@@ -253,12 +253,22 @@ fn random_sorter(edit rng: random.Rng) -> Airport {
   Airport.of(layout_with([a] + branches))
 }
 
-// Each bag is counted once, and listed once.
+fn number_in(row: Str, field: Str) -> Int {
+  row.words().filter_map(it => it.strip_prefix("{field}=")).first()?.to_int()
+    else panic("it's there")
+}
+
+// Each bag is counted once, and listed once. One that's sought both ways is shown on its belt.
 fn Airport.expect_accounts(self) {
   rows = ["a", "s", "t"].flat_map(belt => @ask("belt {belt}"))
   totals = @state.totals
   expect Set.of(rows.map(it => it.cut(' ').0)).size == rows.size
   expect totals.entered == rows.size + totals.delivered + totals.lost
+  for row in rows.filter(it => it.contains(" also_sought_on=")) {
+    nose = number_in(row, "nose_mm")
+    expect nose <= @plant.plan("a").length_mm
+    if row.contains(" next=a-3 ") { expect nose + number_in(row, "due_in_mm") == 8000 }
+  }
 }
 
 // Lookalikes ride by, and the diverters move at any time, but mostly when a bag is near. Belts slip
