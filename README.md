@@ -79,7 +79,7 @@ Send a line, and get `ok N` and N rows, or `error …`. If `STAFF_TOKENS` is set
 | `belt NAME` | The bags on a belt, and how far each is from its next beam |
 | `belts`, `controllers` | Each belt's travel, and each controller's last report |
 
-A bag that a diverter may or may not have taken is listed on the diverter's belt, with `also_sought_on=BELT`, until a beam shows which way it went.
+A bag that a diverter may or may not have taken is listed on the diverter's belt, with `also_sought_on=BELT`, until a beam shows which way it went. Meanwhile its `nose_mm` stops at that belt's length, and `due_in_mm` is measured from there.
 
 An incident is one of these: a bag was `lost`; bags `bunched` into one shadow, or may have; a shadow was `stretched`, `early` or `late`; uncertain bags were `separated`; a shadow `appeared` that no bag explains; a bag passed a reader `unread`; or a belt was `recounted` after a restart. At a checkpoint, a lost bag can be `found`, or a certain one `misnamed` as it's displaced. `losses` leaves out `separated` and `found`, and keeps a found bag's `lost`, since that place still needs a visit. A jam's beam is `blocked` if bags stuck in it, and `starved` if they stuck before it. [NOTES.md](NOTES.md) has the thresholds.
 

@@ -98,7 +98,9 @@ fn bag_rows(state: State, plant: Layout, tag: Str) -> List<Text> {
 // The bag that's furthest along comes first.
 fn transit_rows(plan: BeltPlan, belt: Belt, is_wanted: fn(Bag) -> Bool) -> List<Text> {
   riding = belt.bags.filter(is_wanted).sorted_by(it => it.estimate.offset).map(it => {
-    position = belt.travel() - it.estimate.offset
+    // One that's sought both ways stays listed here for as long as a branch stands.
+    carried = belt.travel() - it.estimate.offset
+    position = if it.is_sought() { min(carried, plan.length_mm) } else { carried }
     next = match plan.waypoint_after(it.passed) {
       :beam(beam) => " next={beam.name} due_in_mm={beam.at_mm - position}"
       :diverter(diverter) => " next={diverter.name}"
