@@ -130,7 +130,8 @@ README.md says which bag a tag means, and what a shadow of its own or a shared o
 - When a bag is read alone where the beams had it, each bag that might have been it may instead be any
   other that it had bunched with. So after A with B, and B with C, reading B leaves A and C uncertain
   until one of them is read or their lengths separate them. The same goes for a lost bag that's found,
-  unless it displaces a tagged bag, or an untagged one that entered before it was lost.
+  unless it displaces a tagged bag, or an untagged one that entered before it was lost. It also goes
+  for a bag that displaces none, if it or its partner was only supposed to be hidden.
 - When a tag moves any other bag, those that might have been it may instead be the bag that it
   displaces. If it displaces none, only their own tags or lengths can make them certain.
 - A shadow's owner is measured afresh if it had no measured length, or was moved to a shadow that's too

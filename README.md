@@ -34,7 +34,7 @@ A checkpoint's tags take effect once their shadow has ended, and the belt has ru
 A tag means the latest bag that has it, unless that was delivered as certain. Failing that, an untagged bag that the shadow may belong to takes the tag, or else a new bag enters. That bag is then in transit at the checkpoint, under its own number, even if it was on another belt, lost, or delivered as uncertain.
 
 - **A shadow of its own** has one tag, at most one bag by the beams, and isn't too long for the tag's bag. That bag becomes certain.
-- Another bag in transit becomes certain with it only if no other suitcase could be that bag, as when just those two had bunched. It stays uncertain if the tag's bag had also bunched with a third that's still in doubt, or is read away from where the beams had it. A lost bag that turns up again counts as read in its place.
+- Another bag in transit becomes certain with it only if no other suitcase could be that bag, as when just those two had bunched. It stays uncertain if the tag's bag had also bunched with a third that's still in doubt, or is read away from where the beams had it. A bag that had gone missing and turns up again counts as read in its place.
 - If the beams gave that shadow to another bag, that one is **displaced**, and is uncertain until a checkpoint reads it. It takes the place or the ending that the tag's bag had, or is still waited for if the tag's bag is new.
 - An untagged bag that would take a lost ending was the same suitcase, and is **struck off**. `entered` and `lost` each fall by one, and its number is never used again.
 - **Any other shadow is shared.** Each tag's bag joins those that the beams put there, and all are uncertain.

@@ -121,6 +121,7 @@ pub data Bag {
   rivals: List<Rival> = [],
   cover: Shadow? = none,  // Another bag's shadow at the next beam, which may have hidden this one.
   host: Int? = none,  // The bag that it would be beside. This outlasts `cover` if a feeder stops.
+  is_unseen: Bool = false,  // Whether it was only supposed to be hidden at its last beam.
   ways: List<Way> = [],  // Where else it's sought, since a diverter moved as it came by.
 }
 
@@ -207,6 +208,7 @@ pub fn Bag.pass(edit self, beam: BeamPlan, estimate: Estimate) {
   @cover = none
   @host = none
   @sighting = none
+  @is_unseen = false
   @ways = []
 }
 
@@ -219,6 +221,12 @@ pub fn Bag.pass_within(edit self, beam: BeamPlan, shadow: Shadow, nose: Int) {
     latest: last - beam.at_mm,
     fixed_at: beam.at_mm,
   })
+}
+
+// Passes a beam in another bag's shadow, since it has cast none of its own.
+pub fn Bag.pass_hidden(edit self, beam: BeamPlan, cover: Shadow) {
+  @pass_within(beam, cover, @estimate.due(beam.at_mm))
+  @is_unseen = true
 }
 
 // Returns this bag as it is if it has been riding beside another.

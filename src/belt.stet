@@ -212,7 +212,7 @@ fn Belt.check_in(self, plan: BeltPlan, edit bag: Bag) -> Fate? {
   if bag.feeder is not none or bag.is_sought() { return none }
   if not @is_late(bag, beam, 0, @blocked_since.get(beam.name)) { return none }
   if bag.cover is some(shadow) {
-    bag.pass_within(beam, shadow, bag.estimate.due(beam.at_mm))
+    bag.pass_hidden(beam, shadow)
     return none
   }
 

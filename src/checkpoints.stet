@@ -113,6 +113,7 @@ fn give_to_owner(
       and not bag.is_uncertain()
   }
 
+  heirs = meant.map(it => heirs_of(state, it, taker)) else []
   var owner = fetch(edit state, reading, meant, ending.time)
   var separated: List<Label> = if owner.is_uncertain() { [owner.label()] } else { [] }
   if taker is some(other) and other.id != owner.id {
@@ -123,26 +124,34 @@ fn give_to_owner(
   }
 
   if taker?.id != owner.id { leave_shadows(edit state, meant) }
-  if meant is some(it) {
-    separated.append(rule_out(edit state, owner.id, heirs_of(owner, it.spot, taker)))
-  }
-
+  separated.append(rule_out(edit state, owner.id, heirs))
   record(edit state, :separated, beam.name, separated, ending.time)
   owner.identify(beam, ending.shadow, was_matched: taker?.id == owner.id)
   admit(edit state, plan.name, owner)
 }
 
 // What a bag may still be, if it may have been a shadow's owner. Its doubt was really about
-// whichever suitcase went by the owner's number, and that was last in the spot `left`.
-fn heirs_of(owner: Bag, left: Spot, taker: Bag?) -> List<Rival> {
+// whichever suitcase went by the owner's number, and that may still be in the spot `left`.
+fn heirs_of(state: State, meant: Located, taker: Bag?) -> List<Rival> {
+  (owner, left) = (meant.bag, meant.spot)
   stranded: List<Rival> = [Rival.nameless(owner.length)]
-  other = taker else return if left.is_lost() { owner.partners() } else { stranded }
+  other = taker else return if is_missing(state, meant) { owner.partners() } else { stranded }
   if other.id == owner.id { return owner.partners() }
   if not left.is_lost() or other.tag is not none { return [other.as_rival()] }
 
   // A stranger that entered before the owner went missing needn't be the suitcase that did.
   is_earlier = left is :ended(journey) and other.entered < journey.finished
   if is_earlier { stranded } else { joint_partners(owner, other) }
+}
+
+// Whether the beams are a suitcase short, which a read elsewhere would account for.
+fn is_missing(state: State, located: Located) -> Bool {
+  :riding(name) = located.spot else return located.spot.is_lost()
+  id = located.bag.id
+  state.belts.read(
+    name,
+    belt => belt.bags.any(it => it.is_unseen and (it.id == id or it.has_rival(id))),
+  ) == true
 }
 
 // The partners of two bags that were one suitcase.

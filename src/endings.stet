@@ -94,9 +94,7 @@ fn Belt.resume(edit self, beam: BeamPlan, take ending: Ending) {
   for (before, after) in take ending.matched {
     // One that was hidden in the shadow may have been taken to pass with it, once the beam cleared.
     var hidden = copy after
-    if after.cover == ending.shadow {
-      hidden.pass_within(beam, ending.shadow, after.estimate.due(beam.at_mm))
-    }
+    if after.cover == ending.shadow { hidden.pass_hidden(beam, ending.shadow) }
 
     if edit @bags.first_where(it => it.id == before.id and (it == after or it == hidden))
         is some(found) {

@@ -103,6 +103,19 @@ test "so it does if that one snagged until it was lost, or only came late" {
   expect script.ask("belt a").map(it => it.contains(" certain ")) == [true, true]
 }
 
+// They come to a-3 as one bag's shadow, and the other follows too late to be expected.
+test "and so it does if one of the two was only supposed to be hidden beside the other" {
+  (read, other) = each(("B", "C"), ("C", "B"))
+  a = belt_of("a", 30_000, [1000, 9000, 17_000], readers: [1000, 17_000])
+  var script = Script(
+    [a],
+    ["a-1 400-1100 B, 1200-1900 C", "a-2 9000-9900", "a-3 17000-17700, 19000-19700 {read}"],
+  )
+
+  script.run_to(20_000)
+  expect script.ask("belt a").size == 2 and script.row(other).contains(" certain ")
+}
+
 test "but not if the one that's read was never in the bunch" {
   script = parted_pair(
     each(
