@@ -1,11 +1,10 @@
 # Notes
 
 ## Open questions
-- Which shift has a bag that's in transit at a handover, or that a checkpoint brings back after one?
-  The ticket doesn't say, and subtracting the closing row would break rule 3 or go below 0. For now
-  the new shift takes it over, and counts it in `entered` too. So `counts` isn't all 0 after a
-  `new_shift` with bags on the belts, and the shifts' `entered` can add up to more than `counts all`.
-  Leaving it out instead would keep its delivery or loss out of every shift's row.
+- Should a bag become certain when the other of its pair had gone missing, and is then read? The beams
+  can't tell that from a pair in which the missing one had taken a third bag's name, and that third bag
+  turns up. For now it does, as it always has, except as under "Checkpoints" below. Never doing so would
+  close that gap in rule 10, and leave more bags uncertain.
 
 ## Rules that must always hold
 The limits that these name are under "Limits" in README.md.
@@ -24,15 +23,17 @@ The limits that these name are under "Limits" in README.md.
    bags were predicted and how long they are, unless a checkpoint's read has settled that.
 5. A datagram that's lost, repeated or overtaken changes nothing, if it gets through within the wait.
    Its limits are "A link that's down for over 60 s", "A clock that's far off", "A controller that
-   restarts" and "A bunch that parts while reports are held up".
-6. What was acknowledged to a controller survives a crash, and is never applied twice.
+   restarts", "A replayed datagram" and "A bunch that parts while reports are held up".
+6. What was acknowledged to a controller survives a crash, and is never applied twice. Its limit is "A
+   data file that's cut short".
 7. A bag whose tag a checkpoint reads, in a shadow of its own, is then there and certain, under the
    number that it entered with, unless that one was delivered as certain or has been forgotten.
-   Rule 1 outranks this, in the two cases under "Checkpoints" that begin "For rule 1".
+   Rule 1 outranks this, in the two cases under "Checkpoints" that begin "For rule 1". Its limit is
+   "Suitcases with the same tag".
 8. Once `new_shift` has been answered with its row, the new shift survives a crash.
 9. Starting a shift changes no answer but that of `counts` and of the next `new_shift`.
 10. A checkpoint's read never makes a bag certain while another suitcase that it shared a shadow with
-    could still be that bag.
+    could still be that bag. Its limits are those of rule 2, and the open question above.
 11. No `blocked` jam begins at a beam that's clear.
 
 ## Other rules
@@ -91,14 +92,16 @@ The limits that these name are under "Limits" in README.md.
 - A lost bag's `why` is `overdue`; `unaligned`, if it crossed at a time from before either belt's
   counts begin; `no_room`, if its belt had over 500 bags, and more than one for each 100 mm; or
   `belt_removed`, if the layout no longer has its belt.
-- A bag that has already gone by a beam when that's added to the layout is lost there, and appears
-  at the next.
+- A bag that has already gone by a beam when that's added to the layout, or moved downstream in it, is
+  lost there, and appears at the next.
 - A new run makes the bags on that controller's belts uncertain for good. So does a count that jumps
-  over 100 m on or 1 m back. The shadows and tags of bags that a smaller rollback takes back through a
-  beam are ignored. A bag that comes on meanwhile is expected by where the belt really stood. Until
-  the rollback is made up, `nose_mm` and `due_in_mm` show every bag as it will be then.
+  over 100 m on or 1 m back. Either can also lose them, if their belt really moved.
+- The shadows and tags of bags that a smaller rollback takes back through a beam are ignored. A bag
+  that comes on meanwhile is expected by where the belt really stood. Until the rollback is made up,
+  `nose_mm` and `due_in_mm` show every bag as it will be then.
 - A stretch is slipping if the median of its last 21 bags is 2% late. It takes five bags, and two
-  beams at least 1 m apart on the same belt. Slip so bad that bags are lost there isn't measured.
+  beams at least 1 m apart on the same belt. Slip so bad that bags are lost there isn't measured, so
+  the last verdict stays.
 - A beam is jammed once it's blocked for over 3 m of travel, or three certain bags in a row miss it.
   Neighboring jammed beams are one jam, which began at the furthest downstream. Jams that meet take
   the oldest one's number and time.
@@ -115,8 +118,8 @@ The limits that these name are under "Limits" in README.md.
   that stays set back by 3 s or more for a minute, without gaining, stops waiting until it has caught
   up. So only a clock that's under about 3 s behind delays the others for good, by that much.
 - A report that's over a minute ahead of the server's clock is refused.
-- The latest 200,000 journeys, 100,000 incidents and 10,000 ended jams are kept. Totals are kept
-  forever.
+- The 200,000 ended journeys that entered last are kept, and the latest 100,000 incidents and 10,000
+  ended jams. Totals are kept forever.
 
 ### Checkpoints
 README.md says which bag a tag means, and what a shadow of its own or a shared one does.
@@ -140,7 +143,8 @@ README.md says which bag a tag means, and what a shadow of its own or a shared o
   one. If it has several untagged bags, those that take its tags are uncertain for good.
 - A bag that's moved by its tag adds nothing to the slip of the stretch before the checkpoint, and nor
   does the one that it displaces.
-- A tag is ignored if it's sent outside a shadow, or if its belt is recounted while the beam is blocked.
+- A tag is ignored if it's sent outside a shadow and the 50 mm after it, or if its belt is recounted
+  while the beam is blocked.
 - For rule 1, a tag doesn't call back a bag that has ridden on from its shadow, or that a checkpoint
   has since read in a later one.
 - For rule 1, a bag that's waited for, and may be hidden beside a shadow's owner, stays uncertain.

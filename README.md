@@ -96,17 +96,41 @@ In these cases, what you read can be wrong. Check for them before you send anyon
 ### Links and controllers
 - **A link that's down for over 60 s,** counting until its reports have been resent. Tracking goes on without that controller. Each bag that leaves its belts meanwhile appears without a tag on the next, and is counted as lost when the link is back.
 - **A clock that's far off.** Bags that cross to or from that controller's belts are counted twice in the same way. Compare the times under `controllers`. A clock that's under about 3 s behind also makes all answers that much late.
-- **A controller that restarts** with a bag in a beam. That bag can be lost, and its pieces enter without tags.
+- **A controller that restarts** with a bag in a beam. That bag can be lost, and its pieces enter without tags. So can any bag on a belt that ran on for over 2 m meanwhile.
+- **A clock that's set back a long way,** such as an hour. A bag that's crossing between two belts just then can be lost and counted twice.
+- **A tag that isn't a name,** or a blank line, gets its whole report refused. Its controller is stopped for as long as it resends that.
+- **A replayed datagram** diverts its controller's acknowledgments to whoever sent it, even with `REPORT_KEY`.
 - **A bunch that parts while reports are held up.** A belt's controller doesn't wait over 3 s for the belt that it feeds, whether that one's link is down or it's held up by another feeder. If a stop or a faster belt parts a bunch between the two just then, a bag of it can be lost or counted twice. That happened at 42 of 1,500 simulated stops of bunches and long bags.
 
+### Belts and beams
+- **A belt that slips so badly that its bags are lost** keeps its last verdict under `slip`, which may be `sound`.
+- **An encoder that stops counting** gives no sign on its own belt. Its bags stay in transit, and appear again on the next.
+- **An encoder as coarse as 100 mm a count** can lose a small bag on a sound belt.
+- **A belt that's run backward over 1 m** can lose its bags and count them twice.
+- **A beam that's stuck on `blocked`** is shown under `jams`. Bags that pass it can be lost, and enter again at the next beam.
+- **A beam that's moved downstream in the layout,** even by 10 mm, loses every bag on the stretch after it, and can show a false `starved` jam.
+- **A new jam can be listed under an old one,** with that one's place and time, if a neighboring beam is still `starved`.
+
 ### Bags that look as if they fell
+- **A suitcase that turns,** so that its shadow is shorter, is lost and enters again without a tag.
+- **A pile-up of three or more** can show a bag as lost that isn't.
 - **A row of lookalikes that slips** by just its spacing. Each bag is given the name of the one behind it, as certain, and the first is shown as lost. An untagged bag appears at the back. A checkpoint that reads them puts that right.
 - **A small bag that snags** until it's wholly beside another. It's shown as lost and the other stays certain, so look beside that one at its exit. A checkpoint only finds it by reading the small bag's tag.
 
+### Bags that are taken off
+- **A bag that's taken back off a stopped belt's first reader,** after its tag was read, is delivered as uncertain beside the next bag that's put there.
+- **A bag that's lifted out of a jam at an exit's last beam** is delivered as uncertain.
+
 ### What a checkpoint can't settle
+- **A tag that's sent within 50 mm after its shadow** counts as read in it, and can enter a bag too many.
+- **Suitcases with the same tag** are taken for one another, so they're `misnamed` and delivered as uncertain.
 - **A shared shadow can leave a bag too many.** No bag is displaced or struck off there. So if the beams had a tag's suitcase under another name, or as an untagged bag, both go on. `entered` is then one too high, and the extra bag is delivered as uncertain, or is lost once the bunch parts. If it's only the names that were exchanged, the suitcase that's elsewhere appears without a tag. That happened at 5 of 25,000 simulated stops of bunches and long bags, with checkpoints that missed one tag in five.
 - **A bag that's lifted out of a checkpoint's beam** after its tag was read is taken to have passed it. It's lost at the next beam, or delivered if there's none.
 - **A tag that's missed** can't show that a shadow is shared. If the one that's read is a new bag's, or has no measured length, two suitcases can pass for that one. Bags whose journeys ended before checkpoints were added to this program have no measured length.
+
+### What's kept
+- **A data file that's cut short** isn't refused. The server starts with what's left, and only its log says so.
+- **A bag that's stranded** while 200,000 later ones go by is forgotten as soon as its journey ends.
 
 ### Long stretches
 With closely spaced bags, a long stretch between beams can't tell one bag from the next. If one falls off, all behind it become uncertain and `bunched`, and it isn't shown as lost until the row ends. To avoid that, keep beams closer than 12.5 × (spacing − 150 mm), or on a belt that slips, 12.5 × (spacing − 350 mm). That's for bags of about 700 mm.
@@ -119,7 +143,7 @@ With closely spaced bags, a long stretch between beams can't tell one bag from t
 | 3 m | 35 m | 33 m |
 
 ### Stops
-With the exceptions below, a stop of any length loses no bag and invents none, even if it parts a bunch that reaches from a beam onto the next belt. The bags that ride on are found by their shadows there. Where lengths can't say which those were, they all stay uncertain, and their names may be exchanged.
+With the exceptions below, a stop of any length loses no bag and invents none, even if the belt rolls back by under 1 m, or the stop parts a bunch that reaches from a beam onto the next belt. The bags that ride on are found by their shadows there. Where lengths can't say which those were, they all stay uncertain, and their names may be exchanged.
 
 The first four exceptions don't need a stop, and apply to any bunch that's parted, as by a jam.
 - A bag that's wholly hidden beside another is followed only where it's predicted to be, and is lost if the bunch parts just there. Three or more bags that were read in one shadow have only guessed lengths, so the same can happen to one of them. It can to one of two, if they jam there and one gets away to a faster belt or a diverter.
