@@ -151,3 +151,20 @@ test "whichever bag of a bunch sticks, and wherever the next beam is, each is de
   var rng = random.new(seed)
   for _ in 0..10 { random_scene(edit rng).check() }
 }
+
+// The beam is clear for an instant between them, so the first is found before the second.
+test "two that get away together are both found, though their shadow flickers" {
+  Scene {
+    lengths: [500, 820, 820],
+    stuck: 0,
+    stick: 7200ms,
+    is_at_reader: false,
+    route: :diverted,
+    way_off: 11_340,
+    further: 1650,
+    checkpoints: [],
+    b_speed: 10,
+    slip_percent: 2,
+    is_diverting: false,
+  }.check()
+}
