@@ -125,7 +125,11 @@ pub fn Belt.choose_riders(
   }
 
   getaways = riders.filter(it => it.is_getaway and is_suspect(it.bag, plan, beam, shadow, grace_mm))
-  run = best_run(getaways.sorted_by(it => it.bag.estimate.getaway else it.bag.estimate.earliest), beam, shadow)
+  run = best_run(
+    getaways.sorted_by(it => it.bag.estimate.getaway else it.bag.estimate.earliest),
+    beam,
+    shadow,
+  )
   if Set.of(run.map(it => it.bag.id)) == Set.of(chosen.map(it => it.bag.id)) { chosen } else { run }
 }
 
