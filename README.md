@@ -106,9 +106,9 @@ In these cases, what you read can be wrong. Check for them before you send anyon
 - **A belt that slips so badly that its bags are lost** keeps its last verdict under `slip`, which may be `sound`.
 - **An encoder that stops counting** gives no sign on its own belt. Its bags stay in transit, and appear again on the next.
 - **An encoder as coarse as 100 mm a count** can lose a small bag on a sound belt.
-- **A belt that's run backward over 1 m** can lose its bags and count them twice.
+- **A belt that's run backward over 1 m,** or on by over 100 m between two reports, can lose its bags and count them twice.
 - **A beam that's stuck on `blocked`** is shown under `jams`. Bags that pass it can be lost, and enter again at the next beam.
-- **A beam that's moved downstream in the layout,** even by 10 mm, loses every bag on the stretch after it, and can show a false `starved` jam.
+- **A beam that's added to the layout, or moved downstream in it,** even by 10 mm, loses every bag on the stretch after it, and can show a false `starved` jam. Those bags appear again at the next beam.
 - **A new jam can be listed under an old one,** with that one's place and time, if a neighboring beam is still `starved`.
 
 ### Bags that look as if they fell
@@ -124,6 +124,7 @@ In these cases, what you read can be wrong. Check for them before you send anyon
 ### What a checkpoint can't settle
 - **A tag that's sent within 50 mm after its shadow** counts as read in it, and can enter a bag too many.
 - **Suitcases with the same tag** are taken for one another, so they're `misnamed` and delivered as uncertain.
+- **A missing bag that had a wrong name.** If one of a pair that had bunched goes missing, and its tag is then read, the other becomes certain. But the missing one may have been going by a third bag's name, and it may be that third bag which has turned up. The beams can't tell, so the other's certain name can be wrong.
 - **A shared shadow can leave a bag too many.** No bag is displaced or struck off there. So if the beams had a tag's suitcase under another name, or as an untagged bag, both go on. `entered` is then one too high, and the extra bag is delivered as uncertain, or is lost once the bunch parts. If it's only the names that were exchanged, the suitcase that's elsewhere appears without a tag. That happened at 5 of 25,000 simulated stops of bunches and long bags, with checkpoints that missed one tag in five.
 - **A bag that's lifted out of a checkpoint's beam** after its tag was read is taken to have passed it. It's lost at the next beam, or delivered if there's none.
 - **A tag that's missed** can't show that a shadow is shared. If the one that's read is a new bag's, or has no measured length, two suitcases can pass for that one. Bags whose journeys ended before checkpoints were added to this program have no measured length.
@@ -158,7 +159,7 @@ The first four exceptions don't need a stop, and apply to any bunch that's parte
 ## What's proved
 The proofs are about calls that return, and take the store's word for what its tables do. Parsing reports and showing the results to staff are only tested.
 
-They're about the server's numbered bags, and not the real suitcases. It isn't proved that a suitcase has just one number, that a `lost` bag is really missing, or that a `certain` name is right. [Limits](#limits) and [REVIEWS.md](REVIEWS.md) have cases in which each of those is wrong.
+They're about the server's numbered bags, and not the real suitcases. It isn't proved that a suitcase has just one number, that a `lost` bag is really missing, or that a `certain` name is right. [Limits](#limits) has cases in which each of those is wrong.
 
 **Every numbered bag is counted once.** This is proved of a whole report, with its hand-overs between belts, its flickers, its bags that are sought both ways and its checkpoints, and of a change of layout.
 - Each bag that was on one belt or among the ended journeys, or that enters, is afterward in just one of those places, however it's found or displaced. A bag that's struck off is among the ended journeys. That goes by its number, so none is dropped, doubled or exchanged for another. That it keeps its tag is only tested.
