@@ -44,6 +44,16 @@ fn Airport.expect_one_delivered(self, status: Str) {
   expect @status("A") == status and @ask("incidents").is_empty()
 }
 
+test "a bag's row says what it comes to next, and has its length once that's measured" {
+  var script = Script([sorter(true), branch("s")], ["a-1 1000-1700 A", "a-2 4000-4700"])
+  start = "#1/A certain in_transit belt=a"
+  script.run_to(1300)
+  expect script.ask("bag A")
+    == ["{start} length_mm=? last_beam=a-1 nose_mm=1300 next=a-1 due_in_mm=-300"]
+  script.run_to(5000)
+  expect script.ask("bag A") == ["{start} length_mm=700 last_beam=a-2 nose_mm=5000 next=d"]
+}
+
 test "a diverter that takes a bag at the last moment delivers it on the branch" {
   var airport = flipped(each(false, true), was_diverting: false)
   airport.run(15s)

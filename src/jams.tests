@@ -47,6 +47,20 @@ test "nor does one begin as its beam clears" {
   expect script.ask("jams").is_empty()
 }
 
+test "a bag that sticks for half a second is no jam, and is only in doubt until the next beam" {
+  a = belt_of("a", 8000, [1000, 6000], readers: [1000], onto: "b")
+  var script = Script(
+    [a, belt_of("b", 8000, [1500, 5000])],
+    ["a-1 1000-1700 A", "a-2 6000-7200", "b-1 10000-10700", "b-2 13500-14200"],
+  )
+
+  script.run_to(25_000)
+  expect script.ask("incidents")
+    == ["2 separated place=b-1 bags=#1/A", "1 stretched place=a-2 bags=#1/A"]
+  expect script.ask("losses") == ["stretched place=a-2 bags=1"] and script.ask("jams").is_empty()
+  expect script.ask("bag A") == ["#1/A certain delivered place=b last_beam=b-2"]
+}
+
 test "a bag that stands in a beam on a stopped belt is no jam" {
   var airport = Airport()
   airport.put("a", 700)

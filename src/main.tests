@@ -51,6 +51,14 @@ test "reports are applied once and in order, and acknowledged up to the first ga
   })
 }
 
+test "a run's second report waits for its first, and a repeat is told that none is saved" {
+  with_server(() => {
+    expect send("plc-1", east(2, 100)) == ""
+    expect send("plc-1", east(2, 100)) == "ack plc-1 0 0"
+    expect send("plc-1", east(1, 0)) == "ack plc-1 1 2"
+  })
+}
+
 test "staff see where a bag is expected, and where it was lost" {
   with_server(() => {
     _ = send("plc-1", east(1, 0, "blocked east-1\ntag east-1 0125"))
@@ -101,6 +109,13 @@ test "staff can list the belts, and a line that isn't a command closes the conne
     reply = write_bytes("stranger", "hello\nbelts\n", 1s)
     expect reply.bytes() == "error unknown command\n"
     expect reply.is_closed()
+  })
+}
+
+test "so does a line that's too long" {
+  with_server(() => {
+    reply = write_bytes("staff", "{"x".repeat(300)}\n", 1s)
+    expect reply.bytes() == "error line too long\n" and reply.is_closed()
   })
 }
 
@@ -163,6 +178,21 @@ test "two controllers whose datagrams race and are repeated give one result" {
     })
 
     expect_one_bag_at_main_1()
+  })
+}
+
+test "a bag that crosses before the next belt's first count is arriving, and then unaligned" {
+  with_server(() => {
+    for i, datagram in journey_reports()[..5] {
+      expect send("plc-1", datagram) == "ack plc-1 1 {i + 1}"
+    }
+
+    expect ask("bag a")
+      == "ok 1\n#1/a certain in_transit belt=main length_mm=700 last_beam=east-2 arriving\n"
+    expect send("plc-2", "report plc-2 1 1 9000\nbelt main 0") == "ack plc-2 1 1"
+    expect ask("bag a")
+      .starts_with("ok 1\n#1/a certain lost why=unaligned place=main last_beam=east-2 ")
+    expect ask("counts").starts_with("ok 1\nentered=1 in_transit=0 delivered=0 lost=1 ")
   })
 }
 
