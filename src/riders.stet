@@ -255,15 +255,3 @@ fn Belt.leave_beam(
     bag.doubt([Rival { id: none, length: bag.length }])
   }
 }
-
-fn index_of(bags: [Bag], id: Int) -> Int {
-  bags.find_where(it => it.id == id) else panic("it's one of this belt's bags")
-}
-
-pub fn Belt.admit(edit self, take rider: Bag) {
-  claim @bag_count() == (old self).bag_count() + 1
-  claim @has_gained(old self, rider.id)
-  claim @bags == old @bags + [rider]
-
-  @bags.push(rider)
-}

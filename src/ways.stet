@@ -293,14 +293,6 @@ fn Belt.likeliest_way(self, plan: BeltPlan, bag: Bag) -> Way? {
   })
 }
 
-// Takes a bag off the belt.
-pub fn Belt.lift(edit self, id: Int) -> Bag {
-  claim @bag_count() == (old self).bag_count() - 1
-  claim (old self).has_gained(self, id) and result.id == id
-
-  @bags.remove(index_of(@bags, id))
-}
-
 // Takes off a bag that was lent to this belt by `way`, unless a beam has since shown it to be here.
 // It's returned as it is at `home`, with what has been learned.
 pub fn Belt.give_back(edit self, home: Bag, way: Way) -> Bag? {
