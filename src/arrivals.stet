@@ -75,7 +75,7 @@ fn Belt.follow(self, plan: BeltPlan, edit bag: Bag, behind: Odometer) {
       behind,
       @odometer,
       beam.at_mm,
-      @shadow_start(beam) else @paused.get(beam.name) else @travel(),
+      @shadow_start(beam) else @beam(beam).backed_out_of() else @travel(),
     )
   crossing.follow_feeder(edit bag, behind, @odometer, was_missed)
 }

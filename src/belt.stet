@@ -1,5 +1,5 @@
 // One belt and the bags on it, and what its controller's reports do to them.
-part arrivals, endings, matching, movement, readings, riders, separation, ways
+part arrivals, belt_v1, flicker, matching, movement, riders, separation, tags, ways
 
 import server/store
 import ./bag {
@@ -7,35 +7,27 @@ import ./bag {
   Label, max_length_mm, min_length_mm, position_tolerance_mm, Rival, Shadow, Sighting, take_where,
   unknown_length, unknown_rival, Way,
 }
+import ./beams { Beam, Beams, Clearing, min_gap_mm, TagRead }
 import ./crossing { Crossing }
 import ./diverter { Diverter }
 import ./incidents { Incident, Kind }
-import ./jams { Symptom }
 import ./layout { BeamPlan, BeltPlan, DiverterPlan, Join }
 import ./odometer { Odometer, Time }
 import ./shadows
 import ./slip { Gauge }
 
-// A beam is starved when this many bags in a row have failed to reach it.
-const starving_misses = 3
-
 pub type Belt {
   pub readonly odometer: Odometer = Odometer(),
   pub readonly bags: List<Bag> = [],
   pub readonly arriving: List<Crossing> = [],  // These wait for a count from after they crossed.
-  pub readonly gauges: Map<Text, Gauge> = Map(),  // By the beam at the end of the stretch.
-  misses: Map<Text, Int> = Map(),  // The bags lost at each beam since its last shadow.
+  pub readonly beams: Beams = Beams(),
   diverters: Map<Text, Diverter> = Map(),
-  blocked_since: Map<Text, Int> = Map(),  // The travel at which each blocked beam was blocked.
-  gone_mm: Map<Text, Int> = Map(),  // How much of each beam's last shadow has already ridden on.
-  paused: Map<Text, Int> = Map(),  // The starts of the shadows that bags may have backed out of.
-  cleared_at: Map<Text, Int> = Map(),  // The furthest that the belt has stood as each beam cleared.
-  endings: Map<Text, Ending> = Map(),  // The shadows that have ended, but aren't final.
-  readings: List<Reading> = [],
-  gone_bags: Map<Text, List<Label>> = Map(),  // Those that have left each checkpoint's shadow.
 }
 
-pub Belt is store.Row
+pub Belt is store.Row {
+  version = 2
+  fn upgrade(take old: BeltV1) -> Belt { old.upgraded() }
+}
 
 // A bag is `unaligned` if it crossed at a time for which one of the two belts has no counts.
 pub type Loss = overdue | unaligned | no_room | belt_removed
@@ -48,6 +40,14 @@ pub data Departure { bag: Bag, fate: Fate }
 pub fn Belt.new() -> Belt { Belt {} }
 
 pub fn Belt.travel(self) -> Int { @odometer.travel() }
+
+pub fn Belt.beam(self, beam: BeamPlan) -> read Beam {
+  from self
+
+  @beams.get(beam.name)
+}
+
+fn Belt.shadow_start(self, beam: BeamPlan) -> Int? { @beam(beam).shadow_start(@odometer) }
 
 pub fn Belt.bag_count(self) -> Int { @bags.size + @arriving.size }
 
@@ -114,30 +114,7 @@ fn index_of(bags: [Bag], id: Int) -> Int {
   bags.find_where(it => it.id == id) else panic("it's one of this belt's bags")
 }
 
-// ## Beams
-
-// A controller may repeat a beam's state, which changes nothing.
-pub fn Belt.block(edit self, beam: BeamPlan) {
-  claim @bag_count() == (old self).bag_count()
-  claim @has_same_bags(old self)
-
-  if @blocked_since.has(beam.name) { return }
-  if @broken_shadow(beam) is not none and @endings.swap_remove(beam.name) is some(ending) {
-    return @resume(beam, ending)
-  }
-
-  @blocked_since[beam.name] = @next_start(beam)
-  _ = @paused.swap_remove(beam.name)
-  _ = @gone_mm.swap_remove(beam.name)
-}
-
-// Where a shadow begins if the beam is blocked now. A belt that has rolled back brings its old bags
-// through again, and they begin none. But one that has since come on may reach the beam too.
-fn Belt.next_start(self, beam: BeamPlan) -> Int {
-  position = @odometer.position()
-  is_old = @cleared_at.get(beam.name) is some(end) and position < end + min_gap_mm
-  if is_old { @paused.get(beam.name) else @travel() } else { position }
-}
+// ## Bags that enter
 
 // Adds the bag whose tag was read, unless it has already been read in this shadow.
 pub fn Belt.read_tag(edit self, reader: BeamPlan, tag: Str, id: Int, time: Time) -> Bool {
@@ -145,6 +122,7 @@ pub fn Belt.read_tag(edit self, reader: BeamPlan, tag: Str, id: Int, time: Time)
   claim if result { @has_gained(old self, id) } else { @has_same_bags(old self) }
 
   if @bags.any(it => it.tag == tag and @may_be_at(it, reader)) { return false }
+  start = @beam(reader).blocked_since() else @beam(reader).next_start(@odometer)
   @bags.push(Bag {
     id,
     tag,
@@ -152,10 +130,7 @@ pub fn Belt.read_tag(edit self, reader: BeamPlan, tag: Str, id: Int, time: Time)
     length: unknown_length,
     last_beam: reader.name,
     passed: 0,
-    estimate: Estimate.exact(
-      @blocked_since.get(reader.name) else @next_start(reader),
-      reader.at_mm,
-    ),
+    estimate: Estimate.exact(start, reader.at_mm),
   })
 
   true
@@ -165,28 +140,4 @@ pub fn Belt.read_tag(edit self, reader: BeamPlan, tag: Str, id: Int, time: Time)
 fn Belt.may_be_at(self, bag: Bag, reader: BeamPlan) -> Bool {
   clears_at = bag.estimate.due(reader.at_mm) + bag.length.longest()
   bag.passed < reader.at_mm or @odometer.position() < min(clears_at, @travel())
-}
-
-// Where a beam's shadow began, if it's blocked or may be flickering.
-fn Belt.shadow_start(self, beam: BeamPlan) -> Int? {
-  @blocked_since.get(beam.name) else @broken_shadow(beam)?.start
-}
-
-// Returns none if the beam shows no sign of a jam.
-pub fn Belt.symptom(self, beam: BeamPlan) -> Symptom? {
-  // A beam shows a `blocked` jam just when it's blocked, and has been for over 3 m.
-  claim (result is some(:blocked))
-    == (@blocked_since.get(beam.name) is some(since) and @travel() - since > 3000)
-
-  if @blocked_since.get(beam.name) is some(since) and @travel() - since > max_length_mm {
-    return :blocked
-  }
-
-  if @misses.get(beam.name) is some(count) and count >= starving_misses { :starved } else { none }
-}
-
-// A jam outlasts a flicker, but ends at once if it's cleared while the belt stands.
-pub fn Belt.may_still_be_jammed(self, beam: BeamPlan) -> Bool {
-  was_jammed = @broken_shadow(beam) is some(shadow) and shadow.length() > max_length_mm
-  was_jammed and not @odometer.is_still()
 }

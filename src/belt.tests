@@ -128,3 +128,30 @@ test "a shadow that's longer than any bag's is no evidence against an unknown ri
   bench.shadow("east-2", 5100, 3050)
   expect bench.seen() == ["a east-2"] and bench.belt.bags[0].is_uncertain()
 }
+
+test "a belt that an earlier release saved keeps all that each beam had" {
+  clearing = Clearing { shadow: Shadow { start: 10, end: 710 }, time: 710, final_at: 760 }
+  (gone, gauge) = (Label { id: 1, tag: "a" }, Gauge { samples: [7] })
+  tag_read = TagRead { beam: "z", tag: "a", position: 20, time: 20 }
+  belt = BeltV1 {
+    gauges: Map.of_pairs([("x", gauge)]),
+    misses: Map.of_pairs([("y", 2)]),
+    blocked_since: Map.of_pairs([("x", 300)]),
+    gone_mm: Map.of_pairs([("x", 600)]),
+    paused: Map.of_pairs([("y", 400)]),
+    cleared_at: Map.of_pairs([("y", 390), ("z", 710)]),
+    endings: Map.of_pairs([("z", clearing)]),
+    readings: [tag_read],
+    gone_bags: Map.of_pairs([("x", [gone])]),
+  }.upgraded()
+
+  by_name = Map.of_pairs([
+    ("x", Beam { phase: :blocked(300), gone_mm: 600, gone_bags: [gone], gauge }),
+    ("y", Beam { phase: :backed_out(400), last_end: 390, misses: 2 }),
+    ("z", Beam { phase: :cleared(clearing), last_end: 710 }),
+  ])
+
+  for name, beam in by_name { expect belt.beams.get(name) == beam }
+  var beams = copy belt.beams
+  expect beams.take_tags("z", clearing.shadow).0 == [tag_read]
+}

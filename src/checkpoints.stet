@@ -5,16 +5,16 @@ fn apply_check(edit state: State, plan: BeltPlan, beam: BeamPlan, check: Check) 
   claim state.balances(old state)
 
   // If a shadow has two tags or two bags, then those that the beams put in it are uncertain.
-  claim if check.readings.size >= 2 or check.inside.size >= 2 { doubts_all(state, plan, check) }
+  claim if check.tags.size >= 2 or check.inside.size >= 2 { doubts_all(state, plan, check) }
 
-  for reading in check.readings { forget_earlier(edit state, reading) }
+  for tag_read in check.tags { forget_earlier(edit state, tag_read) }
 
   candidates = candidates_for(state, plan, beam, check)
-  if check.readings[..] is [only] and check.inside.size <= 1 and check.is_whole {
+  if check.tags[..] is [only] and check.inside.size <= 1 and check.is_whole {
     meant = meant_by(state, only.tag, candidates)
-    if check.ending.shadow.length() <= (meant?.bag.length else unknown_length).longest() {
+    if check.clearing.shadow.length() <= (meant?.bag.length else unknown_length).longest() {
       taker = copy state.belt_to_edit(plan.name).bags.first_where(it => check.inside.has(it))
-      return give_to_owner(edit state, plan, beam, check.ending, only, meant, taker)
+      return give_to_owner(edit state, plan, beam, check.clearing, only, meant, taker)
     }
   }
 
@@ -28,11 +28,11 @@ spec fn doubts_all(state: State, plan: BeltPlan, check: Check) -> Bool {
 }
 
 // The same tag may still be waiting on a belt that has stopped, and mustn't call its bag back.
-fn forget_earlier(edit state: State, reading: Reading) {
+fn forget_earlier(edit state: State, tag_read: TagRead) {
   claim state.balances(old state)
 
-  for name in state.belts_where(it => it.has_earlier(reading)) {
-    state.belt_to_edit(name).forget_earlier(reading)
+  for name in state.belts_where(it => it.beams.has_earlier(tag_read)) {
+    state.belt_to_edit(name).forget_earlier(tag_read)
   }
 }
 
@@ -57,7 +57,7 @@ fn settle_drawn_off(edit state: State, plant: Layout, feeder: BeltPlan) {
 
 // The bags that a shadow may belong to, the likeliest first.
 fn candidates_for(state: State, plan: BeltPlan, beam: BeamPlan, check: Check) -> List<Located> {
-  mm = check.ending.shadow.length()
+  mm = check.clearing.shadow.length()
   ids = state.belts.read(plan.name, it => it.contenders(plan, beam, check)) else []
   others = ids
     .filter_map(id => state.locate(id, near: plan.name))
@@ -75,14 +75,14 @@ fn meant_by(state: State, tag: Str, candidates: [Located]) -> Located? {
 }
 
 // Takes a tag's bag from wherever it is, or enters a new one. The caller has to give it a place.
-fn fetch(edit state: State, reading: Reading, meant: Located?, time: Time) -> Bag {
+fn fetch(edit state: State, tag_read: TagRead, meant: Located?, time: Time) -> Bag {
   claim (old state).has_placed([result], state)
-  claim result.tag == reading.tag and result.id == (meant?.bag.id else (old state).next_bag_id())
+  claim result.tag == tag_read.tag and result.id == (meant?.bag.id else (old state).next_bag_id())
 
   if meant is some(located) {
-    bag = Bag { ..state.withdraw(located), tag: reading.tag }
+    bag = Bag { ..state.withdraw(located), tag: tag_read.tag }
     if located.spot.is_lost() {
-      record(edit state, :found, reading.beam, [bag.label()], time)
+      record(edit state, :found, tag_read.beam, [bag.label()], time)
     }
 
     return bag
@@ -90,7 +90,7 @@ fn fetch(edit state: State, reading: Reading, meant: Located?, time: Time) -> Ba
 
   id = state.next_bag_id()
   state.count_entry()
-  Bag.unplaced(id, reading.tag, reading.time, unknown_length, reading.beam)
+  Bag.unplaced(id, tag_read.tag, tag_read.time, unknown_length, tag_read.beam)
 }
 
 // Gives a shadow to the bag whose own it is. The beams gave it to the bag `taker`.
@@ -98,8 +98,8 @@ fn give_to_owner(
   edit state: State,
   plan: BeltPlan,
   beam: BeamPlan,
-  ending: Ending,
-  reading: Reading,
+  clearing: Clearing,
+  tag_read: TagRead,
   meant: Located?,
   taker: Bag?,
 ) {
@@ -108,16 +108,16 @@ fn give_to_owner(
   // The tag's bag is then on this belt, past the checkpoint and certain, under its own number.
   claim state.belts.row(plan.name) is some(belt) and any bag in belt.bags {
     bag.id == (meant?.bag.id else (old state).next_bag_id())
-      and bag.tag == reading.tag
+      and bag.tag == tag_read.tag
       and bag.passed >= beam.at_mm
       and not bag.is_uncertain()
   }
 
   heirs = meant.map(it => heirs_of(state, it, taker)) else []
-  var owner = fetch(edit state, reading, meant, ending.time)
+  var owner = fetch(edit state, tag_read, meant, clearing.time)
   var separated: List<Label> = if owner.is_uncertain() { [owner.label()] } else { [] }
   if taker is some(other) and other.id != owner.id {
-    is_same = displace(edit state, plan, beam, ending, other.id, owner, meant?.spot)
+    is_same = displace(edit state, plan, beam, clearing, other.id, owner, meant?.spot)
     if is_same {
       separated.append(rule_out(edit state, other.id, joint_partners(owner, other)))
     }
@@ -125,8 +125,8 @@ fn give_to_owner(
 
   if taker?.id != owner.id { leave_shadows(edit state, meant) }
   separated.append(rule_out(edit state, owner.id, heirs))
-  record(edit state, :separated, beam.name, separated, ending.time)
-  owner.identify(beam, ending.shadow, was_matched: taker?.id == owner.id)
+  record(edit state, :separated, beam.name, separated, clearing.time)
+  owner.identify(beam, clearing.shadow, was_matched: taker?.id == owner.id)
   admit(edit state, plan.name, owner)
 }
 
@@ -165,24 +165,24 @@ fn displace(
   edit state: State,
   plan: BeltPlan,
   beam: BeamPlan,
-  ending: Ending,
+  clearing: Clearing,
   id: Int,
   owner: Bag,
   vacated: Spot?,
 ) -> Bool {
   claim state.balances(old state)
 
-  var bag = state.belt_to_edit(plan.name).unmatch(beam, ending, id)
+  var bag = state.belt_to_edit(plan.name).unmatch(beam, clearing, id)
   if bag.tag is not none and not bag.is_uncertain() {
-    record(edit state, :misnamed, beam.name, [bag.label()], ending.time)
+    record(edit state, :misnamed, beam.name, [bag.label()], clearing.time)
   }
 
   bag.doubt([unknown_rival] + owner.partners().filter(it => it.id != id))
   prove (old state).has_placed([bag], state)
   match vacated {
-    none => admit(edit state, plan.name, ending.waiting(bag))
+    none => admit(edit state, plan.name, clearing.waiting(bag))
     some(spot) if spot.is_lost() and bag.tag is none => {
-      state.finish(bag, :struck_off, beam.name, ending.time)
+      state.finish(bag, :struck_off, beam.name, clearing.time)
       return true
     }
     some(spot) => take_place(edit state, bag, owner, spot)
@@ -220,16 +220,16 @@ fn share(
   claim state.balances(old state)
   claim doubts_all(state, plan, check)
 
-  (inside, time) = (check.inside.map(it => it.id), check.ending.time)
+  (inside, time) = (check.inside.map(it => it.id), check.clearing.time)
   var unnamed = candidates, joining = List<Bag>()
   is_guess = unnamed.count(it => it.bag.tag is none) > 1
-  for reading in check.readings {
+  for tag_read in check.tags {
     invariant (old state).has_placed(joining, state)
 
-    if check.gone.any(it => it.tag == reading.tag) { continue }
-    meant = meant_by(state, reading.tag, unnamed)
+    if check.gone.any(it => it.tag == tag_read.tag) { continue }
+    meant = meant_by(state, tag_read.tag, unnamed)
     unnamed.retain(it => it.bag.id != meant?.bag.id)
-    var bag = fetch(edit state, reading, meant, time)
+    var bag = fetch(edit state, tag_read, meant, time)
 
     // If it may have taken another's tag, its length can't say which it is.
     if is_guess and meant is some(it) and it.bag.tag is none { bag.doubt([unknown_rival]) }
@@ -240,13 +240,13 @@ fn share(
       joining.push(bag)
     } else {
       leave_shadows(edit state, meant)
-      if not inside.has(bag.id) { strand(edit state, plan, beam, check.ending.shadow, meant) }
-      joining.push(Bag { ..bag, estimate: Estimate.exact(reading.position, beam.at_mm) })
+      if not inside.has(bag.id) { strand(edit state, plan, beam, check.clearing.shadow, meant) }
+      joining.push(Bag { ..bag, estimate: Estimate.exact(tag_read.position, beam.at_mm) })
     }
   }
 
   is_alone = check.is_whole and Set.of(inside + joining.map(it => it.id)).size == 1
-  doubted = state.belt_to_edit(plan.name).share(beam, check.ending.shadow, inside, joining)
+  doubted = state.belt_to_edit(plan.name).share(beam, check.clearing.shadow, inside, joining)
   record(edit state, if is_alone { :stretched } else { :bunched }, beam.name, doubted, time)
 }
 

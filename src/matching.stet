@@ -49,7 +49,7 @@ pub fn Belt.match_shadow(edit self, plan: BeltPlan, beam: BeamPlan, shadow: Shad
   claim keeps_marks(old @bags, @bags, beam.at_mm)
 
   // Bags that have ridden on cast some of this shadow, so it's no stranger's and nobody's own.
-  gone_mm = @gone_from(beam)
+  gone_mm = @beam(beam).gone_mm
   if gone_mm > 0 {
     rest = take_suspects(edit @bags, plan, beam, shadow, grace_mm)
     @match_several(rest, beam, shadow, false, gone_mm)
@@ -106,8 +106,6 @@ fn Belt.match_several(
   @bags.append(shadows.explain(suspects, shadow, beam, is_off_time, gone_mm))
 }
 
-fn Belt.gone_from(self, beam: BeamPlan) -> Int { @gone_mm.get(beam.name) else 0 }
-
 // Whether the punctual bags are enough to make up a shadow.
 pub fn Belt.explains(self, plan: BeltPlan, beam: BeamPlan, shadow: Shadow) -> Bool {
   punctual = @bags.filter(it => is_suspect(it, plan, beam, shadow, 0))
@@ -128,8 +126,7 @@ fn Belt.match_one(edit self, take given: Bag, beam: BeamPlan, shadow: Shadow, is
 
   var bag = given
   if bag.sighting is some(last) {
-    edit gauge = @gauges.get_or_insert(beam.name, Gauge {})
-    gauge.add(beam.at_mm - last.position, shadow.start - last.travel)
+    @beams.measure_slip(beam.name, beam.at_mm - last.position, shadow.start - last.travel)
   }
 
   if not is_off_time and bag.length.fits(shadow.length()) { separate(edit bag, edit @bags, shadow) }

@@ -49,7 +49,7 @@ pub fn Belt.advance(edit self, plan: BeltPlan, count: u32, time: Time) -> List<D
   claim result.all(it => it.is_marked(plan) and it.is_timed(plan, @odometer))
 
   if @odometer.record(count, plan.um_per_count, time) is not :moved { return [] }
-  @paused.clear()
+  @beams.note_travel()
   var departures = List<Departure>()
   for done, given in replace(edit @bags, []) {
     invariant every gone in departures {
@@ -68,7 +68,7 @@ pub fn Belt.advance(edit self, plan: BeltPlan, count: u32, time: Time) -> List<D
     }
 
     // The bags from a jam that has been cleared by hand are uncertain, and aren't another jam.
-    if fate is some(:lost(:overdue, beam)) and not bag.is_uncertain() { @misses.increment(beam) }
+    if fate is some(:lost(:overdue, beam)) and not bag.is_uncertain() { @beams.count_miss(beam) }
     if fate is some(found) {
       departures.push(Departure { bag, fate: found })
     } else {
@@ -111,7 +111,7 @@ fn Belt.doubt_hidden(self, edit leaving: Bag) {
 fn Belt.check_in(self, plan: BeltPlan, edit bag: Bag) -> Fate? {
   :beam(beam) = plan.waypoint_after(bag.passed) else return none
   if bag.feeder is not none or bag.is_sought() { return none }
-  if not @is_late(bag, beam, 0, @blocked_since.get(beam.name)) { return none }
+  if not @is_late(bag, beam, 0, @beam(beam).blocked_since()) { return none }
   if bag.cover is some(shadow) {
     bag.pass_hidden(beam, shadow)
     return none
@@ -176,7 +176,7 @@ pub fn Belt.restart_count(edit self) -> List<Label> {
 
   doubted = @all_bags().filter(it => not it.is_uncertain()).map(it => it.label())
   @odometer.forget_count()
-  @readings.clear()
+  @beams.forget_tags()
   for edit each in @bags { each.lose_bearings() }
   for edit arrival in @arriving { arrival.bag.lose_bearings() }
 

@@ -138,11 +138,11 @@ fn journey_row(id: Int, journey: Journey) -> Text {
 fn slip_rows(state: State, plant: Layout) -> List<Text> {
   var measured = List<(Int, Text)>(), unmeasured = List<Text>()
   for name, plan in plant.belts {
-    gauges = state.belt(name).gauges
+    belt = state.belt(name)
     rows_before = measured.size
     for index in 1..plan.beams.size {
       (from, to) = (plan.beams[index - 1].name, plan.beams[index].name)
-      (word, permille) = match (gauges.get(to) else continue).verdict() {
+      (word, permille) = match belt.beams.get(to).gauge.verdict() {
         :unmeasured => continue
         :sound(amount) => ("sound", amount)
         :slipping(amount) => ("slipping", amount)

@@ -59,7 +59,7 @@ fn Belt.way_to(self, plan: BeltPlan, given: Bag, beam: BeamPlan) -> Bag? {
 
   while @carry(plan, edit bag) is none and plan.waypoint_after(bag.passed) is :beam(next) {
     if next == beam { return Bag { ..bag, estimate: given.estimate } }
-    if not @blocked_since.has(next.name) { break }
+    if @beam(next).blocked_since() is none { break }
     bag.pass(next, bag.estimate)
   }
 
@@ -70,9 +70,9 @@ fn Belt.way_to(self, plan: BeltPlan, given: Bag, beam: BeamPlan) -> Bag? {
 fn Belt.guess_places(self, plan: BeltPlan) -> List<Bag> {
   var bags = @bags.filter(it => not plan.beams.any(beam => @is_in_beam(it, plan, beam)))
   for beam in plan.beams {
-    shadow = Shadow { start: @blocked_since.get(beam.name) else continue, end: @travel() }
+    shadow = Shadow { start: @beam(beam).blocked_since() else continue, end: @travel() }
     inside = @bags.filter(it => @is_in_beam(it, plan, beam))
-    bags.append(shadows.guess(inside, shadow.after(@gone_from(beam)), beam))
+    bags.append(shadows.guess(inside, shadow.after(@beam(beam).gone_mm), beam))
   }
 
   bags
@@ -80,7 +80,7 @@ fn Belt.guess_places(self, plan: BeltPlan) -> List<Bag> {
 
 // Whether any of a bag may have come to a beam since it was blocked.
 fn Belt.is_in_beam(self, bag: Bag, plan: BeltPlan, beam: BeamPlan) -> Bool {
-  start = @blocked_since.get(beam.name) else return false
+  start = @beam(beam).blocked_since() else return false
   is_suspect(bag, plan, beam, Shadow { start, end: @travel() + bag.length.shortest() }, grace_mm)
 }
 
@@ -99,7 +99,7 @@ fn Belt.way_onto(self, plan: BeltPlan, take given: Bag, onto: Str) -> Crossing? 
     }
 
     :beam(beam) = plan.waypoint_after(bag.passed) else return none
-    if not @blocked_since.has(beam.name) { return none }
+    if @beam(beam).blocked_since() is none { return none }
     bag.pass(beam, bag.estimate)
   }
 }
@@ -193,7 +193,8 @@ pub fn Belt.release(edit self, plan: BeltPlan, take rider: Rider) -> Bag {
   beams = passed_beams(plan, stored, bag)
   for done, beam in beams {
     invariant bag.keeps_doubts_of(stored) and bag.keeps_doubts_of(chosen)
-    invariant identical(self, Belt { ..unchanged, bags: @bags, gone_mm: @gone_mm })
+    invariant identical(self, Belt { ..unchanged, bags: @bags, beams: @beams })
+    invariant @beams.is_blocked_as(unchanged.beams)
     invariant every i in 0..others.size {
       @bags[i].keeps_doubts_of(others[i])
         and ((@bags[i].is_uncertain() and bag.is_uncertain())
@@ -223,7 +224,8 @@ fn Belt.leave_beam(
   is_likely: Bool,
 ) {
   claim bag.keeps_doubts_of(old bag)
-  claim identical(self, Belt { ..old self, bags: @bags, gone_mm: @gone_mm })
+  claim identical(self, Belt { ..old self, bags: @bags, beams: @beams })
+  claim @beams.is_blocked_as(old @beams)
   claim @bags.size == (old @bags).size
   claim every i, before in old @bags {
     if (old self).is_in_beam(before, plan, beam) {
@@ -233,7 +235,7 @@ fn Belt.leave_beam(
     }
   }
 
-  var gone_mm = @gone_from(beam) + bag.length.mm, left = List<Bag>()
+  var gone_mm = bag.length.mm, left = List<Bag>()
   for index in 0..@bags.size {
     if not @is_in_beam(@bags[index], plan, beam) { continue }
     edit other = @bags[index]
@@ -248,7 +250,7 @@ fn Belt.leave_beam(
     }
   }
 
-  @gone_mm[beam.name] = gone_mm
+  @beams.add_gone_mm(beam.name, gone_mm)
 
   // It only takes one to block the beam, so others may have gone with the rider or in its place.
   if left.size > 1 and left.any(it => it.length.shortest() <= bag.length.longest()) {

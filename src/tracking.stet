@@ -4,7 +4,8 @@ part checkpoints, searches
 import ./bag {
   Bag, copies, Estimate, grace_mm, Label, Rival, Shadow, unknown_length, unknown_rival, Way,
 }
-import ./belt { Check, Departure, Ending, Reading, Rider }
+import ./beams { Clearing, TagRead }
+import ./belt { Check, Departure, Rider }
 import ./crossing { Crossing }
 import ./inbox { Progress }
 import ./incidents { Incident, Kind }
@@ -270,7 +271,7 @@ fn apply_change(edit state: State, plant: Layout, plan: BeltPlan, change: Change
     :blocked(name) => state.belt_to_edit(plan.name).block(beam_of(plan, name))
     :clear(name) => end_shadow(edit state, plant, plan, beam_of(plan, name), time)
     :tag(name, tag) if plant.checkpoints.has(name) =>
-      state.belt_to_edit(plan.name).note_reading(beam_of(plan, name), tag, time)
+      state.belt_to_edit(plan.name).note_tag(beam_of(plan, name), tag, time)
     :tag(name, tag) => {
       id = state.next_bag_id()
       if state.belt_to_edit(plan.name).read_tag(beam_of(plan, name), tag, id, time) {
@@ -326,14 +327,14 @@ fn settle_shadow(edit state: State, plan: BeltPlan, beam: BeamPlan, is_forced: B
   claim state.balances(old state)
 
   edit belt = state.belt_to_edit(plan.name)
-  ending = belt.take_ending(beam, is_forced) else return
-  check = belt.take_check(beam, ending)
-  for incident in ending.incidents { state.incidents.record(incident) }
+  clearing = belt.take_clearing(beam, is_forced) else return
+  check = belt.take_check(beam, clearing)
+  for incident in clearing.incidents { state.incidents.record(incident) }
 
   if check is some(tagged) {
     apply_check(edit state, plan, beam, tagged)
-  } else if ending.is_unexplained {
-    explain_shadow(edit state, plan, beam, ending.shadow, ending.time)
+  } else if clearing.is_unexplained {
+    explain_shadow(edit state, plan, beam, clearing.shadow, clearing.time)
   }
 }
 
@@ -416,8 +417,9 @@ fn watch_for_jams(edit state: State, plant: Layout, plan: BeltPlan, time: Time) 
 
   for beam in plan.beams {
     edit belt = state.belt_to_edit(plan.name)
-    match belt.symptom(beam) {
-      none => if not belt.may_still_be_jammed(beam) { state.jams.release(beam.name, time) }
+    seen = belt.beam(beam)
+    match seen.symptom(belt.travel()) {
+      none => if not seen.may_still_be_jammed(belt.odometer) { state.jams.release(beam.name, time) }
       some(symptom) => if not state.jams.has_beam(beam.name) {
         leads_to = plant.beams_after(plan, beam.at_mm)
         state.jams.raise(Alarm { beam: beam.name, symptom, leads_to }, time)

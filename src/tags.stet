@@ -1,74 +1,51 @@
-// The tags that a checkpoint reads wait here until their shadow is final, since what they do can't
-// be taken back after a flicker.
+// What a checkpoint's tags do to one belt's bags. They wait until their shadow is final, since that
+// can't be taken back after a flicker.
 part of belt
 
-// `position` is where the belt stood.
-pub data Reading { beam: Text, tag: Text, position: Int, time: Time }
-
-pub fn Belt.note_reading(edit self, beam: BeamPlan, tag: Str, time: Time) {
-  (position, start) = (@odometer.position(), @shadow_start(beam) else @next_start(beam))
-  if position < start { return }  // The belt has rolled an earlier bag back.
-  @readings.retain(it => it.beam != beam.name or (it.tag != tag and it.position >= start))
-  @readings.push(Reading { beam: beam.name, tag, position, time })
+pub fn Belt.note_tag(edit self, beam: BeamPlan, tag: Str, time: Time) {
+  @beams.note_tag(beam.name, tag, @odometer, time)
 }
 
 // A checkpoint's shadow that's final, and in which tags were read. The beams put some bags `inside`
 // it, and any that are `gone` have already ridden on from it.
 pub data Check {
-  ending: Ending,
-  readings: List<Reading>,
+  clearing: Clearing,
+  tags: List<TagRead>,
   inside: List<Bag>,
   gone: List<Label>,
   is_whole: Bool,  // Whether none of it was cast by a bag that has gone.
 }
 
 // Returns none if no tag was read in the shadow, or it's too short to be a bag's.
-pub fn Belt.take_check(edit self, beam: BeamPlan, ending: Ending) -> Check? {
-  readings = @readings.filter(it => it.beam == beam.name and it.position >= ending.shadow.start)
-  @readings.retain(it => it.beam != beam.name)
-  gone = @gone_bags.swap_remove(beam.name) else []
-  if readings.is_empty() or ending.shadow.length() < min_length_mm { return none }
-  is_whole = gone.is_empty() and @gone_from(beam) == 0
-  Check { ending, readings, inside: @bags_in(beam, ending), gone, is_whole }
+pub fn Belt.take_check(edit self, beam: BeamPlan, clearing: Clearing) -> Check? {
+  (tags, gone) = @beams.take_tags(beam.name, clearing.shadow)
+  if tags.is_empty() or clearing.shadow.length() < min_length_mm { return none }
+  is_whole = gone.is_empty() and @beam(beam).gone_mm == 0
+  Check { clearing, tags, inside: @bags_in(beam, clearing), gone, is_whole }
 }
 
 pub fn Check.has_gone(self, id: Int) -> Bool { @gone.any(it => it.id == id) }
 
-pub fn Belt.has_earlier(self, reading: Reading) -> Bool {
-  @readings.any(it => it.precedes(reading))
-}
-
-pub fn Belt.forget_earlier(edit self, reading: Reading) {
-  @readings.retain(it => not it.precedes(reading))
-}
-
-fn Reading.precedes(self, other: Reading) -> Bool { @tag == other.tag and @time < other.time }
-
-fn Belt.has_readings(self, beam: BeamPlan) -> Bool { @readings.any(it => it.beam == beam.name) }
-
-// Whether the match put a bag in the shadow, either to cast it or to be hidden there.
-fn Ending.holds(self, beam: BeamPlan, id: Int) -> Bool {
-  @matched.any(((before, after)) => {
-    after.id == id and (before.passed < beam.at_mm <= after.passed or after.cover == @shadow)
-  })
-}
+pub fn Belt.forget_earlier(edit self, later: TagRead) { @beams.forget_earlier(later) }
 
 // A bag stays in place until the tags in its shadow have said which it is.
 fn Belt.awaits_tags(self, plan: BeltPlan, bag: Bag) -> Bool {
-  not @readings.is_empty() and plan.beams.any(beam => {
-    @endings.get(beam.name) is some(ending) and @has_readings(beam) and ending.holds(beam, bag.id)
+  @beams.has_any_tag() and plan.beams.any(beam => {
+    @beam(beam).clearing() is some(clearing)
+      and @beams.has_tags(beam.name)
+      and clearing.holds(beam, bag.id)
   })
 }
 
 // Whether the belt has stopped before a shadow's tags took effect, and its one bag is long enough
 // to be riding on the next belt.
 pub fn Belt.is_drawn_off(self, plan: BeltPlan, beam: BeamPlan) -> Bool {
-  ending = @endings.get(beam.name) else return false
-  @has_readings(beam)
+  clearing = @beam(beam).clearing() else return false
+  @beams.has_tags(beam.name)
     and @odometer.is_still()
-    and ending.shadow.length() >= 2 * plan.run_out(beam)
-    and @bags_in(beam, ending).size <= 1
-    and not may_be_front(@bags, plan, beam, ending.shadow)
+    and clearing.shadow.length() >= 2 * plan.run_out(beam)
+    and @bags_in(beam, clearing).size <= 1
+    and not may_be_front(@bags, plan, beam, clearing.shadow)
 }
 
 // Notes the bags that left checkpoints' shadows as `rider` was released from among `earlier`.
@@ -83,7 +60,7 @@ pub fn Belt.note_gone(
 
   for beam in plan.beams.filter(it => checkpoints.has(it.name)) {
     gone = earlier.filter(it => @has_left(plan, beam, it, rider)).map(it => it.label())
-    if not gone.is_empty() { @gone_bags.get_or_insert(beam.name, []).append(gone) }
+    if not gone.is_empty() { @beams.add_gone_bags(beam.name, gone) }
   }
 }
 
@@ -94,36 +71,30 @@ fn Belt.has_left(self, plan: BeltPlan, beam: BeamPlan, before: Bag, rider: Bag) 
   }
 
   passed_beams(plan, before, rider).has(beam)
-    or (@endings.get(beam.name) is some(ending) and ending.holds(beam, rider.id))
+    or (@beam(beam).clearing() is some(clearing) and clearing.holds(beam, rider.id))
 }
 
 // The bags that the beams put in a shadow. One that's sought both ways is kept on another belt.
-fn Belt.bags_in(self, beam: BeamPlan, ending: Ending) -> List<Bag> {
-  sought = ending.matched.map(it => it.1).filter(it => it.is_sought() and not @ids().has(it.id))
-  (@bags + sought).filter(it => ending.holds(beam, it.id))
+fn Belt.bags_in(self, beam: BeamPlan, clearing: Clearing) -> List<Bag> {
+  sought = clearing.matched.map(it => it.1).filter(it => it.is_sought() and not @ids().has(it.id))
+  (@bags + sought).filter(it => clearing.holds(beam, it.id))
 }
 
 // The numbers of the other bags that a shadow may belong to.
 pub fn Belt.contenders(self, plan: BeltPlan, beam: BeamPlan, check: Check) -> List<Int> {
   rivals = check.inside.flat_map(bag => bag.rivals.filter_map(it => it.id))
-  late = @bags.filter(it => is_suspect(it, plan, beam, check.ending.shadow, grace_mm))
+  late = @bags.filter(it => is_suspect(it, plan, beam, check.clearing.shadow, grace_mm))
   ids = Set.of(check.gone.map(it => it.id) + rivals + late.map(it => it.id))
   ids.keys().filter(id => not check.inside.any(it => it.id == id))
 }
 
 // Takes off the bag that was wrongly given a shadow, and forgets the slip that it seemed to show.
-pub fn Belt.unmatch(edit self, beam: BeamPlan, ending: Ending, id: Int) -> Bag {
+pub fn Belt.unmatch(edit self, beam: BeamPlan, clearing: Clearing, id: Int) -> Bag {
   claim @bag_count() == (old self).bag_count() - 1
   claim (old self).has_gained(self, id) and result.id == id
 
-  @gauges[beam.name] = ending.gauge else Gauge {}
+  @beams.restore_gauge(beam.name, clearing)
   @lift(id)
-}
-
-// Returns a bag in the place that it had before it was matched.
-pub fn Ending.waiting(self, take bag: Bag) -> Bag {
-  pair = @matched.first_where(it => it.0.id == bag.id) else panic("it was in the shadow")
-  bag.beside(pair.0)
 }
 
 // Puts more bags in a shadow, with those that are `inside`. Returns the ones that were certain.
@@ -144,7 +115,7 @@ pub fn Belt.share(
 
   present = take_where(edit @bags, it => inside.has(it.id))
   doubted = (present + joining).filter(it => not it.is_uncertain()).map(it => it.label())
-  @bags.append(shadows.join(present, joining, shadow.after(@gone_from(beam)), beam))
+  @bags.append(shadows.join(present, joining, shadow.after(@beam(beam).gone_mm), beam))
   doubted
 }
 
@@ -161,18 +132,18 @@ pub fn Belt.lift_arrival(edit self, id: Int) -> Bag {
 pub fn Belt.substitute(edit self, bag: Bag, id: Int) {
   claim @bags == old @bags and @arriving == old @arriving
 
-  for _, edit ending in @endings {
-    ending.matched = ending.matched.map(((before, after)) => {
+  @beams.edit_matches(matched => {
+    matched = matched.map(((before, after)) => {
       if before.id == id { (bag.beside(before), bag.beside(after)) } else { (before, after) }
     })
-  }
+  })
 }
 
 // A bag that a tag has moved has no part in any shadow that isn't final.
 pub fn Belt.forget_matches(edit self, id: Int) {
   claim @bags == old @bags and @arriving == old @arriving
 
-  for _, edit ending in @endings { ending.matched.retain(it => it.0.id != id) }
+  @beams.edit_matches(matched => matched.retain(it => it.0.id != id))
 }
 
 pub fn Belt.has_rival(self, id: Int) -> Bool {
@@ -191,12 +162,12 @@ pub fn Belt.rule_out(edit self, id: Int, heirs: [Rival]) -> List<Label> {
   doubted = @all_bags().filter(it => it.is_uncertain()).map(it => it.id)
   for edit each in @bags { each.rule_out(id, heirs) }
   for edit arrival in @arriving { arrival.bag.rule_out(id, heirs) }
-  for _, edit ending in @endings {
-    for edit pair in ending.matched {
+  @beams.edit_matches(matched => {
+    for edit pair in matched {
       pair.0.rule_out(id, heirs)
       pair.1.rule_out(id, heirs)
     }
-  }
+  })
 
   @all_bags().filter(it => not it.is_uncertain() and doubted.has(it.id)).map(it => it.label())
 }
