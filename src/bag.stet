@@ -177,6 +177,11 @@ pub fn Bag.middle_window(self, position: Int) -> Shadow {
 
 pub fn Bag.freed(self) -> Bag { Bag { ..self, estimate: @estimate.freed() } }
 
+// Returns it as far along as it can be.
+pub fn Bag.at_earliest(self) -> Bag {
+  Bag { ..self, estimate: Estimate { ..@estimate, offset: @estimate.earliest } }
+}
+
 pub fn Bag.is_sought(self) -> Bool { not @ways.is_empty() }
 
 // Whether it's only sought on other belts.

@@ -1,5 +1,5 @@
 // One belt and the bags on it, and what its controller's reports do to them.
-part arrivals, belt_v1, flicker, matching, movement, riders, separation, tags, ways
+part arrivals, belt_v1, flicker, getaways, matching, movement, riders, separation, tags, ways
 
 import server/store
 import ./bag {

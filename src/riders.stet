@@ -1,12 +1,18 @@
 // A bag isn't handed on while its shadow lasts, nor before its guessed place in a bunch has
-// crossed. If its belt stops, it may be riding on the next one all the same, and a shadow there
-// shows it. A bag can also ride on from a jam, to a beam on the next belt or on its own.
+// crossed. It may have ridden on all the same, if its belt has stopped or the rest of its bunch has
+// stuck, and a shadow further on then shows it. getaways.stet has what's special about a jam.
 part of belt
 
-// A bag of the belt `from`, as it would be on the next belt. It `is_likely` if it has crossed by
-// the best guess at its place, and otherwise only if it was at the front of its bunch, or
-// `is_getaway`, which means that it rode on while another stuck.
-pub data Rider { from: Text, bag: Bag, is_likely: Bool, is_getaway: Bool }
+// What has to be true for a bag to have come so far.
+// - likely: only that the best guess at its place is right.
+// - front_of_bunch: that it was as far ahead in its bunch as it can have been.
+// - getaway: that it rode on while another stuck.
+pub type RiderKind = likely | front_of_bunch | getaway
+
+// A bag of the belt `from`, as it would be on its way to the beam that has a shadow to explain.
+pub data Rider { from: Text, bag: Bag, kind: RiderKind }
+
+// ## Finding riders
 
 // The bags that may have crossed to the belt `onto`, whose odometer is `ahead`. They're for a
 // shadow there, which `is_stray` if its punctual bags don't explain it.
@@ -17,66 +23,72 @@ pub fn Belt.riders(
   ahead: Odometer,
   is_stray: Bool,
 ) -> List<Rider> {
-  var riders = List<Rider>()
-  for guessed in @guess_places(plan) {
-    is_getaway = is_stray and guessed.estimate.getaway is not none
-    each = if is_getaway { guessed.freed() } else { guessed }
-    estimate = Estimate { ..each.estimate, offset: each.estimate.earliest }
-    likely = if is_getaway { none } else { @way_onto(plan, each, onto) }
-    arrival = likely else @way_onto(plan, Bag { ..each, estimate }, onto) else continue
-    var bag = arrival.landed(ahead.position_at(arrival.time) else continue)
+  @guess_places(plan).filter_map(guessed => {
+    (kind, arrival) = try @possible_crossing(plan, guessed, onto, is_stray)
+    var bag = arrival.landed(try ahead.position_at(arrival.time))
     crossing.follow_feeder(edit bag, @odometer, ahead, false)
-    if likely is none {
+
+    // One that isn't likely to have crossed yet is expected as late as it can be.
+    if kind is not :likely {
       bag.estimate.offset = ahead.position() - bag.estimate.fixed_at
     }
 
-    riders.push(Rider { from: plan.name, bag, is_likely: likely is not none, is_getaway })
-  }
-
-  riders
-}
-
-// The bags that may have got away from a jam, or from a bunch that's still in an earlier beam, and
-// be coming to this one.
-pub fn Belt.getaways(self, plan: BeltPlan, beam: BeamPlan) -> List<Rider> {
-  bunched = plan.beams
-    .map(earlier => @bags.filter(it => @is_in_beam(it, plan, earlier)).map(it => it.id))
-    .filter(it => it.size > 1)
-  @guess_places(plan).filter_map(each => {
-    if each.estimate.getaway is none and not bunched.any(it => it.has(each.id)) { return none }
-    bag = try @way_to(plan, each.freed(), beam)
-    Rider { from: plan.name, bag, is_likely: false, is_getaway: true }
+    Rider { from: plan.name, bag, kind }
   })
 }
 
-// Takes a bag through any beams that are blocked, at its earliest. Returns none unless that brings
-// it to `beam`.
-fn Belt.way_to(self, plan: BeltPlan, given: Bag, beam: BeamPlan) -> Bag? {
-  var bag = Bag {
-    ..given,
-    estimate: Estimate { ..given.estimate, offset: given.estimate.earliest },
+fn Belt.possible_crossing(
+  self,
+  plan: BeltPlan,
+  bag: Bag,
+  onto: Str,
+  is_stray: Bool,
+) -> (RiderKind, Crossing)? {
+  if is_stray and bag.estimate.getaway is not none {
+    return (:getaway, try @ride_onto(plan, bag.freed().at_earliest(), onto))
   }
 
-  while @carry(plan, edit bag) is none and plan.waypoint_after(bag.passed) is :beam(next) {
-    if next == beam { return Bag { ..bag, estimate: given.estimate } }
-    if @beam(next).blocked_since() is none { break }
-    bag.pass(next, bag.estimate)
-  }
+  if @ride_onto(plan, bag, onto) is some(arrival) { return (:likely, arrival) }
+  (:front_of_bunch, try @ride_onto(plan, bag.at_earliest(), onto))
+}
 
-  none
+// Returns none unless a bag that rides on through blocked beams can be on the belt `onto` by now.
+fn Belt.ride_onto(self, plan: BeltPlan, take given: Bag, onto: Str) -> Crossing? {
+  var bag = given
+  loop {
+    known = bag.ways.size
+    fate = @carry(plan, edit bag)
+    if bag.ways[known..].first_where(it => it.belt == onto) is some(way) {
+      return Crossing { bag: Bag { ..bag.on(way), ways: [] }, time: try way.crossed }
+    }
+
+    if fate is some(:crossed(name, arrival)) and name == onto { return arrival }
+    if fate is not none or not @pass_if_blocked(plan, edit bag) { return none }
+  }
+}
+
+// A bag can go through a blocked beam unseen. Returns false unless one is the next thing for it.
+fn Belt.pass_if_blocked(self, plan: BeltPlan, edit bag: Bag) -> Bool {
+  :beam(beam) = plan.waypoint_after(bag.passed) else return false
+  if not @is_blocked(beam) { return false }
+  bag.pass(beam, bag.estimate)
+  true
 }
 
 // Returns all the bags, with those in a blocked beam put past it.
 fn Belt.guess_places(self, plan: BeltPlan) -> List<Bag> {
-  var bags = @bags.filter(it => not plan.beams.any(beam => @is_in_beam(it, plan, beam)))
-  for beam in plan.beams {
-    shadow = Shadow { start: @beam(beam).blocked_since() else continue, end: @travel() }
-    inside = @bags.filter(it => @is_in_beam(it, plan, beam))
-    bags.append(shadows.guess(inside, shadow.after(@beam(beam).gone_mm), beam))
+  blocked = plan.beams.filter(it => @is_blocked(it))
+  var bags = @bags.filter(it => not blocked.any(beam => @is_in_beam(it, plan, beam)))
+  for beam in blocked {
+    start = @beam(beam).blocked_since() else panic("it's blocked")
+    rest = Shadow { start, end: @travel() }.after(@beam(beam).gone_mm)
+    bags.append(shadows.guess(@bags.filter(it => @is_in_beam(it, plan, beam)), rest, beam))
   }
 
   bags
 }
+
+fn Belt.is_blocked(self, beam: BeamPlan) -> Bool { @beam(beam).phase is :blocked(_) }
 
 // Whether any of a bag may have come to a beam since it was blocked.
 fn Belt.is_in_beam(self, bag: Bag, plan: BeltPlan, beam: BeamPlan) -> Bool {
@@ -84,25 +96,7 @@ fn Belt.is_in_beam(self, bag: Bag, plan: BeltPlan, beam: BeamPlan) -> Bool {
   is_suspect(bag, plan, beam, Shadow { start, end: @travel() + bag.length.shortest() }, grace_mm)
 }
 
-// Takes a bag through any beams that are blocked. Returns none unless it's then on the belt `onto`.
-fn Belt.way_onto(self, plan: BeltPlan, take given: Bag, onto: Str) -> Crossing? {
-  var bag = given
-  loop {
-    known = bag.ways.size
-    found = @carry(plan, edit bag)
-    if bag.ways[known..].first_where(it => it.belt == onto) is some(way) {
-      return Crossing { bag: Bag { ..bag.on(way), ways: [] }, time: try way.crossed }
-    }
-
-    if found is some(fate) {
-      return if fate is :crossed(name, arrival) and name == onto { arrival } else { none }
-    }
-
-    :beam(beam) = plan.waypoint_after(bag.passed) else return none
-    if @beam(beam).blocked_since() is none { return none }
-    bag.pass(beam, bag.estimate)
-  }
-}
+// ## Choosing among them
 
 // Picks the riders that were in a shadow on this belt, by trying the match with them.
 pub fn Belt.choose_riders(
@@ -112,7 +106,7 @@ pub fn Belt.choose_riders(
   shadow: Shadow,
   riders: [Rider],
 ) -> List<Rider> {
-  var tried = riders.filter(it => it.is_likely or not it.bag.length.is_measured)
+  var tried = riders.filter(it => it.kind is :likely or not it.bag.length.is_measured)
   is_as_guessed = @with_riders(tried).explains(plan, beam, shadow)
   if not is_as_guessed { tried = copy riders }
 
@@ -120,46 +114,19 @@ pub fn Belt.choose_riders(
   _ = trial.match_shadow(plan, beam, shadow)
   seen = trial.bags.filter(it => it.passed == beam.at_mm or (is_as_guessed and it.cover == shadow))
   chosen = tried.filter(rider => seen.any(it => it.id == rider.bag.id))
-  if seen.size < 2 or seen.size > chosen.size or not chosen.all(it => it.is_getaway) {
-    return chosen
+  if is_bunch_of_getaways(seen, chosen) {
+    choose_getaways(plan, beam, shadow, riders, chosen)
+  } else {
+    chosen
   }
-
-  getaways = riders.filter(it => it.is_getaway and is_suspect(it.bag, plan, beam, shadow, grace_mm))
-  run = best_run(
-    getaways.sorted_by(it => it.bag.estimate.getaway else it.bag.estimate.earliest),
-    beam,
-    shadow,
-  )
-  if Set.of(run.map(it => it.bag.id)) == Set.of(chosen.map(it => it.bag.id)) { chosen } else { run }
-}
-
-// Any bag of a jam can be the one that stuck, so those that got away needn't be at its front. This
-// finds the neighbors whose lengths best add up to a shadow, and expects them in the middle of it.
-fn best_run(riders: [Rider], beam: BeamPlan, shadow: Shadow) -> List<Rider> {
-  var runs = List<(Int, Int, Int)>()
-  for first in 0..riders.size {
-    var total = 0
-    for last in first..riders.size {
-      total += riders[last].bag.length.mm
-      runs.push(((total - shadow.length()).abs(), first, last))
-      if total >= shadow.length() { break }
-    }
-  }
-
-  (_, first, last) = runs.min() else return []
-  var run = copy riders[first..=last]
-  for edit each in run {
-    each.bag.estimate.offset =
-      (shadow.start + shadow.end) / 2 - each.bag.nose_with_middle_at(beam.at_mm)
-  }
-
-  run
 }
 
 fn Belt.with_riders(self, riders: [Rider]) -> Belt {
   others = @bags.filter(bag => not riders.any(it => it.bag.id == bag.id))
   Belt { ..self, bags: others + riders.map(it => it.bag) }
 }
+
+// ## Letting one go
 
 // Gives up a bag that has ridden on, and puts it in doubt with those that it shared a beam with.
 pub fn Belt.release(edit self, plan: BeltPlan, take rider: Rider) -> Bag {
@@ -202,7 +169,7 @@ pub fn Belt.release(edit self, plan: BeltPlan, take rider: Rider) -> Bag {
             and every j in 0..done { not unchanged.is_in_beam(others[i], plan, beams[j]) }))
     }
 
-    @leave_beam(edit bag, plan, beam, places, rider.is_likely)
+    @leave_beam(edit bag, plan, beam, places, rider.kind)
   }
 
   bag
@@ -221,7 +188,7 @@ fn Belt.leave_beam(
   plan: BeltPlan,
   beam: BeamPlan,
   places: [Bag],
-  is_likely: Bool,
+  kind: RiderKind,
 ) {
   claim bag.keeps_doubts_of(old bag)
   claim identical(self, Belt { ..old self, bags: @bags, beams: @beams })
@@ -242,7 +209,7 @@ fn Belt.leave_beam(
     other.doubt([bag.as_rival()])
     bag.doubt([other.as_rival()])
     place = places[index_of(places, other.id)].estimate
-    if is_likely and place.offset < places[index_of(places, bag.id)].estimate.offset {
+    if kind is :likely and place.offset < places[index_of(places, bag.id)].estimate.offset {
       other.pass(beam, place)  // It's ahead of the rider, and went another way.
       gone_mm += other.length.mm
     } else {

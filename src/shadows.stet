@@ -67,7 +67,7 @@ pub fn guess(take suspects: List<Bag>, shadow: Shadow, beam: BeamPlan) -> List<B
 
   var likely = bags.split_off(bags.size - count)
   for edit each in bags { each.pass_within(beam, shadow, shadow.end) }
-  line_up(edit likely, shadow, beam)
+  pass_together(edit likely, shadow, beam)
   bags.append(likely)
   for edit each in bags { each.estimate.latest = shadow.end - beam.at_mm }
 
@@ -96,7 +96,7 @@ pub fn join(
     }
   } else {
     passing.append(take_where(edit bags, it => it.passed == beam.at_mm))
-    line_up(edit passing, shadow, beam)
+    pass_together(edit passing, shadow, beam)
   }
 
   bags = confuse(bags + passing, [])
@@ -173,7 +173,7 @@ fn place(take suspects: List<Bag>, shadow: Shadow, beam: BeamPlan) -> List<Bag> 
     }
   }
 
-  line_up(edit bags, shadow, beam)
+  pass_together(edit bags, shadow, beam)
   bags + left_out
 }
 
@@ -214,7 +214,7 @@ fn count_to_cover(bags: [Bag], shadow: Shadow) -> Size {
 }
 
 // Puts the bags that were in the shadow past the beam.
-fn line_up(edit bags: List<Bag>, shadow: Shadow, beam: BeamPlan) {
+fn pass_together(edit bags: List<Bag>, shadow: Shadow, beam: BeamPlan) {
   claim bags.size == (old bags).size and keeps_all(old bags, bags)
   claim same_bags(old bags, bags) and keeps_doubts(old bags, bags)
   claim bags.all(it => it.passed == beam.at_mm)
@@ -223,21 +223,35 @@ fn line_up(edit bags: List<Bag>, shadow: Shadow, beam: BeamPlan) {
     return only.pass(beam, Estimate.exact(shadow.start, beam.at_mm))
   }
 
-  // A shadow that's longer than its bags either holds another, or was cast by a bag that stuck.
-  // Then only its end says where they are, unless there are several and some got away.
+  bags.sort_by(it => it.estimate.offset)
+  getaways = getaway_offsets(bags, shadow, beam)
+  line_up(edit bags, shadow, beam)
+  for index, edit each in bags { each.estimate.getaway = getaways.get(index) }
+}
+
+// Passes the bags nose to tail, in this order. A shadow that's longer than they are either holds
+// another, or was cast by a bag that stuck, and then only its end says where they are.
+fn line_up(edit bags: List<Bag>, shadow: Shadow, beam: BeamPlan) {
   total = bags.sum(it => it.length.mm)
-  is_too_long = bags.sum(it => it.length.longest()) < shadow.length()
+  may_hold_another = is_too_long(shadow, bags)
   extra = Length { mm: shadow.length() - total, is_measured: true }
   moving = Shadow { ..shadow, start: max(shadow.start, shadow.end - max(total, max_length_mm)) }
-
-  bags.sort_by(it => it.estimate.offset)
   var nose = max(shadow.start, shadow.end - total)
-  may_have_parted = bags.size > 1 and (is_too_long or moving != shadow)
   for edit each in bags {
-    getaway = max(shadow.start - beam.at_mm, each.estimate.freed().earliest)
     each.pass_within(beam, moving, nose)
-    if may_have_parted { each.estimate.getaway = getaway }
-    if is_too_long { each.doubt([Rival { id: none, length: extra }]) }
+    if may_hold_another { each.doubt([Rival { id: none, length: extra }]) }
     nose += each.length.mm
   }
+}
+
+fn is_too_long(shadow: Shadow, bags: [Bag]) -> Bool {
+  bags.sum(it => it.length.longest()) < shadow.length()
+}
+
+// If one of several bags stuck, the others may have ridden on at any time since the shadow began.
+// Returns the least offset that each could then have, or nothing if there's no sign of that.
+fn getaway_offsets(bags: [Bag], shadow: Shadow, beam: BeamPlan) -> List<Int> {
+  is_jam = shadow.length() > max(bags.sum(it => it.length.mm), max_length_mm)
+  if bags.size < 2 or not (is_jam or is_too_long(shadow, bags)) { return [] }
+  bags.map(it => max(shadow.start - beam.at_mm, it.estimate.freed().earliest))
 }

@@ -395,15 +395,16 @@ fn riders_in(
   if riders.is_empty() { [] } else { belt.choose_riders(plan, beam, shadow, riders) }
 }
 
+// Moves a rider to this belt from its home, which is a feeder, or this very belt for a getaway.
 fn take_over(edit state: State, plant: Layout, plan: BeltPlan, rider: Rider, time: Time) {
   claim state.balances(old state)
 
-  edit feeder = state.belt_to_edit(rider.from)
-  before = feeder.uncertain_bags()
-  (behind, earlier) = (plant.plan(rider.from), copy feeder.bags)
-  bag = feeder.release(behind, rider)
-  feeder.note_gone(behind, plant.checkpoints, earlier, bag)
-  var doubted = feeder.uncertain_bags()
+  edit home = state.belt_to_edit(rider.from)
+  before = home.uncertain_bags()
+  (home_plan, earlier) = (plant.plan(rider.from), copy home.bags)
+  bag = home.release(home_plan, rider)
+  home.note_gone(home_plan, plant.checkpoints, earlier, bag)
+  var doubted = home.uncertain_bags()
   if bag.is_uncertain() { doubted.insert(0, bag.label()) }
   doubted.retain(it => not before.has(it))
   prove (old state).has_placed([bag], state)
