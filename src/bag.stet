@@ -2,6 +2,7 @@
 // position of the bag's nose. That stays the same as the belt carries it, and makes no use of time.
 import ./layout { BeamPlan }
 import ./odometer { Time }
+import ./rival { Rival, unknown_rival }
 
 // How far from its predicted place a bag can be, and how much its measured length can vary.
 pub const position_tolerance_mm = 150
@@ -94,16 +95,6 @@ pub data Way {
   is_last: Bool = false,  // Whether it can't have gone straight on from there.
   is_missed: Bool = false,
 }
-
-// Another bag that this one may be. It has no id if it isn't a bag that's being followed.
-pub data Rival { id: Int?, length: Length }
-
-// No shadow can rule this one out.
-pub const unknown_rival = Rival { id: none, length: unknown_length }
-
-// It stands for a bag that was followed, and whose number is no longer known. No bag is number 0,
-// so no tag can rule it out.
-pub fn Rival.nameless(length: Length) -> Rival { Rival { id: 0, length } }
 
 // The travel at which a bag's nose reached the beam at `position`.
 pub data Sighting { position: Int, travel: Int }
@@ -293,7 +284,7 @@ pub fn Bag.is_uncertain(self) -> Bool { not @rivals.is_empty() }
 // One that has become certain has been told apart from its host.
 pub fn Bag.may_be_hidden(self) -> Bool { @host is not none and @is_uncertain() }
 
-pub fn Bag.as_rival(self) -> Rival { Rival { id: @id, length: @length } }
+pub fn Bag.as_rival(self) -> Rival { Rival.numbered(@id, @length) }
 
 // Records that this bag may be any of these. One with too many rivals to keep stays uncertain.
 pub fn Bag.doubt(edit self, rivals: [Rival]) {
@@ -339,10 +330,10 @@ pub fn Bag.identify(edit self, beam: BeamPlan, shadow: Shadow, was_matched: Bool
   @rivals = []
 }
 
-pub fn Bag.has_rival(self, id: Int) -> Bool { @rivals.any(it => it.id == id) }
+pub fn Bag.has_rival(self, id: Int) -> Bool { @rivals.any(it => it.id() == id) }
 
 // The bags that it may have changed places with. A suitcase can go from one to another through it.
-pub fn Bag.partners(self) -> List<Rival> { @rivals.filter(it => it.id is not none) }
+pub fn Bag.partners(self) -> List<Rival> { @rivals.filter(it => it.is_partner()) }
 
 // A checkpoint has shown where the bag `id` is, so this isn't that one. It may still be any of the
 // `heirs`, whose suitcase may have been going by that number. And if it's waited for and may be
@@ -352,15 +343,15 @@ pub fn Bag.rule_out(edit self, id: Int, heirs: [Rival]) {
   claim @inherits(old self, id, heirs)
 
   if not @has_rival(id) { return }
-  if @host != id and @ways.all(it => it.host != id) { @rivals.retain(it => it.id != id) }
+  if @host != id and @ways.all(it => it.host != id) { @rivals.retain(it => it.id() != id) }
   own = @id
-  @doubt(heirs.filter(it => it.id != own))
+  @doubt(heirs.filter(it => it.id() != own))
 }
 
 // Whether it has lost no doubt but one about the bag `id`, and has the `heirs` in place of that.
 pub spec fn Bag.inherits(self, earlier: Bag, id: Int, heirs: [Rival]) -> Bool {
-  (every rival in earlier.rivals { rival.id == id or @may_be(rival) })
-    and (not earlier.has_rival(id) or every heir in heirs { heir.id == @id or @may_be(heir) })
+  (every rival in earlier.rivals { rival.id() == id or @may_be(rival) })
+    and (not earlier.has_rival(id) or every heir in heirs { heir.id() == @id or @may_be(heir) })
 }
 
 // Call this for a shadow that fits this bag, and in which no other was expected. It drops each
@@ -372,25 +363,18 @@ pub fn Bag.rule_out_rivals(edit self, shadow: Shadow, nearby: [Int]) -> List<Int
   }
 
   claim every rival in old @rivals {
-    @rivals.has(rival) != is_evidence(shadow, rival, rival.id is some(id) and nearby.has(id))
+    @rivals.has(rival) != is_evidence(shadow, rival, rival.id() is some(id) and nearby.has(id))
   }
 
   claim every id in result {
     any rival in old @rivals {
-      rival.id == id and is_evidence(shadow, rival, nearby.has(id))
+      rival.id() == id and is_evidence(shadow, rival, nearby.has(id))
     }
   }
 
-  ids = @rivals.filter(it => it.is_ruled_out(shadow, nearby)).filter_map(it => it.id)
+  ids = @rivals.filter(it => it.is_ruled_out(shadow, nearby)).filter_map(it => it.id())
   @rivals.retain(it => not it.is_ruled_out(shadow, nearby))
   ids
-}
-
-// A shorter rival may be hiding in the shadow, so one that's nearby has to cast its own.
-fn Rival.is_ruled_out(self, shadow: Shadow, nearby: [Int]) -> Bool {
-  if not @length.is_measured { return false }
-  if @length.shortest() > shadow.length() { return true }
-  @length.longest() < shadow.length() and not (@id is some(id) and nearby.has(id))
 }
 
 // ## Evidence, as NOTES.md gives it

@@ -4,8 +4,8 @@ part arrivals, belt_v1, flicker, getaways, matching, movement, riders, separatio
 import server/store
 import ./bag {
   Bag, copies, could_cast, Estimate, grace_mm, is_evidence, is_on_time, keeps_doubts, keeps_marks,
-  Label, max_length_mm, min_length_mm, position_tolerance_mm, Rival, Shadow, Sighting, take_where,
-  unknown_length, unknown_rival, Way,
+  Label, max_length_mm, min_length_mm, position_tolerance_mm, Shadow, Sighting, take_where,
+  unknown_length, Way,
 }
 import ./beams { Beam, Beams, Clearing, min_gap_mm, TagRead }
 import ./crossing { Crossing }
@@ -13,6 +13,7 @@ import ./diverter { Diverter }
 import ./incidents { Incident, Kind }
 import ./layout { BeamPlan, BeltPlan, DiverterPlan, Join }
 import ./odometer { Odometer, Time }
+import ./rival { Rival, unknown_rival }
 import ./shadows
 import ./slip { Gauge }
 

@@ -156,7 +156,7 @@ fn is_missing(state: State, located: Located) -> Bool {
 
 // The partners of two bags that were one suitcase.
 fn joint_partners(one: Bag, other: Bag) -> List<Rival> {
-  (one.partners() + other.partners()).filter(it => it.id != one.id and it.id != other.id)
+  (one.partners() + other.partners()).filter(it => it.id() != one.id and it.id() != other.id)
 }
 
 // Puts the bag `id` in the spot that a shadow's owner has left, which is none if the owner is new.
@@ -177,7 +177,7 @@ fn displace(
     record(edit state, :misnamed, beam.name, [bag.label()], clearing.time)
   }
 
-  bag.doubt([unknown_rival] + owner.partners().filter(it => it.id != id))
+  bag.doubt([unknown_rival] + owner.partners().filter(it => it.id() != id))
   prove (old state).has_placed([bag], state)
   match vacated {
     none => admit(edit state, plan.name, clearing.waiting(bag))

@@ -83,7 +83,7 @@ fn Shift.judge(edit self, cast: Cast) {
     })
 
     // A bag that was sought both ways, and may be hidden here, leaves a rival of unknown length.
-    may_hide = bag.rivals.any(it => it.id is not none and not it.length.is_measured)
+    may_hide = bag.partners().any(it => not it.length.is_measured)
     if has_company or (may_hide and cast.belt == "spur") { continue }
     if cast.tags.size == 1 and cast.end - cast.start <= bag.length.longest() {
       expect not bag.is_uncertain()

@@ -102,7 +102,7 @@ fn Belt.doubt_hidden(self, edit leaving: Bag) {
   for each in @bags {
     is_waited_for = each.feeder is not none or each.is_sought() or each.cover is none
     if each.host == leaving.id and each.may_be_hidden() and is_waited_for {
-      leaving.doubt([Rival { id: each.id, length: unknown_length }])
+      leaving.doubt([Rival.hidden(each.id)])
     }
   }
 }

@@ -221,6 +221,6 @@ fn Belt.leave_beam(
 
   // It only takes one to block the beam, so others may have gone with the rider or in its place.
   if left.size > 1 and left.any(it => it.length.shortest() <= bag.length.longest()) {
-    bag.doubt([Rival { id: none, length: bag.length }])
+    bag.doubt([Rival.stranger(bag.length)])
   }
 }

@@ -14,7 +14,7 @@ fn separate(edit owner: Bag, edit others: List<Bag>, shadow: Shadow) {
 
   ruled_out = owner.rule_out_rivals(shadow, others.map(it => it.id))
   for edit other in others {
-    if ruled_out.has(other.id) { other.rivals.retain(rival => rival.id != owner.id) }
+    if ruled_out.has(other.id) { other.rivals.retain(rival => rival.id() != owner.id) }
   }
 }
 
@@ -28,14 +28,14 @@ spec fn follows(earlier: Bag, later: Bag, bags: [Bag], owner: Bag, shadow: Shado
   later.id == earlier.id and every rival in earlier.rivals {
     later.may_be(rival)
       or (earlier == owner and rules_out(bags, owner, shadow, rival))
-      or (rival.id == owner.id and any mirror in owner.rivals {
-        mirror.id == earlier.id and rules_out(bags, owner, shadow, mirror)
+      or (rival.id() == owner.id and any mirror in owner.rivals {
+        mirror.id() == earlier.id and rules_out(bags, owner, shadow, mirror)
       })
   }
 }
 
 spec fn rules_out(bags: [Bag], owner: Bag, shadow: Shadow, rival: Rival) -> Bool {
-  is_nearby = rival.id != owner.id and bags.any(it => it.id == rival.id)
+  is_nearby = rival.id() != owner.id and bags.any(it => it.id == rival.id())
   could_cast(owner.length, shadow) and is_evidence(shadow, rival, is_nearby)
 }
 

@@ -1,9 +1,10 @@
 // Decides which bags cast a shadow, and which of them can still be named with certainty.
 import ./bag {
   Bag, copies, Estimate, keeps_doubts, keeps_marks, Length, max_length_mm, min_length_mm,
-  position_tolerance_mm, Rival, same_bags, Shadow, take_where, unknown_length, unknown_rival,
+  position_tolerance_mm, same_bags, Shadow, take_where, unknown_length,
 }
 import ./layout { BeamPlan }
+import ./rival { Rival, unknown_rival }
 
 // Returns the suspects as they are after this shadow. Those that were in it have passed the beam,
 // and the others still wait for a shadow of their own. If none was on time, it may be a stranger's.
@@ -21,10 +22,10 @@ pub fn explain(
   claim if suspects.size >= 2 or is_off_time or gone_mm > 0 { result.all(it => it.is_uncertain()) }
 
   var others = List<Rival>()
-  if is_off_time { others.push(Rival { id: none, length: measure(shadow, 1) }) }
+  if is_off_time { others.push(Rival.stranger(measure(shadow, 1))) }
   if gone_mm <= 0 { return confuse(place(suspects, shadow, beam), others) }
 
-  others.push(Rival { id: none, length: Length { mm: gone_mm, is_measured: true } })
+  others.push(Rival.stranger(Length { mm: gone_mm, is_measured: true }))
   confuse(place_rest(suspects, shadow, beam, gone_mm), others)
 }
 
@@ -239,7 +240,7 @@ fn line_up(edit bags: List<Bag>, shadow: Shadow, beam: BeamPlan) {
   var nose = max(shadow.start, shadow.end - total)
   for edit each in bags {
     each.pass_within(beam, moving, nose)
-    if may_hold_another { each.doubt([Rival { id: none, length: extra }]) }
+    if may_hold_another { each.doubt([Rival.stranger(extra)]) }
     nose += each.length.mm
   }
 }

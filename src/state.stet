@@ -1,13 +1,14 @@
 // The stored data, and the rules that every change to it has to follow.
 import server/saved_state
 import server/store
-import ./bag { Bag, copies, Length, Rival, unknown_length, unknown_rival }
+import ./bag { Bag, copies, Length, unknown_length }
 import ./belt { Belt, Loss }
 import ./inbox { Progress }
 import ./crossing { Crossing }
 import ./incidents { Incident, Incidents }
 import ./jams { Jams }
 import ./odometer { Time }
+import ./rival { Rival, unknown_rival }
 
 // Older journeys are forgotten, but stay in the totals.
 const max_journeys = 200_000

@@ -82,7 +82,7 @@ fn Belt.bags_in(self, beam: BeamPlan, clearing: Clearing) -> List<Bag> {
 
 // The numbers of the other bags that a shadow may belong to.
 pub fn Belt.contenders(self, plan: BeltPlan, beam: BeamPlan, check: Check) -> List<Int> {
-  rivals = check.inside.flat_map(bag => bag.rivals.filter_map(it => it.id))
+  rivals = check.inside.flat_map(bag => bag.rivals.filter_map(it => it.id()))
   late = @bags.filter(it => is_suspect(it, plan, beam, check.clearing.shadow, grace_mm))
   ids = Set.of(check.gone.map(it => it.id) + rivals + late.map(it => it.id))
   ids.keys().filter(id => not check.inside.any(it => it.id == id))

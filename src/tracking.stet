@@ -1,9 +1,7 @@
 // Applies a report to the state. Nothing here waits or reads a clock.
 part checkpoints, searches
 
-import ./bag {
-  Bag, copies, Estimate, grace_mm, Label, Rival, Shadow, unknown_length, unknown_rival, Way,
-}
+import ./bag { Bag, copies, Estimate, grace_mm, Label, Shadow, unknown_length, Way }
 import ./beams { Clearing, TagRead }
 import ./belt { Check, Departure, Rider }
 import ./crossing { Crossing }
@@ -13,6 +11,7 @@ import ./jams { Alarm }
 import ./layout { BeamPlan, BeltPlan, DiverterPlan, Layout }
 import ./odometer { Time }
 import ./report { BeltReport, Change, Report }
+import ./rival { Rival, unknown_rival }
 import ./state { Located, Spot, State }
 
 // Does nothing unless this is the controller's next report. It may not be, after a save that seemed

@@ -311,7 +311,7 @@ pub fn Belt.give_back(edit self, home: Bag, way: Way) -> Bag? {
 
   // No later shadow here can rule out that it's hiding beside its host.
   for edit each in @bags {
-    if lent.host == each.id { each.doubt([Rival { id: lent.id, length: unknown_length }]) }
+    if lent.host == each.id { each.doubt([Rival.hidden(lent.id)]) }
   }
 
   learned = Way { ..way, estimate: lent.estimate, host: lent.host }
