@@ -129,7 +129,7 @@ fn journey_row(id: Int, journey: Journey) -> Text {
     :struck_off => panic("it has no tag to be asked for by")
   }
 
-  "{Label { id, tag: journey.tag }.text()} {certainty(journey.is_uncertain)} {outcome}"
+  "{Label { id, tag: journey.tag }.text()} {certainty(journey.is_uncertain())} {outcome}"
     + " place={journey.place} last_beam={journey.last_beam}"
     + " entered={date(journey.entered)} at={date(journey.finished)}"
 }

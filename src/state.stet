@@ -1,4 +1,6 @@
 // The stored data, and the rules that every change to it has to follow.
+part journey_v1
+
 import server/saved_state
 import server/store
 import ./bag { Bag, copies, Length, unknown_length }
@@ -28,7 +30,7 @@ fn Totals.count(edit self, journey: Journey, amount: Int) {
   match journey.outcome {
     :delivered => {
       @delivered += amount
-      if journey.is_uncertain { @delivered_uncertain += amount }
+      if journey.is_uncertain() { @delivered_uncertain += amount }
     }
     :lost(_) => @lost += amount
     :struck_off => {
@@ -49,13 +51,22 @@ pub data Journey {
   entered: Time,
   finished: Time,
   outcome: Outcome,
-  is_uncertain: Bool,
   place: Text,
   last_beam: Text,
-  length: Length = unknown_length,
-  shift: Int = 0,               // The number of the shift that has this ending in its counts.
-  rivals: List<Rival>? = none,  // They're only kept for a lost bag.
+  length: Length,
+  shift: Int,           // The number of the shift that has this ending in its counts.
+  rivals: List<Rival>,  // What its bag may be, if a checkpoint brings that back.
 }
+
+pub Journey is store.Row {
+  version = 2
+  fn upgrade(take old: JourneyV1) -> Journey { old.upgraded() }
+}
+
+pub fn Journey.is_uncertain(self) -> Bool { not @rivals.is_empty() }
+
+// It stands for all of an uncertain bag's rivals, where those weren't kept.
+const forgotten_rival = Rival.nameless(unknown_length)
 
 // `earlier` has the part of the totals that's for journeys which ended in earlier shifts. Only
 // their endings are used.
@@ -156,7 +167,7 @@ spec fn State.shift_gaps(self) -> (Int, Int, Int) {
   (
     @journeys.sum(it => if it.shift == number { as_delivered(it) } else { 0 })
       - (@totals.delivered - earlier.delivered),
-    @journeys.sum(it => if it.shift == number and it.is_uncertain { as_delivered(it) } else { 0 })
+    @journeys.sum(it => if it.shift == number and it.is_uncertain() { as_delivered(it) } else { 0 })
       - (@totals.delivered_uncertain - earlier.delivered_uncertain),
     @journeys.sum(it => if it.shift == number { as_lost(it) } else { 0 })
       - (@totals.lost - earlier.lost),
@@ -222,14 +233,10 @@ pub data Located { bag: Bag, spot: Spot }
 
 // Returns none if no tag can bring the bag back, since it was delivered as certain or struck off.
 fn reopened(id: Int, journey: Journey) -> Located? {
-  is_closed = journey.outcome is :delivered and not journey.is_uncertain
+  is_closed = journey.outcome is :delivered and not journey.is_uncertain()
   if is_closed or journey.outcome is :struck_off { return none }
   var bag = Bag.unplaced(id, journey.tag, journey.entered, journey.length, journey.last_beam)
-  if journey.is_uncertain {
-    bag.doubt([unknown_rival])
-    bag.doubt(journey.rivals else [Rival.nameless(unknown_length)])
-  }
-
+  if journey.is_uncertain() { bag.doubt([unknown_rival] + journey.rivals) }
   Located { bag, spot: :ended(journey) }
 }
 
@@ -340,17 +347,19 @@ fn State.end(
   claim identical(@belts, old @belts)
   claim outcome is :struck_off or @totals.entered == old @totals.entered
 
+  // Only a lost bag's rivals are kept.
+  is_forgotten = bag.is_uncertain() and outcome is not :lost(_)
+  rivals: List<Rival> = if is_forgotten { [forgotten_rival] } else { bag.rivals }
   journey = Journey {
     tag: bag.tag,
     entered: bag.entered,
     finished: time,
     outcome,
-    is_uncertain: bag.is_uncertain(),
     place,
     last_beam,
     length: bag.length,
     shift,
-    rivals: if outcome is :lost(_) { bag.rivals } else { none },
+    rivals,
   }
 
   @count(journey, 1)

@@ -24,6 +24,23 @@ test "the oldest journeys are forgotten, and stay in the totals" {
   expect state.totals.delivered == 2
 }
 
+test "a journey that an earlier release saved is as certain as it was, with any rivals it kept" {
+  certain = JourneyV1 {
+    tag: "a",
+    entered: 0,
+    finished: 1,
+    outcome: each(Outcome.delivered, Outcome.lost(:overdue)),
+    is_uncertain: false,
+    place: "main",
+    last_beam: "main-3",
+  }
+
+  kept: List<Rival> = [Rival.numbered(2, unknown_length)]
+  expect not certain.upgraded().is_uncertain()
+  expect JourneyV1 { ..certain, is_uncertain: true }.upgraded().rivals == [forgotten_rival]
+  expect JourneyV1 { ..certain, is_uncertain: true, rivals: kept }.upgraded().rivals == kept
+}
+
 // ## The rules on each save
 
 // Returns the name of the first rule that an edit breaks.
@@ -66,7 +83,8 @@ test "a bag may move to another belt, finish or enter, and its journey may be fo
 // Takes back the delivery of #1, as a checkpoint would if it were uncertain.
 fn State.revive(edit self) -> Bag {
   journey = @journeys.get(1) else panic("it was delivered")
-  @withdraw(reopened(1, Journey { ..journey, is_uncertain: true }) else panic("it's uncertain"))
+  uncertain = Journey { ..journey, rivals: [forgotten_rival] }
+  @withdraw(reopened(1, uncertain) else panic("it's uncertain"))
 }
 
 test "a bag may come back from its ending, but only once and under its own number" {
@@ -134,7 +152,7 @@ pub fn counts_since(state: State, handover: Time) -> Text {
   "entered={moving.size + delivered.size + lost} in_transit={moving.size}"
     + " delivered={delivered.size} lost={lost}"
     + " uncertain_in_transit={moving.count(it => it.is_uncertain())}"
-    + " uncertain_delivered={delivered.count(it => it.is_uncertain)}"
+    + " uncertain_delivered={delivered.count(it => it.is_uncertain())}"
 }
 
 test "a shift's counts outlast its journeys" {
