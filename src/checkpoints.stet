@@ -113,35 +113,57 @@ fn give_to_owner(
       and not bag.is_uncertain()
   }
 
-  heirs = meant.map(it => heirs_of(state, it, taker)) else []
+  heirs = meant.map(it => heirs_of(it.bag, provenance_of(state, it, taker))) else []
   var owner = fetch(edit state, tag_read, meant, clearing.time)
   var separated: List<Label> = if owner.is_uncertain() { [owner.label()] } else { [] }
   if taker is some(other) and other.id != owner.id {
-    is_same = displace(edit state, plan, beam, clearing, other.id, owner, meant?.spot)
-    if is_same {
+    is_struck_off = displace(edit state, plan, beam, clearing, other.id, owner, meant?.spot)
+
+    // Then the owner's suitcase had two numbers, and the doubts about that one have to end too.
+    if is_struck_off {
       separated.append(rule_out(edit state, other.id, joint_partners(owner, other)))
     }
   }
 
   if taker?.id != owner.id { leave_shadows(edit state, meant) }
+
+  // The owner is here, so no other bag can be it.
   separated.append(rule_out(edit state, owner.id, heirs))
   record(edit state, :separated, beam.name, separated, clearing.time)
   owner.identify(beam, clearing.shadow, was_matched: taker?.id == owner.id)
   admit(edit state, plan.name, owner)
 }
 
-// What a bag may still be, if it may have been a shadow's owner. Its doubt was really about
-// whichever suitcase went by the owner's number, and that may still be in the spot `left`.
-fn heirs_of(state: State, meant: Located, taker: Bag?) -> List<Rival> {
-  (owner, left) = (meant.bag, meant.spot)
-  stranded: List<Rival> = [Rival.nameless(owner.length)]
-  other = taker else return if is_missing(state, meant) { owner.partners() } else { stranded }
-  if other.id == owner.id { return owner.partners() }
-  if not left.is_lost() or other.tag is not none { return [other.as_rival()] }
+// Where a shadow's owner came from. NOTES.md has a rule for each, under "Checkpoints". The last two
+// hold the bag that the beams gave its shadow to.
+type Provenance = in_place | turned_up | from_elsewhere | renumbered(read Bag) | exchanged(read Bag)
 
-  // A stranger that entered before the owner went missing needn't be the suitcase that did.
-  is_earlier = left is :ended(journey) and other.entered < journey.finished
-  if is_earlier { stranded } else { joint_partners(owner, other) }
+fn provenance_of(state: State, owner: Located, taker: Bag?) -> Provenance {
+  match taker {
+    none => if is_missing(state, owner) { :turned_up } else { :from_elsewhere }
+    some(other) if other.id == owner.bag.id => :in_place
+    some(other) if not would_be_struck_off(other, owner.spot) => :exchanged(other)
+
+    // A stranger that entered before the owner went missing needn't be the suitcase that did.
+    some(other) if owner.spot is :ended(loss) and other.entered < loss.finished => :from_elsewhere
+    some(other) => :renumbered(other)
+  }
+}
+
+// What a bag may still be, if it may have been a shadow's owner. Its doubt was really about
+// whichever suitcase went by the owner's number, and that needn't be the one that was read.
+fn heirs_of(owner: Bag, provenance: Provenance) -> List<Rival> {
+  match provenance {
+    :in_place | :turned_up => owner.partners()
+    :from_elsewhere => [Rival.nameless(owner.length)]
+    :renumbered(other) => joint_partners(owner, other)
+    :exchanged(other) => [other.as_rival()]
+  }
+}
+
+// An untagged bag that would take a lost bag's ending is taken to have been that one's suitcase.
+fn would_be_struck_off(displaced: Bag, vacated: Spot) -> Bool {
+  vacated.is_lost() and displaced.tag is none
 }
 
 // Whether the beams are a suitcase short, which a read elsewhere would account for.
@@ -181,7 +203,7 @@ fn displace(
   prove (old state).has_placed([bag], state)
   match vacated {
     none => admit(edit state, plan.name, clearing.waiting(bag))
-    some(spot) if spot.is_lost() and bag.tag is none => {
+    some(spot) if would_be_struck_off(bag, spot) => {
       state.finish(bag, :struck_off, beam.name, clearing.time)
       return true
     }
