@@ -32,8 +32,8 @@ pub fn Belt.land_arrivals(edit self, plan: BeltPlan) -> List<Departure> {
   for arrival in replace(edit @arriving, []) {
     if not @odometer.has_reached(arrival.time) {
       @arriving.push(arrival)
-    } else if @odometer.position_at(arrival.time) is some(position) {
-      @bags.push(arrival.landed(position))
+    } else if @odometer.net_travel_at(arrival.time) is some(net_travel) {
+      @bags.push(arrival.landed(net_travel))
     } else {
       departures.push(Departure { bag: arrival.bag, fate: :lost(:unaligned, plan.name) })
     }

@@ -175,8 +175,8 @@ pub fn Bag.at_earliest(self) -> Bag {
 
 pub fn Bag.is_sought(self) -> Bool { not @ways.is_empty() }
 
-// Whether it's only sought on other belts.
-pub fn Bag.has_left(self) -> Bool { @ways.any(it => it.is_last) }
+// Whether it can't have gone straight on, along the belt that has it.
+pub fn Bag.is_only_sought_elsewhere(self) -> Bool { @ways.any(it => it.is_last) }
 
 // Returns this bag as it is if it went that way.
 pub fn Bag.on(self, way: Way) -> Bag {

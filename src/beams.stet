@@ -28,7 +28,7 @@ pub type Phase = idle | blocked(start: Int) | backed_out(start: Int) | cleared(C
 pub data Clearing {
   shadow: Shadow,
   time: Time,
-  final_at: Int,  // Where the belt stands once it can no longer be a flicker.
+  final_at: Int,  // The net travel at which it can no longer be a flicker.
   is_unexplained: Bool = false,
   incidents: List<Incident> = [],
   matched: List<(Bag, Bag)> = [],  // Each bag that the match changed, before and after.
@@ -56,8 +56,10 @@ pub data Beam {
 
 const unused_beam = Beam {}
 
-// A tag that a checkpoint has read. `position` is where the belt stood.
-pub data TagRead { beam: Text, tag: Text, position: Int, time: Time }
+// A tag that a checkpoint has read. `net_travel` is its belt's, at that time.
+pub data TagRead { beam: Text, tag: Text, net_travel: Int, time: Time }
+
+pub TagRead is store.Row { net_travel as "position" }
 
 pub type Beams {
   by_name: Map<Text, Beam> = Map(),
@@ -102,7 +104,7 @@ pub fn Beam.clearing(self) -> read Clearing? {
 // The shadow of a beam that may be flickering.
 fn Beam.broken_shadow(self, odometer: Odometer) -> Shadow? {
   :cleared(clearing) = @phase else return none
-  if odometer.position() < clearing.final_at { clearing.shadow } else { none }
+  if odometer.net_travel() < clearing.final_at { clearing.shadow } else { none }
 }
 
 // Where its shadow began, if it's blocked or may be flickering.
@@ -113,9 +115,9 @@ pub fn Beam.shadow_start(self, odometer: Odometer) -> Int? {
 // Where a new shadow begins if the beam is blocked now. A belt that has rolled back brings its old
 // bags through again, and they begin none. But one that has since come on may reach the beam too.
 pub fn Beam.next_start(self, odometer: Odometer) -> Int {
-  position = odometer.position()
-  is_old = @last_end is some(end) and position < end + min_gap_mm
-  if is_old { @backed_out_of() else odometer.travel() } else { position }
+  net_travel = odometer.net_travel()
+  is_old = @last_end is some(end) and net_travel < end + min_gap_mm
+  if is_old { @backed_out_of() else odometer.travel() } else { net_travel }
 }
 
 // ## From one phase to the next
@@ -139,7 +141,7 @@ pub fn Beams.block(edit self, name: Str, odometer: Odometer) -> Clearing? {
 // Returns the shadow so far, if it's long enough to be a bag's.
 pub fn Beams.clear(edit self, name: Str, odometer: Odometer, time: Time) -> Shadow? {
   edit beam = @by_name.get(name) else return none
-  shadow = Shadow { start: try beam.blocked_since(), end: odometer.position() }
+  shadow = Shadow { start: try beam.blocked_since(), end: odometer.net_travel() }
   beam.last_end = max(beam.last_end else shadow.end, shadow.end)
   is_short = shadow.length() < min_length_mm
   if is_short and shadow.end < odometer.travel() {
@@ -237,16 +239,16 @@ pub fn Beams.add_gone_bags(edit self, name: Str, take bags: List<Label>) {
 // ## A checkpoint's tags
 
 pub fn Beams.note_tag(edit self, name: Str, tag: Str, odometer: Odometer, time: Time) {
-  (beam, position) = (@get(name), odometer.position())
+  (beam, net_travel) = (@get(name), odometer.net_travel())
   start = beam.shadow_start(odometer) else beam.next_start(odometer)
-  if position < start { return }  // The belt has rolled an earlier bag back.
-  @tags.retain(it => it.beam != name or (it.tag != tag and it.position >= start))
-  @tags.push(TagRead { beam: name, tag, position, time })
+  if net_travel < start { return }  // The belt has rolled an earlier bag back.
+  @tags.retain(it => it.beam != name or (it.tag != tag and it.net_travel >= start))
+  @tags.push(TagRead { beam: name, tag, net_travel, time })
 }
 
 // Returns the tags that were read in a shadow that's final, and the bags that have gone from it.
 pub fn Beams.take_tags(edit self, name: Str, shadow: Shadow) -> (List<TagRead>, List<Label>) {
-  tags = @tags.filter(it => it.beam == name and it.position >= shadow.start)
+  tags = @tags.filter(it => it.beam == name and it.net_travel >= shadow.start)
   @tags.retain(it => it.beam != name)
   (tags, replace(edit @to_edit(name).gone_bags, []))
 }

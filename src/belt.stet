@@ -140,5 +140,5 @@ pub fn Belt.read_tag(edit self, reader: BeamPlan, tag: Str, id: Int, time: Time)
 // Whether a bag is yet to pass a reader, or the belt has rolled its tail back into it.
 fn Belt.may_be_at(self, bag: Bag, reader: BeamPlan) -> Bool {
   clears_at = bag.estimate.due(reader.at_mm) + bag.length.longest()
-  bag.passed < reader.at_mm or @odometer.position() < min(clears_at, @travel())
+  bag.passed < reader.at_mm or @odometer.net_travel() < min(clears_at, @travel())
 }

@@ -132,7 +132,7 @@ test "a shadow that's longer than any bag's is no evidence against an unknown ri
 test "a belt that an earlier release saved keeps all that each beam had" {
   clearing = Clearing { shadow: Shadow { start: 10, end: 710 }, time: 710, final_at: 760 }
   (gone, gauge) = (Label { id: 1, tag: "a" }, Gauge { samples: [7] })
-  tag_read = TagRead { beam: "z", tag: "a", position: 20, time: 20 }
+  tag_read = TagRead { beam: "z", tag: "a", net_travel: 20, time: 20 }
   belt = BeltV1 {
     gauges: Map.of_pairs([("x", gauge)]),
     misses: Map.of_pairs([("y", 2)]),

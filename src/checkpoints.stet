@@ -263,7 +263,7 @@ fn share(
     } else {
       leave_shadows(edit state, meant)
       if not inside.has(bag.id) { strand(edit state, plan, beam, check.clearing.shadow, meant) }
-      joining.push(Bag { ..bag, estimate: Estimate.exact(tag_read.position, beam.at_mm) })
+      joining.push(Bag { ..bag, estimate: Estimate.exact(tag_read.net_travel, beam.at_mm) })
     }
   }
 

@@ -55,16 +55,16 @@ pub fn begin(bag: Bag, belt: Str, odometer: Odometer, position: Int, join: Join)
   }
 }
 
-// `position` is where the new belt stood, at the time of the crossing.
-pub fn Crossing.landed(self, position: Int) -> Bag {
+// `net_travel` is the new belt's, at the time of the crossing.
+pub fn Crossing.landed(self, net_travel: Int) -> Bag {
   given = @bag.estimate
   Bag {
     ..@bag,
     estimate: Estimate {
       ..given,
-      offset: given.offset + position,
-      earliest: given.earliest + position,
-      latest: given.latest + position,
+      offset: given.offset + net_travel,
+      earliest: given.earliest + net_travel,
+      latest: given.latest + net_travel,
     },
   }
 }
@@ -114,25 +114,26 @@ pub fn follow_feeder(edit bag: Bag, behind: Odometer, ahead: Odometer, was_misse
   nose = bag.estimate.fixed_at
   lead_mm = lead(bag)
   edit estimate = bag.estimate
-  if in_step(behind, feeder.seen, ahead) is some(position) {
+  if in_step(behind, feeder.seen, ahead) is some(net_travel) {
     estimate.earliest = if was_missed {
-      position - nose
+      net_travel - nose
     } else {
-      min(estimate.earliest, position + lead_mm - nose)
+      min(estimate.earliest, net_travel + lead_mm - nose)
     }
 
     estimate.offset = max(estimate.offset, estimate.earliest)
   }
 
-  if feeder.seen <= feeder.due <= reached and in_step(behind, feeder.due, ahead) is some(position) {
-    estimate.offset = position - nose
+  if feeder.seen <= feeder.due <= reached
+      and in_step(behind, feeder.due, ahead) is some(net_travel) {
+    estimate.offset = net_travel - nose
   }
 
   estimate.earliest = min(estimate.earliest, estimate.offset)
 
   // The last crossing may be the furthest ahead, if the new belt has rolled back.
   last = (in_step(behind, reached, ahead) else ahead.travel()) - nose
-  if ahead.position() < ahead.travel() { estimate.earliest = min(estimate.earliest, last) }
+  if ahead.net_travel() < ahead.travel() { estimate.earliest = min(estimate.earliest, last) }
   estimate.latest = max(estimate.latest, last)
   bag.feeder = if reached == feeder.clears_at {
     none
@@ -148,7 +149,7 @@ fn getaway_after(bag: Bag, behind: Odometer, ahead: Odometer) -> Int? {
   (try in_step(behind, crosses - lead(bag), ahead)) - bag.estimate.fixed_at
 }
 
-// Where the belt `ahead` stood, as the belt `behind` moved on from `travel`.
+// The net travel of the belt `ahead`, as the belt `behind` moved on from `travel`.
 fn in_step(behind: Odometer, travel: Int, ahead: Odometer) -> Int? {
-  ahead.position_at(try behind.time_leaving(travel))
+  ahead.net_travel_at(try behind.time_leaving(travel))
 }

@@ -22,7 +22,7 @@ fn handed_on(behind: Odometer, was_missed: Bool = false) -> Bag {
   }
 
   begun = begin(bag, "feeder", behind, 8000, Join { belt: "next" }) else panic("it has crossed")
-  var landed = begun.landed(ahead.position_at(begun.time) else panic("that time was reported"))
+  var landed = begun.landed(ahead.net_travel_at(begun.time) else panic("that time was reported"))
   follow_feeder(edit landed, odometer_after([(0, 0), (2200, 2200)]), ahead, false)
   follow_feeder(edit landed, behind, ahead, was_missed)
   landed

@@ -1,4 +1,4 @@
-// A diverter's position. A bag's place can be corrected after it has gone by, so the last few
+// Which way a diverter is set. A bag's place can be corrected after it has gone by, so the last few
 // changes are remembered.
 const max_flips = 16
 

@@ -130,7 +130,7 @@ fn Belt.carry(self, plan: BeltPlan, edit bag: Bag) -> Fate? {
 
   claim if plan.waypoint_after((old bag).passed) is :beam(_) { result is none and bag == old bag }
 
-  if bag.has_left() { return none }
+  if bag.is_only_sought_elsewhere() { return none }
   while plan.waypoint_after(bag.passed) is :diverter(next) {
     mark = crossing.leaves_after(bag, next.at_mm)
     if @travel() <= mark { return none }

@@ -16,7 +16,7 @@ pub type Time = Int where 0 <= it <= 1 << 47
 // `rollback` is how far the belt then stood behind its travel.
 data Reading { time: Time, travel: Int, rollback: Int = 0 }
 
-fn Reading.position(self) -> Int { @travel - @rollback }
+fn Reading.net_travel(self) -> Int { @travel - @rollback }
 
 pub type Odometer {
   count: u32? = none,  // The highest count so far, allowing for wrapping.
@@ -34,8 +34,8 @@ pub fn Odometer.new() -> Odometer { Odometer {} }
 
 pub fn Odometer.travel(self) -> Int { @travel_um / 1000 }
 
-// Where the belt really stands, which is short of its travel if it has rolled back.
-pub fn Odometer.position(self) -> Int { (@travel_um - @rollback_um) / 1000 }
+// Its travel less any rollback that it has yet to make up, which is where the belt really stands.
+pub fn Odometer.net_travel(self) -> Int { (@travel_um - @rollback_um) / 1000 }
 
 // The next count is then only a new starting point.
 pub fn Odometer.forget_count(edit self) { @count = none }
@@ -79,7 +79,7 @@ pub fn Odometer.record(edit self, count: u32, um_per_count: Int, time: Time) -> 
   @rollback_um = if has_jumped { 0 } else { max(-step_um, 0) }
   if not has_jumped and step_um > 0 { @travel_um += step_um }
   travel = @travel()
-  reading = Reading { time, travel, rollback: travel - @position() }
+  reading = Reading { time, travel, rollback: travel - @net_travel() }
   remember(edit @readings, reading)
 
   if has_jumped { :jumped } else if @travel() != before { :moved } else { :still }
@@ -160,8 +160,8 @@ pub fn Odometer.has_reached(self, time: Time) -> Bool {
 // Returns none if the time is yet to be reported, or is from before the first count.
 pub fn Odometer.travel_at(self, time: Time) -> Int? { @value_at(time, it => it.travel) }
 
-// The same for where the belt really stood, which is where a bag that came onto it then is put.
-pub fn Odometer.position_at(self, time: Time) -> Int? { @value_at(time, it => it.position()) }
+// The same for its net travel, by which a bag that came onto the belt then is placed.
+pub fn Odometer.net_travel_at(self, time: Time) -> Int? { @value_at(time, it => it.net_travel()) }
 
 fn Odometer.value_at(self, time: Time, value: pure fn(Reading) -> Int) -> Int? {
   index = try @readings.find_where(reading => reading.time >= time)
@@ -178,7 +178,7 @@ pub fn Odometer.time_leaving(self, travel: Int) -> Time? {
   index = try @readings.find_where(reading => reading.travel > travel)
   after = @readings[index]
   before = try @readings.get(index - 1)
-  from = before.position()
+  from = before.net_travel()
   before.time + share(after.time - before.time, travel - from, after.travel - from)
 }
 

@@ -25,12 +25,12 @@ pub fn Belt.riders(
 ) -> List<Rider> {
   @guess_places(plan).filter_map(guessed => {
     (kind, arrival) = try @possible_crossing(plan, guessed, onto, is_stray)
-    var bag = arrival.landed(try ahead.position_at(arrival.time))
+    var bag = arrival.landed(try ahead.net_travel_at(arrival.time))
     crossing.follow_feeder(edit bag, @odometer, ahead, false)
 
     // One that isn't likely to have crossed yet is expected as late as it can be.
     if kind is not :likely {
-      bag.estimate.offset = ahead.position() - bag.estimate.fixed_at
+      bag.estimate.offset = ahead.net_travel() - bag.estimate.fixed_at
     }
 
     Rider { from: plan.name, bag, kind }

@@ -1,4 +1,5 @@
-// The one way that doubt ends: a bag casts a shadow of its own, which fits it and not its rival.
+// How the beams end a doubt: a bag casts a shadow of its own, which fits it and not its rival. A
+// checkpoint's tag can end one too, as in checkpoints.stet.
 part of belt
 
 // Call this for a shadow that fits `owner`, and that it had to itself.

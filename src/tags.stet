@@ -59,13 +59,13 @@ pub fn Belt.note_gone(
   claim @bags == old @bags and @arriving == old @arriving
 
   for beam in plan.beams.filter(it => checkpoints.has(it.name)) {
-    gone = earlier.filter(it => @has_left(plan, beam, it, rider)).map(it => it.label())
+    gone = earlier.filter(it => @rode_out_of(plan, beam, it, rider)).map(it => it.label())
     if not gone.is_empty() { @beams.add_gone_bags(beam.name, gone) }
   }
 }
 
 // Whether a bag left a beam's shadow as the rider itself, or ahead of it.
-fn Belt.has_left(self, plan: BeltPlan, beam: BeamPlan, before: Bag, rider: Bag) -> Bool {
+fn Belt.rode_out_of(self, plan: BeltPlan, beam: BeamPlan, before: Bag, rider: Bag) -> Bool {
   if before.id != rider.id {
     return @bags.any(it => it.id == before.id and before.passed < beam.at_mm <= it.passed)
   }

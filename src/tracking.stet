@@ -66,7 +66,7 @@ fn move_belt(edit state: State, plant: Layout, part: BeltReport, time: Time) {
   }
 
   edit belt = state.belt_to_edit(part.belt)
-  (stood_at, travel) = (belt.odometer.position(), belt.travel())
+  (stood_at, travel) = (belt.odometer.net_travel(), belt.travel())
   departures = belt.advance(plan, part.count, time)
   if stood_at < travel { belt.retrace(plan, stood_at, time) }
   send_on(edit state, plant, part.belt, departures, time)

@@ -52,7 +52,7 @@ pub fn Belt.retrace(edit self, plan: BeltPlan, from: Int, time: Time) {
   claim @bag_count() == (old self).bag_count()
   claim @has_same_bags(old self)
 
-  to = @odometer.position()
+  to = @odometer.net_travel()
   for diverter in plan.diverters.filter(it => from < to and @diverter(it).is_diverting) {
     for edit each in @bags {
       nearest = each.middle_due(diverter.at_mm).clamp(from, to)
@@ -197,7 +197,7 @@ fn Belt.followed(self, plan: BeltPlan, bag: Bag, way: Way, behind: Odometer) -> 
   var there = bag.on(way)
   if way.crossed is some(time) {
     if not @odometer.has_reached(time) { return way }
-    there = Crossing { bag: there, time }.landed(@odometer.position_at(time) else return missed)
+    there = Crossing { bag: there, time }.landed(@odometer.net_travel_at(time) else return missed)
   }
 
   @follow(plan, edit there, behind)
@@ -250,7 +250,9 @@ pub fn Belt.end_searches(edit self, plan: BeltPlan) -> List<(Int, Way)> {
 
   // A bag that was sought is only left to be delivered unseen as uncertain.
   claim every i, before in old @bags {
-    if before.is_sought() and not before.has_left() and plan.waypoint_after(before.passed) is :end {
+    if before.is_sought()
+        and not before.is_only_sought_elsewhere()
+        and plan.waypoint_after(before.passed) is :end {
       @bags[i].is_sought() or @bags[i].is_uncertain()
     }
   }
@@ -259,7 +261,7 @@ pub fn Belt.end_searches(edit self, plan: BeltPlan) -> List<(Int, Way)> {
   for index in 0..@bags.size {
     if not @is_missed_everywhere(plan, @bags[index]) { continue }
     var bag = copy @bags[index]
-    if not bag.has_left() and plan.waypoint_after(bag.passed) is :end {
+    if not bag.is_only_sought_elsewhere() and plan.waypoint_after(bag.passed) is :end {
       bag.doubt([unknown_rival])
     } else if bag.host is not none {
       bag.cover = none  // It's too late to pass the beam, so it goes to wherever its host is now.
@@ -276,7 +278,7 @@ pub fn Belt.end_searches(edit self, plan: BeltPlan) -> List<(Int, Way)> {
 
 fn Belt.is_missed_everywhere(self, plan: BeltPlan, bag: Bag) -> Bool {
   if not bag.is_sought() or bag.ways.any(it => not it.is_missed) { return false }
-  bag.has_left() or match plan.waypoint_after(bag.passed) {
+  bag.is_only_sought_elsewhere() or match plan.waypoint_after(bag.passed) {
     :beam(beam) => @is_late(bag, beam, grace_mm, @shadow_start(beam))
     :diverter(_) => false
     :end => @travel() > crossing.leaves_after(bag, plan.length_mm)
