@@ -1,19 +1,13 @@
 // The belt a leads onto the exit b, whose second beam is a checkpoint.
-import ./helpers { entry_belt, later_belt, layout_with }
-import ./layout { BeamPlan, BeltPlan, DiverterPlan, Join }
+import ./helpers { belt_of, diverter_of, entry_belt, later_belt, layout_with }
+import ./layout { BeltPlan }
 import ./queries { close_shift }
 import ./report
 import ./simulator { Airport }
 import ./tracking
 
-fn exit_belt() -> BeltPlan {
-  var plan = later_belt("b", "p")
-  plan.beams[1].reader = true
-  plan
-}
-
-fn line(later: [BeltPlan] = [exit_belt()]) -> Airport {
-  Airport.of(layout_with([entry_belt("a", "p", Join { belt: "b" })] + later))
+fn line(later: [BeltPlan] = [later_belt("b")]) -> Airport {
+  Airport.of(layout_with([entry_belt("a", onto: "b")] + later, checkpoints: ["b-2"]))
 }
 
 // Runs until a suitcase's middle has come this far along a belt.
@@ -163,15 +157,10 @@ test "a bag that's moved by its tag adds nothing to the slip" {
 
 // A diverter on b leads onto the exit s, long before the checkpoint.
 fn sorter(has_second: Bool = false) -> Airport {
-  var b = BeltPlan { ..exit_belt(), length_mm: 20_000 }
-  b.beams[1].at_mm = 15_000
-  if has_second {
-    b.beams.push(BeamPlan { name: "b-3", at_mm: 18_000, reader: true })
-  }
-
-  b.diverters.push(DiverterPlan { name: "d", at_mm: 3000, onto: Join { belt: "s" } })
-  beams: List<BeamPlan> = [BeamPlan { name: "s-1", at_mm: 2000 }]
-  var airport = line([b, BeltPlan { ..later_belt("s", "p"), length_mm: 4000, beams }])
+  beams: List<Int> = if has_second { [1500, 15_000, 18_000] } else { [1500, 15_000] }
+  var b = belt_of("b", 20_000, beams, readers: [18_000])
+  b.diverters.push(diverter_of("d", 3000, "s"))
+  var airport = line([b, belt_of("s", 4000, [2000])])
   airport.drive("s").speed = 20
   airport
 }
@@ -303,9 +292,7 @@ test "a bag that's predicted to be hidden shares the shadow, though only its hos
 }
 
 test "bags that enter in a shared shadow are followed to the next beam" {
-  var plan = exit_belt()
-  plan.beams[0].reader = true
-  var airport = line([plan])
+  var airport = line([belt_of("b", 8000, [1500, 5000], readers: [1500])])
   airport.put("X", 700, "b", 1400)
   airport.put("Y", 700, "b", 720)
   expect airport.run_out() == "entered=2 delivered=2 lost=0 uncertain_delivered=2"
@@ -313,7 +300,7 @@ test "bags that enter in a shared shadow are followed to the next beam" {
 }
 
 test "two unread bags take the tags in their shadow, and lengths can't say which took which" {
-  var airport = line([BeltPlan { ..exit_belt(), onto: Join { belt: "c" } }, later_belt("c", "p")])
+  var airport = line([later_belt("b", onto: "c"), later_belt("c")])
   airport.drive("c").speed = 20
   airport.unread.extend([("X", "a-1"), ("Y", "a-1")])
   airport.put("X", 500, "a")
@@ -351,13 +338,8 @@ test "an unread bag that took a delivered bag's tag keeps it at the next checkpo
 
 // Two branches of one length end in checkpoints, and each has the other's bag.
 test "two checkpoints that read exchanged bags at the same moment put both right" {
-  var belts = List<BeltPlan>()
-  for name in ["x", "y"] {
-    belts.push(entry_belt(name, "p"))
-    belts[belts.size - 1].beams[1].reader = true
-  }
-
-  var airport = Airport.of(layout_with(belts))
+  var airport =
+    Airport.of(layout_with([entry_belt("x"), entry_belt("y")], checkpoints: ["x-2", "y-2"]))
   airport.put("A", 700, "x")
   airport.put("B", 700, "y")
   airport.run(3s)

@@ -1,11 +1,5 @@
 import ./bag { Length }
-
-// Each reading is a time and a count of millimeters.
-fn odometer_after(readings: [(Time, u32)]) -> Odometer {
-  var odometer = Odometer()
-  for (time, count) in readings { _ = odometer.record(count, 1000, time) }
-  odometer
-}
+import ./helpers { odometer_after }
 
 // Hands on a bag whose middle is due at the end of its belt at a travel of 2300, to the start of a
 // belt that runs at 2 m/s. The feeder runs at 1 m/s.

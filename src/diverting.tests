@@ -1,28 +1,20 @@
 // The diverter d, on the belt a, leads onto the exit s. It moves just as bags come to it.
 import random
-import ./helpers { entry_belt, layout_with }
-import ./layout { BeamPlan, BeltPlan, DiverterPlan, Join }
+import ./helpers { belt_of, diverter_of, entry_belt, layout_with, pick }
+import ./layout { BeltPlan, Join }
 import ./script { Script }
 import ./simulator { Airport, Hole }
 import ./tracking
 
-fn branch(name: Str) -> BeltPlan {
-  beams: List<BeamPlan> = [BeamPlan { name: "{name}-1", at_mm: 2000 }]
-  BeltPlan { name, controller: "p", length_mm: 5000, um_per_count: 1000, beams }
-}
-
 fn sorter(has_last_beam: Bool) -> BeltPlan {
-  var beams: List<BeamPlan> = [
-    BeamPlan { name: "a-1", at_mm: 1000, reader: true },
-    BeamPlan { name: "a-2", at_mm: 4000 },
-  ]
-
-  if has_last_beam { beams.push(BeamPlan { name: "a-3", at_mm: 8000 }) }
-  diverters: List<DiverterPlan> = [
-    DiverterPlan { name: "d", at_mm: 6000, onto: Join { belt: "s" } },
-  ]
-  BeltPlan { ..branch("a"), length_mm: 10_000, beams, diverters }
+  beams: List<Int> = if has_last_beam { [1000, 4000, 8000] } else { [1000, 4000] }
+  BeltPlan {
+    ..belt_of("a", 10_000, beams, readers: [1000]),
+    diverters: [diverter_of("d", 6000, "s")],
+  }
 }
+
+const branch = belt_of("s", 5000, [2000])
 
 fn Airport.flip(edit self, diverter: Str = "d") {
   if not @diverting.swap_remove(diverter) { @diverting.add(diverter) }
@@ -30,7 +22,7 @@ fn Airport.flip(edit self, diverter: Str = "d") {
 
 // Returns the airport as d moves, with the middle of the bag A at `middle`.
 fn flipped(has_last_beam: Bool, was_diverting: Bool, middle: Int = 5900) -> Airport {
-  var airport = Airport.of(layout_with([sorter(has_last_beam), branch("s")]))
+  var airport = Airport.of(layout_with([sorter(has_last_beam), branch]))
   if was_diverting { airport.flip() }
   airport.put("A", 700, "a")
   airport.run(1ms * (middle - 560))
@@ -45,7 +37,7 @@ fn Airport.expect_one_delivered(self, status: Str) {
 }
 
 test "a bag's row says what it comes to next, and has its length once that's measured" {
-  var script = Script([sorter(true), branch("s")], ["a-1 1000-1700 A", "a-2 4000-4700"])
+  var script = Script([sorter(true), branch], ["a-1 1000-1700 A", "a-2 4000-4700"])
   start = "#1/A certain in_transit belt=a"
   script.run_to(1300)
   expect script.ask("bag A")
@@ -83,7 +75,7 @@ test "a bag that may be on a stopped branch is in transit until that runs again"
 
 test "meanwhile it's shown no further than the end of its belt" {
   var script = Script(
-    [sorter(true), branch("s")],
+    [sorter(true), branch],
     [
       "a-1 1000-1700 A",
       "a-2 4000-4700",
@@ -148,7 +140,7 @@ fn Airport.push(edit self, tags: [Str], duration: Duration) {
 }
 
 fn row_of_five(gap: Int) -> Airport {
-  var airport = Airport.of(layout_with([sorter(true), branch("s")]))
+  var airport = Airport.of(layout_with([sorter(true), branch]))
   for i in 0..5 { airport.put("t{i}", 700, "a", 900 - (700 + gap) * i) }
 
   airport
@@ -174,8 +166,7 @@ test "a jam on the branch is placed there" {
 }
 
 test "a bag that's sought on a branch gives way to a lookalike that's known to be there" {
-  var airport =
-    Airport.of(layout_with([sorter(true), branch("s"), entry_belt("w", "p", Join { belt: "s" })]))
+  var airport = Airport.of(layout_with([sorter(true), branch, entry_belt("w", onto: "s")]))
 
   airport.put("X", 700, "w")
   airport.run(2050ms)
@@ -190,7 +181,7 @@ test "a bag that's sought on a branch gives way to a lookalike that's known to b
 }
 
 test "a small bag that's hidden beside one that's pushed goes with it" {
-  var airport = Airport.of(layout_with([sorter(true), branch("s")]))
+  var airport = Airport.of(layout_with([sorter(true), branch]))
   airport.put("A", 1100, "a")
   airport.put("B", 400, "a", -400)
   airport.run(2500ms)
@@ -249,17 +240,15 @@ test "of two lookalikes that are sought on a stopped branch, the wrong one can t
 type Straight = beam | exit | belt | diverter
 
 fn random_sorter(edit rng: random.Rng) -> Airport {
-  straight = Straight.all[rng.below(4)]
+  straight = pick(edit rng, Straight.all)
   var a = sorter(straight is :beam or (straight is :diverter and rng.below(2) == 0))
-  next = 6000 + [100, 300, 1000][rng.below(3)]
+  next = 6000 + pick(edit rng, [100, 300, 1000])
   if straight is :exit | :belt { a.length_mm = next }
   if straight is :belt { a.onto = Join { belt: "t" } }
-  if straight is :diverter {
-    a.diverters.push(DiverterPlan { name: "e", at_mm: next, onto: Join { belt: "t" } })
-  }
+  if straight is :diverter { a.diverters.push(diverter_of("e", next, "t")) }
 
   branches =
-    ["s", "t"].map(name => BeltPlan { ..branch(name), controller: ["p", "q"][rng.below(2)] })
+    ["s", "t"].map(name => belt_of(name, 5000, [2000], controller: pick(edit rng, ["p", "q"])))
   Airport.of(layout_with([a] + branches))
 }
 
@@ -286,7 +275,7 @@ fn Airport.expect_accounts(self) {
 fn random_shift(seed: u64) -> Airport {
   var rng = random.new(seed), airport = random_sorter(edit rng)
   for i in 0..5 {
-    airport.put("t{i}", [500, 700][rng.below(2)], "a", 900 - 3000 * i)
+    airport.put("t{i}", pick(edit rng, [500, 700]), "a", 900 - 3000 * i)
   }
 
   airport.drive("a").slip_percent = rng.below(7)
@@ -300,7 +289,7 @@ fn random_shift(seed: u64) -> Airport {
     }
 
     if rng.below(100) == 0 {
-      stopped = ["a", "s", "t"][rng.below(3)]
+      stopped = pick(edit rng, ["a", "s", "t"])
       is_stopping = rng.below(3) == 0
       for name, edit drive in airport.drives {
         drive.speed = if is_stopping and (name == stopped or name == "a") { 0 } else { 10 }

@@ -1,13 +1,11 @@
 // The belt a leads onto the exit b, and their beams can be clear for an instant within a bag.
 import random
 import ./helpers { entry_belt, later_belt, layout_with }
-import ./layout { BeltPlan, Join }
 import ./simulator { Airport, Hole }
 
 fn line(has_checkpoints: Bool = false) -> Airport {
-  var belts: List<BeltPlan> = [entry_belt("a", "p", Join { belt: "b" }), later_belt("b", "p")]
-  for edit plan in belts { plan.beams[1].reader = has_checkpoints }
-  Airport.of(layout_with(belts))
+  checkpoints: List<Text> = if has_checkpoints { ["a-2", "b-2"] } else { [] }
+  Airport.of(layout_with([entry_belt("a", onto: "b"), later_belt("b")], checkpoints))
 }
 
 test "a beam or a reader that's clear under a handle sees one bag" {

@@ -1,8 +1,8 @@
 // One bag of a bunch sticks in a beam, and another rides on.
 import random
-import ./helpers { layout_with }
+import ./helpers { belt_of, diverter_of, layout_with, pick }
 import ./layout { BeltPlan }
-import ./script { belt_of, diverter_of, Script }
+import ./script { Script }
 import ./simulator { Airport }
 
 // A and B come to a-2 nose to tail, and B sticks for 6 s. The next two beams are `far` and 3 m more
@@ -54,8 +54,6 @@ data Scene {
   is_diverting: Bool,
 }
 
-fn pick<T: Copy>(edit rng: random.Rng, choices: [T]) -> T { choices[rng.below(choices.size)] }
-
 // It keeps clear of the limits on parted bunches in README.md. Lengths are alike or clearly
 // different, and no two add up to a third. A bag sticks until the others are well past it.
 fn random_scene(edit rng: random.Rng) -> Scene {
@@ -89,14 +87,8 @@ fn Scene.airport(self) -> Airport {
   }
 
   if @route is :diverted | :parting { a.diverters.push(diverter_of("d", off, "b")) }
-  var belts = [a, belt_of("b", @further + 5000, [@further, @further + 3000])]
-  for edit plan in belts {
-    for edit beam in plan.beams {
-      if @checkpoints.has(beam.name) { beam.reader = true }
-    }
-  }
-
-  var airport = Airport.of(layout_with(copy belts[..]))
+  b = belt_of("b", @further + 5000, [@further, @further + 3000])
+  var airport = Airport.of(layout_with([a, b], @checkpoints))
   airport.drive("a").slip_percent = @slip_percent
   airport.drive("b").speed = @b_speed
   if @route is :diverted or @is_diverting { airport.diverting.add("d") }

@@ -1,5 +1,7 @@
 import json
-import ./layout { BeamPlan, BeltPlan, Join, Layout, LayoutFile }
+import random
+import ./layout { BeamPlan, BeltPlan, DiverterPlan, Join, Layout, LayoutFile }
+import ./odometer { Odometer, Time }
 
 // The belts east and west merge onto main, from which a pusher can send bags to spur.
 const demo_bytes: [u8] = embed "../demo/layout.json"
@@ -12,26 +14,56 @@ pub fn demo_layout() -> Layout {
   layout_of(demo_json()) catch _ { panic("the demo's layout is valid") }
 }
 
-pub fn layout_with(take belts: List<BeltPlan>) -> Layout {
+// Each beam that's named in `checkpoints` is given a reader.
+pub fn layout_with(take given: List<BeltPlan>, checkpoints: [Text] = []) -> Layout {
+  var belts = given
+  for edit plan in belts {
+    for edit beam in plan.beams {
+      if checkpoints.has(beam.name) { beam.reader = true }
+    }
+  }
+
   Layout(LayoutFile { belts }) catch _ { panic("the layout is valid") }
 }
 
-// A belt of 8 m, with a reader at 1 m and a beam at 6 m.
-pub fn entry_belt(name: Str, controller: Str, onto: Join? = none) -> BeltPlan {
-  beams: List<BeamPlan> = [
-    BeamPlan { name: "{name}-1", at_mm: 1000, reader: true },
-    BeamPlan { name: "{name}-2", at_mm: 6000 },
-  ]
+// Its counts are in millimeters. Its beams are NAME-1, NAME-2 and so on, and those at the positions
+// in `readers` read tags. It's an exit, unless it leads `onto` a belt, at `join_mm` along that.
+pub fn belt_of(
+  name: Str,
+  length_mm: Int,
+  beams: [Int],
+  readers: [Int] = [],
+  onto: Str = "",
+  join_mm: Int = 0,
+  controller: Str = "p",
+) -> BeltPlan {
+  var plan = BeltPlan { name, controller, length_mm, um_per_count: 1000, beams: [] }
+  for i, at_mm in beams {
+    plan.beams.push(BeamPlan { name: "{name}-{i + 1}", at_mm, reader: readers.has(at_mm) })
+  }
 
-  BeltPlan { name, controller, length_mm: 8000, um_per_count: 1000, beams, onto }
+  if onto != "" { plan.onto = Join { belt: onto, at_mm: join_mm } }
+  plan
 }
 
-// A belt of 8 m, with beams at 1.5 m and 5 m.
-pub fn later_belt(name: Str, controller: Str, onto: Join? = none) -> BeltPlan {
-  beams: List<BeamPlan> = [
-    BeamPlan { name: "{name}-1", at_mm: 1500 },
-    BeamPlan { name: "{name}-2", at_mm: 5000 },
-  ]
-
-  BeltPlan { ..entry_belt(name, controller, onto), beams }
+// The two belts that most tests use.
+pub fn entry_belt(name: Str, onto: Str = "", join_mm: Int = 0, controller: Str = "p") -> BeltPlan {
+  belt_of(name, 8000, [1000, 6000], readers: [1000], onto, join_mm, controller)
 }
+
+pub fn later_belt(name: Str, onto: Str = "", controller: Str = "p") -> BeltPlan {
+  belt_of(name, 8000, [1500, 5000], onto: onto, controller: controller)
+}
+
+pub fn diverter_of(name: Str, at_mm: Int, onto: Str) -> DiverterPlan {
+  DiverterPlan { name, at_mm, onto: Join { belt: onto } }
+}
+
+// Each reading is a time and a count of millimeters.
+pub fn odometer_after(readings: [(Time, u32)]) -> Odometer {
+  var made = Odometer()
+  for (time, count) in readings { _ = made.record(count, 1000, time) }
+  made
+}
+
+pub fn pick<T: Copy>(edit rng: random.Rng, choices: [T]) -> T { choices[rng.below(choices.size)] }

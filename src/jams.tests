@@ -1,5 +1,6 @@
 import random
-import ./script { belt_of, Script }
+import ./helpers { belt_of, entry_belt, later_belt }
+import ./script { Script }
 import ./simulator { Airport }
 
 pub fn symptom_at(jams: Jams, beam: Str) -> Symptom? { jams.alarms.get(beam)?.symptom }
@@ -28,8 +29,8 @@ test "a jam is placed at the beam where a bag stuck, and ends when it's freed" {
 }
 
 test "a jam that's cleared during a stop doesn't come back as the belt starts gently" {
-  a = belt_of("a", 8000, [1000, 6000], readers: [1000], onto: "b")
-  var script = Script([a, belt_of("b", 8000, [1500, 5000])], ["a-1 1000-1700 A", "a-2 6000-20000"])
+  var script =
+    Script([entry_belt("a", onto: "b"), later_belt("b")], ["a-1 1000-1700 A", "a-2 6000-20000"])
   for belt in ["a", "b"] {
     script.counts[belt] = [(9500, 9500), (60_000, 9500), (65_000, 10_500)]
   }
@@ -48,9 +49,8 @@ test "nor does one begin as its beam clears" {
 }
 
 test "a bag that sticks for half a second is no jam, and is only in doubt until the next beam" {
-  a = belt_of("a", 8000, [1000, 6000], readers: [1000], onto: "b")
   var script = Script(
-    [a, belt_of("b", 8000, [1500, 5000])],
+    [entry_belt("a", onto: "b"), later_belt("b")],
     ["a-1 1000-1700 A", "a-2 6000-7200", "b-1 10000-10700", "b-2 13500-14200"],
   )
 

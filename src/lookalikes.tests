@@ -1,7 +1,8 @@
 // What a checkpoint's read says of the other bags, when all are 700 mm long.
 import random
+import ./helpers { belt_of, diverter_of, entry_belt }
 import ./layout { BeltPlan }
-import ./script { belt_of, diverter_of, Script }
+import ./script { Script }
 
 // The exits x, which has a checkpoint, and y.
 fn branches() -> List<BeltPlan> {
@@ -64,9 +65,8 @@ test "a bag stays uncertain when its partner turns out to have had another's nam
 }
 
 test "if just two shared a shadow, reading one makes the other certain" {
-  a = belt_of("a", 8000, [1000, 6000], readers: [1000], onto: "b")
   var script = Script(
-    [a, belt_of("b", 8000, [1500, 5000], readers: [5000])],
+    [entry_belt("a", onto: "b"), belt_of("b", 8000, [1500, 5000], readers: [5000])],
     [
       "a-1 1000-1700 A, 2000-2700 B",
       "a-2 6300-7700",

@@ -1,7 +1,8 @@
 // The feeders `east` and `west` merge onto the exit `main`, and any of them may stop at any time. A
 // feeder also waits until there's room for its next bag, as a real one does, so no bags collide.
 import random
-import ./layout { BeamPlan, BeltPlan, Join, Layout, LayoutFile }
+import ./helpers { belt_of, layout_with, pick }
+import ./layout { BeltPlan, Layout }
 import ./simulator { Airport, Suitcase }
 
 const feeders: List<Text> = ["east", "west"]
@@ -24,36 +25,19 @@ data Merge {
   has_stopped_on_brink: Bool = false,
 }
 
-fn pick<T: Copy>(edit rng: random.Rng, choices: [T]) -> T { choices[rng.below(choices.size)] }
-
 fn random_layout(edit rng: random.Rng, has_checkpoint: Bool) -> Layout {
-  main = BeltPlan {
-    name: "main",
-    controller: "plc-1",
-    length_mm: 9000,
-    um_per_count: 1000,
-    beams: [
-      BeamPlan { name: "main-1", at_mm: pick(edit rng, [3000, 4000]) },
-      BeamPlan { name: "main-2", at_mm: 7000, reader: has_checkpoint },
-    ],
-  }
-
-  var belts: List<BeltPlan> = [main]
+  beams = [pick(edit rng, [3000, 4000]), 7000]
+  var belts: List<BeltPlan> = [belt_of("main", 9000, beams, controller: "plc-1")]
   for name in feeders {
-    belts.push(BeltPlan {
-      name,
-      controller: pick(edit rng, ["plc-1", "plc-2", "plc-3"]),
-      length_mm: feeder_mm,
-      um_per_count: 1000,
-      beams: [
-        BeamPlan { name: "{name}-1", at_mm: 1000, reader: true },
-        BeamPlan { name: "{name}-2", at_mm: feeder_mm - pick(edit rng, [1000, 2000]) },
-      ],
-      onto: Join { belt: "main", at_mm: pick(edit rng, [0, 2000]) },
-    })
+    controller = pick(edit rng, ["plc-1", "plc-2", "plc-3"])
+    last = feeder_mm - pick(edit rng, [1000, 2000])
+    join_mm = pick(edit rng, [0, 2000])
+    belts.push(
+      belt_of(name, feeder_mm, [1000, last], readers: [1000], onto: "main", join_mm, controller)
+    )
   }
 
-  Layout(LayoutFile { belts }) catch _ { panic("the layout is valid") }
+  layout_with(belts, checkpoints: if has_checkpoint { ["main-2"] } else { [] })
 }
 
 // Puts a bag at the start of a feeder, or two that will bunch, if the last one has moved on.

@@ -3,7 +3,7 @@
 // in them.
 import random
 import server/saved_state
-import ./helpers { demo_layout, layout_with }
+import ./helpers { demo_layout, layout_with, pick }
 import ./identity { Cast }
 import ./queries { close_shift }
 import ./simulator { Airport }
@@ -19,14 +19,7 @@ data Shift {
 }
 
 fn Shift.new(chosen: [Text]) -> Shift {
-  var belts = demo_layout().belts.values()
-  for edit plan in belts {
-    for edit beam in plan.beams {
-      if chosen.has(beam.name) { beam.reader = true }
-    }
-  }
-
-  Shift { airport: Airport.of(layout_with(belts)) }
+  Shift { airport: Airport.of(layout_with(demo_layout().belts.values(), chosen)) }
 }
 
 // The judge of the plain beams excuses this bag, since these mishaps are meant to fool them.
@@ -96,16 +89,16 @@ fn random_shift(seed: u64) -> Shift {
   var shift = Shift(checkpoints.filter(_ => rng.below(3) > 0))
   for index in 0..60 {
     tag = "t{index}"
-    length = [700, 700, 400, 900][rng.below(4)]
+    length = pick(edit rng, [700, 700, 400, 900])
     for reader in checkpoints + ["east-1", "west-1"] {
       if rng.below(8) == 0 { shift.airport.unread.add((tag, reader)) }
     }
 
     match rng.below(20) {
-      0..=9 => shift.put(tag, length, ["east", "west"][rng.below(2)])
+      0..=9 => shift.put(tag, length, pick(edit rng, ["east", "west"]))
       10 => shift.put(tag, length, "main", 6000)
-      11 | 12 => shift.airport.drive(["east", "west", "main"][rng.below(3)]).speed =
-        [0, 10, 15][rng.below(3)]
+      11 | 12 => shift.airport.drive(pick(edit rng, ["east", "west", "main"])).speed =
+        pick(edit rng, [0, 10, 15])
       13 => if not shift.airport.diverting.swap_remove("pusher") {
         shift.airport.diverting.add("pusher")
       }

@@ -1,9 +1,4 @@
-// Each reading is a time and a count of millimeters.
-fn odometer_after(readings: [(Time, u32)]) -> Odometer {
-  var odometer = Odometer()
-  for (time, count) in readings { _ = odometer.record(count, 1000, time) }
-  odometer
-}
+import ./helpers { odometer_after }
 
 test "travel starts at the first count, and goes on when the count wraps" {
   expect odometer_after([(0, 4_294_967_290), (100, 4)]).travel() == 10

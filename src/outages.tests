@@ -1,9 +1,9 @@
 // A simulated shift's reports are sent again, over a link that fails, to an inbox and a new state.
 // All times are in milliseconds from the start.
 import random
-import ./helpers { entry_belt, later_belt, layout_with }
+import ./helpers { diverter_of, entry_belt, later_belt, layout_with, pick }
 import ./inbox { Inbox }
-import ./layout { BeltPlan, DiverterPlan, Join }
+import ./layout { BeltPlan }
 import ./report { Report }
 import ./simulator { Airport }
 import ./state { State }
@@ -68,9 +68,9 @@ fn replay(shift: Airport, outage: Outage) -> Replay {
 // The belt a, on p, leads onto the exit b, on q. The belt c, on r, has nothing to do with them.
 fn twelve_bags() -> Airport {
   var airport = Airport.of(layout_with([
-    entry_belt("a", "p", Join { belt: "b" }),
-    later_belt("b", "q"),
-    entry_belt("c", "r"),
+    entry_belt("a", onto: "b"),
+    later_belt("b", controller: "q"),
+    entry_belt("c", controller: "r"),
   ]))
 
   for i in 0..12 {
@@ -99,11 +99,8 @@ test "if the feeder never comes back, the next belt goes on after a minute, and 
 }
 
 test "a bag that's sought both ways is found, whichever belt's link is down" {
-  diverters: List<DiverterPlan> = [
-    DiverterPlan { name: "d", at_mm: 7000, onto: Join { belt: "s" } },
-  ]
-  var shift =
-    Airport.of(layout_with([BeltPlan { ..entry_belt("a", "p"), diverters }, later_belt("s", "q")]))
+  a = BeltPlan { ..entry_belt("a"), diverters: [diverter_of("d", 7000, "s")] }
+  var shift = Airport.of(layout_with([a, later_belt("s", controller: "q")]))
   shift.put("A", 700, "a")
   shift.run(6350ms)
   shift.diverting.add("d")
@@ -121,21 +118,21 @@ test "a bag that's sought both ways is found, whichever belt's link is down" {
 fn random_shift(edit rng: random.Rng) -> Airport {
   owners = List.filled_by(5, _ => "plc-{rng.below(5)}")
   var airport = Airport.of(layout_with([
-    entry_belt("east", owners[0], Join { belt: "mid" }),
-    entry_belt("west", owners[1], Join { belt: ["mid", "main"][rng.below(2)], at_mm: 3000 }),
-    later_belt("mid", owners[2], Join { belt: "main" }),
-    later_belt("main", owners[3]),
-    entry_belt("apart", owners[4]),
+    entry_belt("east", onto: "mid", controller: owners[0]),
+    entry_belt("west", onto: pick(edit rng, ["mid", "main"]), join_mm: 3000, controller: owners[1]),
+    later_belt("mid", onto: "main", controller: owners[2]),
+    later_belt("main", controller: owners[3]),
+    entry_belt("apart", controller: owners[4]),
   ]))
 
   belts = airport.plant.belts.keys()
   for i in 0..30 {
-    belt = ["east", "west", "apart"][rng.below(3)]
+    belt = pick(edit rng, ["east", "west", "apart"])
     if airport.suitcases.all(it => it.belt != belt or it.middle_um > 2_200_000) {
       airport.put("t{i}", 300 + rng.below(900), belt)
     }
 
-    airport.drive(belts[rng.below(belts.size)]).speed = [0, 10, 10, 15][rng.below(4)]
+    airport.drive(belts[rng.below(belts.size)]).speed = pick(edit rng, [0, 10, 10, 15])
     airport.run(100ms * (1 + rng.below(30)))
   }
 

@@ -1,21 +1,16 @@
 // Belts stop and roll back by up to 1 m at any moment. First, a row of bags rides one belt.
 import random
 import ./bag { Bag }
-import ./helpers { layout_with }
-import ./layout { BeamPlan, BeltPlan, DiverterPlan, Join, Layout, LayoutFile }
+import ./helpers { belt_of, diverter_of, entry_belt, later_belt, layout_with, pick }
+import ./layout { BeltPlan, DiverterPlan, Join, Layout }
 import ./report { BeltReport, Change, Report }
-import ./script { belt_of, diverter_of, Script }
+import ./script { Script }
 import ./simulator { Airport }
 import ./state { State, Totals }
 import ./tracking
 
 const step_mm = 10
 const max_rollback_mm = 1000
-
-const beams: List<BeamPlan> = [
-  BeamPlan { name: "reader", at_mm: 1000, reader: true },
-  BeamPlan { name: "beam", at_mm: 3000 },
-]
 
 // `nose` is where it is at a count of 0.
 data Parcel { tag: Text, nose: Int, length: Int }
@@ -30,9 +25,8 @@ data Conveyor {
 }
 
 fn Conveyor.new(take parcels: List<Parcel>, has_checkpoint: Bool) -> Conveyor {
-  var plan = BeltPlan { name: "a", controller: "plc", length_mm: 4000, um_per_count: 1000, beams }
-  plan.beams[1].reader = has_checkpoint
-  plant = Layout(LayoutFile { belts: [plan] }) catch _ { panic("the layout is valid") }
+  plan = belt_of("a", 4000, [1000, 3000], readers: [1000])
+  plant = layout_with([plan], checkpoints: if has_checkpoint { ["a-2"] } else { [] })
   Conveyor { plant, parcels }
 }
 
@@ -40,7 +34,7 @@ fn Conveyor.new(take parcels: List<Parcel>, has_checkpoint: Bool) -> Conveyor {
 fn Conveyor.move(edit self, mm: Int) {
   @count += mm
   var changes = List<Change>()
-  for beam in beams {
+  for beam in @plant.plan("a").beams {
     inside = @parcels.first_where(it => 0 <= it.nose + @count - beam.at_mm < it.length)
     if inside is some(parcel) and @blocked.add(beam.name) {
       changes.push(:blocked(beam.name))
@@ -52,7 +46,7 @@ fn Conveyor.move(edit self, mm: Int) {
 
   @reports += 1
   tracking.apply(edit @state, @plant, Report {
-    controller: "plc",
+    controller: "p",
     run: 1,
     number: @reports,
     time: @reports * 10,
@@ -100,9 +94,8 @@ test "a rollback changes nothing, once the belt has made it up" (seed: u64) {
 
 // The bag A comes onto b at 8350. It's due at b-1 when the count of b has gained 1150 from then.
 fn onto_rolled_back(take counts: List<(Int, Int)>, due: Int) -> Script {
-  a = belt_of("a", 8000, [1000, 6000], readers: [1000], onto: "b")
   var script = Script(
-    [a, belt_of("b", 8000, [1500, 5000])],
+    [entry_belt("a", onto: "b"), later_belt("b")],
     ["a-1 1000-1700 A", "a-2 6000-6700", "b-1 {due}-{due + 700}", "b-2 {due + 3500}-{due + 4200}"],
   )
 
@@ -131,14 +124,10 @@ const way_off_mm = 6000
 
 // Bags leave a at 6 m, by its end or a diverter. The first beam on b may be as near as is allowed.
 fn random_line(edit rng: random.Rng) -> Airport {
-  join = Join { belt: "b", at_mm: [0, 2000][rng.below(2)] }
-  first = join.at_mm + [1000, 1000, 1500, 3000][rng.below(4)]
+  join = Join { belt: "b", at_mm: pick(edit rng, [0, 2000]) }
+  first = join.at_mm + pick(edit rng, [1000, 1000, 1500, 3000])
   readers = [first, 7000].filter(_ => rng.below(3) == 0)
-  b = BeltPlan {
-    ..belt_of("b", 9000, [first, 7000], readers),
-    controller: ["p", "q"][rng.below(2)],
-  }
-
+  b = belt_of("b", 9000, [first, 7000], readers, controller: pick(edit rng, ["p", "q"]))
   var a = BeltPlan { ..belt_of("a", way_off_mm, [1000, 3500], readers: [1000]), onto: join }
   if rng.below(2) == 0 {
     a = belt_of("a", 10_000, [1000, 3500, 8000], readers: [1000])
@@ -180,7 +169,7 @@ fn random_rollbacks(edit rng: random.Rng, has_flips: Bool = false) -> Airport {
     for name, edit drive in airport.drives {
       edit speed = speeds.get_or_insert(name, 10)
       if rng.below(if speed > 0 { 250 } else { 80 }) == 0 {
-        speed = [-10, -10, 0, 3, 10, 10, 15][rng.below(7)]
+        speed = pick(edit rng, [-10, -10, 0, 3, 10, 10, 15])
       }
 
       highest[name] = max(highest.get(name) else 0, drive.count)

@@ -1,30 +1,9 @@
 // Plays reports that are written out by hand, for one controller whose counts are in millimeters.
 import ./helpers { layout_with }
-import ./layout { BeamPlan, BeltPlan, DiverterPlan, Join }
+import ./layout { BeltPlan }
 import ./report { BeltReport, Change, Report }
 import ./simulator { Airport }
 import ./tracking
-
-// Its beams are NAME-1, NAME-2 and so on, and those at the positions in `readers` read tags.
-pub fn belt_of(
-  name: Str,
-  length_mm: Int,
-  beams: [Int],
-  readers: [Int] = [],
-  onto: Str = "",
-) -> BeltPlan {
-  var plan = BeltPlan { name, controller: "p", length_mm, um_per_count: 1000, beams: [] }
-  for i, at_mm in beams {
-    plan.beams.push(BeamPlan { name: "{name}-{i + 1}", at_mm, reader: readers.has(at_mm) })
-  }
-
-  if onto != "" { plan.onto = Join { belt: onto } }
-  plan
-}
-
-pub fn diverter_of(name: Str, at_mm: Int, onto: Str) -> DiverterPlan {
-  DiverterPlan { name, at_mm, onto: Join { belt: onto } }
-}
 
 pub data Script {
   airport: Airport,

@@ -1,12 +1,10 @@
 // README.md says how far apart beams can be, for a given spacing of bags.
-import ./helpers { entry_belt, layout_with }
-import ./layout { BeltPlan }
+import ./helpers { belt_of, layout_with }
 import ./simulator { Airport }
 
 // Six lookalikes ride one stretch, and the second falls off. Returns how many are then in doubt.
 fn doubted(spacing: Int, stretch: Int, slip_percent: Int) -> Int {
-  var plan = BeltPlan { ..entry_belt("a", "p"), length_mm: stretch + 3000 }
-  plan.beams[1].at_mm = stretch + 1000
+  plan = belt_of("a", stretch + 3000, [1000, stretch + 1000], readers: [1000])
   var airport = Airport.of(layout_with([plan]))
   airport.drive("a").slip_percent = slip_percent
   for i in 0..6 { airport.put("t{i}", 700, "a", 900 - spacing * i) }

@@ -1,6 +1,7 @@
 // A bunch of bags comes to where they leave the belt `a` for the exit `b`, and `a` stops.
 import random
-import ./layout { BeamPlan, BeltPlan, DiverterPlan, Join, Layout, LayoutFile }
+import ./helpers { belt_of, diverter_of, later_belt, layout_with, pick }
+import ./layout { BeamPlan, BeltPlan, Layout }
 import ./simulator { Airport, Hole }
 
 const way_off_mm = 8000
@@ -39,54 +40,22 @@ fn Scene.layout(self) -> Layout {
     :three => [1000, 6600, 7000]
   }
 
-  var a = BeltPlan {
-    name: "a",
-    controller: "plc-1",
-    length_mm: way_off_mm,
-    um_per_count: 1000,
-    beams: [],
-    onto: Join { belt: "b" },
-  }
-
-  for i, at_mm in positions {
-    a.beams.push(BeamPlan { name: "a-{i + 1}", at_mm, reader: i == 0 })
-  }
-
-  var b = BeltPlan {
-    ..a,
-    name: "b",
-    controller: if @has_two_controllers { "plc-2" } else { "plc-1" },
-    beams: [BeamPlan { name: "b-1", at_mm: 1500 }, BeamPlan { name: "b-2", at_mm: 5000 }],
-    onto: none,
-  }
-
+  var a = belt_of("a", way_off_mm, positions, readers: [positions[0]], onto: "b")
   if @way is not :end {
-    a.diverters = [DiverterPlan { name: "pusher", at_mm: way_off_mm, onto: Join { belt: "b" } }]
+    a.diverters = [diverter_of("pusher", way_off_mm, "b")]
     a.beams.push(BeamPlan { name: "a-out", at_mm: 11_000 })
     a.length_mm = 13_000
     a.onto = none
   }
 
-  var beyond = List<BeltPlan>()
-  if @has_third_belt {
-    beyond.push(BeltPlan {
-      ..b,
-      name: "c",
-      length_mm: 3000,
-      beams: [BeamPlan { name: "c-1", at_mm: 1500 }],
-    })
-
-    b.onto = Join { belt: "c" }
+  controller = if @has_two_controllers { "q" } else { "p" }
+  later: List<BeltPlan> = if @has_third_belt {
+    [later_belt("b", onto: "c", controller), belt_of("c", 3000, [1500], controller: controller)]
+  } else {
+    [later_belt("b", controller: controller)]
   }
 
-  var belts = [a, b] + beyond
-  for edit plan in belts {
-    for edit beam in plan.beams {
-      if @checkpoints.has(beam.name) { beam.reader = true }
-    }
-  }
-
-  Layout(LayoutFile { belts }) catch _ { panic("the layout is valid") }
+  layout_with([a] + later, @checkpoints)
 }
 
 // The bags' indexes, from the front of the bunch to its back.
@@ -461,8 +430,6 @@ test "a shared shadow whose names were exchanged leaves a bag too many" {
 }
 
 // ## Random stops
-
-fn pick<T: Copy>(edit rng: random.Rng, choices: [T]) -> T { choices[rng.below(choices.size)] }
 
 // A bunch's lengths are alike or clearly different. README.md has the limit on those in between.
 fn random_scene(edit rng: random.Rng) -> Scene {
