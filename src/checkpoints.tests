@@ -37,12 +37,6 @@ fn Airport.swap_at(edit self, belt: Str, middle: Int) {
   (@suitcases[0].tag, @suitcases[1].tag) = ("B", "A")
 }
 
-// The start of a tag's only row.
-fn Airport.row(self, tag: Str) -> Text {
-  [row] = @ask("bag {tag}")[..] else panic("one bag has the tag")
-  row.words().list().first_items(4).join(" ")
-}
-
 // The kinds of the incidents, the oldest first.
 fn Airport.kinds(self) -> List<Text> {
   @ask("incidents").reversed().map(row => Text(row.words().list()[1]))

@@ -31,11 +31,6 @@ fn flipped(has_last_beam: Bool, was_diverting: Bool, middle: Int = 5900) -> Airp
   airport
 }
 
-fn Airport.expect_one_delivered(self, status: Str) {
-  expect @ask("counts")[0].starts_with("entered=1 in_transit=0 delivered=1 lost=0 ")
-  expect @status("A") == status and @ask("incidents").is_empty()
-}
-
 test "a bag's row says what it comes to next, and has its length once that's measured" {
   var script = Script([sorter(true), branch], ["a-1 1000-1700 A", "a-2 4000-4700"])
   start = "#1/A certain in_transit belt=a"
@@ -91,7 +86,7 @@ test "meanwhile it's shown no further than the end of its belt" {
   expect script.ask(each("bag A", "belt a")) is [row]
     and row.ends_with(" nose_mm=10000 next=a-3 due_in_mm=-2000 also_sought_on=s")
   script.run_to(80_000)
-  expect script.row("A") == "#1/A certain delivered place=s"
+  expect script.airport.row("A") == "#1/A certain delivered place=s"
 }
 
 // The window for its middle is from 150 mm before d, to 150 mm and 8% of 2,350 mm after.

@@ -26,8 +26,9 @@ test "a bag that gets away from a jam keeps its number and tag at the next beam"
 
   script.run_to(far + 26_000)
   expect script.totals() == (2, 2, 0)
-  expect script.row("A") == "#1/A certain delivered place={exit}"
-  expect script.row("B").starts_with("#2/B ") and script.row("B").ends_with(" place={exit}")
+  expect script.airport.row("A") == "#1/A certain delivered place={exit}"
+  expect script.airport.row("B").starts_with("#2/B ")
+    and script.airport.row("B").ends_with(" place={exit}")
   expect not script.ask("incidents").any(it => it.contains(" appeared "))
   expect script.ask("jams") == ["1 ended blocked place=a-2"]
 }

@@ -29,8 +29,8 @@ test "a bag stays uncertain when the partner of its second bunch is read elsewhe
   ])
 
   script.run_to(55_000)
-  expect script.row("B") == "#2/B certain delivered place=x"
-  for tag in ["A", "C"] { expect script.row(tag).contains(" uncertain ") }
+  expect script.airport.row("B") == "#2/B certain delivered place=x"
+  for tag in ["A", "C"] { expect script.airport.row(tag).contains(" uncertain ") }
   expect script.ask("counts")
     == ["entered=3 in_transit=0 delivered=3 lost=0 uncertain_in_transit=0 uncertain_delivered=2"]
 }
@@ -58,10 +58,10 @@ test "a bag stays uncertain when its partner turns out to have had another's nam
   ])
 
   script.run_to(45_000)
-  expect script.row("B") == "#2/B certain delivered place=x"
-  expect script.row("C").starts_with("#3/C uncertain ")
+  expect script.airport.row("B") == "#2/B certain delivered place=x"
+  expect script.airport.row("C").starts_with("#3/C uncertain ")
   expect not script.ask("incidents").any(it => it.contains(" separated ") and it.contains("/C"))
-  expect script.row("A") == "#1/A certain lost why=overdue"
+  expect script.airport.row("A") == "#1/A certain lost why=overdue"
 }
 
 test "if just two shared a shadow, reading one makes the other certain" {
@@ -76,8 +76,8 @@ test "if just two shared a shadow, reading one makes the other certain" {
   )
 
   script.run_to(25_000)
-  expect script.row("A") == "#1/A certain delivered place=b"
-  expect script.row("B") == "#2/B certain delivered place=b"
+  expect script.airport.row("A") == "#1/A certain delivered place=b"
+  expect script.airport.row("B") == "#2/B certain delivered place=b"
 }
 
 // B and C bunch at a-2 and part again, so that their shadows are due at a-4 at 25000 and 26200.
@@ -113,7 +113,7 @@ test "and so it does if one of the two was only supposed to be hidden beside the
   )
 
   script.run_to(20_000)
-  expect script.ask("belt a").size == 2 and script.row(other).contains(" certain ")
+  expect script.ask("belt a").size == 2 and script.airport.row(other).contains(" certain ")
 }
 
 test "but not if the one that's read was never in the bunch" {
@@ -127,8 +127,8 @@ test "but not if the one that's read was never in the bunch" {
     )
   )
 
-  expect script.row("B").starts_with("#1/B certain ")
-  expect script.row("C").starts_with("#2/C uncertain ")
+  expect script.airport.row("B").starts_with("#1/B certain ")
+  expect script.airport.row("C").starts_with("#2/C uncertain ")
 }
 
 test "nor if it's brought to a shared shadow from far away, and is then read alone" {
@@ -144,8 +144,8 @@ test "nor if it's brought to a shared shadow from far away, and is then read alo
   )
 
   script.run_to(21_000)
-  expect script.row("B").starts_with("#1/B certain ")
-  expect script.row("C").starts_with("#2/C uncertain ")
+  expect script.airport.row("B").starts_with("#1/B certain ")
+  expect script.airport.row("C").starts_with("#2/C uncertain ")
 }
 
 // ## Drawn bunches

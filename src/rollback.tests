@@ -93,7 +93,7 @@ test "a rollback changes nothing, once the belt has made it up" (seed: u64) {
 // ## Bags that come onto a belt that has rolled back
 
 // The bag A comes onto b at 8350. It's due at b-1 when the count of b has gained 1150 from then.
-fn onto_rolled_back(take counts: List<(Int, Int)>, due: Int) -> Script {
+fn onto_rolled_back(take counts: List<(Int, Int)>, due: Int) -> Airport {
   var script = Script(
     [entry_belt("a", onto: "b"), later_belt("b")],
     ["a-1 1000-1700 A", "a-2 6000-6700", "b-1 {due}-{due + 700}", "b-2 {due + 3500}-{due + 4200}"],
@@ -101,21 +101,18 @@ fn onto_rolled_back(take counts: List<(Int, Int)>, due: Int) -> Script {
 
   script.counts["b"] = counts
   script.run_to(25_000)
-  script
-}
-
-fn Script.expect_one_delivered(self, exit: Str) {
-  expect @totals() == (1, 1, 0) and @ask("incidents").is_empty()
-  expect @row("A") == "#1/A certain delivered place={exit}"
+  script.airport
 }
 
 test "a bag that comes onto a belt that stands rolled back is on time at its beam" {
   count = 7000 - each(160, 300, 900)
-  onto_rolled_back([(7000, 7000), (7100, count), (12_000, count)], 13_150).expect_one_delivered("b")
+  onto_rolled_back([(7000, 7000), (7100, count), (12_000, count)], 13_150)
+    .expect_one_delivered("certain delivered place=b")
 }
 
 test "so is one that comes on while the belt makes that up" {
-  onto_rolled_back([(7000, 7000), (7100, 6100), (8000, 6100)], 9500).expect_one_delivered("b")
+  onto_rolled_back([(7000, 7000), (7100, 6100), (8000, 6100)], 9500)
+    .expect_one_delivered("certain delivered place=b")
 }
 
 // ## Drawn rollbacks
@@ -245,7 +242,7 @@ test "a bag that's rolled back behind a diverter is followed if that then takes 
     (20_000, count),
   ]
   script.run_to(35_000)
-  script.expect_one_delivered("s")
+  script.airport.expect_one_delivered("certain delivered place=s")
 }
 
 fn check_flips(seed: u64) {

@@ -81,12 +81,6 @@ pub fn Script.run_to(edit self, end: Int) {
 
 pub fn Script.ask(self, question: Str) -> List<Text> { @airport.ask_untimed(question) }
 
-// The start of a tag's only row, as in "#1/A certain delivered place=b".
-pub fn Script.row(self, tag: Str) -> Text {
-  [row] = @ask("bag {tag}")[..] else panic("one bag has the tag")
-  row.words().list().first_items(4).join(" ")
-}
-
 // The counts of bags that entered, were delivered and were lost.
 pub fn Script.totals(self) -> (Int, Int, Int) {
   totals = @airport.state.totals

@@ -225,10 +225,21 @@ pub fn Airport.ask(self, question: Str) -> List<Text> {
   queries.answer(@state, @plant, query) catch _ { panic("no such belt") }
 }
 
-// The words of a bag's row that follow its name, as in "certain delivered place=main".
+// The start of a tag's only row, as in "#1/A certain delivered place=main".
+pub fn Airport.row(self, tag: Str, words: Int = 4) -> Text {
+  [row] = @ask("bag {tag}")[..] else panic("one bag has the tag")
+  row.words().list().first_items(words).join(" ")
+}
+
+// The same without the bag's name, as in "certain delivered place=main".
 pub fn Airport.status(self, tag: Str, words: Int = 3) -> Text {
-  [row] = @ask("bag {tag}")[..] else panic("the tag was read once")
-  row.words().list()[1..].first_items(words).join(" ")
+  @row(tag, words + 1).cut(' ').1 else panic("a row has more than a name")
+}
+
+// Expects that A was the only bag, and was delivered without an incident.
+pub fn Airport.expect_one_delivered(self, status: Str) {
+  expect @ask("counts")[0].starts_with("entered=1 in_transit=0 delivered=1 lost=0 ")
+  expect @row("A") == "#1/A {status}" and @ask("incidents").is_empty()
 }
 
 // The rows of an answer, without the times at their ends.
