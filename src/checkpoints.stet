@@ -41,14 +41,14 @@ fn settle_feeders(edit state: State, plant: Layout, beam: BeamPlan) {
   claim state.balances(old state)
 
   feeders = plant.feeders.get(beam.name) else return
-  for name in feeders { settle_drawn_off(edit state, plant, plant.plan(name)) }
+  for name in feeders { settle_drawn_off(edit state, plant.plan(name)) }
 }
 
-fn settle_drawn_off(edit state: State, plant: Layout, feeder: BeltPlan) {
+fn settle_drawn_off(edit state: State, feeder: BeltPlan) {
   claim state.balances(old state)
 
   for beam in feeder.beams {
-    if not plant.checkpoints.has(beam.name) { continue }
+    if beam.role is not :checkpoint { continue }
     if state.belts.read(feeder.name, it => it.is_drawn_off(feeder, beam)) == true {
       settle_shadow(edit state, feeder, beam, is_forced: true)
     }

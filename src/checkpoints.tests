@@ -1,12 +1,12 @@
 // The belt a leads onto the exit b, whose second beam is a checkpoint.
 import ./helpers { belt_of, diverter_of, entry_belt, later_belt, layout_with }
-import ./layout { BeltPlan }
+import ./layout { FileBelt }
 import ./queries { close_shift }
 import ./report
 import ./simulator { Airport }
 import ./tracking
 
-fn line(later: [BeltPlan] = [later_belt("b")]) -> Airport {
+fn line(later: [FileBelt] = [later_belt("b")]) -> Airport {
   Airport.of(layout_with([entry_belt("a", onto: "b")] + later, checkpoints: ["b-2"]))
 }
 

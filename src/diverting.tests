@@ -1,14 +1,14 @@
 // The diverter d, on the belt a, leads onto the exit s. It moves just as bags come to it.
 import random
 import ./helpers { belt_of, diverter_of, entry_belt, layout_with, pick }
-import ./layout { BeltPlan, Join }
+import ./layout { FileBelt, Join }
 import ./script { Script }
 import ./simulator { Airport, Hole }
 import ./tracking
 
-fn sorter(has_last_beam: Bool) -> BeltPlan {
+fn sorter(has_last_beam: Bool) -> FileBelt {
   beams: List<Int> = if has_last_beam { [1000, 4000, 8000] } else { [1000, 4000] }
-  BeltPlan {
+  FileBelt {
     ..belt_of("a", 10_000, beams, readers: [1000]),
     diverters: [diverter_of("d", 6000, "s")],
   }
@@ -205,7 +205,7 @@ test "a bag that may be on a branch is uncertain once that's recounted" {
 test "a bag isn't sought on a branch that's taken out of the layout" {
   var airport = flipped(true, was_diverting: false)
   airport.remove("A")
-  airport.plant = layout_with([BeltPlan { ..sorter(true), diverters: [] }])
+  airport.plant = layout_with([FileBelt { ..sorter(true), diverters: [] }])
   tracking.adopt_layout(edit airport.state, airport.plant, airport.time)
   airport.run(15s)
   expect airport.status("A", 4) == "certain lost why=overdue place=a-3"

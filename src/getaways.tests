@@ -1,7 +1,7 @@
 // One bag of a bunch sticks in a beam, and another rides on.
 import random
 import ./helpers { belt_of, diverter_of, layout_with, pick }
-import ./layout { BeltPlan }
+import ./layout { FileBelt }
 import ./script { Script }
 import ./simulator { Airport }
 
@@ -9,7 +9,7 @@ import ./simulator { Airport }
 // beyond it.
 test "a bag that gets away from a jam keeps its number and tag at the next beam" {
   (far, is_one_belt) = (each(4000, 3000, 7000, 12_000, 40_000), each(false, true))
-  belts: List<BeltPlan> = if is_one_belt {
+  belts: List<FileBelt> = if is_one_belt {
     [belt_of("a", far + 10_000, [1000, 5000, far + 5000, far + 8000], readers: [1000])]
   } else {
     a = belt_of("a", 7000, [1000, 5000], readers: [1000], onto: "b")

@@ -1,6 +1,6 @@
 import json
 import random
-import ./layout { BeamPlan, BeltPlan, DiverterPlan, Join, Layout, LayoutFile }
+import ./layout { DiverterPlan, FileBeam, FileBelt, Join, Layout, LayoutFile }
 import ./odometer { Odometer, Time }
 
 // The belts east and west merge onto main, from which a pusher can send bags to spur.
@@ -10,12 +10,13 @@ pub fn demo_json() -> Text { demo_bytes.utf8_lossy() }
 
 pub fn layout_of(text: Str) -> Layout { Layout(json.decode_strict<LayoutFile>(text)) }
 
-pub fn demo_layout() -> Layout {
-  layout_of(demo_json()) catch _ { panic("the demo's layout is valid") }
+pub fn demo_layout(checkpoints: [Text] = []) -> Layout {
+  file = json.decode_strict<LayoutFile>(demo_json()) catch _ { panic("the demo's layout is valid") }
+  layout_with(file.belts, checkpoints)
 }
 
 // Each beam that's named in `checkpoints` is given a reader.
-pub fn layout_with(take given: List<BeltPlan>, checkpoints: [Text] = []) -> Layout {
+pub fn layout_with(take given: List<FileBelt>, checkpoints: [Text] = []) -> Layout {
   var belts = given
   for edit plan in belts {
     for edit beam in plan.beams {
@@ -36,10 +37,10 @@ pub fn belt_of(
   onto: Str = "",
   join_mm: Int = 0,
   controller: Str = "p",
-) -> BeltPlan {
-  var plan = BeltPlan { name, controller, length_mm, um_per_count: 1000, beams: [] }
+) -> FileBelt {
+  var plan = FileBelt { name, controller, length_mm, um_per_count: 1000, beams: [] }
   for i, at_mm in beams {
-    plan.beams.push(BeamPlan { name: "{name}-{i + 1}", at_mm, reader: readers.has(at_mm) })
+    plan.beams.push(FileBeam { name: "{name}-{i + 1}", at_mm, reader: readers.has(at_mm) })
   }
 
   if onto != "" { plan.onto = Join { belt: onto, at_mm: join_mm } }
@@ -47,11 +48,11 @@ pub fn belt_of(
 }
 
 // The two belts that most tests use.
-pub fn entry_belt(name: Str, onto: Str = "", join_mm: Int = 0, controller: Str = "p") -> BeltPlan {
+pub fn entry_belt(name: Str, onto: Str = "", join_mm: Int = 0, controller: Str = "p") -> FileBelt {
   belt_of(name, 8000, [1000, 6000], readers: [1000], onto, join_mm, controller)
 }
 
-pub fn later_belt(name: Str, onto: Str = "", controller: Str = "p") -> BeltPlan {
+pub fn later_belt(name: Str, onto: Str = "", controller: Str = "p") -> FileBelt {
   belt_of(name, 8000, [1500, 5000], onto: onto, controller: controller)
 }
 

@@ -97,7 +97,7 @@ fn is_mix_up(cast: Cast, earlier: [Bag], bags: [Bag]) -> Bool {
 // No bag is displaced from a shared shadow. So if the beams put a wrong bag there, it stays beside
 // the one that's brought by its tag, and README.md gives that as a limit.
 fn extra_bags(airport: Airport, cast: Cast, bags: [Bag]) -> Int {
-  if not airport.plant.checkpoints.has(cast.beam) { return 0 }
+  if not airport.is_at_checkpoint(cast) { return 0 }
   placed = bags.filter(it => cast.start <= it.middle_due(cast.position) <= cast.end)
   everywhere = airport.state.belts.all().values().flat_map(it => it.bags)
   hides_one = everywhere.any(bag => {

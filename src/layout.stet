@@ -20,36 +20,50 @@ pub type CountSize = Int where 1 <= it <= 100_000
 // Where the middle of a bag lands on another belt.
 pub data Join { belt: Name, at_mm: Position = 0 }
 
-pub data BeamPlan { name: Name, at_mm: Position, reader: Bool = false }
 pub data DiverterPlan { name: Name, at_mm: Position, onto: Join }
 
-// A belt that leads onto no other is an exit, and delivers its bags.
+// ## As the file gives it
+
+pub data FileBeam { name: Name, at_mm: Position, reader: Bool = false }
+
+pub data FileBelt {
+  name: Name,
+  controller: Name,
+  length_mm: Position,
+  um_per_count: CountSize,
+  beams: List<FileBeam>,
+  diverters: List<DiverterPlan> = [],
+  onto: Join? = none,
+}
+
+pub data LayoutFile is Json { belts: List<FileBelt> }
+
+// ## Once it has been checked
+
+// A reader is an `entry`, where bags get their tags, unless they can have come by a beam, a
+// diverter or a join before it. Then it's a `checkpoint`. A `plain` beam has no reader.
+pub type Role = plain | entry | checkpoint
+
+pub data BeamPlan { name: Name, at_mm: Position, role: Role }
+
+pub fn BeamPlan.reads_tags(self) -> Bool { @role is not :plain }
+
+// Its beams and diverters are in order of position. A belt that leads onto no other is an exit, and
+// delivers its bags.
 pub data BeltPlan {
   name: Name,
   controller: Name,
   length_mm: Position,
   um_per_count: CountSize,
   beams: List<BeamPlan>,
-  diverters: List<DiverterPlan> = [],
-  onto: Join? = none,
+  diverters: List<DiverterPlan>,
+  onto: Join?,
 }
 
-pub data LayoutFile is Json { belts: List<BeltPlan> }
-
-pub data InvalidLayout { reason: Text }
-
-// A layout that has been checked. Each belt's beams and diverters are in order of position. Only
-// a beam at which bags enter is still a `reader`, and the other readers are among the
-// `checkpoints`.
 pub type Layout {
   pub readonly belts: Map<Text, BeltPlan>,
   pub readonly controllers: Map<Text, Set<Text>>,  // For each, the others that send it bags.
   pub readonly feeders: Map<Text, Set<Text>>,  // For each beam after a join, the belts that join.
-  pub readonly checkpoints: Set<Text>,
-}
-
-pub fn Layout.reads_tags(self, beam: BeamPlan) -> Bool {
-  beam.reader or @checkpoints.has(beam.name)
 }
 
 pub fn Layout.plan(self, belt: Str) -> read BeltPlan {
@@ -109,16 +123,15 @@ pub fn BeltPlan.joins(self) -> List<Join> {
   joins
 }
 
+// ## Checking it
+
+pub data InvalidLayout { reason: Text }
+
 pub fn Layout.new(file: LayoutFile) -> Layout fails InvalidLayout {
   if not (1 <= file.belts.size <= max_belts) { refuse("there must be 1 to {max_belts} belts") }
   var belts = Map<Text, BeltPlan>(), names = Set<Text>()
   for given in file.belts {
-    plan = BeltPlan {
-      ..given,
-      beams: given.beams.sorted_by(beam => beam.at_mm),
-      diverters: given.diverters.sorted_by(diverter => diverter.at_mm),
-    }
-
+    plan = plan_of(given)
     for name in [plan.name] + plan.beams.map(it => it.name) + plan.diverters.map(it => it.name) {
       if not names.add(name) { refuse("the name {name} is used twice") }
     }
@@ -141,18 +154,33 @@ pub fn Layout.new(file: LayoutFile) -> Layout fails InvalidLayout {
     }
   }
 
-  var checkpoints = Set<Text>()
   for _, edit plan in belts {
     first = plan.first_position()
     for edit beam in plan.beams {
-      if beam.reader and (beam.at_mm > first or feeders.has(beam.name)) {
-        beam.reader = false
-        checkpoints.add(beam.name)
+      if beam.reads_tags() and (beam.at_mm > first or feeders.has(beam.name)) {
+        beam.role = :checkpoint
       }
     }
   }
 
-  Layout { belts, controllers, feeders, checkpoints }
+  Layout { belts, controllers, feeders }
+}
+
+// It takes every reader for an entry, since the checkpoints aren't known until the joins are.
+fn plan_of(belt: FileBelt) -> BeltPlan {
+  beams = belt.beams.map(it => {
+    BeamPlan { name: it.name, at_mm: it.at_mm, role: if it.reader { :entry } else { :plain } }
+  })
+
+  BeltPlan {
+    name: belt.name,
+    controller: belt.controller,
+    length_mm: belt.length_mm,
+    um_per_count: belt.um_per_count,
+    beams: beams.sorted_by(it => it.at_mm),
+    diverters: belt.diverters.sorted_by(it => it.at_mm),
+    onto: belt.onto,
+  }
 }
 
 fn BeltPlan.first_position(self) -> Int {

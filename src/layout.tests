@@ -44,12 +44,18 @@ test "a layout that bags couldn't be followed through is refused" {
   expect layout_of(`{"belts": []}`) fails InvalidLayout { .. }
 }
 
+fn Layout.beams_in(self, role: Role) -> List<Text> {
+  @belts.values()
+    .flat_map(plan => plan.beams.filter(it => it.role == role).map(it => Text(it.name)))
+}
+
 fn checkpoints_with(old_text: Str, new_text: Str) -> List<Text> {
-  layout_of(demo_json().replace(old_text, new_text)).checkpoints.keys()
+  layout_of(demo_json().replace(old_text, new_text)).beams_in(:checkpoint)
 }
 
 test "a reader is a checkpoint if a beam, a diverter or a join comes before it" {
-  expect demo_layout().checkpoints.is_empty()
+  expect demo_layout().beams_in(:checkpoint).is_empty()
+  expect demo_layout().beams_in(:entry) == ["east-1", "west-1"]
   expect checkpoints_with(`"east-2", "at_mm": 6000`, `"east-2", "at_mm": 500`) == ["east-1"]
   expect checkpoints_with(`"belt": "spur"`, `"belt": "east"`) == ["east-1"]
   expect checkpoints_with(`"belt": "spur"`, `"belt": "east", "at_mm": 3000`).is_empty()

@@ -1,11 +1,11 @@
 // What a checkpoint's read says of the other bags, when all are 700 mm long.
 import random
 import ./helpers { belt_of, diverter_of, entry_belt }
-import ./layout { BeltPlan }
+import ./layout { FileBelt }
 import ./script { Script }
 
 // The exits x, which has a checkpoint, and y.
-fn branches() -> List<BeltPlan> {
+fn branches() -> List<FileBelt> {
   [belt_of("x", 5000, [1500], readers: [1500]), belt_of("y", 4000, [1500])]
 }
 

@@ -57,7 +57,7 @@ pub fn Belt.match_shadow(edit self, plan: BeltPlan, beam: BeamPlan, shadow: Shad
   }
 
   punctual = @bags.filter(it => is_suspect(it, plan, beam, shadow, 0))
-  grace = if @explains(plan, beam, shadow) or beam.reader { 0 } else { grace_mm }
+  grace = if @explains(plan, beam, shadow) or beam.role is :entry { 0 } else { grace_mm }
   suspects = take_suspects(edit @bags, plan, beam, shadow, grace)
 
   match suspects[..] {

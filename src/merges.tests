@@ -2,7 +2,7 @@
 // feeder also waits until there's room for its next bag, as a real one does, so no bags collide.
 import random
 import ./helpers { belt_of, layout_with, pick }
-import ./layout { BeltPlan, Layout }
+import ./layout { FileBelt, Layout }
 import ./simulator { Airport, Suitcase }
 
 const feeders: List<Text> = ["east", "west"]
@@ -27,7 +27,7 @@ data Merge {
 
 fn random_layout(edit rng: random.Rng, has_checkpoint: Bool) -> Layout {
   beams = [pick(edit rng, [3000, 4000]), 7000]
-  var belts: List<BeltPlan> = [belt_of("main", 9000, beams, controller: "plc-1")]
+  var belts: List<FileBelt> = [belt_of("main", 9000, beams, controller: "plc-1")]
   for name in feeders {
     controller = pick(edit rng, ["plc-1", "plc-2", "plc-3"])
     last = feeder_mm - pick(edit rng, [1000, 2000])

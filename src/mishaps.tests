@@ -3,7 +3,7 @@
 // in them.
 import random
 import server/saved_state
-import ./helpers { demo_layout, layout_with, pick }
+import ./helpers { demo_layout, pick }
 import ./identity { Cast }
 import ./queries { close_shift }
 import ./simulator { Airport }
@@ -19,7 +19,7 @@ data Shift {
 }
 
 fn Shift.new(chosen: [Text]) -> Shift {
-  Shift { airport: Airport.of(layout_with(demo_layout().belts.values(), chosen)) }
+  Shift { airport: Airport.of(demo_layout(checkpoints: chosen)) }
 }
 
 // The judge of the plain beams excuses this bag, since these mishaps are meant to fool them.
@@ -52,7 +52,7 @@ fn Shift.run(edit self, tenths: Int) {
 }
 
 fn Shift.judge(edit self, cast: Cast) {
-  if not @airport.plant.checkpoints.has(cast.beam) or cast.end - cast.start < 100 { return }
+  if not @airport.is_at_checkpoint(cast) or cast.end - cast.start < 100 { return }
   bags = @airport.state.belt(cast.belt).bags
   read = cast.tags.filter(it => not @airport.unread.has((it, cast.beam)))
   for tag in read {

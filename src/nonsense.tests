@@ -3,15 +3,15 @@
 import random
 import server/saved_state
 import ./jams
-import ./layout { BeamPlan, BeltPlan, DiverterPlan, Join, Layout, LayoutFile }
+import ./layout { BeltPlan, DiverterPlan, FileBeam, FileBelt, Join, Layout, LayoutFile }
 import ./queries { Query }
 import ./report { BeltReport, Change, Report }
 import ./state { State }
 import ./tracking
 
 // Nothing leads onto b0, where bags enter. The other two may make a loop.
-fn random_belt(edit rng: random.Rng, number: Int) -> BeltPlan {
-  var plan = BeltPlan {
+fn random_belt(edit rng: random.Rng, number: Int) -> FileBelt {
+  var plan = FileBelt {
     name: "b{number}",
     controller: "plc-{rng.below(2)}",
     length_mm: 3000 + 1000 * rng.below(5),
@@ -22,7 +22,7 @@ fn random_belt(edit rng: random.Rng, number: Int) -> BeltPlan {
   for i in 0..1 + rng.below(3) {
     at_mm = 500 * (1 + rng.below(10))
     reader = (number == 0 and i == 0) or rng.below(2) == 0
-    plan.beams.push(BeamPlan { name: "beam-{number}-{i}", at_mm, reader })
+    plan.beams.push(FileBeam { name: "beam-{number}-{i}", at_mm, reader })
   }
 
   for i in 0..rng.below(3) {
@@ -55,13 +55,13 @@ fn random_step(edit rng: random.Rng) -> Int {
   }
 }
 
-fn random_changes(edit rng: random.Rng, plant: Layout, plan: BeltPlan) -> List<Change> {
+fn random_changes(edit rng: random.Rng, plan: BeltPlan) -> List<Change> {
   var changes = List<Change>()
   for beam in plan.beams {
     match rng.below(10) {
       0 | 1 => changes.push(:blocked(beam.name))
       2 => changes.push(:clear(beam.name))
-      3 if plant.reads_tags(beam) => changes.push(:tag(beam.name, "t{rng.below(50)}"))
+      3 if beam.reads_tags() => changes.push(:tag(beam.name, "t{rng.below(50)}"))
       else => {}
     }
   }
@@ -97,7 +97,7 @@ fn play_nonsense(seed: u64) {
       belts.push(BeltReport {
         belt,
         count: u32.wrap(count),
-        changes: random_changes(edit rng, plant, plan),
+        changes: random_changes(edit rng, plan),
       })
     }
 

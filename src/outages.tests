@@ -3,7 +3,7 @@
 import random
 import ./helpers { diverter_of, entry_belt, later_belt, layout_with, pick }
 import ./inbox { Inbox }
-import ./layout { BeltPlan }
+import ./layout { FileBelt }
 import ./report { Report }
 import ./simulator { Airport }
 import ./state { State }
@@ -99,7 +99,7 @@ test "if the feeder never comes back, the next belt goes on after a minute, and 
 }
 
 test "a bag that's sought both ways is found, whichever belt's link is down" {
-  a = BeltPlan { ..entry_belt("a"), diverters: [diverter_of("d", 7000, "s")] }
+  a = FileBelt { ..entry_belt("a"), diverters: [diverter_of("d", 7000, "s")] }
   var shift = Airport.of(layout_with([a, later_belt("s", controller: "q")]))
   shift.put("A", 700, "a")
   shift.run(6350ms)

@@ -87,15 +87,15 @@ fn add_line(edit report: Report, line: Str, plant: Layout) fails Problem {
   }
 
   edit current = report.belts.last() else fail :syntax
-  current.changes.push(parse_change(words, plant, plant.plan(current.belt)))
+  current.changes.push(parse_change(words, plant.plan(current.belt)))
 }
 
-fn parse_change(words: [Str], plant: Layout, plan: BeltPlan) -> Change fails Problem {
+fn parse_change(words: [Str], plan: BeltPlan) -> Change fails Problem {
   match words {
     ["blocked" | "clear", beam] if plan.beam(beam) is none => fail :no_such_beam
     ["blocked", beam] => :blocked(beam)
     ["clear", beam] => :clear(beam)
-    ["tag", beam, _] if not (plan.beam(beam) is some(it) and plant.reads_tags(it)) =>
+    ["tag", beam, _] if not (plan.beam(beam) is some(it) and it.reads_tags()) =>
       fail :no_such_reader
     ["tag", beam, tag] if layout.is_name(tag) => :tag(beam, tag)
     ["divert" | "straight", name] if not plan.diverters.any(it => it.name == name) =>

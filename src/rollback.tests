@@ -2,7 +2,7 @@
 import random
 import ./bag { Bag }
 import ./helpers { belt_of, diverter_of, entry_belt, later_belt, layout_with, pick }
-import ./layout { BeltPlan, DiverterPlan, Join, Layout }
+import ./layout { DiverterPlan, FileBelt, Join, Layout }
 import ./report { BeltReport, Change, Report }
 import ./script { Script }
 import ./simulator { Airport }
@@ -38,7 +38,7 @@ fn Conveyor.move(edit self, mm: Int) {
     inside = @parcels.first_where(it => 0 <= it.nose + @count - beam.at_mm < it.length)
     if inside is some(parcel) and @blocked.add(beam.name) {
       changes.push(:blocked(beam.name))
-      if @plant.reads_tags(beam) { changes.push(:tag(beam.name, parcel.tag)) }
+      if beam.reads_tags() { changes.push(:tag(beam.name, parcel.tag)) }
     } else if inside is none and @blocked.swap_remove(beam.name) {
       changes.push(:clear(beam.name))
     }
@@ -125,7 +125,7 @@ fn random_line(edit rng: random.Rng) -> Airport {
   first = join.at_mm + pick(edit rng, [1000, 1000, 1500, 3000])
   readers = [first, 7000].filter(_ => rng.below(3) == 0)
   b = belt_of("b", 9000, [first, 7000], readers, controller: pick(edit rng, ["p", "q"]))
-  var a = BeltPlan { ..belt_of("a", way_off_mm, [1000, 3500], readers: [1000]), onto: join }
+  var a = FileBelt { ..belt_of("a", way_off_mm, [1000, 3500], readers: [1000]), onto: join }
   if rng.below(2) == 0 {
     a = belt_of("a", 10_000, [1000, 3500, 8000], readers: [1000])
     a.diverters.push(DiverterPlan { name: "d", at_mm: way_off_mm, onto: join })

@@ -1,6 +1,6 @@
 // Plays reports that are written out by hand, for one controller whose counts are in millimeters.
 import ./helpers { layout_with }
-import ./layout { BeltPlan }
+import ./layout { FileBelt }
 import ./report { BeltReport, Change, Report }
 import ./simulator { Airport }
 import ./tracking
@@ -16,7 +16,7 @@ pub data Script {
 
 // A line is like "divert d 500", or like "a-1 1000-1700 A, 2000-2700" for two shadows, the first
 // with the tag A. Those are times.
-pub fn Script.new(take belts: List<BeltPlan>, lines: [Str]) -> Script {
+pub fn Script.new(take belts: List<FileBelt>, lines: [Str]) -> Script {
   var script = Script { airport: Airport.of(layout_with(belts)) }
   for line in lines {
     match line.words().list() {

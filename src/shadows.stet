@@ -40,7 +40,7 @@ fn place_rest(take suspects: List<Bag>, shadow: Shadow, beam: BeamPlan, gone_mm:
   for edit each in bags {
     if each.passed >= beam.at_mm {
       each.estimate.earliest = shadow.start - beam.at_mm
-      if beam.reader { each.length.is_measured = false }
+      if beam.role is :entry { each.length.is_measured = false }
     } else if each.cover == rest or shadow.holds(each.middle_due(beam.at_mm)) {
       each.cover = shadow
       each.estimate.offset = max(each.estimate.offset, rest.start - beam.at_mm)
@@ -53,7 +53,7 @@ fn place_rest(take suspects: List<Bag>, shadow: Shadow, beam: BeamPlan, gone_mm:
 // Guesses where the bags in a beam are, from the shadow so far. The last may be only partly in it.
 pub fn guess(take suspects: List<Bag>, shadow: Shadow, beam: BeamPlan) -> List<Bag> {
   var bags = suspects, covered = position_tolerance_mm, count = 0
-  if beam.reader {
+  if beam.role is :entry {
     length = Length { ..measure(shadow, bags.size), is_measured: false }
     for edit each in bags { each.length = length }
   }
@@ -61,7 +61,7 @@ pub fn guess(take suspects: List<Bag>, shadow: Shadow, beam: BeamPlan) -> List<B
   // The shadow has no middle yet, so the likeliest are the least late.
   bags.sort_by(it => it.estimate.offset)
   for each in reverse bags {
-    if covered >= shadow.length() and not beam.reader { break }
+    if covered >= shadow.length() and beam.role is not :entry { break }
     covered += (shadow.end - each.estimate.due(beam.at_mm)).clamp(0, each.length.mm)
     count += 1
   }
@@ -134,7 +134,7 @@ fn place(take suspects: List<Bag>, shadow: Shadow, beam: BeamPlan) -> List<Bag> 
   claim keeps_marks(suspects, result, beam.at_mm)
 
   var bags = suspects
-  if beam.reader {
+  if beam.role is :entry {
     length = measure(shadow, bags.size)
     for edit each in bags { each.length = length }
   }
@@ -149,7 +149,8 @@ fn place(take suspects: List<Bag>, shadow: Shadow, beam: BeamPlan) -> List<Bag> 
     )
   })
 
-  var left_out = bags.split_off(if beam.reader { bags.size } else { count_to_cover(bags, shadow) })
+  var left_out =
+    bags.split_off(if beam.role is :entry { bags.size } else { count_to_cover(bags, shadow) })
   latest = bags.map(it => it.estimate.latest).max()
   front = copy bags.sorted_by(it => it.estimate.offset).first_items(1)
   var room = shadow.length() + position_tolerance_mm - bags.sum(it => it.length.mm)

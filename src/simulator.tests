@@ -154,7 +154,11 @@ fn Airport.report(edit self) {
 // A tag goes by every beam, but only a reader can notice it.
 fn Airport.is_noticed(self, change: Change, plan: BeltPlan) -> Bool {
   :tag(name, tag) = change else return true
-  plan.beam(name) is some(beam) and @plant.reads_tags(beam) and not @unread.has((tag, name))
+  plan.beam(name) is some(beam) and beam.reads_tags() and not @unread.has((tag, name))
+}
+
+pub fn Airport.is_at_checkpoint(self, cast: Cast) -> Bool {
+  @plant.plan(cast.belt).beam(cast.beam)?.role == :checkpoint
 }
 
 // A shadow goes on if its beam is blocked again within 50 mm.

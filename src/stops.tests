@@ -1,7 +1,7 @@
 // A bunch of bags comes to where they leave the belt `a` for the exit `b`, and `a` stops.
 import random
 import ./helpers { belt_of, diverter_of, later_belt, layout_with, pick }
-import ./layout { BeamPlan, BeltPlan, Layout }
+import ./layout { FileBeam, FileBelt, Layout }
 import ./simulator { Airport, Hole }
 
 const way_off_mm = 8000
@@ -43,13 +43,13 @@ fn Scene.layout(self) -> Layout {
   var a = belt_of("a", way_off_mm, positions, readers: [positions[0]], onto: "b")
   if @way is not :end {
     a.diverters = [diverter_of("pusher", way_off_mm, "b")]
-    a.beams.push(BeamPlan { name: "a-out", at_mm: 11_000 })
+    a.beams.push(FileBeam { name: "a-out", at_mm: 11_000 })
     a.length_mm = 13_000
     a.onto = none
   }
 
   controller = if @has_two_controllers { "q" } else { "p" }
-  later: List<BeltPlan> = if @has_third_belt {
+  later: List<FileBelt> = if @has_third_belt {
     [later_belt("b", onto: "c", controller), belt_of("c", 3000, [1500], controller: controller)]
   } else {
     [later_belt("b", controller: controller)]

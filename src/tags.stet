@@ -49,16 +49,10 @@ pub fn Belt.is_drawn_off(self, plan: BeltPlan, beam: BeamPlan) -> Bool {
 }
 
 // Notes the bags that left checkpoints' shadows as `rider` was released from among `earlier`.
-pub fn Belt.note_gone(
-  edit self,
-  plan: BeltPlan,
-  checkpoints: Set<Text>,
-  earlier: [Bag],
-  rider: Bag,
-) {
+pub fn Belt.note_gone(edit self, plan: BeltPlan, earlier: [Bag], rider: Bag) {
   claim @bags == old @bags and @arriving == old @arriving
 
-  for beam in plan.beams.filter(it => checkpoints.has(it.name)) {
+  for beam in plan.beams.filter(it => it.role is :checkpoint) {
     gone = earlier.filter(it => @rode_out_of(plan, beam, it, rider)).map(it => it.label())
     if not gone.is_empty() { @beams.add_gone_bags(beam.name, gone) }
   }

@@ -269,7 +269,7 @@ fn apply_change(edit state: State, plant: Layout, plan: BeltPlan, change: Change
     :straight(name) => move_diverter(edit state, plan, name, false)
     :blocked(name) => state.belt_to_edit(plan.name).block(beam_of(plan, name))
     :clear(name) => end_shadow(edit state, plant, plan, beam_of(plan, name), time)
-    :tag(name, tag) if plant.checkpoints.has(name) =>
+    :tag(name, tag) if beam_of(plan, name).role is :checkpoint =>
       state.belt_to_edit(plan.name).note_tag(beam_of(plan, name), tag, time)
     :tag(name, tag) => {
       id = state.next_bag_id()
@@ -351,7 +351,7 @@ fn explain_shadow(edit state: State, plan: BeltPlan, beam: BeamPlan, shadow: Sha
 
   belt.add_stranger(beam, shadow, id, time)
   state.count_entry()
-  kind: Kind = if beam.reader { :unread } else { :appeared }
+  kind: Kind = if beam.role is :entry { :unread } else { :appeared }
   bags: List<Label> = [Label { id, tag: none }]
   state.incidents.record(Incident { time, kind, place: beam.name, bags })
 }
@@ -402,7 +402,7 @@ fn take_over(edit state: State, plant: Layout, plan: BeltPlan, rider: Rider, tim
   before = home.uncertain_bags()
   (home_plan, earlier) = (plant.plan(rider.from), copy home.bags)
   bag = home.release(home_plan, rider)
-  home.note_gone(home_plan, plant.checkpoints, earlier, bag)
+  home.note_gone(home_plan, earlier, bag)
   var doubted = home.uncertain_bags()
   if bag.is_uncertain() { doubted.insert(0, bag.label()) }
   doubted.retain(it => not before.has(it))
