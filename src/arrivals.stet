@@ -5,7 +5,6 @@ part of belt
 const min_room = 500
 
 pub fn Belt.receive(edit self, take arrival: Crossing) {
-  claim @bag_count() == (old self).bag_count() + 1
   claim @has_gained(old self, arrival.bag.id)
   claim @arriving == old @arriving + [arrival] and @bags == old @bags
 
@@ -14,7 +13,6 @@ pub fn Belt.receive(edit self, take arrival: Crossing) {
 
 // Places each arriving bag, once it's known where this belt was as it crossed.
 pub fn Belt.land_arrivals(edit self, plan: BeltPlan) -> List<Departure> {
-  claim @bag_count() + result.size == (old self).bag_count()
   claim @accounts_for(old self, result)
   claim result.all(it => it.fate is :lost(:unaligned, _))
 
@@ -46,7 +44,6 @@ pub fn Belt.land_arrivals(edit self, plan: BeltPlan) -> List<Departure> {
 pub fn Belt.feeders(self) -> Set<Text> { Set.of(@bags.filter_map(it => it.feeder?.belt)) }
 
 pub fn Belt.follow_feeder(edit self, plan: BeltPlan, name: Str, behind: Odometer) {
-  claim @bag_count() == (old self).bag_count()
   claim @has_same_bags(old self)
 
   // A bag stays marked until its own feeder has run far enough.
@@ -82,7 +79,6 @@ fn Belt.follow(self, plan: BeltPlan, edit bag: Bag, behind: Odometer) {
 
 // Stops waiting for a belt that no longer exists.
 pub fn Belt.forget_feeder(edit self, name: Str) {
-  claim @bag_count() == (old self).bag_count()
   claim @has_same_bags(old self)
   claim @bags.size == (old @bags).size
   claim every i, earlier in old @bags { earlier.feeder?.belt == name or @bags[i] == earlier }
@@ -96,7 +92,6 @@ spec fn Belt.doubts(self, id: Int) -> Bool { @held().any(it => it.id == id and i
 
 // Adds a bag that has been riding beside the bag `host`, which is on this belt.
 pub fn Belt.put_beside(edit self, take hidden: Bag, host: Int) {
-  claim @bag_count() == (old self).bag_count() + 1
   claim @has_gained(old self, hidden.id)
 
   // Both are uncertain, and no bag loses a rival.
@@ -127,7 +122,6 @@ fn ride_beside(edit bag: Bag, edit host: Bag) {
 
 // Gives up the newest bags, if there are too many.
 pub fn Belt.shed_excess(edit self, plan: BeltPlan) -> List<Departure> {
-  claim @bag_count() + result.size == (old self).bag_count()
   claim @accounts_for(old self, result)
   claim result.all(it => it.fate is :lost(:no_room, _))
 

@@ -259,16 +259,18 @@ pub fn Bag.label(self) -> Label { Label { id: @id, tag: @tag } }
 pub spec fn copies(bags: [Bag], id: Int) -> Int { bags.count(it => it.id == id) }
 
 pub spec fn same_bags(one: [Bag], other: [Bag]) -> Bool {
-  every id: Int { copies(one, id) == copies(other, id) }
+  one.size == other.size and every id: Int { copies(one, id) == copies(other, id) }
+}
+
+// Whether two lists have just the bags of `whole` between them.
+pub spec fn is_split(whole: [Bag], one: [Bag], other: [Bag]) -> Bool {
+  one.size + other.size == whole.size
+    and every id: Int { copies(one, id) + copies(other, id) == copies(whole, id) }
 }
 
 // Takes the bags that are wanted out of a list.
 pub fn take_where(edit bags: List<Bag>, is_wanted: pure fn(Bag) -> Bool) -> List<Bag> {
-  claim bags.size + result.size == (old bags).size
-  claim every id: Int {
-    copies(bags, id) + copies(result, id) == copies(old bags, id)
-  }
-
+  claim is_split(old bags, bags, result)
   claim every each in bags { (old bags).has(each) and not is_wanted(each) }
 
   var taken = List<Bag>()
@@ -358,10 +360,6 @@ pub spec fn Bag.inherits(self, earlier: Bag, id: Int, heirs: [Rival]) -> Bool {
 // rival that the shadow is evidence against, and returns their ids. `nearby` has the bags on its
 // belt.
 pub fn Bag.rule_out_rivals(edit self, shadow: Shadow, nearby: [Int]) -> List<Int> {
-  claim every rival in old @rivals {
-    if rival.length.fits(shadow.length()) { @rivals.has(rival) }
-  }
-
   claim every rival in old @rivals {
     @rivals.has(rival) != is_evidence(shadow, rival, rival.id() is some(id) and nearby.has(id))
   }

@@ -3,9 +3,9 @@ part arrivals, belt_v1, flicker, getaways, matching, movement, riders, separatio
 
 import server/store
 import ./bag {
-  Bag, copies, could_cast, Estimate, grace_mm, is_evidence, is_on_time, keeps_doubts, keeps_marks,
-  Label, max_length_mm, min_length_mm, position_tolerance_mm, Shadow, Sighting, take_where,
-  unknown_length, Way,
+  Bag, copies, could_cast, Estimate, grace_mm, is_evidence, is_on_time, is_split, keeps_doubts,
+  keeps_marks, Label, max_length_mm, min_length_mm, position_tolerance_mm, Shadow, Sighting,
+  take_where, unknown_length, Way,
 }
 import ./beams { Beam, Beams, Clearing, min_gap_mm, TagRead }
 import ./crossing { Crossing }
@@ -63,23 +63,31 @@ pub spec fn Belt.copies(self, id: Int) -> Int {
   copies(@bags, id) + @arriving.count(it => it.bag.id == id)
 }
 
+// This and the next three also give the count of all bags, which is what the totals are kept by.
 pub spec fn Belt.has_same_bags(self, earlier: Belt) -> Bool {
-  every id: Int { @copies(id) == earlier.copies(id) }
+  @bag_count() == earlier.bag_count() and every id: Int { @copies(id) == earlier.copies(id) }
 }
 
 // Whether it has just the bags that it had, and one more with the number `added`.
 pub spec fn Belt.has_gained(self, earlier: Belt, added: Int) -> Bool {
-  every id: Int {
+  @bag_count() == earlier.bag_count() + 1 and every id: Int {
     @copies(id) == earlier.copies(id) + if id == added { 1 } else { 0 }
   }
+}
+
+pub spec fn Belt.has_gained_all(self, earlier: Belt, added: [Bag]) -> Bool {
+  @bag_count() == earlier.bag_count() + added.size
+    and every id: Int { @copies(id) == earlier.copies(id) + copies(added, id) }
 }
 
 // Whether each bag that it had is either still on it or among those that are `gone`, and no other
 // is. One that has crossed is the same bag on the other side, with the same doubts.
 pub spec fn Belt.accounts_for(self, earlier: Belt, gone: [Departure]) -> Bool {
-  gone.all(it => it.is_one_bag()) and every id: Int {
-    @copies(id) + gone.count(it => it.bag.id == id) == earlier.copies(id)
-  }
+  gone.all(it => it.is_one_bag())
+    and @bag_count() + gone.size == earlier.bag_count()
+    and every id: Int {
+      @copies(id) + gone.count(it => it.bag.id == id) == earlier.copies(id)
+    }
 }
 
 pub spec fn Departure.is_one_bag(self) -> Bool {
@@ -96,7 +104,6 @@ pub fn Belt.uncertain_bags(self) -> List<Label> {
 
 // Puts a bag on the belt, in the place that it has.
 pub fn Belt.admit(edit self, take bag: Bag) {
-  claim @bag_count() == (old self).bag_count() + 1
   claim @has_gained(old self, bag.id)
   claim @bags == old @bags + [bag]
 
@@ -105,7 +112,6 @@ pub fn Belt.admit(edit self, take bag: Bag) {
 
 // Takes a bag off the belt.
 pub fn Belt.lift(edit self, id: Int) -> Bag {
-  claim @bag_count() == (old self).bag_count() - 1
   claim (old self).has_gained(self, id) and result.id == id
 
   @bags.remove(index_of(@bags, id))
@@ -119,7 +125,6 @@ fn index_of(bags: [Bag], id: Int) -> Int {
 
 // Adds the bag whose tag was read, unless it has already been read in this shadow.
 pub fn Belt.read_tag(edit self, reader: BeamPlan, tag: Str, id: Int, time: Time) -> Bool {
-  claim @bag_count() == (old self).bag_count() + if result { 1 } else { 0 }
   claim if result { @has_gained(old self, id) } else { @has_same_bags(old self) }
 
   if @bags.any(it => it.tag == tag and @may_be_at(it, reader)) { return false }

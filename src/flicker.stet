@@ -6,7 +6,6 @@ part of belt
 // If the beam only flickered, this takes its match back. A bag that has moved on since it was
 // matched stays as it is, like one that has ridden on from a blocked beam.
 pub fn Belt.block(edit self, beam: BeamPlan) {
-  claim @bag_count() == (old self).bag_count()
   claim @has_same_bags(old self)
 
   clearing = @beams.block(beam.name, @odometer) else return
@@ -31,7 +30,6 @@ pub fn Belt.clear(edit self, beam: BeamPlan, time: Time) -> Shadow? {
 
 // Matches the shadow that `clear` has just returned, and keeps what's needed to take that back.
 pub fn Belt.match_for_now(edit self, plan: BeltPlan, beam: BeamPlan, shadow: Shadow, time: Time) {
-  claim @bag_count() == (old self).bag_count()
   claim @has_same_bags(old self)
 
   before = Map.of(@bags, it => (it.id, it))
@@ -56,7 +54,6 @@ pub fn Belt.match_and_report(
   shadow: Shadow,
   time: Time,
 ) -> List<Incident>? {
-  claim @bag_count() == (old self).bag_count()
   claim @has_same_bags(old self)
 
   before = @uncertain_bags()

@@ -6,7 +6,6 @@ pub type Match = nobody | one | early | late | several
 
 // Gives the shadow to the bags that best explain it.
 pub fn Belt.match_shadow(edit self, plan: BeltPlan, beam: BeamPlan, shadow: Shadow) -> Match {
-  claim @bag_count() == (old self).bag_count()
   claim @has_same_bags(old self)
 
   // If two bags can have been in the shadow, they're still on the belt, and both are uncertain.
@@ -91,8 +90,7 @@ fn Belt.match_several(
   gone_mm: Int = 0,
 ) {
   proved require suspects.size >= 2 or gone_mm > 0
-  claim @bag_count() == (old self).bag_count() + suspects.size
-  claim every id: Int { @copies(id) == (old self).copies(id) + copies(suspects, id) }
+  claim @has_gained_all(old self, suspects)
   claim keeps_marks(old @bags + suspects, @bags, beam.at_mm)
   claim every before in suspects {
     any after in @bags { after.id == before.id and after.is_uncertain() }
@@ -103,7 +101,13 @@ fn Belt.match_several(
       or (after.is_uncertain() and any before in suspects { after.keeps_doubts_of(before) })
   }
 
-  @bags.append(shadows.explain(suspects, shadow, beam, is_off_time, gone_mm))
+  spec given = suspects
+  explained = shadows.explain(suspects, shadow, beam, is_off_time, gone_mm)
+  prove every before in given {
+    copies(given, before.id) > 0 and copies(explained, before.id) > 0
+  }
+
+  @bags.append(explained)
 }
 
 // Whether the punctual bags are enough to make up a shadow.
@@ -114,7 +118,6 @@ pub fn Belt.explains(self, plan: BeltPlan, beam: BeamPlan, shadow: Shadow) -> Bo
 
 // Puts back a bag that had a shadow to itself. That measures slip, and can separate it from others.
 fn Belt.match_one(edit self, take given: Bag, beam: BeamPlan, shadow: Shadow, is_off_time: Bool) {
-  claim @bag_count() == (old self).bag_count() + 1
   claim @has_gained(old self, given.id)
   claim if is_off_time {
     every after in @bags { after.is_uncertain() or (old @bags).has(after) }
@@ -137,7 +140,6 @@ fn Belt.match_one(edit self, take given: Bag, beam: BeamPlan, shadow: Shadow, is
 
 // Adds a bag without a tag, for a shadow that no bag explains.
 pub fn Belt.add_stranger(edit self, beam: BeamPlan, shadow: Shadow, id: Int, time: Time) {
-  claim @bag_count() == (old self).bag_count() + 1
   claim @has_gained(old self, id)
 
   length = shadows.measure(shadow, 1)
@@ -160,11 +162,7 @@ fn take_suspects(
   grace: Int,
 ) -> List<Bag> {
   proved require grace >= 0
-  claim bags.size + result.size == (old bags).size
-  claim every id: Int {
-    copies(bags, id) + copies(result, id) == copies(old bags, id)
-  }
-
+  claim is_split(old bags, bags, result)
   claim every each in bags + result { (old bags).has(each) }
   claim every each in old bags {
     result.has(each) or (bags.has(each) and not is_suspect(each, plan, beam, shadow, 0))
@@ -174,6 +172,7 @@ fn take_suspects(
 
   suspects = bags.filter(it => is_suspect(it, plan, beam, shadow, grace))
   bags.retain(it => not is_suspect(it, plan, beam, shadow, grace))
+  prove bags.size + suspects.size == (old bags).size
   suspects
 }
 

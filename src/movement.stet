@@ -26,7 +26,6 @@ spec fn Departure.is_sound(self, plan: BeltPlan, odometer: Odometer) -> Bool {
 
 pub fn Belt.advance(edit self, plan: BeltPlan, count: u32, time: Time) -> List<Departure> {
   // No bag disappears without a word.
-  claim @bag_count() + result.size == (old self).bag_count()
   claim @accounts_for(old self, result)
 
   // A stopped belt keeps all its bags just as they were, however much time passes.
@@ -169,7 +168,6 @@ fn Belt.is_late(self, bag: Bag, beam: BeamPlan, grace: Int, blocked: Int?) -> Bo
 
 // Starts again from the next count. Returns the bags that this makes uncertain.
 pub fn Belt.restart_count(edit self) -> List<Label> {
-  claim @bag_count() == (old self).bag_count()
   claim @has_same_bags(old self)
   claim @bags.all(it => it.is_uncertain_for_good())
   claim @arriving.all(it => it.bag.is_uncertain_for_good())

@@ -130,7 +130,6 @@ fn Belt.with_riders(self, riders: [Rider]) -> Belt {
 
 // Gives up a bag that has ridden on, and puts it in doubt with those that it shared a beam with.
 pub fn Belt.release(edit self, plan: BeltPlan, take rider: Rider) -> Bag {
-  claim @bag_count() == (old self).bag_count() - 1
   claim (old self).has_gained(self, result.id) and result.id == rider.bag.id
 
   // Neither it nor those that stay lose a rival.

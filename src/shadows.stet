@@ -16,7 +16,6 @@ pub fn explain(
   is_off_time: Bool,
   gone_mm: Int = 0,
 ) -> List<Bag> {
-  claim result.size == suspects.size and keeps_all(suspects, result)
   claim same_bags(suspects, result) and keeps_doubts(suspects, result)
   claim keeps_marks(suspects, result, beam.at_mm)
   claim if suspects.size >= 2 or is_off_time or gone_mm > 0 { result.all(it => it.is_uncertain()) }
@@ -31,7 +30,6 @@ pub fn explain(
 
 // Puts the suspects behind the bags that have gone, though they may have overlapped them.
 fn place_rest(take suspects: List<Bag>, shadow: Shadow, beam: BeamPlan, gone_mm: Int) -> List<Bag> {
-  claim result.size == suspects.size and keeps_all(suspects, result)
   claim same_bags(suspects, result) and keeps_doubts(suspects, result)
   claim keeps_marks(suspects, result, beam.at_mm)
 
@@ -83,11 +81,7 @@ pub fn join(
   shadow: Shadow,
   beam: BeamPlan,
 ) -> List<Bag> {
-  claim result.size == present.size + joining.size
-  claim every id: Int {
-    copies(result, id) == copies(present, id) + copies(joining, id)
-  }
-
+  claim same_bags(present + joining, result)
   claim result.all(it => it.is_uncertain())
 
   var bags = present, passing = joining
@@ -110,7 +104,6 @@ pub fn join(
 
 // Records that each bag may be any of the rest, or any of `others`.
 fn confuse(take given: List<Bag>, others: [Rival]) -> List<Bag> {
-  claim result.size == given.size and keeps_all(given, result)
   claim same_bags(given, result) and keeps_doubts(given, result)
   claim every i, each in result { each == Bag { ..given[i], rivals: each.rivals } }
   claim if given.size >= 2 or not others.is_empty() { result.all(it => it.is_uncertain()) }
@@ -122,14 +115,7 @@ fn confuse(take given: List<Bag>, others: [Rival]) -> List<Bag> {
   bags
 }
 
-pub spec fn keeps_all(before: [Bag], after: [Bag]) -> Bool {
-  every earlier in before {
-    any later in after { later.id == earlier.id }
-  }
-}
-
 fn place(take suspects: List<Bag>, shadow: Shadow, beam: BeamPlan) -> List<Bag> {
-  claim result.size == suspects.size and keeps_all(suspects, result)
   claim same_bags(suspects, result) and keeps_doubts(suspects, result)
   claim keeps_marks(suspects, result, beam.at_mm)
 
@@ -217,7 +203,6 @@ fn count_to_cover(bags: [Bag], shadow: Shadow) -> Size {
 
 // Puts the bags that were in the shadow past the beam.
 fn pass_together(edit bags: List<Bag>, shadow: Shadow, beam: BeamPlan) {
-  claim bags.size == (old bags).size and keeps_all(old bags, bags)
   claim same_bags(old bags, bags) and keeps_doubts(old bags, bags)
   claim bags.all(it => it.passed == beam.at_mm)
 

@@ -84,7 +84,6 @@ pub fn Belt.contenders(self, plan: BeltPlan, beam: BeamPlan, check: Check) -> Li
 
 // Takes off the bag that was wrongly given a shadow, and forgets the slip that it seemed to show.
 pub fn Belt.unmatch(edit self, beam: BeamPlan, clearing: Clearing, id: Int) -> Bag {
-  claim @bag_count() == (old self).bag_count() - 1
   claim (old self).has_gained(self, id) and result.id == id
 
   @beams.restore_gauge(beam.name, clearing)
@@ -99,8 +98,7 @@ pub fn Belt.share(
   inside: [Int],
   take joining: List<Bag>,
 ) -> List<Label> {
-  claim @bag_count() == (old self).bag_count() + joining.size
-  claim every id: Int { @copies(id) == (old self).copies(id) + copies(joining, id) }
+  claim @has_gained_all(old self, joining)
 
   // Each is uncertain afterward. Any other bag on the belt is one that was there, and isn't inside.
   claim every each in @bags {
@@ -115,7 +113,6 @@ pub fn Belt.share(
 
 // Takes off a bag that's yet to land.
 pub fn Belt.lift_arrival(edit self, id: Int) -> Bag {
-  claim @bag_count() == (old self).bag_count() - 1
   claim (old self).has_gained(self, id) and result.id == id
 
   index = @arriving.find_where(it => it.bag.id == id) else panic("it's one of this belt's bags")
@@ -146,7 +143,6 @@ pub fn Belt.has_rival(self, id: Int) -> Bool {
 
 // A checkpoint has shown where the bag `id` is. Returns the bags that this makes certain.
 pub fn Belt.rule_out(edit self, id: Int, heirs: [Rival]) -> List<Label> {
-  claim @bag_count() == (old self).bag_count()
   claim @has_same_bags(old self)
 
   // No other doubt ends with it, and that one passes to its heirs.

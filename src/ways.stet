@@ -29,7 +29,6 @@ fn is_in_reach(bag: Bag, plan: BeltPlan, diverter: DiverterPlan, travel: Int) ->
 
 // Call this as a diverter moves, for the bags that were taken to have gone one way already.
 pub fn Belt.reopen(edit self, plan: BeltPlan, diverter: DiverterPlan) {
-  claim @bag_count() == (old self).bag_count()
   claim @has_same_bags(old self)
 
   for index in 0..@bags.size {
@@ -49,7 +48,6 @@ pub fn Belt.reopen(edit self, plan: BeltPlan, diverter: DiverterPlan) {
 // Call this as the belt makes up a rollback, having stood at `from`. A bag that went straight on at
 // a diverter may be coming to it again, so each step that could take it there adds a way.
 pub fn Belt.retrace(edit self, plan: BeltPlan, from: Int, time: Time) {
-  claim @bag_count() == (old self).bag_count()
   claim @has_same_bags(old self)
 
   to = @odometer.net_travel()
@@ -114,7 +112,6 @@ pub fn Belt.recall(
   diverter: DiverterPlan,
   travel: Int,
 ) -> Bag? {
-  claim @bag_count() == (old self).bag_count() - if result is none { 0 } else { 1 }
   claim if result is some(bag) {
     (old self).has_gained(self, bag.id)
   } else {
@@ -171,7 +168,6 @@ pub fn Belt.branches(self) -> Set<Text> {
 
 // Brings the ways onto the belt `name` up to date. `plan` is none if the layout no longer has it.
 pub fn Belt.follow_ways(edit self, name: Str, plan: BeltPlan?, ahead: Belt) {
-  claim @bag_count() == (old self).bag_count()
   claim @has_same_bags(old self)
 
   for edit each in @bags {
@@ -220,7 +216,6 @@ pub fn Belt.sought_in(self, ahead: BeltPlan, beam: BeamPlan, shadow: Shadow) -> 
 
 // The belt `name` has moved by an unknown amount. Returns the bags that this makes uncertain.
 pub fn Belt.lose_bearings_on(edit self, name: Str) -> List<Label> {
-  claim @bag_count() == (old self).bag_count()
   claim @has_same_bags(old self)
 
   var doubted = List<Label>()
@@ -239,7 +234,6 @@ pub fn Belt.lose_bearings_on(edit self, name: Str) -> List<Label> {
 // Ends the search for each bag that every way has missed, so that it's lost or delivered like any
 // other. Returns those that should first be moved, each with the way that it most likely went.
 pub fn Belt.end_searches(edit self, plan: BeltPlan) -> List<(Int, Way)> {
-  claim @bag_count() == (old self).bag_count()
   claim @has_same_bags(old self)
 
   // No search ends while any way is open, and no doubt ends with it.
@@ -298,7 +292,6 @@ fn Belt.likeliest_way(self, plan: BeltPlan, bag: Bag) -> Way? {
 // Takes off a bag that was lent to this belt by `way`, unless a beam has since shown it to be here.
 // It's returned as it is at `home`, with what has been learned.
 pub fn Belt.give_back(edit self, home: Bag, way: Way) -> Bag? {
-  claim @bag_count() == (old self).bag_count() - if result is none { 0 } else { 1 }
   claim if result is some(bag) {
     (old self).has_gained(self, bag.id)
   } else {
