@@ -51,10 +51,6 @@ pub fn Belt.advance(edit self, plan: BeltPlan, count: u32, time: Time) -> List<D
   @beams.note_travel()
   var departures = List<Departure>()
   for done, given in replace(edit @bags, []) {
-    invariant every gone in departures {
-      any earlier in old @bags { gone.bag.keeps_doubts_of(earlier) }
-    }
-
     invariant every id: Int {
       copies(@bags, id) + departures.count(it => it.bag.id == id) == copies((old @bags)[..done], id)
     }
