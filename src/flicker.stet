@@ -81,6 +81,11 @@ fn Belt.may_be_stuck(self, bag: Bag) -> Bool {
     and passed.sum(it => it.1.length.longest()) < clearing.shadow.length()
 }
 
+// The beams whose shadows have ended, and are yet to be settled.
+pub fn Belt.cleared_beams(self, plan: BeltPlan) -> List<BeamPlan> {
+  plan.beams.filter(it => @beam(it).phase is :cleared(_))
+}
+
 pub fn Belt.take_clearing(edit self, beam: BeamPlan, is_forced: Bool) -> Clearing? {
   @beams.take_clearing(beam.name, @odometer, is_forced)
 }

@@ -49,6 +49,7 @@ pub fn Belt.advance(edit self, plan: BeltPlan, count: u32, time: Time) -> List<D
 
   if @odometer.record(count, plan.um_per_count, time) is not :moved { return [] }
   @beams.note_travel()
+  tagged = @tagged_beams(plan)
   var departures = List<Departure>()
   for done, given in replace(edit @bags, []) {
     invariant every id: Int {
@@ -56,7 +57,7 @@ pub fn Belt.advance(edit self, plan: BeltPlan, count: u32, time: Time) -> List<D
     }
 
     var bag = given
-    fate = if @may_be_stuck(bag) or @awaits_tags(plan, bag) {
+    fate = if @may_be_stuck(bag) or @awaits_tags(tagged, bag) {
       none
     } else {
       @check_in(plan, edit bag) else @carry(plan, edit bag)

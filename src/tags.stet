@@ -28,13 +28,15 @@ pub fn Check.has_gone(self, id: Int) -> Bool { @gone.any(it => it.id == id) }
 
 pub fn Belt.forget_earlier(edit self, later: TagRead) { @beams.forget_earlier(later) }
 
+// The checkpoints whose shadows have ended, with tags that are yet to take effect.
+fn Belt.tagged_beams(self, plan: BeltPlan) -> List<BeamPlan> {
+  if not @beams.has_any_tag() { return [] }
+  @cleared_beams(plan).filter(it => @beams.has_tags(it.name))
+}
+
 // A bag stays in place until the tags in its shadow have said which it is.
-fn Belt.awaits_tags(self, plan: BeltPlan, bag: Bag) -> Bool {
-  @beams.has_any_tag() and plan.beams.any(beam => {
-    @beam(beam).clearing() is some(clearing)
-      and @beams.has_tags(beam.name)
-      and clearing.holds(beam, bag.id)
-  })
+fn Belt.awaits_tags(self, tagged: [BeamPlan], bag: Bag) -> Bool {
+  tagged.any(beam => @beam(beam).clearing() is some(clearing) and clearing.holds(beam, bag.id))
 }
 
 // Whether the belt has stopped before a shadow's tags took effect, and its one bag is long enough

@@ -319,7 +319,8 @@ fn enter_long_stranger(
 fn settle_shadows(edit state: State, plan: BeltPlan, is_forced: Bool) {
   claim state.balances(old state)
 
-  for beam in plan.beams { settle_shadow(edit state, plan, beam, is_forced) }
+  cleared = state.belts.read(plan.name, it => it.cleared_beams(plan)) else []
+  for beam in cleared { settle_shadow(edit state, plan, beam, is_forced) }
 }
 
 fn settle_shadow(edit state: State, plan: BeltPlan, beam: BeamPlan, is_forced: Bool) {
