@@ -1,24 +1,53 @@
 # Following bags between beams
-A server that follows suitcases along an airport's conveyors, after their tags have been read once. A reader further along can say which bag is which again. Controllers report belt counts, beam changes and diverter positions over UDP. The server predicts where each bag should appear, and matches shadows by position and length. Maintenance staff ask it, over TCP, where identities were lost, which belts are slipping and where a jam began.
+This server follows suitcases along an airport's conveyors, where each tag is read once and light beams see the rest of the journey. The belts' controllers tell it over UDP how far each belt has moved, when each beam is blocked and how each diverter is set. It predicts where each bag should appear next, and compares that with what the beams see. Maintenance staff ask it over TCP where identities were lost, which belts are slipping and where a jam began.
+
+## The words that it uses
+- A **bag** is the server's record of a suitcase, and has a number. Its **journey** lasts until it's delivered or lost, which is its **ending**.
+- A belt's **travel** is how far it has moved, by the counts of its encoder. Bags are predicted by travel and not by time.
+- A **shadow** is the stretch of travel for which a beam is blocked. Its start says where a suitcase is, and its length says how long that is. The server gives each shadow to the bags that best explain it. If none does, a **stranger** enters, which is a bag without a tag.
+- A **bunch** is two or more bags that are so close that they cast one shadow.
+- A bag is **certain** if the server has no reason to think that it's some other suitcase. It's **uncertain** if it may be, as after a bunch, and the suitcases that it may be are its **rivals**. It becomes certain again when evidence has ruled out the last of them.
+- A **feeder** is a belt that puts its bags onto another, at a **join**. A **diverter** can push bags off partway along a belt, onto a **branch**. If it moves just as a bag comes by, that bag is **sought both ways** until a beam shows which way it went.
+- A **reader** is a beam that also reads tags. Bags enter at the first one, and a later one is a **checkpoint**, which can say which bag is which again.
 
 ## Try it
-Build it with `stet build`, and start it:
+Build the server and start it:
 
+    stet build
     tmp/main --layout demo/layout.json --controllers 127.0.0.1:7100 --staff 127.0.0.1:7101
+
+It's ready when it prints `listening for staff on 127.0.0.1:7101`. The first start also logs three warnings, which begin like this:
+
+    app: WARNING: the data folder has no store, so the server is starting with no data. …
+    backup: the server doesn't know of any backup outside this machine. …
+    journal: state wasn't in data, so a new empty one was created there
+
+None of them matters for a trial. The first and the last say that the data folder is new, and the second is repeated at each start. At a real site, set `DATA_THERE=1` after the first start, so that the server refuses to start if its data goes missing, and see `stet doc BACKUPS`.
 
 In another terminal, play a shift in which a belt slips, two bags bunch, one falls off and one jams:
 
     python3 demo/shift.py 7100 7101
 
-It prints what staff would read, including:
+The script then asks what staff would ask. Its output begins like this, with times in place of the dots:
 
+    > counts
     entered=9 in_transit=0 delivered=8 lost=1 uncertain_in_transit=0 uncertain_delivered=0
+    > losses
     bunched place=west-2 bags=2 latest=…
+    stretched place=main-1 bags=1 latest=…
     lost place=main-2 last_beam=main-1 bags=1 latest=…
+    > slip
     east slipping from=east-1 to=east-2 percent=4.0
+    main sound from=main-1 to=main-2 percent=0.0
+    main sound from=main-2 to=main-3 percent=0.0
+    west unmeasured
+    spur unmeasured
+    > jams
     1 ended blocked place=main-1 began=… ended=…
 
-The server saves to the folder `data`, or to `--data DIR`. To listen beyond this machine it needs `REPORT_KEY` and `STAFF_TOKENS`, as below. Nothing is encrypted.
+So one bag fell off between the beams `main-1` and `main-2`, the belt `east` slips by 4%, and a bag stuck in `main-1`.
+
+Stop the server with Ctrl-C. It saves to the folder `data`, or to `--data DIR`, so remove that folder to get the same output again. Only one server can use a folder, and a second one ends with exit code 3. To listen beyond this machine it needs `REPORT_KEY` and `STAFF_TOKENS`, as below. Nothing is encrypted.
 
 ## The layout
 [demo/layout.json](demo/layout.json) shows every field. Positions are millimeters from a belt's start.
@@ -38,6 +67,8 @@ A tag means the latest bag that has it, unless that was delivered as certain. Fa
 - If the beams gave that shadow to another bag, that one is **displaced**, and is uncertain until a checkpoint reads it. It takes the place or the ending that the tag's bag had, or is still waited for if the tag's bag is new.
 - An untagged bag that would take a lost ending was the same suitcase, and is **struck off**. `entered` and `lost` each fall by one, and its number is never used again.
 - **Any other shadow is shared.** Each tag's bag joins those that the beams put there, and all are uncertain.
+
+Each tag that a checkpoint reads is looked for on every belt. With 2,000 belts, that takes about 1 ms.
 
 ## Controllers
 A datagram describes one moment. One of over 8,192 bytes is dropped without a reply.
@@ -130,6 +161,7 @@ In these cases, what you read can be wrong. Check for them before you send anyon
 - **A tag that's missed** can't show that a shadow is shared. If the one that's read is a new bag's, or has no measured length, two suitcases can pass for that one. Bags whose journeys ended before checkpoints were added to this program have no measured length.
 
 ### What's kept
+- **An earlier release** refuses the data once this one has written to it. This one reads theirs, so take a backup before you upgrade if you may want to go back.
 - **A data file that's cut short** isn't refused. The server starts with what's left, and only its log says so.
 - **A bag that's stranded** while 200,000 later ones go by is forgotten as soon as its journey ends.
 
@@ -156,65 +188,54 @@ The first four exceptions don't need a stop, and apply to any bunch that's parte
 - If two bags of about the same length are both sought on a branch that stands still, either can take the other's shadow. One suitcase is then counted twice.
 - If a feeder stops with a bag on the brink of a merge, nobody knows when that bag crossed. A shadow can then go to the wrong one of two bags of about the same length, and the other is lost or counted twice. That happens in about 1 of 1,800 simulated shifts of ten bags with many such stops, and in 1 of 200 if they come in bunches.
 
-## What's proved
-The proofs are about calls that return, and take the store's word for what its tables do. Parsing reports and showing the results to staff are only tested.
+## What's proved, and what's only tested
+[SPEC.md](SPEC.md) has three rules. The third is proved of a whole report. The first two are proved only of the single steps that they rest on, such as moving one belt or matching one shadow. That a report takes the right steps, and that a bag keeps anything but its number between them, is only tested.
 
-They're about the server's numbered bags, and not the real suitcases. It isn't proved that a suitcase has just one number, that a `lost` bag is really missing, or that a `certain` name is right. [Limits](#limits) has cases in which each of those is wrong.
+All the proofs are about the server's numbered bags, and not the real suitcases. It isn't proved that a suitcase has just one number, that a `lost` bag is really missing, or that a `certain` name is right, and [Limits](#limits) has cases in which each of those is wrong. The proofs cover calls that return, and take the store's word for what its tables do. Parsing reports and showing the results to staff are only tested.
 
-**Every numbered bag is counted once.** This is proved of a whole report, with its hand-overs between belts, its flickers, its bags that are sought both ways and its checkpoints, and of a change of layout.
-- Each bag that was on one belt or among the ended journeys, or that enters, is afterward in just one of those places, however it's found or displaced. A bag that's struck off is among the ended journeys. That goes by its number, so none is dropped, doubled or exchanged for another. That it keeps its tag is only tested.
-- The totals of entered, delivered, lost and struck-off bags move with those bags. A suitcase that the beams don't recognize gets a second number, so it's in the totals twice unless that's struck off. Which bags are struck off is only tested.
-- No bag is lost as `no_room` while those on its belt could fit end to end, at 100 mm each. That's proved of the one step that gives bags up.
-- A report that's repeated, or isn't its controller's next, changes nothing. The next one is noted as applied.
+### Stopping a belt never makes its bags overdue
+It's proved that a count which adds no travel makes no bag overdue and takes none off its belt, however much time has passed.
 
-**Shifts**
-- Through a whole report or a change of layout, what's stored of a shift's deliveries, uncertain deliveries and losses moves with its own journeys, and with no others. That `counts` gives each of those numbers is only tested.
-- A journey that ends is the current shift's. If a checkpoint gives a delivery or a loss to another bag, it stays in its shift.
-- A shift's `entered`, less its `delivered` and `lost`, is the same as for `counts all`, so no bag in transit is left out.
-- Starting a shift changes nothing that's stored but the shift, and leaves it with only the bags in transit. That no count goes below 0, that later answers are unchanged, the closing row and surviving a crash are only tested.
+A stop can also hold back a bag that's expected on the next belt. It's proved that a bag which a belt carries onto the next is marked as perhaps still on its feeder, and that nothing gives up a marked bag as overdue. The mark lasts until the feeder has run far enough or is gone from the layout, or the bag is taken to have passed a beam. Likewise, moving its belt never loses, delivers or hands on a bag that's sought both ways. Once its place on a branch is known, only that branch's travel or a new layout rules the branch out, and the step that gives up the search waits until every branch is ruled out. A checkpoint stands outside all of this, since a tag can move a bag whatever it was waiting for, or give it another's lost ending.
 
-The rest are proved of single steps, such as moving one belt or matching one shadow. That a report takes the right steps, and that a bag keeps anything but its number between them, is only tested.
+When a moving belt's bag is overdue, and where it's delivered or said to be lost, are only tested. So are rollbacks, the times of crossings, which bags are sought, and the marks of bags that leave a blocked beam or are hidden beside another.
 
-An uncertain bag has a list of *doubts*, which are the other bags that it may be. It becomes certain when the last one ends. The proofs say when a doubt may end, but not that the list has every bag that it should.
+### Bags that become one shadow are uncertain until there's evidence
+It's proved that if two or more bags are due at a beam and could be in its shadow, by the windows and lengths in [NOTES.md](NOTES.md), they're all uncertain after the match. If a checkpoint's shadow has two tags, or two bags by the beams, those that the beams put in it on that belt are uncertain afterward too.
 
-**Checkpoints**
-- The step that gives a shadow to its owner leaves that bag on the checkpoint's belt, past the checkpoint and certain, with the tag and under its own number. Which bag a tag means, which shadows are a bag's own, and what becomes of a displaced bag, are only tested.
-- If a shadow has two tags, or two bags by the beams, then those that the beams put in it and that are on its belt are uncertain afterward. So is each bag that's put in with them. That each tag's bag is put in is only tested.
-- When a checkpoint shows where a bag is, the rest of a belt's bags lose no doubt but the one about that bag, and each that had it gets the doubts that are passed on in its place. Which those are, and that they do lose it, are only tested.
+It's also proved when a doubt may end. A shadow only ends one between two bags if just one was expected, and the shadow fits its length and not the other's known length. If the other is short enough to hide there, it can't be on that belt. Moving, arriving on a belt, waiting for a feeder and riding on from a beam end no doubt. When a checkpoint shows where a bag is, the others that are riding a belt lose no rival but that one, and get the rivals that are passed on in its place.
 
-What follows is about the beams. A checkpoint's tag can end a doubt, and move a bag whatever it was waiting for.
+It isn't proved that a bag has every rival that it should, or that evidence does end a doubt. The predictions, which rivals a checkpoint passes on, and matching afresh after a flicker, which takes back the first match's doubts, are only tested.
 
-**Stops**
-- No bag becomes overdue or leaves a belt by a count that adds no travel, however much time has passed. When a moving belt's bag is overdue, and where it's delivered, are only tested.
-- A bag that a belt carries onto the next is marked as perhaps still on the first, its feeder. It keeps that mark as it arrives, as the belt moves and as other bags cast shadows. It lasts until that feeder has run far enough or is gone from the layout, or until the bag is taken to have passed a beam. Whether it really cast that shadow is only tested. So are the marks of bags that leave a beam while it's still blocked, or are hidden beside another.
-- Nothing in the program can give up a marked bag as overdue, though a displaced bag can take over another's lost ending.
-- A belt's record of its counts always reaches back to the first, unless its clock is set back past that. A bag is only `unaligned` if, by its estimate, it crossed before that on one of the two belts. How exact the record is, and so the time of a crossing, is only tested.
+### Every bag that entered is counted as in transit, delivered or lost
+This is proved of a whole report, with its crossings, flickers, searches and checkpoints, and of a change of layout. Each bag that was on one belt or among the ended journeys, or that enters, is afterward in just one of those places, so none is dropped, doubled or exchanged for another. The totals move with those bags, and a shift's deliveries and losses move with its own journeys and no others. A bag that's struck off is among the ended journeys, and leaves `entered`.
 
-**Bags that a diverter may have taken,** and that are sought both ways
-- Moving its belt never makes such a bag overdue, delivers it or hands it on.
-- Once its place on a branch is known, only that branch's travel rules the branch out, unless the layout changes. The branch has to run 2 m past the latest that the bag could be due, however long it stands.
-- The step that gives up a search only does so when every branch is ruled out. If the bag has come to an exit unseen, it's then uncertain.
-- Which bags are sought and stay so, finding them, and where one is said to be lost, are only tested.
+That a bag keeps its tag, which bags are struck off, and that `counts` shows the stored numbers, are only tested. A suitcase that the beams don't recognize gets a second number, and is in the totals twice unless that's struck off.
 
-**Jams**
+The rule is also checked on every save, which saves nothing if it's broken, or if a controller's reports would be taken back.
+
+### Smaller things that are proved
+- A report that's repeated, or isn't its controller's next, changes nothing.
+- Starting a shift changes nothing that's stored but the shift, and leaves it with just the bags in transit. An ending that passes to another bag stays in its shift. That no count goes below 0 is only tested.
+- The step that gives a checkpoint's shadow to its owner leaves that bag there and certain, with the tag and under its own number. Which bag a tag means, which shadows are a bag's own, and what becomes of a displaced bag, are only tested.
+- A recount makes a belt's bags uncertain. So does taking a shadow that's too early, being put beside a bag that may have hidden it, or coming to an exit unseen after a search.
 - A beam shows a `blocked` jam just when it's blocked, and has been for over 3 m of travel. That only this begins such a jam, and when one ends, are only tested.
+- The step that gives up bags as `no_room` gives up none while they could fit end to end, at 100 mm each. A bag is only `unaligned` if, by its estimate, it crossed before the counts that one of the two belts remembers.
 
-**Doubt**
-- If two or more bags are due at a beam and could be in its shadow, by the windows and lengths in NOTES.md, they all stay on the belt and are all uncertain afterward. The predictions themselves are only tested.
-- If a shadow fits the one bag that could be in it, but begins too early, any bag that takes it is uncertain.
-- A shadow only ends the doubt between two bags if one of them was alone in being expected, and the shadow fits its length and not the other's. The other's length has to be known, and if it's short enough to hide there, it can't be on that belt. That such a shadow does end it is only tested.
-- Moving, arriving on a belt and waiting for a feeder end no doubt. A recount makes a belt's bags uncertain for good.
-- When a bag is found to have ridden on from a beam, neither it nor those that it leaves lose any doubt. If others are found in a beam that it has left, it and they are uncertain. Finding any of them is only tested.
-- A sought bag keeps any doubt that a branch's shadow gave it. Taking a match back after a flicker also takes back its doubts, and that the whole shadow then gives the right ones is only tested.
-- When a missing bag is put beside the one that may have hidden it, both are uncertain. If that one has been delivered already, the missing bag is only delivered with it as uncertain. That the other stays uncertain on later belts, while the missing bag is waited for, is only tested.
+`stet prove --list-claims` lists every claim as it's written.
 
-## What's checked or tested
-Three rules are checked on every save, and nothing is saved if one is broken. The bags on all belts are as many as entered and weren't delivered or lost. The bags that left belts, entered or came back from an ending are the very ones that came onto belts or finished. And a controller's reports are never taken back.
+### How the rest is tested
+Everything else is only tested, including merges, diverters, slip, the ordering of reports, signatures, recovery from crashes and reading an earlier release's data. Run `stet prove --thorough` and `stet test --thorough --scripts` to check it all.
 
-The rest is only tested. That includes merges, diverters, flickers, rollbacks, slip, jams, the ordering of reports, signatures and recovery from crashes. src/links.tests draws failing links and controllers, src/outages.tests compares the answers with those of links that never fail, src/nonsense.tests draws reports that make no sense, and test/load.py runs 2,000 belts over a lossy link, with a kill halfway and then a new shift, both with and without checkpoints. slow/outage.py cuts a feeder's link in real time, and is run by hand.
+Simulated conveyors that know the truth take the tracking through random stops, rollbacks, jams, flickers, slip, merges and collisions, with and without checkpoints. At every shadow, src/identity.tests judges the names that were given. A wrong one fails the test, unless the truth shows that this bag met one of the coincidences that NOTES.md allows, as happens in about one troubled shift in a thousand. A drawn merge may only lose or double a bag if it meets the last limit under "Stops". A drawn stop may only leave a bag too many where the truth shows a wrong name in a shared shadow.
 
-Simulated conveyors that know the truth check the tracking through random stops, rollbacks, jams, slip and collisions, and through merges whose feeders stop many times. At every shadow, src/identity.tests judges the names that were given. A wrong one fails the test, unless the truth shows that this bag met one of the coincidences that NOTES.md allows, as happens in about one troubled shift in a thousand. The drawn merges may lose or double a bag only in a run that meets the last limit under "Stops".
-
-src/checkpoints.tests has the worked cases for checkpoints. src/lookalikes.tests draws bags of one length that bunch, change places and are read, and checks that each certain one is in its place. src/mishaps.tests draws bags that snag, fall off, change places or aren't read, and judges each checkpoint's shadow by the truth. It also draws handovers among them, and compares each shift's counts with a slow model, and every other answer with a run that has none. The drawn stops, flickers, rollbacks and merges run with checkpoints too. A drawn stop may only leave a bag too many where the truth shows a wrong name in a shared shadow.
-
-Each tag that a checkpoint reads is looked for on every belt. With 2,000 belts, that takes about 1 ms.
+| These tests | Check |
+|-|-|
+| src/checkpoints.tests, src/lookalikes.tests | Worked cases of checkpoints, and that each certain bag in a drawn row of lookalikes is in its place |
+| src/mishaps.tests | Checkpoints among bags that snag, fall off, change places or aren't read, and each shift's counts against a slow model |
+| src/links.tests, src/outages.tests | Failing links and controllers, and that the answers are those of links that never fail |
+| src/nonsense.tests | That reports which make no sense can still be applied and saved |
+| src/main.tests | The real server on a simulated network and disk, through crashes and races |
+| test/restart.py | The built server after a kill, and on data that an earlier release wrote |
+| test/load.py | The built server with 2,000 belts, over a lossy link and with a kill halfway |
+| slow/outage.py | A feeder's link that's cut in real time. It's run by hand |

@@ -29,6 +29,7 @@ done << 'ROWS'
 entered=9 in_transit=0 delivered=8 lost=1 uncertain_in_transit=0 uncertain_delivered=0
 lost place=main-2 last_beam=main-1 bags=1
 bunched place=west-2 bags=2
+stretched place=main-1 bags=1
 east slipping from=east-1 to=east-2 percent=4.0
 1 ended blocked place=main-1
 ROWS
