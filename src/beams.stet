@@ -221,14 +221,14 @@ pub fn Beams.note_early_stranger(edit self, name: Str) {
 // ## Bags that ride on from a shadow
 
 pub fn Beams.add_gone_mm(edit self, name: Str, mm: Int) {
-  claim @is_blocked_as(old self)
+  claim @differs_only_in_gone_mm(old self)
 
   @to_edit(name).gone_mm += mm
 }
 
-pub spec fn Beams.is_blocked_as(self, other: Beams) -> Bool {
-  every name: Text {
-    @get(name).blocked_since() == other.get(name).blocked_since()
+pub spec fn Beams.differs_only_in_gone_mm(self, other: Beams) -> Bool {
+  @tags == other.tags and every name: Text {
+    identical(@get(name), Beam { ..other.get(name), gone_mm: @get(name).gone_mm })
   }
 }
 

@@ -160,7 +160,7 @@ pub fn Belt.release(edit self, plan: BeltPlan, take rider: Rider) -> Bag {
   for done, beam in beams {
     invariant bag.keeps_doubts_of(stored) and bag.keeps_doubts_of(chosen)
     invariant identical(self, Belt { ..unchanged, bags: @bags, beams: @beams })
-    invariant @beams.is_blocked_as(unchanged.beams)
+    invariant @beams.differs_only_in_gone_mm(unchanged.beams)
     invariant every i in 0..others.size {
       @bags[i].keeps_doubts_of(others[i])
         and ((@bags[i].is_uncertain() and bag.is_uncertain())
@@ -191,7 +191,7 @@ fn Belt.leave_beam(
 ) {
   claim bag.keeps_doubts_of(old bag)
   claim identical(self, Belt { ..old self, bags: @bags, beams: @beams })
-  claim @beams.is_blocked_as(old @beams)
+  claim @beams.differs_only_in_gone_mm(old @beams)
   claim @bags.size == (old @bags).size
   claim every i, before in old @bags {
     if (old self).is_in_beam(before, plan, beam) {
