@@ -196,7 +196,7 @@ All the proofs are about the server's numbered bags, and not the real suitcases.
 ### Stopping a belt never makes its bags overdue
 It's proved that a count which adds no travel makes no bag overdue and takes none off its belt, however much time has passed.
 
-A stop can also hold back a bag that's expected on the next belt. It's proved that a bag which a belt carries onto the next is marked as perhaps still on its feeder, and that nothing gives up a marked bag as overdue. The mark lasts until the feeder has run far enough or is gone from the layout, or the bag is taken to have passed a beam. Likewise, moving its belt never loses, delivers or hands on a bag that's sought both ways. Once its place on a branch is known, only that branch's travel or a new layout rules the branch out, and the step that gives up the search waits until every branch is ruled out. A checkpoint stands outside all of this, since a tag can move a bag whatever it was waiting for, or give it another's lost ending.
+A stop can also hold back a bag that's expected on the next belt. It's proved that a bag which a belt carries onto the next is marked as perhaps still on its feeder, and that nothing gives up a marked bag as overdue. The mark lasts until the feeder has run far enough or is gone from the layout, or the bag is taken to have passed a beam. Likewise, if a bag is sought both ways, moving its belt never makes it overdue, delivers it or hands it on. Once its place on a branch is known, only that branch's travel or a new layout rules the branch out, and the step that gives up the search waits until every branch is ruled out. A checkpoint stands outside all of this, since a tag can move a bag whatever it was waiting for, or give it another's lost ending.
 
 When a moving belt's bag is overdue, and where it's delivered or said to be lost, are only tested. So are rollbacks, the times of crossings, which bags are sought, and the marks of bags that leave a blocked beam or are hidden beside another.
 
@@ -218,7 +218,7 @@ The rule is also checked on every save, which saves nothing if it's broken, or i
 - A report that's repeated, or isn't its controller's next, changes nothing.
 - Starting a shift changes nothing that's stored but the shift, and leaves it with just the bags in transit. An ending that passes to another bag stays in its shift. That no count goes below 0 is only tested.
 - The step that gives a checkpoint's shadow to its owner leaves that bag there and certain, with the tag and under its own number. Which bag a tag means, which shadows are a bag's own, and what becomes of a displaced bag, are only tested.
-- A recount makes a belt's bags uncertain. So does taking a shadow that's too early, being put beside a bag that may have hidden it, or coming to an exit unseen after a search.
+- A recount makes a belt's bags uncertain. A bag is also uncertain if it takes a shadow that fits it but begins too early, is put beside a bag that may have hidden it, or has come to an exit unseen when its search is given up.
 - A beam shows a `blocked` jam just when it's blocked, and has been for over 3 m of travel. That only this begins such a jam, and when one ends, are only tested.
 - The step that gives up bags as `no_room` gives up none while they could fit end to end, at 100 mm each. A bag is only `unaligned` if, by its estimate, it crossed before the counts that one of the two belts remembers.
 
